@@ -1,0 +1,66 @@
+// Kepler's equation, M = E - e sin E, solved for E by Newton steps. M is the mean anomaly, which
+// grows evenly with time, and E is the eccentric anomaly, which places a body on its ellipse.
+import math { pi }
+import ./trig
+
+// The most by which the two sides of the equation may differ, in radians.
+pub const tolerance = 1e-12
+
+// The solver judges a solution by its own sine, so it leaves room for that sine's error and for
+// rounding.
+const accepted_residual = tolerance - 5.0 * trig.max_error
+
+// Near the closest approach, an error in the equation moves the body 1 / (1 - e) times as far, and
+// Newton's method slows down. This limit keeps that factor to 100.
+pub const max_eccentricity = 0.99
+
+// The hardest orbit that's allowed takes about half as many.
+const max_steps = 20
+
+pub type Eccentricity = F64 where 0.0 <= it <= max_eccentricity
+
+// An eccentric anomaly, with the sine and cosine that the solver has already worked out.
+pub data Solution { anomaly: F64, sine: F64, cosine: F64 }
+
+// From 0 to π the equation's right side is convex, so its tangents at 0, π/2 and π all reach M at
+// or past the root. Newton steps from there close in from one side, and so stay where `sin_cos` is
+// accurate. The other half of the orbit is a mirror image.
+inline fn first_guess(e: F64, mean: F64) -> F64 {
+  size = mean.abs()
+  near = size * (1.0 / (1.0 - e))
+  far = e.mul_add(pi, size) * (1.0 / (1.0 + e))
+  lesser(lesser(near, far), size + e).copysign(mean)
+}
+
+inline fn lesser(a: F64, b: F64) -> F64 {
+  if a < b { a } else { b }
+}
+
+inline fn residual(e: F64, mean: F64, anomaly: F64, sine: F64) -> F64 {
+  (-e).mul_add(sine, anomaly - mean)
+}
+
+inline fn newton_step(e: F64, anomaly: F64, cosine: F64, error: F64) -> F64 {
+  anomaly - error / (-e).mul_add(cosine, 1.0)
+}
+
+// Solves the equation for one date, whose mean anomaly is from -π to π.
+pub fn solve(e: Eccentricity, mean: F64) -> Solution {
+  require mean.abs() <= pi
+
+  claim identical((result.sine, result.cosine), trig.sin_cos(result.anomaly))
+  claim residual(e, mean, result.anomaly, result.sine).abs() <= accepted_residual
+
+  // The same, by the library's sine.
+  tested claim (result.anomaly - e * result.anomaly.sin() - mean).abs() <= tolerance
+
+  var anomaly = first_guess(e, mean)
+  for _ in 0..max_steps {
+    (sine, cosine) = trig.sin_cos(anomaly)
+    error = residual(e, mean, anomaly, sine)
+    if error.abs() <= accepted_residual { return Solution { anomaly, sine, cosine } }
+    anomaly = newton_step(e, anomaly, cosine, error)
+  }
+
+  panic("Newton's method converges for every Eccentricity")
+}
