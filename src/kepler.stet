@@ -64,3 +64,52 @@ pub fn solve(e: Eccentricity, mean: F64) -> Solution {
 
   panic("Newton's method converges for every Eccentricity")
 }
+
+// How many dates are solved side by side. That's many vectors, so that the processor has other
+// dates to work on while it waits for a division, and few enough to stay in its nearest cache.
+pub const block_size = 256
+
+// One number for each date of a block.
+pub type Row = [F64; block_size]
+
+pub data Solutions {
+  anomalies: Row = [0.0; block_size],
+  sines: Row = [0.0; block_size],
+  cosines: Row = [0.0; block_size],
+}
+
+// Solves the equation for a block of dates, whose mean anomalies are from -π to π.
+//
+// A date that's solved stands still while the others take more steps. So each one gets exactly the
+// answer that `solve` gives, whichever dates are beside it.
+pub simd fn solve_block(e: Eccentricity, means: Row, edit out: Solutions) {
+  require means.all(mean => mean.abs() <= pi)
+
+  tested claim every k in 0..block_size {
+    identical(solve(e, means[k]), Solution {
+      anomaly: out.anomalies[k],
+      sine: out.sines[k],
+      cosine: out.cosines[k],
+    })
+  }
+
+  for k in 0..block_size { out.anomalies[k] = first_guess(e, means[k]) }
+  for _ in 0..max_steps {
+    var solved = 0
+    for k in 0..block_size {
+      anomaly = out.anomalies[k]
+      (sine, cosine) = trig.sin_cos(anomaly)
+      error = residual(e, means[k], anomaly, sine)
+      next = newton_step(e, anomaly, cosine, error)
+      is_solved = error.abs() <= accepted_residual
+      out.anomalies[k] = if is_solved { anomaly } else { next }
+      out.sines[k] = sine
+      out.cosines[k] = cosine
+      solved += Int(is_solved)
+    }
+
+    if solved == block_size { return }
+  }
+
+  panic("Newton's method converges for every Eccentricity")
+}

@@ -38,3 +38,34 @@ test "generated orbits and dates are solved" (shape: u16, date: i32) {
 expect Eccentricity.of(0.9901) is none
 expect Eccentricity.of(-0.1) is none
 expect Eccentricity.of(F64.nan()) is none
+
+fn expect_block_matches_plain(e: Eccentricity, means: Row) {
+  var out = Solutions {}
+  solve_block(e, means, edit out)
+  for k, mean in means {
+    plain = solve(e, mean)
+    expect out.anomalies[k].bits() == plain.anomaly.bits()
+    expect out.sines[k].bits() == plain.sine.bits()
+    expect out.cosines[k].bits() == plain.cosine.bits()
+    expect is_solution(e, mean, out.anomalies[k])
+  }
+}
+
+test "a block has the plain solver's bits, though its dates need different numbers of steps" {
+  var means = [0.0; block_size]
+  for k in 0..block_size / 2 {
+    means[2 * k] = pi * 0.8.powi(k)
+    means[2 * k + 1] = -pi * (F64(k) / 127.0)
+  }
+
+  expect_block_matches_plain(each(0.0, 0.0167, 0.3, 0.9, max_eccentricity), means)
+}
+
+test "generated blocks have the plain solver's bits" (shape: u16, start: i32, stride: i32) {
+  var means = [0.0; block_size]
+  for k in 0..block_size {
+    means[k] = pi * (F64(i32.wrap(start + k * stride)) / 2_147_483_648.0)
+  }
+
+  expect_block_matches_plain(max_eccentricity * (F64(shape) / 65_535.0), means)
+}
