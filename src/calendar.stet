@@ -1,0 +1,122 @@
+// The home world's calendar. Time is counted in local minutes, 60 to the local hour, from the first
+// midnight of year 1.
+
+// Together, these limits keep every minute under 2^53, so that an F64 holds it exactly.
+pub const max_year = 1_000_000
+pub const max_days_in_year = 100_000
+pub const max_hours_in_day = 1000
+pub const max_minute = max_year * (max_days_in_year + 1) * max_hours_in_day * 60
+
+pub type Year = Int where 1 <= it <= max_year
+pub type Days = Int where 1 <= it <= max_days_in_year
+pub type Hours = Int where 1 <= it <= max_hours_in_day
+pub type Minute = Int where 0 <= it <= max_minute
+
+pub data Month { name: Text, days: Days }
+
+// In each year that's a multiple of `period`, the month at this index has one more day.
+pub data Leap { month: Size, period: Year }
+
+pub type Calendar {
+  pub readonly hours_in_day: Hours,
+  pub readonly months: List<Month>,
+  pub readonly leap: Leap?,
+  common_days: Days,
+}
+  claim @common_days == @months.sum(month => month.days)
+  claim if @leap is some(leap) { leap.month < @months.size }
+
+// The month is an index into the calendar's months, and the day counts from 1.
+pub data Date { year: Int, month: Size, day: Int, minute_of_day: Int }
+
+// Returns none if the year would be empty or too long.
+pub fn Calendar.of(hours_in_day: Hours, take months: List<Month>, leap: Leap?) -> Calendar? {
+  require if leap is some(rule) { rule.month < months.size }
+
+  common_days = try Days.of(months.sum(month => month.days))
+  Calendar { hours_in_day, months, leap, common_days }
+}
+
+pub fn Calendar.minutes_in_day(self) -> Int { @hours_in_day * 60 }
+
+// Returns the first minute of a year, which may be the one after the last.
+pub fn Calendar.start_of(self, year: Int) -> Minute {
+  require 1 <= year <= max_year + 1
+
+  claim result == @days_before_year(year) * @hours_in_day * 60
+
+  leap_days = if @leap is some(leap) { (year - 1) / leap.period } else { 0 }
+  ((year - 1) * @common_days + leap_days) * @minutes_in_day()
+}
+
+pub fn Calendar.date(self, minute: Minute) -> Date {
+  // The date exists, and counting up to it from year 1 gives this very minute.
+  claim @has(result)
+  claim @minute_of(result) == minute
+
+  (year, day_of_year) = @split_years(minute / @minutes_in_day())
+  (month, day_of_month) = @split_months(year, day_of_year)
+  Date { year, month, day: day_of_month + 1, minute_of_day: minute % @minutes_in_day() }
+}
+
+// Returns the year of a day, and how many of that year's days come before it.
+fn Calendar.split_years(self, day: Minute) -> (Int, Int) {
+  claim result.0 >= 1 and 0 <= result.1 < @days_before_month(result.0, @months.size)
+  claim @days_before_year(result.0) + result.1 == day
+
+  leap = @leap else return (day / @common_days + 1, day % @common_days)
+  cycle_days = leap.period * @common_days + 1
+  day_of_cycle = day % cycle_days
+
+  // A cycle's last year is the long one, so its extra day doesn't begin another.
+  years = min(day_of_cycle / @common_days, leap.period - 1)
+  (day / cycle_days * leap.period + years + 1, day_of_cycle - years * @common_days)
+}
+
+// Returns the month of a day of the year, and how many of that month's days come before it.
+fn Calendar.split_months(self, year: Int, day_of_year: Int) -> (Size, Int) {
+  proved require year >= 1 and 0 <= day_of_year < @days_before_month(year, @months.size)
+
+  claim result.0 < @months.size and 0 <= result.1 < @days_in_month(year, result.0)
+  claim @days_before_month(year, result.0) + result.1 == day_of_year
+
+  var left = day_of_year
+  for index, month in @months {
+    invariant left >= 0 and @days_before_month(year, index) + left == day_of_year
+
+    is_long = @leap is some(leap) and leap.month == index and year % leap.period == 0
+    days = month.days + Int(is_long)
+    if left < days { return (index, left) }
+    left -= days
+  }
+
+  panic("a year is as long as its months")
+}
+
+// What a date means, for the claims above.
+
+spec fn Calendar.has(self, date: Date) -> Bool {
+  date.year >= 1
+    and date.month < @months.size
+    and 1 <= date.day <= @days_in_month(date.year, date.month)
+    and 0 <= date.minute_of_day < @hours_in_day * 60
+}
+
+spec fn Calendar.minute_of(self, date: Date) -> Int {
+  days = @days_before_year(date.year) + @days_before_month(date.year, date.month) + date.day - 1
+  days * @hours_in_day * 60 + date.minute_of_day
+}
+
+spec fn Calendar.days_in_month(self, year: Int, month: Int) -> Int {
+  @days_before_month(year, month + 1) - @days_before_month(year, month)
+}
+
+spec fn Calendar.days_before_month(self, year: Int, month: Int) -> Int {
+  has_leap_day = @leap is some(leap) and year % leap.period == 0 and leap.month < month
+  @months[..month].sum(earlier => earlier.days) + Int(has_leap_day)
+}
+
+spec fn Calendar.days_before_year(self, year: Int) -> Int {
+  leap_days = if @leap is some(leap) { (year - 1) / leap.period } else { 0 }
+  (year - 1) * @months.sum(month => month.days) + leap_days
+}
