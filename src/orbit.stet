@@ -1,0 +1,72 @@
+// Fixed elliptical orbits, and where a body is on one at a given minute.
+import math { tau }
+import ./kepler { Eccentricity }
+import ./space { Vector }
+
+// An orbit as an astronomer gives it. The angles are in degrees.
+pub data Elements {
+  distance: F64,  // the semi-major axis
+  period: F64,    // in minutes
+  eccentricity: Eccentricity = 0.0,
+  inclination: F64 = 0.0,
+  node: F64 = 0.0,       // the longitude of the ascending node
+  periapsis: F64 = 0.0,  // the argument of periapsis
+  phase: F64 = 0.0,      // the mean anomaly at the epoch
+}
+
+pub fn Elements.nearest(self) -> F64 { @distance * (1.0 - @eccentricity) }
+pub fn Elements.farthest(self) -> F64 { @distance * (1.0 + @eccentricity) }
+
+// The same orbit, with all that doesn't depend on the date worked out.
+pub type Orbit {
+  pub readonly eccentricity: Eccentricity,
+  turns_per_minute: F64,
+  periapsis_minute: F64,
+  major_axis: Vector,  // from the ellipse's center to its periapsis
+  minor_axis: Vector,  // from its center to where the body is a quarter turn later
+}
+
+pub fn Orbit.new(elements: Elements, epoch: Int) -> Orbit {
+  e = elements.eccentricity
+  Orbit {
+    eccentricity: e,
+    turns_per_minute: 1.0 / elements.period,
+    periapsis_minute: F64(epoch) - elements.phase / 360.0 * elements.period,
+    major_axis: in_plane(elements, elements.periapsis).times(elements.distance),
+    minor_axis: in_plane(elements, elements.periapsis + 90.0)
+      .times(elements.distance * (1.0 - e * e).sqrt()),
+  }
+}
+
+// Returns the direction in the orbit's plane that's this many degrees past the ascending node.
+fn in_plane(elements: Elements, degrees: F64) -> Vector {
+  (angle, node, tilt) =
+    (degrees.to_radians(), elements.node.to_radians(), elements.inclination.to_radians())
+  (along, across) = (angle.cos(), angle.sin())
+  Vector {
+    x: along * node.cos() - across * tilt.cos() * node.sin(),
+    y: along * node.sin() + across * tilt.cos() * node.cos(),
+    z: across * tilt.sin(),
+  }
+}
+
+// Returns the path that the orbit's center seems to follow, as seen from the body.
+pub fn Orbit.seen_from_body(self) -> Orbit {
+  Orbit { ..self, major_axis: @major_axis.times(-1.0), minor_axis: @minor_axis.times(-1.0) }
+}
+
+// Returns an angle from -π to π. Whole turns are dropped exactly, before any rounding by π.
+pub inline fn Orbit.mean_anomaly(self, minute: F64) -> F64 {
+  turns = (minute - @periapsis_minute) * @turns_per_minute
+  tau * (turns - turns.round_half_even())
+}
+
+// Returns where the body is, from what it orbits, given its eccentric anomaly's sine and cosine.
+pub inline fn Orbit.offset(self, sine: F64, cosine: F64) -> Vector {
+  @major_axis.times(cosine - @eccentricity).plus(@minor_axis.times(sine))
+}
+
+pub fn Orbit.offset_at(self, minute: Int) -> Vector {
+  solution = kepler.solve(@eccentricity, @mean_anomaly(F64(minute)))
+  @offset(solution.sine, solution.cosine)
+}
