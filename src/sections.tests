@@ -1,0 +1,42 @@
+fn complaint(text: Str) -> (Int?, Text) {
+  _ = parse(text) catch mistake { return (mistake.line, mistake.message) }
+  (none, "accepted")
+}
+
+test "comments, blank lines, spacing and a byte-order mark don't matter" {
+  expect parse("\u{feff}# Notes\r\n\r\nsun  The\tOld Éye # bright\r\n    radius 5\r\n") == [
+    Section {
+      line: 3,
+      kind: :sun,
+      name: "The Old Éye",
+      fields: [Field { line: 4, key: "radius", value: "5" }],
+    },
+  ]
+}
+
+test "a line that doesn't belong is pointed out" {
+  expect complaint("radius 5")
+    == (1, "expected sun, planet, moon, calendar or almanac, not `radius`")
+  expect complaint("\nmoon") == (2, "this moon needs a name")
+  expect complaint("calendar Old") == (1, "`calendar` goes on a line by itself")
+  expect complaint("sun A\nperiod 5") == (2, "A can't have `period`. It can have: radius")
+  expect complaint("sun A\nradius") == (2, "`radius` needs a value")
+  expect complaint("sun A\nradius 5\nradius 6") == (3, "`radius` was already given on line 2")
+  expect complaint("sun A\u{1b}[2J") == (1, "this line has a control character")
+  expect complaint("calendar\nmonth A 1\nmonth B 1") == (none, "accepted")
+}
+
+test "a section that's needed once can't be missing or repeated" {
+  expect only(parse("calendar\nsun A"), :sun).name == "A"
+  expect only(parse("calendar"), :sun) fails Mistake { line: none, .. }
+  expect only(parse("sun A\nsun B"), :sun) fails Mistake { line: some(2), .. }
+}
+
+fn field_of(value: Str) -> Field { Field { line: 1, key: "x", value } }
+
+test "a number has to be in its range" {
+  expect field_of("2.5e1").number(0.0, 25.0) == 25.0 and field_of("9").count(9) == 9
+  bad = field_of(each("26", "-1", "nan", "inf", "1e999", "1,5", "1 2"))
+  expect bad.number(0.0, 25.0) fails Mistake { .. }
+  expect bad.count(25) fails Mistake { .. }
+}
