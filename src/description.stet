@@ -1,0 +1,179 @@
+// Turns an author's description into a Sky, or says what's wrong with it. README.md has the format.
+import ./calendar { Calendar, Leap, Month }
+import ./kepler { Eccentricity }
+import ./orbit { Elements, Orbit }
+import ./sections { Field, Mistake, Section }
+import ./sky { Body, Role, Sky }
+
+const km_in_au = 149_597_870.7
+
+// These are far beyond any solar system. They keep the geometry's squares and quotients finite.
+const min_km = 0.001
+const max_km = 1e15
+const min_period_days = 0.001
+const max_period_days = 1e12
+
+// A planet or a moon, as its author sees it.
+data Orbiter { section: Section, radius: F64, elements: Elements }
+
+pub fn parse(text: Str) -> Sky {
+  all = sections.parse(text)
+  check_names(all)
+  almanac = sections.only(all, :almanac)
+  dates = sections.only(all, :calendar)
+  sun = sections.only(all, :sun)
+  local = read_calendar(dates)
+  sun_radius = read_length(sun.required("radius"))
+  epoch = if almanac.get("epoch") is some(field) { field.count(calendar.max_year) } else { 1 }
+  start = local.start_of(epoch)
+
+  planets =
+    all.filter(section => section.kind == :planet).map(section => read_orbiter(section, local))
+  home = find_planet(planets, almanac.required("home"))
+  sun_orbit = Orbit(home.elements, start).seen_from_body()
+  var bodies: List<Body> = [
+    Body { name: sun.name, role: :sun, radius: sun_radius, orbit: sun_orbit, center: none },
+  ]
+  for planet in planets {
+    if planet.elements.nearest() <= sun_radius + planet.radius {
+      fail planet.section.mistake(
+        "{planet.section.name} would hit {sun.name} at its closest approach"
+      )
+    }
+
+    if planet.section.name != home.section.name {
+      bodies.push(planet.body(:planet, sky.sun, start))
+    }
+  }
+
+  for section in all.filter(section => section.kind == :moon) {
+    moon = read_orbiter(section, local)
+    planet = find_planet(planets, section.required("orbits"))
+    check_moon_is_clear(moon, planet, sun.name, sun_radius)
+    center = bodies.find_where(body => body.name == planet.section.name)
+    bodies.push(moon.body(if center is none { :home_moon } else { :distant_moon }, center, start))
+  }
+
+  Sky {
+    home_name: home.section.name,
+    home_radius: home.radius,
+    bodies,
+    calendar: local,
+    era: dates.get("era")?.value,
+    epoch,
+    conjunction_degrees: almanac.number_or("conjunction", 1.0, 0.001, 90.0),
+    full_percent: almanac.number_or("full", 99.0, 50.0, 100.0),
+  }
+}
+
+fn Orbiter.body(self, role: Role, center: Size?, epoch_minute: Int) -> Body {
+  Body { name: @section.name, role, radius: @radius, orbit: Orbit(@elements, epoch_minute), center }
+}
+
+fn check_names(all: [Section]) {
+  var names = Set<Text>()
+  for section in all.filter(section => section.kind.is_named) {
+    if names.has(section.name) { fail section.mistake("two bodies are named {section.name}") }
+    names.add(section.name)
+  }
+}
+
+fn find_planet(planets: [Orbiter], field: Field) -> read Orbiter {
+  planets.first_where(planet => planet.section.name == field.value)
+    else fail field.mistake("`{field.key}` has to name a planet, and {field.value} isn't one")
+}
+
+fn check_moon_is_clear(moon: Orbiter, planet: Orbiter, sun_name: Str, sun_radius: F64) {
+  (name, planet_name) = (moon.section.name, planet.section.name)
+  if moon.elements.nearest() <= planet.radius + moon.radius {
+    fail moon.section.mistake("{name} would hit {planet_name} at its closest approach")
+  }
+
+  if planet.elements.nearest() - moon.elements.farthest() <= sun_radius + moon.radius {
+    fail moon.section.mistake("{name} goes so far from {planet_name} that it could hit {sun_name}")
+  }
+}
+
+fn read_orbiter(section: Section, local: Calendar) -> Orbiter {
+  radius = read_length(section.required("radius"))
+  days = section.required("period").number(min_period_days, max_period_days)
+  elements = Elements {
+    distance: read_length(section.required("distance")),
+    period: days * F64(local.minutes_in_day()),
+    eccentricity: read_eccentricity(section),
+    inclination: section.number_or("inclination", 0.0, 0.0, 180.0),
+    node: section.number_or("node", 0.0, -360.0, 360.0),
+    periapsis: section.number_or("periapsis", 0.0, -360.0, 360.0),
+    phase: section.number_or("phase", 0.0, -360.0, 360.0),
+  }
+
+  Orbiter { section, radius, elements }
+}
+
+fn read_length(field: Field) -> F64 {
+  (digits, unit) = field.value.cut(' ')
+  km_in_unit: F64? = match unit else "km" {
+    "km" => 1.0
+    "au" => km_in_au
+    else => none
+  }
+
+  if digits.to_float() is some(number)
+      and km_in_unit is some(scale)
+      and min_km <= number * scale <= max_km {
+    return number * scale
+  }
+
+  fail field.mistake(
+    "`{field.key}` needs a length such as `6400` or `1.5 au`, from {min_km} to {max_km} km, not `{field.value}`"
+  )
+}
+
+fn read_eccentricity(section: Section) -> Eccentricity {
+  field = section.get("eccentricity") else return 0.0
+  limit = kepler.max_eccentricity
+  if field.value.to_float() is some(e) and e > limit {
+    reason = if e >= 1.0 {
+      "From 1 up, an orbit isn't an ellipse, and the body never comes back"
+    } else {
+      "Near the closest approach, any error in Kepler's equation would be magnified over 100 times"
+    }
+
+    fail field.mistake(
+      "{section.name}'s orbit is too elongated to solve reliably: its eccentricity is {field.value}, and the limit is {limit}. {reason}"
+    )
+  }
+
+  field.number(0.0, limit)
+}
+
+fn read_calendar(section: Section) -> Calendar {
+  hours = if section.get("hours") is some(field) {
+    field.count(calendar.max_hours_in_day)
+  } else {
+    24
+  }
+
+  _ = section.required("month")
+  var months = List<Month>()
+  for field in section.fields.filter(field => field.key == "month") {
+    (name, some(digits)) = field.value.cut_last(' ')
+      else fail field.mistake("`month` needs a name and its days, as in `month Thaw 30`")
+    days = Field { ..field, value: digits }.count(calendar.max_days_in_year)
+    if months.any(month => month.name == name) { fail field.mistake("two months are named {name}") }
+    months.push(Month { name, days })
+  }
+
+  leap: Leap? = if section.get("leap") is some(field) { read_leap(field, months) } else { none }
+  Calendar.of(hours, months, leap)
+    else fail section.mistake("a year can have at most {calendar.max_days_in_year} days")
+}
+
+fn read_leap(field: Field, months: [Month]) -> Leap {
+  (rest, last_word) = field.value.cut_last(' ')
+  (some(name), some(digits)) = (rest.strip_suffix(" every"), last_word)
+    else fail field.mistake("`leap` needs a month and a number of years, as in `leap Thaw every 4`")
+  month =
+    months.find_where(each => each.name == name) else fail field.mistake("no month is named {name}")
+  Leap { month, period: Field { ..field, value: digits }.count(calendar.max_year) }
+}

@@ -1,0 +1,79 @@
+import ./examples { circles, moon, planet }
+import ./space { Vector }
+
+fn complaint(text: Str) -> Text {
+  _ = parse(text) catch mistake { return "{mistake.line else 0}: {mistake.message}" }
+  "accepted"
+}
+
+fn changed(old_text: Str, new_text: Str) -> Text { complaint(circles.replace(old_text, new_text)) }
+
+test "the sample has ten bodies, counting the home world" {
+  ilmere = parse(examples.sample())
+  expect ilmere.home_name == "Ilmere" and ilmere.epoch == 401 and ilmere.era == "AF"
+  expect ilmere.bodies.map(body => body.name).join(", ")
+    == "Aurel, Cinder, Veil, Marrow, Old King, Lantern, Exile, Sela, Korrin"
+  expect ilmere.calendar.leap == Leap { month: 3, period: 4 }
+  expect ilmere.calendar.months[4] == Month { name: "Long Gold", days: 46 }
+}
+
+test "bodies are placed from the home world, whatever order they're described in" {
+  text = moon("Pip", "Mars", 9000.0, 1.0) + planet("Mars", 2.0, 900.0, "phase 90") + circles
+  seen = parse(text)
+  expect seen.bodies.map(body => body.role) == [:sun, :planet, :distant_moon, :home_moon]
+  au = 149_597_870.7
+  for index, (x, y) in [(-au, 0.0), (-au, 2.0 * au), (9000.0 - au, 2.0 * au), (384_400.0, 0.0)] {
+    expect seen.position(index, 0).minus(Vector { x, y, z: 0.0 }).length() < 0.001
+  }
+}
+
+test "phases are for the epoch, and periods are in local days" {
+  seen = parse(
+    circles.replace("home Earth", "home Earth\nepoch 8").replace("calendar", "calendar\nhours 10")
+  )
+  start = 7 * 360 * 600
+  expect (seen.position(1, start).x - 384_400.0).abs() < 0.001
+  expect (seen.position(sky.sun, start + 90 * 600).y + 149_597_870.7).abs() < 0.001
+}
+
+test "an orbit that's too elongated is refused with the reason" {
+  expect complaint(circles + planet("Comet", 30.0, 9e4, "eccentricity 0.99")) == "accepted"
+  expect complaint(circles + planet("Comet", 30.0, 9e4, "eccentricity 0.9901"))
+    == "21: Comet's orbit is too elongated to solve reliably: its eccentricity is 0.9901, and the "
+      + "limit is 0.99. Near the closest approach, any error in Kepler's equation would be "
+      + "magnified over 100 times"
+  expect complaint(circles + "eccentricity 1").ends_with("the body never comes back")
+  expect complaint(circles + "eccentricity -0.1")
+    == "17: `eccentricity` needs a number from 0 to 0.99, not `-0.1`"
+}
+
+test "bodies that would collide with what they orbit are refused" {
+  expect complaint(circles + "eccentricity 0.98")
+    == "12: Luna would hit Earth at its closest approach"
+  expect changed("1 au", "700000") == "8: Earth would hit Sol at its closest approach"
+  expect changed("384400", "1 au") == "12: Luna goes so far from Earth that it could hit Sol"
+}
+
+test "names have to be distinct, and to refer to something" {
+  expect changed("moon Luna", "moon Sol") == "12: two bodies are named Sol"
+  expect changed("Fall", "Spring") == "5: two months are named Spring"
+  expect changed("home Earth", "home Luna") == "2: `home` has to name a planet, and Luna isn't one"
+  expect changed("orbits Earth", "orbits Sol")
+    == "13: `orbits` has to name a planet, and Sol isn't one"
+  expect changed("calendar", "calendar\nleap May every 4") == "4: no month is named May"
+}
+
+test "missing and malformed values are pointed out" {
+  expect complaint("") == "0: there's no `almanac` section"
+  expect changed("period 360", "") == "8: Earth needs a line for `period`"
+  expect changed("month", "#") == "3: the calendar needs a line for `month`"
+  expect changed("period 360", "period 0").starts_with("11: `period` needs a number from 0.001")
+  expect changed("1 au", each("1 mile", "au", "0", "1e308 au"))
+    .starts_with("10: `distance` needs a length")
+  expect changed("Fall 180", "Fall").starts_with("5: `month` needs a name and its days")
+  expect changed("Fall 180", "Fall 0").starts_with("5: `month` needs a whole number")
+  expect changed("Fall 180", "Fall 99999") == "3: a year can have at most 100000 days"
+  expect changed("calendar", "calendar\nleap Fall 4").starts_with("4: `leap` needs a month")
+  expect changed("calendar", "calendar\nleap Fall every 0")
+    .starts_with("4: `leap` needs a whole number")
+}
