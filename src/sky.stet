@@ -5,6 +5,7 @@
 // from subtracting two huge distances.
 import ./calendar { Calendar, Year }
 import ./orbit { Orbit }
+import ./shadow { Ball }
 import ./space { Vector }
 
 // The sun's index among the bodies.
@@ -19,6 +20,8 @@ pub data Body {
   orbit: Orbit,
   center: Size?,  // the index of the body that it goes around, or none for the home world
 }
+
+pub inline fn Body.at(self, center: Vector) -> Ball { Ball { center, radius: @radius } }
 
 pub data Sky {
   home_name: Text,

@@ -1,0 +1,93 @@
+// What counts as an event. Each thing to watch for has a margin at every moment, which is 0 or more
+// while it's happening and greatest at its height.
+//
+// The `inline` functions here are the arithmetic that the fast and plain searches have in common.
+import ./shadow { Ball, Shadow }
+import ./sky { Sky }
+import ./space { Vector }
+
+// Each number is the index of a body in the sky.
+pub type Watch =
+  | solar_eclipse(moon: Size)
+  | lunar_eclipse(moon: Size)
+  | double_full_moon(first: Size, second: Size)
+  | conjunction(first: Size, second: Size)
+
+// Lists all that can happen in a sky, with each pair of bodies once.
+pub fn all_in(seen: Sky) -> List<Watch> {
+  var watches = List<Watch>()
+  for second, body in seen.bodies {
+    if body.role == :home_moon {
+      watches.push(:solar_eclipse(second))
+      watches.push(:lunar_eclipse(second))
+    }
+
+    for first, other in seen.bodies[..second] {
+      if other.role == :home_moon and body.role == :home_moon {
+        watches.push(:double_full_moon(first, second))
+      }
+
+      // A distant planet and its moons are always close together, so that's no event.
+      is_family =
+        body.role == :distant_moon and (body.center == first or body.center == other.center)
+      if other.role != :sun and not is_family { watches.push(:conjunction(first, second)) }
+    }
+  }
+
+  watches
+}
+
+// A sky's sizes and thresholds, in the form that the margins need.
+pub type Gauge { sun_radius: F64, home_radius: F64, conjunction_cosine: F64, full_fraction: F64 }
+
+pub fn Gauge.new(seen: Sky) -> Gauge {
+  Gauge {
+    sun_radius: seen.bodies[sky.sun].radius,
+    home_radius: seen.home_radius,
+    conjunction_cosine: seen.conjunction_degrees.to_radians().cos(),
+    full_fraction: seen.full_percent / 100.0,
+  }
+}
+
+pub inline fn Gauge.shadow_on_home(self, sun: Vector, moon: Ball) -> Shadow {
+  Shadow(Ball { center: sun, radius: @sun_radius }, moon, @home())
+}
+
+pub inline fn Gauge.shadow_on_moon(self, sun: Vector, moon: Ball) -> Shadow {
+  Shadow(Ball { center: sun, radius: @sun_radius }, @home(), moon)
+}
+
+inline fn Gauge.home(self) -> Ball { Ball { center: space.origin, radius: @home_radius } }
+
+pub inline fn Gauge.double_full_margin(self, first_lit: F64, second_lit: F64) -> F64 {
+  (if first_lit < second_lit { first_lit } else { second_lit }) - @full_fraction
+}
+
+// This takes the directions of the two bodies, and not their positions.
+pub inline fn Gauge.conjunction_margin(self, first: Vector, second: Vector) -> F64 {
+  first.dot(second) - @conjunction_cosine
+}
+
+// Returns how much of a moon's disk is lit, from 0 to 1.
+pub inline fn lit_fraction(sun: Vector, moon: Vector) -> F64 {
+  0.5 + 0.5 * moon.minus(sun).direction().dot(moon.direction())
+}
+
+// Returns a watch's margin, given a function that says where each body is.
+pub fn Gauge.margin(self, seen: Sky, watch: Watch, position: fn(Size) -> Vector) -> F64 {
+  match watch {
+    :solar_eclipse(moon) => {
+      @shadow_on_home(position(sky.sun), seen.bodies[moon].at(position(moon))).reach()
+    }
+    :lunar_eclipse(moon) => {
+      @shadow_on_moon(position(sky.sun), seen.bodies[moon].at(position(moon))).reach()
+    }
+    :double_full_moon(first, second) => {
+      sun = position(sky.sun)
+      @double_full_margin(lit_fraction(sun, position(first)), lit_fraction(sun, position(second)))
+    }
+    :conjunction(first, second) => {
+      @conjunction_margin(position(first).direction(), position(second).direction())
+    }
+  }
+}
