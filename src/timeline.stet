@@ -1,0 +1,38 @@
+// The moments at which the sky is looked at.
+import ./calendar { Minute }
+
+// The minutes from one look to the next.
+pub type Stride = Int where 1 <= it <= calendar.max_minute
+
+// Both `first` and `last` are looked at, so the final stride may be a short one.
+pub data Timeline { first: Minute, last: Minute, stride: Stride } where first <= last
+
+pub fn Timeline.steps(self) -> Size { (@last - @first).ceil_div(@stride) + 1 }
+
+pub fn Timeline.minute(self, step: Size) -> Minute {
+  require step < @steps()
+
+  claim @first <= result <= @last
+
+  min(@first + step * @stride, @last)
+}
+
+// Whatever lasts a whole stride is looked at, and so is whatever is under way at either end.
+pub proof fn no_stride_is_skipped(timeline: Timeline, step: Size) {
+  require step + 1 < timeline.steps()
+
+  claim 0 < timeline.minute(step + 1) - timeline.minute(step) <= timeline.stride
+  claim timeline.minute(0) == timeline.first
+  claim timeline.minute(timeline.steps() - 1) == timeline.last
+}
+
+// An unbroken stretch of steps at which something is happening. `peak` is the first of them that
+// has the greatest margin.
+pub data Run { first: Size, last: Size, peak: Size, margin: F64 } where first <= peak <= last
+
+test "the last minute is looked at once, whether or not a stride lands on it" {
+  uneven = Timeline { first: 100, last: 250, stride: 60 }
+  expect List.filled_by(uneven.steps(), step => uneven.minute(step)) == [100, 160, 220, 250]
+  expect Timeline { first: 100, last: 220, stride: 60 }.steps() == 3
+  expect Timeline { first: 5, last: 5, stride: 60 }.steps() == 1
+}
