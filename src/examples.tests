@@ -1,4 +1,5 @@
 // Descriptions that several modules' tests use.
+import ./orbit { Elements }
 
 pub const ilmere: [u8] = embed "../skies/ilmere.sky"
 
@@ -33,4 +34,63 @@ pub fn planet(name: Str, au: F64, days: F64, more: Str = "") -> Text {
 
 pub fn moon(name: Str, orbits: Str, km: F64, days: F64, more: Str = "") -> Text {
   "moon {name}\norbits {orbits}\nradius 500\ndistance {km} km\nperiod {days}\n{more}\n"
+}
+
+// Orbits for generated skies. They're quick and only a little tilted, so that a lot happens.
+pub data Shape {
+  size: u8,
+  period: u8,
+  eccentricity: u8,
+  inclination: u8,
+  node: u8,
+  periapsis: u8,
+  phase: u8,
+}
+
+// A home world with two moons, and another planet with one.
+pub data Shapes { home: Shape, moons: [Shape; 2], planet: Shape, distant_moon: Shape }
+
+// Returns the elements of each of those five, in that order. A period is in minutes.
+pub fn Shapes.elements(self) -> [Elements; 5] {
+  [
+    @home.elements(1.5e8, 20.0, 0.9),
+    @moons[0].elements(2e5, 2.0, 0.9),
+    @moons[1].elements(1e5, 1.0, 0.9),
+    @planet.elements(3.1e8, 50.0, 0.99),
+    @distant_moon.elements(1e6, 3.0, 0.99),
+  ]
+}
+
+fn Shape.elements(self, least_km: F64, least_days: F64, max_eccentricity: F64) -> Elements {
+  Elements {
+    distance: least_km * (1.0 + F64(@size) / 255.0),
+    period: least_days * (1.0 + F64(@period) / 100.0) * 1440.0,
+    eccentricity: max_eccentricity * (F64(@eccentricity) / 255.0),
+    inclination: F64(@inclination) / 32.0,
+    node: F64(@node) * 1.41,
+    periapsis: F64(@periapsis) * 1.41,
+    phase: F64(@phase) * 1.41,
+  }
+}
+
+// The sun's radius is 696,000 km, a planet's is 6,000 and a moon's is 1,500.
+pub fn Shapes.description(self) -> Text {
+  headings = [
+    "planet Home",
+    "moon A\norbits Home",
+    "moon B\norbits Home",
+    "planet Far",
+    "moon C\norbits Far",
+  ]
+  var text =
+    "almanac\nhome Home\nconjunction 5\nfull 95\ncalendar\nmonth Only 30\nsun Sol\nradius 696000\n"
+  for index, given in @elements() {
+    radius = if headings[index].starts_with("planet") { 6000 } else { 1500 }
+    text.add("{headings[index]}\nradius {radius}\ndistance {given.distance}\n")
+    text.add("period {given.period / 1440.0}\neccentricity {given.eccentricity}\n")
+    text.add("inclination {given.inclination}\nnode {given.node}\n")
+    text.add("periapsis {given.periapsis}\nphase {given.phase}\n")
+  }
+
+  text
 }

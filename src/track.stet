@@ -1,0 +1,44 @@
+// Gathers the steps at which one thing is happening into runs, however the search splits up time.
+import ./timeline { Run }
+
+pub type Track { pub readonly runs: List<Run> }
+  // Runs are in order, and no two overlap or touch. So no event is listed twice, or in pieces.
+  claim every j in 0..@runs.size {
+    every i in 0..j { @runs[i].last + 1 < @runs[j].first }
+  }
+
+pub fn Track.new() -> Track { Track { runs: [] } }
+
+pub spec fn Track.covers(self, step: Int) -> Bool {
+  any run in @runs { run.first <= step <= run.last }
+}
+
+// Adds a run that's later than all the others, and joins it to the last one if they touch.
+pub fn Track.add(edit self, run: Run) {
+  require if @runs.last() is some(latest) { latest.last < run.first }
+
+  // No step is lost, and none is made up.
+  claim every step: Int {
+    @covers(step) == ((old self).covers(step) or run.first <= step <= run.last)
+  }
+
+  if edit @runs.last() is some(latest) and latest.last + 1 == run.first {
+    best = if run.margin > latest.margin { run } else { latest }
+    latest = Run { ..best, first: latest.first, last: run.last }
+  } else {
+    @runs.push(run)
+  }
+}
+
+test "runs that touch are joined, and keep the first of their highest peaks" {
+  var track = Track()
+  for (step, margin) in [(3, 0.1), (4, 0.5), (5, 0.5), (6, 0.2), (8, 0.0)] {
+    track.add(Run { first: step, last: step, peak: step, margin })
+  }
+
+  track.add(Run { first: 9, last: 20, peak: 12, margin: 0.3 })
+  expect track.runs == [
+    Run { first: 3, last: 6, peak: 4, margin: 0.5 },
+    Run { first: 8, last: 20, peak: 12, margin: 0.3 },
+  ]
+}
