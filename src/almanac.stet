@@ -1,0 +1,140 @@
+// The almanac's wording.
+import unicode
+import ./calendar { Date }
+import ./events { Event }
+import ./kepler
+import ./shadow { Depth }
+import ./sky { Sky }
+import ./timeline { Timeline }
+import ./watch { Gauge }
+
+// Passes the almanac to `add`, a piece at a time. The events are in the order of their peaks.
+pub fn write<E>(seen: Sky, times: Timeline, found: [Event], add: fn([u8]) fails E) {
+  add(preface(seen, times))
+  writer = Writer(seen)
+  var year = 0
+  for event in found {
+    date = seen.calendar.date(event.peak)
+    if date.year != year { add("\nYear {year_name(seen, date.year)}\n") }
+    year = date.year
+    add(writer.entry(event, date))
+  }
+
+  add("\n{found.size.with_noun("event", "events")}.\n")
+}
+
+fn preface(seen: Sky, times: Timeline) -> Text {
+  (first, last) = (seen.calendar.date(times.first).year, seen.calendar.date(times.last).year)
+  years = if first == last { "year" } else { "years {first} to" }
+  step = times.stride.with_noun("minute", "minutes")
+  """
+    The Almanac of {seen.home_name}, for the {years} {year_name(seen, last)}
+
+    Warning: the time step is {step}. Events shorter than that may be missed,
+    and two of a kind with a shorter gap between them may be listed as one.
+
+    Each entry is dated at its height, and then says when it begins and ends.
+    An eclipse of {seen.bodies[sky.sun].name} is listed if it's seen from anywhere on {seen.home_name}.
+    A full moon is at least {seen.full_percent}% lit, and a conjunction is within {seen.conjunction_degrees}°.
+    Kepler's equation is solved to within {kepler.tolerance} radians.
+
+    """
+}
+
+fn year_name(seen: Sky, year: Int) -> Text {
+  if seen.era is some(era) { "{year} {era}" } else { "{year}" }
+}
+
+table solar_kind(depth: Depth) -> Str {
+  :all_in_umbra or :umbra => "Total"
+  :antumbra               => "Annular"
+  :penumbra               => "Partial"
+}
+
+table lunar_kind(depth: Depth) -> Str {
+  :all_in_umbra          => "Total"
+  :umbra                 => "Partial"
+  :antumbra or :penumbra => "Penumbral"
+}
+
+type Writer {
+  seen: read Sky,
+  gauge: Gauge,
+  day_width: Int,
+  hour_width: Int,
+  month_padding: List<Text>,  // the spaces that make each month's name as wide as the widest
+}
+
+fn Writer.new(seen: Sky) -> Writer {
+  months = seen.calendar.months
+  widest =
+    months.map(month => unicode.display_width(month.name)).max() else panic("a year has a month")
+  most_days = months.map(month => month.days).max() else panic("a year has a month")
+  Writer {
+    seen,
+    gauge: Gauge(seen),
+    day_width: "{most_days + 1}".size,
+    hour_width: max("{seen.calendar.hours_in_day - 1}".size, 2),
+    month_padding: months.map(month => " ".repeat(widest - unicode.display_width(month.name))),
+  }
+}
+
+fn Writer.entry(self, event: Event, date: Date) -> Text {
+  day = "{date.day}".pad_start(@day_width)
+  when = "{day} {@seen.calendar.months[date.month].name} {date.year}{@month_padding[date.month]}"
+  "  {when}  {@clock(date)}  {@sight(event)} ({@span(event)})\n"
+}
+
+// Says what's seen at the event's height.
+fn Writer.sight(self, event: Event) -> Text {
+  bodies = @seen.bodies
+  sun = @seen.position(sky.sun, event.peak)
+  sun_name = bodies[sky.sun].name
+  match event.watched {
+    :solar_eclipse(moon) => {
+      depth = @gauge.shadow_on_home(sun, bodies[moon].at(@seen.position(moon, event.peak))).depth()
+      "{solar_kind(depth)} eclipse of {sun_name} by {bodies[moon].name}"
+    }
+    :lunar_eclipse(moon) => {
+      depth = @gauge.shadow_on_moon(sun, bodies[moon].at(@seen.position(moon, event.peak))).depth()
+      "{lunar_kind(depth)} eclipse of {bodies[moon].name}"
+    }
+    :double_full_moon(first, second) => {
+      lit = [first, second].map(moon => {
+        percent = 100.0 * watch.lit_fraction(sun, @seen.position(moon, event.peak))
+        "{bodies[moon].name} {percent.to_fixed(1)}%"
+      })
+
+      "Double full moon, {lit[0]} and {lit[1]} lit"
+    }
+    :conjunction(first, second) => {
+      (a, b) = (@seen.position(first, event.peak), @seen.position(second, event.peak))
+      gap = "{a.degrees_from(b).to_fixed(2)}° apart"
+      glare = "{a.degrees_from(sun).to_fixed(0)}° from {sun_name}"
+      "Conjunction of {bodies[first].name} and {bodies[second].name}, {gap}, {glare}"
+    }
+  }
+}
+
+// Says when an event begins and ends, with as much of the dates as it takes to tell them apart.
+fn Writer.span(self, event: Event) -> Text {
+  (first, last) = (@seen.calendar.date(event.begins), @seen.calendar.date(event.ends))
+  begins = if event.began_earlier { "before this almanac" } else { @moment(first, last) }
+  ends = if event.ends_later { "after this almanac" } else { @moment(last, first) }
+  "{begins} to {ends}"
+}
+
+fn Writer.moment(self, date: Date, other: Date) -> Text {
+  month = @seen.calendar.months[date.month].name
+  if date.year != other.year {
+    "{date.day} {month} {date.year} {@clock(date)}"
+  } else if (date.month, date.day) != (other.month, other.day) {
+    "{date.day} {month} {@clock(date)}"
+  } else {
+    @clock(date)
+  }
+}
+
+fn Writer.clock(self, date: Date) -> Text {
+  "{(date.minute_of_day / 60).zero_pad(@hour_width)}:{(date.minute_of_day % 60).zero_pad(2)}"
+}

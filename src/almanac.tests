@@ -1,0 +1,50 @@
+import ./description
+import ./examples { circles, moon, planet }
+import ./watch { Watch }
+
+const day = 24 * 60
+
+fn entry_for(text: Str, watched: Watch, begins: Int, peak: Int, ends: Int) -> Text {
+  seen = description.parse(text)
+  event = Event { watched, begins, peak, ends, began_earlier: false, ends_later: false }
+  Writer(seen).entry(event, seen.calendar.date(peak)).trim()
+}
+
+fn sight_at(text: Str, watched: Watch, minute: Int) -> Text {
+  entry = entry_for(text, watched, minute, minute, minute)
+  entry[(entry.find(':') else panic("an entry has a time")) + 5..].cut_text(" (").0
+}
+
+test "an eclipse is named for how deep it is" {
+  expect sight_at(circles, :lunar_eclipse(1), 0) == "Total eclipse of Luna"
+  expect sight_at(circles, :lunar_eclipse(1), 80) == "Partial eclipse of Luna"
+  expect sight_at(circles, :lunar_eclipse(1), 150) == "Penumbral eclipse of Luna"
+  expect sight_at(circles, :solar_eclipse(1), 15 * day) == "Annular eclipse of Sol by Luna"
+  expect sight_at(circles, :solar_eclipse(1), 15 * day + 150) == "Partial eclipse of Sol by Luna"
+  expect sight_at(circles.replace("384400", "360000"), :solar_eclipse(1), 15 * day)
+    == "Total eclipse of Sol by Luna"
+}
+
+test "a double full moon says how full, and a conjunction how close and how far from the sun" {
+  expect sight_at(circles + moon("Mene", "Earth", 2e5, 9.0, "phase 10"), :double_full_moon(1, 2), 0)
+    == "Double full moon, Luna 100.0% and Mene 99.2% lit"
+  expect sight_at(circles + "phase 0.25\n" + planet("Mars", 2.0, 900.0), :conjunction(1, 2), 0)
+    == "Conjunction of Mars and Luna, 0.25° apart, 180° from Sol"
+}
+
+test "a span has dates if it crosses midnight, and years if it crosses the new year" {
+  expect entry_for(circles, :lunar_eclipse(1), 30 * day - 5, 30 * day, 30 * day + 61)
+    == "31 Spring 1  00:00  Total eclipse of Luna (30 Spring 23:55 to 31 Spring 01:01)"
+  expect entry_for(circles, :lunar_eclipse(1), 360 * day - 9, 360 * day - 1, 360 * day)
+    == "180 Fall 1    23:59  Total eclipse of Luna (180 Fall 1 23:51 to 1 Spring 2 00:00)"
+}
+
+test "a long day has a wider clock" {
+  expect entry_for(
+    circles.replace("calendar", "calendar\nhours 300"),
+    :lunar_eclipse(1),
+    0,
+    1,
+    17_999,
+  ) == "1 Spring 1  000:01  Total eclipse of Luna (000:00 to 299:59)"
+}
