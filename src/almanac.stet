@@ -6,11 +6,11 @@ import ./kepler
 import ./shadow { Depth }
 import ./sky { Sky }
 import ./timeline { Timeline }
-import ./watch { Gauge }
+import ./watch { Gauge, Topic }
 
 // Passes the almanac to `add`, a piece at a time. The events are in the order of their peaks.
-pub fn write<E>(seen: Sky, times: Timeline, found: [Event], add: fn([u8]) fails E) {
-  add(preface(seen, times))
+pub fn write<E>(seen: Sky, times: Timeline, only: Topic?, found: [Event], add: fn([u8]) fails E) {
+  add(preface(seen, times, only))
   writer = Writer(seen)
   var year = 0
   for event in found {
@@ -23,12 +23,13 @@ pub fn write<E>(seen: Sky, times: Timeline, found: [Event], add: fn([u8]) fails 
   add("\n{found.size.with_noun("event", "events")}.\n")
 }
 
-fn preface(seen: Sky, times: Timeline) -> Text {
+fn preface(seen: Sky, times: Timeline, only: Topic?) -> Text {
   (first, last) = (seen.calendar.date(times.first).year, seen.calendar.date(times.last).year)
   years = if first == last { "year" } else { "years {first} to" }
   step = times.stride.with_noun("minute", "minutes")
+  scope = if only is some(topic) { " ({topic.title} only)" } else { "" }
   """
-    The Almanac of {seen.home_name}, for the {years} {year_name(seen, last)}
+    The Almanac of {seen.home_name}, for the {years} {year_name(seen, last)}{scope}
 
     Warning: the time step is {step}. Events shorter than that may be missed,
     and two of a kind with a shorter gap between them may be listed as one.

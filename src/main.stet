@@ -10,7 +10,7 @@ import ./description
 import ./events
 import ./sky { Sky }
 import ./timeline { Stride, Timeline }
-import ./watch
+import ./watch { Topic }
 
 // Writes an almanac of eclipses, conjunctions and double full moons for the solar system in FILE.
 data Options {
@@ -18,11 +18,16 @@ data Options {
   from: Year?,        // the first year, if it isn't the description's epoch
   years: Year = 100,  // how many years to cover
   step: Stride = 60,  // how often to check the sky, in local minutes
+  only: Topic?,       // list just one kind of event
   plain: Bool,        // search one date at a time, which is slower and finds the same events
 }
 
 Options is cli.Cli {
-  file as "FILE", from as "--from YEAR", years as "--years N", step as "--step MINUTES"
+  file as "FILE",
+  from as "--from YEAR",
+  years as "--years N",
+  step as "--step MINUTES",
+  only as "--only"
 }
 
 // Returns none if the years asked for run past the calendar's last.
@@ -54,8 +59,10 @@ fn main() -> u8 {
     2,
     "the almanac can't go past the year {calendar.max_year}, so ask for fewer --years",
   )
-  found = events.find(seen, watch.all_in(seen), times, if options.plain { :plain } else { :fast })
-  io.with_stdout(add => almanac.write(seen, times, found, add)) catch e {
+  watches =
+    watch.all_in(seen).filter(watched => options.only is none or options.only == watched.topic())
+  found = events.find(seen, watches, times, if options.plain { :plain } else { :fast })
+  io.with_stdout(add => almanac.write(seen, times, options.only, found, add)) catch e {
     return refuse(3, "the output is incomplete: {e}")
   }
 

@@ -59,6 +59,28 @@ test "the almanac starts at the epoch, and names the era" with scenarios {
   })
 }
 
+fn entries(arguments: Str) -> List<Text> {
+  run_command(arguments).stdout.lines().filter(line => line.starts_with("  ")).map(line => "{line}")
+}
+
+test "--only keeps just the entries of one kind" with scenarios {
+  with_tool(() => {
+    command = "ilmere.sky --years 1 --step 300"
+    all = entries(command)
+    for (topic, words) in [
+      ("eclipses", "eclipse of"),
+      ("full-moons", "Double full"),
+      ("conjunctions", "Conjunction"),
+    ] {
+      kept = entries("{command} --only {topic}")
+      expect not kept.is_empty() and kept == all.filter(line => line.contains(words))
+    }
+
+    expect run_command("short.sky --years 1 --only full-moons").stdout
+      .contains("(double full moons only)\n")
+  })
+}
+
 test "an orbit that's too elongated is explained, and no almanac is written" with scenarios {
   with_tool(() => {
     refused = run_command("-", input: circles + planet("Comet", 30.0, 9e4, "eccentricity 0.995"))

@@ -13,6 +13,20 @@ pub type Watch =
   | double_full_moon(first: Size, second: Size)
   | conjunction(first: Size, second: Size)
 
+pub table Topic | title: Str {
+  eclipses      | "eclipses"
+  full_moons    | "double full moons"
+  conjunctions  | "conjunctions"
+}
+
+pub fn Watch.topic(self) -> Topic {
+  match self {
+    :solar_eclipse(_) | :lunar_eclipse(_) => :eclipses
+    :double_full_moon(_, _) => :full_moons
+    :conjunction(_, _) => :conjunctions
+  }
+}
+
 // Lists all that can happen in a sky, with each pair of bodies once.
 pub fn all_in(seen: Sky) -> List<Watch> {
   var watches = List<Watch>()
