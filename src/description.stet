@@ -54,6 +54,7 @@ pub fn parse(text: Str) -> Sky {
     bodies.push(moon.body(if center is none { :home_moon } else { :distant_moon }, center, start))
   }
 
+  // allow(slow-guard): it's one pass over the bodies
   Sky {
     home_name: home.section.name,
     home_radius: home.radius,

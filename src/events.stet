@@ -1,4 +1,5 @@
 // Turns the steps at which a search saw something into events, timed to the minute.
+import parallel
 import ./calendar { Minute }
 import ./fast_search
 import ./plain_search
@@ -30,7 +31,7 @@ pub fn find(seen: Sky, watches: [Watch], times: Timeline, method: Method) -> Lis
   gauge = Gauge(seen)
   var events = List<Event>()
   for index, watched in watches {
-    events.append(found[index].map(run => {
+    events.append(parallel.map(found[index], run => {
       sharpen(
         watched,
         run,

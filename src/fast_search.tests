@@ -33,7 +33,7 @@ test "the searches agree at the end of time" {
   })
 }
 
-test "an event that never ends is one run, wherever the blocks end" {
+test "an event that never ends is one run, wherever the blocks and spans end" {
   steps = each(1, 255, 256, 257, 512, 20_000)
   text = circles + planet("Mars", 2.0, 360.0) + planet("Jove", 3.0, 360.0)
   found = agreed_runs(text, Timeline { first: 0, last: (steps - 1) * 60, stride: 60 })

@@ -2,10 +2,14 @@
 import ./timeline { Run }
 
 pub type Track { pub readonly runs: List<Run> }
-  // Runs are in order, and no two overlap or touch. So no event is listed twice, or in pieces.
-  claim every j in 0..@runs.size {
-    every i in 0..j { @runs[i].last + 1 < @runs[j].first }
+  claim are_apart(@runs)
+
+// The runs are in order, and no two overlap or touch. So no event is there twice, or in pieces.
+pub spec fn are_apart(runs: [Run]) -> Bool {
+  every j in 0..runs.size {
+    every i in 0..j { runs[i].last + 1 < runs[j].first }
   }
+}
 
 pub fn Track.new() -> Track { Track { runs: [] } }
 
