@@ -48,3 +48,57 @@ test "a long day has a wider clock" {
     17_999,
   ) == "1 Spring 1  000:01  Total eclipse of Luna (000:00 to 299:59)"
 }
+
+// Returns the almanac of a few steps, or none if the description is refused.
+fn short_almanac(text: Str, year: Int) -> Text? {
+  seen = description.parse(text) catch _ { return none }
+  last = seen.calendar.start_of(year + 1) - 1
+  times = Timeline { first: max(last - 2000, 0), last, stride: 100 }
+  var out = List<u8>()
+  write(
+    seen,
+    times,
+    none,
+    events.find(seen, watch.all_in(seen), times, :fast),
+    piece => out.extend(piece),
+  )
+  out.into_text() else panic("an almanac is text")
+}
+
+test "a damaged description is refused, or else makes a sound almanac" (
+  position: u16,
+  new_byte: u8?,
+) {
+  var damaged = copy examples.ilmere
+  index = Int(position) % damaged.size
+  if new_byte is some(byte) { damaged[index] = byte } else { damaged.truncate(index) }
+  if short_almanac(damaged.utf8_lossy(), 401) is some(text) { expect not text.contains("NaN") }
+}
+
+test "the ends of every range make a sound almanac" {
+  (radius, planet_km, moon_km) = each((0.001, 100.0, 1.0), (0.001, 1e15, 1.0), (1e9, 1e15, 1e12))
+  orbit = "radius {radius}\nperiod {each(0.001, 1e12)}\neccentricity {each(0.0, 0.99)}\nphase -360"
+  text = """
+    almanac
+    home A
+    conjunction 90
+    full 50
+    calendar
+    {each("hours 1\nmonth M 1", "hours 1000\nmonth M 100000\nleap M every 1")}
+    sun S
+    radius {radius}
+    planet A
+    {orbit}
+    distance {planet_km}
+    moon B
+    orbits A
+    {orbit}
+    distance {moon_km * 0.5}
+    moon C
+    orbits A
+    {orbit}
+    distance {moon_km * 0.25}
+    """
+  written = short_almanac(text, each(1, calendar.max_year)) else panic("it's within the limits")
+  expect written.contains("Conjunction of B and C") and not written.contains("NaN")
+}

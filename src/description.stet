@@ -156,12 +156,13 @@ fn read_calendar(section: Section) -> Calendar {
   }
 
   _ = section.required("month")
-  var months = List<Month>()
+  var months = List<Month>(), names = Set<Text>()
   for field in section.fields.filter(field => field.key == "month") {
     (name, some(digits)) = field.value.cut_last(' ')
       else fail field.mistake("`month` needs a name and its days, as in `month Thaw 30`")
     days = Field { ..field, value: digits }.count(calendar.max_days_in_year)
-    if months.any(month => month.name == name) { fail field.mistake("two months are named {name}") }
+    if names.has(name) { fail field.mistake("two months are named {name}") }
+    names.add(name)
     months.push(Month { name, days })
   }
 

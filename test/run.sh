@@ -1,6 +1,6 @@
 #!/bin/sh
 set -e
-# Runs the built program, whose search uses real vector instructions, on the sample's whole century.
+# Runs the built program on the sample's whole century.
 sample=$(dirname "$0")/../skies/ilmere.sky
 
 "$PROGRAM" "$sample" > fast
