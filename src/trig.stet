@@ -1,17 +1,19 @@
 // Sine and cosine in ordinary arithmetic. There's no call, table or branch here, so a loop that
 // uses them can be vectorized, and gives the same bits as one that isn't.
 
-import arrays
-
 // How far `sin_cos` may be from the true sine and cosine.
 pub const max_error = 2e-15
 
 // The Taylor series of sin(x) / x and cos(x), in powers of x², with the highest first. At a quarter
 // turn, the first term that's left out is under 3e-16.
-const sine_series = arrays.map([19, 17, 15, 13, 11, 9, 7, 5, 3, 1], power => taylor_term(power))
+const sine_series = taylor_series<10>(1)
+const cosine_series = taylor_series<11>(0)
 
-const cosine_series =
-  arrays.map([20, 18, 16, 14, 12, 10, 8, 6, 4, 2, 0], power => taylor_term(power))
+fn taylor_series<n>(lowest_power: Int) -> [F64; n] {
+  var series = [0.0; n]
+  for i in 0..n { series[n - 1 - i] = taylor_term(lowest_power + 2 * i) }
+  series
+}
 
 fn taylor_term(power: Int) -> F64 {
   var factorial = 1
