@@ -16,3 +16,21 @@
    The almanac warns me that shorter ones may be.
 6. Every date exists in my calendar, and is the right one.
 7. A mistake in my description is pointed out, and never silently ignored.
+
+## Other rules
+- An eclipse lasts while any of the shadow's penumbra touches the eclipsed world, and is named for
+  how deep it is at its height. Only the home world's moons make or suffer eclipses, so transits of
+  planets and one moon's shadow on another aren't listed.
+- Two bodies are in conjunction while their centers are within the threshold, even if they're in the
+  sun's glare or pass each other more than once in that time. The sun is in no conjunction, and nor
+  is another planet's moon with its own planet or that planet's other moons.
+- A double full moon is at its height when the less lit of the two is fullest. Three moons that are
+  full together are listed as three pairs.
+- An event that's cut off by the first or last minute is listed and says so. Its height and kind are
+  those of the part that's in the almanac.
+- Orbits never precess, periods needn't obey gravity, and light takes no time.
+- A planet that would hit the sun is refused, and so is a moon that would hit its planet or could
+  reach the sun. Other bodies pass through each other.
+- To keep the arithmetic exact or finite, years run from 1 to 1,000,000, a year has up to 100,000
+  days and a leap day, and a day has up to 1,000 hours. A length is from 0.001 to 1e15 km, and a
+  period is from 0.001 to 1e12 days.
