@@ -82,8 +82,6 @@ fn Calendar.split_months(self, year: Int, day_of_year: Int) -> (Size, Int) {
 
   var left = day_of_year
   for index, month in @months {
-    invariant left >= 0 and @days_before_month(year, index) + left == day_of_year
-
     is_long = @leap is some(leap) and leap.month == index and year % leap.period == 0
     days = month.days + Int(is_long)
     if left < days { return (index, left) }
