@@ -15,15 +15,19 @@ pub fn write<E>(seen: Sky, times: Timeline, only: Topic?, found: [Event], add: f
   var year = 0
   for event in found {
     date = seen.calendar.date(event.peak)
-    if date.year != year { add("\nYear {year_name(seen, date.year)}\n") }
+    if date.year != year { add(heading(seen, date.year)) }
     year = date.year
     add(writer.entry(event, date))
   }
 
-  add("\n{found.size.with_noun("event", "events")}.\n")
+  add(closing(found.size))
 }
 
-fn preface(seen: Sky, times: Timeline, only: Topic?) -> Text {
+pub fn heading(seen: Sky, year: Int) -> Text { "\nYear {year_name(seen, year)}\n" }
+
+pub fn closing(events: Int) -> Text { "\n{events.with_noun("event", "events")}.\n" }
+
+pub fn preface(seen: Sky, times: Timeline, only: Topic?) -> Text {
   (first, last) = (seen.calendar.date(times.first).year, seen.calendar.date(times.last).year)
   years = if first == last { "year" } else { "years {first} to" }
   step = times.stride.with_noun("minute", "minutes")
@@ -58,7 +62,7 @@ table lunar_kind(depth: Depth) -> Str {
   :antumbra or :penumbra => "Penumbral"
 }
 
-type Writer {
+pub type Writer {
   seen: read Sky,
   gauge: Gauge,
   day_width: Int,
@@ -66,7 +70,7 @@ type Writer {
   month_padding: List<Text>,  // the spaces that make each month's name as wide as the widest
 }
 
-fn Writer.new(seen: Sky) -> Writer {
+pub fn Writer.new(seen: Sky) -> Writer {
   months = seen.calendar.months
   widest =
     months.map(month => unicode.display_width(month.name)).max() else panic("a year has a month")
@@ -80,7 +84,7 @@ fn Writer.new(seen: Sky) -> Writer {
   }
 }
 
-fn Writer.entry(self, event: Event, date: Date) -> Text {
+pub fn Writer.entry(self, event: Event, date: Date) -> Text {
   day = "{date.day}".pad_start(@day_width)
   when = "{day} {@seen.calendar.months[date.month].name} {date.year}{@month_padding[date.month]}"
   "  {when}  {@clock(date)}  {@sight(event)} ({@span(event)})\n"

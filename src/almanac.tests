@@ -1,5 +1,6 @@
 import ./description
 import ./examples { circles, moon, planet }
+import ./spans
 import ./watch { Watch }
 
 const day = 24 * 60
@@ -59,7 +60,7 @@ fn short_almanac(text: Str, year: Int) -> Text? {
     seen,
     times,
     none,
-    events.find(seen, watch.all_in(seen), times, :fast),
+    spans.find(seen, watch.all_in(seen), times, 8),
     piece => out.extend(piece),
   )
   out.into_text() else panic("an almanac is text")

@@ -1,13 +1,10 @@
 // Turns the steps at which a search saw something into events, timed to the minute.
 import parallel
 import ./calendar { Minute }
-import ./fast_search
 import ./plain_search
 import ./sky { Sky }
 import ./timeline { Run, Timeline }
 import ./watch { Gauge, Watch }
-
-pub type Method = fast | plain
 
 // It's happening in the minutes `begins` and `ends`, and is at its height in `peak`.
 pub data Event {
@@ -20,24 +17,16 @@ pub data Event {
 } where begins <= peak <= ends
 
 // Returns the events in the order of their peaks. Those that tie are in the order of `watches`.
-pub fn find(seen: Sky, watches: [Watch], times: Timeline, method: Method) -> List<Event> {
+// This is the plain way to find them, one date at a time.
+pub fn find(seen: Sky, watches: [Watch], times: Timeline) -> List<Event> {
   claim every i in 1..result.size { result[i - 1].peak <= result[i].peak }
 
-  found = match method {
-    :fast => fast_search.search(seen, watches, times)
-    :plain => plain_search.search(seen, watches, times)
-  }
-
+  found = plain_search.search(seen, watches, times)
   gauge = Gauge(seen)
   var events = List<Event>()
   for index, watched in watches {
     events.append(parallel.map(found[index], run => {
-      sharpen(
-        watched,
-        run,
-        times,
-        minute => gauge.margin(seen, watched, body => seen.position(body, minute)),
-      )
+      sharpen(watched, run, times, minute => gauge.margin_at(seen, watched, minute))
     }))
   }
 
@@ -45,7 +34,7 @@ pub fn find(seen: Sky, watches: [Watch], times: Timeline, method: Method) -> Lis
   events
 }
 
-fn sharpen(watched: Watch, run: Run, times: Timeline, margin_at: fn(Int) -> F64) -> Event {
+pub fn sharpen(watched: Watch, run: Run, times: Timeline, margin_at: fn(Int) -> F64) -> Event {
   require run.last < times.steps()
 
   // An event takes in all of its run's steps and no others, so two runs never make the same event.

@@ -1,9 +1,12 @@
 import ./description
 import ./examples { circles, planet }
+import ./spans
 
 fn events_in(text: Str, times: Timeline) -> List<Event> {
   seen = description.parse(text)
-  find(seen, watch.all_in(seen), times, :fast)
+  found = find(seen, watch.all_in(seen), times)
+  expect spans.find(seen, watch.all_in(seen), times, 1000) == found
+  found
 }
 
 const day = 24 * 60

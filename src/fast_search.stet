@@ -1,42 +1,15 @@
 // The search, a block of dates at a time. Each quantity is a row with a number for each date, so
 // every loop over a row becomes vector instructions.
-import parallel
 import ./kepler { Row, Solutions, block_size }
 import ./orbit { Orbit }
-import ./plain_search
 import ./sky { Sky }
 import ./space { Vector }
 import ./timeline { Run, Timeline }
 import ./track { Track }
 import ./watch { Gauge, Watch }
 
-// The timeline is cut into this many spans, at most, which the cores share among them.
-const max_spans = 32
-
-// Returns each watch's runs, in order.
-pub fn search(seen: Sky, watches: [Watch], times: Timeline) -> List<List<Run>> {
-  tested claim same as plain_search.search
-  claim result.size == watches.size
-  claim every runs in result { track.are_apart(runs) }
-
-  steps = times.steps()
-  span_size = steps.ceil_div(max_spans).round_up(block_size)
-  spans = parallel.filled_by(steps.ceil_div(span_size), span => {
-    search_span(seen, watches, times, span * span_size, min((span + 1) * span_size, steps))
-  })
-
-  // An event that crosses from one span to the next becomes whole again here.
-  List.filled_by(watches.size, index => {
-    var whole = Track()
-    for tracks in spans {
-      for run in tracks[index].runs { whole.add(run) }
-    }
-
-    whole.runs
-  })
-}
-
-fn search_span(seen: Sky, watches: [Watch], times: Timeline, from: Size, to: Size) -> List<Track> {
+// Returns each watch's runs among the steps `from..to`.
+pub fn search(seen: Sky, watches: [Watch], times: Timeline, from: Size, to: Size) -> List<Track> {
   gauge = Gauge(seen)
   var tracks = List.filled(watches.size, Track()), block = Block(seen)
   for start in from..to by block_size {

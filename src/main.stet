@@ -2,15 +2,18 @@
 //
 // Reads a description of an invented solar system, and writes its almanac to standard output.
 import cli
+import cores
 import io
 import system
 import ./almanac
 import ./calendar { Year }
 import ./description
 import ./events
+import ./pages { Book, Press }
 import ./sky { Sky }
+import ./spans { Spans }
 import ./timeline { Stride, Timeline }
-import ./watch { Topic }
+import ./watch { Topic, Watch }
 
 // Writes an almanac of eclipses, conjunctions and double full moons for the solar system in FILE.
 data Options {
@@ -45,6 +48,25 @@ fn refuse(exit_code: u8, message: Str) -> u8 {
   io.report(exit_code, "almanac: {system.unquoted_line(message)}")
 }
 
+fn print(text: [u8]) { io.with_stdout(add => add(text)) }
+
+// Each core takes a span of time and makes its page. A page is printed as soon as those before it
+// have been, so only a few are ever in memory.
+fn print_by_spans(seen: Sky, watches: [Watch], times: Timeline, only: Topic?) {
+  cut = Spans(seen, watches, times, spans.best_size(seen, watches, times))
+  press = Press(seen)
+  print(almanac.preface(seen, times, only))
+  book = cores.fold(
+    List.filled_by(cut.count(), index => index),
+    :in_order,
+    Book {},
+    index => press.page(cut.events(index)),
+    (edit so_far, take page) => print(so_far.add(page)),
+  )
+
+  print(almanac.closing(book.events))
+}
+
 fn main() -> u8 {
   options = cli.read<Options>("almanac") catch e { return cli.report(e) }
   source = io.reader_or_stdin(options.file.path()).read_all() catch e { return refuse(2, "{e}") }
@@ -61,8 +83,14 @@ fn main() -> u8 {
   )
   watches =
     watch.all_in(seen).filter(watched => options.only is none or options.only == watched.topic())
-  found = events.find(seen, watches, times, if options.plain { :plain } else { :fast })
-  io.with_stdout(add => almanac.write(seen, times, options.only, found, add)) catch e {
+  {
+    if options.plain {
+      found = events.find(seen, watches, times)
+      io.with_stdout(add => almanac.write(seen, times, options.only, found, add))
+    } else {
+      print_by_spans(seen, watches, times, options.only)
+    }
+  } catch e {
     return refuse(3, "the output is incomplete: {e}")
   }
 

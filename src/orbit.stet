@@ -20,7 +20,7 @@ pub fn Elements.farthest(self) -> F64 { @distance * (1.0 + @eccentricity) }
 // The same orbit, with all that doesn't depend on the date worked out.
 pub type Orbit {
   pub readonly eccentricity: Eccentricity,
-  turns_per_minute: F64,
+  pub readonly turns_per_minute: F64,
   periapsis_minute: F64,
   major_axis: Vector,  // from the ellipse's center to its periapsis
   minor_axis: Vector,  // from its center to where the body is a quarter turn later

@@ -27,6 +27,14 @@ pub fn Watch.topic(self) -> Topic {
   }
 }
 
+// Returns the two bodies that have to line up. For an eclipse, they're the sun and the moon.
+pub fn Watch.bodies(self) -> (Size, Size) {
+  match self {
+    :solar_eclipse(moon) | :lunar_eclipse(moon) => (sky.sun, moon)
+    :double_full_moon(first, second) | :conjunction(first, second) => (first, second)
+  }
+}
+
 // Lists all that can happen in a sky, with each pair of bodies once.
 pub fn all_in(seen: Sky) -> List<Watch> {
   var watches = List<Watch>()
@@ -104,4 +112,8 @@ pub fn Gauge.margin(self, seen: Sky, watch: Watch, position: fn(Size) -> Vector)
       @conjunction_margin(position(first).direction(), position(second).direction())
     }
   }
+}
+
+pub fn Gauge.margin_at(self, seen: Sky, watch: Watch, minute: Int) -> F64 {
+  @margin(seen, watch, body => seen.position(body, minute))
 }

@@ -1,0 +1,168 @@
+// Cuts the timeline into spans whose events can be found separately, in any order and on any core.
+//
+// A span begins at a step that's called its seam, and the timeline's last step is a seam too. The
+// few events that are under way at a seam are found first, since they may peak in any span. Every
+// other event begins and ends between two seams.
+import parallel
+import ./events { Event }
+import ./fast_search
+import ./sky { Sky }
+import ./timeline { Run, Timeline }
+import ./track { Track }
+import ./watch { Gauge, Watch }
+
+pub type SpanSize = Size where it >= 1
+
+// Returns how many steps a span should have. Each watch needs enough events in a span to fill its
+// vectors, a span's page should be small, and there should be spans for all the cores.
+pub fn best_size(seen: Sky, watches: [Watch], times: Timeline) -> SpanSize {
+  passes_per_step = watches.sum(watched => {
+    (a, b) = watched.bodies()
+    fastest = max(seen.bodies[a].orbit.turns_per_minute, seen.bodies[b].orbit.turns_per_minute)
+    min(fastest * F64(times.stride), 1.0)
+  })
+
+  passes = max(min(watches.size * 800, 100_000), watches.size * 4)
+  shared_out = max(times.steps().ceil_div(16), 1024)
+  if watches.is_empty() { return shared_out }
+  (F64(passes) / passes_per_step).to_int_clamped(1, shared_out)
+}
+
+// Returns the events of all the spans, which is what the command prints a span at a time.
+pub fn find(seen: Sky, watches: [Watch], times: Timeline, size: SpanSize) -> List<Event> {
+  tested claim same as events.find
+
+  cut = Spans(seen, watches, times, size)
+  var found = List<Event>()
+  for index in 0..cut.count() { found.append(cut.events(index)) }
+  found
+}
+
+// An event that's under way at a seam, and the index of its watch.
+data Crossing { watch: Size, event: Event }
+
+pub type Spans {
+  seen: read Sky,
+  watches: [Watch],
+  times: Timeline,
+  size: SpanSize,
+  gauge: Gauge,
+  crossings: List<Crossing> = [],  // in the order of their spans, and then of their watches
+}
+
+pub fn Spans.new(seen: Sky, watches: [Watch], times: Timeline, size: SpanSize) -> Spans {
+  var cut = Spans { seen, watches, times, size, gauge: Gauge(seen) }
+  cut.crossings = cut.find_crossings()
+  cut
+}
+
+// The last span is only its seam.
+pub fn Spans.count(self) -> Size { (@times.steps() - 1).ceil_div(@size) + 1 }
+
+fn Spans.seam(self, index: Size) -> Size { min(index * @size, @times.steps() - 1) }
+
+fn Spans.index_at(self, minute: Int) -> Size {
+  if minute == @times.last { @count() - 1 } else { (minute - @times.first) / @times.stride / @size }
+}
+
+// Returns the events that peak in a span, in the order of their peaks and then of their watches.
+pub fn Spans.events(self, index: Size) -> List<Event> {
+  claim every i in 1..result.size { result[i - 1].peak <= result[i].peak }
+
+  var found = List<Event>()
+  var next = @crossings.partition_point(crossing => @index_at(crossing.event.peak) < index)
+  for which, inner in @search(index, @watches) {
+    watched = @watches[which]
+    for run in inner.runs {
+      if not @reaches_seam(index, watched, run) { found.push(@sharpen(watched, run)) }
+    }
+
+    while @crossings.get(next) is some(crossing)
+        and crossing.watch == which
+        and @index_at(crossing.event.peak) == index {
+      found.push(crossing.event)
+      next += 1
+    }
+  }
+
+  found.sort_by_int(event => event.peak)
+  found
+}
+
+// Returns the runs that are strictly between a span's seam and the next one.
+fn Spans.search(self, index: Size, watches: [Watch]) -> List<Track> {
+  fast_search.search(@seen, watches, @times, @seam(index) + 1, @seam(index + 1))
+}
+
+fn Spans.reaches_seam(self, index: Size, watched: Watch, run: Run) -> Bool {
+  (run.first - 1 == @seam(index) and @margin(watched, run.first - 1) >= 0.0)
+    or (run.last + 1 == @seam(index + 1) and @margin(watched, run.last + 1) >= 0.0)
+}
+
+fn Spans.margin(self, watched: Watch, step: Size) -> F64 {
+  @gauge.margin_at(@seen, watched, @times.minute(step))
+}
+
+fn Spans.sharpen(self, watched: Watch, run: Run) -> Event {
+  events.sharpen(watched, run, @times, minute => @gauge.margin_at(@seen, watched, minute))
+}
+
+fn Spans.find_crossings(self) -> List<Crossing> {
+  under_way = parallel.filled_by(@count(), index => @under_way_at(@seam(index)))
+  parts = parallel.filled_by(@count(), index => {
+    @parts_of_crossings(index, under_way[index], under_way[min(index + 1, @count() - 1)])
+  })
+
+  var tracks = List.filled(@watches.size, Track())
+  for of_span in parts {
+    for (which, run) in of_span { tracks[which].add(run) }
+  }
+
+  var whole = List<(Size, Run)>()
+  for which, joined in tracks {
+    for run in joined.runs { whole.push((which, run)) }
+  }
+
+  var crossings = parallel.map(whole, ((which, run)) => {
+    Crossing { watch: which, event: @sharpen(@watches[which], run) }
+  })
+
+  crossings.sort_by_int(crossing => @index_at(crossing.event.peak))
+  crossings
+}
+
+// Returns the indexes of the watches that are happening at a step.
+fn Spans.under_way_at(self, step: Size) -> List<Size> {
+  positions = List.filled_by(@seen.bodies.size, body => @seen.position(body, @times.minute(step)))
+  var found = List<Size>()
+  for which, watched in @watches {
+    if @gauge.margin(@seen, watched, body => positions[body]) >= 0.0 { found.push(which) }
+  }
+
+  found
+}
+
+// Returns a span's runs that are at a seam or reach one, each with the index of its watch.
+// `at_start` and `at_end` are the watches that are happening at its own seam and the next.
+fn Spans.parts_of_crossings(
+  self,
+  index: Size,
+  at_start: [Size],
+  at_end: [Size],
+) -> List<(Size, Run)> {
+  step = @seam(index)
+  var parts = at_start.map(which => {
+    (which, Run { first: step, last: step, peak: step, margin: @margin(@watches[which], step) })
+  })
+
+  either = Set.of(at_start).union(Set.of(at_end)).keys()
+  if either.is_empty() { return parts }
+  for position, inner in @search(index, either.map(which => @watches[which])) {
+    which = either[position]
+    for run in inner.runs {
+      if @reaches_seam(index, @watches[which], run) { parts.push((which, run)) }
+    }
+  }
+
+  parts
+}

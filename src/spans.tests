@@ -1,0 +1,55 @@
+import ./calendar
+import ./description
+import ./examples { Shapes, circles, planet }
+
+// Returns the events, once both searches have agreed on every one of them.
+fn agreed_events(text: Str, times: Timeline, size: SpanSize = 3000) -> List<Event> {
+  seen = description.parse(text)
+  watches = watch.all_in(seen)
+  found = find(seen, watches, times, size)
+  expect found == events.find(seen, watches, times)
+  found
+}
+
+test "the searches agree on a year of the sample" {
+  expect agreed_events(examples.sample(), Timeline { first: 0, last: 364 * 1440, stride: 60 }).size
+    > 30
+}
+
+test "the searches agree on generated skies" (
+  shapes: Shapes,
+  first: u32,
+  stride: u8,
+  length: u16,
+  size: u8,
+) {
+  times = Timeline { first, last: Int(first) + length, stride: 30 + Int(stride) }
+  _ = agreed_events(shapes.description(), times, 20 + 4 * Int(size))
+}
+
+test "the searches agree at the end of time" {
+  _ = agreed_events(examples.sample(), Timeline {
+    first: calendar.max_minute - 100_000,
+    last: calendar.max_minute,
+    stride: each(60, calendar.max_minute),
+  })
+}
+
+test "an event is listed once, wherever the seams cut it" {
+  times = Timeline { first: 21_000, last: 22_201, stride: 60 }
+  expect agreed_events(circles, times, each(1..23)).map(event => event.peak) == [21_600]
+}
+
+test "an event that never ends is listed once, wherever the blocks and spans end" {
+  last = (each(1, 255, 256, 257, 512, 20_000) - 1) * 60
+  text = circles + planet("Mars", 2.0, 360.0) + planet("Jove", 3.0, 360.0)
+  found = agreed_events(text, Timeline { first: 0, last, stride: 60 }, 768)
+  endless = found.filter(event => event.watched == :conjunction(1, 2))
+  expect endless.map(event => (event.begins, event.ends)) == [(0, last)]
+}
+
+test "a planet in the very same place as the home world is in no conjunction" {
+  times = Timeline { first: 0, last: 50_000, stride: 60 }
+  found = agreed_events(circles + planet("Twin", 1.0, 360.0), times)
+  expect found.map(event => event.watched.topic()) == [:eclipses, :eclipses, :eclipses]
+}
