@@ -1,5 +1,7 @@
 // Descriptions that several modules' tests use.
+import sim
 import ./orbit { Elements }
+import ./timeline { Timeline }
 
 pub const ilmere: [u8] = embed "../skies/ilmere.sky"
 
@@ -93,4 +95,59 @@ pub fn Shapes.description(self) -> Text {
   }
 
   text
+}
+
+// Returns a number from `low` to `high`, with each power of ten as likely as another.
+fn any_scale(low: F64, high: F64) -> F64 { low * (high / low).pow(F64(Sim.below(1001)) / 1000.0) }
+
+fn any_orbit(eccentricity: F64) -> Text {
+  """
+    eccentricity {eccentricity}
+    inclination {sim.one_of([0, 0, 1, 3, 10, 40, 90, 178, 180])}
+    node {Sim.below(360)}
+    periapsis {Sim.below(360)}
+    phase {Sim.below(360)}
+    """
+}
+
+fn any_eccentricity() -> F64 { sim.one_of([0.0, 0.02, 0.1, 0.3, 0.6, 0.9, 0.99]) }
+
+// Returns a sky with little regard for gravity: orbits may cross, run backward or stand on end, and
+// a moon may skim its planet or be slower than it.
+pub fn any_sky() -> Text {
+  var text = """
+    almanac
+    home Home
+    conjunction {sim.one_of([0.001, 0.2, 1.0, 1.0, 5.0, 30.0, 90.0])}
+    full {sim.one_of([50.0, 80.0, 95.0, 99.0, 99.0, 99.99])}
+    calendar
+    month Short 9
+    month Very Long 31
+    leap Short every 2
+    sun Sol
+    radius {sim.one_of([1e4, 7e5, 7e5, 3e7])}
+
+    """
+  home_shape = sim.one_of([0.0, 0.02, 0.3, 0.6])
+  text.add(planet("Home", 1.0, any_scale(10.0, 1000.0), any_orbit(home_shape)))
+  for name in ["P", "Q"] {
+    shape = any_eccentricity()
+    au = any_scale(0.25, 5.0) / (1.0 - shape)
+    text.add(planet(name, au, any_scale(10.0, 20_000.0), any_orbit(shape)))
+  }
+
+  for (name, center) in [("A", "Home"), ("B", "Home"), ("C", "P")] {
+    shape = any_eccentricity()
+    km = any_scale(3501.0 / (1.0 - shape), 2e6)
+    text.add(moon(name, center, km, any_scale(0.3, 300.0), any_orbit(shape)))
+  }
+
+  text
+}
+
+// Returns a timeline of up to that many steps, near the epoch or very far from it.
+pub fn any_timeline(most_steps: Int) -> Timeline {
+  first = sim.one_of([0, 1_000_000_000, 1_000_000_000_000]) + Sim.below(1_000_000)
+  stride = sim.one_of([1, 7, 60, 60, 60, 200, 1440, 100_000])
+  Timeline { first, last: first + Sim.below(most_steps * stride), stride }
 }

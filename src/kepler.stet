@@ -1,6 +1,7 @@
 // Kepler's equation, M = E - e sin E, solved for E by Newton steps. M is the mean anomaly, which
 // grows evenly with time, and E is the eccentric anomaly, which places a body on its ellipse.
 import math { pi }
+import ./rows { Count, Lane, Row }
 import ./trig
 
 // The most by which the two sides of the equation may differ, in radians.
@@ -65,27 +66,21 @@ pub fn solve(e: Eccentricity, mean: F64) -> Solution {
   panic("Newton's method converges for every Eccentricity")
 }
 
-// How many dates are solved side by side. That's many vectors, so that the processor has other
-// dates to work on while it waits for a division, and few enough to stay in its nearest cache.
-pub const block_size = 256
-
-// One number for each date of a block.
-pub type Row = [F64; block_size]
-
 pub data Solutions {
-  anomalies: Row = [0.0; block_size],
-  sines: Row = [0.0; block_size],
-  cosines: Row = [0.0; block_size],
+  anomalies: Row = rows.zeros,
+  sines: Row = rows.zeros,
+  cosines: Row = rows.zeros,
+  errors: Row = rows.zeros,
 }
 
 // Solves the equation for a block of dates, whose mean anomalies are from -π to π.
 //
 // A date that's solved stands still while the others take more steps. So each one gets exactly the
 // answer that `solve` gives, whichever dates are beside it.
-pub simd fn solve_block(e: Eccentricity, means: Row, edit out: Solutions) {
-  require means.all(mean => mean.abs() <= pi)
+pub simd fn solve_block(e: Eccentricity, means: Row, count: Count, edit out: Solutions) {
+  require not rows.any(count, k => not means[k].abs() <= pi)
 
-  tested claim every k in 0..block_size {
+  tested claim every k in 0..count {
     identical(solve(e, means[k]), Solution {
       anomaly: out.anomalies[k],
       sine: out.sines[k],
@@ -93,23 +88,26 @@ pub simd fn solve_block(e: Eccentricity, means: Row, edit out: Solutions) {
     })
   }
 
-  for k in 0..block_size { out.anomalies[k] = first_guess(e, means[k]) }
-  for _ in 0..max_steps {
-    var solved = 0
-    for k in 0..block_size {
-      anomaly = out.anomalies[k]
-      (sine, cosine) = trig.sin_cos(anomaly)
-      error = residual(e, means[k], anomaly, sine)
-      next = newton_step(e, anomaly, cosine, error)
-      is_solved = error.abs() <= accepted_residual
-      out.anomalies[k] = if is_solved { anomaly } else { next }
-      out.sines[k] = sine
-      out.cosines[k] = cosine
-      solved += Int(is_solved)
-    }
-
-    if solved == block_size { return }
+  var is_unsolved = rows.any(count, k => not out.attempt(k, e, means[k], first_guess(e, means[k])))
+  for _ in 1..max_steps {
+    if not is_unsolved { return }
+    is_unsolved = rows.any(count, k => {
+      (anomaly, error) = (out.anomalies[k], out.errors[k])
+      next = newton_step(e, anomaly, out.cosines[k], error)
+      not out.attempt(k, e, means[k], if error.abs() <= accepted_residual { anomaly } else { next })
+    })
   }
 
-  panic("Newton's method converges for every Eccentricity")
+  if is_unsolved { panic("Newton's method converges for every Eccentricity") }
+}
+
+// Records an anomaly for one date, and says whether it solves the equation.
+inline fn Solutions.attempt(edit self, k: Lane, e: F64, mean: F64, anomaly: F64) -> Bool {
+  (sine, cosine) = trig.sin_cos(anomaly)
+  error = residual(e, mean, anomaly, sine)
+  @anomalies[k] = anomaly
+  @sines[k] = sine
+  @cosines[k] = cosine
+  @errors[k] = error
+  error.abs() <= accepted_residual
 }

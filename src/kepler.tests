@@ -1,4 +1,5 @@
 import math { pi }
+import ./rows { block_size }
 
 fn is_solution(e: F64, mean: F64, anomaly: F64) -> Bool {
   (anomaly - e * anomaly.sin() - mean).abs() <= 1e-12
@@ -41,7 +42,7 @@ expect Eccentricity.of(F64.nan()) is none
 
 fn expect_block_matches_plain(e: Eccentricity, means: Row) {
   var out = Solutions {}
-  solve_block(e, means, edit out)
+  solve_block(e, means, block_size, edit out)
   for k, mean in means {
     plain = solve(e, mean)
     expect out.anomalies[k].bits() == plain.anomaly.bits()
@@ -54,8 +55,8 @@ fn expect_block_matches_plain(e: Eccentricity, means: Row) {
 test "a block has the plain solver's bits, though its dates need different numbers of steps" {
   var means = [0.0; block_size]
   for k in 0..block_size / 2 {
-    means[2 * k] = pi * 0.8.powi(k)
-    means[2 * k + 1] = -pi * (F64(k) / 127.0)
+    means[2 * k] = pi * 0.8.powi(4 * k)
+    means[2 * k + 1] = -pi * (F64(k) / 31.0)
   }
 
   expect_block_matches_plain(each(0.0, 0.0167, 0.3, 0.9, max_eccentricity), means)

@@ -21,15 +21,17 @@ pub fn Elements.farthest(self) -> F64 { @distance * (1.0 + @eccentricity) }
 pub type Orbit {
   pub readonly eccentricity: Eccentricity,
   pub readonly turns_per_minute: F64,
+  pub readonly distance: F64,  // the semi-major axis
   periapsis_minute: F64,
-  major_axis: Vector,  // from the ellipse's center to its periapsis
-  minor_axis: Vector,  // from its center to where the body is a quarter turn later
+  pub readonly major_axis: Vector,  // from the ellipse's center to its periapsis
+  pub readonly minor_axis: Vector,  // from its center to where the body is a quarter turn later
 }
 
 pub fn Orbit.new(elements: Elements, epoch: Int) -> Orbit {
   e = elements.eccentricity
   Orbit {
     eccentricity: e,
+    distance: elements.distance,
     turns_per_minute: 1.0 / elements.period,
     periapsis_minute: F64(epoch) - elements.phase / 360.0 * elements.period,
     major_axis: in_plane(elements, elements.periapsis).times(elements.distance),
@@ -55,9 +57,13 @@ pub fn Orbit.seen_from_body(self) -> Orbit {
   Orbit { ..self, major_axis: @major_axis.times(-1.0), minor_axis: @minor_axis.times(-1.0) }
 }
 
+pub inline fn Orbit.turns_at(self, minute: F64) -> F64 {
+  (minute - @periapsis_minute) * @turns_per_minute
+}
+
 // Returns an angle from -π to π. Whole turns are dropped exactly, before any rounding by π.
 pub inline fn Orbit.mean_anomaly(self, minute: F64) -> F64 {
-  turns = (minute - @periapsis_minute) * @turns_per_minute
+  turns = @turns_at(minute)
   tau * (turns - turns.round_half_even())
 }
 
@@ -69,4 +75,32 @@ pub inline fn Orbit.offset(self, sine: F64, cosine: F64) -> Vector {
 pub fn Orbit.offset_at(self, minute: Int) -> Vector {
   solution = kepler.solve(@eccentricity, @mean_anomaly(F64(minute)))
   @offset(solution.sine, solution.cosine)
+}
+
+// The limits below let the fast search say where a body can't be, without working out where it is.
+
+pub fn Orbit.nearest(self) -> F64 { @distance * (1.0 - @eccentricity) }
+pub fn Orbit.farthest(self) -> F64 { @distance * (1.0 + @eccentricity) }
+
+// In radians a minute.
+pub inline fn Orbit.mean_motion(self) -> F64 { tau * @turns_per_minute }
+
+// Returns the most that the body moves for a radian of mean anomaly, which it does at periapsis.
+pub fn Orbit.top_km_per_radian(self) -> F64 {
+  @distance * ((1.0 + @eccentricity) / (1.0 - @eccentricity)).sqrt()
+}
+
+// Returns how far the body can stray, in that many minutes, from moving steadily along the straight
+// line between where it begins and ends them.
+pub fn Orbit.bow(self, minutes: F64) -> F64 {
+  angle = @mean_motion() * minutes
+  by_acceleration = @distance * (angle / (1.0 - @eccentricity)).powi(2) / 8.0
+  min(min(by_acceleration, @top_km_per_radian() * angle / 2.0), 2.0 * @farthest())
+}
+
+// Returns how far, in radians, the solutions for the minutes from `first` to `last` can be from
+// keeping perfect time. `turns_at` rounds twice, and the solver stops within its tolerance.
+pub fn Orbit.timing_error(self, first: F64, last: F64) -> F64 {
+  turns = max(@turns_at(first).abs(), @turns_at(last).abs())
+  1.01 * tau * F64.epsilon() * turns + 1.01 * kepler.tolerance
 }

@@ -43,6 +43,14 @@ fn is_in_order(bodies: [Body]) -> Bool {
   bodies.first() is some(first) and first.role == :sun
 }
 
+// Returns the orbits whose offsets add up to a body's position, from the home world outward.
+pub fn Sky.orbits_to(self, index: Size) -> List<Orbit> {
+  body = @bodies[index]
+  var orbits = if body.center is some(center) { @orbits_to(center) } else { List<Orbit>() }
+  orbits.push(body.orbit)
+  orbits
+}
+
 pub fn Sky.position(self, index: Int, minute: Int) -> Vector {
   body = @bodies[index]
   center = if body.center is some(other) { @position(other, minute) } else { space.origin }

@@ -6,6 +6,7 @@
 import parallel
 import ./events { Event }
 import ./fast_search
+import ./sieve { Sieve }
 import ./sky { Sky }
 import ./timeline { Run, Timeline }
 import ./track { Track }
@@ -47,11 +48,20 @@ pub type Spans {
   times: Timeline,
   size: SpanSize,
   gauge: Gauge,
+  sifter: Sieve,
   crossings: List<Crossing> = [],  // in the order of their spans, and then of their watches
 }
 
 pub fn Spans.new(seen: Sky, watches: [Watch], times: Timeline, size: SpanSize) -> Spans {
-  var cut = Spans { seen, watches, times, size, gauge: Gauge(seen) }
+  var cut = Spans {
+    seen,
+    watches,
+    times,
+    size,
+    gauge: Gauge(seen),
+    sifter: Sieve(seen, watches, times),
+  }
+
   cut.crossings = cut.find_crossings()
   cut
 }
@@ -71,7 +81,7 @@ pub fn Spans.events(self, index: Size) -> List<Event> {
 
   var found = List<Event>()
   var next = @crossings.partition_point(crossing => @index_at(crossing.event.peak) < index)
-  for which, inner in @search(index, @watches) {
+  for which, inner in @search(index, @watches, @sifter) {
     watched = @watches[which]
     for run in inner.runs {
       if not @reaches_seam(index, watched, run) { found.push(@sharpen(watched, run)) }
@@ -90,8 +100,8 @@ pub fn Spans.events(self, index: Size) -> List<Event> {
 }
 
 // Returns the runs that are strictly between a span's seam and the next one.
-fn Spans.search(self, index: Size, watches: [Watch]) -> List<Track> {
-  fast_search.search(@seen, watches, @times, @seam(index) + 1, @seam(index + 1))
+fn Spans.search(self, index: Size, watches: [Watch], sifter: Sieve) -> List<Track> {
+  fast_search.search(@seen, watches, @times, sifter.windows(@seam(index) + 1, @seam(index + 1)))
 }
 
 fn Spans.reaches_seam(self, index: Size, watched: Watch, run: Run) -> Bool {
@@ -157,7 +167,8 @@ fn Spans.parts_of_crossings(
 
   either = Set.of(at_start).union(Set.of(at_end)).keys()
   if either.is_empty() { return parts }
-  for position, inner in @search(index, either.map(which => @watches[which])) {
+  watches = either.map(which => @watches[which])
+  for position, inner in @search(index, watches, Sieve(@seen, watches, @times)) {
     which = either[position]
     for run in inner.runs {
       if @reaches_seam(index, @watches[which], run) { parts.push((which, run)) }

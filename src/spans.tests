@@ -1,3 +1,4 @@
+import sim
 import ./calendar
 import ./description
 import ./examples { Shapes, circles, planet }
@@ -25,6 +26,12 @@ test "the searches agree on generated skies" (
 ) {
   times = Timeline { first, last: Int(first) + length, stride: 30 + Int(stride) }
   _ = agreed_events(shapes.description(), times, 20 + 4 * Int(size))
+}
+
+test "the searches agree on wild skies" (_seed: u64) {
+  text = examples.any_sky()
+  trace(text)
+  _ = agreed_events(text, examples.any_timeline(400), 50 + Sim.below(400))
 }
 
 test "the searches agree at the end of time" {

@@ -1,0 +1,99 @@
+// The sun and one watch's bodies at a block of dates, which needn't be in order or near each other.
+// This is the plain search's arithmetic, on vectors, and it gives the very same bits.
+import ./kepler { Solutions }
+import ./orbit { Orbit }
+import ./rows { Count, Row, Vectors }
+import ./sky { Sky }
+import ./watch { Gauge, Watch }
+
+pub type Scene {
+  pub readonly sun: Vectors = Vectors {},
+  pub readonly first: Vectors = Vectors {},  // an eclipse has only a second body, its moon
+  pub readonly second: Vectors = Vectors {},
+  solver: Solver = Solver {},
+}
+
+pub fn Scene.new() -> Scene { Scene {} }
+
+pub fn Scene.look_at(edit self, seen: Sky, watched: Watch, minutes: Row, count: Count) {
+  (first, second) = watched.bodies()
+  @sun = Vectors {}
+  @solver.add_offsets(seen.bodies[sky.sun].orbit, minutes, count, edit @sun)
+  if first != sky.sun {
+    @solver.place(seen, first, @sun, minutes, count, edit @first)
+  }
+
+  @solver.place(seen, second, @sun, minutes, count, edit @second)
+}
+
+// Fills in the margins at the dates that were last looked at.
+pub simd fn Scene.measure(
+  self,
+  seen: Sky,
+  gauge: Gauge,
+  watched: Watch,
+  count: Count,
+  edit margins: Row,
+) {
+  match watched {
+    :solar_eclipse(moon) => {
+      body = seen.bodies[moon]
+      rows.each(count, k => {
+        margins[k] = gauge.shadow_on_home(@sun.at(k), body.at(@second.at(k))).reach()
+      })
+    }
+    :lunar_eclipse(moon) => {
+      body = seen.bodies[moon]
+      rows.each(count, k => {
+        margins[k] = gauge.shadow_on_moon(@sun.at(k), body.at(@second.at(k))).reach()
+      })
+    }
+    :double_full_moon(_, _) => rows.each(count, k => {
+      margins[k] = gauge.double_full_margin(
+        watch.lit_fraction(@sun.at(k), @first.at(k)),
+        watch.lit_fraction(@sun.at(k), @second.at(k)),
+      )
+    })
+    :conjunction(_, _) => rows.each(count, k => {
+      margins[k] = gauge.conjunction_margin(@first.at(k).direction(), @second.at(k).direction())
+    })
+  }
+}
+
+// Room to solve Kepler's equation in.
+pub type Solver { means: Row = rows.zeros, pub readonly solutions: Solutions = Solutions {} }
+
+pub fn Solver.new() -> Solver { Solver {} }
+
+pub simd fn Solver.solve(edit self, path: Orbit, minutes: Row, count: Count) {
+  rows.each(count, k => { @means[k] = path.mean_anomaly(minutes[k]) })
+
+  // allow(slow-guard): testing the row takes three vector instructions, and solving it over a hundred
+  kepler.solve_block(path.eccentricity, @means, count, edit @solutions)
+}
+
+fn Solver.place(
+  edit self,
+  seen: Sky,
+  index: Size,
+  sun: Vectors,
+  minutes: Row,
+  count: Count,
+  edit positions: Vectors,
+) {
+  body = seen.bodies[index]
+  match body.center {
+    none => positions = Vectors {}
+    some(center) if center == sky.sun => positions = sun
+    some(center) => @place(seen, center, sun, minutes, count, edit positions)
+  }
+
+  @add_offsets(body.orbit, minutes, count, edit positions)
+}
+
+simd fn Solver.add_offsets(edit self, path: Orbit, minutes: Row, count: Count, edit to: Vectors) {
+  @solve(path, minutes, count)
+  rows.each(count, k => {
+    to.put(k, to.at(k).plus(path.offset(@solutions.sines[k], @solutions.cosines[k])))
+  })
+}

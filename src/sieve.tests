@@ -1,0 +1,32 @@
+import ./description
+import ./examples
+import ./plain_search
+import ./watch
+
+// Returns how many steps the windows have, once they take in all of the plain search's runs.
+fn steps_left(text: Str, times: Timeline) -> Int {
+  seen = description.parse(text)
+  watches = watch.all_in(seen)
+  end = times.steps() - 1
+  found = Sieve(seen, watches, times).windows(0, end)
+  for index, runs in plain_search.search(seen, watches, times) {
+    for run in runs.filter(run => run.first < end) {
+      expect found[index].any(window => {
+        window.from <= run.first and min(run.last + 1, end) <= window.to
+      })
+    }
+  }
+
+  found.sum(windows => windows.sum(window => window.to - window.from))
+}
+
+test "no step at which something happens is ruled out" (_seed: u64) {
+  text = examples.any_sky()
+  trace(text)
+  _ = steps_left(text, examples.any_timeline(1000))
+}
+
+test "nearly all of the sample's steps are ruled out" {
+  expect steps_left(examples.sample(), Timeline { first: 0, last: 8000 * 60, stride: 60 })
+    < 33 * 8000 / 50
+}
