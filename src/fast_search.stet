@@ -1,7 +1,7 @@
 // Finds the runs in the windows that the sieve leaves, a block of dates at once.
+import ./parts { Window }
 import ./rows { block_size }
 import ./scene { Scene }
-import ./sieve { Window }
 import ./sky { Sky }
 import ./timeline { Run, Timeline }
 import ./track { Track }

@@ -1,20 +1,13 @@
 // Rules out nearly all of the steps at which nothing can be happening, without looking at them.
 //
-// Bodies are sketched on a coarse grid of dates. In each interval of the grid, a cone can only hold
-// for a part of the time, and the steps in that part are a window.
-import masks
+// Bodies are sketched on coarse grids of dates, and each watch's cones are tested against those
+// sketches. This module chooses the grids, and the parts module does the testing.
 import ./cones { Cone }
-import ./sketch { Course, Easel, Grid, Intervals, Sketch, Strip, greater, lesser }
+import ./parts { Dial, Gap, Parts, Window, max_gap }
+import ./sketch { Course, Easel, Grid, Sketch }
 import ./sky { Sky }
 import ./timeline { Timeline }
 import ./watch { Watch }
-
-// The steps `from..to`.
-pub data Window { from: Size, to: Size }
-
-// The steps from one date of a grid to the next. An F32 holds each of them exactly.
-type Gap = Int where 1 <= it <= max_gap
-const max_gap = 1 << 20
 
 // A gap is as long as it can be while a body's slack is usually no more than this, in radians.
 const usual_slack = 0.035
@@ -22,8 +15,14 @@ const usual_slack = 0.035
 // Watches share a grid, and so their bodies' sketches, unless it's this much finer than they need.
 const finer_at_most = 2.5
 
-// A watch, by its index, and the gap that suits it.
-data Test { watch: Size, cones: List<Cone>, gap: Gap }
+// A moon with a dial goes this much of the way around in an interval, at most.
+const most_turns = 0.7
+
+// A cone, and the gap that suits it. If it has a dial, then only its target has to be sketched.
+data Limit { cone: Cone, dial: Dial?, gap: Gap }
+
+// A watch, by its index, and the gap that suits all of its limits.
+data Test { watch: Size, limits: List<Limit>, gap: Gap }
 
 // The watches that share a grid. `is_drawn` has an item for each body.
 data Mesh { gap: Gap, tests: List<Test> = [], is_drawn: List<Bool> }
@@ -33,10 +32,9 @@ pub type Sieve { seen: read Sky, times: Timeline, watches: Size, meshes: List<Me
 pub fn Sieve.new(seen: Sky, watches: [Watch], times: Timeline) -> Sieve {
   gaps = List.filled_by(seen.bodies.size, body => gap_for(seen, body, times.stride))
   var tests = List.filled_by(watches.size, index => {
-    limits = cones.of(seen, watches[index])
-    var gap: Gap = max_gap
-    for cone in limits { gap = min(gap, min(gaps[cone.body], gaps[cone.target])) }
-    Test { watch: index, cones: limits, gap }
+    limits = cones.of(seen, watches[index]).map(cone => limit_for(seen, cone, gaps, times.stride))
+    gap = limits.map(limit => limit.gap).min() else panic("a watch has a cone")
+    Test { watch: index, limits, gap }
   })
 
   tests.sort_by_int(test => test.gap)
@@ -47,15 +45,29 @@ pub fn Sieve.new(seen: Sky, watches: [Watch], times: Timeline) -> Sieve {
     }
 
     edit mesh = meshes[meshes.size - 1]
-    for cone in test.cones {
-      mesh.is_drawn[cone.body] = true
-      mesh.is_drawn[cone.target] = true
+    for limit in test.limits {
+      mesh.is_drawn[limit.cone.target] = true
+      if limit.dial is none { mesh.is_drawn[limit.cone.body] = true }
     }
 
     mesh.tests.push(test)
   }
 
   Sieve { seen, times, watches: watches.size, meshes }
+}
+
+// A dial is used where it allows a longer gap than a sketch of the moon would.
+fn limit_for(seen: Sky, cone: Cone, gaps: [Gap], stride: Int) -> Limit {
+  body = seen.bodies[cone.body]
+  steps_in_turn = 1.0 / (body.orbit.turns_per_minute * F64(stride))
+  longer = min((most_turns * steps_in_turn).to_int_clamped(1, max_gap), gaps[cone.target])
+  if body.role == :home_moon
+      and longer > gaps[cone.body]
+      and Dial.of(body.orbit, cone) is some(dial) {
+    Limit { cone, dial, gap: longer }
+  } else {
+    Limit { cone, dial: none, gap: min(gaps[cone.body], gaps[cone.target]) }
+  }
 }
 
 // Any gap gives the right windows. A longer one takes fewer sketches, and gives wider windows.
@@ -83,7 +95,7 @@ pub fn Sieve.windows(self, from: Size, to: Size) -> List<List<Window>> {
   require to < @times.steps()
 
   var found = List.filled(@watches, List<Window>())
-  var studio = Studio { sketches: List.filled(@seen.bodies.size, Sketch {}) }, parts = Parts {}
+  var studio = Studio { sketches: List.filled(@seen.bodies.size, Sketch {}) }, left = Parts()
   for mesh in @meshes {
     var start = from
     while start < to {
@@ -96,17 +108,17 @@ pub fn Sieve.windows(self, from: Size, to: Size) -> List<List<Window>> {
 
       studio.draw(@seen, grid, mesh.is_drawn)
       for test in mesh.tests {
-        parts.open(grid.intervals)
-        for cone in test.cones {
-          parts.narrow(
-            cone,
-            studio.sketches[cone.body],
-            studio.sketches[cone.target],
-            grid.intervals,
-          )
+        left.open(grid.intervals)
+        for limit in test.limits {
+          target = studio.sketches[limit.cone.target]
+          if limit.dial is some(dial) {
+            left.narrow_by_dial(dial, target, grid)
+          } else {
+            left.narrow(limit.cone, studio.sketches[limit.cone.body], target, grid.intervals)
+          }
         }
 
-        parts.collect(start, to, mesh.gap, grid.intervals, edit found[test.watch])
+        left.collect(start, to, mesh.gap, grid.intervals, edit found[test.watch])
       }
 
       start += grid.intervals * mesh.gap
@@ -149,74 +161,6 @@ fn Studio.draw(edit self, seen: Sky, grid: Grid, is_drawn: [Bool]) {
       @easel.draw(@sun, grid, edit @sketches[index])
     } else {
       @easel.draw(@body, grid, edit @sketches[index])
-    }
-  }
-}
-
-// The part of each interval that hasn't been ruled out, where 0 is its start and 1 is its end.
-type Parts { lows: Strip = sketch.blank, highs: Strip = sketch.blank }
-
-// More than F32 rounding can add to the distance between two directions.
-const rounding = 1e-5
-
-simd fn Parts.open(edit self, intervals: Intervals) {
-  sketch.each(intervals, k => {
-    @lows[k] = 0.0
-    @highs[k] = 1.0
-  })
-}
-
-// The difference between two sketched directions moves along a line. This finds where that line is
-// inside a ball, which has room for the cone and for both slacks.
-simd fn Parts.narrow(edit self, cone: Cone, body: Sketch, target: Sketch, intervals: Intervals) {
-  chord = F32(2.0 * (cone.angle / 2.0).sin() + rounding)
-  sign = if cone.is_opposite { F32(1) } else { F32(-1) }
-  sketch.each(intervals, k => {
-    apart = body.directions.at(k).moved(target.directions.at(k), sign)
-    change = body.directions.at(k + 1).moved(target.directions.at(k + 1), sign).minus(apart)
-    radius = chord + body.slack[k] + target.slack[k]
-
-    // A line that's shorter than the rounding is only a point.
-    speed = change.dot(change)
-    per_speed = 1.0 / greater(speed, 1e-12)
-    closest = if speed > 1e-12 { -apart.dot(change) * per_speed } else { 0.0 }
-    miss = apart.moved(change, closest)
-    room = radius.mul_add(radius, -miss.dot(miss))
-    half = if room >= 0.0 { (room.abs() * per_speed).sqrt() } else { -1.0 }
-    @lows[k] = greater(@lows[k], closest - half)
-    @highs[k] = lesser(@highs[k], closest + half)
-  })
-}
-
-// Adds the steps that are left to the windows. The first interval begins at the step `start`.
-simd fn Parts.collect(
-  edit self,
-  start: Size,
-  to: Size,
-  gap: Gap,
-  intervals: Intervals,
-  edit windows: List<Window>,
-) {
-  steps = F32(gap)
-  sketch.each(intervals, k => {
-    @lows[k] = (@lows[k] * steps).ceil()
-    @highs[k] = lesser((@highs[k] * steps).floor(), steps - 1.0)
-  })
-
-  for word in 0..(intervals + 63) / 64 {
-    var left = masks.bitmask_x64(bit => @lows[word * 64 + bit] <= @highs[word * 64 + bit])
-    while left != 0 {
-      k = word * 64 + masks.first_set_bit(left)
-      left = masks.clear_first_set_bit(left)
-      if k >= intervals { return }
-      from = start + k * gap + @lows[k].to_int_clamped(0, max_gap)
-      if from >= to { return }
-      until = min(start + k * gap + @highs[k].to_int_clamped(0, max_gap) + 1, to)
-      if edit windows.last() is some(last) and last.to == from {
-        last.to = until
-      } else {
-        windows.push(Window { from, to: until })
-      }
     }
   }
 }

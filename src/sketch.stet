@@ -83,8 +83,16 @@ pub data Grid {
   is_every_step: Bool,  // so that what happens between two dates doesn't matter
 }
 
-pub fn Grid.timing_error(self, path: Orbit) -> F64 {
-  path.timing_error(@first, @first + @spacing * F64(@intervals))
+// Returns a body's mean anomaly at the first date and its gain in each interval, both in turns and
+// less their whole turns. The third number is how far, in radians, counting by those in F32 can be
+// from the plain search's solutions.
+pub inline fn Grid.turns(self, path: Orbit) -> (F32, F32, F64) {
+  (start, pace) = (path.turns_at(@first), path.turns_per_minute * @spacing)
+  (from, by) = (start - start.round_half_even(), pace - pace.round_half_even())
+
+  // Those solutions have a timing error, `start` has another, and `pace` adds up to two more.
+  mistimed = 4.0 * path.timing_error(@first, @first + @spacing * F64(@intervals))
+  (F32(from), F32(by), mistimed + tau * F64(F32.epsilon()) * (1.0 + by.abs() * F64(@intervals)))
 }
 
 // A slack that's more than any two directions can differ by.
@@ -114,9 +122,7 @@ pub fn Easel.new() -> Easel { Easel {} }
 
 // Sets `course` to that of a body that orbits `center`.
 pub simd fn Easel.trace(edit self, path: Orbit, grid: Grid, center: Course, edit course: Course) {
-  start = path.turns_at(grid.first)
-  pace = path.turns_per_minute * grid.spacing
-  (from, by) = (F32(start - start.round_half_even()), F32(pace - pace.round_half_even()))
+  (from, by, drift) = grid.turns(path)
   each(grid.intervals, k => {
     @means[k] = F32(tau) * fraction(counting[k].mul_add(by, from))
   })
@@ -129,9 +135,7 @@ pub simd fn Easel.trace(edit self, path: Orbit, grid: Grid, center: Course, edit
     course.positions.put(k, position)
   })
 
-  // The plain search's solutions have a timing error, and `start` and `pace` have one each.
-  drift = tau * F64(F32.epsilon()) * (1.0 + F64(by.abs()) * F64(grid.intervals))
-  mistimed = 4.0 * grid.timing_error(path) + drift + F64(residual) + 2.0 * sine_error
+  mistimed = drift + F64(residual) + 2.0 * sine_error
   misplaced = min(mistimed * path.top_km_per_radian(), 2.0 * path.farthest())
     + (2.0 * sine_error + 2.0 * rounding) * path.farthest()
   course.bow = center.bow

@@ -20,6 +20,14 @@ pub inline fn Vector.dot(self, other: Vector) -> F64 {
   @x.mul_add(other.x, @y.mul_add(other.y, @z * other.z))
 }
 
+pub inline fn Vector.cross(self, other: Vector) -> Vector {
+  Vector {
+    x: @y.mul_add(other.z, -(@z * other.y)),
+    y: @z.mul_add(other.x, -(@x * other.z)),
+    z: @x.mul_add(other.y, -(@y * other.x)),
+  }
+}
+
 pub inline fn Vector.length(self) -> F64 { @dot(self).sqrt() }
 
 pub inline fn Vector.direction(self) -> Vector { @times(1.0 / @length()) }
