@@ -104,3 +104,12 @@ pub fn Orbit.timing_error(self, first: F64, last: F64) -> F64 {
   turns = max(@turns_at(first).abs(), @turns_at(last).abs())
   1.01 * tau * F64.epsilon() * turns + 1.01 * kepler.tolerance
 }
+
+// Returns the most that the term in t⁶ of the body's Taylor series can be, for t of one minute. The
+// position is a sum of ellipses that are traced at multiples of the mean motion, and their long
+// axes all line up at periapsis. So that's where the term is greatest.
+pub fn Orbit.sixth_term(self) -> F64 {
+  e = @eccentricity
+  pull = @mean_motion().powi(2) / (1.0 - e).powi(3)
+  @nearest() * pull.powi(3) * (1.0 + 24.0 * e + 45.0 * e * e) / 720.0
+}

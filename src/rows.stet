@@ -37,6 +37,24 @@ pub inline fn any(count: Count, visit: fn(Lane) -> Bool) -> Bool {
   total != 0
 }
 
+// Visits every lane, as `each` does, and returns the greatest of their numbers.
+pub inline fn greatest(count: Count, visit: fn(Lane) -> F64) -> F64 {
+  var found = [-F64.infinity(); width]
+  for vector in 0..(count + width - 1) / width {
+    for k in 0..width {
+      number = visit(vector * width + k)
+      found[k] = if number > found[k] { number } else { found[k] }
+    }
+  }
+
+  var most = found[0]
+  for k in 1..width {
+    most = if found[k] > most { found[k] } else { most }
+  }
+
+  most
+}
+
 // Sets a row's lanes one at a time. The last vector's spare lanes repeat the last one.
 pub inline fn fill(edit row: Row, count: Count, value_at: fn(Lane) -> F64) {
   for k in 0..count { row[k] = value_at(k) }

@@ -16,6 +16,11 @@ pub inline fn Vector.times(self, factor: F64) -> Vector {
   Vector { x: @x * factor, y: @y * factor, z: @z * factor }
 }
 
+// Returns this vector plus a multiple of another.
+pub inline fn Vector.moved(self, by: Vector, factor: F64) -> Vector {
+  Vector { x: by.x.mul_add(factor, @x), y: by.y.mul_add(factor, @y), z: by.z.mul_add(factor, @z) }
+}
+
 pub inline fn Vector.dot(self, other: Vector) -> F64 {
   @x.mul_add(other.x, @y.mul_add(other.y, @z * other.z))
 }

@@ -6,9 +6,12 @@
 import parallel
 import ./events { Event }
 import ./fast_search
+import ./forecast { Forecast, Lookout }
+import ./rows
 import ./sieve { Sieve }
 import ./sky { Sky }
 import ./timeline { Run, Timeline }
+import ./timing { Timer }
 import ./track { Track }
 import ./watch { Gauge, Watch }
 
@@ -79,12 +82,15 @@ fn Spans.index_at(self, minute: Int) -> Size {
 pub fn Spans.events(self, index: Size) -> List<Event> {
   claim every i in 1..result.size { result[i - 1].peak <= result[i].peak }
 
-  var found = List<Event>()
+  var found = List<Event>(), timer = Timer(), ahead = Forecast()
   var next = @crossings.partition_point(crossing => @index_at(crossing.event.peak) < index)
   for which, inner in @search(index, @watches, @sifter) {
     watched = @watches[which]
-    for run in inner.runs {
-      if not @reaches_seam(index, watched, run) { found.push(@sharpen(watched, run)) }
+    runs = inner.runs.filter(run => not @reaches_seam(index, watched, run))
+    lookout = @lookout(index, watched)
+    for block in runs.chunks(rows.block_size) {
+      timer.sharpen(lookout, @times, block, edit ahead)
+      for k in 0..block.size { found.push(timer.event(lookout, k)) }
     }
 
     while @crossings.get(next) is some(crossing)
@@ -102,6 +108,10 @@ pub fn Spans.events(self, index: Size) -> List<Event> {
 // Returns the runs that are strictly between a span's seam and the next one.
 fn Spans.search(self, index: Size, watches: [Watch], sifter: Sieve) -> List<Track> {
   fast_search.search(@seen, watches, @times, sifter.windows(@seam(index) + 1, @seam(index + 1)))
+}
+
+fn Spans.lookout(self, index: Size, watched: Watch) -> Lookout {
+  Lookout(@seen, @gauge, watched, @times.minute(@seam(index)), @times.minute(@seam(index + 1)))
 }
 
 fn Spans.reaches_seam(self, index: Size, watched: Watch, run: Run) -> Bool {

@@ -60,7 +60,12 @@ pub fn all_in(seen: Sky) -> List<Watch> {
 }
 
 // A sky's sizes and thresholds, in the form that the margins need.
-pub type Gauge { sun_radius: F64, home_radius: F64, conjunction_cosine: F64, full_fraction: F64 }
+pub type Gauge {
+  sun_radius: F64,
+  home_radius: F64,
+  pub readonly conjunction_cosine: F64,
+  pub readonly full_fraction: F64,
+}
 
 pub fn Gauge.new(seen: Sky) -> Gauge {
   Gauge {

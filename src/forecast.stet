@@ -1,0 +1,183 @@
+// Scores a watch at any minute near a block of dates, from its bodies' series, for about a tenth of
+// what the plain arithmetic costs.
+//
+// A true score has the sign of the plain margin, and rises and falls with it. A forecast's score
+// comes with a doubt: wherever it or the true score is 0 or more, the two are within that doubt of
+// each other. So a score that's further than the doubt from 0 has the margin's sign, and if a
+// margin is 0 or more, another whose score differs by over twice the doubt is in the scores' order.
+// The search leaves every closer call to the plain arithmetic, and so makes the very same
+// decisions.
+import ./rows { Count, Lane, Row }
+import ./scene { Solver }
+import ./series { Accuracy, Series }
+import ./sky { Sky }
+import ./space { Vector }
+import ./watch { Gauge, Watch }
+
+// A watch, with all that's known about its scores over some stretch of time.
+pub type Lookout {
+  pub readonly seen: read Sky,
+  pub readonly gauge: Gauge,
+  pub readonly watched: Watch,
+  pub readonly reach: F64,  // the minutes from its date for which a forecast is seldom in doubt
+  cosine: F64,              // of the widest angle that counts, for all but an eclipse
+  sun: Accuracy,
+  first: Accuracy,
+  second: Accuracy,
+}
+
+pub fn Lookout.new(seen: Sky, gauge: Gauge, watched: Watch, from: Int, to: Int) -> Lookout {
+  (a, b) = watched.bodies()
+  first = Accuracy(seen, a, F64(from), F64(to))
+  second = Accuracy(seen, b, F64(from), F64(to))
+  Lookout {
+    seen,
+    gauge,
+    watched,
+    reach: min(first.reach(5e-4), second.reach(5e-4)),
+    cosine: if watched is :conjunction(_, _) {
+      gauge.conjunction_cosine
+    } else {
+      2.0 * gauge.full_fraction - 1.0
+    },
+    sun: Accuracy(seen, sky.sun, F64(from), F64(to)),
+    first,
+    second,
+  }
+}
+
+// The plain search's margin, for a call that's too close.
+pub fn Lookout.margin(self, minute: F64) -> F64 {
+  @gauge.margin_at(@seen, @watched, minute.to_int() else panic("a minute is a whole number"))
+}
+
+pub type Forecast {
+  dates: Row = rows.zeros,
+  sun: Series = Series(),
+  first: Series = Series(),  // an eclipse has only a second body, its moon
+  second: Series = Series(),
+  solver: Solver = Solver(),
+  least_distances: (F64, F64) = (0.0, 0.0),  // of a conjunction's bodies, at any of the dates
+}
+
+pub fn Forecast.new() -> Forecast { Forecast {} }
+
+pub fn Forecast.center_on(edit self, lookout: Lookout, dates: Row, count: Count) {
+  seen = lookout.seen
+  (first, second) = lookout.watched.bodies()
+  @dates = dates
+  @sun.expand_around_home(seen.bodies[sky.sun].orbit, dates, count, edit @solver)
+  if first != sky.sun { @first.expand(seen, first, @sun, dates, count, edit @solver) }
+  @second.expand(seen, second, @sun, dates, count, edit @solver)
+  if lookout.watched is :conjunction(_, _) {
+    @least_distances = (least_distance(@first, count), least_distance(@second, count))
+  }
+}
+
+simd fn least_distance(body: Series, count: Count) -> F64 {
+  (-rows.greatest(count, k => -body.center(k).dot(body.center(k)))).sqrt()
+}
+
+// Scores each lane at a minute of its own.
+pub simd fn Forecast.score(self, lookout: Lookout, minutes: Row, count: Count, edit scores: Row) {
+  bodies = lookout.seen.bodies
+  (sun_radius, home_radius) = (bodies[sky.sun].radius, lookout.seen.home_radius)
+  least = lookout.cosine * lookout.cosine
+  match lookout.watched {
+    :solar_eclipse(moon) => {
+      radius = bodies[moon].radius
+      rows.each(count, k => {
+        at = @second.at(k, minutes[k] - @dates[k])
+        sun = @sun.at(k, minutes[k] - @dates[k])
+        scores[k] = reach_into_shadow(sun.minus(at), at, sun_radius + radius, home_radius + radius)
+      })
+    }
+    :lunar_eclipse(moon) => {
+      radii = home_radius + bodies[moon].radius
+      rows.each(count, k => {
+        at = @second.at(k, minutes[k] - @dates[k])
+        light = @sun.at(k, minutes[k] - @dates[k]).times(-1.0)
+        scores[k] = reach_into_shadow(light, at, sun_radius + home_radius, radii)
+      })
+    }
+    :double_full_moon(_, _) => rows.each(count, k => {
+      sun = @sun.at(k, minutes[k] - @dates[k])
+      (a, b) = (@first.at(k, minutes[k] - @dates[k]), @second.at(k, minutes[k] - @dates[k]))
+      (first, second) = (alignment(a.minus(sun), a), alignment(b.minus(sun), b))
+      scores[k] = (if first < second { first } else { second }) - least
+    })
+    :conjunction(_, _) => rows.each(count, k => {
+      (a, b) = (@first.at(k, minutes[k] - @dates[k]), @second.at(k, minutes[k] - @dates[k]))
+      scores[k] = alignment(a, b) - least
+    })
+  }
+}
+
+// Returns the square of the cosine between two vectors, with its sign, which takes no square root.
+inline fn alignment(a: Vector, b: Vector) -> F64 {
+  along = a.dot(b)
+  along * along.abs() / (a.dot(a) * b.dot(b))
+}
+
+// This is `Shadow.reach`, rearranged to take one square root. `light` goes from the sun to the
+// caster and `onward` from there to the target, or else both are reversed. `widths` is the sum of
+// the sun's radius and the caster's, and `radii` is the sum of the caster's and the target's.
+inline fn reach_into_shadow(light: Vector, onward: Vector, widths: F64, radii: F64) -> F64 {
+  (square, behind, normal) = (light.dot(light), light.dot(onward), light.cross(onward))
+  aside = (normal.dot(normal) * (square - widths * widths)).sqrt()
+  reach = radii + behind.mul_add(widths, -aside) / square
+  is_behind = behind.mul_add(square - widths * widths, aside * widths) > 0.0
+  if is_behind { reach } else { -F64.max_value() }
+}
+
+// Returns the doubt in the scores that are up to that many minutes from their dates.
+pub fn Forecast.doubt(self, lookout: Lookout, minutes: F64) -> F64 {
+  bodies = lookout.seen.bodies
+  sun = bodies[sky.sun].orbit
+  sun_error = lookout.sun.within(minutes)
+  (first_error, second_error) = (lookout.first.within(minutes), lookout.second.within(minutes))
+  match lookout.watched {
+    :solar_eclipse(moon) | :lunar_eclipse(moon) => {
+      // These limits hold whichever of the home world and the moon casts the shadow.
+      path = bodies[moon].orbit
+      (home_radius, radius) = (lookout.seen.home_radius, bodies[moon].radius)
+      light_error = sun_error + second_error
+      distance = sun.nearest() - path.farthest() - light_error
+      is_narrow = bodies[sky.sun].radius + max(home_radius, radius) < 0.5 * distance
+
+      // The shadow's axis turns by up to π/2 times `light_error / distance`, and its cone widens by
+      // up to tan 30° times that.
+      length = path.farthest() + second_error
+      doubt = second_error + length * (2.2 * light_error / distance + 1e-13)
+
+      // A score jumps where the shadow begins, so that has to be clear of the target.
+      is_clear = 2.0 * doubt < path.nearest() - home_radius - radius
+      if is_narrow and is_clear { doubt } else { F64.infinity() }
+    }
+    :double_full_moon(first, second) => {
+      (a, b) = (bodies[first].orbit, bodies[second].orbit)
+      light_error = sun_error + max(first_error, second_error)
+      turned = max(swing(first_error, a.nearest()), swing(second_error, b.nearest()))
+        + swing(light_error, sun.nearest() - max(a.farthest(), b.farthest()))
+      doubt_in_alignment(lookout.cosine, turned)
+    }
+    :conjunction(_, _) => {
+      (a, b) = @least_distances
+      turned = swing(first_error, a - lookout.first.top_speed * minutes - 2.0 * first_error)
+        + swing(second_error, b - lookout.second.top_speed * minutes - 2.0 * second_error)
+      doubt_in_alignment(lookout.cosine, turned)
+    }
+  }
+}
+
+// Returns how far an error can move the direction of a vector that's at least that long.
+fn swing(error: F64, length: F64) -> F64 {
+  if error < length { error / (length - error) } else { F64.infinity() }
+}
+
+// A cosine is 1 less half the square of the chord between two directions. So a small change in the
+// chord matters even less when the directions are close, as they are whenever a score is 0 or more.
+fn doubt_in_alignment(least_cosine: F64, turned: F64) -> F64 {
+  chord = (2.0 - 2.0 * least_cosine + 1e-14).sqrt()
+  2.0 * (chord + turned) * turned + 1e-14
+}

@@ -1,0 +1,40 @@
+import sim
+import ./description
+import ./examples
+import ./events
+
+// Returns the score that a plain margin stands for.
+fn true_score(lookout: Lookout, margin: F64) -> F64 {
+  cosine = match lookout.watched {
+    :solar_eclipse(_) | :lunar_eclipse(_) => return margin
+    :double_full_moon(_, _) => lookout.cosine + 2.0 * margin
+    :conjunction(_, _) => lookout.cosine + margin
+  }
+
+  cosine * cosine.abs() - lookout.cosine * lookout.cosine
+}
+
+test "around an event, a score is within its doubt of the true one" (_seed: u64) {
+  seen = description.parse(examples.any_sky())
+  times = examples.any_timeline(200)
+  var ahead = Forecast(), scores = rows.zeros
+  for event in events.find(seen, watch.all_in(seen), times).first_items(20) {
+    offset = sim.one_of([-1, 1]) * Sim.below(1 << Sim.below(12))
+    lookout = Lookout(seen, Gauge(seen), event.watched, times.first - 4096, times.last + 4096)
+    minute = F64(sim.one_of([event.begins - 1, event.begins, event.peak, event.ends]))
+    ahead.center_on(lookout, [minute - F64(offset); rows.block_size], 1)
+    ahead.score(lookout, [minute; rows.block_size], 1, edit scores)
+    truth = true_score(lookout, lookout.margin(minute))
+    if truth >= 0.0 or scores[0] >= 0.0 {
+      expect (scores[0] - truth).abs() <= ahead.doubt(lookout, F64(offset.abs()))
+    }
+  }
+}
+
+test "a body that may be at the home world leaves every score in doubt" {
+  seen = description.parse(examples.circles + examples.planet("Twin", 1.0, 360.0))
+  lookout = Lookout(seen, Gauge(seen), :conjunction(1, 2), 0, 1000)
+  var ahead = Forecast()
+  ahead.center_on(lookout, rows.zeros, 1)
+  expect ahead.doubt(lookout, 0.0) == F64.infinity()
+}
