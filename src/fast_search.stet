@@ -1,5 +1,5 @@
 // Finds the runs in the windows that the sieve leaves, a block of dates at once.
-import ./parts { Window }
+import ./grid { Window }
 import ./rows { block_size }
 import ./scene { Scene }
 import ./sky { Sky }

@@ -3,22 +3,16 @@
 import masks
 import math { tau }
 import ./cones { Cone }
+import ./grid { Grid, Intervals, Strip, Window }
 import ./orbit { Orbit }
-import ./sketch { Grid, Intervals, Point, Sketch, Strip, fraction, greater, lesser }
-
-// The steps `from..to`.
-pub data Window { from: Size, to: Size }
-
-// The steps from one date of a grid to the next. An F32 holds each of them exactly.
-pub type Gap = Int where 1 <= it <= max_gap
-pub const max_gap = 1 << 20
+import ./sketch { Point, Sketch, fraction, greater, lesser }
 
 // The part of each interval that hasn't been ruled out, where 0 is its start and 1 is its end.
 pub type Parts {
-  lows: Strip = sketch.blank,
-  highs: Strip = sketch.blank,
-  readings: Strip = sketch.blank,  // these two are room for `narrow_by_dial`
-  heights: Strip = sketch.blank,
+  lows: Strip = grid.blank,
+  highs: Strip = grid.blank,
+  readings: Strip = grid.blank,  // these two are room for `narrow_by_dial`
+  heights: Strip = grid.blank,
 }
 
 pub fn Parts.new() -> Parts { Parts {} }
@@ -27,7 +21,7 @@ pub fn Parts.new() -> Parts { Parts {} }
 const rounding = 1e-5
 
 pub simd fn Parts.open(edit self, intervals: Intervals) {
-  sketch.each(intervals, k => {
+  grid.each(intervals, k => {
     @lows[k] = 0.0
     @highs[k] = 1.0
   })
@@ -44,7 +38,7 @@ pub simd fn Parts.narrow(
 ) {
   chord = F32(2.0 * (cone.angle / 2.0).sin() + rounding)
   sign = if cone.is_opposite { F32(1) } else { F32(-1) }
-  sketch.each(intervals, k => {
+  grid.each(intervals, k => {
     apart = body.directions.at(k).moved(target.directions.at(k), sign)
     change = body.directions.at(k + 1).moved(target.directions.at(k + 1), sign).minus(apart)
     radius = chord + body.slack[k] + target.slack[k]
@@ -114,11 +108,11 @@ inline fn reading(e: F32, flattening: F32, x: F32, y: F32) -> F32 {
 }
 
 // The moon can only be in the cone while the target is within the cone's angle of its circle, and
-// the moon is within that angle of the target, along the circle.
-pub simd fn Parts.narrow_by_dial(edit self, dial: Dial, target: Sketch, grid: Grid) {
+// the moon is within that angle of the target, along the circle. `turns` has its mean anomalies.
+pub simd fn Parts.narrow_by_dial(edit self, dial: Dial, turns: Strip, target: Sketch, dates: Grid) {
   e = dial.path.eccentricity
   flattening = (1.0 - e * e).sqrt()
-  sketch.each(grid.intervals, k => {
+  grid.each(dates.intervals, k => {
     at = target.directions.at(k)
     @readings[k] = reading(F32(e), F32(flattening), at.dot(dial.toward), at.dot(dial.along))
     @heights[k] = at.dot(dial.pole)
@@ -129,20 +123,19 @@ pub simd fn Parts.narrow_by_dial(edit self, dial: Dial, target: Sketch, grid: Gr
   // up to 1.16 times as much along the circle, and the readings along that line differ from growing
   // evenly by up to 0.67 (1 + e) / (1 - e) times the slack.
   slowest = flattening.powi(3) / (1.0 - e).powi(2) / tau
-  (start, pace, drift) = grid.turns(dial.path)
-  leeway = F32(slowest * dial.angle + drift / tau + reading_error)
+  leeway = F32(slowest * dial.angle + dates.timing_error(dial.path) / tau + reading_error)
   leeway_for_slack = F32(slowest * (1.16 + 0.67 * (1.0 + e) / (1.0 - e)))
 
   // With more slack than this, the readings could be half a turn apart in one interval.
   most_slack = F32(min(0.1, 0.04 / (slowest * slowest)))
-  whole_pace = F32(dial.path.turns_per_minute * grid.spacing)
+  pace = F32(dial.path.turns_per_minute * dates.spacing)
   height_limit = F32(dial.angle.sin() + rounding)
-  sketch.each(grid.intervals, k => {
+  grid.each(dates.intervals, k => {
     (slack, height, next_height) = (target.slack[k], @heights[k], @heights[k + 1])
 
     // The moon is `ahead` of the target by a whole number of turns whenever it passes it.
-    ahead = fraction(sketch.counting[k].mul_add(pace, start) - @readings[k])
-    gain = whole_pace - fraction(@readings[k + 1] - @readings[k])
+    ahead = fraction(turns[k] - @readings[k])
+    gain = pace - fraction(@readings[k + 1] - @readings[k])
     reach = slack.mul_add(leeway_for_slack, leeway)
     per_gain = 1.0 / gain
     first_pass = ((ahead - reach).ceil() - reach - ahead) * per_gain
@@ -160,34 +153,26 @@ pub simd fn Parts.narrow_by_dial(edit self, dial: Dial, target: Sketch, grid: Gr
   })
 }
 
-// Adds the steps that are left to the windows. The first interval begins at the step `start`.
-pub simd fn Parts.collect(
-  edit self,
-  start: Size,
-  to: Size,
-  gap: Gap,
-  intervals: Intervals,
-  edit windows: List<Window>,
-) {
-  steps = F32(gap)
-  sketch.each(intervals, k => {
+// Adds the steps that are left to the windows.
+pub simd fn Parts.collect(edit self, dates: Grid, edit windows: List<Window>) {
+  steps = F32(dates.gap)
+  grid.each(dates.intervals, k => {
     @lows[k] = (@lows[k] * steps).ceil()
-    @highs[k] = lesser((@highs[k] * steps).floor(), steps - 1.0)
+    @highs[k] = lesser((@highs[k] * steps).floor() + 1.0, dates.sizes[k])
   })
 
-  for word in 0..(intervals + 63) / 64 {
-    var left = masks.bitmask_x64(bit => @lows[word * 64 + bit] <= @highs[word * 64 + bit])
+  for word in 0..(dates.intervals + 63) / 64 {
+    var left = masks.bitmask_x64(bit => @lows[word * 64 + bit] < @highs[word * 64 + bit])
     while left != 0 {
       k = word * 64 + masks.first_set_bit(left)
       left = masks.clear_first_set_bit(left)
-      if k >= intervals { return }
-      from = start + k * gap + @lows[k].to_int_clamped(0, max_gap)
-      if from >= to { return }
-      until = min(start + k * gap + @highs[k].to_int_clamped(0, max_gap) + 1, to)
+      if k >= dates.intervals { return }
+      from = dates.starts[k] + @lows[k].to_int_clamped(0, grid.max_gap)
+      to = dates.starts[k] + @highs[k].to_int_clamped(0, grid.max_gap)
       if edit windows.last() is some(last) and last.to == from {
-        last.to = until
+        last.to = to
       } else {
-        windows.push(Window { from, to: until })
+        windows.push(Window { from, to })
       }
     }
   }

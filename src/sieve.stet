@@ -3,8 +3,9 @@
 // Bodies are sketched on coarse grids of dates, and each watch's cones are tested against those
 // sketches. This module chooses the grids, and the parts module does the testing.
 import ./cones { Cone }
-import ./parts { Dial, Gap, Parts, Window, max_gap }
-import ./sketch { Course, Easel, Grid, Sketch }
+import ./grid { Gap, Grid, Strip, Window, max_gap }
+import ./parts { Dial, Parts }
+import ./sketch { Course, Easel, Sketch }
 import ./sky { Sky }
 import ./timeline { Timeline }
 import ./watch { Watch }
@@ -15,6 +16,11 @@ const usual_slack = 0.035
 // Watches share a grid, and so their bodies' sketches, unless it's this much finer than they need.
 const finer_at_most = 2.5
 
+// A watch whose windows have more steps than this, on average, is sifted again. That looks only at
+// those windows, with a gap that's `second_look` times shorter.
+const wide_window = 12
+const second_look = 6
+
 // A moon with a dial goes this much of the way around in an interval, at most.
 const most_turns = 0.7
 
@@ -24,10 +30,28 @@ data Limit { cone: Cone, dial: Dial?, gap: Gap }
 // A watch, by its index, and the gap that suits all of its limits.
 data Test { watch: Size, limits: List<Limit>, gap: Gap }
 
-// The watches that share a grid. `is_drawn` has an item for each body.
-data Mesh { gap: Gap, tests: List<Test> = [], is_drawn: List<Bool> }
+// The watches that share a grid, the bodies that they need sketches of, and the moons whose dials
+// they read. The bodies are in order.
+data Mesh { gap: Gap, tests: List<Test>, drawn: List<Size>, dialed: List<Size> }
 
-pub type Sieve { seen: read Sky, times: Timeline, watches: Size, meshes: List<Mesh> }
+fn Mesh.new(gap: Gap, tests: [Test]) -> Mesh {
+  var drawn = Set<Size>(), dialed = Set<Size>()
+  for test in tests {
+    for limit in test.limits {
+      drawn.add(limit.cone.target)
+      if limit.dial is none { drawn.add(limit.cone.body) } else { dialed.add(limit.cone.body) }
+    }
+  }
+
+  Mesh { gap, tests, drawn: drawn.keys().sorted(), dialed: dialed.keys() }
+}
+
+pub type Sieve {
+  seen: read Sky,
+  times: Timeline,
+  meshes: List<Mesh>,
+  fine_meshes: List<Mesh>,  // one for each watch, for a second look at its windows
+}
 
 pub fn Sieve.new(seen: Sky, watches: [Watch], times: Timeline) -> Sieve {
   gaps = List.filled_by(seen.bodies.size, body => gap_for(seen, body, times.stride))
@@ -37,23 +61,17 @@ pub fn Sieve.new(seen: Sky, watches: [Watch], times: Timeline) -> Sieve {
     Test { watch: index, limits, gap }
   })
 
+  fine_meshes = tests.map(test => Mesh(max(test.gap / second_look, 1), [test]))
   tests.sort_by_int(test => test.gap)
-  var meshes = List<Mesh>()
-  for test in take tests {
-    if not (meshes.last() is some(last) and F64(test.gap) <= finer_at_most * F64(last.gap)) {
-      meshes.push(Mesh { gap: test.gap, is_drawn: List.filled(seen.bodies.size, false) })
-    }
-
-    edit mesh = meshes[meshes.size - 1]
-    for limit in test.limits {
-      mesh.is_drawn[limit.cone.target] = true
-      if limit.dial is none { mesh.is_drawn[limit.cone.body] = true }
-    }
-
-    mesh.tests.push(test)
+  var meshes = List<Mesh>(), first = 0
+  while first < tests.size {
+    gap = tests[first].gap
+    end = tests.partition_point(test => F64(test.gap) <= finer_at_most * F64(gap))
+    meshes.push(Mesh(gap, tests[first..end]))
+    first = end
   }
 
-  Sieve { seen, times, watches: watches.size, meshes }
+  Sieve { seen, times, meshes, fine_meshes }
 }
 
 // A dial is used where it allows a longer gap than a sketch of the moon would.
@@ -94,43 +112,34 @@ fn gap_for(seen: Sky, body: Size, stride: Int) -> Gap {
 pub fn Sieve.windows(self, from: Size, to: Size) -> List<List<Window>> {
   require to < @times.steps()
 
-  var found = List.filled(@watches, List<Window>())
-  var studio = Studio { sketches: List.filled(@seen.bodies.size, Sketch {}) }, left = Parts()
+  var found = List.filled(@fine_meshes.size, List<Window>())
+  if from >= to { return found }
+  var studio = Studio {
+    sketches: List.filled(@seen.bodies.size, Sketch {}),
+    turns: List.filled(@seen.bodies.size, grid.blank),
+  }
+
   for mesh in @meshes {
-    var start = from
-    while start < to {
-      grid = Grid {
-        first: F64(@times.minute(start)),
-        spacing: F64(mesh.gap) * F64(@times.stride),
-        intervals: min((to - start).ceil_div(mesh.gap), sketch.max_dates - 1),
-        is_every_step: mesh.gap == 1,
+    studio.sift(@seen, @times, mesh, [Window { from, to }], edit found)
+    if mesh.gap == 1 { continue }
+    for test in mesh.tests {
+      if found[test.watch].sum(window => window.to - window.from)
+          > wide_window * found[test.watch].size {
+        wide = found[test.watch].take()
+        studio.sift(@seen, @times, @fine_meshes[test.watch], wide, edit found)
       }
-
-      studio.draw(@seen, grid, mesh.is_drawn)
-      for test in mesh.tests {
-        left.open(grid.intervals)
-        for limit in test.limits {
-          target = studio.sketches[limit.cone.target]
-          if limit.dial is some(dial) {
-            left.narrow_by_dial(dial, target, grid)
-          } else {
-            left.narrow(limit.cone, studio.sketches[limit.cone.body], target, grid.intervals)
-          }
-        }
-
-        left.collect(start, to, mesh.gap, grid.intervals, edit found[test.watch])
-      }
-
-      start += grid.intervals * mesh.gap
     }
   }
 
   found
 }
 
-// The bodies' sketches on one grid, and room to draw them.
+// A grid, what's been worked out on it for each body, and room to do that.
 type Studio {
+  dates: Grid = Grid(),
   sketches: List<Sketch>,
+  turns: List<Strip>,
+  left: Parts = Parts(),
   easel: Easel = Easel(),
   home: Course = Course {},
   sun: Course = Course {},
@@ -138,29 +147,56 @@ type Studio {
   body: Course = Course {},
 }
 
-fn Studio.draw(edit self, seen: Sky, grid: Grid, is_drawn: [Bool]) {
-  var has_sun = false
-  for index, body in seen.bodies {
-    if not is_drawn[index] { continue }
-    if body.role != :home_moon and not has_sun {
-      @easel.trace(seen.bodies[sky.sun].orbit, grid, @home, edit @sun)
-      has_sun = true
+// Adds the parts of `windows` that can't be ruled out to the list of each of the mesh's watches.
+fn Studio.sift(
+  edit self,
+  seen: Sky,
+  times: Timeline,
+  mesh: Mesh,
+  windows: [Window],
+  edit found: [List<Window>],
+) {
+  var done = grid.Progress {}
+  while @dates.lay_out(times, mesh.gap, windows, edit done) {
+    @draw(seen, mesh.drawn)
+    for moon in mesh.dialed { @dates.turns(seen.bodies[moon].orbit, edit @turns[moon]) }
+    for test in mesh.tests {
+      @left.open(@dates.intervals)
+      for limit in test.limits {
+        (body, target) = (limit.cone.body, limit.cone.target)
+        if limit.dial is some(dial) {
+          @left.narrow_by_dial(dial, @turns[body], @sketches[target], @dates)
+        } else {
+          @left.narrow(limit.cone, @sketches[body], @sketches[target], @dates.intervals)
+        }
+      }
+
+      @left.collect(@dates, edit found[test.watch])
+    }
+  }
+}
+
+fn Studio.draw(edit self, seen: Sky, bodies: [Size]) {
+  if bodies.any(index => seen.bodies[index].role != :home_moon) {
+    @easel.trace(seen.bodies[sky.sun].orbit, @dates, @home, edit @sun)
+  }
+
+  for index in bodies {
+    if index == sky.sun {
+      @easel.draw(@sun, @dates, edit @sketches[index])
+      continue
     }
 
+    body = seen.bodies[index]
     match body.center {
-      none if index == sky.sun => {}
-      none => @easel.trace(body.orbit, grid, @home, edit @body)
-      some(center) if center == sky.sun => @easel.trace(body.orbit, grid, @sun, edit @body)
+      none => @easel.trace(body.orbit, @dates, @home, edit @body)
+      some(center) if center == sky.sun => @easel.trace(body.orbit, @dates, @sun, edit @body)
       some(center) => {
-        @easel.trace(seen.bodies[center].orbit, grid, @sun, edit @planet)
-        @easel.trace(body.orbit, grid, @planet, edit @body)
+        @easel.trace(seen.bodies[center].orbit, @dates, @sun, edit @planet)
+        @easel.trace(body.orbit, @dates, @planet, edit @body)
       }
     }
 
-    if index == sky.sun {
-      @easel.draw(@sun, grid, edit @sketches[index])
-    } else {
-      @easel.draw(@body, grid, edit @sketches[index])
-    }
+    @easel.draw(@body, @dates, edit @sketches[index])
   }
 }

@@ -1,39 +1,11 @@
-// Where a body roughly is at evenly spaced dates, and how far it can be from there in between.
+// Where a body roughly is at the dates of a grid, and how far it can be from there in between.
 //
 // A sketch only rules dates out, and nothing in the almanac comes from it. So it's in F32, which
 // fits twice as many dates in a vector, and all of its errors are counted in its `slack`.
 import math { pi, tau }
+import ./grid { Grid, Intervals, Lane, Strip, blank, each, width }
 import ./orbit { Orbit }
 import ./space { Vector }
-
-// How many F32s the widest vector holds.
-pub const width = 16
-
-// A sketch has this many dates at most, and so one interval fewer.
-pub const max_dates = 256
-
-// The loops that read the next date's lane go one past the last vector.
-pub type Strip = [F32; max_dates + width]
-pub type Lane = Int where 0 <= it < max_dates
-pub type Intervals = Int where 1 <= it < max_dates
-
-pub const blank = [F32(0); max_dates + width]
-
-// Visits the dates at both ends of each interval, and goes on to the end of the last vector.
-pub inline fn each(intervals: Intervals, visit: fn(Lane)) {
-  for vector in 0..intervals / width + 1 {
-    for k in 0..width { visit(vector * width + k) }
-  }
-}
-
-// 0, 1, 2 and so on.
-pub const counting = counting_strip()
-
-fn counting_strip() -> Strip {
-  var strip = blank
-  for k in 0..strip.size { strip[k] = F32(k) }
-  strip
-}
 
 pub inline fn lesser(a: F32, b: F32) -> F32 {
   if a < b { a } else { b }
@@ -75,26 +47,6 @@ inline fn Points.put(edit self, k: Lane, point: Point) {
   @zs[k] = point.z
 }
 
-// The dates of a sketch, in minutes.
-pub data Grid {
-  first: F64,
-  spacing: F64,
-  intervals: Intervals,
-  is_every_step: Bool,  // so that what happens between two dates doesn't matter
-}
-
-// Returns a body's mean anomaly at the first date and its gain in each interval, both in turns and
-// less their whole turns. The third number is how far, in radians, counting by those in F32 can be
-// from the plain search's solutions.
-pub inline fn Grid.turns(self, path: Orbit) -> (F32, F32, F64) {
-  (start, pace) = (path.turns_at(@first), path.turns_per_minute * @spacing)
-  (from, by) = (start - start.round_half_even(), pace - pace.round_half_even())
-
-  // Those solutions have a timing error, `start` has another, and `pace` adds up to two more.
-  mistimed = 4.0 * path.timing_error(@first, @first + @spacing * F64(@intervals))
-  (F32(from), F32(by), mistimed + tau * F64(F32.epsilon()) * (1.0 + by.abs() * F64(@intervals)))
-}
-
 // A slack that's more than any two directions can differ by.
 const unknown = F32(4)
 
@@ -121,36 +73,34 @@ pub type Easel {
 pub fn Easel.new() -> Easel { Easel {} }
 
 // Sets `course` to that of a body that orbits `center`.
-pub simd fn Easel.trace(edit self, path: Orbit, grid: Grid, center: Course, edit course: Course) {
-  (from, by, drift) = grid.turns(path)
-  each(grid.intervals, k => {
-    @means[k] = F32(tau) * fraction(counting[k].mul_add(by, from))
-  })
-
+pub simd fn Easel.trace(edit self, path: Orbit, dates: Grid, center: Course, edit course: Course) {
+  dates.turns(path, edit @means)
   e = F32(path.eccentricity)
-  residual = @solve(e, grid.intervals)
+  residual = @solve(e, dates.intervals)
   (major, minor) = (Point.of(path.major_axis), Point.of(path.minor_axis))
-  each(grid.intervals, k => {
+  each(dates.intervals, k => {
     position = center.positions.at(k).moved(major, @cosines[k] - e).moved(minor, @sines[k])
     course.positions.put(k, position)
   })
 
-  mistimed = drift + F64(residual) + 2.0 * sine_error
+  mistimed = dates.timing_error(path) + F64(residual) + 2.0 * sine_error
   misplaced = min(mistimed * path.top_km_per_radian(), 2.0 * path.farthest())
     + (2.0 * sine_error + 2.0 * rounding) * path.farthest()
   course.bow = center.bow
     + misplaced
-    + if grid.is_every_step { 0.0 } else { path.bow(grid.spacing) }
+    + if dates.is_every_step() { 0.0 } else { path.bow(dates.spacing) }
 }
 
 // Newton steps stop once every date is this close, in radians, or there have been `max_steps`.
 const good_enough = F32(2e-4)
 const max_steps = 12
 
-// Solves Kepler's equation as the kepler module does, and returns the greatest residual.
+// Solves Kepler's equation as the kepler module does, for `means` that start out in turns, and
+// returns the greatest residual.
 inline fn Easel.solve(edit self, e: F32, intervals: Intervals) -> F32 {
   (near, far) = (1.0 / (1.0 - e), 1.0 / (1.0 + e))
   each(intervals, k => {
+    @means[k] *= F32(tau)
     size = @means[k].abs()
     guess = lesser(lesser(size * near, e.mul_add(F32(pi), size) * far), size + e)
     @attempt(k, if @means[k] < 0.0 { -guess } else { guess })
@@ -208,8 +158,8 @@ inline fn sin_cos(angle: F32) -> (F32, F32) {
 }
 
 // Turns a course into directions from the home world.
-pub simd fn Easel.draw(edit self, course: Course, grid: Grid, edit out: Sketch) {
-  each(grid.intervals, k => {
+pub simd fn Easel.draw(edit self, course: Course, dates: Grid, edit out: Sketch) {
+  each(dates.intervals, k => {
     position = course.positions.at(k)
 
     // The tiny part gives a body that's at the home world a direction of 0, and not NaN.
@@ -231,9 +181,9 @@ pub simd fn Easel.draw(edit self, course: Course, grid: Grid, edit out: Sketch) 
   //   so no more than (turn + growth²) / 8.
   // - The course bows, which is worth up to bow / (distance × (1 - turn / 4) - bow).
   // Where the slack comes to 0.1 or less, this sum is more than those.
-  bow = F32(1.25 * course.bow)
-  between = if grid.is_every_step { F32(0) } else { F32(0.125) }
-  each(grid.intervals, k => {
+  bow = F32(1.12 * course.bow)
+  between = if dates.is_every_step() { F32(0) } else { F32(0.125) }
+  each(dates.intervals, k => {
     change = out.directions.at(k + 1).minus(out.directions.at(k))
     per_nearest = greater(@per_lengths[k], @per_lengths[k + 1])
     growth = (@lengths[k + 1] - @lengths[k]) * per_nearest

@@ -1,6 +1,8 @@
 import sim
+import ./calendar
 import ./description
 import ./examples
+import ./timeline { Timeline }
 
 test "the rough sine and cosine are as close as they're said to be" {
   for i in -20_001..=20_001 {
@@ -14,16 +16,22 @@ test "the rough sine and cosine are as close as they're said to be" {
 test "a body stays within its slack" (_seed: u64) {
   seen = description.parse(examples.any_sky())
   body = Sim.below(seen.bodies.size)
-  (first, eighth) = (examples.any_timeline(1).first, 1 << Sim.below(13))
-  grid = Grid { first: F64(first), spacing: F64(8 * eighth), intervals: 40, is_every_step: false }
+  times = Timeline {
+    first: examples.any_timeline(1).first,
+    last: calendar.max_minute,
+    stride: 1 << Sim.below(13),
+  }
+
+  var dates = Grid(), done = grid.Progress {}
+  expect dates.lay_out(times, 8, [grid.Window { from: 0, to: 320 }], edit done)
   var easel = Easel(), course = Course {}, drawn = Sketch {}
-  for path in seen.orbits_to(body) { easel.trace(path, grid, copy course, edit course) }
-  easel.draw(course, grid, edit drawn)
-  for moment in 0..8 * grid.intervals {
+  for path in seen.orbits_to(body) { easel.trace(path, dates, copy course, edit course) }
+  easel.draw(course, dates, edit drawn)
+  for moment in 0..320 {
     (k, part) = (moment / 8, F32(moment % 8) / 8.0)
     from = drawn.directions.at(k)
     sketched = from.moved(drawn.directions.at(k + 1).minus(from), part)
-    error = Point.of(seen.position(body, first + moment * eighth).direction()).minus(sketched)
+    error = Point.of(seen.position(body, times.minute(moment)).direction()).minus(sketched)
     expect error.dot(error).sqrt() <= drawn.slack[k]
   }
 }

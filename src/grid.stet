@@ -1,0 +1,135 @@
+// The dates at which the sky is sketched: every so many steps, across some windows of the timeline.
+import math { tau }
+import ./orbit { Orbit }
+import ./timeline { Timeline }
+
+// The steps `from..to`.
+pub data Window { from: Size, to: Size } where from < to
+
+// The steps from one date of a grid to the next. An F32 holds each of them exactly.
+pub type Gap = Int where 1 <= it <= max_gap
+pub const max_gap = 1 << 20
+
+// How many F32s the widest vector holds.
+pub const width = 16
+
+// A grid has this many dates at most, and so one interval fewer.
+const max_dates = 256
+
+// A number for each date. The loops that read the next date's go one past the last vector.
+pub type Strip = [F32; max_dates + width]
+pub type Lane = Int where 0 <= it < max_dates
+pub type Intervals = Int where 1 <= it < max_dates
+
+pub const blank = [F32(0); max_dates + width]
+
+// Visits the dates at both ends of each interval, and goes on to the end of the last vector.
+pub inline fn each(intervals: Intervals, visit: fn(Lane)) {
+  for vector in 0..intervals / width + 1 {
+    for k in 0..width { visit(vector * width + k) }
+  }
+}
+
+// Interval `k` has `sizes[k]` steps of a window, from `starts[k]` on, and its dates are a whole gap
+// apart. The interval from one window's last date to the next one's first has no steps.
+pub type Grid {
+  minutes: [F64; max_dates] = [0.0; max_dates],
+  pub readonly starts: [Int; max_dates] = [0; max_dates],
+  pub readonly sizes: Strip = blank,
+  pub readonly intervals: Intervals = 1,
+  pub readonly gap: Gap = 1,
+  pub readonly spacing: F64 = 1.0,  // the gap in minutes
+}
+
+pub fn Grid.new() -> Grid { Grid {} }
+
+// How many windows have been laid out, and how many steps of the next one.
+pub data Progress { windows: Size = 0, steps: Size = 0 }
+
+// Covers as much as it can of the windows that are left, which are in order. Returns false if there
+// was nothing left.
+pub simd fn Grid.lay_out(
+  edit self,
+  times: Timeline,
+  gap: Gap,
+  windows: [Window],
+  edit done: Progress,
+) -> Bool {
+  @gap = gap
+  @spacing = F64(gap) * F64(times.stride)
+  var used = 0
+  while used + 2 <= max_dates and windows.get(done.windows) is some(window) {
+    from = window.from + done.steps
+    left = window.to - from
+    count = if left <= gap { 1 } else { min(left.ceil_div(gap), max_dates - 1 - used) }
+    first = F64(times.first + from * times.stride)
+    for k in 0..=count {
+      @starts[used + k] = from + k * gap
+      @minutes[used + k] = F64(k).mul_add(@spacing, first)
+      @sizes[used + k] = F32(gap)
+    }
+
+    @sizes[used + count - 1] = F32(min(left - (count - 1) * gap, gap))
+    @sizes[used + count] = 0.0
+    used += count + 1
+    done = if count * gap < left {
+      Progress { windows: done.windows, steps: done.steps + count * gap }
+    } else {
+      Progress { windows: done.windows + 1, steps: 0 }
+    }
+  }
+
+  if used > 0 { @intervals = used - 1 }
+  used > 0
+}
+
+// If each step is a date, then what happens between two dates doesn't matter.
+pub fn Grid.is_every_step(self) -> Bool { @gap == 1 }
+
+// Sets `out` to a body's mean anomalies, in turns from -0.5 to 0.5.
+pub simd fn Grid.turns(self, path: Orbit, edit out: Strip) {
+  each(@intervals, k => {
+    turns = path.turns_at(@minutes[k])
+    out[k] = F32(turns - turns.round_half_even())
+  })
+}
+
+// Returns how far those mean anomalies can be from the plain search's, in radians. Both have a
+// timing error, a date that's past the end of the calendar may be rounded, and so is an F32.
+pub fn Grid.timing_error(self, path: Orbit) -> F64 {
+  (first, last) = (@minutes[0], @minutes[@intervals] + @spacing)
+  2.0 * path.timing_error(first, last)
+    + 2.0 * F64.epsilon() * last * path.mean_motion()
+    + tau * F64(F32.epsilon())
+}
+
+test "a grid covers each step of its windows once" (sizes: List<u16>, small_gap: u8) {
+  gap = 1 + Int(small_gap)
+  var windows = List<Window>(), end = 0
+  for size in sizes {
+    windows.push(Window { from: end + 3, to: end + 4 + size })
+    end += 4 + size
+  }
+
+  var dates = Grid(), done = Progress {}, covered = List<Window>()
+  while dates.lay_out(
+    Timeline { first: 5, last: 5 + 60 * end, stride: 60 },
+    gap,
+    windows,
+    edit done,
+  ) {
+    for k in 0..dates.intervals {
+      (from, size) = (dates.starts[k], dates.sizes[k].to_int_clamped())
+      if size == 0 { continue }
+      expect dates.minutes[k] == F64(5 + 60 * from)
+      expect dates.minutes[k + 1] == F64(5 + 60 * (from + gap)) and size <= gap
+      if edit covered.last() is some(last) and last.to == from {
+        last.to += size
+      } else {
+        covered.push(Window { from, to: from + size })
+      }
+    }
+  }
+
+  expect covered == windows
+}
