@@ -1,40 +1,149 @@
-// Finds the runs in the windows that the sieve leaves, a block of dates at once.
+// Finds a watch's runs in the windows that the sieve leaves. The windows are cut into pieces that
+// one forecast can cover, and a block of pieces is walked side by side, a step at a time.
+import ./forecast { Forecast, Lookout }
 import ./grid { Window }
-import ./rows { block_size }
+import ./rows { Count, Row, block_size }
 import ./scene { Scene }
-import ./sky { Sky }
 import ./timeline { Run, Timeline }
 import ./track { Track }
-import ./watch { Gauge, Watch }
 
-// Returns each watch's runs among the steps of its windows.
-pub fn search(
-  seen: Sky,
-  watches: [Watch],
+// A longer piece would save little, and keep the shorter ones in its block waiting.
+const max_piece = 32
+
+// Room to search in.
+pub type Searcher {
+  pieces: List<Window> = [],
+  sizes: Row = rows.zeros,
+  dates: Row = rows.zeros,
+  minutes: Row = rows.zeros,
+  scores: Row = rows.zeros,
+  hits: [u64; block_size] = [0; block_size],  // a bit for each step whose score is 0 or more
+  peaks: Row = rows.zeros,  // the step with the best score, from the piece's first
+  best: Row = rows.zeros,
+  second_best: Row = rows.zeros,
+  closest: Row = rows.zeros,  // the least that any score differs from 0
+  stage: Scene = Scene(),
+}
+
+pub fn Searcher.new() -> Searcher { Searcher {} }
+
+// Returns the runs among the steps of the windows, none of which has the timeline's last step. Each
+// run's `margin` is a forecast's score.
+pub fn Searcher.search(
+  edit self,
+  lookout: Lookout,
   times: Timeline,
-  windows: [List<Window>],
-) -> List<Track> {
-  gauge = Gauge(seen)
-  var stage = Scene(), minutes = rows.zeros, margins = rows.zeros, steps = List<Size>()
-  List.filled_by(watches.size, index => {
-    steps.clear()
-    for window in windows[index] {
-      for step in window.from..window.to { steps.push(step) }
+  windows: [Window],
+  edit ahead: Forecast,
+) -> Track {
+  longest = (2.0 * lookout.reach / F64(times.stride)).to_int_clamped(1, max_piece)
+  @pieces.clear()
+  for window in windows {
+    var from = window.from
+    while window.to - from > longest {
+      size = (window.to - from) / (window.to - from).ceil_div(longest)
+      @pieces.push(Window { from, to: from + size })
+      from += size
     }
 
-    var found = Track()
-    for block in steps.chunks(block_size) {
-      rows.fill(edit minutes, block.size, k => F64(times.minute(block[k])))
-      stage.look_at(seen, watches[index], minutes, block.size)
-      stage.measure(seen, gauge, watches[index], block.size, edit margins)
-      for k, step in block {
-        margin = margins[k]
-        if margin >= 0.0 {
-          found.add(Run { first: step, last: step, peak: step, margin })
+    @pieces.push(Window { from, to: window.to })
+  }
+
+  var found = Track(), worst_doubt = 0.0
+  for first in 0..@pieces.size by block_size {
+    count = min(@pieces.size - first, block_size)
+    doubt = @walk(lookout, times, first, count, edit ahead)
+    worst_doubt = max(worst_doubt, doubt)
+    for k in 0..count {
+      (piece, hits) = (@pieces[first + k], @hits[k])
+      is_sure = @closest[k] > doubt
+      if is_sure and hits == 0 { continue }
+
+      // Adding the lowest bit of an unbroken stretch of bits clears them all.
+      is_one_run = hits & (hits + (hits & (0 -% hits))) == 0
+      if is_sure and is_one_run and @best[k] - @second_best[k] > 2.0 * doubt {
+        add(edit found, lookout, times, worst_doubt, Run {
+          first: piece.from + hits.trailing_zeros(),
+          last: piece.from + hits.bit_width() - 1,
+          peak: piece.from + @peaks[k].to_int_clamped(0, max_piece),
+          margin: @best[k],
+        })
+      } else {
+        for run in @search_exactly(lookout, times, piece).runs {
+          add(edit found, lookout, times, worst_doubt, Run {
+            ..run,
+            margin: lookout.true_score(run.margin),
+          })
         }
       }
     }
+  }
 
-    found
+  found
+}
+
+inline fn add(edit found: Track, lookout: Lookout, times: Timeline, doubt: F64, run: Run) {
+  found.add_by(run, (later, earlier) => {
+    if (later.margin - earlier.margin).abs() > 2.0 * doubt { return later.margin > earlier.margin }
+    lookout.margin(F64(times.minute(later.peak))) > lookout.margin(F64(times.minute(earlier.peak)))
   })
+}
+
+// Scores every step of `count` pieces from the `first`, and returns the doubt in those scores.
+simd fn Searcher.walk(
+  edit self,
+  lookout: Lookout,
+  times: Timeline,
+  first: Size,
+  count: Count,
+  edit ahead: Forecast,
+) -> F64 {
+  pieces = @pieces[first..first + count]
+  stride = F64(times.stride)
+  rows.fill(edit @minutes, count, k => F64(times.first + pieces[k].from * times.stride))
+  rows.fill(edit @sizes, count, k => F64(pieces[k].to - pieces[k].from))
+  longest = rows.greatest(count, k => {
+    @dates[k] = (0.5 * @sizes[k]).floor().mul_add(stride, @minutes[k])
+    @hits[k] = 0
+    @best[k] = -F64.infinity()
+    @second_best[k] = -F64.infinity()
+    @closest[k] = F64.infinity()
+    @sizes[k]
+  })
+
+  ahead.center_on(lookout, @dates, count)
+  for step in 0..longest.to_int_clamped(0, max_piece) {
+    ahead.score(lookout, @minutes, count, edit @scores)
+    (position, bit) = (F64(step), u64(1) << step)
+    rows.each(count, k => {
+      score = if position < @sizes[k] { @scores[k] } else { -F64.infinity() }
+      (best, size) = (@best[k], score.abs())
+      beaten = if score < best { score } else { best }
+      @hits[k] |= if score >= 0.0 { bit } else { 0 }
+      @peaks[k] = if score > best { position } else { @peaks[k] }
+      @best[k] = if score > best { score } else { best }
+      @second_best[k] = if beaten > @second_best[k] { beaten } else { @second_best[k] }
+      @closest[k] = if size < @closest[k] { size } else { @closest[k] }
+      @minutes[k] += stride
+    })
+  }
+
+  ahead.doubt(lookout, (0.5 * longest).floor() * stride)
+}
+
+// Finds a piece's runs with the plain arithmetic.
+fn Searcher.search_exactly(edit self, lookout: Lookout, times: Timeline, piece: Window) -> Track {
+  count = piece.to - piece.from
+  rows.fill(edit @minutes, count, k => F64(times.minute(piece.from + k)))
+  @stage.look_at(lookout.seen, lookout.watched, @minutes, count)
+  @stage.measure(lookout.seen, lookout.gauge, lookout.watched, count, edit @scores)
+  var found = Track()
+  for k, margin in @scores[..count] {
+    step = piece.from + k
+    if margin >= 0.0 {
+      found.add(Run { first: step, last: step, peak: step, margin })
+    }
+  }
+
+  found
 }

@@ -1,16 +1,32 @@
 import ./description
-import ./examples { Shapes }
+import ./examples { Shapes, circles, planet }
 import ./plain_search
+import ./watch { Gauge }
+
+// Searches every step but the last, with no sieve.
+fn expect_plain_runs(text: Str, times: Timeline) {
+  seen = description.parse(text)
+  watches = watch.all_in(seen)
+  longer = Timeline { ..times, last: times.last + times.stride }
+  var searcher = Searcher(), ahead = Forecast()
+  for index, plain in plain_search.search(seen, watches, times) {
+    lookout = Lookout(seen, Gauge(seen), watches[index], times.first, times.last)
+    found = searcher.search(lookout, longer, [Window { from: 0, to: times.steps() }], edit ahead)
+    expect found.runs.map(run => (run.first, run.peak, run.last))
+      == plain.map(run => (run.first, run.peak, run.last))
+  }
+}
 
 test "the runs are the plain search's, down to their peaks" (
   shapes: Shapes,
   first: u32,
   length: u8,
 ) {
-  seen = description.parse(shapes.description())
-  watches = watch.all_in(seen)
   times = Timeline { first, last: Int(first) + 120 * Int(length), stride: 60 }
-  everything: List<Window> = [Window { from: 0, to: times.steps() }]
-  expect search(seen, watches, times, watches.map(_ => everything)).map(found => found.runs)
-    == plain_search.search(seen, watches, times)
+  expect_plain_runs(shapes.description(), times)
+}
+
+test "a peak that only rounding decides is the plain search's" {
+  text = circles + planet("Mars", 2.0, 360.0) + planet("Jove", 3.0, 360.0, "phase 0.3")
+  expect_plain_runs(text, Timeline { first: 0, last: 3000 * 60, stride: 60 })
 }

@@ -51,6 +51,17 @@ pub fn Lookout.margin(self, minute: F64) -> F64 {
   @gauge.margin_at(@seen, @watched, minute.to_int() else panic("a minute is a whole number"))
 }
 
+// Returns the score that a plain margin stands for.
+pub fn Lookout.true_score(self, margin: F64) -> F64 {
+  cosine = match @watched {
+    :solar_eclipse(_) | :lunar_eclipse(_) => return margin
+    :double_full_moon(_, _) => @cosine + 2.0 * margin
+    :conjunction(_, _) => @cosine + margin
+  }
+
+  cosine * cosine.abs() - @cosine * @cosine
+}
+
 pub type Forecast {
   dates: Row = rows.zeros,
   sun: Series = Series(),

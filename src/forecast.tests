@@ -3,17 +3,6 @@ import ./description
 import ./examples
 import ./events
 
-// Returns the score that a plain margin stands for.
-fn true_score(lookout: Lookout, margin: F64) -> F64 {
-  cosine = match lookout.watched {
-    :solar_eclipse(_) | :lunar_eclipse(_) => return margin
-    :double_full_moon(_, _) => lookout.cosine + 2.0 * margin
-    :conjunction(_, _) => lookout.cosine + margin
-  }
-
-  cosine * cosine.abs() - lookout.cosine * lookout.cosine
-}
-
 test "around an event, a score is within its doubt of the true one" (_seed: u64) {
   seen = description.parse(examples.any_sky())
   times = examples.any_timeline(200)
@@ -24,7 +13,7 @@ test "around an event, a score is within its doubt of the true one" (_seed: u64)
     minute = F64(sim.one_of([event.begins - 1, event.begins, event.peak, event.ends]))
     ahead.center_on(lookout, [minute - F64(offset); rows.block_size], 1)
     ahead.score(lookout, [minute; rows.block_size], 1, edit scores)
-    truth = true_score(lookout, lookout.margin(minute))
+    truth = lookout.true_score(lookout.margin(minute))
     if truth >= 0.0 or scores[0] >= 0.0 {
       expect (scores[0] - truth).abs() <= ahead.doubt(lookout, F64(offset.abs()))
     }

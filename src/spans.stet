@@ -5,8 +5,9 @@
 // other event begins and ends between two seams.
 import parallel
 import ./events { Event }
-import ./fast_search
+import ./fast_search { Searcher }
 import ./forecast { Forecast, Lookout }
+import ./grid { Window }
 import ./rows
 import ./sieve { Sieve }
 import ./sky { Sky }
@@ -82,12 +83,20 @@ fn Spans.index_at(self, minute: Int) -> Size {
 pub fn Spans.events(self, index: Size) -> List<Event> {
   claim every i in 1..result.size { result[i - 1].peak <= result[i].peak }
 
-  var found = List<Event>(), timer = Timer(), ahead = Forecast()
+  var found = List<Event>(), searcher = Searcher(), timer = Timer(), ahead = Forecast()
   var next = @crossings.partition_point(crossing => @index_at(crossing.event.peak) < index)
-  for which, inner in @search(index, @watches, @sifter) {
+  for which, windows in @windows(index, @sifter) {
     watched = @watches[which]
-    runs = inner.runs.filter(run => not @reaches_seam(index, watched, run))
     lookout = @lookout(index, watched)
+    inner = searcher.search(lookout, @times, windows, edit ahead)
+
+    // Only the first and last runs can reach a seam.
+    var runs = inner.runs[..]
+    if runs.first() is some(run) and @reaches_seam(index, watched, run) { runs = runs[1..] }
+    if runs.last() is some(run) and @reaches_seam(index, watched, run) {
+      runs = runs[..runs.size - 1]
+    }
+
     for block in runs.chunks(rows.block_size) {
       timer.sharpen(lookout, @times, block, edit ahead)
       for k in 0..block.size { found.push(timer.event(lookout, k)) }
@@ -105,9 +114,10 @@ pub fn Spans.events(self, index: Size) -> List<Event> {
   found
 }
 
-// Returns the runs that are strictly between a span's seam and the next one.
-fn Spans.search(self, index: Size, watches: [Watch], sifter: Sieve) -> List<Track> {
-  fast_search.search(@seen, watches, @times, sifter.windows(@seam(index) + 1, @seam(index + 1)))
+// Returns each watch's windows among the steps that are strictly between a span's seam and the
+// next.
+fn Spans.windows(self, index: Size, sifter: Sieve) -> List<List<Window>> {
+  sifter.windows(@seam(index) + 1, @seam(index + 1))
 }
 
 fn Spans.lookout(self, index: Size, watched: Watch) -> Lookout {
@@ -178,10 +188,13 @@ fn Spans.parts_of_crossings(
   either = Set.of(at_start).union(Set.of(at_end)).keys()
   if either.is_empty() { return parts }
   watches = either.map(which => @watches[which])
-  for position, inner in @search(index, watches, Sieve(@seen, watches, @times)) {
-    which = either[position]
-    for run in inner.runs {
-      if @reaches_seam(index, @watches[which], run) { parts.push((which, run)) }
+  var searcher = Searcher(), ahead = Forecast()
+  for position, windows in @windows(index, Sieve(@seen, watches, @times)) {
+    watched = watches[position]
+    for run in searcher.search(@lookout(index, watched), @times, windows, edit ahead).runs {
+      if @reaches_seam(index, watched, run) {
+        parts.push((either[position], Run { ..run, margin: @margin(watched, run.peak) }))
+      }
     }
   }
 

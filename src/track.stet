@@ -17,8 +17,13 @@ pub spec fn Track.covers(self, step: Int) -> Bool {
   any run in @runs { run.first <= step <= run.last }
 }
 
-// Adds a run that's later than all the others, and joins it to the last one if they touch.
-pub fn Track.add(edit self, run: Run) {
+pub inline fn Track.add(edit self, run: Run) {
+  @add_by(run, (later, earlier) => later.margin > earlier.margin)
+}
+
+// Adds a run that's later than all the others, and joins it to the last one if they touch. It then
+// keeps the later peak only if `is_higher` says so.
+pub fn Track.add_by(edit self, run: Run, is_higher: fn(Run, Run) -> Bool) {
   require if @runs.last() is some(latest) { latest.last < run.first }
 
   // No step is lost, and none is made up.
@@ -27,7 +32,7 @@ pub fn Track.add(edit self, run: Run) {
   }
 
   if edit @runs.last() is some(latest) and latest.last + 1 == run.first {
-    best = if run.margin > latest.margin { run } else { latest }
+    best = if is_higher(run, latest) { run } else { latest }
     latest = Run { ..best, first: latest.first, last: run.last }
   } else {
     @runs.push(run)
