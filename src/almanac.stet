@@ -50,13 +50,13 @@ fn year_name(seen: Sky, year: Int) -> Text {
   if seen.era is some(era) { "{year} {era}" } else { "{year}" }
 }
 
-table solar_kind(depth: Depth) -> Str {
+pub table solar_kind(depth: Depth) -> Str {
   :all_in_umbra or :umbra => "Total"
   :antumbra               => "Annular"
   :penumbra               => "Partial"
 }
 
-table lunar_kind(depth: Depth) -> Str {
+pub table lunar_kind(depth: Depth) -> Str {
   :all_in_umbra          => "Total"
   :umbra                 => "Partial"
   :antumbra or :penumbra => "Penumbral"
@@ -65,9 +65,10 @@ table lunar_kind(depth: Depth) -> Str {
 pub type Writer {
   seen: read Sky,
   gauge: Gauge,
-  day_width: Int,
-  hour_width: Int,
-  month_padding: List<Text>,  // the spaces that make each month's name as wide as the widest
+  pub readonly day_width: Int,
+  pub readonly hour_width: Int,
+  // the spaces that make each month's name as wide as the widest
+  pub readonly month_padding: List<Text>,
 }
 
 pub fn Writer.new(seen: Sky) -> Writer {

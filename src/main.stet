@@ -54,13 +54,13 @@ fn print(text: [u8]) { io.with_stdout(add => add(text)) }
 // have been, so only a few are ever in memory.
 fn print_by_spans(seen: Sky, watches: [Watch], times: Timeline, only: Topic?) {
   cut = Spans(seen, watches, times, spans.best_size(seen, watches, times))
-  press = Press(seen)
+  press = Press(seen, watches)
   print(almanac.preface(seen, times, only))
   book = cores.fold(
     List.filled_by(cut.count(), index => index),
     :in_order,
     Book {},
-    index => press.page(cut.events(index)),
+    index => press.page(cut.entries(index)),
     (edit so_far, take page) => print(so_far.add(page)),
   )
 

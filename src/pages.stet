@@ -1,8 +1,10 @@
 // The almanac's entries, written a span at a time. A page can't know which year the one before it
 // ended in, so it always begins with a heading, which the book leaves out if it's a repeat.
 import ./almanac { Writer }
-import ./events { Event }
+import ./phrases { Phrases }
 import ./sky { Sky }
+import ./spans { Entry }
+import ./watch { Watch }
 
 pub type Page {
   text: List<u8> = [],
@@ -12,28 +14,46 @@ pub type Page {
   last_year: Int = 0,
 }
 
-pub type Press { seen: read Sky, writer: Writer }
+pub type Press { seen: read Sky, watches: [Watch], writer: Writer, words: Phrases }
 
-pub fn Press.new(seen: Sky) -> Press { Press { seen, writer: Writer(seen) } }
+pub fn Press.new(seen: Sky, watches: [Watch]) -> Press {
+  writer = Writer(seen)
+  Press { seen, watches, words: Phrases(seen, watches, writer), writer }
+}
 
-// The events are in the order of their peaks.
-pub fn Press.page(self, found: [Event]) -> Page {
-  var page = Page { events: found.size }
-  for event in found {
-    date = @seen.calendar.date(event.peak)
-    if date.year != page.last_year {
-      page.text.extend(almanac.heading(@seen, date.year))
-      if page.first_year == 0 {
-        (page.first_year, page.heading_size) = (date.year, page.text.size)
-      }
-
-      page.last_year = date.year
+// The entries are in the order of their peaks.
+pub simd fn Press.page(self, entries: [Entry]) -> Page {
+  var page = Page { events: entries.size }, text = List<u8>(), at: Size = 0
+  var year = phrases.Year()
+  text.reserve(entries.size * usual_line)
+  for entry in entries {
+    if entry.peak >= year.end {
+      year = @words.year_at(@seen.calendar, entry.peak)
+      at = put(edit text, at, almanac.heading(@seen, year.number))
+      if page.first_year == 0 { (page.first_year, page.heading_size) = (year.number, at) }
     }
 
-    page.text.extend(@writer.entry(event, date))
+    if entry.figures is some(figures) and year.start <= entry.begins and entry.ends < year.end {
+      if text.size - at < @words.room { text.grow_by(@words.room + 4096, 0) }
+      at = @words.put_entry(edit text, at, year, entry, figures)
+    } else {
+      date = @seen.calendar.date(entry.peak)
+      at = put(edit text, at, @writer.entry(entry.event(@watches), date))
+    }
   }
 
-  page
+  text.truncate(at)
+  Page { ..page, text, last_year: year.number }
+}
+
+// A guess at an entry's size in bytes. A page grows if it has to.
+const usual_line = 112
+
+// Writes at a position in a text that may have spare bytes after it, and returns the next position.
+fn put(edit text: List<u8>, at: Size, piece: [u8]) -> Size {
+  text.grow_to(at + piece.size, 0)
+  text[at..at + piece.size].copy_from(piece)
+  at + piece.size
 }
 
 // What's been printed so far.

@@ -47,19 +47,32 @@ pub inline fn Shadow.reach(self) -> F64 {
 
 // This is for a target that reaches the penumbra.
 pub fn Shadow.depth(self) -> Depth {
+  @by_depth<Depth>(:all_in_umbra, :umbra, :antumbra, :penumbra)
+}
+
+// Chooses one of four values by the depth. With numbers for them, it can be done on vectors.
+pub inline fn Shadow.by_depth<T: Plain>(
+  self,
+  all_in_umbra: T,
+  umbra: T,
+  antumbra: T,
+  penumbra: T,
+) -> T {
   sine = (@sun_radius - @caster_radius) * @per_sun_distance  // of the umbra's half angle
   cosine = (1.0 - sine * sine).sqrt()
-  if @caster_radius - @behind * sine - @aside * cosine >= @target_radius { return :all_in_umbra }
+  is_all_in = @caster_radius - @behind * sine - @aside * cosine >= @target_radius
 
   // Look at the point of the target's sunward face that's nearest to the axis. The umbra's tip can
   // fall between that point and the target's center, as it often does on Earth.
   bulge = max(@target_radius * @target_radius - @aside * @aside, 0.0).sqrt()
   umbra_radius = (@caster_radius - (@behind - bulge) * sine) / cosine
-  if @aside - @target_radius > umbra_radius.abs() {
-    :penumbra
+  if is_all_in {
+    all_in_umbra
+  } else if @aside - @target_radius > umbra_radius.abs() {
+    penumbra
   } else if umbra_radius > 0.0 {
-    :umbra
+    umbra
   } else {
-    :antumbra
+    antumbra
   }
 }

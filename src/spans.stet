@@ -4,12 +4,14 @@
 // few events that are under way at a seam are found first, since they may peak in any span. Every
 // other event begins and ends between two seams.
 import parallel
+import ./calendar { Minute }
 import ./events { Event }
 import ./fast_search { Searcher }
 import ./forecast { Forecast, Lookout }
 import ./grid { Window }
 import ./rows
 import ./sieve { Sieve }
+import ./sights { Figures, Viewer }
 import ./sky { Sky }
 import ./timeline { Run, Timeline }
 import ./timing { Timer }
@@ -39,12 +41,34 @@ pub fn find(seen: Sky, watches: [Watch], times: Timeline, size: SpanSize) -> Lis
 
   cut = Spans(seen, watches, times, size)
   var found = List<Event>()
-  for index in 0..cut.count() { found.append(cut.events(index)) }
+  for index in 0..cut.count() {
+    found.append(cut.entries(index).map(entry => entry.event(watches)))
+  }
+
   found
 }
 
-// An event that's under way at a seam, and the index of its watch.
-data Crossing { watch: Size, event: Event }
+// An event of the watch that has this index. Without figures, it's left to the plain writer.
+pub data Entry {
+  watch: Size,
+  begins: Minute,
+  peak: Minute,
+  ends: Minute,
+  began_earlier: Bool = false,
+  ends_later: Bool = false,
+  figures: Figures? = none,
+}
+
+pub fn Entry.event(self, watches: [Watch]) -> Event {
+  Event {
+    watched: watches[@watch],
+    begins: @begins,
+    peak: @peak,
+    ends: @ends,
+    began_earlier: @began_earlier,
+    ends_later: @ends_later,
+  }
+}
 
 pub type Spans {
   seen: read Sky,
@@ -53,7 +77,9 @@ pub type Spans {
   size: SpanSize,
   gauge: Gauge,
   sifter: Sieve,
-  crossings: List<Crossing> = [],  // in the order of their spans, and then of their watches
+
+  // The events that are under way at a seam, in the order of their spans and then of their watches.
+  crossings: List<Entry> = [],
 }
 
 pub fn Spans.new(seen: Sky, watches: [Watch], times: Timeline, size: SpanSize) -> Spans {
@@ -80,11 +106,12 @@ fn Spans.index_at(self, minute: Int) -> Size {
 }
 
 // Returns the events that peak in a span, in the order of their peaks and then of their watches.
-pub fn Spans.events(self, index: Size) -> List<Event> {
+pub fn Spans.entries(self, index: Size) -> List<Entry> {
   claim every i in 1..result.size { result[i - 1].peak <= result[i].peak }
 
-  var found = List<Event>(), searcher = Searcher(), timer = Timer(), ahead = Forecast()
-  var next = @crossings.partition_point(crossing => @index_at(crossing.event.peak) < index)
+  var found = List<Entry>()
+  var searcher = Searcher(), viewer = Viewer(), timer = Timer(), ahead = Forecast()
+  var next = @crossings.partition_point(crossing => @index_at(crossing.peak) < index)
   for which, windows in @windows(index, @sifter) {
     watched = @watches[which]
     lookout = @lookout(index, watched)
@@ -99,19 +126,32 @@ pub fn Spans.events(self, index: Size) -> List<Event> {
 
     for block in runs.chunks(rows.block_size) {
       timer.sharpen(lookout, @times, block, edit ahead)
-      for k in 0..block.size { found.push(timer.event(lookout, k)) }
+      viewer.look_at(@seen, @gauge, watched, timer.peaks, block.size)
+      for k in 0..block.size {
+        found.push(Entry {
+          watch: which,
+          begins: whole(timer.begins[k]),
+          peak: whole(timer.peaks[k]),
+          ends: whole(timer.ends[k]),
+          figures: viewer.figures(k),
+        })
+      }
     }
 
     while @crossings.get(next) is some(crossing)
         and crossing.watch == which
-        and @index_at(crossing.event.peak) == index {
-      found.push(crossing.event)
+        and @index_at(crossing.peak) == index {
+      found.push(crossing)
       next += 1
     }
   }
 
-  found.sort_by_int(event => event.peak)
+  found.sort_by_int(entry => entry.peak)
   found
+}
+
+inline fn whole(minute: F64) -> Minute {
+  minute.to_int(0, calendar.max_minute) else panic("an event is within the timeline")
 }
 
 // Returns each watch's windows among the steps that are strictly between a span's seam and the
@@ -133,11 +173,7 @@ fn Spans.margin(self, watched: Watch, step: Size) -> F64 {
   @gauge.margin_at(@seen, watched, @times.minute(step))
 }
 
-fn Spans.sharpen(self, watched: Watch, run: Run) -> Event {
-  events.sharpen(watched, run, @times, minute => @gauge.margin_at(@seen, watched, minute))
-}
-
-fn Spans.find_crossings(self) -> List<Crossing> {
+fn Spans.find_crossings(self) -> List<Entry> {
   under_way = parallel.filled_by(@count(), index => @under_way_at(@seam(index)))
   parts = parallel.filled_by(@count(), index => {
     @parts_of_crossings(index, under_way[index], under_way[min(index + 1, @count() - 1)])
@@ -148,16 +184,19 @@ fn Spans.find_crossings(self) -> List<Crossing> {
     for (which, run) in of_span { tracks[which].add(run) }
   }
 
-  var whole = List<(Size, Run)>()
+  var runs = List<(Size, Run)>()
   for which, joined in tracks {
-    for run in joined.runs { whole.push((which, run)) }
+    for run in joined.runs { runs.push((which, run)) }
   }
 
-  var crossings = parallel.map(whole, ((which, run)) => {
-    Crossing { watch: which, event: @sharpen(@watches[which], run) }
+  var crossings = parallel.map(runs, ((which, run)) => {
+    watched = @watches[which]
+    Event { begins, peak, ends, began_earlier, ends_later, .. } =
+      events.sharpen(watched, run, @times, minute => @gauge.margin_at(@seen, watched, minute))
+    Entry { watch: which, begins, peak, ends, began_earlier, ends_later }
   })
 
-  crossings.sort_by_int(crossing => @index_at(crossing.event.peak))
+  crossings.sort_by_int(crossing => @index_at(crossing.peak))
   crossings
 }
 

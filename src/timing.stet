@@ -1,6 +1,5 @@
 // Times a block of runs to the minute, side by side. Each lane tries the minutes that
 // `events.sharpen` would, and makes the same decisions about them.
-import ./events { Event }
 import ./forecast { Forecast, Lookout }
 import ./rows { Count, Row }
 import ./timeline { Run, Timeline }
@@ -145,16 +144,5 @@ fn Search.settle(
     if begins[k] <= minute <= ends[k] and lookout.margin(minute) > lookout.margin(peaks[k]) {
       (peaks[k], @best[k]) = (minute, @scores[k])
     }
-  }
-}
-
-pub fn Timer.event(self, lookout: Lookout, k: rows.Lane) -> Event {
-  Event {
-    watched: lookout.watched,
-    begins: @begins[k].to_int() else panic("a minute is a whole number"),
-    peak: @peaks[k].to_int() else panic("a minute is a whole number"),
-    ends: @ends[k].to_int() else panic("a minute is a whole number"),
-    began_earlier: false,
-    ends_later: false,
   }
 }

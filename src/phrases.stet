@@ -1,0 +1,227 @@
+// Every piece of text that an ordinary entry can have, written out beforehand, so that an entry is
+// only a dozen copies. It says just what the almanac module's writer does.
+//
+// Each copy has a fixed size, and what it writes past the end of its piece is covered by the next.
+import ./almanac { Writer }
+import ./calendar { Calendar, Minute }
+import ./shadow { Depth }
+import ./sights { Figures }
+import ./sky { Sky }
+import ./spans { Entry }
+import ./watch { Watch }
+
+// Where a piece of text is in the pool.
+data Phrase { at: Size, size: Size }
+
+// The most bytes that are copied for a phrase that's no longer than that.
+const overrun = 64
+
+// Up to eight bytes of text, in the order that they have in memory.
+data Digits { bytes: u64, size: u8 }
+
+fn Digits.of(text: Str) -> Digits {
+  Digits { bytes: text.bytes.load_le64_padded(), size: u8(text.size) }
+}
+
+// What's seen is `lead`, the first figure, `middle` and the second figure. A figure is an index
+// into the table of figures that begins at `firsts` or `seconds`.
+data Wording { lead: Phrase, firsts: Size, middle: Phrase, seconds: Size }
+
+// The name has a space on each side, and the padding is what follows the year.
+data Month { name: Phrase, padding: Phrase }
+
+data Day { number: Digits, month: Size }
+
+pub type Phrases {
+  pool: List<u8> = [],
+  figures: List<Phrase> = [],
+  wordings: List<Wording> = [],  // one for each watch
+  months: List<Month> = [],
+  days: List<Day> = [],    // those of a common year, and then those of a leap year
+  clocks: List<u64> = [],  // one for each minute of a day, with spaces after it
+  common_days: Size = 0,
+  day_width: Size,
+  clock_size: Size,
+  pub readonly room: Size = 0,  // the most that `put_entry` writes
+}
+
+pub fn Phrases.new(seen: Sky, watches: [Watch], writer: Writer) -> Phrases {
+  var words = Phrases { day_width: writer.day_width, clock_size: writer.hour_width + 3 }
+  words.add_sights(seen, watches)
+  words.add_dates(seen.calendar, writer)
+  words.pool.grow_by(overrun, 0)
+  words
+}
+
+fn Phrases.add(edit self, text: Str) -> Phrase {
+  // An entry has eight phrases, and under 64 bytes besides.
+  @room = max(@room, 8 * text.size + 64 + overrun)
+  @pool.extend(text)
+  Phrase { at: @pool.size - text.size, size: text.size }
+}
+
+// Adds a table with the figures `low..=high`, and returns where figure 0 would be in it.
+fn Phrases.add_table(edit self, low: Size, high: Size, text_of: fn(Int) -> Text) -> Size {
+  start = @figures.size
+  @figures.grow_by(low, Phrase { at: 0, size: 0 })
+  for figure in low..=high {
+    phrase = @add(text_of(figure))
+    @figures.push(phrase)
+  }
+
+  start
+}
+
+fn Phrases.add_sights(edit self, seen: Sky, watches: [Watch]) {
+  sun = seen.bodies[sky.sun].name
+  least_lit = (10.0 * seen.full_percent).to_int_clamped(1, 1000) - 1
+  widest_gap = (100.0 * seen.conjunction_degrees).to_int_clamped(0, 9000) + 1
+  solar = @add_table(0, 3, depth => almanac.solar_kind(Depth.all[depth]))
+  lunar = @add_table(0, 3, depth => almanac.lunar_kind(Depth.all[depth]))
+  unsaid = @add_table(0, 0, _ => " (")
+  first_lit = @add_table(least_lit, 1000, lit => "{lit / 10}.{lit % 10}% and ")
+  second_lit = @add_table(least_lit, 1000, lit => "{lit / 10}.{lit % 10}% lit (")
+  gaps = @add_table(0, widest_gap, gap => "{gap / 100}.{(gap % 100).zero_pad(2)}° apart, ")
+  glares = @add_table(0, 180, glare => "{glare}° from {sun} (")
+  for watched in watches {
+    (a, b) = watched.bodies()
+    (first, second) = (seen.bodies[a].name[..], seen.bodies[b].name[..])
+    (lead, firsts, middle, seconds): (Text, Size, Text, Size) = match watched {
+      :solar_eclipse(_) => ("", solar, " eclipse of {sun} by {second}", unsaid)
+      :lunar_eclipse(_) => ("", lunar, " eclipse of {second}", unsaid)
+      :double_full_moon(_, _) => ("Double full moon, {first} ", first_lit, "{second} ", second_lit)
+      :conjunction(_, _) => ("Conjunction of {first} and {second}, ", gaps, "", glares)
+    }
+
+    wording = Wording { lead: @add(lead), firsts, middle: @add(middle), seconds }
+    @wordings.push(wording)
+  }
+}
+
+fn Phrases.add_dates(edit self, local: Calendar, writer: Writer) {
+  for index, month in local.months {
+    named = Month { name: @add(" {month.name} "), padding: @add("{writer.month_padding[index]}  ") }
+    @months.push(named)
+  }
+
+  @add_days(local, none)
+  @common_days = @days.size
+  if local.leap is some(leap) { @add_days(local, leap.month) }
+
+  minutes = List.filled_by(60, minute => Digits.of("{minute.zero_pad(2)}  ").bytes)
+  for hour in 0..local.hours_in_day {
+    start = Digits.of("{hour.zero_pad(writer.hour_width)}:")
+    for minute in minutes {
+      @clocks.push(start.bytes | (minute << (8 * Int(start.size))))
+    }
+  }
+}
+
+fn Phrases.add_days(edit self, local: Calendar, long_month: Size?) {
+  for index, month in local.months {
+    for day in 1..=month.days + Int(long_month == index) {
+      @days.push(Day { number: Digits.of("{day}"), month: index })
+    }
+  }
+}
+
+// The minutes `start..end`. The default ends before any minute.
+pub type Year {
+  pub readonly number: Int = 0,
+  pub readonly start: Minute = 0,
+  pub readonly end: Minute = 0,
+  digits: Digits = Digits { bytes: 0, size: 0 },
+  first_day: Size = 0,  // among the phrases' days
+}
+
+pub fn Year.new() -> Year { Year {} }
+
+pub fn Phrases.year_at(self, local: Calendar, minute: Minute) -> Year {
+  number = local.date(minute).year
+  (start, end) = (local.start_of(number), local.start_of(number + 1))
+  is_leap = end - start > @common_days * local.minutes_in_day()
+  Year {
+    number,
+    start,
+    end,
+    digits: Digits.of("{number}"),
+    first_day: if is_leap { @common_days } else { 0 },
+  }
+}
+
+const spaces = Digits.of("        ").bytes
+const to = Digits.of(" to ").bytes
+const line_end = Digits.of(")\n").bytes
+
+// Writes an entry that begins and ends in `year`, and returns the position after it.
+pub inline fn Phrases.put_entry(
+  self,
+  edit text: [u8],
+  start: Size,
+  year: Year,
+  entry: Entry,
+  figures: Figures,
+) -> Size {
+  (days, minute) = @split(year, entry.peak)
+  day = @days[days]
+  month = @months[day.month]
+  var at = start + 2 + @day_width
+  text.store_le64(start, spaces)
+  text.store_le64(at - day.number.size, day.number.bytes)
+  at = @put<32>(edit text, at, month.name)
+  text.store_le64(at, year.digits.bytes)
+  at = @put<16>(edit text, at + year.digits.size, month.padding)
+  text.store_le64(at, @clocks[minute])
+
+  wording = @wordings[entry.watch]
+  at = @put<64>(edit text, at + @clock_size + 2, wording.lead)
+  at = @put<16>(edit text, at, @figures[wording.firsts + figures.first])
+  at = @put<64>(edit text, at, wording.middle)
+  at = @put<32>(edit text, at, @figures[wording.seconds + figures.second])
+
+  (begins, ends) = (minute - (entry.peak - entry.begins), minute + (entry.ends - entry.peak))
+  if (begins >= 0) & (ends < @clocks.size) {
+    text.store_le64(at, @clocks[begins])
+    text.store_le64(at + @clock_size, to)
+    text.store_le64(at + @clock_size + 4, @clocks[ends])
+    at += 2 * @clock_size + 4
+  } else {
+    at = @put_moment(edit text, at, year, entry.begins)
+    text.store_le64(at, to)
+    at = @put_moment(edit text, at + 4, year, entry.ends)
+  }
+
+  text.store_le64(at, line_end)
+  at + 2
+}
+
+// Returns the index of a minute's day, and its minute of that day.
+inline fn Phrases.split(self, year: Year, minute: Minute) -> (Size, Size) {
+  (year.first_day + (minute - year.start) / @clocks.size, (minute - year.start) % @clocks.size)
+}
+
+inline fn Phrases.put_moment(
+  self,
+  edit text: [u8],
+  start: Size,
+  year: Year,
+  moment: Minute,
+) -> Size {
+  (days, minute) = @split(year, moment)
+  day = @days[days]
+  text.store_le64(start, day.number.bytes)
+  at = @put<32>(edit text, start + day.number.size, @months[day.month].name)
+  text.store_le64(at, @clocks[minute])
+  at + @clock_size
+}
+
+// `usual` is enough bytes for nearly any such phrase.
+inline fn Phrases.put<usual>(self, edit text: [u8], at: Size, phrase: Phrase) -> Size {
+  if phrase.size <= usual {
+    text[at..at + usual].copy_from(@pool[phrase.at..phrase.at + usual])
+  } else {
+    text[at..at + phrase.size].copy_from(@pool[phrase.at..phrase.at + phrase.size])
+  }
+
+  at + phrase.size
+}

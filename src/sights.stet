@@ -1,0 +1,106 @@
+// Works out what an entry says is seen at an event's height, for a block of events at once.
+import math { pi }
+import ./rows { Count, Row }
+import ./scene { Scene }
+import ./sky { Sky }
+import ./space { Vector }
+import ./watch { Gauge, Watch }
+
+// The figures that an entry prints, without their decimal points.
+// - An eclipse has the position of its Depth, and 0.
+// - A double full moon has how much of each moon is lit, in tenths of a percent.
+// - A conjunction has its gap in hundredths of a degree, and then its degrees from the sun.
+pub data Figures { first: u16, second: u16 }
+
+// Figures for each event of a block, and room to work them out.
+pub type Viewer { stage: Scene = Scene(), firsts: Row = rows.zeros, seconds: Row = rows.zeros }
+
+pub fn Viewer.new() -> Viewer { Viewer {} }
+
+// Returns none if a figure is so near a half that only the plain arithmetic can round it.
+pub inline fn Viewer.figures(self, k: rows.Lane) -> Figures? {
+  Figures {
+    first: u16(try @firsts[k].to_int(0, 65_535)),
+    second: u16(try @seconds[k].to_int(0, 65_535)),
+  }
+}
+
+pub simd fn Viewer.look_at(
+  edit self,
+  seen: Sky,
+  gauge: Gauge,
+  watched: Watch,
+  peaks: Row,
+  count: Count,
+) {
+  @stage.look_at(seen, watched, peaks, count)
+  match watched {
+    :solar_eclipse(moon) => {
+      body = seen.bodies[moon]
+      rows.each(count, k => {
+        cast = gauge.shadow_on_home(@stage.sun.at(k), body.at(@stage.second.at(k)))
+        @firsts[k] = cast.by_depth(0.0, 1.0, 2.0, 3.0)
+        @seconds[k] = 0.0
+      })
+    }
+    :lunar_eclipse(moon) => {
+      body = seen.bodies[moon]
+      rows.each(count, k => {
+        cast = gauge.shadow_on_moon(@stage.sun.at(k), body.at(@stage.second.at(k)))
+        @firsts[k] = cast.by_depth(0.0, 1.0, 2.0, 3.0)
+        @seconds[k] = 0.0
+      })
+    }
+    :double_full_moon(_, _) => rows.each(count, k => {
+      @firsts[k] = rounded(1000.0 * watch.lit_fraction(@stage.sun.at(k), @stage.first.at(k)))
+      @seconds[k] = rounded(1000.0 * watch.lit_fraction(@stage.sun.at(k), @stage.second.at(k)))
+    })
+    :conjunction(_, _) => {
+      rows.each(count, k => {
+        @firsts[k] = rounded(18_000.0 / pi * angle(@stage.first.at(k), @stage.second.at(k)))
+      })
+
+      rows.each(count, k => {
+        @seconds[k] = rounded(180.0 / pi * angle(@stage.first.at(k), @stage.sun.at(k)))
+      })
+    }
+  }
+}
+
+// Returns the nearest whole number, or -1 if a figure's error could change which that is.
+inline fn rounded(figure: F64) -> F64 {
+  whole = figure.round_half_even()
+  if (figure - whole).abs() < 0.5 - 18_000.0 / pi * 2.0 * angle_error { whole } else { -1.0 }
+}
+
+// How far `angle` may be from the true angle, in radians.
+const angle_error = 1e-9
+
+// Returns the angle between two vectors. It's turned back by eighths of a circle until its tangent
+// is under tan(π/8), where ten terms of the arctangent's Taylor series are enough.
+inline fn angle(a: Vector, b: Vector) -> F64 {
+  (cosine, sine) = (a.dot(b), a.cross(b).length())
+  is_steep = sine > cosine.abs()
+  small = if is_steep { cosine.abs() } else { sine }
+  large = if is_steep { sine } else { cosine.abs() }
+  is_turned = small > 0.4142 * large
+  tangent = (if is_turned { small - large } else { small })
+    / (if is_turned { small + large } else { large })
+  var sum = 1.0 / 19.0
+  for n in reverse 0..9 { sum = sum.mul_add(-tangent * tangent, 1.0 / F64(2 * n + 1)) }
+  eighth = tangent.mul_add(sum, if is_turned { pi / 4.0 } else { 0.0 })
+  quarter = if is_steep { pi / 2.0 - eighth } else { eighth }
+  if cosine < 0.0 { pi - quarter } else { quarter }
+}
+
+test "an angle is as close as it's said to be, from 0 to 180 degrees" {
+  east = Vector { x: 3e5, y: 0.0, z: 0.0 }
+  for i in 0..=10_000 {
+    truth = pi * F64(i) / 10_000.0
+    other = Vector { x: truth.cos(), y: 0.6 * truth.sin(), z: 0.8 * truth.sin() }
+    expect (angle(east, other.times(1e9)) - truth).abs() <= angle_error
+  }
+}
+
+expect (rounded(12.49), rounded(12.5), rounded(12.500_001), rounded(12.51))
+  == (12.0, -1.0, -1.0, 13.0)
