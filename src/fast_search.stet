@@ -112,21 +112,22 @@ simd fn Searcher.walk(
   })
 
   ahead.center_on(lookout, @dates, count)
-  for step in 0..longest.to_int_clamped(0, max_piece) {
-    ahead.score(lookout, @minutes, count, edit @scores)
-    (position, bit) = (F64(step), u64(1) << step)
-    rows.each(count, k => {
-      score = if position < @sizes[k] { @scores[k] } else { -F64.infinity() }
-      (best, size) = (@best[k], score.abs())
-      beaten = if score < best { score } else { best }
-      @hits[k] |= if score >= 0.0 { bit } else { 0 }
-      @peaks[k] = if score > best { position } else { @peaks[k] }
-      @best[k] = if score > best { score } else { best }
-      @second_best[k] = if beaten > @second_best[k] { beaten } else { @second_best[k] }
-      @closest[k] = if size < @closest[k] { size } else { @closest[k] }
-      @minutes[k] += stride
-    })
-  }
+  ahead.with_scores(lookout, score_at => {
+    for step in 0..longest.to_int_clamped(0, max_piece) {
+      (position, bit) = (F64(step), u64(1) << step)
+      rows.each(count, k => {
+        fraction = score_at(k, position.mul_add(stride, @minutes[k]))
+        score = if position < @sizes[k] { fraction.top / fraction.bottom } else { -F64.infinity() }
+        (best, size) = (@best[k], score.abs())
+        beaten = if score < best { score } else { best }
+        @hits[k] |= if score >= 0.0 { bit } else { 0 }
+        @peaks[k] = if score > best { position } else { @peaks[k] }
+        @best[k] = if score > best { score } else { best }
+        @second_best[k] = if beaten > @second_best[k] { beaten } else { @second_best[k] }
+        @closest[k] = if size < @closest[k] { size } else { @closest[k] }
+      })
+    }
+  })
 
   ahead.doubt(lookout, (0.5 * longest).floor() * stride)
 }

@@ -89,56 +89,70 @@ simd fn least_distance(body: Series, count: Count) -> F64 {
   (-rows.greatest(count, k => -body.center(k).dot(body.center(k)))).sqrt()
 }
 
-// Scores each lane at a minute of its own.
-pub simd fn Forecast.score(self, lookout: Lookout, minutes: Row, count: Count, edit scores: Row) {
+// A score is `top / bottom`, and `bottom` isn't negative. Most uses don't need the division.
+pub data Score { top: F64, bottom: F64 }
+
+// Returns how much more this is than another score, as a score.
+pub inline fn Score.minus(self, other: Score) -> Score {
+  Score { top: @top.mul_add(other.bottom, -(other.top * @bottom)), bottom: @bottom * other.bottom }
+}
+
+// Both of these are false for a NaN.
+pub inline fn Score.is_above(self, doubt: F64) -> Bool { @top > doubt * @bottom }
+pub inline fn Score.is_sure(self, doubt: F64) -> Bool { @top.abs() > doubt * @bottom }
+
+// Passes `search` a function that scores a lane at a minute. Each kind of watch gets its own copy
+// of the search, with the scoring inside its loops.
+pub inline fn Forecast.with_scores(self, lookout: Lookout, search: fn(fn(Lane, F64) -> Score)) {
   bodies = lookout.seen.bodies
   (sun_radius, home_radius) = (bodies[sky.sun].radius, lookout.seen.home_radius)
   least = lookout.cosine * lookout.cosine
   match lookout.watched {
     :solar_eclipse(moon) => {
-      radius = bodies[moon].radius
-      rows.each(count, k => {
-        at = @second.at(k, minutes[k] - @dates[k])
-        sun = @sun.at(k, minutes[k] - @dates[k])
-        scores[k] = reach_into_shadow(sun.minus(at), at, sun_radius + radius, home_radius + radius)
+      (widths, radii) = (sun_radius + bodies[moon].radius, home_radius + bodies[moon].radius)
+      search((k, minute) => {
+        at = @second.at(k, minute - @dates[k])
+        reach_into_shadow(@sun.at(k, minute - @dates[k]).minus(at), at, widths, radii)
       })
     }
     :lunar_eclipse(moon) => {
-      radii = home_radius + bodies[moon].radius
-      rows.each(count, k => {
-        at = @second.at(k, minutes[k] - @dates[k])
-        light = @sun.at(k, minutes[k] - @dates[k]).times(-1.0)
-        scores[k] = reach_into_shadow(light, at, sun_radius + home_radius, radii)
+      (widths, radii) = (sun_radius + home_radius, home_radius + bodies[moon].radius)
+      search((k, minute) => {
+        light = @sun.at(k, minute - @dates[k]).times(-1.0)
+        reach_into_shadow(light, @second.at(k, minute - @dates[k]), widths, radii)
       })
     }
-    :double_full_moon(_, _) => rows.each(count, k => {
-      sun = @sun.at(k, minutes[k] - @dates[k])
-      (a, b) = (@first.at(k, minutes[k] - @dates[k]), @second.at(k, minutes[k] - @dates[k]))
-      (first, second) = (alignment(a.minus(sun), a), alignment(b.minus(sun), b))
-      scores[k] = (if first < second { first } else { second }) - least
+    :double_full_moon(_, _) => search((k, minute) => {
+      sun = @sun.at(k, minute - @dates[k])
+      (a, b) = (@first.at(k, minute - @dates[k]), @second.at(k, minute - @dates[k]))
+      (first, second) = (alignment(a.minus(sun), a, least), alignment(b.minus(sun), b, least))
+      is_first = first.top * second.bottom < second.top * first.bottom
+      Score {
+        top: if is_first { first.top } else { second.top },
+        bottom: if is_first { first.bottom } else { second.bottom },
+      }
     })
-    :conjunction(_, _) => rows.each(count, k => {
-      (a, b) = (@first.at(k, minutes[k] - @dates[k]), @second.at(k, minutes[k] - @dates[k]))
-      scores[k] = alignment(a, b) - least
+    :conjunction(_, _) => search((k, minute) => {
+      alignment(@first.at(k, minute - @dates[k]), @second.at(k, minute - @dates[k]), least)
     })
   }
 }
 
-// Returns the square of the cosine between two vectors, with its sign, which takes no square root.
-inline fn alignment(a: Vector, b: Vector) -> F64 {
-  along = a.dot(b)
-  along * along.abs() / (a.dot(a) * b.dot(b))
+// Returns the square of the cosine between two vectors, with its sign, less `least`.
+inline fn alignment(a: Vector, b: Vector, least: F64) -> Score {
+  (along, bottom) = (a.dot(b), a.dot(a) * b.dot(b))
+  Score { top: bottom.mul_add(-least, along * along.abs()), bottom }
 }
 
 // This is `Shadow.reach`, rearranged to take one square root. `light` goes from the sun to the
 // caster and `onward` from there to the target, or else both are reversed. `widths` is the sum of
 // the sun's radius and the caster's, and `radii` is the sum of the caster's and the target's.
-inline fn reach_into_shadow(light: Vector, onward: Vector, widths: F64, radii: F64) -> F64 {
+inline fn reach_into_shadow(light: Vector, onward: Vector, widths: F64, radii: F64) -> Score {
   (square, behind, normal) = (light.dot(light), light.dot(onward), light.cross(onward))
   aside = (normal.dot(normal) * (square - widths * widths)).sqrt()
-  reach = radii + behind.mul_add(widths, -aside) / square
+  top = radii.mul_add(square, behind * widths) - aside
   is_behind = behind.mul_add(square - widths * widths, aside * widths) > 0.0
-  if is_behind { reach } else { -F64.max_value() }
+  Score { top: if is_behind { top } else { -F64.infinity() }, bottom: square }
 }
 
 // Returns the doubt in the scores that are up to that many minutes from their dates.

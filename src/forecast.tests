@@ -6,16 +6,20 @@ import ./events
 test "around an event, a score is within its doubt of the true one" (_seed: u64) {
   seen = description.parse(examples.any_sky())
   times = examples.any_timeline(200)
-  var ahead = Forecast(), scores = rows.zeros
+  var ahead = Forecast()
   for event in events.find(seen, watch.all_in(seen), times).first_items(20) {
     offset = sim.one_of([-1, 1]) * Sim.below(1 << Sim.below(12))
     lookout = Lookout(seen, Gauge(seen), event.watched, times.first - 4096, times.last + 4096)
     minute = F64(sim.one_of([event.begins - 1, event.begins, event.peak, event.ends]))
     ahead.center_on(lookout, [minute - F64(offset); rows.block_size], 1)
-    ahead.score(lookout, [minute; rows.block_size], 1, edit scores)
+    var score = 0.0
+    ahead.with_scores(lookout, score_at => {
+      score = score_at(0, minute).top / score_at(0, minute).bottom
+    })
+
     truth = lookout.true_score(lookout.margin(minute))
-    if truth >= 0.0 or scores[0] >= 0.0 {
-      expect (scores[0] - truth).abs() <= ahead.doubt(lookout, F64(offset.abs()))
+    if truth >= 0.0 or score >= 0.0 {
+      expect (score - truth).abs() <= ahead.doubt(lookout, F64(offset.abs()))
     }
   }
 }

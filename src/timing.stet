@@ -1,6 +1,7 @@
 // Times a block of runs to the minute, side by side. Each lane tries the minutes that
 // `events.sharpen` would, and makes the same decisions about them.
-import ./forecast { Forecast, Lookout }
+import ./forecast { Forecast, Lookout, Score }
+import ./scene { Scene }
 import ./rows { Count, Row }
 import ./timeline { Run, Timeline }
 
@@ -49,11 +50,12 @@ pub simd fn Timer.sharpen(
 }
 
 type Search {
-  minutes: Row = rows.zeros,  // the ones that are being tried
-  scores: Row = rows.zeros,
+  minutes: Row = rows.zeros,  // the ones that a round starts from, or is trying
   outside: Row = rows.zeros,
-  starts: Row = rows.zeros,
-  best: Row = rows.zeros,
+  best_tops: Row = rows.zeros,
+  best_bottoms: Row = rows.zeros,
+  is_close: [u64; rows.block_size] = [0; rows.block_size],
+  umpire: Umpire = Umpire {},
 }
 
 // Bisects between each minute of `inside` and the step that's `outward` of it, and leaves the
@@ -73,23 +75,29 @@ simd fn Search.edges(
     @outside[k] = if inside[k] + outward < last { inside[k] + outward } else { last }
   })
 
-  for _ in 0..u64(times.stride - 1).bit_width() {
-    rows.each(count, k => {
-      @minutes[k] = inside[k] + (0.5 * (@outside[k] - inside[k])).floor()
-    })
+  ahead.with_scores(lookout, score_at => {
+    for _ in 0..u64(times.stride - 1).bit_width() {
+      is_any_close = rows.any(count, k => {
+        minute = inside[k] + (0.5 * (@outside[k] - inside[k])).floor()
+        score = score_at(k, minute)
+        (is_inside, is_sure) = (score.is_above(doubt), score.is_sure(doubt))
+        inside[k] = if is_inside { minute } else { inside[k] }
+        @outside[k] = if is_sure & (not is_inside) { minute } else { @outside[k] }
+        @minutes[k] = minute
+        @is_close[k] = if is_sure { 0 } else { 1 }
+        not is_sure
+      })
 
-    ahead.score(lookout, @minutes, count, edit @scores)
-    if rows.any(count, k => not @scores[k].abs() > doubt) {
-      for k in 0..count {
-        if not @scores[k].abs() > doubt { @scores[k] = lookout.margin(@minutes[k]) }
-      }
+      if is_any_close { @settle_edges(lookout, count, edit inside) }
     }
+  })
+}
 
-    rows.each(count, k => {
-      is_inside = @scores[k] >= 0.0
-      inside[k] = if is_inside { @minutes[k] } else { inside[k] }
-      @outside[k] = if is_inside { @outside[k] } else { @minutes[k] }
-    })
+fn Search.settle_edges(edit self, lookout: Lookout, count: Count, edit inside: Row) {
+  margins = @umpire.margins(lookout, @is_close[..count], @minutes, 0.0)
+  for k in 0..count {
+    if @is_close[k] == 0 { continue }
+    if margins[k] >= 0.0 { inside[k] = @minutes[k] } else { @outside[k] = @minutes[k] }
   }
 }
 
@@ -106,43 +114,89 @@ simd fn Search.climb(
 ) {
   // Rounding each reach up adds less than a minute to their sum.
   doubt = 2.0 * ahead.doubt(lookout, F64(stride + u64(stride).bit_width()))
-  ahead.score(lookout, peaks, count, edit @best)
-  var reach = stride
-  while reach > 1 {
-    reach = reach.ceil_div(2)
-    @starts = peaks
-    for offset in [F64(-reach), F64(reach)] {
-      rows.each(count, k => { @minutes[k] = @starts[k] + offset })
-      ahead.score(lookout, @minutes, count, edit @scores)
-      is_close = rows.any(count, k => {
-        is_within = (begins[k] <= @minutes[k]) & (@minutes[k] <= ends[k])
-        gain = @scores[k] - @best[k]
-        is_higher = is_within & (gain > doubt)
-        peaks[k] = if is_higher { @minutes[k] } else { peaks[k] }
-        @best[k] = if is_higher { @scores[k] } else { @best[k] }
-        is_within & (not gain.abs() > doubt)
+  ahead.with_scores(lookout, score_at => {
+    var reach = stride, is_stale = true
+    while reach > 1 {
+      if is_stale {
+        rows.each(count, k => {
+          best = score_at(k, peaks[k])
+          @best_tops[k] = best.top
+          @best_bottoms[k] = best.bottom
+        })
+      }
+
+      reach = reach.ceil_div(2)
+      offset = F64(reach)
+      is_stale = rows.any(count, k => {
+        (start, earlier, later) = (peaks[k], peaks[k] - offset, peaks[k] + offset)
+        (before, after) = (score_at(k, earlier), score_at(k, later))
+        (has_before, has_after) = (begins[k] <= earlier, later <= ends[k])
+        here = Score { top: @best_tops[k], bottom: @best_bottoms[k] }
+        goes_back = has_before & before.minus(here).is_above(doubt)
+        best = Score {
+          top: if goes_back { before.top } else { here.top },
+          bottom: if goes_back { before.bottom } else { here.bottom },
+        }
+
+        goes_on = has_after & after.minus(best).is_above(doubt)
+        @best_tops[k] = if goes_on { after.top } else { best.top }
+        @best_bottoms[k] = if goes_on { after.bottom } else { best.bottom }
+        peaks[k] = if goes_on { later } else if goes_back { earlier } else { start }
+        @minutes[k] = start
+        is_close = (has_before & (not before.minus(here).is_sure(doubt)))
+          | (has_after & (not after.minus(best).is_sure(doubt)))
+        @is_close[k] = if is_close { 1 } else { 0 }
+        is_close
       })
 
-      if is_close { @settle(lookout, doubt, begins, ends, count, edit peaks) }
+      if is_stale {
+        @settle_peaks(lookout, offset, begins, ends, count, edit peaks)
+      }
     }
-  }
+  })
 }
 
-// Makes the calls that were too close for `climb`.
-fn Search.settle(
+// Plays a round of `climb` again, in the lanes where it was too close to call.
+fn Search.settle_peaks(
   edit self,
   lookout: Lookout,
-  doubt: F64,
+  reach: F64,
   begins: Row,
   ends: Row,
   count: Count,
   edit peaks: Row,
 ) {
+  var best = @umpire.margins(lookout, @is_close[..count], @minutes, 0.0)
   for k in 0..count {
-    minute = @minutes[k]
-    if (@scores[k] - @best[k]).abs() > doubt or minute == peaks[k] { continue }
-    if begins[k] <= minute <= ends[k] and lookout.margin(minute) > lookout.margin(peaks[k]) {
-      (peaks[k], @best[k]) = (minute, @scores[k])
+    if @is_close[k] != 0 { peaks[k] = @minutes[k] }
+  }
+
+  for offset in [-reach, reach] {
+    there = @umpire.margins(lookout, @is_close[..count], @minutes, offset)
+    for k in 0..count {
+      minute = @minutes[k] + offset
+      if @is_close[k] != 0 and begins[k] <= minute <= ends[k] and there[k] > best[k] {
+        (peaks[k], best[k]) = (minute, there[k])
+      }
     }
   }
+}
+
+// Makes the calls that are too close for a forecast, with the plain arithmetic.
+type Umpire { stage: Scene = Scene(), minutes: Row = rows.zeros, found: Row = rows.zeros }
+
+// Returns the margins at `offset` from the minutes, in the lanes that are marked.
+fn Umpire.margins(edit self, lookout: Lookout, marks: [u64], minutes: Row, offset: F64) -> Row {
+  var lanes = [0; rows.block_size], count = 0, margins = rows.zeros
+  for k, mark in marks {
+    lanes[count] = k
+    count += Int(mark != 0)
+  }
+
+  if count == 0 { return margins }
+  rows.fill(edit @minutes, count, k => minutes[lanes[k]] + offset)
+  @stage.look_at(lookout.seen, lookout.watched, @minutes, count)
+  @stage.measure(lookout.seen, lookout.gauge, lookout.watched, count, edit @found)
+  for k in 0..count { margins[lanes[k]] = @found[k] }
+  margins
 }
