@@ -6,6 +6,15 @@ import ./timeline { Timeline }
 // The steps `from..to`.
 pub data Window { from: Size, to: Size } where from < to
 
+// Adds steps that don't begin before the last window does, and joins them to it if they touch.
+pub inline fn add_window(edit windows: List<Window>, from: Size, to: Size) {
+  if edit windows.last() is some(last) and last.to >= from {
+    last.to = max(last.to, to)
+  } else {
+    windows.push(Window { from, to })
+  }
+}
+
 // The steps from one date of a grid to the next. An F32 holds each of them exactly.
 pub type Gap = Int where 1 <= it <= max_gap
 pub const max_gap = 1 << 20

@@ -4,6 +4,7 @@
 // sketches. This module chooses the grids, and the parts module does the testing.
 import ./cones { Cone }
 import ./grid { Gap, Grid, Strip, Window, max_gap }
+import ./nodes { Nodes }
 import ./parts { Dial, Parts }
 import ./sketch { Course, Easel, Sketch }
 import ./sky { Sky }
@@ -50,7 +51,8 @@ pub type Sieve {
   seen: read Sky,
   times: Timeline,
   meshes: List<Mesh>,
-  fine_meshes: List<Mesh>,  // one for each watch, for a second look at its windows
+  meetings: List<(Size, Nodes)>,  // the watches, by index, that need no mesh for a first look
+  fine_meshes: List<Mesh>,        // one for each watch, for a second look at its windows
 }
 
 pub fn Sieve.new(seen: Sky, watches: [Watch], times: Timeline) -> Sieve {
@@ -62,6 +64,13 @@ pub fn Sieve.new(seen: Sky, watches: [Watch], times: Timeline) -> Sieve {
   })
 
   fine_meshes = tests.map(test => Mesh(max(test.gap / second_look, 1), [test]))
+  var meetings = List<(Size, Nodes)>()
+  tests.retain(test => {
+    crossing = nodes_for(seen, test.limits[0].cone, times.stride) else return true
+    meetings.push((test.watch, crossing))
+    false
+  })
+
   tests.sort_by_int(test => test.gap)
   var meshes = List<Mesh>(), first = 0
   while first < tests.size {
@@ -71,7 +80,13 @@ pub fn Sieve.new(seen: Sky, watches: [Watch], times: Timeline) -> Sieve {
     first = end
   }
 
-  Sieve { seen, times, meshes, fine_meshes }
+  Sieve { seen, times, meshes, meetings, fine_meshes }
+}
+
+fn nodes_for(seen: Sky, cone: Cone, stride: Int) -> Nodes? {
+  (quick, slow) = (seen.bodies[cone.body], seen.bodies[cone.target])
+  if quick.role != :home_moon or slow.role != :home_moon { return none }
+  Nodes.of(slow.orbit, quick.orbit, cone.angle, stride)
 }
 
 // A dial is used where it allows a longer gap than a sketch of the moon would.
@@ -122,16 +137,22 @@ pub fn Sieve.windows(self, from: Size, to: Size) -> List<List<Window>> {
   for mesh in @meshes {
     studio.sift(@seen, @times, mesh, [Window { from, to }], edit found)
     if mesh.gap == 1 { continue }
-    for test in mesh.tests {
-      if found[test.watch].sum(window => window.to - window.from)
-          > wide_window * found[test.watch].size {
-        wide = found[test.watch].take()
-        studio.sift(@seen, @times, @fine_meshes[test.watch], wide, edit found)
-      }
-    }
+    for test in mesh.tests { @look_again(test.watch, edit studio, edit found) }
+  }
+
+  for (which, crossing) in @meetings {
+    found[which] = crossing.windows(@times, from, to)
+    @look_again(which, edit studio, edit found)
   }
 
   found
+}
+
+fn Sieve.look_again(self, which: Size, edit studio: Studio, edit found: [List<Window>]) {
+  if found[which].sum(window => window.to - window.from) > wide_window * found[which].size {
+    wide = found[which].take()
+    studio.sift(@seen, @times, @fine_meshes[which], wide, edit found)
+  }
 }
 
 // A grid, what's been worked out on it for each body, and room to do that.
