@@ -15,9 +15,10 @@ pub inline fn add_window(edit windows: List<Window>, from: Size, to: Size) {
   }
 }
 
-// The steps from one date of a grid to the next. An F32 holds each of them exactly.
+// The steps from one date of a grid to the next. An F32 can tell each from the next, as a part of
+// the gap.
 pub type Gap = Int where 1 <= it <= max_gap
-pub const max_gap = 1 << 20
+pub const max_gap = 1 << 16
 
 // How many F32s the widest vector holds.
 pub const width = 16
@@ -39,12 +40,13 @@ pub inline fn each(intervals: Intervals, visit: fn(Lane)) {
   }
 }
 
-// Interval `k` has `sizes[k]` steps of a window, from `starts[k]` on, and its dates are a whole gap
-// apart. The interval from one window's last date to the next one's first has no steps.
+// Interval `k` begins at the step `starts[k]`, and its dates are a whole gap apart. Its window's
+// steps go `filled[k]` of the way through it, less half a step. That's negative for the interval
+// from one window's last date to the next one's first.
 pub type Grid {
-  minutes: [F64; max_dates] = [0.0; max_dates],
-  pub readonly starts: [Int; max_dates] = [0; max_dates],
-  pub readonly sizes: Strip = blank,
+  minutes: [F64; max_dates + width] = [0.0; max_dates + width],
+  pub readonly starts: [Int; max_dates + width] = [0; max_dates + width],
+  pub readonly filled: Strip = blank,
   pub readonly intervals: Intervals = 1,
   pub readonly gap: Gap = 1,
   pub readonly spacing: F64 = 1.0,  // the gap in minutes
@@ -66,20 +68,26 @@ pub simd fn Grid.lay_out(
 ) -> Bool {
   @gap = gap
   @spacing = F64(gap) * F64(times.stride)
-  var used = 0
+  per_gap = 1.0 / F32(gap)
+  whole = (F32(gap) - 0.5) * per_gap
+  counting = [0.0, 1.0, 2.0, 3.0, 4.0, 5.0, 6.0, 7.0]
+  var offsets = [0; 8], used = 0
+  for k in 0..8 { offsets[k] = k * gap }
   while used + 2 <= max_dates and windows.get(done.windows) is some(window) {
     from = window.from + done.steps
     left = window.to - from
     count = if left <= gap { 1 } else { min(left.ceil_div(gap), max_dates - 1 - used) }
     first = F64(times.first + from * times.stride)
-    for k in 0..=count {
-      @starts[used + k] = from + k * gap
-      @minutes[used + k] = F64(k).mul_add(@spacing, first)
-      @sizes[used + k] = F32(gap)
+    for at in 0..=count by 8 {
+      for k in 0..8 {
+        @starts[used + at + k] = from + at * gap + offsets[k]
+        @minutes[used + at + k] = (F64(at) + counting[k]).mul_add(@spacing, first)
+        @filled[used + at + k] = whole
+      }
     }
 
-    @sizes[used + count - 1] = F32(min(left - (count - 1) * gap, gap))
-    @sizes[used + count] = 0.0
+    @filled[used + count - 1] = (F32(min(left - (count - 1) * gap, gap)) - 0.5) * per_gap
+    @filled[used + count] = -1.0
     used += count + 1
     done = if count * gap < left {
       Progress { windows: done.windows, steps: done.steps + count * gap }
@@ -128,7 +136,7 @@ test "a grid covers each step of its windows once" (sizes: List<u16>, small_gap:
     edit done,
   ) {
     for k in 0..dates.intervals {
-      (from, size) = (dates.starts[k], dates.sizes[k].to_int_clamped())
+      (from, size) = (dates.starts[k], (dates.filled[k] * F32(gap)).ceil().to_int_clamped(0))
       if size == 0 { continue }
       expect dates.minutes[k] == F64(5 + 60 * from)
       expect dates.minutes[k + 1] == F64(5 + 60 * (from + gap)) and size <= gap

@@ -20,10 +20,10 @@ pub fn Parts.new() -> Parts { Parts {} }
 // More than F32 rounding can add to the distance between two directions.
 const rounding = 1e-5
 
-pub simd fn Parts.open(edit self, intervals: Intervals) {
-  grid.each(intervals, k => {
+pub simd fn Parts.open(edit self, dates: Grid) {
+  grid.each(dates.intervals, k => {
     @lows[k] = 0.0
-    @highs[k] = 1.0
+    @highs[k] = dates.filled[k]
   })
 }
 
@@ -154,25 +154,25 @@ pub simd fn Parts.narrow_by_dial(edit self, dial: Dial, turns: Strip, target: Sk
 }
 
 // Adds the steps that are left to the windows.
-pub simd fn Parts.collect(edit self, dates: Grid, edit windows: List<Window>) {
+pub simd fn Parts.collect(self, dates: Grid, edit windows: List<Window>) {
   steps = F32(dates.gap)
-  grid.each(dates.intervals, k => {
-    @lows[k] = (@lows[k] * steps).ceil()
-    @highs[k] = lesser((@highs[k] * steps).floor() + 1.0, dates.sizes[k])
-  })
-
   for word in 0..(dates.intervals + 63) / 64 {
-    var left = masks.bitmask_x64(bit => @lows[word * 64 + bit] < @highs[word * 64 + bit])
+    var left: u64 = 0
+    for vector in 0..64 / grid.width {
+      at = word * 64 + vector * grid.width
+      var widths = [F32(0); grid.width]
+      for k in 0..grid.width { widths[k] = @highs[at + k] - @lows[at + k] }
+      left |= u64(masks.bitmask_x16(k => widths[k] >= 0.0)) << (vector * grid.width)
+    }
+
     while left != 0 {
       k = word * 64 + masks.first_set_bit(left)
       left = masks.clear_first_set_bit(left)
       if k >= dates.intervals { return }
-      from = dates.starts[k] + @lows[k].to_int_clamped(0, grid.max_gap)
-      to = dates.starts[k] + @highs[k].to_int_clamped(0, grid.max_gap)
-      if edit windows.last() is some(last) and last.to == from {
-        last.to = to
-      } else {
-        windows.push(Window { from, to })
+      from = (@lows[k] * steps).ceil().to_int_clamped(0, grid.max_gap)
+      to = (@highs[k] * steps).to_int_clamped(0, grid.max_gap) + 1
+      if from < to {
+        grid.add_window(edit windows, dates.starts[k] + from, dates.starts[k] + to)
       }
     }
   }

@@ -182,7 +182,7 @@ fn Studio.sift(
     @draw(seen, mesh.drawn)
     for moon in mesh.dialed { @dates.turns(seen.bodies[moon].orbit, edit @turns[moon]) }
     for test in mesh.tests {
-      @left.open(@dates.intervals)
+      @left.open(@dates)
       for limit in test.limits {
         (body, target) = (limit.cone.body, limit.cone.target)
         if limit.dial is some(dial) {
