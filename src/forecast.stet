@@ -8,7 +8,7 @@
 // The search leaves every closer call to the plain arithmetic, and so makes the very same
 // decisions.
 import ./rows { Count, Lane, Row }
-import ./scene { Solver }
+import ./scene { Scene, Solver }
 import ./series { Accuracy, Series }
 import ./sky { Sky }
 import ./space { Vector }
@@ -89,6 +89,15 @@ simd fn least_distance(body: Series, count: Count) -> F64 {
   (-rows.greatest(count, k => -body.center(k).dot(body.center(k)))).sqrt()
 }
 
+// Puts the sun and both bodies where their series say that they are.
+pub simd fn Forecast.place(self, minutes: Row, count: Count, edit stage: Scene) {
+  rows.each(count, k => {
+    stage.sun.put(k, @sun.at(k, minutes[k] - @dates[k]))
+    stage.first.put(k, @first.at(k, minutes[k] - @dates[k]))
+    stage.second.put(k, @second.at(k, minutes[k] - @dates[k]))
+  })
+}
+
 // A score is `top / bottom`, and `bottom` isn't negative. Most uses don't need the division.
 pub data Score { top: F64, bottom: F64 }
 
@@ -157,40 +166,58 @@ inline fn reach_into_shadow(light: Vector, onward: Vector, widths: F64, radii: F
 
 // Returns the doubt in the scores that are up to that many minutes from their dates.
 pub fn Forecast.doubt(self, lookout: Lookout, minutes: F64) -> F64 {
+  match lookout.watched {
+    :solar_eclipse(moon) | :lunar_eclipse(moon) => doubt_in_reach(lookout, moon, minutes)
+    :double_full_moon(_, _) | :conjunction(_, _) => {
+      // A cosine is 1 less half the square of the chord between two directions. So a small change
+      // in the chord matters even less when they're close, as they are whenever a score is 0 or
+      // more.
+      chord = (2.0 - 2.0 * lookout.cosine + 1e-14).sqrt()
+      turned = @direction_error(lookout, minutes)
+      2.0 * (chord + turned) * turned + 1e-14
+    }
+  }
+}
+
+// These limits hold whichever of the home world and the moon casts the shadow.
+fn doubt_in_reach(lookout: Lookout, moon: Size, minutes: F64) -> F64 {
+  (sun, body) = (lookout.seen.bodies[sky.sun], lookout.seen.bodies[moon])
+  home_radius = lookout.seen.home_radius
+  moon_error = lookout.second.within(minutes)
+  light_error = lookout.sun.within(minutes) + moon_error
+  distance = sun.orbit.nearest() - body.orbit.farthest() - light_error
+  is_narrow = sun.radius + max(home_radius, body.radius) < 0.5 * distance
+
+  // The shadow's axis turns by up to π/2 times `light_error / distance`, and its cone widens by up
+  // to tan 30° times that.
+  doubt = moon_error + (body.orbit.farthest() + moon_error) * (2.2 * light_error / distance + 1e-13)
+
+  // A score jumps where the shadow begins, so that has to be clear of the target.
+  is_clear = 2.0 * doubt < body.orbit.nearest() - home_radius - body.radius
+  if is_narrow and is_clear { doubt } else { F64.infinity() }
+}
+
+// Returns how far any two directions that a score or an entry compares can be from the plain
+// search's, together, up to that many minutes from their dates. An eclipse isn't a matter of
+// directions.
+pub fn Forecast.direction_error(self, lookout: Lookout, minutes: F64) -> F64 {
   bodies = lookout.seen.bodies
-  sun = bodies[sky.sun].orbit
-  sun_error = lookout.sun.within(minutes)
+  (sun, sun_error) = (bodies[sky.sun].orbit.nearest(), lookout.sun.within(minutes))
   (first_error, second_error) = (lookout.first.within(minutes), lookout.second.within(minutes))
   match lookout.watched {
-    :solar_eclipse(moon) | :lunar_eclipse(moon) => {
-      // These limits hold whichever of the home world and the moon casts the shadow.
-      path = bodies[moon].orbit
-      (home_radius, radius) = (lookout.seen.home_radius, bodies[moon].radius)
-      light_error = sun_error + second_error
-      distance = sun.nearest() - path.farthest() - light_error
-      is_narrow = bodies[sky.sun].radius + max(home_radius, radius) < 0.5 * distance
-
-      // The shadow's axis turns by up to π/2 times `light_error / distance`, and its cone widens by
-      // up to tan 30° times that.
-      length = path.farthest() + second_error
-      doubt = second_error + length * (2.2 * light_error / distance + 1e-13)
-
-      // A score jumps where the shadow begins, so that has to be clear of the target.
-      is_clear = 2.0 * doubt < path.nearest() - home_radius - radius
-      if is_narrow and is_clear { doubt } else { F64.infinity() }
-    }
+    :solar_eclipse(_) | :lunar_eclipse(_) => F64.infinity()
     :double_full_moon(first, second) => {
       (a, b) = (bodies[first].orbit, bodies[second].orbit)
       light_error = sun_error + max(first_error, second_error)
-      turned = max(swing(first_error, a.nearest()), swing(second_error, b.nearest()))
-        + swing(light_error, sun.nearest() - max(a.farthest(), b.farthest()))
-      doubt_in_alignment(lookout.cosine, turned)
+      max(swing(first_error, a.nearest()), swing(second_error, b.nearest()))
+        + swing(light_error, sun - max(a.farthest(), b.farthest()))
     }
     :conjunction(_, _) => {
       (a, b) = @least_distances
-      turned = swing(first_error, a - lookout.first.top_speed * minutes - 2.0 * first_error)
-        + swing(second_error, b - lookout.second.top_speed * minutes - 2.0 * second_error)
-      doubt_in_alignment(lookout.cosine, turned)
+      swing(first_error, a - lookout.first.top_speed * minutes - 2.0 * first_error) + max(
+        swing(sun_error, sun),
+        swing(second_error, b - lookout.second.top_speed * minutes - 2.0 * second_error),
+      )
     }
   }
 }
@@ -198,11 +225,4 @@ pub fn Forecast.doubt(self, lookout: Lookout, minutes: F64) -> F64 {
 // Returns how far an error can move the direction of a vector that's at least that long.
 fn swing(error: F64, length: F64) -> F64 {
   if error < length { error / (length - error) } else { F64.infinity() }
-}
-
-// A cosine is 1 less half the square of the chord between two directions. So a small change in the
-// chord matters even less when the directions are close, as they are whenever a score is 0 or more.
-fn doubt_in_alignment(least_cosine: F64, turned: F64) -> F64 {
-  chord = (2.0 - 2.0 * least_cosine + 1e-14).sqrt()
-  2.0 * (chord + turned) * turned + 1e-14
 }

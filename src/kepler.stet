@@ -88,26 +88,64 @@ pub simd fn solve_block(e: Eccentricity, means: Row, count: Count, edit out: Sol
     })
   }
 
-  var is_unsolved = rows.any(count, k => not out.attempt(k, e, means[k], first_guess(e, means[k])))
+  out.close_in(e, means, count, accepted_residual)
+}
+
+// Finds sines and cosines that are just as accurate with fewer steps, but not with `solve`'s bits.
+// Once Newton's method is close, the rest of the way is a short series.
+pub simd fn solve_block_quickly(e: Eccentricity, means: Row, count: Count, edit out: Solutions) {
+  require not rows.any(count, k => not means[k].abs() <= pi)
+
+  tested claim every k in 0..count {
+    (out.anomalies[k] - e * out.anomalies[k].sin() - means[k]).abs() <= tolerance
+      and (out.sines[k] - out.anomalies[k].sin()).abs() <= 2.0 * trig.max_error
+      and (out.cosines[k] - out.anomalies[k].cos()).abs() <= 2.0 * trig.max_error
+  }
+
+  out.close_in(e, means, count, 4e-4 * (1.0 - e) * (1.0 - e * e))
+  is_unsolved = rows.any(count, k => {
+    (sine, cosine) = (out.sines[k], out.cosines[k])
+    per_slope = 1.0 / (-e).mul_add(cosine, 1.0)
+    step = -out.errors[k] * per_slope
+    bend = 0.5 * e * sine * per_slope
+    twist = (e * (-1.0 / 6.0) * cosine).mul_add(per_slope, 2.0 * bend * bend)
+    turn = step.mul_add(twist, -bend).mul_add(step * step, step)
+
+    // A turn is at most 4e-4, so the next terms are under 1.1e-15.
+    turn_sine = (turn * turn * (-1.0 / 6.0)).mul_add(turn, turn)
+    turn_drop = turn * turn * -0.5
+    out.anomalies[k] += turn
+    out.sines[k] = cosine.mul_add(turn_sine, sine.mul_add(turn_drop, sine))
+    out.cosines[k] = (-sine).mul_add(turn_sine, cosine.mul_add(turn_drop, cosine))
+    not residual(e, means[k], out.anomalies[k], out.sines[k]).abs() <= accepted_residual
+  })
+
+  if is_unsolved { panic("the series converges for every Eccentricity") }
+}
+
+// Takes Newton steps until each date's residual is within `limit`.
+inline fn Solutions.close_in(edit self, e: F64, means: Row, count: Count, limit: F64) {
+  var is_unsolved =
+    rows.any(count, k => not @attempt(k, e, means[k], first_guess(e, means[k])) <= limit)
   for _ in 1..max_steps {
     if not is_unsolved { return }
     is_unsolved = rows.any(count, k => {
-      (anomaly, error) = (out.anomalies[k], out.errors[k])
-      next = newton_step(e, anomaly, out.cosines[k], error)
-      not out.attempt(k, e, means[k], if error.abs() <= accepted_residual { anomaly } else { next })
+      (anomaly, error) = (@anomalies[k], @errors[k])
+      next = newton_step(e, anomaly, @cosines[k], error)
+      not @attempt(k, e, means[k], if error.abs() <= limit { anomaly } else { next }) <= limit
     })
   }
 
   if is_unsolved { panic("Newton's method converges for every Eccentricity") }
 }
 
-// Records an anomaly for one date, and says whether it solves the equation.
-inline fn Solutions.attempt(edit self, k: Lane, e: F64, mean: F64, anomaly: F64) -> Bool {
+// Records an anomaly for one date, and returns the size of its residual.
+inline fn Solutions.attempt(edit self, k: Lane, e: F64, mean: F64, anomaly: F64) -> F64 {
   (sine, cosine) = trig.sin_cos(anomaly)
   error = residual(e, mean, anomaly, sine)
   @anomalies[k] = anomaly
   @sines[k] = sine
   @cosines[k] = cosine
   @errors[k] = error
-  error.abs() <= accepted_residual
+  error.abs()
 }

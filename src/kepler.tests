@@ -62,6 +62,23 @@ test "a block has the plain solver's bits, though its dates need different numbe
   expect_block_matches_plain(each(0.0, 0.0167, 0.3, 0.9, max_eccentricity), means)
 }
 
+test "the quick solver is within the tolerance for every orbit that's allowed" {
+  e = F64(each(0..=99)) / 100.0
+  var means = rows.zeros, out = Solutions {}
+  for block in 0..8 {
+    for k in 0..block_size {
+      means[k] = if block < 4 {
+        pi * (F64(4 * k + block) / 255.0)
+      } else {
+        -pi * 0.96.powi(4 * k + block)
+      }
+    }
+
+    solve_block_quickly(e, means, block_size, edit out)
+    for k, mean in means { expect is_solution(e, mean, out.anomalies[k]) }
+  }
+}
+
 test "generated blocks have the plain solver's bits" (shape: u16, start: i32, stride: i32) {
   var means = [0.0; block_size]
   for k in 0..block_size {

@@ -6,11 +6,11 @@ import ./rows { Count, Row, Vectors }
 import ./sky { Sky }
 import ./watch { Gauge, Watch }
 
-pub type Scene {
-  pub readonly sun: Vectors = Vectors {},
-  pub readonly first: Vectors = Vectors {},  // an eclipse has only a second body, its moon
-  pub readonly second: Vectors = Vectors {},
-  solver: Solver = Solver {},
+pub data Scene {
+  sun: Vectors = Vectors {},
+  first: Vectors = Vectors {},  // an eclipse has only a second body, its moon
+  second: Vectors = Vectors {},
+  solver: Solver = Solver(),
 }
 
 pub fn Scene.new() -> Scene { Scene {} }
@@ -65,11 +65,19 @@ pub type Solver { means: Row = rows.zeros, pub readonly solutions: Solutions = S
 
 pub fn Solver.new() -> Solver { Solver {} }
 
-pub simd fn Solver.solve(edit self, path: Orbit, minutes: Row, count: Count) {
+simd fn Solver.solve(edit self, path: Orbit, minutes: Row, count: Count) {
   rows.each(count, k => { @means[k] = path.mean_anomaly(minutes[k]) })
 
-  // allow(slow-guard): testing the row takes three vector instructions, and solving it over a hundred
+  // allow(slow-guard): testing the row takes three vector instructions, and solving it over 100
   kepler.solve_block(path.eccentricity, @means, count, edit @solutions)
+}
+
+// This is as accurate, but doesn't have the plain search's bits.
+pub simd fn Solver.solve_quickly(edit self, path: Orbit, minutes: Row, count: Count) {
+  rows.each(count, k => { @means[k] = path.mean_anomaly(minutes[k]) })
+
+  // allow(slow-guard): as above
+  kepler.solve_block_quickly(path.eccentricity, @means, count, edit @solutions)
 }
 
 fn Solver.place(

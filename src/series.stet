@@ -60,7 +60,7 @@ pub simd fn Series.expand_around_home(
   count: Count,
   edit solver: Solver,
 ) {
-  solver.solve(path, minutes, count)
+  solver.solve_quickly(path, minutes, count)
   rows.each(count, k => { each_term(path, solver, k, (n, term) => @put(n, k, term)) })
 }
 
@@ -72,7 +72,7 @@ simd fn Series.expand_around(
   count: Count,
   edit solver: Solver,
 ) {
-  solver.solve(path, minutes, count)
+  solver.solve_quickly(path, minutes, count)
   rows.each(count, k => {
     each_term(path, solver, k, (n, term) => @put(n, k, center.term(n, k).plus(term)))
   })

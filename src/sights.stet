@@ -1,10 +1,10 @@
 // Works out what an entry says is seen at an event's height, for a block of events at once.
 import math { pi }
+import ./forecast { Forecast, Lookout }
 import ./rows { Count, Row }
 import ./scene { Scene }
-import ./sky { Sky }
 import ./space { Vector }
-import ./watch { Gauge, Watch }
+import ./watch
 
 // The figures that an entry prints, without their decimal points.
 // - An eclipse has the position of its Depth, and 0.
@@ -25,15 +25,27 @@ pub inline fn Viewer.figures(self, k: rows.Lane) -> Figures? {
   }
 }
 
+// A forecast's directions do for the figures if they're this close to the plain ones, in radians.
+const close_enough = 1e-7
+
+// The peaks are up to `minutes` from the dates that `ahead` is centered on.
 pub simd fn Viewer.look_at(
   edit self,
-  seen: Sky,
-  gauge: Gauge,
-  watched: Watch,
+  lookout: Lookout,
   peaks: Row,
   count: Count,
+  ahead: Forecast,
+  minutes: F64,
 ) {
-  @stage.look_at(seen, watched, peaks, count)
+  (seen, gauge, watched) = (lookout.seen, lookout.gauge, lookout.watched)
+  strayed = ahead.direction_error(lookout, minutes)
+  if strayed <= close_enough {
+    ahead.place(peaks, count, edit @stage)
+  } else {
+    @stage.look_at(seen, watched, peaks, count)
+  }
+
+  error = 2.0 * angle_error + if strayed <= close_enough { strayed } else { 0.0 }
   match watched {
     :solar_eclipse(moon) => {
       body = seen.bodies[moon]
@@ -52,25 +64,27 @@ pub simd fn Viewer.look_at(
       })
     }
     :double_full_moon(_, _) => rows.each(count, k => {
-      @firsts[k] = rounded(1000.0 * watch.lit_fraction(@stage.sun.at(k), @stage.first.at(k)))
-      @seconds[k] = rounded(1000.0 * watch.lit_fraction(@stage.sun.at(k), @stage.second.at(k)))
+      @firsts[k] = rounded(watch.lit_fraction(@stage.sun.at(k), @stage.first.at(k)), error, 1000.0)
+      @seconds[k] =
+        rounded(watch.lit_fraction(@stage.sun.at(k), @stage.second.at(k)), error, 1000.0)
     })
     :conjunction(_, _) => {
       rows.each(count, k => {
-        @firsts[k] = rounded(18_000.0 / pi * angle(@stage.first.at(k), @stage.second.at(k)))
+        @firsts[k] = rounded(angle(@stage.first.at(k), @stage.second.at(k)), error, 18_000.0 / pi)
       })
 
       rows.each(count, k => {
-        @seconds[k] = rounded(180.0 / pi * angle(@stage.first.at(k), @stage.sun.at(k)))
+        @seconds[k] = rounded(angle(@stage.first.at(k), @stage.sun.at(k)), error, 180.0 / pi)
       })
     }
   }
 }
 
-// Returns the nearest whole number, or -1 if a figure's error could change which that is.
-inline fn rounded(figure: F64) -> F64 {
-  whole = figure.round_half_even()
-  if (figure - whole).abs() < 0.5 - 18_000.0 / pi * 2.0 * angle_error { whole } else { -1.0 }
+// Returns the whole number that's nearest to `scale` times a value, or -1 if the value's error
+// could change which that is.
+inline fn rounded(value: F64, error: F64, scale: F64) -> F64 {
+  whole = (scale * value).round_half_even()
+  if (scale * value - whole).abs() < 0.5 - scale * error { whole } else { -1.0 }
 }
 
 // How far `angle` may be from the true angle, in radians.
@@ -102,5 +116,5 @@ test "an angle is as close as it's said to be, from 0 to 180 degrees" {
   }
 }
 
-expect (rounded(12.49), rounded(12.5), rounded(12.500_001), rounded(12.51))
-  == (12.0, -1.0, -1.0, 13.0)
+expect [1.249, 1.25, 1.250_001, 1.251].map(value => rounded(value, 1e-5, 10.0))
+  == [12.0, -1.0, -1.0, 13.0]

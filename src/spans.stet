@@ -126,7 +126,7 @@ pub fn Spans.entries(self, index: Size) -> List<Entry> {
 
     for block in runs.chunks(rows.block_size) {
       timer.sharpen(lookout, @times, block, edit ahead)
-      viewer.look_at(@seen, @gauge, watched, timer.peaks, block.size)
+      viewer.look_at(lookout, timer.peaks, block.size, ahead, timing.climbed(@times.stride))
       for k in 0..block.size {
         found.push(Entry {
           watch: which,

@@ -15,7 +15,8 @@ pub type Timer {
 
 pub fn Timer.new() -> Timer { Timer {} }
 
-// None of the runs may have the timeline's first or last step.
+// None of the runs may have the timeline's first or last step. This leaves `ahead` centered within
+// `climbed` minutes of the peaks.
 pub simd fn Timer.sharpen(
   edit self,
   lookout: Lookout,
@@ -29,7 +30,6 @@ pub simd fn Timer.sharpen(
   rows.fill(edit @begins, count, k => F64(times.first + runs[k].first * times.stride))
   rows.fill(edit @peaks, count, k => F64(times.first + runs[k].peak * times.stride))
   rows.fill(edit @ends, count, k => F64(times.first + runs[k].last * times.stride))
-  if times.stride == 1 { return }
 
   // One forecast does for the whole of a short event.
   stride = F64(times.stride)
@@ -48,6 +48,9 @@ pub simd fn Timer.sharpen(
 
   @search.climb(lookout, ahead, times.stride, @begins, @ends, count, edit @peaks)
 }
+
+// Returns the farthest that a climb goes. Rounding each reach up adds under a minute to their sum.
+pub fn climbed(stride: Int) -> F64 { F64(stride + u64(stride).bit_width()) }
 
 type Search {
   minutes: Row = rows.zeros,  // the ones that a round starts from, or is trying
@@ -112,8 +115,7 @@ simd fn Search.climb(
   count: Count,
   edit peaks: Row,
 ) {
-  // Rounding each reach up adds less than a minute to their sum.
-  doubt = 2.0 * ahead.doubt(lookout, F64(stride + u64(stride).bit_width()))
+  doubt = 2.0 * ahead.doubt(lookout, climbed(stride))
   ahead.with_scores(lookout, score_at => {
     var reach = stride, is_stale = true
     while reach > 1 {
