@@ -10,11 +10,11 @@ import ./sky { Sky }
 import ./spans { Entry }
 import ./watch { Watch }
 
-// Where a piece of text is in the pool.
-data Phrase { at: Size, size: Size }
-
 // The most bytes that are copied for a phrase that's no longer than that.
-const overrun = 64
+const overrun = 48
+
+// A piece of text begins with `head`, and the whole of it is at `at` in the pool.
+data Phrase { head: [u8; overrun] = [0; overrun], at: Size = 0, size: Size = 0 }
 
 // Up to eight bytes of text, in the order that they have in memory.
 data Digits { bytes: u64, size: u8 }
@@ -49,21 +49,23 @@ pub fn Phrases.new(seen: Sky, watches: [Watch], writer: Writer) -> Phrases {
   var words = Phrases { day_width: writer.day_width, clock_size: writer.hour_width + 3 }
   words.add_sights(seen, watches)
   words.add_dates(seen.calendar, writer)
-  words.pool.grow_by(overrun, 0)
   words
 }
 
 fn Phrases.add(edit self, text: Str) -> Phrase {
   // An entry has eight phrases, and under 64 bytes besides.
   @room = max(@room, 8 * text.size + 64 + overrun)
+  var phrase = Phrase { at: @pool.size, size: text.size }
+  start = min(text.size, overrun)
+  phrase.head[..start].copy_from(text.bytes[..start])
   @pool.extend(text)
-  Phrase { at: @pool.size - text.size, size: text.size }
+  phrase
 }
 
 // Adds a table with the figures `low..=high`, and returns where figure 0 would be in it.
 fn Phrases.add_table(edit self, low: Size, high: Size, text_of: fn(Int) -> Text) -> Size {
   start = @figures.size
-  @figures.grow_by(low, Phrase { at: 0, size: 0 })
+  @figures.grow_by(low, Phrase {})
   for figure in low..=high {
     phrase = @add(text_of(figure))
     @figures.push(phrase)
@@ -157,11 +159,11 @@ const line_end = Digits.of(")\n").bytes
 pub inline fn Phrases.put_entry(
   self,
   edit text: [u8],
-  start: Size,
+  start: Int,
   year: Year,
   entry: Entry,
   figures: Figures,
-) -> Size {
+) -> Int {
   (days, minute) = @split(year, entry.peak)
   day = @days[days]
   month = @months[day.month]
@@ -174,9 +176,9 @@ pub inline fn Phrases.put_entry(
   text.store_le64(at, @clocks[minute])
 
   wording = @wordings[entry.watch]
-  at = @put<64>(edit text, at + @clock_size + 2, wording.lead)
+  at = @put<48>(edit text, at + @clock_size + 2, wording.lead)
   at = @put<16>(edit text, at, @figures[wording.firsts + figures.first])
-  at = @put<64>(edit text, at, wording.middle)
+  at = @put<48>(edit text, at, wording.middle)
   at = @put<32>(edit text, at, @figures[wording.seconds + figures.second])
 
   (begins, ends) = (minute - (entry.peak - entry.begins), minute + (entry.ends - entry.peak))
@@ -196,17 +198,12 @@ pub inline fn Phrases.put_entry(
 }
 
 // Returns the index of a minute's day, and its minute of that day.
-inline fn Phrases.split(self, year: Year, minute: Minute) -> (Size, Size) {
-  (year.first_day + (minute - year.start) / @clocks.size, (minute - year.start) % @clocks.size)
+inline fn Phrases.split(self, year: Year, minute: Minute) -> (Int, Int) {
+  days = (minute - year.start) / @clocks.size
+  (year.first_day + days, minute - year.start - days * @clocks.size)
 }
 
-inline fn Phrases.put_moment(
-  self,
-  edit text: [u8],
-  start: Size,
-  year: Year,
-  moment: Minute,
-) -> Size {
+inline fn Phrases.put_moment(self, edit text: [u8], start: Int, year: Year, moment: Minute) -> Int {
   (days, minute) = @split(year, moment)
   day = @days[days]
   text.store_le64(start, day.number.bytes)
@@ -216,9 +213,9 @@ inline fn Phrases.put_moment(
 }
 
 // `usual` is enough bytes for nearly any such phrase.
-inline fn Phrases.put<usual>(self, edit text: [u8], at: Size, phrase: Phrase) -> Size {
+inline fn Phrases.put<usual>(self, edit text: [u8], at: Int, phrase: Phrase) -> Int {
   if phrase.size <= usual {
-    text[at..at + usual].copy_from(@pool[phrase.at..phrase.at + usual])
+    text[at..at + usual].copy_from(phrase.head[..usual])
   } else {
     text[at..at + phrase.size].copy_from(@pool[phrase.at..phrase.at + phrase.size])
   }

@@ -4,6 +4,7 @@
 // few events that are under way at a seam are found first, since they may peak in any span. Every
 // other event begins and ends between two seams.
 import parallel
+import sorted/numbers
 import ./calendar { Minute }
 import ./events { Event }
 import ./fast_search { Searcher }
@@ -107,12 +108,14 @@ fn Spans.index_at(self, minute: Int) -> Size {
 
 // Returns the events that peak in a span, in the order of their peaks and then of their watches.
 pub fn Spans.entries(self, index: Size) -> List<Entry> {
-  claim every i in 1..result.size { result[i - 1].peak <= result[i].peak }
+  tested claim every i in 1..result.size { result[i - 1].peak <= result[i].peak }
 
+  all_windows = @windows(index, @sifter)
   var found = List<Entry>()
+  found.reserve(all_windows.sum(windows => windows.size))
   var searcher = Searcher(), viewer = Viewer(), timer = Timer(), ahead = Forecast()
   var next = @crossings.partition_point(crossing => @index_at(crossing.peak) < index)
-  for which, windows in @windows(index, @sifter) {
+  for which, windows in all_windows {
     watched = @watches[which]
     lookout = @lookout(index, watched)
     inner = searcher.search(lookout, @times, windows, edit ahead)
@@ -127,15 +130,7 @@ pub fn Spans.entries(self, index: Size) -> List<Entry> {
     for block in runs.chunks(rows.block_size) {
       timer.sharpen(lookout, @times, block, edit ahead)
       viewer.look_at(lookout, timer.peaks, block.size, ahead, timing.climbed(@times.stride))
-      for k in 0..block.size {
-        found.push(Entry {
-          watch: which,
-          begins: whole(timer.begins[k]),
-          peak: whole(timer.peaks[k]),
-          ends: whole(timer.ends[k]),
-          figures: viewer.figures(k),
-        })
-      }
+      add_entries(edit found, which, timer, viewer, block.size)
     }
 
     while @crossings.get(next) is some(crossing)
@@ -146,8 +141,39 @@ pub fn Spans.entries(self, index: Size) -> List<Entry> {
     }
   }
 
-  found.sort_by_int(entry => entry.peak)
-  found
+  by_peak(found, @times.minute(@seam(index)), @times.minute(@seam(index + 1)))
+}
+
+simd fn add_entries(
+  edit found: List<Entry>,
+  which: Size,
+  timer: Timer,
+  viewer: Viewer,
+  count: rows.Count,
+) {
+  for k in 0..count {
+    found.push(Entry {
+      watch: which,
+      begins: whole(timer.begins[k]),
+      peak: whole(timer.peaks[k]),
+      ends: whole(timer.ends[k]),
+      figures: viewer.figures(k),
+    })
+  }
+}
+
+// Sorts entries that peak from `first` to `last`, and keeps those that tie in order. Where a peak
+// and a position fit in one number, sorting those numbers is several times quicker.
+fn by_peak(take entries: List<Entry>, first: Minute, last: Minute) -> List<Entry> {
+  bits = u64(entries.size).bit_width()
+  if u64(last - first).bit_width() + bits > 62 {
+    entries.sort_by_int(entry => entry.peak)
+    return entries
+  }
+
+  var keys = List.filled_by(entries.size, i => ((entries[i].peak - first) << bits) + i)
+  numbers.sort_ints(edit keys)
+  keys.map(key => entries[key & ((1 << bits) - 1)])
 }
 
 inline fn whole(minute: F64) -> Minute {
