@@ -26,14 +26,7 @@ pub fn of(seen: Sky, watched: Watch) -> List<Cone> {
     }
     :double_full_moon(first, second) => [full(seen, first), full(seen, second)]
     :conjunction(first, second) => {
-      // The quicker body is the one that's followed around its orbit.
-      (a, b) = (seen.bodies[first].orbit, seen.bodies[second].orbit)
-      (body, target) = if a.turns_per_minute > b.turns_per_minute {
-        (first, second)
-      } else {
-        (second, first)
-      }
-
+      (body, target) = watch.passer_first(seen, first, second)
       angle = seen.conjunction_degrees.to_radians() + rounding
       [Cone { body, target, is_opposite: false, angle }]
     }

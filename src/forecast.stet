@@ -19,11 +19,11 @@ pub type Lookout {
   pub readonly seen: read Sky,
   pub readonly gauge: Gauge,
   pub readonly watched: Watch,
-  pub readonly reach: F64,  // the minutes from its date for which a forecast is seldom in doubt
-  cosine: F64,              // of the widest angle that counts, for all but an eclipse
-  sun: Accuracy,
-  first: Accuracy,
-  second: Accuracy,
+  pub readonly reach: F64,   // the minutes from its date for which a forecast is seldom in doubt
+  pub readonly cosine: F64,  // of the widest angle that counts, for all but an eclipse
+  pub readonly sun: Accuracy,
+  pub readonly first: Accuracy,
+  pub readonly second: Accuracy,
 }
 
 pub fn Lookout.new(seen: Sky, gauge: Gauge, watched: Watch, from: Int, to: Int) -> Lookout {
@@ -64,11 +64,12 @@ pub fn Lookout.true_score(self, margin: F64) -> F64 {
 
 pub type Forecast {
   dates: Row = rows.zeros,
-  sun: Series = Series(),
-  first: Series = Series(),  // an eclipse has only a second body, its moon
-  second: Series = Series(),
+  pub readonly sun: Series = Series(),
+  pub readonly first: Series = Series(),  // an eclipse has only a second body, its moon
+  pub readonly second: Series = Series(),
   solver: Solver = Solver(),
-  least_distances: (F64, F64) = (0.0, 0.0),  // of a conjunction's bodies, at any of the dates
+  // of a conjunction's bodies, at any of the dates
+  pub readonly least_distances: (F64, F64) = (0.0, 0.0),
 }
 
 pub fn Forecast.new() -> Forecast { Forecast {} }
@@ -81,12 +82,8 @@ pub fn Forecast.center_on(edit self, lookout: Lookout, dates: Row, count: Count)
   if first != sky.sun { @first.expand(seen, first, @sun, dates, count, edit @solver) }
   @second.expand(seen, second, @sun, dates, count, edit @solver)
   if lookout.watched is :conjunction(_, _) {
-    @least_distances = (least_distance(@first, count), least_distance(@second, count))
+    @least_distances = (@first.least_distance(count), @second.least_distance(count))
   }
-}
-
-simd fn least_distance(body: Series, count: Count) -> F64 {
-  (-rows.greatest(count, k => -body.center(k).dot(body.center(k)))).sqrt()
 }
 
 // Puts the sun and both bodies where their series say that they are.
@@ -106,8 +103,16 @@ pub inline fn Score.minus(self, other: Score) -> Score {
   Score { top: @top.mul_add(other.bottom, -(other.top * @bottom)), bottom: @bottom * other.bottom }
 }
 
-// Both of these are false for a NaN.
+pub inline fn Score.either(is_first: Bool, first: Score, second: Score) -> Score {
+  Score {
+    top: if is_first { first.top } else { second.top },
+    bottom: if is_first { first.bottom } else { second.bottom },
+  }
+}
+
+// All of these are false for a NaN.
 pub inline fn Score.is_above(self, doubt: F64) -> Bool { @top > doubt * @bottom }
+pub inline fn Score.is_below(self, doubt: F64) -> Bool { @top < doubt * @bottom }
 pub inline fn Score.is_sure(self, doubt: F64) -> Bool { @top.abs() > doubt * @bottom }
 
 // Passes `search` a function that scores a lane at a minute. Each kind of watch gets its own copy
@@ -135,11 +140,7 @@ pub inline fn Forecast.with_scores(self, lookout: Lookout, search: fn(fn(Lane, F
       sun = @sun.at(k, minute - @dates[k])
       (a, b) = (@first.at(k, minute - @dates[k]), @second.at(k, minute - @dates[k]))
       (first, second) = (alignment(a.minus(sun), a, least), alignment(b.minus(sun), b, least))
-      is_first = first.top * second.bottom < second.top * first.bottom
-      Score {
-        top: if is_first { first.top } else { second.top },
-        bottom: if is_first { first.bottom } else { second.bottom },
-      }
+      Score.either(first.top * second.bottom < second.top * first.bottom, first, second)
     })
     :conjunction(_, _) => search((k, minute) => {
       alignment(@first.at(k, minute - @dates[k]), @second.at(k, minute - @dates[k]), least)
@@ -164,16 +165,22 @@ inline fn reach_into_shadow(light: Vector, onward: Vector, widths: F64, radii: F
   Score { top: if is_behind { top } else { -F64.infinity() }, bottom: square }
 }
 
-// Returns the doubt in the scores that are up to that many minutes from their dates.
+// Returns the doubt in the scores that are up to `minutes` from their dates.
 pub fn Forecast.doubt(self, lookout: Lookout, minutes: F64) -> F64 {
+  @doubt_at(lookout, minutes, minutes)
+}
+
+// The same, but it counts the series'
+// own error as it is at `offset`, so with 0 it's only the noise in the plain arithmetic.
+pub fn Forecast.doubt_at(self, lookout: Lookout, minutes: F64, offset: F64) -> F64 {
   match lookout.watched {
-    :solar_eclipse(moon) | :lunar_eclipse(moon) => doubt_in_reach(lookout, moon, minutes)
+    :solar_eclipse(moon) | :lunar_eclipse(moon) => doubt_in_reach(lookout, moon, offset)
     :double_full_moon(_, _) | :conjunction(_, _) => {
       // A cosine is 1 less half the square of the chord between two directions. So a small change
       // in the chord matters even less when they're close, as they are whenever a score is 0 or
       // more.
       chord = (2.0 - 2.0 * lookout.cosine + 1e-14).sqrt()
-      turned = @direction_error(lookout, minutes)
+      turned = @direction_error(lookout, minutes, offset)
       2.0 * (chord + turned) * turned + 1e-14
     }
   }
@@ -200,10 +207,10 @@ fn doubt_in_reach(lookout: Lookout, moon: Size, minutes: F64) -> F64 {
 // Returns how far any two directions that a score or an entry compares can be from the plain
 // search's, together, up to that many minutes from their dates. An eclipse isn't a matter of
 // directions.
-pub fn Forecast.direction_error(self, lookout: Lookout, minutes: F64) -> F64 {
+pub fn Forecast.direction_error(self, lookout: Lookout, minutes: F64, offset: F64) -> F64 {
   bodies = lookout.seen.bodies
-  (sun, sun_error) = (bodies[sky.sun].orbit.nearest(), lookout.sun.within(minutes))
-  (first_error, second_error) = (lookout.first.within(minutes), lookout.second.within(minutes))
+  (sun, sun_error) = (bodies[sky.sun].orbit.nearest(), lookout.sun.within(offset))
+  (first_error, second_error) = (lookout.first.within(offset), lookout.second.within(offset))
   match lookout.watched {
     :solar_eclipse(_) | :lunar_eclipse(_) => F64.infinity()
     :double_full_moon(first, second) => {

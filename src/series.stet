@@ -32,6 +32,29 @@ pub inline fn Series.at(self, k: Lane, minutes: F64) -> Vector {
 
 pub inline fn Series.center(self, k: Lane) -> Vector { @term(0, k) }
 
+pub inline fn Series.velocity(self, k: Lane) -> Vector { @term(1, k) }
+
+// Returns the position and the velocity.
+pub inline fn Series.motion_at(self, k: Lane, minutes: F64) -> (Vector, Vector) {
+  var sum = @term(4, k).moved(@term(5, k), minutes), slope = @term(5, k)
+  for n in reverse 0..4 {
+    slope = sum.moved(slope, minutes)
+    sum = @term(n, k).moved(sum, minutes)
+  }
+
+  (sum, slope)
+}
+
+// Returns the least distance from the home world at any of the dates.
+pub simd fn Series.least_distance(self, count: Count) -> F64 {
+  (-rows.greatest(count, k => -@center(k).dot(@center(k)))).sqrt()
+}
+
+// Returns the greatest speed over distance at any of the dates.
+pub simd fn Series.top_turn_rate(self, count: Count) -> F64 {
+  rows.greatest(count, k => @velocity(k).dot(@velocity(k)) / @center(k).dot(@center(k))).sqrt()
+}
+
 // Makes this the series of a body. If that goes around the sun, `sun` has to be the sun's series.
 pub fn Series.expand(
   edit self,
@@ -106,7 +129,9 @@ inline fn each_term(path: Orbit, solver: Solver, k: Lane, visit: fn(Size, Vector
 pub type Accuracy {
   noise: F64 = 0.0,  // in km, from the errors of both solutions and from rounding
   sixth_term: F64 = 0.0,
-  pub readonly top_speed: F64 = 0.0,  // in km a minute
+  pub readonly top_speed: F64 = 0.0,    // in km a minute
+  pub readonly top_pull: F64 = 0.0,     // the greatest acceleration
+  pub readonly speed_error: F64 = 0.0,  // in a series' velocity at its own date
 }
 
 // This holds for the minutes from `first` to `last`.
@@ -119,11 +144,15 @@ pub fn Accuracy.new(seen: Sky, index: Size, first: F64, last: F64) -> Accuracy {
     Accuracy {}
   }
 
+  pull = path.distance * (path.mean_motion() / (1.0 - path.eccentricity)).powi(2)
   mistimed = 2.0 * path.timing_error(first, last) * path.top_km_per_radian()
   Accuracy {
     noise: inner.noise + mistimed + 1e-12 * path.farthest(),
     sixth_term: inner.sixth_term + 1.01 * path.sixth_term(),
     top_speed: inner.top_speed + path.mean_motion() * path.top_km_per_radian(),
+    top_pull: inner.top_pull + pull,
+    speed_error: inner.speed_error
+      + pull * (path.timing_error(first, last) + 1e-11) / path.mean_motion(),
   }
 }
 

@@ -4,6 +4,7 @@ import ./forecast { Forecast, Lookout }
 import ./rows { Count, Row }
 import ./scene { Scene }
 import ./space { Vector }
+import ./timing { Timings }
 import ./watch
 
 // The figures that an entry prints, without their decimal points.
@@ -28,21 +29,19 @@ pub inline fn Viewer.figures(self, k: rows.Lane) -> Figures? {
 // A forecast's directions do for the figures if they're this close to the plain ones, in radians.
 const close_enough = 1e-7
 
-// The peaks are up to `minutes` from the dates that `ahead` is centered on.
 pub simd fn Viewer.look_at(
   edit self,
   lookout: Lookout,
-  peaks: Row,
+  found: Timings,
   count: Count,
   ahead: Forecast,
-  minutes: F64,
 ) {
   (seen, gauge, watched) = (lookout.seen, lookout.gauge, lookout.watched)
-  strayed = ahead.direction_error(lookout, minutes)
+  strayed = ahead.direction_error(lookout, found.strayed, found.strayed)
   if strayed <= close_enough {
-    ahead.place(peaks, count, edit @stage)
+    ahead.place(found.peaks, count, edit @stage)
   } else {
-    @stage.look_at(seen, watched, peaks, count)
+    @stage.look_at(seen, watched, found.peaks, count)
   }
 
   error = 2.0 * angle_error + if strayed <= close_enough { strayed } else { 0.0 }

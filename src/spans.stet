@@ -3,6 +3,7 @@
 // A span begins at a step that's called its seam, and the timeline's last step is a seam too. The
 // few events that are under way at a seam are found first, since they may peak in any span. Every
 // other event begins and ends between two seams.
+import masks
 import parallel
 import sorted/numbers
 import ./calendar { Minute }
@@ -10,12 +11,13 @@ import ./events { Event }
 import ./fast_search { Searcher }
 import ./forecast { Forecast, Lookout }
 import ./grid { Window }
+import ./passes { Passer }
 import ./rows
 import ./sieve { Sieve }
 import ./sights { Figures, Viewer }
 import ./sky { Sky }
 import ./timeline { Run, Timeline }
-import ./timing { Timer }
+import ./timing { Timer, Timings }
 import ./track { Track }
 import ./watch { Gauge, Watch }
 
@@ -113,26 +115,10 @@ pub fn Spans.entries(self, index: Size) -> List<Entry> {
   all_windows = @windows(index, @sifter)
   var found = List<Entry>()
   found.reserve(all_windows.sum(windows => windows.size))
-  var searcher = Searcher(), viewer = Viewer(), timer = Timer(), ahead = Forecast()
+  var tools = Tools {}
   var next = @crossings.partition_point(crossing => @index_at(crossing.peak) < index)
   for which, windows in all_windows {
-    watched = @watches[which]
-    lookout = @lookout(index, watched)
-    inner = searcher.search(lookout, @times, windows, edit ahead)
-
-    // Only the first and last runs can reach a seam.
-    var runs = inner.runs[..]
-    if runs.first() is some(run) and @reaches_seam(index, watched, run) { runs = runs[1..] }
-    if runs.last() is some(run) and @reaches_seam(index, watched, run) {
-      runs = runs[..runs.size - 1]
-    }
-
-    for block in runs.chunks(rows.block_size) {
-      timer.sharpen(lookout, @times, block, edit ahead)
-      viewer.look_at(lookout, timer.peaks, block.size, ahead, timing.climbed(@times.stride))
-      add_entries(edit found, which, timer, viewer, block.size)
-    }
-
+    if not windows.is_empty() { @add_events(index, which, windows, edit tools, edit found) }
     while @crossings.get(next) is some(crossing)
         and crossing.watch == which
         and @index_at(crossing.peak) == index {
@@ -144,21 +130,91 @@ pub fn Spans.entries(self, index: Size) -> List<Entry> {
   by_peak(found, @times.minute(@seam(index)), @times.minute(@seam(index + 1)))
 }
 
-simd fn add_entries(
-  edit found: List<Entry>,
+// Room for each stage of the search.
+type Tools {
+  ahead: Forecast = Forecast(),
+  passer: Passer = Passer(),
+  searcher: Searcher = Searcher(),
+  timer: Timer = Timer(),
+  viewer: Viewer = Viewer(),
+}
+
+// Adds the events of one watch that begin and end between a span's seams.
+fn Spans.add_events(
+  self,
+  index: Size,
   which: Size,
-  timer: Timer,
-  viewer: Viewer,
-  count: rows.Count,
+  windows: [Window],
+  edit tools: Tools,
+  edit found: List<Entry>,
 ) {
-  for k in 0..count {
-    found.push(Entry {
-      watch: which,
-      begins: whole(timer.begins[k]),
-      peak: whole(timer.peaks[k]),
-      ends: whole(timer.ends[k]),
-      figures: viewer.figures(k),
-    })
+  watched = @watches[which]
+  lookout = @lookout(index, watched)
+
+  // Something may be happening at a seam, so the windows beside one get the full search.
+  start = Int(windows[0].from - 1 == @seam(index))
+  end = max(start, windows.size - Int(windows[windows.size - 1].to == @seam(index + 1)))
+  var left = copy windows[..start]
+  done =
+    start + tools.add_passes(lookout, @times, which, windows[start..end], edit left, edit found)
+  left.extend(windows[done..])
+
+  // Only the first and last runs can reach a seam.
+  inner = tools.searcher.search(lookout, @times, left, edit tools.ahead)
+  var runs = inner.runs[..]
+  if runs.first() is some(run) and @reaches_seam(index, watched, run) { runs = runs[1..] }
+  if runs.last() is some(run) and @reaches_seam(index, watched, run) {
+    runs = runs[..runs.size - 1]
+  }
+
+  for block in runs.chunks(rows.block_size) {
+    tools.timer.sharpen(lookout, @times, block, edit tools.ahead)
+    tools.viewer.look_at(lookout, tools.timer.found, block.size, tools.ahead)
+    for k in 0..block.size {
+      found.push(entry_at(which, tools.timer.found, tools.viewer, k))
+    }
+  }
+}
+
+// Takes the short cut through the windows for as long as it mostly works, and returns how many that
+// was. Those of them that it couldn't settle are added to `left`.
+fn Tools.add_passes(
+  edit self,
+  lookout: Lookout,
+  times: Timeline,
+  which: Size,
+  windows: [Window],
+  edit left: List<Window>,
+  edit found: List<Entry>,
+) -> Size {
+  var done: Size = 0
+  for block in windows.chunks(rows.block_size) {
+    if left.size > 1 + done / 2 or not @passer.look(lookout, times, block, edit @ahead) { break }
+    @viewer.look_at(lookout, @passer.found, block.size, @ahead)
+    var events = @passer.lanes_with_events(block.size), unknown = @passer.unknown_lanes(block.size)
+    while events != 0 {
+      found.push(entry_at(which, @passer.found, @viewer, masks.first_set_bit(events)))
+      events = masks.clear_first_set_bit(events)
+    }
+
+    while unknown != 0 {
+      left.push(block[masks.first_set_bit(unknown)])
+      unknown = masks.clear_first_set_bit(unknown)
+    }
+
+    done += block.size
+  }
+
+  done
+}
+
+inline fn entry_at(which: Size, timed: Timings, viewer: Viewer, k: rows.Lane) -> Entry {
+  Entry {
+    watch: which,
+    begins: whole(timed.begins[k]),
+    peak: whole(timed.peaks[k]),
+    ends: whole(timed.ends[k]),
+    figures: viewer.figures(k),
   }
 }
 

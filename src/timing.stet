@@ -5,18 +5,20 @@ import ./scene { Scene }
 import ./rows { Count, Row }
 import ./timeline { Run, Timeline }
 
-// The minutes of a block of events, and room to find them.
-pub type Timer {
-  pub readonly begins: Row = rows.zeros,
-  pub readonly peaks: Row = rows.zeros,
-  pub readonly ends: Row = rows.zeros,
-  search: Search = Search {},
+// The minutes of a block of events. Each peak is within `strayed` of the date that the forecast was
+// left centered on.
+pub data Timings {
+  begins: Row = rows.zeros,
+  peaks: Row = rows.zeros,
+  ends: Row = rows.zeros,
+  strayed: F64 = 0.0,
 }
+
+pub type Timer { pub readonly found: Timings = Timings {}, search: Search = Search {} }
 
 pub fn Timer.new() -> Timer { Timer {} }
 
-// None of the runs may have the timeline's first or last step. This leaves `ahead` centered within
-// `climbed` minutes of the peaks.
+// None of the runs may have the timeline's first or last step.
 pub simd fn Timer.sharpen(
   edit self,
   lookout: Lookout,
@@ -27,30 +29,42 @@ pub simd fn Timer.sharpen(
   require 1 <= runs.size <= rows.block_size
 
   count = runs.size
-  rows.fill(edit @begins, count, k => F64(times.first + runs[k].first * times.stride))
-  rows.fill(edit @peaks, count, k => F64(times.first + runs[k].peak * times.stride))
-  rows.fill(edit @ends, count, k => F64(times.first + runs[k].last * times.stride))
+  rows.fill(edit @found.begins, count, k => F64(times.first + runs[k].first * times.stride))
+  rows.fill(edit @found.peaks, count, k => F64(times.first + runs[k].peak * times.stride))
+  rows.fill(edit @found.ends, count, k => F64(times.first + runs[k].last * times.stride))
 
   // One forecast does for the whole of a short event.
   stride = F64(times.stride)
-  spread = stride + rows.greatest(count, k => max(@peaks[k] - @begins[k], @ends[k] - @peaks[k]))
+  spread = stride + rows.greatest(
+    count,
+    k => max(@found.peaks[k] - @found.begins[k], @found.ends[k] - @found.peaks[k]),
+  )
   is_short = spread <= lookout.reach
-  ahead.center_on(lookout, if is_short { @peaks } else { @begins }, count)
+  ahead.center_on(lookout, if is_short { @found.peaks } else { @found.begins }, count)
   doubt = ahead.doubt(lookout, if is_short { spread } else { stride })
-  @search.edges(lookout, ahead, doubt, times, -stride, count, edit @begins)
+  @search.edges(lookout, ahead, doubt, times, -stride, count, edit @found.begins)
   if is_short {
-    @search.edges(lookout, ahead, doubt, times, stride, count, edit @ends)
+    @search.edges(lookout, ahead, doubt, times, stride, count, edit @found.ends)
   } else {
-    ahead.center_on(lookout, @ends, count)
-    @search.edges(lookout, ahead, ahead.doubt(lookout, stride), times, stride, count, edit @ends)
-    ahead.center_on(lookout, @peaks, count)
+    ahead.center_on(lookout, @found.ends, count)
+    @search.edges(
+      lookout,
+      ahead,
+      ahead.doubt(lookout, stride),
+      times,
+      stride,
+      count,
+      edit @found.ends,
+    )
+    ahead.center_on(lookout, @found.peaks, count)
   }
 
-  @search.climb(lookout, ahead, times.stride, @begins, @ends, count, edit @peaks)
+  @search.climb(lookout, ahead, times.stride, @found.begins, @found.ends, count, edit @found.peaks)
+  @found.strayed = climbed(times.stride)
 }
 
 // Returns the farthest that a climb goes. Rounding each reach up adds under a minute to their sum.
-pub fn climbed(stride: Int) -> F64 { F64(stride + u64(stride).bit_width()) }
+fn climbed(stride: Int) -> F64 { F64(stride + u64(stride).bit_width()) }
 
 type Search {
   minutes: Row = rows.zeros,  // the ones that a round starts from, or is trying
@@ -135,11 +149,7 @@ simd fn Search.climb(
         (has_before, has_after) = (begins[k] <= earlier, later <= ends[k])
         here = Score { top: @best_tops[k], bottom: @best_bottoms[k] }
         goes_back = has_before & before.minus(here).is_above(doubt)
-        best = Score {
-          top: if goes_back { before.top } else { here.top },
-          bottom: if goes_back { before.bottom } else { here.bottom },
-        }
-
+        best = Score.either(goes_back, before, here)
         goes_on = has_after & after.minus(best).is_above(doubt)
         @best_tops[k] = if goes_on { after.top } else { best.top }
         @best_bottoms[k] = if goes_on { after.bottom } else { best.bottom }

@@ -35,6 +35,15 @@ pub fn Watch.bodies(self) -> (Size, Size) {
   }
 }
 
+// Returns a conjunction's bodies with the one that sweeps past the other first. That's a moon of
+// the home world if either is, and otherwise the quicker.
+pub fn passer_first(seen: Sky, first: Size, second: Size) -> (Size, Size) {
+  (a, b) = (seen.bodies[first], seen.bodies[second])
+  is_first = (a.role == :home_moon, a.orbit.turns_per_minute)
+    > (b.role == :home_moon, b.orbit.turns_per_minute)
+  if is_first { (first, second) } else { (second, first) }
+}
+
 // Lists all that can happen in a sky, with each pair of bodies once.
 pub fn all_in(seen: Sky) -> List<Watch> {
   var watches = List<Watch>()

@@ -1,0 +1,65 @@
+import sim
+import ./description
+import ./events
+import ./examples { circles }
+import ./sieve { Sieve }
+import ./watch { Gauge }
+
+// Returns how many of the windows had events that the short cut found, and how many it left
+// unknown, once all that it was sure of is what the plain search finds.
+fn found_and_unknown(text: Str, times: Timeline) -> (Int, Int) {
+  seen = description.parse(text)
+  watches = watch.all_in(seen)
+  plain = events.find(seen, watches, times)
+  end = times.steps() - 1
+  var passer = Passer(), ahead = Forecast(), found = 0, unknown = 0
+  for which, windows in Sieve(seen, watches, times).windows(0, end) {
+    lookout = Lookout(seen, Gauge(seen), watches[which], times.first, times.last)
+    inner =
+      windows.filter(window => window.from > 0 and window.to < end).first_items(rows.block_size)
+    if inner.is_empty() or not passer.look(lookout, times, inner, edit ahead) { continue }
+    unknown += passer.unknown_lanes(inner.size).count_ones()
+    for k, window in inner {
+      if (passer.unknown_lanes(inner.size) >> k) & 1 == 1 { continue }
+      listed = plain
+        .filter(event => {
+          event.watched == watches[which]
+            and times.minute(window.from - 1) < event.peak < times.minute(window.to)
+        })
+        .map(event => (F64(event.begins), F64(event.peak), F64(event.ends)))
+      if (passer.lanes_with_events(inner.size) >> k) & 1 == 1 {
+        expect listed == [(passer.found.begins[k], passer.found.peaks[k], passer.found.ends[k])]
+        found += 1
+      } else {
+        expect listed.is_empty()
+      }
+    }
+  }
+
+  (found, unknown)
+}
+
+test "the short cut finds most of the sample's events" {
+  (found, unknown) =
+    found_and_unknown(examples.sample(), Timeline { first: 0, last: 364 * 1440, stride: 60 })
+  expect found >= 25 and unknown <= found / 2
+}
+
+test "what the short cut is sure of is what the plain search finds" (_seed: u64) {
+  var text = circles
+    .replace("home Earth", "home Earth\nconjunction {sim.one_of([0.3, 1.0, 8.0])}")
+    .replace("27.69", sim.one_of(["3.69", "9.69"]))
+  text.add("eccentricity {sim.one_of([0.0, 0.1, 0.4])}\ninclination {sim.one_of([0, 2, 179])}\n")
+  text.add("periapsis {Sim.below(360)}\nphase {Sim.below(360)}\n")
+  text.add(
+    examples.planet("Mars", sim.one_of([0.9, 2.0]), sim.one_of([20.0, 700.0]), "inclination 1")
+  )
+  trace(text)
+  (first, stride) = (examples.any_timeline(1).first, sim.one_of([7, 20, 60]))
+  _ = found_and_unknown(text, Timeline { first, last: first + 30_000, stride })
+}
+
+test "a peak that's midway between two minutes is left to the full search" {
+  text = circles + "phase {0.5 / 120.0}"
+  expect found_and_unknown(text, Timeline { first: 1440, last: 20 * 1440, stride: 60 }) == (0, 1)
+}
