@@ -86,13 +86,15 @@ pub fn Forecast.center_on(edit self, lookout: Lookout, dates: Row, count: Count)
   }
 }
 
-// Puts the sun and both bodies where their series say that they are.
-pub simd fn Forecast.place(self, minutes: Row, count: Count, edit stage: Scene) {
+// Puts the sun and a watch's bodies where their series say that they are.
+pub simd fn Forecast.place(self, watched: Watch, minutes: Row, count: Count, edit stage: Scene) {
   rows.each(count, k => {
     stage.sun.put(k, @sun.at(k, minutes[k] - @dates[k]))
-    stage.first.put(k, @first.at(k, minutes[k] - @dates[k]))
     stage.second.put(k, @second.at(k, minutes[k] - @dates[k]))
   })
+
+  if watched.topic() == :eclipses { return }
+  rows.each(count, k => stage.first.put(k, @first.at(k, minutes[k] - @dates[k])))
 }
 
 // A score is `top / bottom`, and `bottom` isn't negative. Most uses don't need the division.

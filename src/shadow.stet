@@ -45,32 +45,46 @@ pub inline fn Shadow.reach(self) -> F64 {
   if is_behind { @target_radius - outside } else { -F64.infinity() }
 }
 
+// Where the target is in the shadow, in km. Only the signs decide its depth.
+pub data Depths {
+  all_in: F64,        // how far the whole target is inside the umbra
+  outside: F64,       // how far it is outside the umbra or the antumbra
+  umbra_radius: F64,  // where the target is, which is negative for the antumbra
+}
+
 // This is for a target that reaches the penumbra.
+pub inline fn Shadow.depths(self) -> Depths {
+  sine = (@sun_radius - @caster_radius) * @per_sun_distance  // of the umbra's half angle
+  cosine = (1.0 - sine * sine).sqrt()
+
+  // Look at the point of the target's sunward face that's nearest to the axis. The umbra's tip can
+  // fall between that point and the target's center, as it often does on Earth.
+  bulge = max(@target_radius * @target_radius - @aside * @aside, 0.0).sqrt()
+  umbra_radius = (@caster_radius - (@behind - bulge) * sine) / cosine
+  Depths {
+    all_in: @caster_radius - @behind * sine - @aside * cosine - @target_radius,
+    outside: @aside - @target_radius - umbra_radius.abs(),
+    umbra_radius,
+  }
+}
+
 pub fn Shadow.depth(self) -> Depth {
-  @by_depth<Depth>(:all_in_umbra, :umbra, :antumbra, :penumbra)
+  @depths().choose<Depth>(:all_in_umbra, :umbra, :antumbra, :penumbra)
 }
 
 // Chooses one of four values by the depth. With numbers for them, it can be done on vectors.
-pub inline fn Shadow.by_depth<T: Plain>(
+pub inline fn Depths.choose<T: Plain>(
   self,
   all_in_umbra: T,
   umbra: T,
   antumbra: T,
   penumbra: T,
 ) -> T {
-  sine = (@sun_radius - @caster_radius) * @per_sun_distance  // of the umbra's half angle
-  cosine = (1.0 - sine * sine).sqrt()
-  is_all_in = @caster_radius - @behind * sine - @aside * cosine >= @target_radius
-
-  // Look at the point of the target's sunward face that's nearest to the axis. The umbra's tip can
-  // fall between that point and the target's center, as it often does on Earth.
-  bulge = max(@target_radius * @target_radius - @aside * @aside, 0.0).sqrt()
-  umbra_radius = (@caster_radius - (@behind - bulge) * sine) / cosine
-  if is_all_in {
+  if @all_in >= 0.0 {
     all_in_umbra
-  } else if @aside - @target_radius > umbra_radius.abs() {
+  } else if @outside > 0.0 {
     penumbra
-  } else if umbra_radius > 0.0 {
+  } else if @umbra_radius > 0.0 {
     umbra
   } else {
     antumbra

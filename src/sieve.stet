@@ -12,14 +12,14 @@ import ./timeline { Timeline }
 import ./watch { Watch }
 
 // A gap is as long as it can be while a body's slack is usually no more than this, in radians.
-const usual_slack = 0.035
+const usual_slack = 0.045
 
 // Watches share a grid, and so their bodies' sketches, unless it's this much finer than they need.
-const finer_at_most = 2.5
+const finer_at_most = 3.0
 
 // A watch whose windows have more steps than this, on average, is sifted again. That looks only at
 // those windows, with a gap that's `second_look` times shorter.
-const wide_window = 12
+const wide_window = 8
 const second_look = 6
 
 // A moon with a dial goes this much of the way around in an interval, at most.

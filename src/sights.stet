@@ -3,6 +3,8 @@ import math { pi }
 import ./forecast { Forecast, Lookout }
 import ./rows { Count, Row }
 import ./scene { Scene }
+import ./shadow { Depths }
+import ./sky { Sky }
 import ./space { Vector }
 import ./timing { Timings }
 import ./watch
@@ -18,7 +20,7 @@ pub type Viewer { stage: Scene = Scene(), firsts: Row = rows.zeros, seconds: Row
 
 pub fn Viewer.new() -> Viewer { Viewer {} }
 
-// Returns none if a figure is so near a half that only the plain arithmetic can round it.
+// Returns none if a figure is so near the next one that only the plain arithmetic can decide.
 pub inline fn Viewer.figures(self, k: rows.Lane) -> Figures? {
   Figures {
     first: u16(try @firsts[k].to_int(0, 65_535)),
@@ -26,57 +28,89 @@ pub inline fn Viewer.figures(self, k: rows.Lane) -> Figures? {
   }
 }
 
-// A forecast's directions do for the figures if they're this close to the plain ones, in radians.
-const close_enough = 1e-7
+// A forecast does for the figures if its directions are this close to the plain ones, in radians,
+// or if an eclipse's depths are this close, as a part of the moon's radius.
+const close_angle = 1e-7
+const close_depth = 1e-3
 
-pub simd fn Viewer.look_at(
-  edit self,
-  lookout: Lookout,
-  found: Timings,
-  count: Count,
-  ahead: Forecast,
-) {
-  (seen, gauge, watched) = (lookout.seen, lookout.gauge, lookout.watched)
-  strayed = ahead.direction_error(lookout, found.strayed, found.strayed)
-  if strayed <= close_enough {
-    ahead.place(found.peaks, count, edit @stage)
-  } else {
-    @stage.look_at(seen, watched, found.peaks, count)
+pub fn Viewer.look_at(edit self, lookout: Lookout, found: Timings, count: Count, ahead: Forecast) {
+  seen = lookout.seen
+  (error, limit) = match lookout.watched {
+    :solar_eclipse(moon) | :lunar_eclipse(moon) => {
+      (
+        depth_error(seen, moon, ahead.doubt(lookout, found.strayed)),
+        close_depth * seen.bodies[moon].radius,
+      )
+    }
+    :double_full_moon(_, _) | :conjunction(_, _) => {
+      (ahead.direction_error(lookout, found.strayed, found.strayed), close_angle)
+    }
   }
 
-  error = 2.0 * angle_error + if strayed <= close_enough { strayed } else { 0.0 }
-  match watched {
+  if error <= limit {
+    ahead.place(lookout.watched, found.peaks, count, edit @stage)
+    @measure(lookout, error, count)
+  } else {
+    @stage.look_at(seen, lookout.watched, found.peaks, count)
+    @measure(lookout, 0.0, count)
+  }
+}
+
+// Returns how far an eclipse's depths can be from the plain ones, given the doubt in its reach.
+// That doubt is a limit on the errors in the target's place and the cone's width there, and the
+// cone's half angle is under 30°. The target's bulge is a square root, so its error is larger.
+fn depth_error(seen: Sky, moon: Size, doubt: F64) -> F64 {
+  (sun, body) = (seen.bodies[sky.sun], seen.bodies[moon])
+  radius = max(seen.home_radius, body.radius)
+  sine = (sun.radius + radius) / (sun.orbit.nearest() - body.orbit.farthest())
+  6.0 * doubt + 2.0 * sine * (2.0 * radius * doubt).sqrt()
+}
+
+// `error` is how far the stage's angles, or its depths, can be from the plain ones.
+simd fn Viewer.measure(edit self, lookout: Lookout, error: F64, count: Count) {
+  gauge = lookout.gauge
+  turned = error + 2.0 * angle_error
+  match lookout.watched {
     :solar_eclipse(moon) => {
-      body = seen.bodies[moon]
+      body = lookout.seen.bodies[moon]
       rows.each(count, k => {
         cast = gauge.shadow_on_home(@stage.sun.at(k), body.at(@stage.second.at(k)))
-        @firsts[k] = cast.by_depth(0.0, 1.0, 2.0, 3.0)
+        @firsts[k] = position_of(cast.depths(), error)
         @seconds[k] = 0.0
       })
     }
     :lunar_eclipse(moon) => {
-      body = seen.bodies[moon]
+      body = lookout.seen.bodies[moon]
       rows.each(count, k => {
         cast = gauge.shadow_on_moon(@stage.sun.at(k), body.at(@stage.second.at(k)))
-        @firsts[k] = cast.by_depth(0.0, 1.0, 2.0, 3.0)
+        @firsts[k] = position_of(cast.depths(), error)
         @seconds[k] = 0.0
       })
     }
     :double_full_moon(_, _) => rows.each(count, k => {
-      @firsts[k] = rounded(watch.lit_fraction(@stage.sun.at(k), @stage.first.at(k)), error, 1000.0)
-      @seconds[k] =
-        rounded(watch.lit_fraction(@stage.sun.at(k), @stage.second.at(k)), error, 1000.0)
+      sun = @stage.sun.at(k)
+      @firsts[k] = rounded(watch.lit_fraction(sun, @stage.first.at(k)), turned, 1000.0)
+      @seconds[k] = rounded(watch.lit_fraction(sun, @stage.second.at(k)), turned, 1000.0)
     })
     :conjunction(_, _) => {
       rows.each(count, k => {
-        @firsts[k] = rounded(angle(@stage.first.at(k), @stage.second.at(k)), error, 18_000.0 / pi)
+        gap = angle(@stage.first.at(k), @stage.second.at(k))
+        @firsts[k] = rounded(gap, turned, 18_000.0 / pi)
       })
 
       rows.each(count, k => {
-        @seconds[k] = rounded(angle(@stage.first.at(k), @stage.sun.at(k)), error, 180.0 / pi)
+        @seconds[k] = rounded(angle(@stage.first.at(k), @stage.sun.at(k)), turned, 180.0 / pi)
       })
     }
   }
+}
+
+// Returns the position of a Depth, or -1 if the error could change it.
+inline fn position_of(found: Depths, error: F64) -> F64 {
+  is_sure = (found.all_in.abs() >= error)
+    & (found.outside.abs() >= error)
+    & (found.umbra_radius.abs() >= error)
+  if is_sure { found.choose(0.0, 1.0, 2.0, 3.0) } else { -1.0 }
 }
 
 // Returns the whole number that's nearest to `scale` times a value, or -1 if the value's error
