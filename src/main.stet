@@ -9,7 +9,7 @@ import ./almanac
 import ./calendar { Year }
 import ./description
 import ./events
-import ./pages { Book, Press }
+import ./pages { Page, Press }
 import ./sky { Sky }
 import ./spans { Spans }
 import ./timeline { Stride, Timeline }
@@ -50,21 +50,20 @@ fn refuse(exit_code: u8, message: Str) -> u8 {
 
 fn print(text: [u8]) { io.with_stdout(add => add(text)) }
 
-// Each core takes a span of time and makes its page. A page is printed as soon as those before it
-// have been, so only a few are ever in memory.
+// Each core takes a span of time and finds its events. They're written as soon as those before them
+// have been, so only a few spans' events are ever in memory.
 fn print_by_spans(seen: Sky, watches: [Watch], times: Timeline, only: Topic?) {
   cut = Spans(seen, watches, times, spans.best_size(seen, watches, times))
   press = Press(seen, watches)
-  print(almanac.preface(seen, times, only))
-  book = cores.fold(
+  last_page = cores.fold(
     List.filled_by(cut.count(), index => index),
     :in_order,
-    Book {},
-    index => press.page(cut.entries(index)),
-    (edit so_far, take page) => print(so_far.add(page)),
+    Page(almanac.preface(seen, times, only)),
+    index => cut.entries(index),
+    (edit page, take entries) => press.write(edit page, entries, print),
   )
 
-  print(almanac.closing(book.events))
+  last_page.finish(print)
 }
 
 fn main() -> u8 {

@@ -1,18 +1,22 @@
-// The almanac's entries, written a span at a time. A page can't know which year the one before it
-// ended in, so it always begins with a heading, which the book leaves out if it's a repeat.
+// The almanac's entries, written a page at a time. There's only ever one page, which is small
+// enough to stay in the processor's cache.
 import ./almanac { Writer }
-import ./phrases { Phrases }
+import ./phrases { Phrases, Year }
 import ./sky { Sky }
 import ./spans { Entry }
 import ./watch { Watch }
 
+const page_size = 64 * 1024
+
+// What's being written, and how far it's got.
 pub type Page {
-  text: List<u8> = [],
+  text: List<u8> = [],  // the first `filled` bytes haven't been printed yet
+  filled: Size = 0,
+  year: Year = Year(),
   events: Size = 0,
-  heading_size: Size = 0,  // of the heading that the text begins with
-  first_year: Int = 0,
-  last_year: Int = 0,
 }
+
+pub fn Page.new(preface: Str) -> Page { Page { text: preface.bytes, filled: preface.size } }
 
 pub type Press { seen: read Sky, watches: [Watch], writer: Writer, words: Phrases }
 
@@ -21,48 +25,52 @@ pub fn Press.new(seen: Sky, watches: [Watch]) -> Press {
   Press { seen, watches, words: Phrases(seen, watches, writer), writer }
 }
 
-// The entries are in the order of their peaks.
-pub simd fn Press.page(self, entries: [Entry]) -> Page {
-  var page = Page { events: entries.size }, text = List<u8>(), at: Size = 0
-  var year = phrases.Year()
-  text.reserve(entries.size * usual_line)
-  for entry in entries {
-    if entry.peak >= year.end {
-      year = @words.year_at(@seen.calendar, entry.peak)
-      at = put(edit text, at, almanac.heading(@seen, year.number))
-      if page.first_year == 0 { (page.first_year, page.heading_size) = (year.number, at) }
-    }
-
-    if entry.figures is some(figures) and year.start <= entry.begins and entry.ends < year.end {
-      if text.size - at < @words.room { text.grow_by(@words.room + 4096, 0) }
-      at = @words.put_entry(edit text, at, year, entry, figures)
-    } else {
-      date = @seen.calendar.date(entry.peak)
-      at = put(edit text, at, @writer.entry(entry.event(@watches), date))
+// Adds entries that are in the order of their peaks, and passes each page to `print` once it's
+// full.
+pub fn Press.write<E>(self, edit page: Page, entries: [Entry], print: fn([u8]) fails E) {
+  var done: Size = 0
+  while done < entries.size {
+    done += @fill(edit page, entries[done..])
+    while page.filled >= page_size {
+      print(page.text[..page_size])
+      page.text.copy_items(page_size, 0, page.filled - page_size)
+      page.filled -= page_size
     }
   }
 
-  text.truncate(at)
-  Page { ..page, text, last_year: year.number }
+  page.events += entries.size
 }
 
-// A guess at an entry's size in bytes. A page grows if it has to.
-const usual_line = 112
-
-// Writes at a position in a text that may have spare bytes after it, and returns the next position.
-fn put(edit text: List<u8>, at: Size, piece: [u8]) -> Size {
-  text.grow_to(at + piece.size, 0)
-  text[at..at + piece.size].copy_from(piece)
-  at + piece.size
+// Prints the last page, and the count of events.
+pub fn Page.finish<E>(take self, print: fn([u8]) fails E) {
+  @put(almanac.closing(@events))
+  print(@text[..@filled])
 }
 
-// What's been printed so far.
-pub data Book { events: Size = 0, year: Int = 0 }
+// Adds entries until the page is full, and returns how many that was.
+simd fn Press.fill(self, edit page: Page, entries: [Entry]) -> Size {
+  for index, entry in entries {
+    if page.filled >= page_size { return index }
+    if entry.peak >= page.year.end {
+      page.year = @words.year_at(@seen.calendar, entry.peak)
+      page.put(almanac.heading(@seen, page.year.number))
+    }
 
-// Adds the next page, and returns the part of it to print.
-pub fn Book.add(edit self, page: Page) -> [u8] {
-  repeated = if page.first_year == @year { page.heading_size } else { 0 }
-  @events += page.events
-  @year = max(@year, page.last_year)
-  page.text[repeated..]
+    if entry.figures is some(figures)
+        and page.year.start <= entry.begins
+        and entry.ends < page.year.end {
+      if page.text.size - page.filled < @words.room { page.text.grow_by(@words.room, 0) }
+      page.filled = @words.put_entry(edit page.text, page.filled, page.year, entry, figures)
+    } else {
+      page.put(@writer.entry(entry.event(@watches), @seen.calendar.date(entry.peak)))
+    }
+  }
+
+  entries.size
+}
+
+fn Page.put(edit self, piece: [u8]) {
+  @text.grow_to(@filled + piece.size, 0)
+  @text[@filled..@filled + piece.size].copy_from(piece)
+  @filled += piece.size
 }

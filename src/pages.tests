@@ -11,9 +11,12 @@ fn agreed_almanac(text: Str, times: Timeline, size: spans.SpanSize) -> Text {
   seen = description.parse(text)
   watches = watch.all_in(seen)
   (cut, press) = (Spans(seen, watches, times, size), Press(seen, watches))
-  var book = Book {}, paged = almanac.preface(seen, times, none).into_bytes()
-  for index in 0..cut.count() { paged.extend(book.add(press.page(cut.entries(index)))) }
-  paged.extend(almanac.closing(book.events))
+  var page = Page(almanac.preface(seen, times, none)), paged = List<u8>()
+  for index in 0..cut.count() {
+    press.write(edit page, cut.entries(index), piece => paged.extend(piece))
+  }
+
+  page.finish(piece => paged.extend(piece))
 
   var plain = List<u8>()
   almanac.write(seen, times, none, events.find(seen, watches, times), piece => plain.extend(piece))
@@ -21,7 +24,7 @@ fn agreed_almanac(text: Str, times: Timeline, size: spans.SpanSize) -> Text {
   paged.into_text() else panic("an almanac is text")
 }
 
-test "a year has one heading, however many pages it takes and whichever of them are empty" {
+test "a year has one heading, however many spans it takes and whichever of them are empty" {
   times = Timeline { first: 0, last: 80 * 1440 - 1, stride: 240 }
   expect agreed_almanac(circles.replace("180", "20"), times, each(7, 100, 240, 1000)).count("Year")
     == 2
@@ -49,4 +52,10 @@ test "long names, long days and leap days are written as the plain writer does" 
   for sight in ["Total eclipse", "Annular eclipse", "Double full moon", "Conjunction"] {
     expect written.contains(sight)
   }
+}
+
+test "an almanac that takes several pages is whole" {
+  text = circles.replace("Luna", "Luna".repeat(each(600, 20_000)))
+  times = Timeline { first: 0, last: 400 * 1440, stride: 240 }
+  expect agreed_almanac(text.replace("27.69", "7.69"), times, 500).size > page_size
 }
