@@ -53,7 +53,9 @@ fn print(text: [u8]) { io.with_stdout(add => add(text)) }
 // Each core takes a span of time and finds its events. They're written as soon as those before them
 // have been, so only a few spans' events are ever in memory.
 fn print_by_spans(seen: Sky, watches: [Watch], times: Timeline, only: Topic?) {
-  cut = Spans(seen, watches, times, spans.best_size(seen, watches, times))
+  size = spans.best_size(seen, watches, times)
+  if size >= times.steps() { cores.at_most(1) }  // starting threads would take longer than the work
+  cut = Spans(seen, watches, times, size)
   press = Press(seen, watches)
   last_page = cores.fold(
     List.filled_by(cut.count(), index => index),

@@ -50,9 +50,9 @@ fn Mesh.new(gap: Gap, tests: [Test]) -> Mesh {
 pub type Sieve {
   seen: read Sky,
   times: Timeline,
+  watches: Size,
   meshes: List<Mesh>,
-  meetings: List<(Size, Nodes)>,  // the watches, by index, that need no mesh for a first look
-  fine_meshes: List<Mesh>,        // one for each watch, for a second look at its windows
+  meetings: List<(Test, Nodes)>,  // the watches that need no mesh for a first look
 }
 
 pub fn Sieve.new(seen: Sky, watches: [Watch], times: Timeline) -> Sieve {
@@ -63,11 +63,10 @@ pub fn Sieve.new(seen: Sky, watches: [Watch], times: Timeline) -> Sieve {
     Test { watch: index, limits, gap }
   })
 
-  fine_meshes = tests.map(test => Mesh(max(test.gap / second_look, 1), [test]))
-  var meetings = List<(Size, Nodes)>()
+  var meetings = List<(Test, Nodes)>()
   tests.retain(test => {
     crossing = nodes_for(seen, test.limits[0].cone, times.stride) else return true
-    meetings.push((test.watch, crossing))
+    meetings.push((test, crossing))
     false
   })
 
@@ -80,7 +79,7 @@ pub fn Sieve.new(seen: Sky, watches: [Watch], times: Timeline) -> Sieve {
     first = end
   }
 
-  Sieve { seen, times, meshes, meetings, fine_meshes }
+  Sieve { seen, times, watches: watches.size, meshes, meetings }
 }
 
 fn nodes_for(seen: Sky, cone: Cone, stride: Int) -> Nodes? {
@@ -127,7 +126,7 @@ fn gap_for(seen: Sky, body: Size, stride: Int) -> Gap {
 pub fn Sieve.windows(self, from: Size, to: Size) -> List<List<Window>> {
   require to < @times.steps()
 
-  var found = List.filled(@fine_meshes.size, List<Window>())
+  var found = List.filled(@watches, List<Window>())
   if from >= to { return found }
   var studio = Studio {
     sketches: List.filled(@seen.bodies.size, Sketch {}),
@@ -137,21 +136,22 @@ pub fn Sieve.windows(self, from: Size, to: Size) -> List<List<Window>> {
   for mesh in @meshes {
     studio.sift(@seen, @times, mesh, [Window { from, to }], edit found)
     if mesh.gap == 1 { continue }
-    for test in mesh.tests { @look_again(test.watch, edit studio, edit found) }
+    for test in mesh.tests { @look_again(test, edit studio, edit found) }
   }
 
-  for (which, crossing) in @meetings {
-    found[which] = crossing.windows(@times, from, to)
-    @look_again(which, edit studio, edit found)
+  for (test, crossing) in @meetings {
+    found[test.watch] = crossing.windows(@times, from, to)
+    @look_again(test, edit studio, edit found)
   }
 
   found
 }
 
-fn Sieve.look_again(self, which: Size, edit studio: Studio, edit found: [List<Window>]) {
+fn Sieve.look_again(self, test: Test, edit studio: Studio, edit found: [List<Window>]) {
+  which = test.watch
   if found[which].sum(window => window.to - window.from) > wide_window * found[which].size {
     wide = found[which].take()
-    studio.sift(@seen, @times, @fine_meshes[which], wide, edit found)
+    studio.sift(@seen, @times, Mesh(max(test.gap / second_look, 1), [test]), wide, edit found)
   }
 }
 

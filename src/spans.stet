@@ -24,7 +24,8 @@ import ./watch { Gauge, Watch }
 pub type SpanSize = Size where it >= 1
 
 // Returns how many steps a span should have. Each watch needs enough events in a span to fill its
-// vectors, a span's page should be small, and there should be spans for all the cores.
+// vectors, a span's entries should take little memory, and there should be spans for all the cores
+// if there's enough work to share.
 pub fn best_size(seen: Sky, watches: [Watch], times: Timeline) -> SpanSize {
   passes_per_step = watches.sum(watched => {
     (a, b) = watched.bodies()
@@ -32,10 +33,10 @@ pub fn best_size(seen: Sky, watches: [Watch], times: Timeline) -> SpanSize {
     min(fastest * F64(times.stride), 1.0)
   })
 
+  if watches.is_empty() { return times.steps() }
   passes = max(min(watches.size * 800, 100_000), watches.size * 4)
-  shared_out = max(times.steps().ceil_div(16), 1024)
-  if watches.is_empty() { return shared_out }
-  (F64(passes) / passes_per_step).to_int_clamped(1, shared_out)
+  worth_a_core = max(2_000_000 / watches.size, 1024)
+  (F64(passes) / passes_per_step).to_int_clamped(1, max(times.steps().ceil_div(16), worth_a_core))
 }
 
 // Returns the events of all the spans, which is what the command prints a span at a time.
