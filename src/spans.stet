@@ -111,7 +111,7 @@ fn Spans.index_at(self, minute: Int) -> Size {
 
 // Returns the events that peak in a span, in the order of their peaks and then of their watches.
 pub fn Spans.entries(self, index: Size) -> List<Entry> {
-  tested claim every i in 1..result.size { result[i - 1].peak <= result[i].peak }
+  claim every i in 1..result.size { result[i - 1].peak <= result[i].peak }
 
   all_windows = @windows(index, @sifter)
   var found = List<Entry>()
@@ -219,18 +219,35 @@ inline fn entry_at(which: Size, timed: Timings, viewer: Viewer, k: rows.Lane) ->
   }
 }
 
-// Sorts entries that peak from `first` to `last`, and keeps those that tie in order. Where a peak
-// and a position fit in one number, sorting those numbers is several times quicker.
+// Sorts entries that peak from `first` to `last`, and keeps those that tie in order.
 fn by_peak(take entries: List<Entry>, first: Minute, last: Minute) -> List<Entry> {
-  bits = u64(entries.size).bit_width()
-  if u64(last - first).bit_width() + bits > 62 {
-    entries.sort_by_int(entry => entry.peak)
-    return entries
-  }
+  claim every i in 1..result.size { result[i - 1].peak <= result[i].peak }
 
+  quickly = by_packed_peak(entries, first, last)
+  if take quickly is some(sorted) and is_in_order(sorted) { return sorted }
+  entries.sort_by_int(entry => entry.peak)
+  entries
+}
+
+// Where a peak and a position fit in one number, sorting those numbers is several times quicker.
+fn by_packed_peak(entries: [Entry], first: Minute, last: Minute) -> List<Entry>? {
+  bits = u64(entries.size).bit_width()
+  if u64(last - first).bit_width() + bits > 62 { return none }
   var keys = List.filled_by(entries.size, i => ((entries[i].peak - first) << bits) + i)
   numbers.sort_ints(edit keys)
   keys.map(key => entries[key & ((1 << bits) - 1)])
+}
+
+fn is_in_order(entries: [Entry]) -> Bool {
+  claim if result {
+    every i in 1..entries.size { entries[i - 1].peak <= entries[i].peak }
+  }
+
+  for i in 1..entries.size {
+    if entries[i - 1].peak > entries[i].peak { return false }
+  }
+
+  true
 }
 
 inline fn whole(minute: F64) -> Minute {
