@@ -3,8 +3,9 @@
 import ./almanac { Writer }
 import ./phrases { Phrases, Year }
 import ./sky { Sky }
-import ./spans { Entry }
+import ./spans
 import ./watch { Watch }
+import ./listing { Entry }
 
 const page_size = 64 * 1024
 

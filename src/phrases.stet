@@ -7,8 +7,9 @@ import ./calendar { Calendar, Minute }
 import ./shadow { Depth }
 import ./sights { Figures }
 import ./sky { Sky }
-import ./spans { Entry }
+import ./spans
 import ./watch { Watch }
+import ./listing { Entry }
 
 // The most bytes that are copied for a phrase that's no longer than that.
 const overrun = 48

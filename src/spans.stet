@@ -3,9 +3,12 @@
 // A span begins at a step that's called its seam, and the timeline's last step is a seam too. The
 // few events that are under way at a seam are found first, since they may peak in any span. Every
 // other event begins and ends between two seams.
+//
+// Within a span, the sieve leaves a few windows of steps for each watch. The passer settles most of
+// those at once. For the rest, the searcher finds the runs and the timer times them. The viewer
+// then works out what each event's entry says.
 import masks
 import parallel
-import sorted/numbers
 import ./calendar { Minute }
 import ./events { Event }
 import ./fast_search { Searcher }
@@ -20,6 +23,7 @@ import ./timeline { Run, Timeline }
 import ./timing { Timer, Timings }
 import ./track { Track }
 import ./watch { Gauge, Watch }
+import ./listing { Entry }
 
 pub type SpanSize = Size where it >= 1
 
@@ -50,28 +54,6 @@ pub fn find(seen: Sky, watches: [Watch], times: Timeline, size: SpanSize) -> Lis
   }
 
   found
-}
-
-// An event of the watch that has this index. Without figures, it's left to the plain writer.
-pub data Entry {
-  watch: Size,
-  begins: Minute,
-  peak: Minute,
-  ends: Minute,
-  began_earlier: Bool = false,
-  ends_later: Bool = false,
-  figures: Figures? = none,
-}
-
-pub fn Entry.event(self, watches: [Watch]) -> Event {
-  Event {
-    watched: watches[@watch],
-    begins: @begins,
-    peak: @peak,
-    ends: @ends,
-    began_earlier: @began_earlier,
-    ends_later: @ends_later,
-  }
 }
 
 pub type Spans {
@@ -128,7 +110,7 @@ pub fn Spans.entries(self, index: Size) -> List<Entry> {
     }
   }
 
-  by_peak(found, @times.minute(@seam(index)), @times.minute(@seam(index + 1)))
+  listing.by_peak(found, @times.minute(@seam(index)), @times.minute(@seam(index + 1)))
 }
 
 // Room for each stage of the search.
@@ -172,7 +154,7 @@ fn Spans.add_events(
     tools.timer.sharpen(lookout, @times, block, edit tools.ahead)
     tools.viewer.look_at(lookout, tools.timer.found, block.size, tools.ahead)
     for k in 0..block.size {
-      found.push(entry_at(which, tools.timer.found, tools.viewer, k))
+      found.push(listing.entry_at(which, tools.timer.found, tools.viewer, k))
     }
   }
 }
@@ -194,7 +176,7 @@ fn Tools.add_passes(
     @viewer.look_at(lookout, @passer.found, block.size, @ahead)
     var events = @passer.lanes_with_events(block.size), unknown = @passer.unknown_lanes(block.size)
     while events != 0 {
-      found.push(entry_at(which, @passer.found, @viewer, masks.first_set_bit(events)))
+      found.push(listing.entry_at(which, @passer.found, @viewer, masks.first_set_bit(events)))
       events = masks.clear_first_set_bit(events)
     }
 
@@ -207,51 +189,6 @@ fn Tools.add_passes(
   }
 
   done
-}
-
-inline fn entry_at(which: Size, timed: Timings, viewer: Viewer, k: rows.Lane) -> Entry {
-  Entry {
-    watch: which,
-    begins: whole(timed.begins[k]),
-    peak: whole(timed.peaks[k]),
-    ends: whole(timed.ends[k]),
-    figures: viewer.figures(k),
-  }
-}
-
-// Sorts entries that peak from `first` to `last`, and keeps those that tie in order.
-fn by_peak(take entries: List<Entry>, first: Minute, last: Minute) -> List<Entry> {
-  claim every i in 1..result.size { result[i - 1].peak <= result[i].peak }
-
-  quickly = by_packed_peak(entries, first, last)
-  if take quickly is some(sorted) and is_in_order(sorted) { return sorted }
-  entries.sort_by_int(entry => entry.peak)
-  entries
-}
-
-// Where a peak and a position fit in one number, sorting those numbers is several times quicker.
-fn by_packed_peak(entries: [Entry], first: Minute, last: Minute) -> List<Entry>? {
-  bits = u64(entries.size).bit_width()
-  if u64(last - first).bit_width() + bits > 62 { return none }
-  var keys = List.filled_by(entries.size, i => ((entries[i].peak - first) << bits) + i)
-  numbers.sort_ints(edit keys)
-  keys.map(key => entries[key & ((1 << bits) - 1)])
-}
-
-fn is_in_order(entries: [Entry]) -> Bool {
-  claim if result {
-    every i in 1..entries.size { entries[i - 1].peak <= entries[i].peak }
-  }
-
-  for i in 1..entries.size {
-    if entries[i - 1].peak > entries[i].peak { return false }
-  }
-
-  true
-}
-
-inline fn whole(minute: F64) -> Minute {
-  minute.to_int(0, calendar.max_minute) else panic("an event is within the timeline")
 }
 
 // Returns each watch's windows among the steps that are strictly between a span's seam and the

@@ -55,13 +55,6 @@ test "an event that never ends is listed once, wherever the blocks and spans end
   expect endless.map(event => (event.begins, event.ends)) == [(0, last)]
 }
 
-test "entries that tie stay in order, in a span of any length" {
-  last = each(100, calendar.max_minute)
-  entries =
-    List.filled_by(2000, i => Entry { watch: i, begins: 0, peak: last / 7 * (i % 8), ends: last })
-  expect by_peak(entries, 0, last) == entries.sorted_by(entry => (entry.peak, entry.watch))
-}
-
 test "a planet in the very same place as the home world is in no conjunction" {
   times = Timeline { first: 0, last: 50_000, stride: 60 }
   found = agreed_events(circles + planet("Twin", 1.0, 360.0), times)
