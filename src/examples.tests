@@ -54,12 +54,17 @@ pub data Shapes { home: Shape, moons: [Shape; 2], planet: Shape, distant_moon: S
 
 // Returns the elements of each of those five, in that order. A period is in minutes.
 pub fn Shapes.elements(self) -> [Elements; 5] {
+  far = @planet.elements(3.1e8, 50.0, 0.99)
+  wanted = @distant_moon.elements(1e6, 3.0, 0.99)
+
+  // A moon that could reach the sun is refused, so it's drawn in just enough.
+  room = (far.nearest() - 697_501.0) / (1.0 + wanted.eccentricity)
   [
     @home.elements(1.5e8, 20.0, 0.9),
     @moons[0].elements(2e5, 2.0, 0.9),
     @moons[1].elements(1e5, 1.0, 0.9),
-    @planet.elements(3.1e8, 50.0, 0.99),
-    @distant_moon.elements(1e6, 3.0, 0.99),
+    far,
+    Elements { ..wanted, distance: min(wanted.distance, room) },
   ]
 }
 
