@@ -5,10 +5,14 @@
   seen from anywhere on the home world, and everything else is measured from the world's center.
 - The spec doesn't say whether the home world may be a moon. It has to be a planet.
 - "Too elongated to solve reliably" has no number. It's an eccentricity above 0.99.
+- "Every solution satisfies the equation within a stated tolerance" is taken to mean the solutions
+  that the almanac rests on. Rougher ones rule out the dates at which nothing can happen, so the sky
+  isn't solved at every step unless you pass `--plain`. The almanac is the same either way.
 
 ## Rules that must always hold
-1. Every position in the almanac comes from a solution of Kepler's equation that's within the
-   tolerance that the almanac states.
+1. Every time and figure in the almanac is the one that solutions of Kepler's equation give, within
+   the tolerance that the almanac states. A rougher estimate may only decide what its error can't
+   change.
 2. An orbit that's too elongated to solve reliably is refused, and I'm told why.
 3. The fast search finds exactly the events that the plain one does.
 4. Each event is listed once, however long it lasts.

@@ -67,29 +67,53 @@ indentation doesn't matter, and `#` starts a comment. Names may have spaces.
 | `moon` | `orbits` | Its planet | |
 
 ## How it works
-Kepler's equation is solved by Newton steps, to within 1e-12 radians, for 256 dates at once. Sine
-and cosine are polynomials, so those loops and the geometry after them become vector instructions.
-The sample's ten bodies, hourly for a century, take 0.11 s on one core with AVX-512, 0.15 s with
-AVX2, and 0.04 s on four cores, against 1.2 s with `--plain`. Events are held in memory to be
-sorted: 150,000 years of the sample took 53 s and 670 MB.
+The almanac is what you'd get by checking every step, as `--plain` does, but most of that work can
+be ruled out or done more cheaply:
+1. The timeline is cut into spans, which the cores share. Each span's events are written as soon as
+   those before them have been (src/spans.stet, src/pages.stet).
+2. A rough sketch of the sky, every week or so, rules out the steps at which two bodies can't be in
+   line (src/sieve.stet).
+3. Near the steps that are left, one solution of Kepler's equation gives a Taylor series for the
+   hours around it (src/forecast.stet). A moon's pass is timed from a checked guess (src/passes.stet),
+   and anything else by the plain search's own bisection (src/fast_search.stet, src/timing.stet).
+
+Each of those shortcuts comes with a limit on its error, and any call that's closer than that is
+made with the plain arithmetic. Kepler's equation is solved by Newton steps, to within 1e-12 radians,
+for 64 dates at once. Sine and cosine are polynomials, so those loops and the geometry after them
+become vector instructions. The sketch solves it more loosely, and counts that in its error.
+
+| The sample, checked hourly | Time | Memory |
+|-|-|-|
+| A century | 0.004 s, or 1.1 s with `--plain` | 4 MB |
+| 10,000 years, on four cores with AVX-512 | 0.06 s | 9 MB |
+| The same with only AVX2 | 0.07 s | 9 MB |
+| The same on one core | 0.18 s | 4 MB |
+| 150,000 years | 0.7 s | 11 MB |
+
+The shortcuts help little or not at all if the step is longer than the orbits, if two bodies stay
+together forever, or if a planet is in the very same place as the home world.
 
 ## What's proved, checked and tested
 **Proved:**
-- Each minute is turned into a date that exists in your calendar, and that counts back to that very
-  minute. Reading the calendar and printing the date are only tested.
-- The moments that are checked include the first and last, and are never more than a step apart.
+- With `--plain`, each minute is turned into a date that exists in your calendar, and that counts
+  back to that very minute. Otherwise most dates come from a table of the year's days, which is only
+  tested against that. So are reading the calendar and printing the date.
+- The steps include the first and last minutes, and are never more than a step apart.
 - For any one thing that's watched for, such as one pair's conjunction, the stretches of time that
-  the fast search finds never overlap or touch. Timing a stretch to the minute never takes in a
-  checked moment from outside it. That each pair is watched only once is only tested.
-- Events are put in the order of their heights.
+  one search of a span gathers never overlap or touch. With `--plain`, timing a stretch to the minute
+  never takes in a step from outside it. That the fast search lists each event once, across its
+  spans and shortcuts, is only tested, and so is that each pair is watched only once.
+- Each span's events are put in the order of their heights, and so are all of `--plain`'s. That one
+  span's come before the next one's is only tested.
 
-**Checked on every call:** both solvers test each solution against the tolerance, using the
-polynomial sine, and the program stops rather than use one that fails. An orbit can't be built with
-an eccentricity over 0.99.
+**Checked on every call:** the solvers test each solution against the tolerance, using their own
+sine, and the program stops rather than use one that fails. The sketch's aren't held to it, since
+they only rule dates out. An orbit can't be built with an eccentricity over 0.99.
 
 **Only tested:**
 - The polynomials are within 2e-15 of the true sine and cosine, and Newton's method converges for
   every orbit that's allowed.
-- The fast search finds exactly the plain one's events, on generated skies and the sample's century.
+- The fast search finds exactly the plain one's events, and writes the same bytes, on generated
+  skies and the sample. The limits on its shortcuts' errors are argued in the comments, and tested.
 - Those events are the ones that a separately written textbook model gives, each once.
 - The kinds of eclipse, the refusals and their explanations, and the warning about short events.
