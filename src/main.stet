@@ -82,8 +82,7 @@ fn main() -> u8 {
     2,
     "the almanac can't go past the year {calendar.max_year}, so ask for fewer --years",
   )
-  watches =
-    watch.all_in(seen).filter(watched => options.only is none or options.only == watched.topic())
+  watches = watch.chosen(seen, options.only)
   {
     if options.plain {
       found = events.find(seen, watches, times)

@@ -3,7 +3,7 @@
 //
 // The `inline` functions here are the arithmetic that the fast and plain searches have in common.
 import ./shadow { Ball, Shadow }
-import ./sky { Sky }
+import ./sky { Body, Sky }
 import ./space { Vector }
 
 // Each number is the index of a body in the sky.
@@ -46,14 +46,29 @@ pub fn passer_first(seen: Sky, first: Size, second: Size) -> (Size, Size) {
 
 // Lists all that can happen in a sky, with each pair of bodies once.
 pub fn all_in(seen: Sky) -> List<Watch> {
+  claim every watched: Watch {
+    result.count_of(watched) == Int(can_happen(seen.bodies, watched))
+  }
+
   var watches = List<Watch>()
   for second, body in seen.bodies {
+    invariant every watched: Watch {
+      watches.count_of(watched)
+        == Int(can_happen(seen.bodies, watched) and watched.bodies().1 < second)
+    }
+
     if body.role == :home_moon {
       watches.push(:solar_eclipse(second))
       watches.push(:lunar_eclipse(second))
     }
 
     for first, other in seen.bodies[..second] {
+      invariant every watched: Watch {
+        (a, b) = watched.bodies()
+        is_done = b < second or (b == second and (a < first or watched.topic() == :eclipses))
+        watches.count_of(watched) == Int(can_happen(seen.bodies, watched) and is_done)
+      }
+
       if other.role == :home_moon and body.role == :home_moon {
         watches.push(:double_full_moon(first, second))
       }
@@ -66,6 +81,34 @@ pub fn all_in(seen: Sky) -> List<Watch> {
   }
 
   watches
+}
+
+// Lists what the almanac is about, which is all that can happen unless it's `only` about one topic.
+pub fn chosen(seen: Sky, only: Topic?) -> List<Watch> {
+  claim every watched: Watch {
+    is_wanted = only is none or only == watched.topic()
+    result.count_of(watched) == Int(is_wanted and can_happen(seen.bodies, watched))
+  }
+
+  all_in(seen).filter(watched => only is none or only == watched.topic())
+}
+
+// What NOTES.md says is listed. A pair is only named with its earlier body first.
+pub spec fn can_happen(bodies: [Body], watched: Watch) -> Bool {
+  match watched {
+    :solar_eclipse(moon) | :lunar_eclipse(moon) => {
+      moon < bodies.size and bodies[moon].role == :home_moon
+    }
+    :double_full_moon(a, b) => {
+      a < b < bodies.size and bodies[a].role == :home_moon and bodies[b].role == :home_moon
+    }
+    :conjunction(a, b) => {
+      a < b < bodies.size
+        and bodies[a].role != :sun
+        and not (bodies[b].role == :distant_moon
+          and (bodies[b].center == a or bodies[b].center == bodies[a].center))
+    }
+  }
 }
 
 // A sky's sizes and thresholds, in the form that the margins need.
