@@ -4,7 +4,7 @@ import ./calendar { Minute }
 import ./plain_search
 import ./sky { Sky }
 import ./timeline { Run, Timeline }
-import ./watch { Gauge, Watch }
+import ./watch { Watch }
 
 // It's happening in the minutes `begins` and `ends`, and is at its height in `peak`.
 pub data Event {
@@ -22,11 +22,10 @@ pub fn find(seen: Sky, watches: [Watch], times: Timeline) -> List<Event> {
   claim every i in 1..result.size { result[i - 1].peak <= result[i].peak }
 
   found = plain_search.search(seen, watches, times)
-  gauge = Gauge(seen)
   var events = List<Event>()
   for index, watched in watches {
     events.append(parallel.map(found[index], run => {
-      sharpen(watched, run, times, minute => gauge.margin_at(seen, watched, minute))
+      sharpen(watched, run, times, minute => watch.margin_at(seen, watched, minute))
     }))
   }
 

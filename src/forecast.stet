@@ -48,7 +48,7 @@ pub fn Lookout.new(seen: Sky, gauge: Gauge, watched: Watch, from: Int, to: Int) 
 
 // The plain search's margin, for a call that's too close.
 pub fn Lookout.margin(self, minute: F64) -> F64 {
-  @gauge.margin_at(@seen, @watched, minute.to_int() else panic("a minute is a whole number"))
+  watch.margin_at(@seen, @watched, minute.to_int() else panic("a minute is a whole number"))
 }
 
 // Returns the score that a plain margin stands for.

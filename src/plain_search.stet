@@ -2,16 +2,27 @@
 // arithmetic and none of its bookkeeping.
 import ./sky { Sky }
 import ./timeline { Run, Timeline }
-import ./watch { Gauge, Watch }
+import ./track
+import ./watch { Watch, happens, margin_of }
 
 // Returns each watch's runs, in order.
 pub fn search(seen: Sky, watches: [Watch], times: Timeline) -> List<List<Run>> {
-  gauge = Gauge(seen)
+  claim result.size == watches.size
+  claim every index, runs in result {
+    are_runs_of(seen, watches[index], times, runs, times.steps())
+  }
+
   var found = List.filled(watches.size, List<Run>())
   for step in 0..times.steps() {
-    positions = List.filled_by(seen.bodies.size, body => seen.position(body, times.minute(step)))
-    for index, watched in watches {
-      margin = gauge.margin(seen, watched, body => positions[body])
+    invariant found.size == watches.size
+    invariant every index, runs in found { are_runs_of(seen, watches[index], times, runs, step) }
+
+    for index, margin in watch.margins_at(seen, watches, times.minute(step)) {
+      invariant found.size == watches.size
+      invariant every other, runs in found {
+        are_runs_of(seen, watches[other], times, runs, step + Int(other < index))
+      }
+
       if margin >= 0.0 { note(edit found[index], step, margin) }
     }
   }
@@ -26,4 +37,23 @@ fn note(edit runs: List<Run>, step: Size, margin: F64) {
   } else {
     runs.push(Run { first: step, last: step, peak: step, margin })
   }
+}
+
+// The runs have just those of the steps before `end` at which the watch is happening.
+pub spec fn are_runs_of(seen: Sky, watched: Watch, times: Timeline, runs: [Run], end: Int) -> Bool {
+  track.are_apart(runs)
+    and (every run in runs { run.last < end and is_run_of(seen, watched, times, run) })
+    and every step in 0..end {
+      if happens(seen, watched, times.at(step)) {
+        any run in runs { run.first <= step <= run.last }
+      }
+    }
+}
+
+// The watch is happening at each of the run's steps, and most of all at its peak.
+pub spec fn is_run_of(seen: Sky, watched: Watch, times: Timeline, run: Run) -> Bool {
+  identical(run.margin, margin_of(seen, watched, times.at(run.peak)))
+    and every step in run.first..run.last + 1 {
+      0.0 <= margin_of(seen, watched, times.at(step)) <= run.margin
+    }
 }

@@ -207,7 +207,7 @@ fn Spans.reaches_seam(self, index: Size, watched: Watch, run: Run) -> Bool {
 }
 
 fn Spans.margin(self, watched: Watch, step: Size) -> F64 {
-  @gauge.margin_at(@seen, watched, @times.minute(step))
+  watch.margin_at(@seen, watched, @times.minute(step))
 }
 
 fn Spans.find_crossings(self) -> List<Entry> {
@@ -229,7 +229,7 @@ fn Spans.find_crossings(self) -> List<Entry> {
   var crossings = parallel.map(runs, ((which, run)) => {
     watched = @watches[which]
     Event { begins, peak, ends, began_earlier, ends_later, .. } =
-      events.sharpen(watched, run, @times, minute => @gauge.margin_at(@seen, watched, minute))
+      events.sharpen(watched, run, @times, minute => watch.margin_at(@seen, watched, minute))
     Entry { watch: which, begins, peak, ends, began_earlier, ends_later }
   })
 
@@ -239,10 +239,9 @@ fn Spans.find_crossings(self) -> List<Entry> {
 
 // Returns the indexes of the watches that are happening at a step.
 fn Spans.under_way_at(self, step: Size) -> List<Size> {
-  positions = List.filled_by(@seen.bodies.size, body => @seen.position(body, @times.minute(step)))
   var found = List<Size>()
-  for which, watched in @watches {
-    if @gauge.margin(@seen, watched, body => positions[body]) >= 0.0 { found.push(which) }
+  for which, margin in watch.margins_at(@seen, @watches, @times.minute(step)) {
+    if margin >= 0.0 { found.push(which) }
   }
 
   found

@@ -13,8 +13,21 @@ pub fn Timeline.minute(self, step: Size) -> Minute {
   require step < @steps()
 
   claim @first <= result <= @last
+  claim result == @at(step)
 
   min(@first + step * @stride, @last)
+}
+
+// A step's minute, for claims. The steps that would come before the first and after the last are a
+// minute outside the timeline.
+pub spec fn Timeline.at(self, step: Int) -> Int {
+  if step < 0 {
+    @first - 1
+  } else if step < @steps() {
+    min(@first + step * @stride, @last)
+  } else {
+    @last + 1
+  }
 }
 
 // Whatever lasts a whole stride is looked at, and so is whatever is under way at either end.

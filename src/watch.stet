@@ -2,6 +2,7 @@
 // while it's happening and greatest at its height.
 //
 // The `inline` functions here are the arithmetic that the fast and plain searches have in common.
+import ./calendar { Minute }
 import ./shadow { Ball, Shadow }
 import ./sky { Body, Sky }
 import ./space { Vector }
@@ -152,25 +153,54 @@ pub inline fn lit_fraction(sun: Vector, moon: Vector) -> F64 {
   0.5 + 0.5 * moon.minus(sun).direction().dot(moon.direction())
 }
 
-// Returns a watch's margin, given a function that says where each body is.
-pub fn Gauge.margin(self, seen: Sky, watch: Watch, position: fn(Size) -> Vector) -> F64 {
+// Returns a watch's margin, given where the sun and its two `bodies` are.
+fn Gauge.margin(self, seen: Sky, watch: Watch, sun: Vector, first: Vector, second: Vector) -> F64 {
   match watch {
-    :solar_eclipse(moon) => {
-      @shadow_on_home(position(sky.sun), seen.bodies[moon].at(position(moon))).reach()
+    :solar_eclipse(moon) => @shadow_on_home(sun, seen.bodies[moon].at(second)).reach()
+    :lunar_eclipse(moon) => @shadow_on_moon(sun, seen.bodies[moon].at(second)).reach()
+    :double_full_moon(_, _) => {
+      @double_full_margin(lit_fraction(sun, first), lit_fraction(sun, second))
     }
-    :lunar_eclipse(moon) => {
-      @shadow_on_moon(position(sky.sun), seen.bodies[moon].at(position(moon))).reach()
-    }
-    :double_full_moon(first, second) => {
-      sun = position(sky.sun)
-      @double_full_margin(lit_fraction(sun, position(first)), lit_fraction(sun, position(second)))
-    }
-    :conjunction(first, second) => {
-      @conjunction_margin(position(first).direction(), position(second).direction())
-    }
+    :conjunction(_, _) => @conjunction_margin(first.direction(), second.direction())
   }
 }
 
-pub fn Gauge.margin_at(self, seen: Sky, watch: Watch, minute: Int) -> F64 {
-  @margin(seen, watch, body => seen.position(body, minute))
+pub fn margin_at(seen: Sky, watch: Watch, minute: Int) -> F64 {
+  claim identical(result, margin_of(seen, watch, minute))
+
+  (first, second) = watch.bodies()
+  sun = seen.position(sky.sun, minute)
+  at_first = if first == sky.sun { sun } else { seen.position(first, minute) }
+  Gauge(seen).margin(seen, watch, sun, at_first, seen.position(second, minute))
+}
+
+// Returns the margins of many watches at once, which places each body only once.
+pub fn margins_at(seen: Sky, watches: [Watch], minute: Minute) -> List<F64> {
+  claim result.size == watches.size
+  claim every index, margin in result { identical(margin, margin_of(seen, watches[index], minute)) }
+
+  gauge = Gauge(seen)
+  positions = List.filled_by(seen.bodies.size, body => seen.position(body, minute))
+  watches.map(watch => {
+    (first, second) = watch.bodies()
+    gauge.margin(seen, watch, positions[sky.sun], positions[first], positions[second])
+  })
+}
+
+// The margin as claims speak of it. What it means in the sky is only tested, against a model.
+pub spec fn margin_of(seen: Sky, watched: Watch, minute: Int) -> F64 {
+  opaque
+  if not Int.min_value() <= minute <= Int.max_value() { return -1.0 }
+  (first, second) = watched.bodies()
+  Gauge(seen).margin(
+    seen,
+    watched,
+    seen.position(sky.sun, minute),
+    seen.position(first, minute),
+    seen.position(second, minute),
+  )
+}
+
+pub spec fn happens(seen: Sky, watched: Watch, minute: Int) -> Bool {
+  margin_of(seen, watched, minute) >= 0.0
 }

@@ -3,7 +3,7 @@ import ./examples { circles, moon, planet }
 
 fn is_happening(text: Str, watch: Watch, minute: Int) -> Bool {
   seen = description.parse(text)
-  Gauge(seen).margin(seen, watch, body => seen.position(body, minute)) >= 0.0
+  margin_at(seen, watch, minute) >= 0.0
 }
 
 const day = 24 * 60
