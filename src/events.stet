@@ -4,7 +4,7 @@ import ./calendar { Minute }
 import ./plain_search
 import ./sky { Sky }
 import ./timeline { Run, Timeline }
-import ./watch { Watch }
+import ./watch { Watch, happens, margin_of }
 
 // It's happening in the minutes `begins` and `ends`, and is at its height in `peak`.
 pub data Event {
@@ -24,61 +24,70 @@ pub fn find(seen: Sky, watches: [Watch], times: Timeline) -> List<Event> {
   found = plain_search.search(seen, watches, times)
   var events = List<Event>()
   for index, watched in watches {
-    events.append(parallel.map(found[index], run => {
-      sharpen(watched, run, times, minute => watch.margin_at(seen, watched, minute))
-    }))
+    events.append(parallel.map(found[index], run => sharpen(seen, watched, run, times)))
   }
 
   events.sort_by_int(event => event.peak)
   events
 }
 
-pub fn sharpen(watched: Watch, run: Run, times: Timeline, margin_at: fn(Int) -> F64) -> Event {
+pub fn sharpen(seen: Sky, watched: Watch, run: Run, times: Timeline) -> Event {
   require run.last < times.steps()
 
-  // An event takes in all of its run's steps and no others, so two runs never make the same event.
-  claim result.begins <= times.minute(run.first) and result.ends >= times.minute(run.last)
-  claim if run.first > 0 { result.begins > times.minute(run.first - 1) }
-  claim if run.last + 1 < times.steps() { result.ends < times.minute(run.last + 1) }
-  claim times.first <= result.begins and result.ends <= times.last
+  claim result.watched == watched and times.takes_in(run, result.begins, result.ends)
+  claim if is_whole_run(seen, watched, times, run) {
+    result.is_real(seen, times) and result.peaks_at_its_top(seen)
+  }
 
   is_at_start = run.first == 0
   is_at_end = run.last + 1 == times.steps()
   begins = if is_at_start {
     times.first
   } else {
-    edge(times.minute(run.first), times.minute(run.first - 1), margin_at)
+    edge(seen, watched, times.minute(run.first), times.minute(run.first - 1))
   }
 
   ends = if is_at_end {
     times.last
   } else {
-    edge(times.minute(run.last), times.minute(run.last + 1), margin_at)
+    edge(seen, watched, times.minute(run.last), times.minute(run.last + 1))
+  }
+
+  prove every top in begins..ends + 1 {
+    if is_whole_run(seen, watched, times, run) and is_top(seen, watched, begins, top, ends) {
+      times.at(run.peak - 1) < top < times.at(run.peak + 1)
+    }
   }
 
   Event {
     watched,
     begins,
-    peak: climb(times.minute(run.peak), run.margin, times.stride, begins, ends, margin_at),
+    peak: climb(seen, watched, times.minute(run.peak), run.margin, times.stride, begins, ends),
     ends,
-    began_earlier: is_at_start and margin_at(begins - 1) >= 0.0,
-    ends_later: is_at_end and margin_at(ends + 1) >= 0.0,
+    began_earlier: is_at_start and watch.margin_at(seen, watched, begins - 1) >= 0.0,
+    ends_later: is_at_end and watch.margin_at(seen, watched, ends + 1) >= 0.0,
   }
 }
 
 // Bisects between a minute that's inside an event and one that's outside it, on either side, and
 // returns the event's outermost minute.
-fn edge(inside: Minute, outside: Minute, margin_at: fn(Int) -> F64) -> Minute {
+fn edge(seen: Sky, watched: Watch, inside: Minute, outside: Minute) -> Minute {
   require inside != outside
 
   claim inside <= result < outside or outside < result <= inside
+  claim if happens(seen, watched, inside) and not happens(seen, watched, outside) {
+    happens(seen, watched, result)
+      and not happens(seen, watched, if inside < outside { result + 1 } else { result - 1 })
+  }
 
   var near = inside, far = outside
   while (far - near).abs() > 1 {
     invariant inside <= near < far <= outside or outside <= far < near <= inside
+    invariant near == inside or happens(seen, watched, near)
+    invariant far == outside or not happens(seen, watched, far)
 
     middle = (near + far) / 2
-    if margin_at(middle) >= 0.0 { near = middle } else { far = middle }
+    if watch.margin_at(seen, watched, middle) >= 0.0 { near = middle } else { far = middle }
   }
 
   near
@@ -86,26 +95,81 @@ fn edge(inside: Minute, outside: Minute, margin_at: fn(Int) -> F64) -> Minute {
 
 // Finds the minute with the greatest margin, which is less than a stride from the best step's.
 fn climb(
+  seen: Sky,
+  watched: Watch,
   start: Minute,
   margin: F64,
   stride: Int,
   begins: Minute,
   ends: Minute,
-  margin_at: fn(Int) -> F64,
 ) -> Minute {
   require begins <= start <= ends
 
   claim begins <= result <= ends
+  claim result == start or margin_of(seen, watched, result) > margin
+  claim if identical(margin, margin_of(seen, watched, start)) {
+    every top in begins..ends + 1 {
+      if is_top(seen, watched, begins, top, ends) and (top - start).abs() < stride { result == top }
+    }
+  }
 
   var peak = start, best = margin, reach = stride
   while reach > 1 {
+    invariant begins <= peak <= ends
+    invariant (peak == start and identical(best, margin))
+      or (best > margin and identical(best, margin_of(seen, watched, peak)))
+    invariant if identical(margin, margin_of(seen, watched, start)) {
+      every top in begins..ends + 1 {
+        if is_top(seen, watched, begins, top, ends) and (top - start).abs() < stride {
+          (top - peak).abs() < reach
+        }
+      }
+    }
+
     reach = reach.ceil_div(2)
     for minute in [peak - reach, peak + reach] {
       if not begins <= minute <= ends { continue }
-      there = margin_at(minute)
+      there = watch.margin_at(seen, watched, minute)
       if there > best { (peak, best) = (minute, there) }
     }
   }
 
   peak
+}
+
+// What the claims above mean.
+
+// It's happening at the three minutes that it gives. It isn't in the minute before it begins or the
+// one after it ends, unless it says that the timeline cuts it off there.
+pub spec fn Event.is_real(self, seen: Sky, times: Timeline) -> Bool {
+  happens(seen, @watched, @begins)
+    and happens(seen, @watched, @peak)
+    and happens(seen, @watched, @ends)
+    and @began_earlier == happens(seen, @watched, @begins - 1)
+    and @ends_later == happens(seen, @watched, @ends + 1)
+    and (not @began_earlier or @begins == times.first)
+    and (not @ends_later or @ends == times.last)
+}
+
+// If the margin has a single hump, the peak is its very top.
+pub spec fn Event.peaks_at_its_top(self, seen: Sky) -> Bool {
+  every top in @begins..@ends + 1 {
+    if is_top(seen, @watched, @begins, top, @ends) { @peak == top }
+  }
+}
+
+spec fn is_whole_run(seen: Sky, watched: Watch, times: Timeline, run: Run) -> Bool {
+  plain_search.is_run_of(seen, watched, times, run)
+    and (run.first == 0 or not happens(seen, watched, times.at(run.first - 1)))
+    and (run.last + 1 == times.steps() or not happens(seen, watched, times.at(run.last + 1)))
+}
+
+// From `begins`, the margin rises with every minute up to `top`, and then it falls until `ends`.
+spec fn is_top(seen: Sky, watched: Watch, begins: Int, top: Int, ends: Int) -> Bool {
+  every later in begins..ends + 1 {
+    every earlier in begins..later {
+      (a, b) = (margin_of(seen, watched, earlier), margin_of(seen, watched, later))
+      (later > top or a < b) and (earlier < top or a > b)
+    }
+  }
 }

@@ -229,7 +229,7 @@ fn Spans.find_crossings(self) -> List<Entry> {
   var crossings = parallel.map(runs, ((which, run)) => {
     watched = @watches[which]
     Event { begins, peak, ends, began_earlier, ends_later, .. } =
-      events.sharpen(watched, run, @times, minute => watch.margin_at(@seen, watched, minute))
+      events.sharpen(@seen, watched, run, @times)
     Entry { watch: which, begins, peak, ends, began_earlier, ends_later }
   })
 

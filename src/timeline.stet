@@ -21,6 +21,7 @@ pub fn Timeline.minute(self, step: Size) -> Minute {
 // A step's minute, for claims. The steps that would come before the first and after the last are a
 // minute outside the timeline.
 pub spec fn Timeline.at(self, step: Int) -> Int {
+  opaque
   if step < 0 {
     @first - 1
   } else if step < @steps() {
@@ -42,6 +43,18 @@ pub proof fn no_stride_is_skipped(timeline: Timeline, step: Size) {
 // An unbroken stretch of steps at which something is happening. `peak` is the first of them that
 // has the greatest margin.
 pub data Run { first: Size, last: Size, peak: Size, margin: F64 } where first <= peak <= last
+
+// The minutes from `begins` to `ends` are in the timeline, and have all of a run's steps and no
+// others.
+pub spec fn Timeline.takes_in(self, run: Run, begins: Int, ends: Int) -> Bool {
+  @at(run.first - 1) < begins <= @at(run.first) and @at(run.last) <= ends < @at(run.last + 1)
+}
+
+pub proof fn steps_are_in_order(timeline: Timeline, earlier: Int, later: Int) {
+  about timeline.at(earlier), timeline.at(later)
+  claim if earlier <= later { timeline.at(earlier) <= timeline.at(later) }
+  claim if -1 <= earlier < later <= timeline.steps() { timeline.at(earlier) < timeline.at(later) }
+}
 
 test "the last minute is looked at once, whether or not a stride lands on it" {
   uneven = Timeline { first: 100, last: 250, stride: 60 }
