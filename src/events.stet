@@ -21,14 +21,84 @@ pub data Event {
 pub fn find(seen: Sky, watches: [Watch], times: Timeline) -> List<Event> {
   claim every i in 1..result.size { result[i - 1].peak <= result[i].peak }
 
-  found = plain_search.search(seen, watches, times)
+  // Nothing is made up.
+  claim every event in result { watches.has(event.watched) and event.is_right(seen, times) }
+
+  // Whatever is happening at a step is in exactly one event, if it's watched once.
+  claim every watched: Watch {
+    every step in 0..times.steps() {
+      result.count(event => event.covers(watched, times.at(step)))
+        == if happens(seen, watched, times.at(step)) { watches.count_of(watched) } else { 0 }
+    }
+  }
+
   var events = List<Event>()
-  for index, watched in watches {
-    events.append(parallel.map(found[index], run => sharpen(seen, watched, run, times)))
+  for index, runs in plain_search.search(seen, watches, times) {
+    invariant every event in events { watches.has(event.watched) and event.is_right(seen, times) }
+    invariant every watched: Watch {
+      every step in 0..times.steps() {
+        events.count(event => event.covers(watched, times.at(step)))
+          == if happens(seen, watched, times.at(step)) {
+            watches[..index].count_of(watched)
+          } else {
+            0
+          }
+      }
+    }
+
+    events.append(sharpen_all(seen, watches[index], runs, times))
   }
 
   events.sort_by_int(event => event.peak)
   events
+}
+
+fn sharpen_all(seen: Sky, watched: Watch, runs: [Run], times: Timeline) -> List<Event> {
+  proved require plain_search.are_runs_of(seen, watched, times, runs, times.steps())
+
+  claim every event in result { event.watched == watched and event.is_right(seen, times) }
+  claim every other: Watch {
+    every step in 0..times.steps() {
+      result.count(event => event.covers(other, times.at(step)))
+        == Int(other == watched and happens(seen, watched, times.at(step)))
+    }
+  }
+
+  prove every run in runs { is_whole_run(seen, watched, times, run) }
+  events = parallel.map(runs, run => sharpen(seen, watched, run, times))
+  prove every i, event in events {
+    event.watched == watched and times.takes_in(runs[i], event.begins, event.ends)
+  }
+
+  prove every i, event in events {
+    every step in 0..times.steps() {
+      event.covers(watched, times.at(step)) == (runs[i].first <= step <= runs[i].last)
+    }
+  }
+
+  prove every j in 0..events.size {
+    every i in 0..j { events[i].ends < events[j].begins }
+  }
+
+  prove every other: Watch {
+    every step in 0..times.steps() {
+      events.count(event => event.covers(other, times.at(step)))
+        == Int(any event in events { event.covers(other, times.at(step)) })
+    }
+  } by {
+    at_most_one_covers(events, other, times.at(step))
+  }
+
+  events
+}
+
+proof fn at_most_one_covers(events: [Event], watched: Watch, minute: Int) {
+  require every j in 0..events.size {
+    every i in 0..j { events[i].ends < events[j].begins }
+  }
+
+  claim events.count(event => event.covers(watched, minute))
+    == Int(any event in events { event.covers(watched, minute) })
 }
 
 pub fn sharpen(seen: Sky, watched: Watch, run: Run, times: Timeline) -> Event {
@@ -138,6 +208,20 @@ fn climb(
 }
 
 // What the claims above mean.
+
+pub spec fn Event.covers(self, watched: Watch, minute: Int) -> Bool {
+  @watched == watched and @begins <= minute <= @ends
+}
+
+// It's in the timeline, has a step, and is rightly timed.
+pub spec fn Event.is_right(self, seen: Sky, times: Timeline) -> Bool {
+  opaque
+  times.first <= @begins
+    and @ends <= times.last
+    and (any step in 0..times.steps() { @begins <= times.at(step) <= @ends })
+    and @is_real(seen, times)
+    and @peaks_at_its_top(seen)
+}
 
 // It's happening at the three minutes that it gives. It isn't in the minute before it begins or the
 // one after it ends, unless it says that the timeline cuts it off there.

@@ -40,6 +40,15 @@ pub proof fn no_stride_is_skipped(timeline: Timeline, step: Size) {
   claim timeline.minute(timeline.steps() - 1) == timeline.last
 }
 
+// No event that lasts a stride's worth of minutes can fall between two steps.
+pub proof fn a_stride_has_a_step(timeline: Timeline, begins: Minute, ends: Minute) {
+  require timeline.first <= begins, ends <= timeline.last, ends - begins + 1 >= timeline.stride
+
+  claim any step in 0..timeline.steps() { begins <= timeline.at(step) <= ends }
+
+  prove begins <= timeline.at((begins - timeline.first).ceil_div(timeline.stride)) <= ends
+}
+
 // An unbroken stretch of steps at which something is happening. `peak` is the first of them that
 // has the greatest margin.
 pub data Run { first: Size, last: Size, peak: Size, margin: F64 } where first <= peak <= last
