@@ -37,6 +37,15 @@ pub inline fn any(count: Count, visit: fn(Lane) -> Bool) -> Bool {
   total != 0
 }
 
+// Says whether a test holds in every lane that `each` visits.
+pub inline fn all(count: Count, holds: fn(Lane) -> Bool) -> Bool {
+  claim if result {
+    every k in 0..count { holds(k) }
+  }
+
+  not any(count, k => not holds(k))
+}
+
 // Visits every lane, as `each` does, and returns the greatest of their numbers.
 pub inline fn greatest(count: Count, visit: fn(Lane) -> F64) -> F64 {
   var found = [-F64.infinity(); width]
