@@ -93,14 +93,14 @@ fn Calendar.split_months(self, year: Int, day_of_year: Int) -> (Size, Int) {
 
 // What a date means, for the claims above.
 
-spec fn Calendar.has(self, date: Date) -> Bool {
+pub spec fn Calendar.has(self, date: Date) -> Bool {
   date.year >= 1
     and date.month < @months.size
     and 1 <= date.day <= @days_in_month(date.year, date.month)
     and 0 <= date.minute_of_day < @hours_in_day * 60
 }
 
-spec fn Calendar.minute_of(self, date: Date) -> Int {
+pub spec fn Calendar.minute_of(self, date: Date) -> Int {
   days = @days_before_year(date.year) + @days_before_month(date.year, date.month) + date.day - 1
   days * @hours_in_day * 60 + date.minute_of_day
 }
@@ -114,7 +114,7 @@ spec fn Calendar.days_before_month(self, year: Int, month: Int) -> Int {
   @months[..month].sum(earlier => earlier.days) + Int(has_leap_day)
 }
 
-spec fn Calendar.days_before_year(self, year: Int) -> Int {
+pub spec fn Calendar.days_before_year(self, year: Int) -> Int {
   leap_days = if @leap is some(leap) { (year - 1) / leap.period } else { 0 }
   (year - 1) * @months.sum(month => month.days) + leap_days
 }

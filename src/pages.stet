@@ -1,7 +1,8 @@
 // The almanac's entries, written a page at a time. There's only ever one page, which is small
 // enough to stay in the processor's cache.
 import ./almanac { Writer }
-import ./phrases { Phrases, Year }
+import ./daybook { Daybook }
+import ./phrases { Digits, Phrases }
 import ./sky { Sky }
 import ./spans
 import ./watch { Watch }
@@ -13,17 +14,24 @@ const page_size = 64 * 1024
 pub type Page {
   text: List<u8> = [],  // the first `filled` bytes haven't been printed yet
   filled: Size = 0,
-  year: Year = Year(),
+  year: Int = 0,  // the last that was given a heading
   events: Size = 0,
 }
 
 pub fn Page.new(preface: Str) -> Page { Page { text: preface.bytes, filled: preface.size } }
 
-pub type Press { seen: read Sky, watches: [Watch], writer: Writer, words: Phrases }
+pub type Press { seen: read Sky, watches: [Watch], writer: Writer, words: Phrases, dates: Daybook }
+  claim @dates.local == @seen.calendar
 
 pub fn Press.new(seen: Sky, watches: [Watch]) -> Press {
   writer = Writer(seen)
-  Press { seen, watches, words: Phrases(seen, watches, writer), writer }
+  Press {
+    seen,
+    watches,
+    words: Phrases(seen, watches, writer),
+    writer,
+    dates: Daybook(seen.calendar),
+  }
 }
 
 // Adds entries that are in the order of their peaks, and passes each page to `print` once it's
@@ -48,20 +56,17 @@ pub fn Page.finish<E>(take self, print: fn([u8]) fails E) {
   print(@text[..@filled])
 }
 
-// Adds entries until the page is full, and returns how many that was.
+// Adds entries until the page is full or the year ends, and returns how many that was.
 simd fn Press.fill(self, edit page: Page, entries: [Entry]) -> Size {
+  year = @dates.year_at(entries[0].peak)
+  digits = Digits.of("{year.number}")
+  if year.number != page.year { page.put(almanac.heading(@seen, year.number)) }
+  page.year = year.number
   for index, entry in entries {
-    if page.filled >= page_size { return index }
-    if entry.peak >= page.year.end {
-      page.year = @words.year_at(@seen.calendar, entry.peak)
-      page.put(almanac.heading(@seen, page.year.number))
-    }
-
-    if entry.figures is some(figures)
-        and page.year.start <= entry.begins
-        and entry.ends < page.year.end {
+    if page.filled >= page_size or entry.peak >= year.end { return index }
+    if entry.figures is some(figures) and year.start <= entry.begins and entry.ends < year.end {
       if page.text.size - page.filled < @words.room { page.text.grow_by(@words.room, 0) }
-      page.filled = @words.put_entry(edit page.text, page.filled, page.year, entry, figures)
+      page.filled = @words.put_entry(edit page.text, page.filled, year, digits, entry, figures)
     } else {
       page.put(@writer.entry(entry.event(@watches), @seen.calendar.date(entry.peak)))
     }

@@ -3,7 +3,8 @@
 //
 // Each copy has a fixed size, and what it writes past the end of its piece is covered by the next.
 import ./almanac { Writer }
-import ./calendar { Calendar, Minute }
+import ./calendar { Calendar, Date }
+import ./daybook { Year }
 import ./shadow { Depth }
 import ./sights { Figures }
 import ./sky { Sky }
@@ -18,9 +19,9 @@ const overrun = 48
 data Phrase { head: [u8; overrun] = [0; overrun], at: Size = 0, size: Size = 0 }
 
 // Up to eight bytes of text, in the order that they have in memory.
-data Digits { bytes: u64, size: u8 }
+pub type Digits { bytes: u64, size: u8 }
 
-fn Digits.of(text: Str) -> Digits {
+pub fn Digits.of(text: Str) -> Digits {
   Digits { bytes: text.bytes.load_le64_padded(), size: u8(text.size) }
 }
 
@@ -31,16 +32,13 @@ data Wording { lead: Phrase, firsts: Size, middle: Phrase, seconds: Size }
 // The name has a space on each side, and the padding is what follows the year.
 data Month { name: Phrase, padding: Phrase }
 
-data Day { number: Digits, month: Size }
-
 pub type Phrases {
   pool: List<u8> = [],
   figures: List<Phrase> = [],
   wordings: List<Wording> = [],  // one for each watch
   months: List<Month> = [],
-  days: List<Day> = [],    // those of a common year, and then those of a leap year
-  clocks: List<u64> = [],  // one for each minute of a day, with spaces after it
-  common_days: Size = 0,
+  days: List<Digits> = [],  // one for each number that a day can have, from 0
+  clocks: List<u64> = [],   // one for each minute of a day, with spaces after it
   day_width: Size,
   clock_size: Size,
   pub readonly room: Size = 0,  // the most that `put_entry` writes
@@ -107,9 +105,8 @@ fn Phrases.add_dates(edit self, local: Calendar, writer: Writer) {
     @months.push(named)
   }
 
-  @add_days(local, none)
-  @common_days = @days.size
-  if local.leap is some(leap) { @add_days(local, leap.month) }
+  most_days = local.months.map(month => month.days).max() else panic("a year has a month")
+  for day in 0..=most_days + 1 { @days.push(Digits.of("{day}")) }
 
   minutes = List.filled_by(60, minute => Digits.of("{minute.zero_pad(2)}  ").bytes)
   for hour in 0..local.hours_in_day {
@@ -117,38 +114,6 @@ fn Phrases.add_dates(edit self, local: Calendar, writer: Writer) {
     for minute in minutes {
       @clocks.push(start.bytes | (minute << (8 * Int(start.size))))
     }
-  }
-}
-
-fn Phrases.add_days(edit self, local: Calendar, long_month: Size?) {
-  for index, month in local.months {
-    for day in 1..=month.days + Int(long_month == index) {
-      @days.push(Day { number: Digits.of("{day}"), month: index })
-    }
-  }
-}
-
-// The minutes `start..end`. The default ends before any minute.
-pub type Year {
-  pub readonly number: Int = 0,
-  pub readonly start: Minute = 0,
-  pub readonly end: Minute = 0,
-  digits: Digits = Digits { bytes: 0, size: 0 },
-  first_day: Size = 0,  // among the phrases' days
-}
-
-pub fn Year.new() -> Year { Year {} }
-
-pub fn Phrases.year_at(self, local: Calendar, minute: Minute) -> Year {
-  number = local.date(minute).year
-  (start, end) = (local.start_of(number), local.start_of(number + 1))
-  is_leap = end - start > @common_days * local.minutes_in_day()
-  Year {
-    number,
-    start,
-    end,
-    digits: Digits.of("{number}"),
-    first_day: if is_leap { @common_days } else { 0 },
   }
 }
 
@@ -162,19 +127,19 @@ pub inline fn Phrases.put_entry(
   edit text: [u8],
   start: Int,
   year: Year,
+  year_digits: Digits,
   entry: Entry,
   figures: Figures,
 ) -> Int {
-  (days, minute) = @split(year, entry.peak)
-  day = @days[days]
-  month = @months[day.month]
+  date = year.date(entry.peak)
+  (day, month) = (@days[date.day], @months[date.month])
   var at = start + 2 + @day_width
   text.store_le64(start, spaces)
-  text.store_le64(at - day.number.size, day.number.bytes)
+  text.store_le64(at - day.size, day.bytes)
   at = @put<32>(edit text, at, month.name)
-  text.store_le64(at, year.digits.bytes)
-  at = @put<16>(edit text, at + year.digits.size, month.padding)
-  text.store_le64(at, @clocks[minute])
+  text.store_le64(at, year_digits.bytes)
+  at = @put<16>(edit text, at + year_digits.size, month.padding)
+  text.store_le64(at, @clocks[date.minute_of_day])
 
   wording = @wordings[entry.watch]
   at = @put<48>(edit text, at + @clock_size + 2, wording.lead)
@@ -182,34 +147,27 @@ pub inline fn Phrases.put_entry(
   at = @put<48>(edit text, at, wording.middle)
   at = @put<32>(edit text, at, @figures[wording.seconds + figures.second])
 
-  (begins, ends) = (minute - (entry.peak - entry.begins), minute + (entry.ends - entry.peak))
-  if (begins >= 0) & (ends < @clocks.size) {
-    text.store_le64(at, @clocks[begins])
+  if year.on_same_day(date, entry.begins - entry.peak) is some(begins)
+      and year.on_same_day(date, entry.ends - entry.peak) is some(ends) {
+    text.store_le64(at, @clocks[begins.minute_of_day])
     text.store_le64(at + @clock_size, to)
-    text.store_le64(at + @clock_size + 4, @clocks[ends])
+    text.store_le64(at + @clock_size + 4, @clocks[ends.minute_of_day])
     at += 2 * @clock_size + 4
   } else {
-    at = @put_moment(edit text, at, year, entry.begins)
+    at = @put_moment(edit text, at, year.date(entry.begins))
     text.store_le64(at, to)
-    at = @put_moment(edit text, at + 4, year, entry.ends)
+    at = @put_moment(edit text, at + 4, year.date(entry.ends))
   }
 
   text.store_le64(at, line_end)
   at + 2
 }
 
-// Returns the index of a minute's day, and its minute of that day.
-inline fn Phrases.split(self, year: Year, minute: Minute) -> (Int, Int) {
-  days = (minute - year.start) / @clocks.size
-  (year.first_day + days, minute - year.start - days * @clocks.size)
-}
-
-inline fn Phrases.put_moment(self, edit text: [u8], start: Int, year: Year, moment: Minute) -> Int {
-  (days, minute) = @split(year, moment)
-  day = @days[days]
-  text.store_le64(start, day.number.bytes)
-  at = @put<32>(edit text, start + day.number.size, @months[day.month].name)
-  text.store_le64(at, @clocks[minute])
+inline fn Phrases.put_moment(self, edit text: [u8], start: Int, date: Date) -> Int {
+  day = @days[date.day]
+  text.store_le64(start, day.bytes)
+  at = @put<32>(edit text, start + day.size, @months[date.month].name)
+  text.store_le64(at, @clocks[date.minute_of_day])
   at + @clock_size
 }
 
