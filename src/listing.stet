@@ -2,9 +2,8 @@
 import sorted/numbers
 import ./calendar { Minute }
 import ./events { Event }
-import ./rows
-import ./sights { Figures, Viewer }
-import ./timing { Timings }
+import ./sights { Figures }
+import ./timing { Timing }
 import ./watch { Watch }
 
 // An event of the watch that has this index. Without figures, it's left to the plain writer.
@@ -16,7 +15,7 @@ pub data Entry {
   began_earlier: Bool = false,
   ends_later: Bool = false,
   figures: Figures? = none,
-}
+} where begins <= peak <= ends
 
 pub fn Entry.event(self, watches: [Watch]) -> Event {
   Event {
@@ -29,14 +28,8 @@ pub fn Entry.event(self, watches: [Watch]) -> Event {
   }
 }
 
-pub inline fn entry_at(which: Size, timed: Timings, viewer: Viewer, k: rows.Lane) -> Entry {
-  Entry {
-    watch: which,
-    begins: whole(timed.begins[k]),
-    peak: whole(timed.peaks[k]),
-    ends: whole(timed.ends[k]),
-    figures: viewer.figures(k),
-  }
+pub inline fn Entry.new(which: Size, timed: Timing, figures: Figures?) -> Entry {
+  Entry { watch: which, begins: timed.begins, peak: timed.peak, ends: timed.ends, figures }
 }
 
 // Sorts entries that peak from `first` to `last`, and keeps those that tie in order.
@@ -68,8 +61,4 @@ fn is_in_order(entries: [Entry]) -> Bool {
   }
 
   true
-}
-
-inline fn whole(minute: F64) -> Minute {
-  minute.to_int(0, calendar.max_minute) else panic("an event is within the timeline")
 }

@@ -10,7 +10,7 @@ import ./humps
 import ./rows { Count, Row }
 import ./series { Series }
 import ./timeline { Timeline }
-import ./timing { Timings }
+import ./timing { Timing, Timings }
 
 // What was found in a block of windows, and room to find it.
 pub type Passer {
@@ -38,6 +38,17 @@ pub simd fn Passer.lanes_with_events(self, count: Count) -> u64 {
 
 pub simd fn Passer.unknown_lanes(self, count: Count) -> u64 {
   masks.bitmask_x64(k => @is_sure[k] == 0) & (u64.max_value() >> (64 - count))
+}
+
+// Returns the minutes of the event in a lane that has one. If they don't fit that lane's window, it
+// returns none, and the window has to have the full search.
+pub inline fn Passer.timing(self, k: rows.Lane, times: Timeline, window: Window) -> Timing? {
+  // The event takes in no step from outside its window.
+  claim if result is some(timed) {
+    times.at(window.from - 1) < timed.begins and timed.ends < times.at(window.to)
+  }
+
+  @found.between(k, times.minute(window.from - 1), times.minute(window.to))
 }
 
 // Looks at a block of windows, and leaves `ahead` centered on them. The steps on each side of a

@@ -26,9 +26,9 @@ fn found_and_unknown(text: Str, times: Timeline) -> (Int, Int) {
           event.watched == watches[which]
             and times.minute(window.from - 1) < event.peak < times.minute(window.to)
         })
-        .map(event => (F64(event.begins), F64(event.peak), F64(event.ends)))
+        .map(event => Timing { begins: event.begins, peak: event.peak, ends: event.ends })
       if (passer.lanes_with_events(inner.size) >> k) & 1 == 1 {
-        expect listed == [(passer.found.begins[k], passer.found.peaks[k], passer.found.ends[k])]
+        expect listed.size == 1 and passer.timing(k, times, window) == listed[0]
         found += 1
       } else {
         expect listed.is_empty()

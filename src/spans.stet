@@ -153,10 +153,23 @@ fn Spans.add_events(
   for block in runs.chunks(rows.block_size) {
     tools.timer.sharpen(lookout, @times, block, edit tools.ahead)
     tools.viewer.look_at(lookout, tools.timer.found, block.size, tools.ahead)
-    for k in 0..block.size {
-      found.push(listing.entry_at(which, tools.timer.found, tools.viewer, k))
+    for k, run in block {
+      if tools.timer.timing(k, @times, run) is some(timed) {
+        found.push(Entry(which, timed, tools.viewer.figures(k)))
+      } else {
+        found.push(@timed_plainly(which, run))
+      }
     }
   }
+}
+
+fn Spans.timed_plainly(self, which: Size, run: Run) -> Entry {
+  claim result.watch == which and @times.takes_in(run, result.begins, result.ends)
+
+  watched = @watches[which]
+  Event { begins, peak, ends, began_earlier, ends_later, .. } =
+    events.sharpen(@seen, watched, Run { ..run, margin: @margin(watched, run.peak) }, @times)
+  Entry { watch: which, begins, peak, ends, began_earlier, ends_later }
 }
 
 // Takes the short cut through the windows for as long as it mostly works, and returns how many that
@@ -176,7 +189,13 @@ fn Tools.add_passes(
     @viewer.look_at(lookout, @passer.found, block.size, @ahead)
     var events = @passer.lanes_with_events(block.size), unknown = @passer.unknown_lanes(block.size)
     while events != 0 {
-      found.push(listing.entry_at(which, @passer.found, @viewer, masks.first_set_bit(events)))
+      k = masks.first_set_bit(events)
+      if @passer.timing(k, times, block[k]) is some(timed) {
+        found.push(Entry(which, timed, @viewer.figures(k)))
+      } else {
+        unknown |= u64(1) << k
+      }
+
       events = masks.clear_first_set_bit(events)
     }
 
@@ -226,13 +245,7 @@ fn Spans.find_crossings(self) -> List<Entry> {
     for run in joined.runs { runs.push((which, run)) }
   }
 
-  var crossings = parallel.map(runs, ((which, run)) => {
-    watched = @watches[which]
-    Event { begins, peak, ends, began_earlier, ends_later, .. } =
-      events.sharpen(@seen, watched, run, @times)
-    Entry { watch: which, begins, peak, ends, began_earlier, ends_later }
-  })
-
+  var crossings = parallel.map(runs, ((which, run)) => @timed_plainly(which, run))
   crossings.sort_by_int(crossing => @index_at(crossing.peak))
   crossings
 }

@@ -1,5 +1,6 @@
 // Times a block of runs to the minute, side by side. Each lane tries the minutes that
 // `events.sharpen` would, and makes the same decisions about them.
+import ./calendar { Minute }
 import ./forecast { Forecast, Lookout, Score }
 import ./scene { Scene }
 import ./rows { Count, Row }
@@ -12,6 +13,21 @@ pub data Timings {
   peaks: Row = rows.zeros,
   ends: Row = rows.zeros,
   strayed: F64 = 0.0,
+}
+
+// One event's minutes.
+pub data Timing { begins: Minute, peak: Minute, ends: Minute } where begins <= peak <= ends
+
+// Returns a lane's minutes, unless they're out of order or aren't strictly between the two given.
+//
+// The lanes are floats, and stay in bounds only if the forecasts are as good as they're said to be.
+// Everything leaves them through this test, so that the claims on events don't rest on that.
+pub inline fn Timings.between(self, k: rows.Lane, after: Minute, before: Minute) -> Timing? {
+  claim if result is some(timed) { after < timed.begins and timed.ends < before }
+
+  (begins, peak, ends) =
+    (@begins[k].to_int_clamped(), @peaks[k].to_int_clamped(), @ends[k].to_int_clamped())
+  if after < begins <= peak <= ends < before { Timing { begins, peak, ends } } else { none }
 }
 
 pub type Timer { pub readonly found: Timings = Timings {}, search: Search = Search {} }
@@ -61,6 +77,19 @@ pub simd fn Timer.sharpen(
 
   @search.climb(lookout, ahead, times.stride, @found.begins, @found.ends, count, edit @found.peaks)
   @found.strayed = climbed(times.stride)
+}
+
+// Returns the minutes that `sharpen` found for the run in a lane. If they don't fit that run, it
+// returns none, and the run has to be timed the plain way.
+pub inline fn Timer.timing(self, k: rows.Lane, times: Timeline, run: Run) -> Timing? {
+  claim if result is some(timed) { times.takes_in(run, timed.begins, timed.ends) }
+
+  timed = try @found.between(k, times.minute(run.first - 1), times.minute(run.last + 1))
+  if timed.begins <= times.minute(run.first) and times.minute(run.last) <= timed.ends {
+    timed
+  } else {
+    none
+  }
 }
 
 // Returns the farthest that a climb goes. Rounding each reach up adds under a minute to their sum.

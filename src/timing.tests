@@ -1,0 +1,44 @@
+import ./description
+import ./events
+import ./examples
+import ./plain_search
+import ./watch { Gauge }
+
+// A lane that strayed would be timed again the plain way, so only this test would notice.
+test "each lane has the minutes that the plain timing gives" (_seed: u64) {
+  text = examples.any_sky()
+  trace(text)
+  (seen, times) = (description.parse(text), examples.any_timeline(300))
+  watches = watch.all_in(seen)
+  var timer = Timer(), ahead = Forecast()
+  for which, all in plain_search.search(seen, watches, times) {
+    lookout = Lookout(seen, Gauge(seen), watches[which], times.first, times.last)
+    runs = all.filter(run => run.first > 0 and run.last + 1 < times.steps())
+    for block in runs.chunks(rows.block_size) {
+      timer.sharpen(lookout, times, block, edit ahead)
+      for k, run in block {
+        plain = events.sharpen(seen, watches[which], run, times)
+        expect timer.timing(k, times, run)
+          == Timing { begins: plain.begins, peak: plain.peak, ends: plain.ends }
+      }
+    }
+  }
+}
+
+fn fits(begins: F64, peak: F64, ends: F64) -> Bool {
+  var timer = Timer()
+  (timer.found.begins[0], timer.found.peaks[0], timer.found.ends[0]) = (begins, peak, ends)
+  times = Timeline { first: 0, last: 1000, stride: 60 }
+  timer.timing(0, times, Run { first: 2, last: 3, peak: 2, margin: 0.0 }) is not none
+}
+
+test fits {
+  61.0, 61.0, 239.0       => true
+  120.0, 180.0, 180.0     => true
+  60.0, 150.0, 239.0      => false
+  61.0, 150.0, 240.0      => false
+  121.0, 150.0, 180.0     => false
+  120.0, 150.0, 179.0     => false
+  120.0, 119.0, 180.0     => false
+  120.0, F64.nan(), 180.0 => false
+}
