@@ -36,32 +36,27 @@ pub fn Searcher.search(
   windows: [Window],
   edit ahead: Forecast,
 ) -> Track {
-  longest = (2.0 * lookout.reach / F64(times.stride)).to_int_clamped(1, max_piece)
-  @pieces.clear()
-  for window in windows {
-    var from = window.from
-    while window.to - from > longest {
-      size = (window.to - from) / (window.to - from).ceil_div(longest)
-      @pieces.push(Window { from, to: from + size })
-      from += size
-    }
+  claim keep_to(windows, result.runs)
 
-    @pieces.push(Window { from, to: window.to })
-  }
-
+  cut(windows, (2.0 * lookout.reach / F64(times.stride)).to_int_clamped(1, max_piece), edit @pieces)
   var found = Track(), worst_doubt = 0.0
   for first in 0..@pieces.size by block_size {
+    invariant keep_to(windows, found.runs)
+
     count = min(@pieces.size - first, block_size)
     doubt = @walk(lookout, times, first, count, edit ahead)
     worst_doubt = max(worst_doubt, doubt)
     for k in 0..count {
+      invariant keep_to(windows, found.runs)
+
       (piece, hits) = (@pieces[first + k], @hits[k])
       is_sure = @closest[k] > doubt
       if is_sure and hits == 0 { continue }
 
       // Adding the lowest bit of an unbroken stretch of bits clears them all.
       is_one_run = hits & (hits + (hits & (0 -% hits))) == 0
-      if is_sure and is_one_run and @best[k] - @second_best[k] > 2.0 * doubt {
+      is_in_piece = hits.bit_width() <= piece.to - piece.from
+      if is_sure and is_one_run and is_in_piece and @best[k] - @second_best[k] > 2.0 * doubt {
         add(edit found, lookout, times, worst_doubt, Run {
           first: piece.from + hits.trailing_zeros(),
           last: piece.from + hits.bit_width() - 1,
@@ -70,6 +65,8 @@ pub fn Searcher.search(
         })
       } else {
         for run in @search_exactly(lookout, times, piece).runs {
+          invariant keep_to(windows, found.runs)
+
           add(edit found, lookout, times, worst_doubt, Run {
             ..run,
             margin: lookout.true_score(run.margin),
@@ -80,6 +77,32 @@ pub fn Searcher.search(
   }
 
   found
+}
+
+// Each run is inside one window, as long as the windows don't touch.
+pub spec fn keep_to(windows: [Window], runs: [Run]) -> Bool {
+  not grid.are_apart(windows) or every run in runs { grid.have(windows, run.first, run.last) }
+}
+
+// Cuts the windows into pieces of about the same size, with `longest` steps at most.
+fn cut(windows: [Window], longest: Int, edit pieces: List<Window>) {
+  require longest >= 1
+
+  claim every piece in pieces {
+    piece.to - piece.from <= longest and grid.have(windows, piece.from, piece.to - 1)
+  }
+
+  pieces.clear()
+  for window in windows {
+    var from = window.from
+    while window.to - from > longest {
+      size = (window.to - from) / (window.to - from).ceil_div(longest)
+      pieces.push(Window { from, to: from + size })
+      from += size
+    }
+
+    pieces.push(Window { from, to: window.to })
+  }
 }
 
 inline fn add(edit found: Track, lookout: Lookout, times: Timeline, doubt: F64, run: Run) {
@@ -134,6 +157,8 @@ simd fn Searcher.walk(
 
 // Finds a piece's runs with the plain arithmetic.
 fn Searcher.search_exactly(edit self, lookout: Lookout, times: Timeline, piece: Window) -> Track {
+  claim every run in result.runs { piece.from <= run.first and run.last < piece.to }
+
   count = piece.to - piece.from
   rows.fill(edit @minutes, count, k => F64(times.minute(piece.from + k)))
   @stage.look_at(lookout.seen, lookout.watched, @minutes, count)

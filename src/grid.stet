@@ -6,6 +6,18 @@ import ./timeline { Timeline }
 // The steps `from..to`.
 pub data Window { from: Size, to: Size } where from < to
 
+// The windows are in order, and no two overlap or touch.
+pub spec fn are_apart(windows: [Window]) -> Bool {
+  every j in 0..windows.size {
+    every i in 0..j { windows[i].to < windows[j].from }
+  }
+}
+
+// One of the windows has all of the steps from `first` to `last`.
+pub spec fn have(windows: [Window], first: Int, last: Int) -> Bool {
+  any window in windows { window.from <= first and last < window.to }
+}
+
 // Adds steps that don't begin before the last window does, and joins them to it if they touch.
 pub inline fn add_window(edit windows: List<Window>, from: Size, to: Size) {
   if edit windows.last() is some(last) and last.to >= from {
