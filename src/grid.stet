@@ -27,6 +27,24 @@ pub inline fn add_window(edit windows: List<Window>, from: Size, to: Size) {
   }
 }
 
+// Returns the parts of the windows that are inside `room`.
+pub fn clipped(windows: [Window], room: Window) -> List<Window> {
+  claim are_apart(result)
+  claim every window in result { room.from <= window.from and window.to <= room.to }
+
+  var parts = List<Window>()
+  parts.reserve(windows.size)
+  for window in windows {
+    invariant are_apart(parts)
+    invariant every part in parts { room.from <= part.from and part.to <= room.to }
+
+    (from, to) = (max(window.from, room.from), min(window.to, room.to))
+    if from < to { add_window(edit parts, from, to) }
+  }
+
+  parts
+}
+
 // The steps from one date of a grid to the next. An F32 can tell each from the next, as a part of
 // the gap.
 pub type Gap = Int where 1 <= it <= max_gap

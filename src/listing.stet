@@ -2,7 +2,10 @@
 import sorted/numbers
 import ./calendar { Minute }
 import ./events { Event }
+import ./grid { Window }
 import ./sights { Figures }
+import ./sky { Sky }
+import ./timeline { Run, Timeline }
 import ./timing { Timing }
 import ./watch { Watch }
 
@@ -30,6 +33,16 @@ pub fn Entry.event(self, watches: [Watch]) -> Event {
 
 pub inline fn Entry.new(which: Size, timed: Timing, figures: Figures?) -> Entry {
   Entry { watch: which, begins: timed.begins, peak: timed.peak, ends: timed.ends, figures }
+}
+
+// Times a run with the plain arithmetic, whatever its `margin` holds. `which` is the watch's index.
+pub fn timed_plainly(seen: Sky, watched: Watch, which: Size, run: Run, times: Timeline) -> Entry {
+  claim result.watch == which and times.takes_in(run, result.begins, result.ends)
+
+  margin = watch.margin_at(seen, watched, times.minute(run.peak))
+  Event { begins, peak, ends, began_earlier, ends_later, .. } =
+    events.sharpen(seen, watched, Run { ..run, margin }, times)
+  Entry { watch: which, begins, peak, ends, began_earlier, ends_later }
 }
 
 // Sorts entries that peak from `first` to `last`, and keeps those that tie in order.
@@ -61,4 +74,38 @@ fn is_in_order(entries: [Entry]) -> Bool {
   }
 
   true
+}
+
+// What the claims on entries mean.
+
+// Two entries for one watch never overlap or touch. So no event is there twice, or in pieces.
+pub spec fn are_apart(entries: [Entry]) -> Bool {
+  every j in 0..entries.size {
+    every i in 0..j { entries[i].is_apart_from(entries[j]) }
+  }
+}
+
+pub spec fn Entry.is_apart_from(self, other: Entry) -> Bool {
+  @watch != other.watch or @ends + 1 < other.begins or other.ends + 1 < @begins
+}
+
+// It's strictly between the steps on each side of the window.
+pub spec fn Entry.is_inside(self, times: Timeline, window: Window) -> Bool {
+  times.at(window.from - 1) < @begins and @ends < times.at(window.to)
+}
+
+pub spec fn Entry.is_in_one_of(self, times: Timeline, windows: [Window]) -> Bool {
+  any window in windows { @is_inside(times, window) }
+}
+
+// It doesn't reach the window, or the steps on each side of it.
+pub spec fn Entry.is_clear_of(self, times: Timeline, window: Window) -> Bool {
+  @ends < times.at(window.from - 1) or times.at(window.to) < @begins
+}
+
+// There's an entry for each run, which has that run's steps and no others.
+pub spec fn are_timed_from(times: Timeline, which: Size, runs: [Run], entries: [Entry]) -> Bool {
+  entries.size == runs.size and every i, entry in entries {
+    entry.watch == which and times.takes_in(runs[i], entry.begins, entry.ends)
+  }
 }

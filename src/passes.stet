@@ -40,14 +40,15 @@ pub simd fn Passer.unknown_lanes(self, count: Count) -> u64 {
   masks.bitmask_x64(k => @is_sure[k] == 0) & (u64.max_value() >> (64 - count))
 }
 
-// Returns the minutes of the event in a lane that has one. If they don't fit that lane's window, it
-// returns none, and the window has to have the full search.
+// Returns the minutes of a lane's event. It returns none if the lane has no event that it's sure
+// of, or if the minutes don't fit that lane's window, which then has to have the full search.
 pub inline fn Passer.timing(self, k: rows.Lane, times: Timeline, window: Window) -> Timing? {
   // The event takes in no step from outside its window.
   claim if result is some(timed) {
     times.at(window.from - 1) < timed.begins and timed.ends < times.at(window.to)
   }
 
+  if (@is_sure[k] & @is_event[k]) == 0 { return none }
   @found.between(k, times.minute(window.from - 1), times.minute(window.to))
 }
 

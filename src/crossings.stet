@@ -1,0 +1,65 @@
+// One watch's events that are under way at a seam between two spans.
+import ./grid { Window }
+import ./listing { Entry }
+import ./sky { Sky }
+import ./timeline { Run, Timeline }
+import ./track { Track }
+import ./watch { Watch }
+
+pub type Crossings {
+  pub readonly watch: Size,
+  pub readonly times: Timeline,
+  runs: List<Run>,
+  pub readonly entries: List<Entry>,
+}
+  claim track.are_apart(@runs) and listing.are_timed_from(@times, @watch, @runs, @entries)
+  claim listing.are_apart(@entries)
+
+pub fn Crossings.new(
+  seen: Sky,
+  watches: [Watch],
+  which: Size,
+  found: Track,
+  times: Timeline,
+) -> Crossings {
+  claim result.watch == which and result.times == times
+
+  entries = found.runs.map(run => listing.timed_plainly(seen, watches[which], which, run, times))
+  Crossings { watch: which, times, runs: found.runs, entries }
+}
+
+// Returns those that peak in the minutes `start..end`.
+pub fn Crossings.peaking_in(self, start: Int, end: Int) -> [Entry] {
+  require start <= end
+
+  claim listing.are_apart(result)
+  claim every entry in result { @entries.has(entry) and start <= entry.peak < end }
+  claim every entry in @entries {
+    if start <= entry.peak < end { result.has(entry) }
+  }
+
+  prove every j in 0..@entries.size {
+    every i in 0..j { @entries[i].peak < @entries[j].peak }
+  }
+
+  @entries[
+    @entries.partition_point(entry => entry.peak < start)..@entries.partition_point(
+      entry => entry.peak < end
+    )
+  ]
+}
+
+// Returns the steps between two seams that are neither in a crossing nor beside one. Any other
+// event of the span is among them.
+pub fn Crossings.room_between(self, seam: Size, next_seam: Size) -> Window? {
+  claim if result is some(room) {
+    seam < room.from
+      and room.to <= next_seam
+      and every entry in @entries { entry.is_clear_of(@times, room) }
+  }
+
+  next = @runs.partition_point(run => run.first <= seam)
+  from = if @runs.get(next - 1) is some(run) { max(run.last + 2, seam + 1) } else { seam + 1 }
+  to = if @runs.get(next) is some(run) { min(run.first - 1, next_seam) } else { next_seam }
+  if from < to { Window { from, to } } else { none }
+}
