@@ -48,6 +48,7 @@ pub fn timed_plainly(seen: Sky, watched: Watch, which: Size, run: Run, times: Ti
 // Sorts entries that peak from `first` to `last`, and keeps those that tie in order.
 pub fn by_peak(take entries: List<Entry>, first: Minute, last: Minute) -> List<Entry> {
   claim every i in 1..result.size { result[i - 1].peak <= result[i].peak }
+  claim is_permutation(result, old entries)
 
   quickly = by_packed_peak(entries, first, last)
   if take quickly is some(sorted) and is_in_order(sorted) { return sorted }
@@ -57,11 +58,39 @@ pub fn by_peak(take entries: List<Entry>, first: Minute, last: Minute) -> List<E
 
 // Where a peak and a position fit in one number, sorting those numbers is several times quicker.
 fn by_packed_peak(entries: [Entry], first: Minute, last: Minute) -> List<Entry>? {
+  claim if result is some(sorted) { is_permutation(sorted, entries) }
+
   bits = u64(entries.size).bit_width()
   if u64(last - first).bit_width() + bits > 62 { return none }
   var keys = List.filled_by(entries.size, i => ((entries[i].peak - first) << bits) + i)
+  prove every i, key in keys { key & ((1 << bits) - 1) == i } by {
+    low_bits(entries[i].peak - first, bits, i)
+  }
+
+  spec unsorted = keys
   numbers.sort_ints(edit keys)
-  keys.map(key => entries[key & ((1 << bits) - 1)])
+  sorted = keys.map(key => entries[key & ((1 << bits) - 1)])
+  proof same_order_of(keys, unsorted, sorted, entries, (1 << bits) - 1)
+  sorted
+}
+
+proof fn same_order_of(keys: [Int], unsorted: [Int], sorted: [Entry], entries: [Entry], mask: Int) {
+  require is_permutation(keys, unsorted), sorted.size == keys.size, entries.size == unsorted.size
+  require every i, key in unsorted { key & mask == i }
+  require every i, key in keys { entries.get(key & mask) == sorted[i] }
+
+  claim is_permutation(sorted, entries)
+
+  if entries.size == 0 { return }
+  permutation_map(keys, unsorted, key => entries.get(key & mask) else entries[0])
+  prove identical(keys.map(key => entries.get(key & mask) else entries[0]), sorted)
+  prove identical(unsorted.map(key => entries.get(key & mask) else entries[0]), entries)
+}
+
+proof fn low_bits(high: Int, bits: Int, low: Int) {
+  require 0 <= bits <= 62, 0 <= low < 1 << bits
+
+  claim ((high << bits) + low) & ((1 << bits) - 1) == low
 }
 
 fn is_in_order(entries: [Entry]) -> Bool {

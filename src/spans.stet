@@ -42,13 +42,7 @@ pub fn best_size(seen: Sky, watches: [Watch], times: Timeline) -> SpanSize {
 pub fn find(seen: Sky, watches: [Watch], times: Timeline, size: SpanSize) -> List<Event> {
   tested claim same as events.find
 
-  cut = Spans(seen, watches, times, size)
-  var found = List<Event>()
-  for index in 0..cut.count() {
-    found.append(cut.entries(index).map(entry => entry.event(watches)))
-  }
-
-  found
+  Spans(seen, watches, times, size).all_entries().map(entry => entry.event(watches))
 }
 
 pub type Spans {
@@ -60,8 +54,11 @@ pub type Spans {
   sifter: Sieve,
   crossings: List<Crossings> = [],  // those of each watch
 }
+  claim every which, crossed in @crossings { crossed.watch == which and crossed.times == @times }
 
 pub fn Spans.new(seen: Sky, watches: [Watch], times: Timeline, size: SpanSize) -> Spans {
+  claim result.times == times and result.crossings.size == watches.size
+
   var cut = Spans {
     seen,
     watches,
@@ -82,26 +79,106 @@ fn Spans.seam(self, index: Size) -> Size { min(index * @size, @times.steps() - 1
 
 // Returns a span's first minute. The span after the last would begin just after the timeline.
 fn Spans.start(self, index: Size) -> Int {
+  claim result == @start_of(index)
+
   if index < @count() { @times.minute(@seam(index)) } else { @times.last + 1 }
+}
+
+// Returns each span's entries in turn, which is the order that the command prints them in.
+fn Spans.all_entries(self) -> List<Entry> {
+  // The whole almanac is in order, and has each event once, across all of the seams.
+  claim every i in 1..result.size { result[i - 1].peak <= result[i].peak }
+  claim listing.are_apart(result)
+
+  var found = List<Entry>()
+  for index in 0..@count() {
+    invariant every i in 1..found.size { found[i - 1].peak <= found[i].peak }
+    invariant listing.are_apart(found)
+    invariant every entry in found {
+      any earlier in 0..index { @may_list(earlier, entry) }
+    }
+
+    next = @entries(index)
+    prove every earlier in 0..index {
+      every entry in found {
+        every other in next {
+          if @may_list(earlier, entry) { entry.peak < other.peak and entry.is_apart_from(other) }
+        }
+      }
+    } by {
+      later_spans_list_later_events(self, earlier, entry, index, other)
+    }
+
+    found.append(next)
+  }
+
+  found
 }
 
 // Returns the events that peak in a span, in the order of their peaks and then of their watches.
 pub fn Spans.entries(self, index: Size) -> List<Entry> {
+  require index < @count()
+
   claim every i in 1..result.size { result[i - 1].peak <= result[i].peak }
+  claim listing.are_apart(result)
+  claim every entry in result { @may_list(index, entry) }
 
   all_windows = @windows(index, @sifter)
   (start, end) = (@start(index), @start(index + 1))
   var found = List<Entry>(), tools = Finder()
   found.reserve(all_windows.sum(windows => windows.size))
   for which, crossed in @crossings {
+    invariant listing.are_apart(found)
+    invariant every entry in found { entry.watch < which and @may_list(index, entry) }
+
     found.extend(crossed.peaking_in(start, end))
+    prove listing.are_apart(found)
+    prove every entry in found { entry.watch <= which and @may_list(index, entry) }
     if all_windows[which].is_empty() { continue }
     room = crossed.room_between(@seam(index), @seam(index + 1)) else continue
     windows = grid.clipped(all_windows[which], room)
-    found.extend(tools.entries(@lookout(index, @watches[which]), @times, which, windows))
+    inner = tools.entries(@lookout(index, @watches[which]), @times, which, windows)
+    prove every entry in inner { entry.is_inside(@times, room) }
+    prove every entry in inner { start < entry.begins and entry.ends < end }
+    prove every entry in inner {
+      every crossing in crossed.entries { entry.is_apart_from(crossing) }
+    }
+
+    found.extend(inner)
   }
 
   listing.by_peak(found, start, end - 1)
+}
+
+// The entry peaks in the span. It's one of its watch's crossings, or else it's apart from all of
+// those and has no minute outside the span.
+spec fn Spans.may_list(self, index: Size, entry: Entry) -> Bool {
+  entry.watch < @crossings.size
+    and @start_of(index) <= entry.peak < @start_of(index + 1)
+    and (@crossings[entry.watch].entries.has(entry)
+      or (@start_of(index) < entry.begins
+        and entry.ends < @start_of(index + 1)
+        and every crossing in @crossings[entry.watch].entries { entry.is_apart_from(crossing) }))
+}
+
+spec fn Spans.start_of(self, index: Int) -> Int {
+  opaque
+  if index < @count() { @times.at(min(index * @size, @times.steps() - 1)) } else { @times.last + 1 }
+}
+
+// Whatever one span lists peaks before whatever a later one does, and isn't the same event.
+proof fn later_spans_list_later_events(
+  cut: Spans,
+  index: Size,
+  entry: Entry,
+  later: Size,
+  other: Entry,
+) {
+  require index < later, cut.may_list(index, entry), cut.may_list(later, other)
+
+  claim entry.peak < other.peak and entry.is_apart_from(other)
+
+  prove cut.start_of(index + 1) <= cut.start_of(later)
 }
 
 // Returns each watch's windows among the steps that are strictly between a span's seam and the
@@ -124,6 +201,9 @@ fn Spans.margin(self, watched: Watch, step: Size) -> F64 {
 }
 
 fn Spans.find_crossings(self) -> List<Crossings> {
+  claim result.size == @watches.size
+  claim every which, crossed in result { crossed.watch == which and crossed.times == @times }
+
   under_way = parallel.filled_by(@count(), index => @under_way_at(@seam(index)))
   parts = parallel.filled_by(@count(), index => {
     @parts_of_crossings(index, under_way[index], under_way[min(index + 1, @count() - 1)])
