@@ -9,11 +9,11 @@ import ./almanac
 import ./calendar { Year }
 import ./description
 import ./events
-import ./pages { Page, Press }
+import ./pages
 import ./sky { Sky }
-import ./spans { Spans }
+import ./spans
 import ./timeline { Stride, Timeline }
-import ./watch { Topic, Watch }
+import ./watch { Topic }
 
 // Writes an almanac of eclipses, conjunctions and double full moons for the solar system in FILE.
 data Options {
@@ -50,24 +50,6 @@ fn refuse(exit_code: u8, message: Str) -> u8 {
 
 fn print(text: [u8]) { io.with_stdout(add => add(text)) }
 
-// Each core takes a span of time and finds its events. They're written as soon as those before them
-// have been, so only a few spans' events are ever in memory.
-fn print_by_spans(seen: Sky, watches: [Watch], times: Timeline, only: Topic?) {
-  size = spans.best_size(seen, watches, times)
-  if size >= times.steps() { cores.at_most(1) }  // starting threads would take longer than the work
-  cut = Spans(seen, watches, times, size)
-  press = Press(seen, watches)
-  last_page = cores.fold(
-    List.filled_by(cut.count(), index => index),
-    :in_order,
-    Page(almanac.preface(seen, times, only)),
-    index => cut.entries(index),
-    (edit page, take entries) => press.write(edit page, entries, print),
-  )
-
-  last_page.finish(print)
-}
-
 fn main() -> u8 {
   options = cli.read<Options>("almanac") catch e { return cli.report(e) }
   source = io.reader_or_stdin(options.file.path()).read_all() catch e { return refuse(2, "{e}") }
@@ -88,7 +70,11 @@ fn main() -> u8 {
       found = events.find(seen, watches, times)
       io.with_stdout(add => almanac.write(seen, times, options.only, found, add))
     } else {
-      print_by_spans(seen, watches, times, options.only)
+      size = spans.best_size(seen, watches, times)
+
+      // starting threads would take longer than the work
+      if size >= times.steps() { cores.at_most(1) }
+      pages.print_almanac(seen, watches, times, options.only, size, print)
     }
   } catch e {
     return refuse(3, "the output is incomplete: {e}")

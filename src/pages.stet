@@ -1,29 +1,54 @@
 // The almanac's entries, written a page at a time. There's only ever one page, which is small
 // enough to stay in the processor's cache.
+import cores
 import ./almanac { Writer }
 import ./daybook { Daybook }
 import ./phrases { Digits, Phrases }
 import ./sky { Sky }
-import ./spans
-import ./watch { Watch }
+import ./spans { SpanSize, Spans }
+import ./timeline { Timeline }
+import ./watch { Topic, Watch }
 import ./listing { Entry }
 
 const page_size = 64 * 1024
 
+// Each core takes a span of time and finds its events. They're written as soon as those before them
+// have been, so only a few spans' events are ever in memory.
+pub fn print_almanac<E: Copy>(
+  seen: Sky,
+  watches: [Watch],
+  times: Timeline,
+  only: Topic?,
+  size: SpanSize,
+  print: concurrent fn([u8]) fails E,
+) {
+  cut = Spans(seen, watches, times, size)
+  press = Press(seen, watches)
+  last_page = cores.fold(
+    List.filled_by(cut.count(), index => index),
+    :in_order,
+    Page(almanac.preface(seen, times, only)),
+    index => cut.entries(index),
+    (edit page, take entries) => press.write(edit page, entries, print),
+  )
+
+  last_page.finish(print)
+}
+
 // What's being written, and how far it's got.
-pub type Page {
+type Page {
   text: List<u8> = [],  // the first `filled` bytes haven't been printed yet
   filled: Size = 0,
   year: Int = 0,  // the last that was given a heading
   events: Size = 0,
 }
 
-pub fn Page.new(preface: Str) -> Page { Page { text: preface.bytes, filled: preface.size } }
+fn Page.new(preface: Str) -> Page { Page { text: preface.bytes, filled: preface.size } }
 
-pub type Press { seen: read Sky, watches: [Watch], writer: Writer, words: Phrases, dates: Daybook }
+type Press { seen: read Sky, watches: [Watch], writer: Writer, words: Phrases, dates: Daybook }
   claim @dates.local == @seen.calendar
 
-pub fn Press.new(seen: Sky, watches: [Watch]) -> Press {
+fn Press.new(seen: Sky, watches: [Watch]) -> Press {
   writer = Writer(seen)
   Press {
     seen,
@@ -36,7 +61,7 @@ pub fn Press.new(seen: Sky, watches: [Watch]) -> Press {
 
 // Adds entries that are in the order of their peaks, and passes each page to `print` once it's
 // full.
-pub fn Press.write<E>(self, edit page: Page, entries: [Entry], print: fn([u8]) fails E) {
+fn Press.write<E>(self, edit page: Page, entries: [Entry], print: fn([u8]) fails E) {
   var done: Size = 0
   while done < entries.size {
     done += @fill(edit page, entries[done..])
@@ -51,7 +76,7 @@ pub fn Press.write<E>(self, edit page: Page, entries: [Entry], print: fn([u8]) f
 }
 
 // Prints the last page, and the count of events.
-pub fn Page.finish<E>(take self, print: fn([u8]) fails E) {
+fn Page.finish<E>(take self, print: fn([u8]) fails E) {
   @put(almanac.closing(@events))
   print(@text[..@filled])
 }

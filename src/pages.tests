@@ -1,22 +1,30 @@
 import sim
 import ./description
 import ./examples { circles }
-import ./spans { Spans }
-import ./timeline { Timeline }
 import ./watch
 import ./events
 
-// Returns the almanac that the pages make, once it's the same as the plain one.
-fn agreed_almanac(text: Str, times: Timeline, size: spans.SpanSize) -> Text {
+port Paper {
+  print(piece: [u8])
+  printed() -> List<u8>
+}
+
+shared type FakePaper { text: List<u8> = [] }
+
+FakePaper is Paper {
+  fn print(edit self, piece: [u8]) { @text.extend(piece) }
+  fn printed(self) -> List<u8> { @text }
+}
+
+// Returns the almanac that the command prints, once it's the same as the plain one.
+fn agreed_almanac(text: Str, times: Timeline, size: SpanSize) -> Text {
   seen = description.parse(text)
   watches = watch.all_in(seen)
-  (cut, press) = (Spans(seen, watches, times, size), Press(seen, watches))
-  var page = Page(almanac.preface(seen, times, none)), paged = List<u8>()
-  for index in 0..cut.count() {
-    press.write(edit page, cut.entries(index), piece => paged.extend(piece))
+  var paged = List<u8>()
+  with Paper = FakePaper {} {
+    print_almanac(seen, watches, times, none, size, piece => Paper.print(piece))
+    paged = Paper.printed()
   }
-
-  page.finish(piece => paged.extend(piece))
 
   var plain = List<u8>()
   almanac.write(seen, times, none, events.find(seen, watches, times), piece => plain.extend(piece))
@@ -58,4 +66,11 @@ test "an almanac that takes several pages is whole" {
   text = circles.replace("Luna", "Luna".repeat(each(600, 20_000)))
   times = Timeline { first: 0, last: 400 * 1440, stride: 240 }
   expect agreed_almanac(text.replace("27.69", "7.69"), times, 500).size > page_size
+}
+
+test "spans are printed in order, whichever core finishes first" {
+  times = Timeline { first: 0, last: 80 * 1440 - 1, stride: 240 }
+  simulate(only: [], () => {
+    expect agreed_almanac(circles, times, 60).ends_with("\n6 events.\n")
+  })
 }

@@ -38,7 +38,8 @@ pub fn best_size(seen: Sky, watches: [Watch], times: Timeline) -> SpanSize {
   (F64(passes) / passes_per_step).to_int_clamped(1, max(times.steps().ceil_div(16), worth_a_core))
 }
 
-// Returns the events of all the spans, which is what the command prints a span at a time.
+// Returns the events of all the spans, for tests. The command prints the same `entries` a span at a
+// time, in `pages.print_almanac`, whose tests compare its bytes with the plain almanac's.
 pub fn find(seen: Sky, watches: [Watch], times: Timeline, size: SpanSize) -> List<Event> {
   tested claim same as events.find
 
