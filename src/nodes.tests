@@ -1,6 +1,7 @@
 import sim
 import ./description
 import ./examples { circles, moon }
+import ./orbit
 import ./plain_search
 
 test "two moons only meet in the windows, which are a small part of the time" (_seed: u64) {
@@ -35,4 +36,22 @@ test "two moons only meet in the windows, which are a small part of the time" (_
 test "moons in one plane have no nodes" {
   seen = description.parse(circles + moon("Mene", "Earth", 2e5, 9.0))
   expect Nodes.of(seen.bodies[1].orbit, seen.bodies[2].orbit, 0.01, 60) is none
+}
+
+test "a moon's passes take in the steps that only rounding puts on the arc" {
+  path = Orbit(orbit.Elements { distance: 1.0, period: 1000.7 }, 0)
+  near = Arc { start: 0.3, length: 0.1 }
+
+  // This late, a mean anomaly is rounded to about a step's worth.
+  first = 5e15 + each(0.0, 123.0, 777.0)
+  passes = Passes(path, near, first, 1.0, 20_000)
+  for step in 0..20_000 {
+    turns = path.turns_at(first + F64(step))
+    if near.start <= turns - turns.floor() <= near.start + near.length {
+      pass = ((F64(step) - passes.first_arrival) * passes.rate).floor()
+      expect pass >= 0.0 and F64(step) <= passes.arrival(pass) + passes.stay
+    }
+  }
+
+  expect not passes.is_vague()
 }

@@ -33,3 +33,9 @@ test "the limit on the error is nearly met at periapsis, and holds all around th
     expect share_of_allowance(seen, 1, first, 2000, offset) <= 1.0
   }
 }
+
+test "a series is as accurate as it's said to be when the date's rounding is most of the error" {
+  seen = description.parse(examples.circles + "eccentricity {each(0.0, 0.6)}")
+  first = each(1_000_000_000_000, 5_000_000_000_000_000)
+  expect 0.01 < share_of_allowance(seen, 1, first, 1999, 3) <= 1.0
+}

@@ -30,3 +30,15 @@ test "nearly all of the sample's steps are ruled out" {
   expect steps_left(examples.sample(), Timeline { first: 0, last: 8000 * 60, stride: 60 })
     < 33 * 8000 / 50
 }
+
+// The moons are slow enough for dials and nodes, and their mean anomalies are rounded to a few
+// steps.
+test "no step is ruled out at dates so late that rounding moves the events" {
+  text = examples.circles
+      .replace("27.69", "0.69")
+      .replace("home Earth", "home Earth\nconjunction 0.5")
+    + examples.moon("Mene", "Earth", 2e5, 0.37, "inclination {each(0, 40)}")
+    + examples.planet("Mars", 2.0, 900.0)
+  first = each(3_000_000_000_000_000, 5_900_000_000_000_000)
+  expect steps_left(text, Timeline { first, last: first + 10_000, stride: 1 }) < 8 * 10_000 / 2
+}

@@ -2,6 +2,7 @@ import sim
 import ./calendar
 import ./description
 import ./examples
+import ./sky { Sky }
 import ./timeline { Timeline }
 
 test "the rough sine and cosine are as close as they're said to be" {
@@ -13,15 +14,9 @@ test "the rough sine and cosine are as close as they're said to be" {
   }
 }
 
-test "a body stays within its slack" (_seed: u64) {
-  seen = description.parse(examples.any_sky())
-  body = Sim.below(seen.bodies.size)
-  times = Timeline {
-    first: examples.any_timeline(1).first,
-    last: calendar.max_minute,
-    stride: 1 << Sim.below(13),
-  }
-
+// Returns the greatest slack, once the body has kept within it at every step.
+fn greatest_slack(seen: Sky, body: Size, first: Int, stride: Int) -> F32 {
+  times = Timeline { first, last: calendar.max_minute, stride }
   var dates = Grid(), done = grid.Progress {}
   expect dates.lay_out(times, 8, [grid.Window { from: 0, to: 320 }], edit done)
   var easel = Easel(), course = Course {}, drawn = Sketch {}
@@ -33,5 +28,36 @@ test "a body stays within its slack" (_seed: u64) {
     sketched = from.moved(drawn.directions.at(k + 1).minus(from), part)
     error = Point.of(seen.position(body, times.minute(moment)).direction()).minus(sketched)
     expect error.dot(error).sqrt() <= drawn.slack[k]
+  }
+
+  drawn.slack[..40].max() else panic("there are 40")
+}
+
+test "a body stays within its slack" (_seed: u64) {
+  seen = description.parse(examples.any_sky())
+  _ = greatest_slack(
+    seen,
+    Sim.below(seen.bodies.size),
+    examples.any_timeline(1).first,
+    1 << Sim.below(13),
+  )
+}
+
+test "a body stays within its slack when the date's rounding is most of the error" {
+  for days in ["1.39", "3.69"] {
+    seen = description.parse(examples.circles.replace("27.69", days))
+    expect greatest_slack(seen, 1, 5_000_000_000_000_000, 1) < 0.1
+  }
+}
+
+test "a body stays within its slack when it barely moves, so only the sketch's own errors count" {
+  for e in [0.0, 0.5, 0.9, 0.99] {
+    for phase in [0.01, 0.3, 3.0, 40.0, 170.0] {
+      comet = examples.planet("Comet", 200.0, 1e9, "eccentricity {e}\nphase {phase}")
+      slack = greatest_slack(description.parse(examples.circles + comet), 1, 0, 1)
+
+      // Beside the most elongated orbit's closest approach, a sketch may rightly give up.
+      expect slack < 0.1 or e == 0.99
+    }
   }
 }
