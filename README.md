@@ -70,7 +70,8 @@ indentation doesn't matter, and `#` starts a comment. Names may have spaces.
 The almanac is what you'd get by checking every step, as `--plain` does, but most of that work can
 be ruled out or done more cheaply:
 1. The timeline is cut into spans, which the cores share. Each span's events are written as soon as
-   those before them have been (src/spans.stet, src/pages.stet).
+   those before them have been (src/spans.stet, src/pages.stet). The few that cross from one span to
+   the next are found first, and each span searches only between them (src/crossings.stet).
 2. A rough sketch of the sky, every week or so, rules out the steps at which two bodies can't be in
    line (src/sieve.stet).
 3. Near the steps that are left, one solution of Kepler's equation gives a Taylor series for the
@@ -94,21 +95,43 @@ The shortcuts help little or not at all if the step is longer than the orbits, i
 together forever, or if a planet is in the very same place as the home world.
 
 ## What's proved, checked and tested
-**Proved:**
-- With `--plain`, each minute is turned into a date that exists in your calendar, and that counts
-  back to that very minute. Otherwise most dates come from a table of the year's days, which is only
-  tested against that. So are reading the calendar and printing the date.
-- The steps include the first and last minutes, and are never more than a step apart.
-- For any one thing that's watched for, such as one pair's conjunction, the stretches of time that
-  one search of a span gathers never overlap or touch. With `--plain`, timing a stretch to the minute
-  never takes in a step from outside it. That the fast search lists each event once, across its
-  spans and shortcuts, is only tested, and so is that each pair is watched only once.
-- Each span's events are put in the order of their heights, and so are all of `--plain`'s. That one
-  span's come before the next one's is only tested.
+Whether something is "happening" at a minute is what the program's own geometry says. That this
+matches the sky is only tested.
 
-**Checked on every call:** the solvers test each solution against the tolerance, using their own
-sine, and the program stops rather than use one that fails. The sketch's aren't held to it, since
-they only rule dates out. An orbit can't be built with an eccentricity over 0.99.
+**Proved for every run:**
+- Each date that's worked out for an entry exists in your calendar, and counts back to that very
+  minute. Reading the calendar and turning the date into text are only tested.
+- The steps include the first and last minutes, and anything that lasts a whole step has one in it.
+- Each moon's eclipses and each pair of bodies are watched exactly once, if they can be listed at
+  all and `--only` allows them.
+- The vector solver gives the same bits as the one-date solver, wherever both give an answer. The
+  quicker one that forecasts use isn't meant to.
+
+**Proved with `--plain`:**
+- Whatever is happening at a step is in exactly one event, and every event has such a step.
+- An event is happening at its beginning, height and end. It isn't in the minute before or after,
+  unless it says that the almanac cuts it off. If it rises to one top and then falls, its height is
+  that very minute.
+- The events are in the order of their heights.
+
+**Proved for an ordinary run:**
+- No event is listed twice: two entries for the same thing never overlap or touch, whichever spans,
+  seams and shortcuts they come from.
+- Taken span after span, the entries are in the order of their heights, and sorting loses none. That
+  the cores' spans are printed in that order, each entry once, is only tested.
+- An event's beginning, height and end are in that order, and it takes in no step from outside the
+  run or window that it was found in. A shortcut's minutes are tested for that, and any that fail are
+  worked out again a slower way.
+
+None of that says that an ordinary run finds every event, or the right minutes. That's tested, below.
+
+**Checked on every call,** so that the program stops rather than go on:
+- All three solvers test each solution against the tolerance, using their own sine. It's proved that
+  they return none that fails, and that one which passes meets the tolerance by the true sine too, if
+  its angle is in their sine's range and that sine is as accurate as it's tested to be. The sketch's
+  solutions aren't held to it, since they only rule dates out.
+- The fast search's runs are gathered in order, which the proof that no event is listed twice needs.
+- An orbit can't be built with an eccentricity over 0.99.
 
 **Only tested:**
 - The polynomials are within 2e-15 of the true sine and cosine, and Newton's method converges for
