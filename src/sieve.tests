@@ -42,3 +42,16 @@ test "no step is ruled out at dates so late that rounding moves the events" {
   first = each(3_000_000_000_000_000, 5_900_000_000_000_000)
   expect steps_left(text, Timeline { first, last: first + 10_000, stride: 1 }) < 8 * 10_000 / 2
 }
+
+test "no minute is ruled out where a moon with a dial passes a target that changes its pace" {
+  text = examples.circles
+      .replace("27.69", "1.69")
+      .replace("home Earth", "home Earth\nconjunction 0.5")
+    + examples.planet(
+      "Mars",
+      20.0,
+      each(60.0, 150.0),
+      "eccentricity {each(0.3, 0.6)}\nphase {each(0, 340)}",
+    )
+  expect steps_left(text, Timeline { first: 0, last: 12_000, stride: 1 }) < 3 * 12_000 / 10
+}

@@ -37,3 +37,14 @@ test "a depth that the error could change is left to the plain writer" {
   found = Depths { all_in: -5.0, outside: -0.5, umbra_radius: 9.0 }
   expect (position_of(found, 0.4), position_of(found, 0.6)) == (1.0, -1.0)
 }
+
+test "a figure that a forecast's error could change is left to the plain writer" {
+  seen = description.parse(circles + "phase 0.253\n" + examples.planet("Mars", 2.0, 900.0))
+  lookout = Lookout(seen, Gauge(seen), :conjunction(1, 2), 0, 1000)
+  var viewer = Viewer()
+  viewer.stage.look_at(seen, lookout.watched, rows.zeros, 1)
+  viewer.measure(lookout, 0.001.to_radians(), 1)
+  expect viewer.figures(0) == Figures { first: 25, second: 180 }
+  viewer.measure(lookout, 0.003.to_radians(), 1)
+  expect viewer.figures(0) is none
+}

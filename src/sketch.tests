@@ -51,8 +51,8 @@ test "a body stays within its slack when the date's rounding is most of the erro
 }
 
 test "a body stays within its slack when it barely moves, so only the sketch's own errors count" {
-  for e in [0.0, 0.5, 0.9, 0.99] {
-    for phase in [0.01, 0.3, 3.0, 40.0, 170.0] {
+  for e in [0.0, 0.1, 0.3, 0.5, 0.9, 0.99] {
+    for phase in List.filled_by(30, i => 6.0 * F64(i)) + [0.01, 0.3, 3.0, 40.0, 170.0] {
       comet = examples.planet("Comet", 200.0, 1e9, "eccentricity {e}\nphase {phase}")
       slack = greatest_slack(description.parse(examples.circles + comet), 1, 0, 1)
 

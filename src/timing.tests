@@ -4,11 +4,9 @@ import ./examples
 import ./plain_search
 import ./watch { Gauge }
 
-// A lane that strayed would be timed again the plain way, so only this test would notice.
-test "each lane has the minutes that the plain timing gives" (_seed: u64) {
-  text = examples.any_sky()
-  trace(text)
-  (seen, times) = (description.parse(text), examples.any_timeline(300))
+// A lane that strayed would be timed again the plain way, so only this would notice.
+fn expect_plain_minutes(text: Str, times: Timeline) {
+  seen = description.parse(text)
   watches = watch.all_in(seen)
   var timer = Timer(), ahead = Forecast()
   for which, all in plain_search.search(seen, watches, times) {
@@ -23,6 +21,18 @@ test "each lane has the minutes that the plain timing gives" (_seed: u64) {
       }
     }
   }
+}
+
+test "each lane has the minutes that the plain timing gives" (_seed: u64) {
+  text = examples.any_sky()
+  trace(text)
+  expect_plain_minutes(text, examples.any_timeline(300))
+}
+
+test "minutes that only a late date's rounding decides are the plain timing's" {
+  first = each(1_000_000_000_000_000, 5_000_000_000_000_000)
+  text = examples.circles.replace("27.69", "3.69") + "inclination 0.5"
+  expect_plain_minutes(text, Timeline { first, last: first + 2000 * 60, stride: 60 })
 }
 
 fn fits(begins: F64, peak: F64, ends: F64) -> Bool {
