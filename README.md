@@ -137,6 +137,8 @@ None of that says that an ordinary run finds every event, or the right minutes. 
 - The polynomials are within 2e-15 of the true sine and cosine, and Newton's method converges for
   every orbit that's allowed.
 - The fast search finds exactly the plain one's events, and writes the same bytes, on generated
-  skies and the sample. The limits on its shortcuts' errors are argued in the comments, and tested.
+  skies and the sample. The limits on its shortcuts' errors are argued in the comments, and tested,
+  also at dates so late that rounding is most of the error. A few small allowances are hidden by
+  larger ones beside them, so no test would miss them.
 - Those events are the ones that a separately written textbook model gives, each once.
 - The kinds of eclipse, the refusals and their explanations, and the warning about short events.

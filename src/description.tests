@@ -77,3 +77,24 @@ test "missing and malformed values are pointed out" {
   expect changed("calendar", "calendar\nleap Fall every 0")
     .starts_with("4: `leap` needs a whole number")
 }
+
+test "no line that a section can have is silently ignored" {
+  for kind in sections.Kind.all {
+    heading = match kind {
+      :sun => "sun Sol"
+      :planet => "planet Earth"
+      :moon => "moon Luna"
+      :calendar | :almanac => kind.name
+    }
+
+    (before, some(rest)) = circles.cut_text("{heading}\n") else panic("the circles have each kind")
+
+    // An era may be any text. Any other line takes the place of the section's own.
+    for key in kind.keys.words().filter(key => key != "era") {
+      start = "{before}{heading}\n{key} nonsense\n"
+      (kept, dropped) = rest.cut_text("  {key} ")
+      text = start + kept + if dropped is some(line) { "# {line}" } else { "" }
+      expect complaint(text).starts_with("{start.count("\n")}: `{key}`")
+    }
+  }
+}

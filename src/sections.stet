@@ -87,14 +87,16 @@ pub fn only(sections: [Section], kind: Kind) -> Section {
 }
 
 pub fn Field.number(self, low: F64, high: F64) -> F64 {
-  claim if succeeds { low <= result <= high }
+  claim if succeeds { low <= result <= high and @value.to_float() == result }
+  claim succeeds == (@value.to_float() is some(given) and low <= given <= high)
 
   if @value.to_float() is some(number) and low <= number <= high { return number }
   fail @mistake("`{@key}` needs a number from {low} to {high}, not `{@value}`")
 }
 
 pub fn Field.count(self, high: Int) -> Int {
-  claim if succeeds { 1 <= result <= high }
+  claim if succeeds { 1 <= result <= high and @value.to_int() == result }
+  claim succeeds == (@value.to_int() is some(given) and 1 <= given <= high)
 
   if @value.to_int() is some(count) and 1 <= count <= high { return count }
   fail @mistake("`{@key}` needs a whole number from 1 to {high}, not `{@value}`")
