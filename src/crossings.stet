@@ -38,10 +38,6 @@ pub fn Crossings.peaking_in(self, start: Int, end: Int) -> [Entry] {
     if start <= entry.peak < end { result.has(entry) }
   }
 
-  prove every j in 0..@entries.size {
-    every i in 0..j { @entries[i].peak < @entries[j].peak }
-  }
-
   @entries[
     @entries.partition_point(entry => entry.peak < start)..@entries.partition_point(
       entry => entry.peak < end

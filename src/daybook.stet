@@ -24,9 +24,6 @@ fn list_days(local: Calendar, long_month: Size?) -> List<Day> {
     invariant every at, day in days { is_day(local, long_month, at, day) }
 
     for before in 0..month.days + Int(long_month == index) {
-      invariant days.size == days_before(local, long_month, index) + before
-      invariant every at, day in days { is_day(local, long_month, at, day) }
-
       days.push(Day { month: index, number: before + 1 })
     }
   }

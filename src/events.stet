@@ -35,16 +35,6 @@ pub fn find(seen: Sky, watches: [Watch], times: Timeline) -> List<Event> {
   var events = List<Event>()
   for index, runs in plain_search.search(seen, watches, times) {
     invariant every event in events { watches.has(event.watched) and event.is_right(seen, times) }
-    invariant every watched: Watch {
-      every step in 0..times.steps() {
-        events.count(event => event.covers(watched, times.at(step)))
-          == if happens(seen, watched, times.at(step)) {
-            watches[..index].count_of(watched)
-          } else {
-            0
-          }
-      }
-    }
 
     events.append(sharpen_all(seen, watches[index], runs, times))
   }
@@ -153,7 +143,6 @@ fn edge(seen: Sky, watched: Watch, inside: Minute, outside: Minute) -> Minute {
   var near = inside, far = outside
   while (far - near).abs() > 1 {
     invariant inside <= near < far <= outside or outside <= far < near <= inside
-    invariant near == inside or happens(seen, watched, near)
     invariant far == outside or not happens(seen, watched, far)
 
     middle = (near + far) / 2

@@ -41,8 +41,6 @@ pub fn Searcher.search(
   cut(windows, (2.0 * lookout.reach / F64(times.stride)).to_int_clamped(1, max_piece), edit @pieces)
   var found = Track(), worst_doubt = 0.0
   for first in 0..@pieces.size by block_size {
-    invariant keep_to(windows, found.runs)
-
     count = min(@pieces.size - first, block_size)
     doubt = @walk(lookout, times, first, count, edit ahead)
     worst_doubt = max(worst_doubt, doubt)
@@ -55,6 +53,9 @@ pub fn Searcher.search(
 
       // Adding the lowest bit of an unbroken stretch of bits clears them all.
       is_one_run = hits & (hits + (hits & (0 -% hits))) == 0
+
+      // The walk sets no bit past a piece's end, but it decides that in floats, which no claim
+      // covers.
       is_in_piece = hits.bit_width() <= piece.to - piece.from
       if is_sure and is_one_run and is_in_piece and @best[k] - @second_best[k] > 2.0 * doubt {
         add(edit found, lookout, times, worst_doubt, Run {

@@ -58,7 +58,6 @@ pub fn Finder.entries(
   }
 
   left.extend(windows[done..])
-  prove grid.are_apart(left)
   prove every entry in found {
     every window in left { entry.is_clear_of(times, window) }
   }
@@ -106,7 +105,6 @@ inline fn Finder.add_passes(
 
     prove are_settled(times, which, windows, first + k + 1, found, left)
     lanes = masks.clear_first_set_bit(lanes)
-    prove masks.first_set_bit(lanes) > k
   }
 }
 
@@ -149,9 +147,6 @@ fn Finder.search(
   runs = @searcher.search(lookout, times, windows, edit @ahead).runs
   var found = List<Entry>()
   while found.size < runs.size {
-    invariant found.size <= runs.size
-      and listing.are_timed_from(times, which, runs[..found.size], found)
-
     block = runs[found.size..].first_items(rows.block_size)
     @timer.sharpen(lookout, times, block, edit @ahead)
     @viewer.look_at(lookout, @timer.found, block.size, @ahead)

@@ -35,9 +35,6 @@ pub fn clipped(windows: [Window], room: Window) -> List<Window> {
   var parts = List<Window>()
   parts.reserve(windows.size)
   for window in windows {
-    invariant are_apart(parts)
-    invariant every part in parts { room.from <= part.from and part.to <= room.to }
-
     (from, to) = (max(window.from, room.from), min(window.to, room.to))
     if from < to { add_window(edit parts, from, to) }
   }

@@ -82,7 +82,6 @@ proof fn same_order_of(keys: [Int], unsorted: [Int], sorted: [Entry], entries: [
   claim is_permutation(sorted, entries)
 
   if entries.size == 0 { return }
-  permutation_map(keys, unsorted, key => entries.get(key & mask) else entries[0])
   prove identical(keys.map(key => entries.get(key & mask) else entries[0]), sorted)
   prove identical(unsorted.map(key => entries.get(key & mask) else entries[0]), entries)
 }

@@ -14,11 +14,9 @@ pub fn search(seen: Sky, watches: [Watch], times: Timeline) -> List<List<Run>> {
 
   var found = List.filled(watches.size, List<Run>())
   for step in 0..times.steps() {
-    invariant found.size == watches.size
     invariant every index, runs in found { are_runs_of(seen, watches[index], times, runs, step) }
 
     for index, margin in watch.margins_at(seen, watches, times.minute(step)) {
-      invariant found.size == watches.size
       invariant every other, runs in found {
         are_runs_of(seen, watches[other], times, runs, step + Int(other < index))
       }

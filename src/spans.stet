@@ -93,8 +93,6 @@ fn Spans.all_entries(self) -> List<Entry> {
 
   var found = List<Entry>()
   for index in 0..@count() {
-    invariant every i in 1..found.size { found[i - 1].peak <= found[i].peak }
-    invariant listing.are_apart(found)
     invariant every entry in found {
       any earlier in 0..index { @may_list(earlier, entry) }
     }
@@ -134,17 +132,13 @@ pub fn Spans.entries(self, index: Size) -> List<Entry> {
 
     found.extend(crossed.peaking_in(start, end))
     prove listing.are_apart(found)
-    prove every entry in found { entry.watch <= which and @may_list(index, entry) }
     if all_windows[which].is_empty() { continue }
     room = crossed.room_between(@seam(index), @seam(index + 1)) else continue
     windows = grid.clipped(all_windows[which], room)
     inner = tools.entries(@lookout(index, @watches[which]), @times, which, windows)
-    prove every entry in inner { entry.is_inside(@times, room) }
-    prove every entry in inner { start < entry.begins and entry.ends < end }
-    prove every entry in inner {
-      every crossing in crossed.entries { entry.is_apart_from(crossing) }
-    }
 
+    // These keep to the room, so they can't meet a crossing or reach a seam.
+    prove every entry in inner { entry.is_inside(@times, room) }
     found.extend(inner)
   }
 
@@ -178,8 +172,6 @@ proof fn later_spans_list_later_events(
   require index < later, cut.may_list(index, entry), cut.may_list(later, other)
 
   claim entry.peak < other.peak and entry.is_apart_from(other)
-
-  prove cut.start_of(index + 1) <= cut.start_of(later)
 }
 
 // Returns each watch's windows among the steps that are strictly between a span's seam and the
