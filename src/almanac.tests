@@ -26,6 +26,18 @@ test "an eclipse is named for how deep it is" {
     == "Total eclipse of Sol by Luna"
 }
 
+test "an eclipse is named for how deep it is under a giant sun too" {
+  giant = circles.replace("696000", "0.4 au").replace("384400", "12000")
+
+  // The cones' half angle is 23.58 degrees, and the moon gains a degree in 120 minutes. It touches
+  // the Earth's umbra up to 18.97 degrees from full, and its antumbra touches the Earth up to 46.33
+  // from new.
+  expect sight_at(giant, :lunar_eclipse(1), 2270) == "Partial eclipse of Luna"
+  expect sight_at(giant, :lunar_eclipse(1), 2285) == "Penumbral eclipse of Luna"
+  expect sight_at(giant, :solar_eclipse(1), 15 * day + 5550) == "Annular eclipse of Sol by Luna"
+  expect sight_at(giant, :solar_eclipse(1), 15 * day + 5570) == "Partial eclipse of Sol by Luna"
+}
+
 test "a double full moon says how full, and a conjunction how close and how far from the sun" {
   expect sight_at(circles + moon("Mene", "Earth", 2e5, 9.0, "phase 10"), :double_full_moon(1, 2), 0)
     == "Double full moon, Luna 100.0% and Mene 99.2% lit"
