@@ -47,9 +47,9 @@ pub inline fn Shadow.reach(self) -> F64 {
 
 // Where the target is in the shadow, in km. Only the signs decide its depth.
 pub data Depths {
-  all_in: F64,        // how far the whole target is inside the umbra
-  outside: F64,       // how far it is outside the umbra or the antumbra
-  umbra_radius: F64,  // where the target is, which is negative for the antumbra
+  all_in: F64,    // 0 or more if the whole target is in the umbra
+  umbra: F64,     // 0 or more if any of it is
+  antumbra: F64,  // if none of it is, 0 or more if any of it is in the antumbra
 }
 
 // This is for a target that reaches the penumbra.
@@ -57,14 +57,25 @@ pub inline fn Shadow.depths(self) -> Depths {
   sine = (@sun_radius - @caster_radius) * @per_sun_distance  // of the umbra's half angle
   cosine = (1.0 - sine * sine).sqrt()
 
-  // Look at the point of the target's sunward face that's nearest to the axis. The umbra's tip can
-  // fall between that point and the target's center, as it often does on Earth.
-  bulge = max(@target_radius * @target_radius - @aside * @aside, 0.0).sqrt()
-  umbra_radius = (@caster_radius - (@behind - bulge) * sine) / cosine
+  // Depths are measured square to the cone's side, as the target's radius is when it just touches.
+  // This one is that of the point of the axis that's level with the target's center.
+  on_axis = @caster_radius - @behind * sine
+
+  // The target's deepest point is straight in from its center, unless that's across the axis. Then
+  // it's where the axis comes out of the target, which the umbra may reach though its tip falls
+  // short of the center, as it often does on Earth.
+  inward = min(@aside, @target_radius * cosine)
+  bulge = (@target_radius * @target_radius - inward * inward).sqrt()
+  deepest = on_axis + bulge * sine.abs() - (@aside - inward) * cosine
+
+  // Both cones' sides go on toward the sun, but the umbra begins where it touches the caster, and
+  // the antumbra at the umbra's tip.
+  past_caster = @behind * cosine - @aside * sine
+  past_tip = @aside * sine * sine - on_axis * cosine
   Depths {
-    all_in: @caster_radius - @behind * sine - @aside * cosine - @target_radius,
-    outside: @aside - @target_radius - umbra_radius.abs(),
-    umbra_radius,
+    all_in: min(on_axis - @aside * cosine - @target_radius, past_caster),
+    umbra: min(deepest, past_caster),
+    antumbra: min(@target_radius - on_axis - @aside * cosine, past_tip),
   }
 }
 
@@ -82,11 +93,11 @@ pub inline fn Depths.choose<T: Plain>(
 ) -> T {
   if @all_in >= 0.0 {
     all_in_umbra
-  } else if @outside > 0.0 {
-    penumbra
-  } else if @umbra_radius > 0.0 {
+  } else if @umbra >= 0.0 {
     umbra
-  } else {
+  } else if @antumbra >= 0.0 {
     antumbra
+  } else {
+    penumbra
   }
 }

@@ -107,9 +107,8 @@ simd fn Viewer.measure(edit self, lookout: Lookout, error: F64, count: Count) {
 
 // Returns the position of a Depth, or -1 if the error could change it.
 inline fn position_of(found: Depths, error: F64) -> F64 {
-  is_sure = (found.all_in.abs() >= error)
-    & (found.outside.abs() >= error)
-    & (found.umbra_radius.abs() >= error)
+  is_sure =
+    (found.all_in.abs() >= error) & (found.umbra.abs() >= error) & (found.antumbra.abs() >= error)
   if is_sure { found.choose(0.0, 1.0, 2.0, 3.0) } else { -1.0 }
 }
 

@@ -29,12 +29,12 @@ test "an eclipse's depths by a forecast are within their error of the plain ones
 
   error = depth_error(seen, 1, ahead.doubt(lookout, F64(offset)))
   expect (guessed.all_in - plain.all_in).abs() <= error
-  expect (guessed.outside - plain.outside).abs() <= error
-  expect (guessed.umbra_radius - plain.umbra_radius).abs() <= error
+  expect (guessed.umbra - plain.umbra).abs() <= error
+  expect (guessed.antumbra - plain.antumbra).abs() <= error
 }
 
 test "a depth that the error could change is left to the plain writer" {
-  found = Depths { all_in: -5.0, outside: -0.5, umbra_radius: 9.0 }
+  found = Depths { all_in: -5.0, umbra: 0.5, antumbra: -9.0 }
   expect (position_of(found, 0.4), position_of(found, 0.6)) == (1.0, -1.0)
 }
 
