@@ -57,6 +57,7 @@ test "an event that never ends is listed once, wherever the blocks and spans end
 
 test "a planet in the very same place as the home world is in no conjunction" {
   times = Timeline { first: 0, last: 50_000, stride: 60 }
-  found = agreed_events(circles + planet("Twin", 1.0, 360.0), times)
+  twin = planet("Twin", 1.0, 360.0, each("", "phase 360", "node 90\nperiapsis -90"))
+  found = agreed_events(circles.replace("home Earth", "home Earth\nconjunction 20") + twin, times)
   expect found.map(event => event.watched.topic()) == [:eclipses, :eclipses, :eclipses]
 }
