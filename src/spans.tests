@@ -61,3 +61,23 @@ test "a planet in the very same place as the home world is in no conjunction" {
   found = agreed_events(circles.replace("home Earth", "home Earth\nconjunction 20") + twin, times)
   expect found.map(event => event.watched.topic()) == [:eclipses, :eclipses, :eclipses]
 }
+
+test "a planet that passes through the home world is only listed while it's outside" (_seed: u64) {
+  // It crosses the Earth's center on day 180, and takes from minutes to days to get through.
+  tilt = sim.one_of([0.03, 0.3, 3.0, 180.0])
+  ghost = planet("Ghost", 1.0, 360.0, "inclination {tilt}")
+  above = planet("Above", 50.0, 1e6, "inclination 90\nphase {Sim.below(360)}")
+  text = circles.replace("home Earth", "home Earth\nconjunction {sim.one_of([90, 10])}")
+    + "inclination 90\nphase {Sim.below(360)}\n"
+    + sim.one_of([ghost + above, above + ghost])
+  trace(text)
+  stride = sim.one_of([60, 1, 7])
+  times = Timeline { first: 180 * 1440 - 150 * stride, last: 180 * 1440 + 150 * stride, stride }
+  seen = description.parse(text)
+  for event in agreed_events(text, times, 50 + Sim.below(300)) {
+    (a, b) = event.watched.bodies()
+    for minute in [event.begins, event.peak, event.ends] {
+      expect [a, b].all(body => seen.position(body, minute).length() >= 6378.0)
+    }
+  }
+}

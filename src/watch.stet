@@ -155,6 +155,11 @@ pub inline fn lit_fraction(sun: Vector, moon: Vector) -> F64 {
 
 // Returns a watch's margin, given where the sun and its two `bodies` are.
 fn Gauge.margin(self, seen: Sky, watch: Watch, sun: Vector, first: Vector, second: Vector) -> F64 {
+  // What's inside the home world isn't in its sky.
+  claim if watch is :conjunction(_, _) and result >= 0.0 {
+    first.length() >= @home_radius and second.length() >= @home_radius
+  }
+
   match watch {
     :solar_eclipse(moon) => @shadow_on_home(sun, seen.bodies[moon].at(second)).reach()
     :lunar_eclipse(moon) => @shadow_on_moon(sun, seen.bodies[moon].at(second)).reach()
