@@ -222,11 +222,12 @@ pub fn Forecast.direction_error(self, lookout: Lookout, minutes: F64, offset: F6
         + swing(light_error, sun - max(a.farthest(), b.farthest()))
     }
     :conjunction(_, _) => {
-      (a, b) = @least_distances
-      swing(first_error, a - lookout.first.top_speed * minutes - 2.0 * first_error) + max(
-        swing(sun_error, sun),
-        swing(second_error, b - lookout.second.top_speed * minutes - 2.0 * second_error),
-      )
+      a = @least_distances.0 - lookout.first.top_speed * minutes - 2.0 * first_error
+      b = @least_distances.1 - lookout.second.top_speed * minutes - 2.0 * second_error
+
+      // A score doesn't know that a body inside the home world has no direction.
+      if min(a, b) <= lookout.seen.home_radius { return F64.infinity() }
+      swing(first_error, a) + max(swing(sun_error, sun), swing(second_error, b))
     }
   }
 }

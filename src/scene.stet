@@ -55,7 +55,7 @@ pub simd fn Scene.measure(
       )
     })
     :conjunction(_, _) => rows.each(count, k => {
-      margins[k] = gauge.conjunction_margin(@first.at(k).direction(), @second.at(k).direction())
+      margins[k] = gauge.conjunction_margin(@first.at(k), @second.at(k))
     })
   }
 }

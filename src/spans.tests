@@ -63,16 +63,20 @@ test "a planet in the very same place as the home world is in no conjunction" {
 }
 
 test "a planet that passes through the home world is only listed while it's outside" (_seed: u64) {
-  // It crosses the Earth's center on day 180, and takes from minutes to days to get through.
+  // It's nearest to the Earth's center after half an orbit, and is inside for minutes or years.
+  miss_au = sim.one_of([0.0, 2e-5, 4e-5])
+  days = sim.one_of([360, 360_000])
   tilt = sim.one_of([0.03, 0.3, 3.0, 180.0])
-  ghost = planet("Ghost", 1.0, 360.0, "inclination {tilt}")
+  ghost = planet("Ghost", 1.0 + miss_au, F64(days), "inclination {tilt}")
   above = planet("Above", 50.0, 1e6, "inclination 90\nphase {Sim.below(360)}")
-  text = circles.replace("home Earth", "home Earth\nconjunction {sim.one_of([90, 10])}")
+  text = circles
+      .replace("period 360", "period {days}")
+      .replace("home Earth", "home Earth\nconjunction {sim.one_of([90, 10])}")
     + "inclination 90\nphase {Sim.below(360)}\n"
     + sim.one_of([ghost + above, above + ghost])
   trace(text)
   stride = sim.one_of([60, 1, 7])
-  times = Timeline { first: 180 * 1440 - 150 * stride, last: 180 * 1440 + 150 * stride, stride }
+  times = Timeline { first: days * 720 - 150 * stride, last: days * 720 + 150 * stride, stride }
   seen = description.parse(text)
   for event in agreed_events(text, times, 50 + Sim.below(300)) {
     (a, b) = event.watched.bodies()

@@ -143,9 +143,11 @@ pub inline fn Gauge.double_full_margin(self, first_lit: F64, second_lit: F64) ->
   (if first_lit < second_lit { first_lit } else { second_lit }) - @full_fraction
 }
 
-// This takes the directions of the two bodies, and not their positions.
+// A body may pass through the home world, and has no place in the sky while its center is inside.
 pub inline fn Gauge.conjunction_margin(self, first: Vector, second: Vector) -> F64 {
-  first.dot(second) - @conjunction_cosine
+  margin = first.direction().dot(second.direction()) - @conjunction_cosine
+  are_outside = (first.length() >= @home_radius) & (second.length() >= @home_radius)
+  if are_outside { margin } else { -F64.infinity() }
 }
 
 // Returns how much of a moon's disk is lit, from 0 to 1.
@@ -166,7 +168,7 @@ fn Gauge.margin(self, seen: Sky, watch: Watch, sun: Vector, first: Vector, secon
     :double_full_moon(_, _) => {
       @double_full_margin(lit_fraction(sun, first), lit_fraction(sun, second))
     }
-    :conjunction(_, _) => @conjunction_margin(first.direction(), second.direction())
+    :conjunction(_, _) => @conjunction_margin(first, second)
   }
 }
 
