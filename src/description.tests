@@ -78,6 +78,11 @@ test "missing and malformed values are pointed out" {
     .starts_with("4: `leap` needs a whole number")
 }
 
+test "a line that ends with only a carriage return doesn't swallow the next" {
+  expect complaint(circles + "# a long orbit\reccentricity 5").starts_with("17: ")
+  expect changed("Spring 180\n", "Spring 180\r").starts_with("4: ")
+}
+
 test "no line that a section can have is silently ignored" {
   for kind in sections.Kind.all {
     heading = match kind {
