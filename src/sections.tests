@@ -26,6 +26,23 @@ test "a line that doesn't belong is pointed out" {
   expect complaint("calendar\nmonth A 1\nmonth B 1") == (none, "accepted")
 }
 
+fn outline(sections: [Section]) -> List<Text> {
+  sections.map(section => "{section.name} {section.fields.map(field => (field.key, field.value))}")
+}
+
+test "whatever ends a line, the next is read or else the description is refused" {
+  // These are all of Unicode's line breaks.
+  ending = each("\n", "\r\n", "\r", "\u{b}", "\u{c}", "\u{85}", "\u{2028}", "\u{2029}")
+  before = "calendar\n" + each("", "# A note", "month A 1", "era B", "hours 9 # short")
+  after = each("", "# A note", "month D 2", "planet E")
+  found = parse(before + ending + after) catch mistake {
+    expect mistake.line == 2 and not ending.ends_with("\n")
+    return
+  }
+
+  expect outline(found) == outline(parse(before + "\n" + after))
+}
+
 test "a section that's needed once can't be missing or repeated" {
   expect only(parse("calendar\nsun A"), :sun).name == "A"
   expect only(parse("calendar"), :sun) fails Mistake { line: none, .. }
