@@ -36,6 +36,7 @@
 - A planet that would hit the sun is refused, and so is a moon that would hit its planet or could
   reach the sun. Other bodies pass through each other, and one whose center is inside the home world
   is in no conjunction for that time.
+- Lines end with LF or CR LF. Any other line break in the middle of one is refused, even in a comment.
 - To keep the arithmetic exact or finite, years run from 1 to 1,000,000, a year has up to 100,000
   days and a leap day, and a day has up to 1,000 hours. A length is from 0.001 to 1e15 km, and a
   period is from 0.001 to 1e12 days.

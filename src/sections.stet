@@ -1,5 +1,6 @@
 // The layout of a description: headings such as `moon Sela`, each followed by lines such as
 // `radius 1700`. What the values mean is up to the description module.
+import unicode
 
 // What's wrong with a description, in words for its author. There's no line if something's missing.
 pub data Mistake { line: Int?, message: Text }
@@ -21,6 +22,10 @@ pub fn parse(text: Str) -> List<Section> {
   var sections = List<Section>()
   for index, source in text.trim_prefix("\u{feff}").lines() {
     line = index + 1
+    if unicode.trim(source).char_list().any(is_line_break) {
+      fail Mistake { line, message: "this line has an unusual line break in it. Use LF or CR LF" }
+    }
+
     words = source.cut('#').0.words().list()
     if words.any(word => word.char_list().any(c => c.is_unsafe_to_print())) {
       fail Mistake { line, message: "this line has a control character" }
@@ -38,6 +43,12 @@ pub fn parse(text: Str) -> List<Section> {
   }
 
   sections
+}
+
+// An editor may start a new line at any of these, so what follows one mustn't pass as a comment or
+// as part of a name.
+fn is_line_break(c: Char) -> Bool {
+  c is '\r' | '\u{b}' | '\u{c}' | '\u{85}' | '\u{2028}' | '\u{2029}'
 }
 
 fn heading(line: Int, kind: Kind, name: Str) -> Section {
