@@ -54,6 +54,15 @@ pub fn Crossings.room_between(self, seam: Size, next_seam: Size) -> Window? {
       and every entry in @entries { entry.is_clear_of(@times, room) }
   }
 
+  // No other step is left out, as long as each crossing reaches one of the seams or lies past it.
+  claim if @runs.all(run => run.first <= seam or next_seam <= run.last) {
+    every step in seam + 1..next_seam {
+      if @runs.all(run => step + 1 < run.first or run.last + 1 < step) {
+        result is some(room) and room.from <= step < room.to
+      }
+    }
+  }
+
   next = @runs.partition_point(run => run.first <= seam)
   from = if @runs.get(next - 1) is some(run) { max(run.last + 2, seam + 1) } else { seam + 1 }
   to = if @runs.get(next) is some(run) { min(run.first - 1, next_seam) } else { next_seam }

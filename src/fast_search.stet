@@ -93,10 +93,18 @@ fn cut(windows: [Window], longest: Int, edit pieces: List<Window>) {
     piece.to - piece.from <= longest and grid.have(windows, piece.from, piece.to - 1)
   }
 
+  // No step is lost.
+  claim every window in windows { take_in(pieces, window.from, window.to) }
+
   pieces.clear()
-  for window in windows {
+  for index, window in windows {
+    invariant every earlier in windows[..index] { take_in(pieces, earlier.from, earlier.to) }
+
     var from = window.from
     while window.to - from > longest {
+      invariant every earlier in windows[..index] { take_in(pieces, earlier.from, earlier.to) }
+      invariant take_in(pieces, window.from, from)
+
       size = (window.to - from) / (window.to - from).ceil_div(longest)
       pieces.push(Window { from, to: from + size })
       from += size
@@ -104,6 +112,10 @@ fn cut(windows: [Window], longest: Int, edit pieces: List<Window>) {
 
     pieces.push(Window { from, to: window.to })
   }
+}
+
+spec fn take_in(pieces: [Window], from: Int, to: Int) -> Bool {
+  every step in from..to { grid.have(pieces, step, step) }
 }
 
 inline fn add(edit found: Track, lookout: Lookout, times: Timeline, doubt: F64, run: Run) {

@@ -20,6 +20,8 @@ pub spec fn have(windows: [Window], first: Int, last: Int) -> Bool {
 
 // Adds steps that don't begin before the last window does, and joins them to it if they touch.
 pub inline fn add_window(edit windows: List<Window>, from: Size, to: Size) {
+  require if windows.last() is some(last) { last.from <= from }
+
   if edit windows.last() is some(last) and last.to >= from {
     last.to = max(last.to, to)
   } else {
@@ -32,14 +34,24 @@ pub fn clipped(windows: [Window], room: Window) -> List<Window> {
   claim are_apart(result)
   claim every window in result { room.from <= window.from and window.to <= room.to }
 
+  // No step in the room is lost.
+  claim every window in windows { has_part_of(result, window, room) }
+
   var parts = List<Window>()
   parts.reserve(windows.size)
-  for window in windows {
+  for index, window in windows {
+    invariant every earlier in windows[..index] { has_part_of(parts, earlier, room) }
+
     (from, to) = (max(window.from, room.from), min(window.to, room.to))
     if from < to { add_window(edit parts, from, to) }
   }
 
   parts
+}
+
+spec fn has_part_of(parts: [Window], window: Window, room: Window) -> Bool {
+  (from, to) = (max(window.from, room.from), min(window.to, room.to))
+  from >= to or have(parts, from, to - 1)
 }
 
 // The steps from one date of a grid to the next. An F32 can tell each from the next, as a part of
