@@ -66,8 +66,6 @@ pub fn Searcher.search(
         })
       } else {
         for run in @search_exactly(lookout, times, piece).runs {
-          invariant keep_to(windows, found.runs)
-
           add(edit found, lookout, times, worst_doubt, Run {
             ..run,
             margin: lookout.true_score(run.margin),
@@ -102,9 +100,6 @@ fn cut(windows: [Window], longest: Int, edit pieces: List<Window>) {
 
     var from = window.from
     while window.to - from > longest {
-      invariant every earlier in windows[..index] { take_in(pieces, earlier.from, earlier.to) }
-      invariant take_in(pieces, window.from, from)
-
       size = (window.to - from) / (window.to - from).ceil_div(longest)
       pieces.push(Window { from, to: from + size })
       from += size

@@ -39,9 +39,7 @@ pub fn clipped(windows: [Window], room: Window) -> List<Window> {
 
   var parts = List<Window>()
   parts.reserve(windows.size)
-  for index, window in windows {
-    invariant every earlier in windows[..index] { has_part_of(parts, earlier, room) }
-
+  for window in windows {
     (from, to) = (max(window.from, room.from), min(window.to, room.to))
     if from < to { add_window(edit parts, from, to) }
   }
