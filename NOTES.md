@@ -8,6 +8,12 @@
 - "Every solution satisfies the equation within a stated tolerance" is taken to mean the solutions
   that the almanac rests on. Rougher ones rule out the dates at which nothing can happen, so the sky
   isn't solved at every step unless you pass `--plain`. The almanac is the same either way.
+- Is an eclipsed moon full? It counts as full, so a double full moon can say "100.0% lit" beside a
+  total eclipse of both moons. It could instead be left out, or mention the eclipse.
+- `full 100` is accepted, but a moon is almost never exactly full, so the sample then has no double
+  full moon in 10,000 years. It could be refused, or mean whatever prints as 100.0%.
+- The spec has no limit on an almanac's size, so none is refused as too large. Memory grows slowly
+  with the number of spans, and some 1e14 steps with a quick moon run out of it at once (exit code 102).
 
 ## Rules that must always hold
 1. Every time and figure in the almanac is the one that solutions of Kepler's equation give, within

@@ -22,7 +22,8 @@ The first prints entries like these:
 | `--plain` | Search one date at a time. It's slower, and writes the same almanac. |
 
 The file may be `-`, for standard input. The exit code is 1 if the description is refused, 2 for a
-bad option or a file that can't be read, and 3 if the almanac couldn't be written.
+bad option or a file that can't be read, and 3 if the almanac couldn't be written. A closed pipe, as
+with `| head`, ends it quietly with 141.
 
 ## Describing a sky
 This is a whole description, and skies/ilmere.sky is a larger one. Sections may come in any order,
@@ -104,6 +105,7 @@ matches the sky is only tested.
 - The steps include the first and last minutes, and anything that lasts a whole step has one in it.
 - Each moon's eclipses and each pair of bodies are watched exactly once, if they can be listed at
   all and `--only` allows them.
+- By that geometry, no conjunction is happening while either body's center is inside the home world.
 - The vector solver gives the same bits as the one-date solver, wherever both give an answer. The
   quicker one that forecasts use isn't meant to.
 
@@ -122,6 +124,8 @@ matches the sky is only tested.
 - An event's beginning, height and end are in that order, and it takes in no step from outside the
   run or window that it was found in. A shortcut's minutes are tested for that, and any that fail are
   worked out again a slower way.
+- Trimming the windows to a span, and cutting them into pieces, loses no step that's clear of the
+  crossings. That the sketch leaves the right windows, and that the crossings are right, is only tested.
 
 None of that says that an ordinary run finds every event, or the right minutes. That's tested, below.
 
@@ -141,4 +145,6 @@ None of that says that an ordinary run finds every event, or the right minutes. 
   also at dates so late that rounding is most of the error. A few small allowances are hidden by
   larger ones beside them, so no test would miss them.
 - Those events are the ones that a separately written textbook model gives, each once.
-- The kinds of eclipse, the refusals and their explanations, and the warning about short events.
+- The kinds of eclipse are what people on the eclipsed world would see, for suns and moons of very
+  different sizes.
+- The refusals and their explanations, and the warning about short events.
