@@ -6,6 +6,8 @@ almanac
   epoch 401        # each phase below is for the first midnight of this year
   conjunction 1    # how close two bodies have to come, in degrees
   full 99          # how much of a moon has to be lit, in percent
+  tilt 23          # how far the axis leans
+  midsummer 23 Highsun
 
 calendar
   era AF
@@ -111,3 +113,7 @@ moon Korrin
   node 40
   periapsis 75
   phase 260
+
+place Greyford
+  latitude 48
+  longitude 10

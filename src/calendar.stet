@@ -49,6 +49,26 @@ pub fn Calendar.start_of(self, year: Int) -> Minute {
   ((year - 1) * @common_days + leap_days) * @minutes_in_day()
 }
 
+// Returns the first minute of a day, or none if the month has no such day in that year.
+pub fn Calendar.midnight(self, year: Year, month: Size, day: Int) -> Int? {
+  require month < @months.size
+
+  spec date = Date { year, month, day, minute_of_day: 0 }
+  claim (result is not none) == @has(date)
+  claim if result is some(minute) { minute == @minute_of(date) }
+
+  long_month: Size? = if @leap is some(leap) and year % leap.period == 0 {
+    leap.month
+  } else {
+    none
+  }
+
+  if not 1 <= day <= @months[month].days + Int(long_month == month) { return none }
+  earlier_days =
+    @months[..month].sum(earlier => earlier.days) + Int(long_month is some(long) and long < month)
+  @start_of(year) + (earlier_days + day - 1) * @minutes_in_day()
+}
+
 pub fn Calendar.date(self, minute: Minute) -> Date {
   // The date exists, and counting up to it from year 1 gives this very minute.
   claim @has(result)

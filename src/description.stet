@@ -1,5 +1,6 @@
 // Turns an author's description into a Sky, or says what's wrong with it. README.md has the format.
 import ./calendar { Calendar, Leap, Month }
+import ./globe { Globe, Place }
 import ./kepler { Eccentricity }
 import ./orbit { Elements, Orbit }
 import ./sections { Field, Mistake, Section }
@@ -54,11 +55,17 @@ pub fn parse(text: Str) -> Sky {
     bodies.push(moon.body(if center is none { :home_moon } else { :distant_moon }, center, start))
   }
 
+  tilt = almanac.number_or("tilt", 0.0, 0.0, 90.0)
+  midsummer = read_midsummer(almanac, tilt, local, epoch)
+  world = Globe(home.radius, local.minutes_in_day(), sun_orbit, tilt, midsummer)
+  places = all.filter(section => section.kind == :place).map(section => read_place(section, world))
+
   // allow(slow-guard): it's one pass over the bodies
   Sky {
     home_name: home.section.name,
     home_radius: home.radius,
     bodies,
+    places,
     calendar: local,
     era: dates.get("era")?.value,
     epoch,
@@ -72,11 +79,21 @@ fn Orbiter.body(self, role: Role, center: Size?, epoch_minute: Int) -> Body {
 }
 
 fn check_names(all: [Section]) {
-  var names = Set<Text>()
+  var kinds = Map<Text, sections.Kind>()
   for section in all.filter(section => section.kind.is_named) {
-    if names.has(section.name) { fail section.mistake("two bodies are named {section.name}") }
-    names.add(section.name)
+    if kinds.get(section.name) is some(earlier) {
+      fail section.mistake("{namesakes(earlier, section.kind)} are named {section.name}")
+    }
+
+    kinds[section.name] = section.kind
   }
+}
+
+table namesakes(first: sections.Kind, second: sections.Kind) -> Str {
+  :place | :place => "two places"
+  :place | _      => "a place and a body"
+  _      | :place => "a body and a place"
+  _      | _      => "two bodies"
 }
 
 fn find_planet(planets: [Orbiter], field: Field) -> read Orbiter {
@@ -146,6 +163,28 @@ fn read_eccentricity(section: Section) -> Eccentricity {
   }
 
   field.number(0.0, limit)
+}
+
+fn read_place(section: Section, world: Globe) -> Place {
+  latitude = section.required("latitude").number(-89.9, 89.9)
+  Place(section.name, world, latitude, section.number_or("longitude", 0.0, -180.0, 180.0))
+}
+
+// Returns the minute in which the north pole leans toward the sun. With no tilt, any will do.
+fn read_midsummer(almanac: Section, tilt: F64, local: Calendar, epoch: calendar.Year) -> Int {
+  field = almanac.get("midsummer") else {
+    if tilt == 0.0 { return local.start_of(epoch) }
+    fail almanac.required("tilt").mistake("a `tilt` above 0 needs a line for `midsummer`")
+  }
+
+  (digits, rest) = field.value.cut(' ')
+  (some(day), some(name)) = (digits.to_int(), rest)
+    else fail field.mistake("`midsummer` needs a day and a month, as in `midsummer 23 Highsun`")
+  month = local.months.find_where(each => each.name == name)
+    else fail field.mistake("`midsummer` has to name a month, and {name} isn't one")
+  local.midnight(epoch, month, day) else fail field.mistake(
+    "`midsummer` has to be in the epoch year, and {epoch} has no {field.value}"
+  )
 }
 
 fn read_calendar(section: Section) -> Calendar {

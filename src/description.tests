@@ -13,6 +13,7 @@ test "the sample has ten bodies, counting the home world" {
   expect ilmere.home_name == "Ilmere" and ilmere.epoch == 401 and ilmere.era == "AF"
   expect ilmere.bodies.map(body => body.name).join(", ")
     == "Aurel, Cinder, Veil, Marrow, Old King, Lantern, Exile, Sela, Korrin"
+  expect ilmere.places.map(place => place.name) == ["Greyford"]
   expect ilmere.calendar.leap == Leap { month: 3, period: 4 }
   expect ilmere.calendar.months[4] == Month { name: "Long Gold", days: 46 }
 }
@@ -78,21 +79,56 @@ test "missing and malformed values are pointed out" {
     .starts_with("4: `leap` needs a whole number")
 }
 
+test "a place needs a latitude, and a name of its own" {
+  expect complaint(circles + "place A\nlatitude {each(-89.9, 89.9)}\nlongitude {each(-180, 180)}")
+    == "accepted"
+  expect complaint(circles + "place A\nlongitude 5") == "17: A needs a line for `latitude`"
+  expect complaint(circles + "place A\nlatitude {each(-89.91, 89.91)}")
+    .starts_with("18: `latitude` needs a number from -89.9 to 89.9")
+  expect complaint(circles + "place A\nlatitude 0\nlongitude {each(-180.1, 180.1)}")
+    .starts_with("19: `longitude` needs a number from -180 to 180")
+  expect complaint(circles + "place A\nlatitude 0\n".repeat(2)) == "19: two places are named A"
+  expect complaint(circles + "place Earth\nlatitude 0") == "17: a body and a place are named Earth"
+  expect complaint("place Sol\nlatitude 0\n" + circles) == "8: a place and a body are named Sol"
+}
+
+// The almanac gets these lines from the third on, and Fall has a leap day every 4 years.
+fn with_seasons(lines: Str) -> Text { changed("calendar", "{lines}\ncalendar\nleap Fall every 4") }
+
+test "a tilt needs a midsummer that's in the epoch year" {
+  for lines in ["tilt 0", "tilt 90\nmidsummer 1 Spring", "midsummer 181 Fall\nepoch 8"] {
+    expect with_seasons(lines) == "accepted"
+  }
+
+  expect with_seasons("tilt 0.1") == "3: a `tilt` above 0 needs a line for `midsummer`"
+  expect with_seasons("tilt {each(-0.1, 90.1)}")
+    .starts_with("3: `tilt` needs a number from 0 to 90")
+  expect with_seasons("midsummer 181 Fall\nepoch 7")
+    == "3: `midsummer` has to be in the epoch year, and 7 has no 181 Fall"
+  expect with_seasons("midsummer 0 Fall").ends_with("has no 0 Fall")
+  expect with_seasons("midsummer 1 Late Fall")
+    == "3: `midsummer` has to name a month, and Late Fall isn't one"
+  expect with_seasons("midsummer {each("Fall 1", "1", "1.5 Fall")}")
+    .starts_with("3: `midsummer` needs a day and a month")
+}
+
 test "a line that ends with only a carriage return doesn't swallow the next" {
   expect complaint(circles + "# a long orbit\reccentricity 5").starts_with("17: ")
   expect changed("Spring 180\n", "Spring 180\r").starts_with("4: ")
 }
 
 test "no line that a section can have is silently ignored" {
+  whole = circles + "place Camp\n  latitude 0\n"
   for kind in sections.Kind.all {
     heading = match kind {
       :sun => "sun Sol"
       :planet => "planet Earth"
       :moon => "moon Luna"
+      :place => "place Camp"
       :calendar | :almanac => kind.name
     }
 
-    (before, some(rest)) = circles.cut_text("{heading}\n") else panic("the circles have each kind")
+    (before, some(rest)) = whole.cut_text("{heading}\n") else panic("there's one of each kind")
 
     // An era may be any text. Any other line takes the place of the section's own.
     for key in kind.keys.words().filter(key => key != "era") {

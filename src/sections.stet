@@ -11,8 +11,9 @@ pub table Kind | is_named: Bool | keys: Str {
   sun          | true           | "radius"
   planet       | true           | orbit_keys
   moon         | true           | "orbits {orbit_keys}"
+  place        | true           | "latitude longitude"
   calendar     | false          | "hours month leap era"
-  almanac      | false          | "home epoch conjunction full"
+  almanac      | false          | "home epoch conjunction full tilt midsummer"
 }
 
 pub data Field { line: Int, key: Text, value: Text }
@@ -38,7 +39,10 @@ pub fn parse(text: Str) -> List<Section> {
     } else if edit sections.last() is some(section) {
       section.add(Field { line, key, value })
     } else {
-      fail Mistake { line, message: "expected sun, planet, moon, calendar or almanac, not `{key}`" }
+      fail Mistake {
+        line,
+        message: "expected sun, planet, moon, place, calendar or almanac, not `{key}`",
+      }
     }
   }
 

@@ -16,7 +16,7 @@ test "comments, blank lines, spacing and a byte-order mark don't matter" {
 
 test "a line that doesn't belong is pointed out" {
   expect complaint("radius 5")
-    == (1, "expected sun, planet, moon, calendar or almanac, not `radius`")
+    == (1, "expected sun, planet, moon, place, calendar or almanac, not `radius`")
   expect complaint("\nmoon") == (2, "this moon needs a name")
   expect complaint("calendar Old") == (1, "`calendar` goes on a line by itself")
   expect complaint("sun A\nperiod 5") == (2, "A can't have `period`. It can have: radius")

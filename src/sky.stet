@@ -4,6 +4,7 @@
 // home world's orbit, and carries the other planets along. So a nearby moon's position never comes
 // from subtracting two huge distances.
 import ./calendar { Calendar, Year }
+import ./globe { Place }
 import ./orbit { Orbit }
 import ./shadow { Ball }
 import ./space { Vector }
@@ -27,6 +28,7 @@ pub data Sky {
   home_name: Text,
   home_radius: F64,
   bodies: List<Body>,
+  places: List<Place>,
   calendar: Calendar,
   era: Text?,
   epoch: Year,

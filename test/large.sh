@@ -30,7 +30,8 @@ awk 'BEGIN {
 "$PROGRAM" crowded.sky --years 1 --plain | cmp - fast
 
 # The longest year, with a month for each day.
-sed '/^  month /d; /^  leap /d; /^calendar/d; /^  era /d; /^  hours /d' "$sample" > months.sky
+sed '/^  month /d; /^  leap /d; /^calendar/d; /^  era /d; /^  hours /d' "$sample" |
+  sed 's/midsummer .*/midsummer 1 M100000/' > months.sky
 awk 'BEGIN { print "calendar"; for (n = 1; n <= 100000; n++) print "month M" n " 1" }' >> months.sky
 "$PROGRAM" months.sky --from 1000000 --years 1 > long
 grep -q '^Year 1000000$' long
