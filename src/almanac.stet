@@ -2,16 +2,25 @@
 import unicode
 import ./calendar { Date }
 import ./events { Event }
+import ./globe { Place }
 import ./kepler
 import ./shadow { Depth }
+import ./sighting
 import ./sky { Sky }
 import ./timeline { Timeline }
 import ./watch { Gauge, Topic }
 
 // Passes the almanac to `add`, a piece at a time. The events are in the order of their peaks.
-pub fn write<E>(seen: Sky, times: Timeline, only: Topic?, found: [Event], add: fn([u8]) fails E) {
-  add(preface(seen, times, only))
-  writer = Writer(seen)
+pub fn write<E>(
+  seen: Sky,
+  times: Timeline,
+  only: Topic?,
+  at: Place?,
+  found: [Event],
+  add: fn([u8]) fails E,
+) {
+  add(preface(seen, times, only, at))
+  writer = Writer(seen, at)
   var year = 0
   for event in found {
     date = seen.calendar.date(event.peak)
@@ -27,19 +36,31 @@ pub fn heading(seen: Sky, year: Int) -> Text { "\nYear {year_name(seen, year)}\n
 
 pub fn closing(events: Int) -> Text { "\n{events.with_noun("event", "events")}.\n" }
 
-pub fn preface(seen: Sky, times: Timeline, only: Topic?) -> Text {
+pub fn preface(seen: Sky, times: Timeline, only: Topic?, at: Place?) -> Text {
   (first, last) = (seen.calendar.date(times.first).year, seen.calendar.date(times.last).year)
   years = if first == last { "year" } else { "years {first} to" }
   step = times.stride.with_noun("minute", "minutes")
   scope = if only is some(topic) { " ({topic.title} only)" } else { "" }
+  (viewpoint, coverage) = if at is some(place) {
+    (
+      ", seen from {place.name}",
+      "Each is just the part that's seen from {place.name}. Times are those of longitude 0.",
+    )
+  } else {
+    (
+      "",
+      "An eclipse of {seen.bodies[sky.sun].name} is listed if it's seen from anywhere on {seen.home_name}.",
+    )
+  }
+
   """
-    The Almanac of {seen.home_name}, for the {years} {year_name(seen, last)}{scope}
+    The Almanac of {seen.home_name}{viewpoint}, for the {years} {year_name(seen, last)}{scope}
 
     Warning: the time step is {step}. Events shorter than that may be missed,
     and two of a kind with a shorter gap between them may be listed as one.
 
     Each entry is dated at its height, and then says when it begins and ends.
-    An eclipse of {seen.bodies[sky.sun].name} is listed if it's seen from anywhere on {seen.home_name}.
+    {coverage}
     A full moon is at least {seen.full_percent}% lit, and a conjunction is within {seen.conjunction_degrees}°.
     Kepler's equation is solved to within {kepler.tolerance} radians.
 
@@ -64,6 +85,7 @@ pub table lunar_kind(depth: Depth) -> Str {
 
 pub type Writer {
   seen: read Sky,
+  at: Place?,
   gauge: Gauge,
   pub readonly day_width: Int,
   pub readonly hour_width: Int,
@@ -71,13 +93,14 @@ pub type Writer {
   pub readonly month_padding: List<Text>,
 }
 
-pub fn Writer.new(seen: Sky) -> Writer {
+pub fn Writer.new(seen: Sky, take at: Place?) -> Writer {
   months = seen.calendar.months
   widest =
     months.map(month => unicode.display_width(month.name)).max() else panic("a year has a month")
   most_days = months.map(month => month.days).max() else panic("a year has a month")
   Writer {
     seen,
+    at,
     gauge: Gauge(seen),
     day_width: "{most_days + 1}".size,
     hour_width: max("{seen.calendar.hours_in_day - 1}".size, 2),
@@ -88,7 +111,7 @@ pub fn Writer.new(seen: Sky) -> Writer {
 pub fn Writer.entry(self, event: Event, date: Date) -> Text {
   day = "{date.day}".pad_start(@day_width)
   when = "{day} {@seen.calendar.months[date.month].name} {date.year}{@month_padding[date.month]}"
-  "  {when}  {@clock(date)}  {@sight(event)} ({@span(event)})\n"
+  "  {when}  {@clock(date)}  {@sight(event)}{@where_to_look(event)} ({@span(event)})\n"
 }
 
 // Says what's seen at the event's height.
@@ -98,8 +121,15 @@ fn Writer.sight(self, event: Event) -> Text {
   sun_name = bodies[sky.sun].name
   match event.watched {
     :solar_eclipse(moon) => {
-      depth = @gauge.shadow_on_home(sun, bodies[moon].at(@seen.position(moon, event.peak))).depth()
-      "{solar_kind(depth)} eclipse of {sun_name} by {bodies[moon].name}"
+      position = @seen.position(moon, event.peak)
+      (depth, hidden) = if @at is some(place) {
+        both = sighting.disks_from(place.horizon(F64(event.peak)), @seen, moon, sun, position)
+        (both.depth(), ", {both.percent_hidden()}% hidden")
+      } else {
+        (@gauge.shadow_on_home(sun, bodies[moon].at(position)).depth(), "")
+      }
+
+      "{solar_kind(depth)} eclipse of {sun_name} by {bodies[moon].name}{hidden}"
     }
     :lunar_eclipse(moon) => {
       depth = @gauge.shadow_on_moon(sun, bodies[moon].at(@seen.position(moon, event.peak))).depth()
@@ -120,6 +150,14 @@ fn Writer.sight(self, event: Event) -> Text {
       "Conjunction of {bodies[first].name} and {bodies[second].name}, {gap}, {glare}"
     }
   }
+}
+
+// Says where the first body that an entry names is at its height, if there's a place to look from.
+fn Writer.where_to_look(self, event: Event) -> Text {
+  place = @at else return ""
+  named = if event.watched is :lunar_eclipse(moon) { moon } else { event.watched.bodies().0 }
+  (horizon, body) = (place.horizon(F64(event.peak)), @seen.position(named, event.peak))
+  ", {horizon.degrees_up(body).to_fixed(0)}° up in the {horizon.compass_point(body)}"
 }
 
 // Says when an event begins and ends, with as much of the dates as it takes to tell them apart.

@@ -8,7 +8,7 @@ const day = 24 * 60
 fn entry_for(text: Str, watched: Watch, begins: Int, peak: Int, ends: Int) -> Text {
   seen = description.parse(text)
   event = Event { watched, begins, peak, ends, began_earlier: false, ends_later: false }
-  Writer(seen).entry(event, seen.calendar.date(peak)).trim()
+  Writer(seen, none).entry(event, seen.calendar.date(peak)).trim()
 }
 
 fn sight_at(text: Str, watched: Watch, minute: Int) -> Text {
@@ -71,6 +71,7 @@ fn short_almanac(text: Str, year: Int) -> Text? {
   write(
     seen,
     times,
+    none,
     none,
     spans.find(seen, watch.all_in(seen), times, 8),
     piece => out.extend(piece),

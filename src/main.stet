@@ -8,8 +8,9 @@ import system
 import ./almanac
 import ./calendar { Year }
 import ./description
-import ./events
+import ./globe { Place }
 import ./pages
+import ./sighting
 import ./sky { Sky }
 import ./spans
 import ./timeline { Stride, Timeline }
@@ -22,6 +23,7 @@ data Options {
   years: Year = 100,  // how many years to cover
   step: Stride = 60,  // how often to check the sky, in local minutes
   only: Topic?,       // list just one kind of event
+  at: Text?,          // list just what's seen from this place in the description
   plain: Bool,        // search one date at a time, which is slower and finds the same events
 }
 
@@ -30,7 +32,8 @@ Options is cli.Cli {
   from as "--from YEAR",
   years as "--years N",
   step as "--step MINUTES",
-  only as "--only"
+  only as "--only",
+  at as "--at PLACE"
 }
 
 // Returns none if the years asked for run past the calendar's last.
@@ -42,6 +45,20 @@ fn timeline_for(seen: Sky, options: Options) -> Timeline? {
     last: seen.calendar.start_of(last_year + 1) - 1,
     stride: options.step,
   }
+}
+
+data UnknownPlace { message: Text }
+
+fn place_for(seen: Sky, options: Options) -> Place? {
+  name = try options.at
+  if seen.places.first_where(place => place.name == name) is some(place) { return place }
+  known = if seen.places.is_empty() {
+    "no places"
+  } else {
+    seen.places.map(place => place.name).join(", ")
+  }
+
+  fail UnknownPlace { message: "no place is named `{name}`. The description has {known}" }
 }
 
 fn refuse(exit_code: u8, message: Str) -> u8 {
@@ -64,11 +81,12 @@ fn main() -> u8 {
     2,
     "the almanac can't go past the year {calendar.max_year}, so ask for fewer --years",
   )
+  at = place_for(seen, options) catch unknown { return refuse(2, unknown.message) }
   watches = watch.chosen(seen, options.only)
   {
-    if options.plain {
-      found = events.find(seen, watches, times)
-      io.with_stdout(add => almanac.write(seen, times, options.only, found, add))
+    if options.plain or at is not none {
+      found = sighting.find(seen, watches, times, at)
+      io.with_stdout(add => almanac.write(seen, times, options.only, at, found, add))
     } else {
       size = spans.best_size(seen, watches, times)
 

@@ -27,7 +27,7 @@ pub fn print_almanac<E: Copy>(
   last_page = cores.fold(
     List.filled_by(cut.count(), index => index),
     :in_order,
-    Page(almanac.preface(seen, times, only)),
+    Page(almanac.preface(seen, times, only, none)),
     index => cut.entries(index),
     (edit page, take entries) => press.write(edit page, entries, print),
   )
@@ -49,7 +49,7 @@ type Press { seen: read Sky, watches: [Watch], writer: Writer, words: Phrases, d
   claim @dates.local == @seen.calendar
 
 fn Press.new(seen: Sky, watches: [Watch]) -> Press {
-  writer = Writer(seen)
+  writer = Writer(seen, none)
   Press {
     seen,
     watches,

@@ -27,7 +27,14 @@ fn agreed_almanac(text: Str, times: Timeline, size: SpanSize) -> Text {
   }
 
   var plain = List<u8>()
-  almanac.write(seen, times, none, events.find(seen, watches, times), piece => plain.extend(piece))
+  almanac.write(
+    seen,
+    times,
+    none,
+    none,
+    events.find(seen, watches, times),
+    piece => plain.extend(piece),
+  )
   expect paged.utf8() == plain.utf8()
   paged.into_text() else panic("an almanac is text")
 }
