@@ -73,7 +73,7 @@ fn short_almanac(text: Str, year: Int) -> Text? {
     times,
     none,
     none,
-    spans.find(seen, watch.all_in(seen), times, 8),
+    spans.find(seen, watch.all_in(seen), times, none, 8),
     piece => out.extend(piece),
   )
   out.into_text() else panic("an almanac is text")

@@ -1,4 +1,7 @@
-// One watch's events that are under way at a seam between two spans.
+// One watch's events that are under way at a seam between two spans. With a place, the entries are
+// the parts of them that it sees, which may peak in other spans than the events do.
+import ./fast_sighting
+import ./globe { Place }
 import ./grid { Window }
 import ./listing { Entry }
 import ./sky { Sky }
@@ -12,8 +15,13 @@ pub type Crossings {
   runs: List<Run>,
   pub readonly entries: List<Entry>,
 }
-  claim track.are_apart(@runs) and listing.are_timed_from(@times, @watch, @runs, @entries)
-  claim listing.are_apart(@entries)
+  claim track.are_apart(@runs)
+  claim every entry in @entries {
+    entry.watch == @watch and any run in @runs {
+      @times.at(run.first - 1) < entry.begins and entry.ends < @times.at(run.last + 1)
+    }
+  }
+  claim listing.are_apart(@entries) and listing.are_in_sequence(@entries)
 
 pub fn Crossings.new(
   seen: Sky,
@@ -21,10 +29,15 @@ pub fn Crossings.new(
   which: Size,
   found: Track,
   times: Timeline,
+  at: Place?,
 ) -> Crossings {
   claim result.watch == which and result.times == times
+  claim if at is none {
+    listing.are_timed_from(times, which, found.runs, result.entries)
+  }
 
-  entries = found.runs.map(run => listing.timed_plainly(seen, watches[which], which, run, times))
+  whole = found.runs.map(run => listing.timed_plainly(seen, watches[which], which, run, times))
+  entries = fast_sighting.seen_parts(seen, watches, at, whole)
   Crossings { watch: which, times, runs: found.runs, entries }
 }
 

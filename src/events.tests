@@ -5,7 +5,7 @@ import ./spans
 fn events_in(text: Str, times: Timeline) -> List<Event> {
   seen = description.parse(text)
   found = find(seen, watch.all_in(seen), times)
-  expect spans.find(seen, watch.all_in(seen), times, 1000) == found
+  expect spans.find(seen, watch.all_in(seen), times, none, 1000) == found
   found
 }
 

@@ -156,3 +156,11 @@ pub fn any_timeline(most_steps: Int) -> Timeline {
   stride = sim.one_of([1, 7, 60, 60, 60, 200, 1440, 100_000])
   Timeline { first, last: first + Sim.below(most_steps * stride), stride }
 }
+
+// Returns one of those wild skies with any tilt, and one place anywhere on its home world.
+pub fn any_sky_with_place() -> Text {
+  tilt = sim.one_of([0, 23, 60, 90])
+  latitude = sim.one_of([-89.9, -35.0, 0.0, 10.0, 48.0, 89.9])
+  any_sky().replace("home Home", "home Home\ntilt {tilt}\nmidsummer {1 + Sim.below(31)} Very Long")
+    + "place Camp\nlatitude {latitude}\nlongitude {Sim.below(361) - 180}\n"
+}

@@ -35,14 +35,17 @@ pub inline fn Entry.new(which: Size, timed: Timing, figures: Figures?) -> Entry 
   Entry { watch: which, begins: timed.begins, peak: timed.peak, ends: timed.ends, figures }
 }
 
+pub fn Entry.of(which: Size, event: Event) -> Entry {
+  Event { begins, peak, ends, began_earlier, ends_later, .. } = event
+  Entry { watch: which, begins, peak, ends, began_earlier, ends_later }
+}
+
 // Times a run with the plain arithmetic, whatever its `margin` holds. `which` is the watch's index.
 pub fn timed_plainly(seen: Sky, watched: Watch, which: Size, run: Run, times: Timeline) -> Entry {
   claim result.watch == which and times.takes_in(run, result.begins, result.ends)
 
   margin = watch.margin_at(seen, watched, times.minute(run.peak))
-  Event { begins, peak, ends, began_earlier, ends_later, .. } =
-    events.sharpen(seen, watched, Run { ..run, margin }, times)
-  Entry { watch: which, begins, peak, ends, began_earlier, ends_later }
+  Entry.of(which, events.sharpen(seen, watched, Run { ..run, margin }, times))
 }
 
 // Sorts entries that peak from `first` to `last`, and keeps those that tie in order.
@@ -115,6 +118,17 @@ pub spec fn are_apart(entries: [Entry]) -> Bool {
 
 pub spec fn Entry.is_apart_from(self, other: Entry) -> Bool {
   @watch != other.watch or @ends + 1 < other.begins or other.ends + 1 < @begins
+}
+
+// Each ends before the next begins.
+pub spec fn are_in_sequence(entries: [Entry]) -> Bool {
+  every j in 0..entries.size {
+    every i in 0..j { entries[i].ends < entries[j].begins }
+  }
+}
+
+pub spec fn Entry.is_part_of(self, whole: Entry) -> Bool {
+  @watch == whole.watch and whole.begins <= @begins and @ends <= whole.ends
 }
 
 // It's strictly between the steps on each side of the window.

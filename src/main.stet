@@ -84,7 +84,7 @@ fn main() -> u8 {
   at = place_for(seen, options) catch unknown { return refuse(2, unknown.message) }
   watches = watch.chosen(seen, options.only)
   {
-    if options.plain or at is not none {
+    if options.plain {
       found = sighting.find(seen, watches, times, at)
       io.with_stdout(add => almanac.write(seen, times, options.only, at, found, add))
     } else {
@@ -92,7 +92,7 @@ fn main() -> u8 {
 
       // starting threads would take longer than the work
       if size >= times.steps() { cores.at_most(1) }
-      pages.print_almanac(seen, watches, times, options.only, size, print)
+      pages.print_almanac(seen, watches, times, options.only, at, size, print)
     }
   } catch e {
     return refuse(3, "the output is incomplete: {e}")

@@ -92,7 +92,7 @@ const rounding = 1e-9
 test "the events are those of the textbook model, each once" (shapes: Shapes, first: u16) {
   seen = description.parse(shapes.description())
   times = Timeline { first, last: Int(first) + 200 * 60, stride: 60 }
-  found = spans.find(seen, watch.all_in(seen), times, 150)
+  found = spans.find(seen, watch.all_in(seen), times, none, 150)
 
   // At each step, whatever is happening is in exactly one event, and nothing else is in any.
   for minute in times.first..=times.last by 60 {

@@ -3,6 +3,7 @@
 import cores
 import ./almanac { Writer }
 import ./daybook { Daybook }
+import ./globe { Place }
 import ./phrases { Digits, Phrases }
 import ./sky { Sky }
 import ./spans { SpanSize, Spans }
@@ -19,15 +20,16 @@ pub fn print_almanac<E: Copy>(
   watches: [Watch],
   times: Timeline,
   only: Topic?,
+  at: Place?,
   size: SpanSize,
   print: concurrent fn([u8]) fails E,
 ) {
-  cut = Spans(seen, watches, times, size)
-  press = Press(seen, watches)
+  cut = Spans(seen, watches, times, at, size)
+  press = Press(seen, watches, at)
   last_page = cores.fold(
     List.filled_by(cut.count(), index => index),
     :in_order,
-    Page(almanac.preface(seen, times, only, none)),
+    Page(almanac.preface(seen, times, only, at)),
     index => cut.entries(index),
     (edit page, take entries) => press.write(edit page, entries, print),
   )
@@ -48,8 +50,8 @@ fn Page.new(preface: Str) -> Page { Page { text: preface.bytes, filled: preface.
 type Press { seen: read Sky, watches: [Watch], writer: Writer, words: Phrases, dates: Daybook }
   claim @dates.local == @seen.calendar
 
-fn Press.new(seen: Sky, watches: [Watch]) -> Press {
-  writer = Writer(seen, none)
+fn Press.new(seen: Sky, watches: [Watch], take at: Place?) -> Press {
+  writer = Writer(seen, at)
   Press {
     seen,
     watches,

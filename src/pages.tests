@@ -2,7 +2,7 @@ import sim
 import ./description
 import ./examples { circles }
 import ./watch
-import ./events
+import ./sighting
 
 port Paper {
   print(piece: [u8])
@@ -16,13 +16,15 @@ FakePaper is Paper {
   fn printed(self) -> List<u8> { @text }
 }
 
-// Returns the almanac that the command prints, once it's the same as the plain one.
+// Returns the almanac that the command prints, once it's the same as the plain one. If the sky
+// has a place, it's seen from there.
 fn agreed_almanac(text: Str, times: Timeline, size: SpanSize) -> Text {
   seen = description.parse(text)
   watches = watch.all_in(seen)
+  at: Place? = seen.places.first()
   var paged = List<u8>()
   with Paper = FakePaper {} {
-    print_almanac(seen, watches, times, none, size, piece => Paper.print(piece))
+    print_almanac(seen, watches, times, none, at, size, piece => Paper.print(piece))
     paged = Paper.printed()
   }
 
@@ -31,8 +33,8 @@ fn agreed_almanac(text: Str, times: Timeline, size: SpanSize) -> Text {
     seen,
     times,
     none,
-    none,
-    events.find(seen, watches, times),
+    at,
+    sighting.find(seen, watches, times, at),
     piece => plain.extend(piece),
   )
   expect paged.utf8() == plain.utf8()
@@ -51,6 +53,14 @@ test "the pages of a wild sky say what the plain writer does" (_seed: u64) {
   stride = sim.one_of([7, 60, 1440])
   first = Sim.below(10_000_000_000)
   _ = agreed_almanac(text, Timeline { first, last: first + 400 * stride, stride }, 300)
+}
+
+test "the pages from a place in a wild sky say what the plain writer does" (_seed: u64) {
+  text = examples.any_sky_with_place()
+  trace(text)
+  first = sim.one_of([0, 1_000_000_000]) + Sim.below(1_000_000)
+  times = Timeline { first, last: first + 2000, stride: sim.one_of([7, 60, 1440]) }
+  expect not agreed_almanac(text, times, 1 + Sim.below(40)).contains("NaN")
 }
 
 test "long names, long days and leap days are written as the plain writer does" {

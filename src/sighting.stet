@@ -14,7 +14,8 @@ import ./watch { Watch, happens }
 // score is more than this.
 pub const unseen = -F64.infinity()
 
-// A watch's margin in one minute, with where the sun, its two `bodies` and the place then are.
+// A watch's margin in one minute, with where the sun, its two `bodies` and the place then are. An
+// eclipse has only a second body, its moon.
 pub data View { margin: F64, sun: Vector, first: Vector, second: Vector, horizon: Horizon }
 
 // Passes `search` the function that scores a watch's minutes, which is the arithmetic that the fast

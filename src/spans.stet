@@ -10,11 +10,14 @@ import parallel
 import ./crossings { Crossings }
 import ./events { Event }
 import ./fast_search { Searcher }
+import ./fast_sighting
 import ./finder { Finder }
 import ./forecast { Forecast, Lookout }
+import ./globe { Place }
 import ./grid { Window }
 import ./listing { Entry }
 import ./sieve { Sieve }
+import ./sighting
 import ./sky { Sky }
 import ./timeline { Run, Timeline }
 import ./track { Track }
@@ -40,16 +43,23 @@ pub fn best_size(seen: Sky, watches: [Watch], times: Timeline) -> SpanSize {
 
 // Returns the events of all the spans, for tests. The command prints the same `entries` a span at a
 // time, in `pages.print_almanac`, whose tests compare its bytes with the plain almanac's.
-pub fn find(seen: Sky, watches: [Watch], times: Timeline, size: SpanSize) -> List<Event> {
-  tested claim same as events.find
+pub fn find(
+  seen: Sky,
+  watches: [Watch],
+  times: Timeline,
+  at: Place?,
+  size: SpanSize,
+) -> List<Event> {
+  tested claim same as sighting.find
 
-  Spans(seen, watches, times, size).all_entries().map(entry => entry.event(watches))
+  Spans(seen, watches, times, at, size).all_entries().map(entry => entry.event(watches))
 }
 
 pub type Spans {
   seen: read Sky,
   watches: [Watch],
   times: Timeline,
+  at: Place?,
   size: SpanSize,
   gauge: Gauge,
   sifter: Sieve,
@@ -57,13 +67,20 @@ pub type Spans {
 }
   claim every which, crossed in @crossings { crossed.watch == which and crossed.times == @times }
 
-pub fn Spans.new(seen: Sky, watches: [Watch], times: Timeline, size: SpanSize) -> Spans {
+pub fn Spans.new(
+  seen: Sky,
+  watches: [Watch],
+  times: Timeline,
+  take at: Place?,
+  size: SpanSize,
+) -> Spans {
   claim result.times == times and result.crossings.size == watches.size
 
   var cut = Spans {
     seen,
     watches,
     times,
+    at,
     size,
     gauge: Gauge(seen),
     sifter: Sieve(seen, watches, times),
@@ -139,7 +156,7 @@ pub fn Spans.entries(self, index: Size) -> List<Entry> {
 
     // These keep to the room, so they can't meet a crossing or reach a seam.
     prove every entry in inner { entry.is_inside(@times, room) }
-    found.extend(inner)
+    found.extend(fast_sighting.seen_parts(@seen, @watches, @at, inner))
   }
 
   listing.by_peak(found, start, end - 1)
@@ -207,7 +224,10 @@ fn Spans.find_crossings(self) -> List<Crossings> {
     for (which, run) in of_span { tracks[which].add(run) }
   }
 
-  parallel.filled_by(tracks.size, which => Crossings(@seen, @watches, which, tracks[which], @times))
+  parallel.filled_by(
+    tracks.size,
+    which => Crossings(@seen, @watches, which, tracks[which], @times, @at),
+  )
 }
 
 // Returns the indexes of the watches that are happening at a step.

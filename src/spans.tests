@@ -3,12 +3,14 @@ import ./calendar
 import ./description
 import ./examples { Shapes, circles, planet }
 
-// Returns the events, once both searches have agreed on every one of them.
+// Returns the events, once both searches have agreed on every one of them. If the sky has a place
+// named Camp, they're as it sees them.
 fn agreed_events(text: Str, times: Timeline, size: SpanSize = 3000) -> List<Event> {
   seen = description.parse(text)
   watches = watch.all_in(seen)
-  found = find(seen, watches, times, size)
-  expect found == events.find(seen, watches, times)
+  at: Place? = seen.places.first_where(place => place.name == "Camp")
+  found = find(seen, watches, times, at, size)
+  expect found == sighting.find(seen, watches, times, at)
   found
 }
 
@@ -45,6 +47,23 @@ test "the searches agree at the end of time" {
 test "an event is listed once, wherever the seams cut it" {
   times = Timeline { first: 21_000, last: 22_201, stride: 60 }
   expect agreed_events(circles, times, each(1..23)).map(event => event.peak) == [21_600]
+}
+
+test "a place's part of an event is listed once, though it peaks in another span" {
+  // The eclipse is at its height in minute 43,200, and Luna sets two hours before that.
+  times = Timeline { first: 42_600, last: 43_801, stride: 60 }
+  found = agreed_events(circles + "place Camp\nlatitude 0\nlongitude 118", times, each(1..23))
+  expect found.map(event => (event.begins, event.peak, event.ends)) == [(43_023, 43_080, 43_080)]
+}
+
+test "the searches agree on what a place sees, wherever the blocks of minutes end" {
+  text =
+    circles + planet("Mars", 2.0, 360.0) + planet("Jove", 3.0, 360.0) + "place Camp\nlatitude 0"
+  last = each(0, 7, 8, 63, 64, 128, 3 * 1440)
+  found = agreed_events(text, Timeline { first: 0, last, stride: 60 }, 10)
+  endless = found.filter(event => event.watched == :conjunction(1, 2))
+  expect endless.map(event => (event.begins, event.ends, event.began_earlier, event.ends_later))
+    == [(0, last, true, true)]
 }
 
 test "an event that never ends is listed once, wherever the blocks and spans end" {

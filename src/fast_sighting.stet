@@ -1,0 +1,83 @@
+// What a place sees of the fast search's entries. Every minute is scored, a block at a time, with
+// the plain arithmetic on vectors. So there's no shortcut here, and no error to allow for.
+import ./calendar { Minute }
+import ./events { Event }
+import ./globe { Place }
+import ./listing { Entry }
+import ./rows { Count, Row, block_size }
+import ./scene { Scene }
+import ./sighting { View, unseen }
+import ./sky { Sky }
+import ./watch { Gauge, Watch }
+
+// Returns the entries themselves, or with a place, the parts of them that it sees.
+pub fn seen_parts(
+  seen: Sky,
+  watches: [Watch],
+  at: Place?,
+  take entries: List<Entry>,
+) -> List<Entry> {
+  claim if at is none { result == old entries }
+  claim every part in result {
+    any entry in old entries { part.is_part_of(entry) }
+  }
+
+  claim if listing.are_apart(old entries) { listing.are_apart(result) }
+  claim if listing.are_in_sequence(old entries) { listing.are_in_sequence(result) }
+
+  place = at else return entries
+  var parts = List<Entry>(), scorer = Scorer {}
+  for entry in entries {
+    if scorer.seen_part(seen, place, entry.event(watches)) is some(part) {
+      parts.push(Entry.of(entry.watch, part))
+    }
+  }
+
+  parts
+}
+
+// A block of minutes' scores, and room to work them out.
+type Scorer {
+  stage: Scene = Scene(),
+  minutes: Row = rows.zeros,
+  margins: Row = rows.zeros,
+  scores: Row = rows.zeros,
+}
+
+fn Scorer.seen_part(edit self, seen: Sky, place: Place, event: Event) -> Event? {
+  gauge = Gauge(seen)
+  var begins: Minute? = none, peak = event.begins, ends = event.begins, best = unseen
+  for first in event.begins..event.ends + 1 by block_size {
+    count = min(event.ends + 1 - first, block_size)
+    @score(seen, gauge, place, event.watched, first, count)
+    for k, score in @scores[..count] {
+      if score > unseen { (begins, ends) = (begins else (first + k), first + k) }
+      if score > best { (peak, best) = (first + k, score) }
+    }
+  }
+
+  sighting.cut_to(seen, place, event, try begins, peak, ends)
+}
+
+simd fn Scorer.score(
+  edit self,
+  seen: Sky,
+  gauge: Gauge,
+  place: Place,
+  watched: Watch,
+  first: Minute,
+  count: Count,
+) {
+  rows.fill(edit @minutes, count, k => F64(first + k))
+  @stage.look_at(seen, watched, @minutes, count)
+  @stage.measure(seen, gauge, watched, count, edit @margins)
+  sighting.with_scores(seen, watched, score_for => rows.each(count, k => {
+    @scores[k] = score_for(View {
+      margin: @margins[k],
+      sun: @stage.sun.at(k),
+      first: @stage.first.at(k),
+      second: @stage.second.at(k),
+      horizon: place.horizon(@minutes[k]),
+    })
+  }))
+}
