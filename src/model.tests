@@ -1,6 +1,9 @@
 // A second opinion on the whole sky, from the textbook: bisection with the library's sine, rotation
 // by the true anomaly, and events as angles. It calls none of the program's arithmetic.
+import arrays
 import math { pi, tau }
+import sim
+import ./almanac { Writer }
 import ./description
 import ./examples { Shapes }
 import ./orbit { Elements }
@@ -120,4 +123,135 @@ test "the events are those of the textbook model, each once" (shapes: Shapes, fi
       if margin.abs() > rounding { expect goes_on == (margin > 0.0) }
     }
   }
+}
+
+// A place, and its world's seasons. The angles are in degrees, and midsummer is a day from 1 to 30.
+data Site { tilt: F64, midsummer: Int, latitude: F64, longitude: F64 }
+
+// Turns a point counterclockwise, from one axis toward the next.
+fn turned(point: Point, axis: Size, radians: F64) -> Point {
+  var moved = point
+  moved[axis] = point[axis] * radians.cos() - point[axis + 1] * radians.sin()
+  moved[axis + 1] = point[axis] * radians.sin() + point[axis + 1] * radians.cos()
+  moved
+}
+
+// Returns a line in the plane of the home world's orbit, with x toward its periapsis.
+fn in_ecliptic(home: Elements, line: Point) -> Point {
+  level = turned(turned(line, 0, -home.node.to_radians()), 1, -home.inclination.to_radians())
+  turned(level, 0, -home.periapsis.to_radians())
+}
+
+// Returns the six `places` as a site has them: it's at the origin, x is east, y north and z up.
+fn from_site(shapes: Shapes, site: Site, minute: Int) -> [Point; 6] {
+  home = shapes.elements()[0]
+
+  // At midsummer, the sun's longitude is 90 degrees, so the home world's is 270.
+  summer = in_ecliptic(home, offset(home, (site.midsummer - 1) * 1440))
+  periapsis = 1.5 * pi - summer[1].atan2(summer[0])
+  mean_sun = periapsis + pi + home.phase.to_radians() + tau * F64(minute) / home.period
+  sidereal_time = mean_sun + tau * F64(minute - 720) / 1440.0 + site.longitude.to_radians()
+  at = places(shapes, minute)
+  arrays.map(at, body => {
+    ecliptic = turned(in_ecliptic(home, between(at[5], body)), 0, periapsis)
+    equatorial = turned(turned(ecliptic, 1, site.tilt.to_radians()), 0, -sidereal_time - pi / 2.0)
+    add(turned(equatorial, 1, (site.latitude - 90.0).to_radians()), [0.0, 0.0, -6000.0])
+  })
+}
+
+const here = [0.0; 3]
+
+fn altitude(body: Point) -> F64 { 90.0 - angle(here, body, [0.0, 0.0, 1.0]).to_degrees() }
+
+// Returns the least angle by which something meets the conditions for being seen from a site.
+fn seen_slack(at: [Point; 6], watched: Watch) -> F64 {
+  local = match watched {
+    :solar_eclipse(moon) => {
+      radii =
+        (696_000.0 / distance(here, at[0])).asin() + (1500.0 / distance(here, at[moon])).asin()
+      min(altitude(at[0]), radii - angle(here, at[0], at[moon]))
+    }
+    :lunar_eclipse(moon) => altitude(at[moon])
+    :double_full_moon(_, _) | :conjunction(2, 3) => min(altitude(at[2]), altitude(at[3]))
+    :conjunction(a, b) => min(min(altitude(at[a]), altitude(at[b])), -6.0 - altitude(at[0]))
+  }
+
+  min(local, slack(at, watched))
+}
+
+// This is least at an event's height. It's an angle, or a part of the distance to a moon.
+fn shortfall(at: [Point; 6], watched: Watch) -> F64 {
+  (sun, home) = (at[0], at[5])
+  match watched {
+    :solar_eclipse(moon) => angle(here, sun, at[moon])
+    :lunar_eclipse(moon) => {
+      spread = (702_000.0 / distance(sun, home)).asin()
+      distance(home, at[moon]) / 1e5 * (pi - angle(home, sun, at[moon]) - spread).sin()
+    }
+    :double_full_moon(_, _) | :conjunction(_, _) => -slack(at, watched)
+  }
+}
+
+test "a place sees what the textbook model does, and is told where to look" (
+  shapes: Shapes,
+  first: u16,
+) {
+  site = Site {
+    tilt: F64(Sim.below(91)),
+    midsummer: 1 + Sim.below(30),
+    latitude: F64(Sim.below(1799) - 899) / 10.0,
+    longitude: F64(Sim.below(361) - 180),
+  }
+
+  seasons = "tilt {site.tilt}\nmidsummer {site.midsummer} Only\ncalendar"
+  seen = description.parse(
+    shapes.description().replace("calendar", seasons)
+      + "place Camp\nlatitude {site.latitude}\nlongitude {site.longitude}"
+  )
+  times = Timeline { first, last: Int(first) + 1500, stride: sim.one_of([60, 500]) }
+  parts = spans.find(seen, watch.all_in(seen), times, seen.places[0], 10)
+  views = List.filled_by(1503, index => from_site(shapes, site, times.first - 1 + index))
+  var listed = 0
+  for event in spans.find(seen, watch.all_in(seen), times, none, 10) {
+    // These go from the minute before the event to the one after it.
+    (watched, before) = (event.watched, event.begins - 1)
+    around = views[event.begins - times.first..event.ends - times.first + 3]
+    slacks = around.map(at => seen_slack(at, watched))
+    found =
+      parts.filter(part => part.watched == watched and event.begins <= part.peak <= event.ends)
+    listed += found.size
+    if slacks.any(margin => margin.abs() <= rounding) { continue }
+    in_sight =
+      List.filled_by(around.size - 2, index => index + 1).filter(index => slacks[index] > 0.0)
+    expect found.size == Int(not in_sight.is_empty())
+    part = found.first() else continue
+    expect in_sight.first() == part.begins - before and in_sight.last() == part.ends - before
+    expect part.began_earlier == (slacks[0] > 0.0 and slacks[1] > 0.0)
+    expect part.ends_later == slacks.last_items(2).all(margin => margin > 0.0)
+
+    height = around[part.peak - before]
+    expect in_sight.has(part.peak - before)
+    expect in_sight.all(
+      index => shortfall(around[index], watched) > shortfall(height, watched) - rounding
+    )
+    entry = Writer(seen, seen.places[0]).entry(part, seen.calendar.date(part.peak))
+    expect_directions(entry, height)
+  }
+
+  expect listed == parts.size
+}
+
+// The entry has to point at whichever body its own words name first.
+fn expect_directions(entry: Str, at: [Point; 6]) {
+  words = entry.words().map(word => word.trim_suffix(","))
+  body = at[words.filter_map(word => ["Sol", "Far", "A", "B", "C"].find(word))[0]]
+  up = words.find("up") else panic("an entry says where to look")
+  degrees = words[up - 1].trim_suffix("°").to_int() else panic("it's in whole degrees")
+  point = ["N", "NE", "E", "SE", "S", "SW", "W", "NW"].find(words[up + 3])
+    else panic("it's a compass point")
+  expect (altitude(body) - F64(degrees)).abs() <= 0.5 + rounding
+
+  // Facing that point, the body is under a sixteenth of a turn to either side.
+  ahead = turned(body, 0, tau * F64(point) / 8.0)
+  expect ahead[0].abs() - (tau / 16.0).tan() * ahead[1] <= rounding * distance(here, body)
 }
