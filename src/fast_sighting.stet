@@ -18,6 +18,12 @@ pub fn seen_parts(
   take entries: List<Entry>,
 ) -> List<Entry> {
   claim if at is none { result == old entries }
+  claim if at is some(place) {
+    every part in result {
+      part.watch < watches.size and sighting.is_seen_at_its_times(seen, place, part.event(watches))
+    }
+  }
+
   claim every part in result {
     any entry in old entries { part.is_part_of(entry) }
   }
@@ -45,6 +51,13 @@ type Scorer {
 }
 
 fn Scorer.seen_part(edit self, seen: Sky, place: Place, event: Event) -> Event? {
+  claim if result is some(part) {
+    part.watched == event.watched
+      and event.begins <= part.begins
+      and part.ends <= event.ends
+      and sighting.is_seen_at_its_times(seen, place, part)
+  }
+
   gauge = Gauge(seen)
   var begins: Minute? = none, peak = event.begins, ends = event.begins, best = unseen
   for first in event.begins..event.ends + 1 by block_size {
