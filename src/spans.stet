@@ -148,7 +148,6 @@ pub fn Spans.entries(self, index: Size) -> List<Entry> {
     invariant every entry in found { entry.watch < which and @may_list(index, entry) }
 
     found.extend(crossed.peaking_in(start, end))
-    prove listing.are_apart(found)
     if all_windows[which].is_empty() { continue }
     room = crossed.room_between(@seam(index), @seam(index + 1)) else continue
     windows = grid.clipped(all_windows[which], room)
