@@ -6,6 +6,7 @@ of the eclipses, conjunctions and double full moons that are seen from the home 
     stet build -o tmp/almanac
     tmp/almanac skies/ilmere.sky                                    # a century, checked hourly
     tmp/almanac skies/ilmere.sky --from 401 --years 1 --only eclipses --step 1
+    tmp/almanac skies/ilmere.sky --at Greyford                      # what one place sees
 
 The first prints entries like these:
 
@@ -19,11 +20,12 @@ The first prints entries like these:
 | `--from YEAR`, `--years N` | The years to cover. By default, 100 from the description's epoch. |
 | `--step MINUTES` | How often to check the sky, 60 by default. **Events shorter than this may be missed.** Those that are found are timed to the minute. |
 | `--only KIND` | `eclipses`, `full-moons` or `conjunctions` |
+| `--at PLACE` | List just what's seen from one of the description's places, as explained below. |
 | `--plain` | Search one date at a time. It's slower, and writes the same almanac. |
 
 The file may be `-`, for standard input. The exit code is 1 if the description is refused, 2 for a
-bad option or a file that can't be read, and 3 if the almanac couldn't be written. A closed pipe, as
-with `| head`, ends it quietly with 141.
+bad option, an unknown place or a file that can't be read, and 3 if the almanac couldn't be written.
+A closed pipe, as with `| head`, ends it quietly with 141.
 
 ## Describing a sky
 This is a whole description, and skies/ilmere.sky is a larger one. Sections may come in any order,
@@ -53,6 +55,8 @@ indentation doesn't matter, and `#` starts a comment. Names may have spaces.
 | | `epoch` | The year at whose first midnight each `phase` applies | 1 |
 | | `conjunction` | How close two bodies have to come, from 0.001 to 90 degrees | 1 |
 | | `full` | How much of a full moon is lit, from 50 to 100 percent | 99 |
+| | `tilt` | How far the home world's axis leans, from 0 to 90 degrees | 0 |
+| | `midsummer` | The north's midsummer day in the epoch year, as in `midsummer 23 Highsun`. A tilt above 0 needs it. | none |
 | `calendar` | `month` | A name and its days. Give one line for each month, in order. | |
 | | `hours` | The hours in a day, each of 60 minutes | 24 |
 | | `leap` | `leap Thaw every 4` adds a day to Thaw in years 4, 8, 12 … | none |
@@ -66,6 +70,47 @@ indentation doesn't matter, and `#` starts a comment. Names may have spaces.
 | | `periapsis` | The degrees from there to the closest approach | 0 |
 | | `phase` | How far the body is past its closest approach at the epoch, where 360 is a whole period | 0 |
 | `moon` | `orbits` | Its planet | |
+| `place` | `latitude` | From -89.9 to 89.9 degrees, north positive | |
+| | `longitude` | From -180 to 180 degrees, east positive | 0 |
+
+## The sky from a place
+A description can have any number of sections such as `place Greyford`. A place can't share its name
+with another place or a body. `--at Greyford` gives entries like the first two here, and a place at
+latitude 67, longitude -83 gets the third:
+
+      21 Deepwinter 401  05:04  Total eclipse of Sela, 16° up in the W (02:14 to 06:46)
+      19 Seedfall 401    04:02  Total eclipse of Korrin, 0° up in the SW (03:05 to 04:02)
+      20 Embers 401      17:44  Partial eclipse of Aurel by Korrin, 13% hidden, 9° up in the S (17:28 to 18:01)
+
+`--at` works with every other option. It takes the events that the almanac finds without it, and
+lists those that have a seen minute. Every minute of an event counts, whatever the step, though an
+event that's shorter than the step may still not be found. A body is up if its center, viewed from
+the place, is above the horizon. A minute is seen if the event is happening and:
+
+| Event | Condition |
+|-|-|
+| Eclipse of the sun | The sun is up, and the moon's disk overlaps it, viewed from the place. |
+| Eclipse of a moon, or double full moon | Each moon that's named is up. |
+| Conjunction | Both bodies are up, and the sun's center is at least 6° below the horizon. Two of the home world's moons need no darkness. |
+
+An entry runs from its first seen minute to its last, even across several nights. Its height is its
+greatest seen minute, or the earliest of those that tie, and its date, order, kind and figures are
+that minute's. It says where to look then for the first body that it names, to the nearest degree
+and the nearest of eight compass points. It says "before this almanac" or "after this almanac" only
+if it's seen in both the almanac's outermost minute and the one beyond.
+
+An eclipse of the sun is greatest when the two centers are closest, viewed from the place. It's Total
+if the sun is then covered, Annular if the moon is wholly inside it, and otherwise Partial. What's
+hidden is a part of the sun's area, rounded down, taking the disks as flat. **Totality can fall between
+two minutes,** and the eclipse is then listed as Partial. So can a brief ring. Other events keep their
+measures, kinds and figures from the world's center.
+
+The world is a ball with a fixed axis, and no refraction. North is the side from which its orbit runs
+counterclockwise. The north pole leans by `tilt` straight toward the sun at the midnight that begins
+`midsummer` in the epoch year, and the world turns evenly eastward, the way it orbits. The calendar's
+clock is mean solar time at longitude 0: the mean sun runs along the equator, as far from the equinox
+as the sun's mean longitude, and crosses longitude 0 at midday. **All printed times are on that clock,**
+wherever the place is.
 
 ## How it works
 The almanac is what you'd get by checking every step, as `--plain` does, but most of that work can
@@ -84,6 +129,10 @@ made with the plain arithmetic. Kepler's equation is solved by Newton steps, to 
 for 64 dates at once. Sine and cosine are polynomials, so those loops and the geometry after them
 become vector instructions. The sketch solves it more loosely, and counts that in its error.
 
+With `--at`, every minute of each event is then worked out in full, 64 at once (src/fast_sighting.stet),
+or one at a time with `--plain` (src/sighting.stet). So its time grows with how long the events last:
+two bodies that stay together for a whole century add about a second.
+
 | The sample, checked hourly | Time | Memory |
 |-|-|-|
 | A century | 0.004 s, or 1.1 s with `--plain` | 4 MB |
@@ -92,12 +141,14 @@ become vector instructions. The sketch solves it more loosely, and counts that i
 | The same on one core | 0.18 s | 4 MB |
 | 150,000 years | 0.7 s | 11 MB |
 
+From Greyford, on four cores, a century takes 0.02 s, or 1.3 s with `--plain`, and 10,000 years take 2 s.
+
 The shortcuts help little or not at all if the step is longer than the orbits, if two bodies stay
 together forever, or if a planet is in the very same place as the home world.
 
 ## What's proved, checked and tested
-Whether something is "happening" at a minute is what the program's own geometry says. That this
-matches the sky is only tested.
+Whether something is "happening" at a minute is what the program's own geometry says, and so is
+whether a body is up, the sky is dark or two disks overlap. That this matches the sky is only tested.
 
 **Proved for every run:**
 - Each date that's worked out for an entry exists in your calendar, and counts back to that very
@@ -106,6 +157,10 @@ matches the sky is only tested.
 - Each moon's eclipses and each pair of bodies are watched exactly once, if they can be listed at
   all and `--only` allows them.
 - By that geometry, no conjunction is happening while either body's center is inside the home world.
+- With `--at`, the plain arithmetic counts a minute as seen exactly when the table above says so.
+- The percentage of the sun that's hidden is from 0 to 100, and is 100 just when the sun is covered.
+- A day of a month, such as `midsummer`, is turned into its own first minute, or into none if that
+  year doesn't have it.
 - The vector solver gives the same bits as the one-date solver, wherever both give an answer. The
   quicker one that forecasts use isn't meant to.
 
@@ -115,6 +170,10 @@ matches the sky is only tested.
   unless it says that the almanac cuts it off. If it rises to one top and then falls, its height is
   that very minute.
 - The events are in the order of their heights.
+- With `--at`, each of those events that has a seen minute gets one entry, and no other does. It runs
+  from the first seen minute to the last, and its height is the earliest of the greatest. It says that
+  the almanac cuts it off just if the event is cut off, and is seen on both sides of the cut. The entries
+  are in the order of their own heights. The order of those that tie is only tested.
 
 **Proved for an ordinary run:**
 - No event is listed twice: two entries for the same thing never overlap or touch, whichever spans,
@@ -127,7 +186,8 @@ matches the sky is only tested.
 - Trimming the windows to a span, and cutting them into pieces, loses no step that's clear of the
   crossings. That the sketch leaves the right windows, and that the crossings are right, is only tested.
 
-None of that says that an ordinary run finds every event, or the right minutes. That's tested, below.
+None of that says that an ordinary run finds every event, or the right minutes, or that with `--at`
+it leaves out nothing that's seen. That's tested, below.
 
 **Checked on every call,** so that the program stops rather than go on:
 - All three solvers test each solution against the tolerance, using their own sine. It's proved that
@@ -135,6 +195,7 @@ None of that says that an ordinary run finds every event, or the right minutes. 
   its angle is in their sine's range and that sine is as accurate as it's tested to be. The sketch's
   solutions aren't held to it, since they only rule dates out.
 - The fast search's runs are gathered in order, which the proof that no event is listed twice needs.
+- With `--at`, each entry is seen at all three of its times by the plain arithmetic, in either search.
 - An orbit can't be built with an eccentricity over 0.99.
 
 **Only tested:**
@@ -145,6 +206,8 @@ None of that says that an ordinary run finds every event, or the right minutes. 
   also at dates so late that rounding is most of the error. A few small allowances are hidden by
   larger ones beside them, so no test would miss them.
 - Those events are the ones that a separately written textbook model gives, each once.
+- With `--at`, the two searches write the same bytes too. The entries, their minutes and where to look
+  are the textbook model's, at any tilt and place, and the hidden area is what adding up strips gives.
 - The kinds of eclipse are what people on the eclipsed world would see, for suns and moons of very
   different sizes.
 - The refusals and their explanations, and the warning about short events.
