@@ -1,6 +1,5 @@
 // A second opinion on the whole sky, from the textbook: bisection with the library's sine, rotation
 // by the true anomaly, and events as angles. It calls none of the program's arithmetic.
-import arrays
 import math { pi, tau }
 import sim
 import ./almanac { Writer }
@@ -152,11 +151,15 @@ fn from_site(shapes: Shapes, site: Site, minute: Int) -> [Point; 6] {
   mean_sun = periapsis + pi + home.phase.to_radians() + tau * F64(minute) / home.period
   sidereal_time = mean_sun + tau * F64(minute - 720) / 1440.0 + site.longitude.to_radians()
   at = places(shapes, minute)
-  arrays.map(at, body => {
+  var local = [here; 6]
+  for index, body in at {
     ecliptic = turned(in_ecliptic(home, between(at[5], body)), 0, periapsis)
     equatorial = turned(turned(ecliptic, 1, site.tilt.to_radians()), 0, -sidereal_time - pi / 2.0)
-    add(turned(equatorial, 1, (site.latitude - 90.0).to_radians()), [0.0, 0.0, -6000.0])
-  })
+    local[index] =
+      add(turned(equatorial, 1, (site.latitude - 90.0).to_radians()), [0.0, 0.0, -6000.0])
+  }
+
+  local
 }
 
 const here = [0.0; 3]
