@@ -1,7 +1,10 @@
 # Notes
 
 ## Open questions about the spec
-None.
+- What should `--local` call the day before year 1? West of longitude 0, an almanac of year 1 begins
+  on it. The ticket wants each entry under its local year, but the calendar has no year 0, and rule 6
+  outranks the ticket. For now the entry is kept, with its local time, and "day before year 1" stands
+  in for the date, under the heading "Before year 1". Should calendars have a year 0 instead?
 
 ## Rules that must always hold
 1. Every time and figure in the almanac is the one that solutions of Kepler's equation give, within
@@ -9,7 +12,7 @@ None.
    change.
 2. An orbit that's too elongated to solve reliably is refused, and I'm told why.
 3. The fast search finds exactly the events that the plain one does, and `--plain` writes the same
-   almanac, with or without `--at`.
+   almanac, with or without `--at` and `--local`.
 4. Each event is listed once, however long it lasts, and however often it rises and sets.
 5. An event that's listed really happens in my sky, and none that lasts a whole time step is missed.
    The almanac warns me that shorter ones may be.
@@ -17,6 +20,8 @@ None.
 7. A mistake in my description is pointed out, and never silently ignored.
 8. With `--at`, an entry is really seen from that place at all three of its times, and no event of the
    whole almanac that's seen there is left out.
+9. A date and time printed with `--local` names the very same moment as the one printed without it.
+   Nothing else about the entries changes, and nor does their order.
 
 ## Other rules
 - Without `--at`, an eclipse of the sun is listed if it can be seen from anywhere on the home world,
@@ -47,7 +52,8 @@ None.
 - Lines end with LF or CR LF. Any other line break in the middle of one is refused, even in a comment.
 - To keep the arithmetic exact or finite, years run from 1 to 1,000,000, a year has up to 100,000
   days and a leap day, and a day has up to 1,000 hours. A length is from 0.001 to 1e15 km, and a
-  period is from 0.001 to 1e12 days.
+  period is from 0.001 to 1e12 days. East of longitude 0, `--local` can date the last hours of the
+  year 1,000,000 in 1,000,001.
 - Entries whose heights are in the same minute come in a fixed order, by their bodies and kinds. It's
   the same order with `--at`, whichever was at its height first for the world as a whole.
 - `--at` takes a place's name exactly, with its capitals, and with one space between its words.
@@ -55,3 +61,7 @@ None.
 - Only a Total eclipse of the sun is 100% hidden, and one that barely touches it is 0% hidden.
 - A body that's just above the horizon is "0° up". One that's straight overhead still gets a compass
   point, which then means nothing.
+- A place's clock is rounded from its longitude as it's written, to 15 digits, so 0.7 in a day of 30
+  hours is 3.5 minutes and rounds to 4.
+- `--from` and `--years` count longitude 0's years even with `--local`, and so do "before this almanac"
+  and "after this almanac". `epoch` and `midsummer` stay on longitude 0's clock too.
