@@ -61,7 +61,7 @@
 - Only a Total eclipse of the sun is 100% hidden, and one that barely touches it is 0% hidden.
 - A body that's just above the horizon is "0° up". One that's straight overhead still gets a compass
   point, which then means nothing.
-- A place's clock is rounded from its longitude as it's written, to 15 digits, so 0.7 in a day of 30
-  hours is 3.5 minutes and rounds to 4.
+- A place's clock is rounded from its longitude as it's written, to 15 digits, so 4.1 in a day of 30
+  hours is 20.5 minutes and rounds to 21.
 - `--from` and `--years` count longitude 0's years even with `--local`, and so do "before this almanac"
   and "after this almanac". `epoch` and `midsummer` stay on longitude 0's clock too.

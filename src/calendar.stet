@@ -12,6 +12,10 @@ pub type Days = Int where 1 <= it <= max_days_in_year
 pub type Hours = Int where 1 <= it <= max_hours_in_day
 pub type Minute = Int where 0 <= it <= max_minute
 
+// How many minutes a clock is ahead of longitude 0's. It's at most half a day, either way.
+pub const max_offset = max_hours_in_day * 30
+pub type Offset = Int where -max_offset <= it <= max_offset
+
 pub data Month { name: Text, days: Days }
 
 // In each year that's a multiple of `period`, the month at this index has one more day.

@@ -1,5 +1,6 @@
 // The home world as a ball that turns on a fixed axis, and the horizon of a place on it.
 import math { tau }
+import ./calendar { Offset }
 import ./orbit { Orbit }
 import ./space { Vector }
 import ./trig
@@ -40,8 +41,20 @@ inline fn Globe.turns_at(self, minute: F64) -> F64 {
   mean_sun + (since_midnight / @minutes_in_day - 0.5)
 }
 
+// Returns longitude / 360 of a day, to the nearest minute, with a half going away from zero.
+fn Globe.offset_at(self, longitude: F64) -> Offset {
+  whole = (longitude.abs() * @minutes_in_day / 360.0).floor()
+
+  // A product can fall just short of a half that was written exactly, as 4.1 in a day of 30 hours
+  // does. This quotient is rounded only once, as the longitude was, so the two are then equal.
+  halfway = (whole + 0.5) * 360.0 / @minutes_in_day
+  minutes = (whole.to_int() else panic("a longitude is a number")) + Int(longitude.abs() >= halfway)
+  if longitude < 0.0 { -minutes } else { minutes }
+}
+
 pub type Place {
   pub readonly name: Text,
+  pub readonly offset: Offset,  // that of its own clock
   world: Globe,
   latitude_sine: F64,
   latitude_cosine: F64,
@@ -52,6 +65,7 @@ pub type Place {
 pub fn Place.new(name: Str, world: Globe, latitude: F64, longitude: F64) -> Place {
   Place {
     name,
+    offset: world.offset_at(longitude),
     world,
     latitude_sine: latitude.to_radians().sin(),
     latitude_cosine: latitude.to_radians().cos(),

@@ -63,3 +63,39 @@ test "the world still turns a quarter of a degree a minute at the end of time" {
   expect place.horizon(minute).up.degrees_from(place.horizon(minute + 1.0).up).to_fixed(9)
     == "0.250000000"
 }
+
+// The longitude is read from text, as a description's is.
+fn offset_for(hours: Int, longitude: Str) -> Int {
+  degrees = longitude.to_float() else panic("it's a number")
+  Place("Here", Globe(6000.0, hours * hour, sun_for(0.0), 0.0, 0), 0.0, degrees).offset
+}
+
+test "a place's clock is ahead by its longitude's share of a day" {
+  expect ["0", "-0.1", "10", "10.125", "-83", "180", "-180"].map(text => offset_for(24, text))
+    == [0, 0, 40, 41, -332, 720, -720]
+  expect offset_for(30, "-22.5") == -113 and offset_for(30, "4.1") == 21
+  expect offset_for(1, "180") == 30 and offset_for(1000, "-180") == -calendar.max_offset
+}
+
+test "a clock is rounded as whole numbers say, at every half minute and on each side of it" {
+  (hours, billion) = (each(1, 7, 24, 25, 30, 100, 625), 1_000_000_000)
+  for minutes in 0..hours * 30 {
+    half = (6 * minutes + 3) * billion / hours
+    for billionths in half - 1..=half + 1 {
+      text = "{billionths / billion}.{(billionths % billion).zero_pad(9)}"
+      nearest = (billionths * hours + 3 * billion) / (6 * billion)
+      expect offset_for(hours, text) == nearest and offset_for(hours, "-{text}") == -nearest
+    }
+  }
+}
+
+test "the sun is due south at midday on a place's own clock" {
+  place = place_at(sun_for(each(0.0, 180.0)), 50.0, each(-180.0, -83.0, 10.125, 150.0, 180.0))
+  midday = 12 * hour - place.offset
+  heights = [midday - 2, midday, midday + 2].map(minute => {
+    place.horizon(F64(minute)).degrees_up(place.world.sun.offset_at(minute))
+  })
+
+  expect heights[0] < heights[1] and heights[1] > heights[2]
+  expect sun_from(place, midday).ends_with(" S")
+}
