@@ -16,6 +16,9 @@ pub type Minute = Int where 0 <= it <= max_minute
 pub const max_offset = max_hours_in_day * 30
 pub type Offset = Int where -max_offset <= it <= max_offset
 
+// A minute on any such clock, which may have run on into the year after the last.
+pub type ClockMinute = Int where 0 <= it <= max_minute + max_offset
+
 pub data Month { name: Text, days: Days }
 
 // In each year that's a multiple of `period`, the month at this index has one more day.
@@ -32,6 +35,22 @@ pub type Calendar {
 
 // The month is an index into the calendar's months, and the day counts from 1.
 pub data Date { year: Int, month: Size, day: Int, minute_of_day: Int }
+
+// What a clock says. One that's behind longitude 0's begins on the eve of year 1, which has no
+// date, and so only a minute of the day.
+pub type Reading = on(Date) | eve(Int)
+
+// The eve counts as 0.
+pub fn Reading.year(self) -> Int {
+  if self is :on(date) { date.year } else { 0 }
+}
+
+pub fn Reading.minute_of_day(self) -> Int {
+  match self {
+    :on(date) => date.minute_of_day
+    :eve(minute) => minute
+  }
+}
 
 // Returns none if the year would be empty or too long.
 pub fn Calendar.of(hours_in_day: Hours, take months: List<Month>, leap: Leap?) -> Calendar? {
@@ -73,7 +92,21 @@ pub fn Calendar.midnight(self, year: Year, month: Size, day: Int) -> Int? {
   @start_of(year) + (earlier_days + day - 1) * @minutes_in_day()
 }
 
-pub fn Calendar.date(self, minute: Minute) -> Date {
+// Returns what a clock that's `offset` ahead says in one of longitude 0's minutes.
+pub fn Calendar.reading(self, minute: Minute, offset: Offset) -> Reading {
+  require offset.abs() <= @hours_in_day * 30
+
+  // The date and time exist, and setting the clock back gives this very minute.
+  claim match result {
+    :on(date) => @has(date) and @minute_of(date) - offset == minute
+    :eve(time) => 0 <= time < @hours_in_day * 60 and time - @hours_in_day * 60 - offset == minute
+  }
+
+  moved = minute + offset
+  if moved < 0 { :eve(moved + @minutes_in_day()) } else { :on(@date(moved)) }
+}
+
+pub fn Calendar.date(self, minute: ClockMinute) -> Date {
   // The date exists, and counting up to it from year 1 gives this very minute.
   claim @has(result)
   claim @minute_of(result) == minute
@@ -84,7 +117,7 @@ pub fn Calendar.date(self, minute: Minute) -> Date {
 }
 
 // Returns the year of a day, and how many of that year's days come before it.
-fn Calendar.split_years(self, day: Minute) -> (Int, Int) {
+fn Calendar.split_years(self, day: ClockMinute) -> (Int, Int) {
   claim result.0 >= 1 and 0 <= result.1 < @days_before_month(result.0, @months.size)
   claim @days_before_year(result.0) + result.1 == day
 

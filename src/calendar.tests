@@ -34,5 +34,27 @@ test "the longest calendar reaches its last minute, which is an exact F64" {
     == Date { year: max_year, month: 0, day: 100_001, minute_of_day: 59_999 }
 }
 
+test "another clock begins its days and years at its own midnight" {
+  calendar = calendar_of(24, [2, 3], Leap { month: 1, period: 2 }) else panic("it's a short year")
+  offset = each(-720, -332, 0, 40, 720)
+  midnight = calendar.start_of(3) - offset
+  expect calendar.reading(midnight, offset)
+    == :on(Date { year: 3, month: 0, day: 1, minute_of_day: 0 })
+  expect calendar.reading(midnight - 1, offset)
+    == :on(Date { year: 2, month: 1, day: 4, minute_of_day: 1439 })
+}
+
+test "a clock that's behind begins on the eve of year 1" {
+  calendar = calendar_of(24, [20], none) else panic("it's a short year")
+  expect [0, 119, 120].map(minute => calendar.reading(minute, -120))
+    == [:eve(1320), :eve(1439), :on(Date { year: 1, month: 0, day: 1, minute_of_day: 0 })]
+}
+
+test "a clock that's ahead runs past the longest calendar's last minute" {
+  calendar = calendar_of(1000, [100_000], Leap { month: 0, period: 1 }) else panic("it's allowed")
+  expect calendar.reading(max_minute - 1, max_offset)
+    == :on(Date { year: max_year + 1, month: 0, day: 1, minute_of_day: 29_999 })
+}
+
 expect calendar_of(24, [], none) is none
 expect calendar_of(24, [100_000, 1], none) is none
