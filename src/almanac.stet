@@ -1,6 +1,6 @@
 // The almanac's wording.
 import unicode
-import ./calendar { Date }
+import ./calendar { Minute, Offset, Reading }
 import ./events { Event }
 import ./globe { Place }
 import ./kepler
@@ -10,33 +10,44 @@ import ./sky { Sky }
 import ./timeline { Timeline }
 import ./watch { Gauge, Topic }
 
-// Passes the almanac to `add`, a piece at a time. The events are in the order of their peaks.
+// Passes the almanac to `add`, a piece at a time. The events are in the order of their peaks, and
+// are timed by a clock that's `offset` ahead of longitude 0's.
 pub fn write<E>(
   seen: Sky,
   times: Timeline,
   only: Topic?,
   at: Place?,
+  offset: Offset,
   found: [Event],
   add: fn([u8]) fails E,
 ) {
-  add(preface(seen, times, only, at))
-  writer = Writer(seen, at)
-  var year = 0
+  add(preface(seen, times, only, at, offset))
+  writer = Writer(seen, at, offset)
+  var year: Int? = none
   for event in found {
-    date = seen.calendar.date(event.peak)
-    if date.year != year { add(heading(seen, date.year)) }
-    year = date.year
-    add(writer.entry(event, date))
+    peak = writer.reading(event.peak)
+    if year != peak.year() { add(heading(seen, peak.year())) }
+    year = peak.year()
+    add(writer.entry(event, peak))
   }
 
   add(closing(found.size))
 }
 
-pub fn heading(seen: Sky, year: Int) -> Text { "\nYear {year_name(seen, year)}\n" }
+// The calendar has no year 0, so the eve of year 1 gets words in place of a year and a date.
+const eve = "day before year 1"
+
+pub fn heading(seen: Sky, year: Int) -> Text {
+  if year == 0 {
+    "\nBefore year {year_name(seen, 1)}\n"
+  } else {
+    "\nYear {year_name(seen, year)}\n"
+  }
+}
 
 pub fn closing(events: Int) -> Text { "\n{events.with_noun("event", "events")}.\n" }
 
-pub fn preface(seen: Sky, times: Timeline, only: Topic?, at: Place?) -> Text {
+pub fn preface(seen: Sky, times: Timeline, only: Topic?, at: Place?, offset: Offset) -> Text {
   (first, last) = (seen.calendar.date(times.first).year, seen.calendar.date(times.last).year)
   years = if first == last { "year" } else { "years {first} to" }
   step = times.stride.with_noun("minute", "minutes")
@@ -44,7 +55,7 @@ pub fn preface(seen: Sky, times: Timeline, only: Topic?, at: Place?) -> Text {
   (viewpoint, coverage) = if at is some(place) {
     (
       ", seen from {place.name}",
-      "Each is just the part that's seen from {place.name}. Times are those of longitude 0.",
+      "Each is just the part that's seen from {place.name}. Times are {clock_name(offset)}.",
     )
   } else {
     (
@@ -67,6 +78,12 @@ pub fn preface(seen: Sky, times: Timeline, only: Topic?, at: Place?) -> Text {
     """
 }
 
+fn clock_name(offset: Offset) -> Text {
+  if offset == 0 { return "those of longitude 0" }
+  side = if offset > 0 { "ahead of" } else { "behind" }
+  "local, {offset.abs() / 60}:{(offset.abs() % 60).zero_pad(2)} {side} longitude 0"
+}
+
 fn year_name(seen: Sky, year: Int) -> Text {
   if seen.era is some(era) { "{year} {era}" } else { "{year}" }
 }
@@ -86,6 +103,7 @@ pub table lunar_kind(depth: Depth) -> Str {
 pub type Writer {
   seen: read Sky,
   at: Place?,
+  pub readonly offset: Offset,
   gauge: Gauge,
   pub readonly day_width: Int,
   pub readonly hour_width: Int,
@@ -93,7 +111,7 @@ pub type Writer {
   pub readonly month_padding: List<Text>,
 }
 
-pub fn Writer.new(seen: Sky, take at: Place?) -> Writer {
+pub fn Writer.new(seen: Sky, take at: Place?, offset: Offset = 0) -> Writer {
   months = seen.calendar.months
   widest =
     months.map(month => unicode.display_width(month.name)).max() else panic("a year has a month")
@@ -101,6 +119,7 @@ pub fn Writer.new(seen: Sky, take at: Place?) -> Writer {
   Writer {
     seen,
     at,
+    offset,
     gauge: Gauge(seen),
     day_width: "{most_days + 1}".size,
     hour_width: max("{seen.calendar.hours_in_day - 1}".size, 2),
@@ -108,10 +127,16 @@ pub fn Writer.new(seen: Sky, take at: Place?) -> Writer {
   }
 }
 
-pub fn Writer.entry(self, event: Event, date: Date) -> Text {
+pub fn Writer.reading(self, minute: Minute) -> Reading { @seen.calendar.reading(minute, @offset) }
+
+pub fn Writer.entry(self, event: Event, peak: Reading) -> Text {
+  "  {@date_column(peak)}  {@clock(peak)}  {@sight(event)}{@where_to_look(event)} ({@span(event)})\n"
+}
+
+fn Writer.date_column(self, peak: Reading) -> Text {
+  :on(date) = peak else return eve
   day = "{date.day}".pad_start(@day_width)
-  when = "{day} {@seen.calendar.months[date.month].name} {date.year}{@month_padding[date.month]}"
-  "  {when}  {@clock(date)}  {@sight(event)}{@where_to_look(event)} ({@span(event)})\n"
+  "{day} {@seen.calendar.months[date.month].name} {date.year}{@month_padding[date.month]}"
 }
 
 // Says what's seen at the event's height.
@@ -162,23 +187,26 @@ fn Writer.where_to_look(self, event: Event) -> Text {
 
 // Says when an event begins and ends, with as much of the dates as it takes to tell them apart.
 fn Writer.span(self, event: Event) -> Text {
-  (first, last) = (@seen.calendar.date(event.begins), @seen.calendar.date(event.ends))
+  (first, last) = (@reading(event.begins), @reading(event.ends))
   begins = if event.began_earlier { "before this almanac" } else { @moment(first, last) }
   ends = if event.ends_later { "after this almanac" } else { @moment(last, first) }
   "{begins} to {ends}"
 }
 
-fn Writer.moment(self, date: Date, other: Date) -> Text {
+fn Writer.moment(self, when: Reading, other: Reading) -> Text {
+  time = @clock(when)
+  :on(date) = when else return if other is :eve(_) { time } else { "{eve} {time}" }
   month = @seen.calendar.months[date.month].name
-  if date.year != other.year {
-    "{date.day} {month} {date.year} {@clock(date)}"
-  } else if (date.month, date.day) != (other.month, other.day) {
-    "{date.day} {month} {@clock(date)}"
+  if date.year != other.year() {
+    "{date.day} {month} {date.year} {time}"
+  } else if other is :on(that) and (date.month, date.day) != (that.month, that.day) {
+    "{date.day} {month} {time}"
   } else {
-    @clock(date)
+    time
   }
 }
 
-fn Writer.clock(self, date: Date) -> Text {
-  "{(date.minute_of_day / 60).zero_pad(@hour_width)}:{(date.minute_of_day % 60).zero_pad(2)}"
+fn Writer.clock(self, when: Reading) -> Text {
+  minute = when.minute_of_day()
+  "{(minute / 60).zero_pad(@hour_width)}:{(minute % 60).zero_pad(2)}"
 }

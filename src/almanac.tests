@@ -8,7 +8,7 @@ const day = 24 * 60
 fn entry_for(text: Str, watched: Watch, begins: Int, peak: Int, ends: Int) -> Text {
   seen = description.parse(text)
   event = Event { watched, begins, peak, ends, began_earlier: false, ends_later: false }
-  Writer(seen, none).entry(event, seen.calendar.date(peak)).trim()
+  Writer(seen, none).entry(event, seen.calendar.reading(peak, 0)).trim()
 }
 
 fn sight_at(text: Str, watched: Watch, minute: Int) -> Text {
@@ -52,6 +52,29 @@ test "a span has dates if it crosses midnight, and years if it crosses the new y
     == "180 Fall 1    23:59  Total eclipse of Luna (180 Fall 1 23:51 to 1 Spring 2 00:00)"
 }
 
+test "a span names the day before year 1 only if it goes on into that year" {
+  seen = description.parse(circles)
+  writer = Writer(seen, none, -120)
+  entries = [(20, 119), (20, 120), (120, 121)].map(((peak, ends)) => {
+    event = Event {
+      watched: :lunar_eclipse(1),
+      begins: 10,
+      peak,
+      ends,
+      began_earlier: false,
+      ends_later: false,
+    }
+
+    copy writer.entry(event, writer.reading(peak)).trim()
+  })
+
+  expect entries == [
+    "day before year 1  22:20  Total eclipse of Luna (22:10 to 23:59)",
+    "day before year 1  22:20  Total eclipse of Luna (day before year 1 22:10 to 1 Spring 1 00:00)",
+    "1 Spring 1  00:00  Penumbral eclipse of Luna (day before year 1 22:10 to 1 Spring 1 00:01)",
+  ]
+}
+
 test "a long day has a wider clock" {
   expect entry_for(
     circles.replace("calendar", "calendar\nhours 300"),
@@ -73,6 +96,7 @@ fn short_almanac(text: Str, year: Int) -> Text? {
     times,
     none,
     none,
+    0,
     spans.find(seen, watch.all_in(seen), times, none, 8),
     piece => out.extend(piece),
   )

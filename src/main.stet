@@ -24,8 +24,9 @@ data Options {
   step: Stride = 60,  // how often to check the sky, in local minutes
   only: Topic?,       // list just one kind of event
   at: Text?,          // list just what's seen from this place in the description
+  local: Bool,        // with --at, give every date and time on that place's own clock
   plain: Bool,        // search one date at a time, which is slower and finds the same events
-}
+} where not local or at is not none, "--local needs --at, to say whose clock to use"
 
 Options is cli.Cli {
   file as "FILE",
@@ -82,17 +83,18 @@ fn main() -> u8 {
     "the almanac can't go past the year {calendar.max_year}, so ask for fewer --years",
   )
   at = place_for(seen, options) catch unknown { return refuse(2, unknown.message) }
+  offset = if options.local and at is some(place) { place.offset } else { 0 }
   watches = watch.chosen(seen, options.only)
   {
     if options.plain {
       found = sighting.find(seen, watches, times, at)
-      io.with_stdout(add => almanac.write(seen, times, options.only, at, found, add))
+      io.with_stdout(add => almanac.write(seen, times, options.only, at, offset, found, add))
     } else {
       size = spans.best_size(seen, watches, times)
 
       // starting threads would take longer than the work
       if size >= times.steps() { cores.at_most(1) }
-      pages.print_almanac(seen, watches, times, options.only, at, size, print)
+      pages.print_almanac(seen, watches, times, options.only, at, offset, size, print)
     }
   } catch e {
     return refuse(3, "the output is incomplete: {e}")

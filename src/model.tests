@@ -237,7 +237,7 @@ test "a place sees what the textbook model does, and is told where to look" (
     expect in_sight.all(
       index => shortfall(around[index], watched) > shortfall(height, watched) - rounding
     )
-    entry = Writer(seen, seen.places[0]).entry(part, seen.calendar.date(part.peak))
+    entry = Writer(seen, seen.places[0]).entry(part, seen.calendar.reading(part.peak, 0))
     expect_directions(entry, height)
   }
 

@@ -2,6 +2,7 @@
 // enough to stay in the processor's cache.
 import cores
 import ./almanac { Writer }
+import ./calendar { Offset }
 import ./daybook { Daybook }
 import ./globe { Place }
 import ./phrases { Digits, Phrases }
@@ -21,15 +22,16 @@ pub fn print_almanac<E: Copy>(
   times: Timeline,
   only: Topic?,
   at: Place?,
+  offset: Offset,
   size: SpanSize,
   print: concurrent fn([u8]) fails E,
 ) {
   cut = Spans(seen, watches, times, at, size)
-  press = Press(seen, watches, at)
+  press = Press(seen, watches, at, offset)
   last_page = cores.fold(
     List.filled_by(cut.count(), index => index),
     :in_order,
-    Page(almanac.preface(seen, times, only, at)),
+    Page(almanac.preface(seen, times, only, at, offset)),
     index => cut.entries(index),
     (edit page, take entries) => press.write(edit page, entries, print),
   )
@@ -41,7 +43,7 @@ pub fn print_almanac<E: Copy>(
 type Page {
   text: List<u8> = [],  // the first `filled` bytes haven't been printed yet
   filled: Size = 0,
-  year: Int = 0,  // the last that was given a heading
+  year: Int? = none,  // the last that was given a heading
   events: Size = 0,
 }
 
@@ -50,8 +52,8 @@ fn Page.new(preface: Str) -> Page { Page { text: preface.bytes, filled: preface.
 type Press { seen: read Sky, watches: [Watch], writer: Writer, words: Phrases, dates: Daybook }
   claim @dates.local == @seen.calendar
 
-fn Press.new(seen: Sky, watches: [Watch], take at: Place?) -> Press {
-  writer = Writer(seen, at)
+fn Press.new(seen: Sky, watches: [Watch], take at: Place?, offset: Offset) -> Press {
+  writer = Writer(seen, at, offset)
   Press {
     seen,
     watches,
@@ -66,7 +68,15 @@ fn Press.new(seen: Sky, watches: [Watch], take at: Place?) -> Press {
 fn Press.write<E>(self, edit page: Page, entries: [Entry], print: fn([u8]) fails E) {
   var done: Size = 0
   while done < entries.size {
-    done += @fill(edit page, entries[done..])
+    // The daybook and the phrases only tell longitude 0's time. That costs a place nothing, since
+    // its entries have no figures.
+    if @writer.offset == 0 {
+      done += @fill(edit page, entries[done..])
+    } else {
+      @put_plainly(edit page, entries[done])
+      done += 1
+    }
+
     while page.filled >= page_size {
       print(page.text[..page_size])
       page.text.copy_items(page_size, 0, page.filled - page_size)
@@ -87,19 +97,30 @@ fn Page.finish<E>(take self, print: fn([u8]) fails E) {
 simd fn Press.fill(self, edit page: Page, entries: [Entry]) -> Size {
   year = @dates.year_at(entries[0].peak)
   digits = Digits.of("{year.number}")
-  if year.number != page.year { page.put(almanac.heading(@seen, year.number)) }
-  page.year = year.number
+  page.begin_year(@seen, year.number)
   for index, entry in entries {
     if page.filled >= page_size or entry.peak >= year.end { return index }
     if entry.figures is some(figures) and year.start <= entry.begins and entry.ends < year.end {
       if page.text.size - page.filled < @words.room { page.text.grow_by(@words.room, 0) }
       page.filled = @words.put_entry(edit page.text, page.filled, year, digits, entry, figures)
     } else {
-      page.put(@writer.entry(entry.event(@watches), @seen.calendar.date(entry.peak)))
+      @put_plainly(edit page, entry)
     }
   }
 
   entries.size
+}
+
+fn Press.put_plainly(self, edit page: Page, entry: Entry) {
+  peak = @writer.reading(entry.peak)
+  page.begin_year(@seen, peak.year())
+  page.put(@writer.entry(entry.event(@watches), peak))
+}
+
+// Adds a year's heading, unless it has one already.
+fn Page.begin_year(edit self, seen: Sky, year: Int) {
+  if @year != year { @put(almanac.heading(seen, year)) }
+  @year = year
 }
 
 fn Page.put(edit self, piece: [u8]) {

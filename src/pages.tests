@@ -24,7 +24,7 @@ fn agreed_almanac(text: Str, times: Timeline, size: SpanSize) -> Text {
   at: Place? = seen.places.first()
   var paged = List<u8>()
   with Paper = FakePaper {} {
-    print_almanac(seen, watches, times, none, at, size, piece => Paper.print(piece))
+    print_almanac(seen, watches, times, none, at, 0, size, piece => Paper.print(piece))
     paged = Paper.printed()
   }
 
@@ -34,6 +34,7 @@ fn agreed_almanac(text: Str, times: Timeline, size: SpanSize) -> Text {
     times,
     none,
     at,
+    0,
     sighting.find(seen, watches, times, at),
     piece => plain.extend(piece),
   )
