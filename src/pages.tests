@@ -17,14 +17,15 @@ FakePaper is Paper {
 }
 
 // Returns the almanac that the command prints, once it's the same as the plain one. If the sky
-// has a place, it's seen from there.
-fn agreed_almanac(text: Str, times: Timeline, size: SpanSize) -> Text {
+// has a place, it's seen from there, and may be timed by its clock.
+fn agreed_almanac(text: Str, times: Timeline, size: SpanSize, is_local: Bool = false) -> Text {
   seen = description.parse(text)
   watches = watch.all_in(seen)
   at: Place? = seen.places.first()
+  offset = if is_local { seen.places[0].offset } else { 0 }
   var paged = List<u8>()
   with Paper = FakePaper {} {
-    print_almanac(seen, watches, times, none, at, 0, size, piece => Paper.print(piece))
+    print_almanac(seen, watches, times, none, at, offset, size, piece => Paper.print(piece))
     paged = Paper.printed()
   }
 
@@ -34,7 +35,7 @@ fn agreed_almanac(text: Str, times: Timeline, size: SpanSize) -> Text {
     times,
     none,
     at,
-    0,
+    offset,
     sighting.find(seen, watches, times, at),
     piece => plain.extend(piece),
   )
@@ -64,6 +65,16 @@ test "the pages from a place in a wild sky say what the plain writer does" (_see
   expect not agreed_almanac(text, times, 1 + Sim.below(40)).contains("NaN")
 }
 
+test "the pages on a place's own clock say what the plain writer does" (_seed: u64) {
+  text = examples.any_sky_with_place()
+  trace(text)
+
+  // These begin with year 1, or run into year 2.
+  first = sim.one_of([0, 40 * 1440 - 1000])
+  times = Timeline { first, last: first + 2000, stride: sim.one_of([7, 60, 1440]) }
+  _ = agreed_almanac(text, times, 1 + Sim.below(40), is_local: true)
+}
+
 test "long names, long days and leap days are written as the plain writer does" {
   name = each("É", "Ö".repeat(7), "Ö".repeat(15), "Ö".repeat(100))
   hours = each(1, 24, 1000)
@@ -84,6 +95,13 @@ test "an almanac that takes several pages is whole" {
   text = circles.replace("Luna", "Luna".repeat(each(600, 20_000)))
   times = Timeline { first: 0, last: 400 * 1440, stride: 240 }
   expect agreed_almanac(text.replace("27.69", "7.69"), times, 500).size > page_size
+}
+
+test "an almanac on a place's own clock that takes several pages is whole" {
+  text = circles.replace("Luna", "Luna".repeat(2000)).replace("27.69", "7.69")
+    + "place Camp\nlatitude 0\nlongitude {each(-180, 180)}\n"
+  times = Timeline { first: 0, last: 400 * 1440, stride: 240 }
+  expect agreed_almanac(text, times, 500, is_local: true).size > page_size
 }
 
 test "spans are printed in order, whichever core finishes first" {
