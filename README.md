@@ -7,6 +7,7 @@ of the eclipses, conjunctions and double full moons that are seen from the home 
     tmp/almanac skies/ilmere.sky                                    # a century, checked hourly
     tmp/almanac skies/ilmere.sky --from 401 --years 1 --only eclipses --step 1
     tmp/almanac skies/ilmere.sky --at Greyford                      # what one place sees
+    tmp/almanac skies/ilmere.sky --at Greyford --local              # the same, by its own clock
 
 The first prints entries like these:
 
@@ -21,6 +22,7 @@ The first prints entries like these:
 | `--step MINUTES` | How often to check the sky, 60 by default. **Events shorter than this may be missed.** Those that are found are timed to the minute. |
 | `--only KIND` | `eclipses`, `full-moons` or `conjunctions` |
 | `--at PLACE` | List just what's seen from one of the description's places, as explained below. |
+| `--local` | With `--at`, give every date and time on that place's own clock. It's a bad option without `--at`. |
 | `--plain` | Search one date at a time. It's slower, and writes the same almanac. |
 
 The file may be `-`, for standard input. The exit code is 1 if the description is refused, 2 for a
@@ -110,7 +112,25 @@ counterclockwise. The north pole leans by `tilt` straight toward the sun at the 
 `midsummer` in the epoch year, and the world turns evenly eastward, the way it orbits. The calendar's
 clock is mean solar time at longitude 0: the mean sun runs along the equator, as far from the equinox
 as the sun's mean longitude, and crosses longitude 0 at midday. **All printed times are on that clock,**
-wherever the place is.
+wherever the place is, unless you pass `--local`.
+
+## A place's own clock
+With `--local`, the entries are the same ones in the same order, and only their dates and times move.
+The place's clock is ahead of longitude 0's by longitude / 360 of a day, to the nearest minute, with a
+half going away from zero. So 180 is half a day ahead, and -180 is half a day behind. In a day of 24
+hours, -83 is 5:32 behind, and the preface then says "Times are local, 5:32 behind longitude 0." Here's
+one entry from there, without `--local` and with it:
+
+      21 Deepwinter 401  05:04  Total eclipse of Sela, 38° up in the S (02:14 to 07:53)
+      20 Deepwinter 401  23:32  Total eclipse of Sela, 38° up in the S (20 Deepwinter 20:42 to 21 Deepwinter 02:21)
+
+The place uses the same calendar, and its days begin at its own midnight. Each entry goes under its
+local year, which can be the one before or after those in the title, since the almanac still covers
+longitude 0's years. A calendar has no year 0, so west of longitude 0, the first hours of an almanac
+of year 1 are written like this:
+
+    Before year 1
+      day before year 1  22:00  Total eclipse of Moon, 60° up in the E (before this almanac to 1 Only 1 00:48)
 
 ## How it works
 The almanac is what you'd get by checking every step, as `--plain` does, but most of that work can
@@ -142,6 +162,7 @@ two bodies that stay together for a whole century add about a second.
 | 150,000 years | 0.7 s | 11 MB |
 
 From Greyford, on four cores, a century takes 0.02 s, or 1.3 s with `--plain`, and 10,000 years take 2 s.
+`--local` adds nothing to that.
 
 The shortcuts help little or not at all if the step is longer than the orbits, if two bodies stay
 together forever, or if a planet is in the very same place as the home world.
@@ -152,7 +173,9 @@ whether a body is up, the sky is dark or two disks overlap. That this matches th
 
 **Proved for every run:**
 - Each date that's worked out for an entry exists in your calendar, and counts back to that very
-  minute. Reading the calendar and turning the date into text are only tested.
+  minute once the clock's offset from longitude 0 is taken off. So does a time on the day before
+  year 1, which gets no date. Reading the calendar, working out a place's offset, handing it to the
+  writer and turning the date into text are only tested.
 - The steps include the first and last minutes, and anything that lasts a whole step has one in it.
 - Each moon's eclipses and each pair of bodies are watched exactly once, if they can be listed at
   all and `--only` allows them.
@@ -208,6 +231,8 @@ it leaves out nothing that's seen. That's tested, below.
 - Those events are the ones that a separately written textbook model gives, each once.
 - With `--at`, the two searches write the same bytes too. The entries, their minutes and where to look
   are the textbook model's, at any tilt and place, and the hidden area is what adding up strips gives.
+- With `--local`, the two searches write the same bytes, and the almanac is what converting each entry
+  by hand gives, with its heading and brackets. A place's offset is rounded as exact arithmetic says.
 - The kinds of eclipse are what people on the eclipsed world would see, for suns and moons of very
   different sizes.
 - The refusals and their explanations, and the warning about short events.
