@@ -168,58 +168,61 @@ The shortcuts help little or not at all if the step is longer than the orbits, i
 together forever, or if a planet is in the very same place as the home world.
 
 ## What's proved, checked and tested
-Whether something is "happening" at a minute is what the program's own geometry says, and so is
-whether a body is up, the sky is dark or two disks overlap. That this matches the sky is only tested.
+The proofs stop at three places, and what lies beyond them is only tested:
+- **The sky.** Whether an event is happening, a body is up, the sky is dark, or the sun is overlapped or
+  covered is what the program's own arithmetic says. It isn't proved to match the real geometry. Where
+  two bodies stay exactly the threshold apart, rounding makes their conjunction start and stop, and
+  each start counts as a new event.
+- **Your description.** The proofs take the orbits, the calendar and a place's clock as they were read.
+- **The printed page.** The proofs are about the list of events and their dates. They don't cover
+  printing each entry once and in order, or its wording, kind, figures and direction, except as below.
 
 **Proved for every run:**
-- Each date that's worked out for an entry exists in your calendar, and counts back to that very
-  minute once the clock's offset from longitude 0 is taken off. So does a time on the day before
-  year 1, which gets no date. Reading the calendar, working out a place's offset, handing it to the
-  writer and turning the date into text are only tested.
+- Each entry's dates exist in your calendar, and name the right minute on the clock that they were
+  worked out for. A time on the day before year 1 has no date, and names the right minute too. Choosing
+  the right clock for `--local` is only tested.
 - The steps include the first and last minutes, and anything that lasts a whole step has one in it.
-- Each moon's eclipses and each pair of bodies are watched exactly once, if they can be listed at
+- Each moon's eclipses and each pair of bodies are looked for exactly once, if they can be listed at
   all and `--only` allows them.
-- By that geometry, no conjunction is happening while either body's center is inside the home world.
-- With `--at`, the plain arithmetic counts a minute as seen exactly when the table above says so.
+- No conjunction is happening while either body's center is inside the home world.
 - The percentage of the sun that's hidden is from 0 to 100, and is 100 just when the sun is covered.
-- A day of a month, such as `midsummer`, is turned into its own first minute, or into none if that
-  year doesn't have it.
-- The vector solver gives the same bits as the one-date solver, wherever both give an answer. The
-  quicker one that forecasts use isn't meant to.
+- `midsummer` is turned into that day's first minute, or into none if the year has no such day.
+- Solving Kepler's equation for many dates at once gives exactly the answers of solving it for one at a
+  time, wherever both give one. That leaves out the quicker solver that the shortcuts use.
 
 **Proved with `--plain`:**
 - Whatever is happening at a step is in exactly one event, and every event has such a step.
-- An event is happening at its beginning, height and end. It isn't in the minute before or after,
-  unless it says that the almanac cuts it off. If it rises to one top and then falls, its height is
-  that very minute.
-- The events are in the order of their heights.
+- An event is happening at its beginning, height and end, though it may pause between two steps. It
+  isn't happening in the minute before or after, unless it says that the almanac cuts it off.
+- An event's height is its greatest minute, if it grows with every minute up to there and then shrinks
+  with every minute. Otherwise the height can be wrong: by weeks if two bodies come close twice in one
+  event, or by minutes if they move so slowly that rounding hides the change.
+- The events are in the order of their heights. The order of those that tie is only tested.
+- With `--at`, a minute counts as seen exactly when the table in "The sky from a place" says so.
 - With `--at`, each of those events that has a seen minute gets one entry, and no other does. It runs
-  from the first seen minute to the last, and its height is the earliest of the greatest. It says that
-  the almanac cuts it off just if the event is cut off, and is seen on both sides of the cut. The entries
-  are in the order of their own heights. The order of those that tie is only tested.
+  from the first seen minute to the last, and its height is always the earliest of the greatest. It says
+  that the almanac cuts it off just if the event is cut off, and is seen on both sides of the cut. The
+  entries are in the order of their own heights.
 
-**Proved for an ordinary run:**
-- No event is listed twice: two entries for the same thing never overlap or touch, whichever spans,
-  seams and shortcuts they come from.
-- Taken span after span, the entries are in the order of their heights, and sorting loses none. That
-  the cores' spans are printed in that order, each entry once, is only tested.
-- An event's beginning, height and end are in that order, and it takes in no step from outside the
-  run or window that it was found in. A shortcut's minutes are tested for that, and any that fail are
-  worked out again a slower way.
-- Trimming the windows to a span, and cutting them into pieces, loses no step that's clear of the
-  crossings. That the sketch leaves the right windows, and that the crossings are right, is only tested.
+**Proved without `--plain`:**
+- Two entries for the same thing, such as one moon's eclipses, never overlap or touch. That's the proved
+  part of "each event is listed once". That no event is split in two, with a gap, is only tested.
+- The entries are in the order of their heights, and sorting loses none.
+- Each entry's beginning, height and end are in that order.
+- Cutting the search into pieces loses no step that it was given. That it's given the right steps is
+  only tested.
 
-None of that says that an ordinary run finds every event, or the right minutes, or that with `--at`
-it leaves out nothing that's seen. That's tested, below.
+So without `--plain`, it isn't proved that every event is found, that its minutes are right, or that
+`--at` leaves out nothing that's seen. That's tested, below.
 
 **Checked on every call,** so that the program stops rather than go on:
-- All three solvers test each solution against the tolerance, using their own sine. It's proved that
-  they return none that fails, and that one which passes meets the tolerance by the true sine too, if
-  its angle is in their sine's range and that sine is as accurate as it's tested to be. The sketch's
-  solutions aren't held to it, since they only rule dates out.
-- The fast search's runs are gathered in order, which the proof that no event is listed twice needs.
-- With `--at`, each entry is seen at all three of its times by the plain arithmetic, in either search.
-- An orbit can't be built with an eccentricity over 0.99.
+- Each solution of Kepler's equation is within the tolerance, by the program's own sine. It's proved to
+  be within it by the true sine too, if the angle is in range and the program's sine is as accurate as
+  it's tested to be. The rough sketch's solutions aren't checked, since they only rule dates out.
+- Without `--plain`, the steps at which something happens are gathered in order. The proof that entries
+  never overlap needs that.
+- With `--at`, each entry is seen at all three of its times, with or without `--plain`.
+- No orbit has an eccentricity over 0.99.
 
 **Only tested:**
 - The polynomials are within 2e-15 of the true sine and cosine, and Newton's method converges for
