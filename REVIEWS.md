@@ -68,3 +68,63 @@ do 2, 10 and 60.
   For two slow outer planets, the heights differed by a minute in 1381, and by up to three near 900,000.
 - Odd and very long names, odd numbers, CR LF, CR, a byte order mark, UTF-16, a file cut short or given
   twice, a link, a pipe, the almanac as its own input, and a full or closed output.
+
+## 2027-01-07, a second look, of 04bae9b
+
+The code is the same as in the review above, so its two bugs still stand. I found one more, a small one.
+
+### Bug
+**With `--at`, a conjunction whose gap never changes is dated at an arbitrary minute, decades late.**
+Take the twin in bug 2 above, but with `phase 0.9`, so that it's well inside the threshold. Add this
+place, and run with `--at X --only conjunctions`:
+
+    place X
+      latitude 40
+
+The gap is always 0.9°, so every seen minute ties. README.md says that the height is then the earliest,
+which is 1 Light 1 at 00:00, when both moons are full and up. The program, with or without `--plain`,
+writes this, under Year 79:
+
+    90 Light 79  11:52  Conjunction of Sela and Twin, 0.90° apart, 83° from Aurel, 5° up in the W (before this almanac to 182 Dark 100 14:17)
+
+With `--years 10` it's on 101 Dark 10. README.md warns that rounding can move a height "by minutes",
+and says that with `--at` it's "always the earliest of the greatest".
+
+### More on bug 1 above
+At the default step, 40 of 5,363 generated centuries had a conjunction whose height was over an hour
+from the one that `--step 1` gives, with another gap. It doesn't take a wide threshold: I saw it twice
+with `conjunction 1`, for two moons. One was two hours late, at 0.38° apart and not 0.25°.
+
+### Gaps, for the owner to decide
+- **With `--local`, a year's almanac leaves out some hours of the local year, and doesn't say so.** Add
+  a place X at latitude 35, longitude 150 to the sample. `--at X --local --from 490 --years 1` lacks the
+  conjunction of Old King and Korrin on 1 Deepwinter 490 at 01:38, which ends the almanac of 489. The
+  ticket asks for that, but an author who checks New Year's night finds nothing.
+- **An eclipse that's total for an hour can be listed as Annular,** since it's named at its height. Give
+  the sample's Korrin `radius 900` and `eccentricity 0.5`. "37 Embers 414 03:11 Annular" is total
+  somewhere on Ilmere for 67 minutes, just before that. Only NOTES.md says so. I saw no such entry in
+  1,000 years of the unchanged sample.
+- **`inclination` isn't measured from the home world's orbit, and README.md doesn't say from what.** It
+  says that a moon with no tilt makes eclipses every month. In its whole description, an untilted Sela
+  makes 2,419 in a century, but only 331 once Ilmere has `inclination 7`.
+- **Two lines that are run together can be taken as a name,** despite rule 7. In the sample,
+  `month Thaw 45 month Seedfall 46` makes one month, and a year that's 45 days short. `era AF hours 30`
+  keeps a day of 24 hours. The only sign is the odd name in the almanac.
+- **A no-break space, as in pasted text, is refused with a baffling message,** though "indentation doesn't
+  matter". Indenting with it gives "the almanac can't have `  home`. It can have: home, …".
+
+### What else I tried, with no bug found
+- The kinds of eclipse without `--at`, which the last review left out. A model of what observers around
+  the eclipsed body see agreed at the heights of 112,995 eclipses: 1,000 years of the sample, and 2,335
+  skies with dwarf and giant suns, and moons larger than the home world. In 300 years of the sample, none
+  of 168 places saw a deeper kind than the whole almanac gave.
+- The program against itself on those 5,363 centuries, with 147 million entries. The three kinds of
+  `--only` add up to the whole, and the default step misses nothing that lasts an hour at `--step 1`.
+  A shorter range of years gives the same entries, but for four brief events in its last minute.
+- The same bytes with `STET_CORES` from 1 to 64, without AVX-512 (under valgrind), through a non-blocking
+  pipe, and after being stopped and continued. A reader that stalls doesn't make memory grow.
+- Time and memory. A million years of the sample take 11 s and under 15 MB. Comets, a counter-Earth, a
+  skimming, stationary or giant moon, fixed stars, 100 moons and 500 asteroids each take under 3 s for a
+  century with no options. Only the known gap was slow: `--at` took 30 s on the asteroids.
+- 1,500 pairs of very slow planets near the threshold. `--step 1` split none of their conjunctions.
+- Repeated and malformed options, numbers with units or separators, and months named like keywords.
