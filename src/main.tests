@@ -447,3 +447,52 @@ test "an entry on the day before year 1 is kept, with no date that the calendar 
     expect after_preface(year_from(camp, "--at Camp --local")) == expected
   })
 }
+
+// README.md's whole description. Sela's section is last.
+const whole = "almanac\nhome Ilmere\n"
+  + "calendar\nmonth Light 182\nmonth Dark 182\n"
+  + "sun Aurel\nradius 696000\n"
+  + "planet Ilmere\nradius 6500\ndistance 1 au\nperiod 364\n"
+  + "moon Sela\norbits Ilmere\nradius 1790\ndistance 388000\nperiod 27.8\ninclination 5\n"
+
+test "two lines that are run together are refused" with scenarios {
+  with_tool(() => {
+    for (line, first, second, text) in [
+      (4, "month Light 182", "month Dark 182", whole.replace("182\nmonth", "182 month")),
+      (4, "era AF", "hours 30", whole.replace("calendar", "calendar\nera AF hours 30")),
+      (
+        12,
+        "moon Sela",
+        "inclination 5",
+        whole.replace("inclination 5\n", "").replace("Sela", "Sela inclination 5"),
+      ),
+    ] {
+      expect run_command("- --years 1", input: text) == CommandResult {
+        exit_code: 1,
+        stderr: "almanac: -:{line}: `{first}` and `{second}` are run together, and each needs its own line\n",
+      }
+    }
+  })
+}
+
+test "a name may have a keyword in it" with scenarios {
+  text = whole
+    .replace("month Light", "era of the long hours\nmonth Second month")
+    .replace("Dark", "Harvest moon")
+    .replace("Sela", "Old radius")
+  expected = """
+    Year 1 of the long hours
+        1 Second month 1  00:00  Total eclipse of Old radius (before this almanac to 02:59)
+       16 Second month 1  01:04  Partial eclipse of Aurel by Old radius (15 Second month 23:33 to 16 Second month 02:34)
+      166 Second month 1  13:10  Partial eclipse of Aurel by Old radius (12:10 to 14:11)
+      181 Second month 1  14:14  Total eclipse of Old radius (11:15 to 17:13)
+       14 Harvest moon 1  15:17  Partial eclipse of Aurel by Old radius (13:26 to 17:08)
+      180 Harvest moon 1  04:28  Total eclipse of Old radius (01:31 to 07:25)
+
+    6 events.
+
+    """
+  with_tool(() => {
+    expect after_preface(year_from(text, "--only eclipses")) == expected
+  })
+}
