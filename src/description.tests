@@ -139,3 +139,51 @@ test "no line that a section can have is silently ignored" {
     }
   }
 }
+
+// A description with every line that a section can have. Each of these is a section's lines.
+fn every_line() -> List<List<Text>> {
+  angles = "eccentricity 0.1\ninclination 5\nnode -20\nperiapsis 3e1\nphase +40"
+  [
+    "almanac\nhome Old Earth\nepoch 4\nconjunction 2\nfull 98\ntilt 23\nmidsummer 9 Late Fall",
+    "calendar\nhours 30\nmonth Spring 180\nmonth Late Fall 180\nleap Late Fall every 4\nera A F",
+    "sun Sol\nradius 696000",
+    "planet Old Earth\nradius 6378 km\ndistance 1 au\nperiod 360\n{angles}",
+    "moon Luna 2\norbits Old Earth\nradius 1737\ndistance 384400\nperiod 27\n{angles}",
+    "place Camp\nlatitude 10\nlongitude -20.5",
+  ].map(section => section.lines().map(line => "{line}"))
+}
+
+test "no two lines can be run together without a complaint" {
+  all = every_line()
+  index = each(0..all.size)
+  (lines, others) = (all[index], all.filter(section => section != all[index]))
+  expect complaint(all.map(section => section.join("\n")).join("\n")) == "accepted"
+  expect sections.Kind.all.any(kind => {
+    lines[0].starts_with(kind.name)
+      and kind.keys.words().all(key => lines.any(line => line.starts_with("{key} ")))
+  })
+
+  for first in lines {
+    // The line is run into another of its own section.
+    for second in lines[1..].filter(line => line != first) {
+      kept = lines.filter(line => line != second)
+      joined = kept.map(line => if line == first { "{first} {second}" } else { line })
+      said = complaint((joined + others.map(section => section.join("\n"))).join("\n"))
+      if second.words().last()?.to_float() is none {
+        expect said != "accepted"
+      } else {
+        number = 1 + (kept.find(first) else panic("it's kept"))
+        expect said
+          == "{number}: `{first}` and `{second}` are run together, and each needs its own line"
+      }
+    }
+
+    // It ends its section, and is run into the next one's heading.
+    if first == lines[0] { continue }
+    for next in others {
+      before = others.filter(section => section != next).map(section => section.join("\n"))
+      start = (before + lines.filter(line => line != first)).join("\n")
+      expect complaint("{start}\n{first} {next.join("\n")}") != "accepted"
+    }
+  }
+}

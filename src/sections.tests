@@ -57,3 +57,25 @@ test "a number has to be in its range" {
   expect bad.number(0.0, 25.0) fails Mistake { .. }
   expect bad.count(25) fails Mistake { .. }
 }
+
+test "a name is kept whole unless it's a whole line and then another that ends in a number" {
+  for line in [
+    "month Second month 182",
+    "month 2 month 30",
+    "month Thaw 45 Month Seedfall 46",
+    "month Thaw 45 overhours 46",
+    "month Thaw 45 tilt 23",
+    "leap Second month every 4",
+    "era of the long hours",
+    "era hours 30",
+    "era of hours 30 long",
+    "era of hours infinity",
+    "era AF # hours 30",
+    "moon inclination 5",
+    "moon Old radius",
+    "moon Sela hours 30",
+    "planet Far orbits 2",
+  ] {
+    expect complaint("calendar\n{line}") == (none, "accepted")
+  }
+}
