@@ -51,6 +51,13 @@ indentation doesn't matter, and `#` starts a comment. Names may have spaces.
       period 27.8
       inclination 5
 
+Two lines that are run together are refused. That's any line that can be cut, between words, into a
+whole line and a remainder that begins with one of that section's own keywords and ends in a number,
+such as `era AF hours 30` or `moon Sela inclination 5`. A line is whole if it has the names and numbers
+that it needs, even if they're out of range. Keywords are lowercase, and are those in the table's second
+column. So `month Second month 182` and `era of the long hours` are accepted, and a capital gets any
+other name past the rule, as in `era of Hours 30`.
+
 | Section | Line | Meaning | Default |
 |-|-|-|-|
 | `almanac` | `home` | The planet that the sky is seen from | |
@@ -238,4 +245,5 @@ So without `--plain`, it isn't proved that every event is found, that its minute
   by hand gives, with its heading and brackets. A place's offset is rounded as exact arithmetic says.
 - The kinds of eclipse are what people on the eclipsed world would see, for suns and moons of very
   different sizes.
-- The refusals and their explanations, and the warning about short events.
+- The refusals and their explanations, and the warning about short events. No two lines of a section
+  can be run together without a refusal, and nor can a line and the next heading.

@@ -16,6 +16,8 @@ pub table Kind | is_named: Bool | keys: Str {
   almanac      | false          | "home epoch conjunction full tilt midsummer"
 }
 
+fn Kind.has(self, key: Str) -> Bool { @keys.words().has(key) }
+
 pub data Field { line: Int, key: Text, value: Text }
 pub data Section { line: Int, kind: Kind, name: Text, fields: List<Field> = [] }
 
@@ -35,8 +37,10 @@ pub fn parse(text: Str) -> List<Section> {
     key = words.first() else continue
     value = words[1..].join(" ")
     if Kind.from_name(key) is some(kind) {
+      check_is_one_line(line, kind, words)
       sections.push(heading(line, kind, value))
     } else if edit sections.last() is some(section) {
+      if section.kind.has(key) { check_is_one_line(line, section.kind, words) }
       section.add(Field { line, key, value })
     } else {
       fail Mistake {
@@ -55,6 +59,37 @@ fn is_line_break(c: Char) -> Bool {
   c is '\r' | '\u{b}' | '\u{c}' | '\u{85}' | '\u{2028}' | '\u{2029}'
 }
 
+// A name may have spaces, so without this it could swallow a line that's run into it. `kind` is
+// that of the section that the line begins or is in.
+fn check_is_one_line(line: Int, kind: Kind, words: [Str]) {
+  if not is_number(words[words.size - 1]) { return }
+  for cut in 1..words.size {
+    if kind.has(words[cut]) and is_whole_line(words[0], words[1..cut]) {
+      (first, rest) = (words[..cut].join(" "), words[cut..].join(" "))
+      fail Mistake {
+        line,
+        message: "`{first}` and `{rest}` are run together, and each needs its own line",
+      }
+    }
+  }
+}
+
+// Says whether a heading or a keyword has all the words that it needs, even if they're out of range
+// or name nothing.
+fn is_whole_line(key: Str, value: [Str]) -> Bool {
+  if Kind.from_name(key) is some(kind) { return kind.is_named == (not value.is_empty()) }
+  match key {
+    "home" | "orbits" | "era" => not value.is_empty()
+    "month" => value is [_, .., days] and is_number(days)
+    "leap" => value is [_, .., "every", years] and is_number(years)
+    "midsummer" => value is [day, _, ..] and is_number(day)
+    "radius" | "distance" => value is [length] | [length, "km" | "au"] and is_number(length)
+    else => value is [number] and is_number(number)
+  }
+}
+
+fn is_number(word: Str) -> Bool { word.to_float() is not none }
+
 fn heading(line: Int, kind: Kind, name: Str) -> Section {
   if kind.is_named and name.is_empty() {
     fail Mistake { line, message: "this {kind.name} needs a name" }
@@ -68,7 +103,7 @@ fn heading(line: Int, kind: Kind, name: Str) -> Section {
 }
 
 fn Section.add(edit self, take field: Field) {
-  if not @kind.keys.words().has(field.key) {
+  if not @kind.has(field.key) {
     choices = @kind.keys.replace(" ", ", ")
     fail field.mistake("{@title()} can't have `{field.key}`. It can have: {choices}")
   }
