@@ -133,6 +133,7 @@ test "a whole almanac from a place" with scenarios {
     Each entry is dated at its height, and then says when it begins and ends.
     Each is just the part that's seen from Greyford. Times are those of longitude 0.
     A full moon is at least 99% lit, and a conjunction is within 1°.
+    Gaps are measured from Ilmere's center, and can look wider or narrower from Greyford.
     Kepler's equation is solved to within 1e-12 radians.
 
     Year 401 AF
@@ -274,6 +275,7 @@ test "a whole almanac on a place's own clock" with scenarios {
     Each entry is dated at its height, and then says when it begins and ends.
     Each is just the part that's seen from Cold Harbor. Times are local, 5:32 behind longitude 0.
     A full moon is at least 99% lit, and a conjunction is within 1°.
+    Gaps are measured from Ilmere's center, and can look wider or narrower from Cold Harbor.
     Kepler's equation is solved to within 1e-12 radians.
 
     Year 401 AF
