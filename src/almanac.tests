@@ -140,3 +140,18 @@ test "the ends of every range make a sound almanac" {
   written = short_almanac(text, each(1, calendar.max_year)) else panic("it's within the limits")
   expect written.contains("Conjunction of B and C") and not written.contains("NaN")
 }
+
+test "whatever it lists, an almanac says where gaps are measured from just if it's from a place" {
+  seen = description.parse(circles + "place High Camp\nlatitude 0\n")
+  times = Timeline { first: 0, last: day, stride: 60 }
+  only = each(none, Topic.eclipses, :full_moons, :conjunctions)
+  usual = preface(seen, times, only, none, 0)
+  expect not usual.contains("Gaps")
+
+  lines =
+    preface(seen, times, only, seen.places[0], each(0, -120, 120)).lines().map(line => "{line}")
+  at = lines.find_where(line => line.starts_with("A full moon is")) else panic("it's always said")
+  expect lines[at + 1]
+    == "Gaps are measured from Earth's center, and can look wider or narrower from High Camp."
+  expect lines.size == usual.lines().size + 1
+}
