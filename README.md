@@ -112,7 +112,8 @@ An eclipse of the sun is greatest when the two centers are closest, viewed from 
 if the sun is then covered, Annular if the moon is wholly inside it, and otherwise Partial. What's
 hidden is a part of the sun's area, rounded down, taking the disks as flat. **Totality can fall between
 two minutes,** and the eclipse is then listed as Partial. So can a brief ring. Other events keep their
-measures, kinds and figures from the world's center.
+measures, kinds and figures from the world's center. So a conjunction can look wider or narrower from
+the place than its entry says, and the preface warns of that.
 
 The world is a ball with a fixed axis, and no refraction. North is the side from which its orbit runs
 counterclockwise. The north pole leans by `tilt` straight toward the sun at the midnight that begins

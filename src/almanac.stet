@@ -52,15 +52,17 @@ pub fn preface(seen: Sky, times: Timeline, only: Topic?, at: Place?, offset: Off
   years = if first == last { "year" } else { "years {first} to" }
   step = times.stride.with_noun("minute", "minutes")
   scope = if only is some(topic) { " ({topic.title} only)" } else { "" }
-  (viewpoint, coverage) = if at is some(place) {
+  (viewpoint, coverage, gaps) = if at is some(place) {
     (
       ", seen from {place.name}",
       "Each is just the part that's seen from {place.name}. Times are {clock_name(offset)}.",
+      "\nGaps are measured from {seen.home_name}'s center, and can look wider or narrower from {place.name}.",
     )
   } else {
     (
       "",
       "An eclipse of {seen.bodies[sky.sun].name} is listed if it's seen from anywhere on {seen.home_name}.",
+      "",
     )
   }
 
@@ -72,7 +74,7 @@ pub fn preface(seen: Sky, times: Timeline, only: Topic?, at: Place?, offset: Off
 
     Each entry is dated at its height, and then says when it begins and ends.
     {coverage}
-    A full moon is at least {seen.full_percent}% lit, and a conjunction is within {seen.conjunction_degrees}°.
+    A full moon is at least {seen.full_percent}% lit, and a conjunction is within {seen.conjunction_degrees}°.{gaps}
     Kepler's equation is solved to within {kepler.tolerance} radians.
 
     """
