@@ -1,10 +1,7 @@
 # Notes
 
 ## Open questions about the spec
-- What should `--local` call the day before year 1? West of longitude 0, an almanac of year 1 begins
-  on it. The ticket wants each entry under its local year, but the calendar has no year 0, and rule 6
-  outranks the ticket. For now the entry is kept, with its local time, and "day before year 1" stands
-  in for the date, under the heading "Before year 1". Should calendars have a year 0 instead?
+None.
 
 ## Rules that must always hold
 1. Every time and figure in the almanac is the one that solutions of Kepler's equation give, within
@@ -54,6 +51,8 @@
   days and a leap day, and a day has up to 1,000 hours. A length is from 0.001 to 1e15 km, and a
   period is from 0.001 to 1e12 days. East of longitude 0, `--local` can date the last hours of the
   year 1,000,000 in 1,000,001.
+- Calendars have no year 0. An entry that `--local` puts before year 1 is kept, with "day before year 1"
+  for its date.
 - Entries whose heights are in the same minute come in a fixed order, by their bodies and kinds. It's
   the same order with `--at`, whichever was at its height first for the world as a whole.
 - `--at` takes a place's name exactly, with its capitals, and with one space between its words.

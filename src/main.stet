@@ -21,7 +21,7 @@ data Options {
   file: cli.FileOrDash,
   from: Year?,        // the first year, if it isn't the description's epoch
   years: Year = 100,  // how many years to cover
-  step: Stride = 60,  // how often to check the sky, in local minutes
+  step: Stride = 60,  // how often to check the sky, in minutes
   only: Topic?,       // list just one kind of event
   at: Text?,          // list just what's seen from this place in the description
   local: Bool,        // with --at, give every date and time on that place's own clock

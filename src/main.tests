@@ -425,6 +425,12 @@ test "--local changes nothing if the two clocks agree" with scenarios {
   })
 }
 
+test "the help doesn't tie --step to --local" with scenarios {
+  with_tool(() => {
+    expect run_command("--help").stdout.contains("how often to check the sky, in minutes (")
+  })
+}
+
 test "--local needs --at" with scenarios {
   with_tool(() => {
     refused = run_command("ilmere.sky --years 1 --local")
