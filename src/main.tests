@@ -504,3 +504,21 @@ test "a name may have a keyword in it" with scenarios {
     expect after_preface(year_from(text, "--only eclipses")) == expected
   })
 }
+
+// A moon that's the same as Sela, but for its phase.
+fn twin(name: Str, phase: F64) -> Text {
+  "moon {name}{whole.cut_text("moon Sela").1 else panic("there's a moon")}phase {phase}\n"
+}
+
+test "two moons that stay exactly the threshold apart have one conjunction" with scenarios {
+  with_tool(() => {
+    for degrees in [1.0, 0.5, 2.0, 5.0, 10.0, 60.0, 90.0] {
+      text = whole.replace("home Ilmere", "home Ilmere\nconjunction {degrees}")
+        + twin("Twin", degrees)
+        + twin("Stray", -degrees - 0.001)
+      written = year_from(text, "--only conjunctions --step 600")
+      expect written.ends_with("(before this almanac to after this almanac)\n\n1 event.\n")
+      expect written.contains("Conjunction of Sela and Twin, {degrees.to_fixed(2)}° apart")
+    }
+  })
+}
