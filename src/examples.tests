@@ -164,3 +164,19 @@ pub fn any_sky_with_place() -> Text {
   any_sky().replace("home Home", "home Home\ntilt {tilt}\nmidsummer {1 + Sim.below(31)} Very Long")
     + "place Camp\nlatitude {latitude}\nlongitude {Sim.below(361) - 180}\n"
 }
+
+// Returns two moons on circles in any one plane, with the second `degrees` ahead of the first or
+// behind it for good, and a timeline in which they've made up to 30,000 orbits. They're bodies 1
+// and 2.
+pub fn any_twins(threshold: F64, degrees: F64) -> (Text, Timeline) {
+  days = any_scale(0.01, 3000.0)
+  plane = "inclination {Sim.below(181)}\nnode {Sim.below(360)}"
+  (start, ahead) = (F64(Sim.below(360) - 180), sim.one_of([degrees, -degrees]))
+  angle = sim.one_of(["phase", "periapsis"])
+  text = circles.cut_text("moon").0.replace("home Earth", "home Earth\nconjunction {threshold}")
+    + moon("A", "Earth", 4e5, days, "{plane}\n{angle} {start}")
+    + moon("B", "Earth", sim.one_of([4e5, 9e4]), days, "{plane}\n{angle} {start + ahead}")
+  end = (days * 1440.0 * sim.one_of([30.0, 1300.0, 30_000.0])).to_int_clamped()
+  stride = sim.one_of([1, 7, 60])
+  (text, Timeline { first: max(end - 200 * stride, 0), last: end, stride })
+}

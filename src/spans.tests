@@ -104,3 +104,22 @@ test "a planet that passes through the home world is only listed while it's outs
     }
   }
 }
+
+fn conjunctions(found: [Event]) -> List<Event> {
+  found.filter(event => event.watched.topic() == :conjunctions)
+}
+
+test "a gap that stays at the threshold is one conjunction, and one just past it is none" (
+  _seed: u64,
+) {
+  threshold = sim.one_of([0.001, 0.01, 0.5, 1.0, 2.0, 5.0, 10.0, 45.0, 60.0, 89.0, 90.0])
+  past = sim.one_of([0.0, 0.0, 2e-8, 0.001])
+  (text, times) = examples.any_twins(threshold, threshold + past)
+  trace(text)
+  found = conjunctions(agreed_events(text, times, 20 + Sim.below(200)))
+  expect found.size == Int(past == 0.0)
+  for event in found {
+    expect (event.begins, event.ends) == (times.first, times.last)
+    expect event.began_earlier and event.ends_later
+  }
+}
