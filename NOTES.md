@@ -1,7 +1,9 @@
 # Notes
 
 ## Open questions about the spec
-None.
+- Should a double full moon have an allowance for rounding too? Two moons that stay exactly as lit as
+  `full` asks, which takes periods of exactly a year, are listed many times, despite rule 4. The
+  allowance was only asked for gaps, with every other answer as before, so for now they have none.
 
 ## Rules that must always hold
 1. Every time and figure in the almanac is the one that solutions of Kepler's equation give, within
@@ -10,7 +12,8 @@ None.
 2. An orbit that's too elongated to solve reliably is refused, and I'm told why.
 3. The fast search finds exactly the events that the plain one does, and `--plain` writes the same
    almanac, with or without `--at` and `--local`.
-4. Each event is listed once, however long it lasts, and however often it rises and sets.
+4. Each event is listed once, however long it lasts, and however often it rises and sets. A gap that
+   equals the threshold is within it, as far as README.md's allowance for rounding goes.
 5. An event that's listed really happens in my sky, and none that lasts a whole time step is missed.
    The almanac warns me that shorter ones may be.
 6. Every date exists in my calendar, and is the right one.

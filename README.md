@@ -82,6 +82,16 @@ other name past the rule, as in `era of Hours 30`.
 | `place` | `latitude` | From -89.9 to 89.9 degrees, north positive | |
 | | `longitude` | From -180 to 180 degrees, east positive | 0 |
 
+## The allowance for rounding
+A gap that equals the `conjunction` threshold is within it. Since the arithmetic rounds, so is one
+that's up to **0.00000001°** (1e-8) wider. So two moons that stay exactly the threshold apart have one
+conjunction. Now and then, the allowance also adds a minute to an ordinary one. It has these limits:
+- Rounding grows with the time from the epoch. The allowance is enough while neither body has made over
+  30,000 orbits, which is 2,300 years for a moon of 28 days. Well beyond that, a gap that stays at the
+  threshold can be listed many times. An `epoch` near the years that you want avoids that.
+- A gap that stays at the allowance's own edge, as with `phase 1.00000001`, can be listed many times too.
+- It's only for conjunctions. Two moons that stay exactly as lit as `full` asks have no allowance.
+
 ## The sky from a place
 A description can have any number of sections such as `place Greyford`. A place can't share its name
 with another place or a body. `--at Greyford` gives entries like the first two here, and a place at
@@ -178,9 +188,8 @@ together forever, or if a planet is in the very same place as the home world.
 ## What's proved, checked and tested
 The proofs stop at three places, and what lies beyond them is only tested:
 - **The sky.** Whether an event is happening, a body is up, the sky is dark, or the sun is overlapped or
-  covered is what the program's own arithmetic says. It isn't proved to match the real geometry. Where
-  two bodies stay exactly the threshold apart, rounding makes their conjunction start and stop, and
-  each start counts as a new event.
+  covered is what the program's own arithmetic says. It isn't proved to match the real geometry, or that
+  the allowance for rounding is enough.
 - **Your description.** The proofs take the orbits, the calendar and a place's clock as they were read.
 - **The printed page.** The proofs are about the list of events and their dates. They don't cover
   printing each entry once and in order, or its wording, kind, figures and direction, except as below.
@@ -240,6 +249,8 @@ So without `--plain`, it isn't proved that every event is found, that its minute
   also at dates so late that rounding is most of the error. A few small allowances are hidden by
   larger ones beside them, so no test would miss them.
 - Those events are the ones that a separately written textbook model gives, each once.
+- Two moons that stay exactly the threshold apart have one conjunction, at any threshold and for 30,000
+  orbits. Two that stay 2e-8° wider have none.
 - With `--at`, the two searches write the same bytes too. The entries, their minutes and where to look
   are the textbook model's, at any tilt and place, and the hidden area is what adding up strips gives.
 - With `--local`, the two searches write the same bytes, and the almanac is what converting each entry

@@ -27,7 +27,7 @@ pub fn of(seen: Sky, watched: Watch) -> List<Cone> {
     :double_full_moon(first, second) => [full(seen, first), full(seen, second)]
     :conjunction(first, second) => {
       (body, target) = watch.passer_first(seen, first, second)
-      angle = seen.conjunction_degrees.to_radians() + rounding
+      angle = watch.widest_gap(seen) + rounding
       [Cone { body, target, is_opposite: false, angle }]
     }
   }

@@ -59,7 +59,7 @@ pub fn Lookout.true_score(self, margin: F64) -> F64 {
     :conjunction(_, _) => @cosine + margin
   }
 
-  cosine * cosine.abs() - @cosine * @cosine
+  cosine * cosine.abs() - @cosine * @cosine.abs()
 }
 
 pub type Forecast {
@@ -122,7 +122,7 @@ pub inline fn Score.is_sure(self, doubt: F64) -> Bool { @top.abs() > doubt * @bo
 pub inline fn Forecast.with_scores(self, lookout: Lookout, search: fn(fn(Lane, F64) -> Score)) {
   bodies = lookout.seen.bodies
   (sun_radius, home_radius) = (bodies[sky.sun].radius, lookout.seen.home_radius)
-  least = lookout.cosine * lookout.cosine
+  least = lookout.cosine * lookout.cosine.abs()
   match lookout.watched {
     :solar_eclipse(moon) => {
       (widths, radii) = (sun_radius + bodies[moon].radius, home_radius + bodies[moon].radius)

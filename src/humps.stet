@@ -35,7 +35,7 @@ pub fn foot(lookout: Lookout, ahead: Forecast, count: rows.Count, minutes: F64) 
   seen = lookout.seen
   path = seen.bodies[moon].orbit
   if lookout.watched is :conjunction(first, _) {
-    angle = seen.conjunction_degrees.to_radians() + 1e-6
+    angle = watch.widest_gap(seen) + 1e-6
     motion = try if target == first {
       Motion.near_dates(
         lookout.first,

@@ -71,7 +71,7 @@ fn slack(at: [Point; 6], watched: Watch) -> F64 {
     :solar_eclipse(moon) => eclipse_slack(sun, at[moon], 1500.0, home)
     :lunar_eclipse(moon) => eclipse_slack(sun, home, 6000.0, at[moon])
     :double_full_moon(a, b) => full_phase - max(angle(at[a], sun, home), angle(at[b], sun, home))
-    :conjunction(a, b) => 5.0.to_radians() - angle(home, at[a], at[b])
+    :conjunction(a, b) => 5.000_000_01.to_radians() - angle(home, at[a], at[b])
   }
 }
 

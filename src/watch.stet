@@ -112,6 +112,14 @@ pub spec fn can_happen(bodies: [Body], watched: Watch) -> Bool {
   }
 }
 
+// Gaps that differ by no more than this many degrees count as equal, since rounding can do that
+// much. Each body's place on its orbit is rounded by up to 8e-14 degrees for each orbit since the
+// epoch, so this serves for 30,000 orbits.
+const allowance = 1e-8
+
+// Returns the widest gap that's a conjunction, in radians.
+pub fn widest_gap(seen: Sky) -> F64 { (seen.conjunction_degrees + allowance).to_radians() }
+
 // A sky's sizes and thresholds, in the form that the margins need.
 pub type Gauge {
   sun_radius: F64,
@@ -124,7 +132,7 @@ pub fn Gauge.new(seen: Sky) -> Gauge {
   Gauge {
     sun_radius: seen.bodies[sky.sun].radius,
     home_radius: seen.home_radius,
-    conjunction_cosine: seen.conjunction_degrees.to_radians().cos(),
+    conjunction_cosine: widest_gap(seen).cos(),
     full_fraction: seen.full_percent / 100.0,
   }
 }

@@ -39,6 +39,6 @@ grep -q '^Year 1000000$' long
 # Ten thousand years are the bytes that checking every step with the plain arithmetic gave, and their
 # last twenty, where rounding matters most, are what `--plain` gives now.
 "$PROGRAM" "$sample" --years 10000 > long
-test "$(cksum < long)" = "4290636059 46621545"
+test "$(cksum < long)" = "2966976875 46621545"
 "$PROGRAM" "$sample" --from 10380 --years 21 --plain | sed -n '/^Year 10381 /,/^Year 10400 /p' > expected
 sed -n '/^Year 10381 /,/^Year 10400 /p' long | cmp - expected
