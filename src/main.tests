@@ -522,3 +522,45 @@ test "two moons that stay exactly the threshold apart have one conjunction" with
     }
   })
 }
+
+test "a conjunction that comes close twice is dated at the closer pass" with scenarios {
+  text = examples.sample().replace("conjunction 1 ", "conjunction 5 ")
+  with_tool(() => {
+    expect year_from(text, "--from 587 --step 1440 --only conjunctions").contains(
+      "  20 Embers 587      14:25  Conjunction of Cinder and Veil, 0.02° apart, 18° from Aurel (16 Embers 20:47 to 23 Frostgate 21:38)\n"
+    )
+  })
+}
+
+test "two moons whose passes are nearly as close are dated at the closer" with scenarios {
+  text = "almanac\nhome Home\nconjunction 8\n"
+    + "calendar\nmonth Mo A 33\nmonth Mo B 6\nmonth Mo C 29\nmonth Mo D 35\nmonth Mo E 21\n"
+    + "month Mo F 7\nmonth Mo G 27\nmonth Mo H 18\nleap Mo H every 2\n"
+    + "sun Sol\nradius 597956\n"
+    + "planet Home\nradius 4434\ndistance 1 au\nperiod 164.247\n"
+    + "inclination 178.74\nnode 316.5\nperiapsis 259.8\nphase -329.7\n"
+    + "moon M0\norbits Home\nradius 420\ndistance 234283\nperiod 12.867\neccentricity 0.2531\n"
+    + "inclination 3.42\nnode 125.8\nperiapsis 263.6\nphase -179.7\n"
+    + "moon M2\norbits Home\nradius 2258\ndistance 273264\nperiod 16.208\neccentricity 0.3964\n"
+    + "inclination 3.30\nnode 100.2\nperiapsis 84.1\nphase -337.1\n"
+  expected = """
+    Year 28
+      30 Mo A 28  05:44  Conjunction of M0 and M2, 1.40° apart, 50° from Sol (29 Mo A 19:04 to 31 Mo A 20:22)
+       2 Mo C 28  11:26  Conjunction of M0 and M2, 0.14° apart, 101° from Sol (06:12 to 16:33)
+      10 Mo C 28  17:38  Conjunction of M0 and M2, 0.90° apart, 140° from Sol (10 Mo C 11:02 to 11 Mo C 01:57)
+      14 Mo C 28  02:56  Conjunction of M0 and M2, 1.26° apart, 127° from Sol (13 Mo C 17:18 to 14 Mo C 10:42)
+      26 Mo D 28  00:52  Conjunction of M0 and M2, 1.08° apart, 67° from Sol (25 Mo D 18:06 to 26 Mo D 08:51)
+      28 Mo D 28  19:58  Conjunction of M0 and M2, 1.03° apart, 163° from Sol (28 Mo D 12:50 to 29 Mo D 02:00)
+       2 Mo E 28  16:04  Conjunction of M0 and M2, 0.31° apart, 33° from Sol (10:43 to 21:14)
+      12 Mo E 28  00:30  Conjunction of M0 and M2, 1.23° apart, 58° from Sol (11 Mo E 15:05 to 14 Mo E 11:14)
+      27 Mo G 28  02:00  Conjunction of M0 and M2, 0.82° apart, 166° from Sol (26 Mo G 20:09 to 27 Mo G 08:17)
+       3 Mo H 28  23:33  Conjunction of M0 and M2, 0.66° apart, 37° from Sol (3 Mo H 17:59 to 4 Mo H 04:49)
+      11 Mo H 28  20:39  Conjunction of M0 and M2, 0.48° apart, 167° from Sol (11 Mo H 15:06 to 12 Mo H 01:56)
+
+    11 events.
+
+    """
+  with_tool(() => {
+    expect after_preface(year_from(text, "--from 28 --step 240 --only conjunctions")) == expected
+  })
+}
