@@ -96,7 +96,7 @@ pub fn sharpen(seen: Sky, watched: Watch, run: Run, times: Timeline) -> Event {
 
   claim result.watched == watched and times.takes_in(run, result.begins, result.ends)
   claim if is_whole_run(seen, watched, times, run) {
-    result.is_real(seen, times) and result.peaks_at_its_top(seen)
+    result.is_real(seen, times) and result.peaks_at_its_top(seen, times.stride)
   }
 
   is_at_start = run.first == 0
@@ -209,7 +209,7 @@ pub spec fn Event.is_right(self, seen: Sky, times: Timeline) -> Bool {
     and @ends <= times.last
     and (any step in 0..times.steps() { @begins <= times.at(step) <= @ends })
     and @is_real(seen, times)
-    and @peaks_at_its_top(seen)
+    and @peaks_at_its_top(seen, times.stride)
 }
 
 // It's happening at the three minutes that it gives. It isn't in the minute before it begins or the
@@ -224,11 +224,18 @@ pub spec fn Event.is_real(self, seen: Sky, times: Timeline) -> Bool {
     and (not @ends_later or @ends == times.last)
 }
 
-// If the margin has a single hump, the peak is its very top.
-pub spec fn Event.peaks_at_its_top(self, seen: Sky) -> Bool {
+// However many humps the margin has, the peak is as high as the top of each that's wide enough.
+pub spec fn Event.peaks_at_its_top(self, seen: Sky, stride: Int) -> Bool {
   every top in @begins..@ends + 1 {
-    if is_top(seen, @watched, @begins, top, @ends) { @peak == top }
+    if @has_hump_at(seen, top, stride) {
+      margin_of(seen, @watched, top) <= margin_of(seen, @watched, @peak)
+    }
   }
+}
+
+// It grows for two strides up to `top` and shrinks for two after, or as far as the event goes.
+pub spec fn Event.has_hump_at(self, seen: Sky, top: Int, stride: Int) -> Bool {
+  is_top(seen, @watched, max(@begins, top - 2 * stride), top, min(@ends, top + 2 * stride))
 }
 
 spec fn is_whole_run(seen: Sky, watched: Watch, times: Timeline, run: Run) -> Bool {
