@@ -82,6 +82,12 @@ other name past the rule, as in `era of Hours 30`.
 | `place` | `latitude` | From -89.9 to 89.9 degrees, north positive | |
 | | `longitude` | From -180 to 180 degrees, east positive | 0 |
 
+## An event's height
+An entry is dated at its event's greatest minute, however many peaks it has, as long as the event grows
+for two steps up to that minute and shrinks for two steps after, or as far as the event goes. A peak
+that's narrower than that can lose to a lesser one, and a shorter `--step` finds it. If bodies move so
+slowly that rounding hides the change from one minute to the next, the height can be minutes off.
+
 ## The allowance for rounding
 A gap that equals the `conjunction` threshold is within it. Since the arithmetic rounds, so is one
 that's up to **0.00000001°** (1e-8) wider. So two moons that stay exactly the threshold apart have one
@@ -161,6 +167,8 @@ be ruled out or done more cheaply:
 3. Near the steps that are left, one solution of Kepler's equation gives a Taylor series for the
    hours around it (src/forecast.stet). A moon's pass is timed from a checked guess (src/passes.stet),
    and anything else by the plain search's own bisection (src/fast_search.stet, src/timing.stet).
+   If an event's steps may rise more than once, they're all measured, to find each peak
+   (src/fast_heights.stet).
 
 Each of those shortcuts comes with a limit on its error, and any call that's closer than that is
 made with the plain arithmetic. Kepler's equation is solved by Newton steps, to within 1e-12 radians,
@@ -211,9 +219,9 @@ The proofs stop at three places, and what lies beyond them is only tested:
 - Whatever is happening at a step is in exactly one event, and every event has such a step.
 - An event is happening at its beginning, height and end, though it may pause between two steps. It
   isn't happening in the minute before or after, unless it says that the almanac cuts it off.
-- An event's height is its greatest minute, if it grows with every minute up to there and then shrinks
-  with every minute. Otherwise the height can be wrong: by weeks if two bodies come close twice in one
-  event, or by minutes if they move so slowly that rounding hides the change.
+- An event's height is as great as its greatest minute, however many peaks it has, if it grows with
+  every minute for two steps up to that one and shrinks with every minute for two after, or as far as
+  the event goes.
 - The events are in the order of their heights. The order of those that tie is only tested.
 - With `--at`, a minute counts as seen exactly when the table in "The sky from a place" says so.
 - With `--at`, each of those events that has a seen minute gets one entry, and no other does. It runs
@@ -249,6 +257,7 @@ So without `--plain`, it isn't proved that every event is found, that its minute
   also at dates so late that rounding is most of the error. A few small allowances are hidden by
   larger ones beside them, so no test would miss them.
 - Those events are the ones that a separately written textbook model gives, each once.
+- Both searches date an event that has several peaks at the minute that looking at every minute gives.
 - Two moons that stay exactly the threshold apart have one conjunction, at any threshold and for 30,000
   orbits. Two that stay 2e-8° wider have none.
 - With `--at`, the two searches write the same bytes too. The entries, their minutes and where to look

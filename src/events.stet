@@ -1,6 +1,7 @@
 // Turns the steps at which a search saw something into events, timed to the minute.
 import parallel
 import ./calendar { Minute }
+import ./heights
 import ./plain_search
 import ./sky { Sky }
 import ./timeline { Run, Timeline }
@@ -55,7 +56,8 @@ fn sharpen_all(seen: Sky, watched: Watch, runs: [Run], times: Timeline) -> List<
   }
 
   prove every run in runs { is_whole_run(seen, watched, times, run) }
-  events = parallel.map(runs, run => sharpen(seen, watched, run, times))
+  events =
+    parallel.map(runs, run => heights.settle(seen, sharpen(seen, watched, run, times), run, times))
   prove every i, event in events {
     event.watched == watched and times.takes_in(runs[i], event.begins, event.ends)
   }
@@ -91,13 +93,12 @@ proof fn at_most_one_covers(events: [Event], watched: Watch, minute: Int) {
     == Int(any event in events { event.covers(watched, minute) })
 }
 
+// Times a run's edges, and the peak beside its best step. `heights.settle` looks for a higher one.
 pub fn sharpen(seen: Sky, watched: Watch, run: Run, times: Timeline) -> Event {
   require run.last < times.steps()
 
   claim result.watched == watched and times.takes_in(run, result.begins, result.ends)
-  claim if is_whole_run(seen, watched, times, run) {
-    result.is_real(seen, times) and result.peaks_at_its_top(seen, times.stride)
-  }
+  claim if is_whole_run(seen, watched, times, run) { result.is_real(seen, times) }
 
   is_at_start = run.first == 0
   is_at_end = run.last + 1 == times.steps()
@@ -111,12 +112,6 @@ pub fn sharpen(seen: Sky, watched: Watch, run: Run, times: Timeline) -> Event {
     times.last
   } else {
     edge(seen, watched, times.minute(run.last), times.minute(run.last + 1))
-  }
-
-  prove every top in begins..ends + 1 {
-    if is_whole_run(seen, watched, times, run) and is_top(seen, watched, begins, top, ends) {
-      times.at(run.peak - 1) < top < times.at(run.peak + 1)
-    }
   }
 
   Event {
@@ -152,8 +147,8 @@ fn edge(seen: Sky, watched: Watch, inside: Minute, outside: Minute) -> Minute {
   near
 }
 
-// Finds the minute with the greatest margin, which is less than a stride from the best step's.
-fn climb(
+// Finds the top of a hump that's less than a stride from `start`.
+pub fn climb(
   seen: Sky,
   watched: Watch,
   start: Minute,
@@ -168,7 +163,9 @@ fn climb(
   claim result == start or margin_of(seen, watched, result) > margin
   claim if identical(margin, margin_of(seen, watched, start)) {
     every top in begins..ends + 1 {
-      if is_top(seen, watched, begins, top, ends) and (top - start).abs() < stride { result == top }
+      if is_hump(seen, watched, begins, top, ends, stride) and (top - start).abs() < stride {
+        result == top
+      }
     }
   }
 
@@ -179,7 +176,7 @@ fn climb(
       or (best > margin and identical(best, margin_of(seen, watched, peak)))
     invariant if identical(margin, margin_of(seen, watched, start)) {
       every top in begins..ends + 1 {
-        if is_top(seen, watched, begins, top, ends) and (top - start).abs() < stride {
+        if is_hump(seen, watched, begins, top, ends, stride) and (top - start).abs() < stride {
           (top - peak).abs() < reach
         }
       }
@@ -227,15 +224,22 @@ pub spec fn Event.is_real(self, seen: Sky, times: Timeline) -> Bool {
 // However many humps the margin has, the peak is as high as the top of each that's wide enough.
 pub spec fn Event.peaks_at_its_top(self, seen: Sky, stride: Int) -> Bool {
   every top in @begins..@ends + 1 {
-    if @has_hump_at(seen, top, stride) {
+    if is_hump(seen, @watched, @begins, top, @ends, stride) {
       margin_of(seen, @watched, top) <= margin_of(seen, @watched, @peak)
     }
   }
 }
 
 // It grows for two strides up to `top` and shrinks for two after, or as far as the event goes.
-pub spec fn Event.has_hump_at(self, seen: Sky, top: Int, stride: Int) -> Bool {
-  is_top(seen, @watched, max(@begins, top - 2 * stride), top, min(@ends, top + 2 * stride))
+pub spec fn is_hump(
+  seen: Sky,
+  watched: Watch,
+  begins: Int,
+  top: Int,
+  ends: Int,
+  stride: Int,
+) -> Bool {
+  is_top(seen, watched, max(begins, top - 2 * stride), top, min(ends, top + 2 * stride))
 }
 
 spec fn is_whole_run(seen: Sky, watched: Watch, times: Timeline, run: Run) -> Bool {

@@ -21,7 +21,11 @@ pub type Searcher {
   peaks: Row = rows.zeros,  // the step with the best score, from the piece's first
   best: Row = rows.zeros,
   second_best: Row = rows.zeros,
-  closest: Row = rows.zeros,  // the least that any score differs from 0
+  closest: Row = rows.zeros,   // the least that any score differs from 0
+  openings: Row = rows.zeros,  // the scores at the piece's first step and its last
+  closings: Row = rows.zeros,
+  // the least change from a hit to the next step, which is negative if that rises after a fall
+  least_slopes: Row = rows.zeros,
   stage: Scene = Scene(),
 }
 
@@ -39,7 +43,7 @@ pub fn Searcher.search(
   claim keep_to(windows, result.runs)
 
   cut(windows, (2.0 * lookout.reach / F64(times.stride)).to_int_clamped(1, max_piece), edit @pieces)
-  var found = Track(), worst_doubt = 0.0
+  var found = Track(), worst_doubt = 0.0, closing = 0.0
   for first in 0..@pieces.size by block_size {
     count = min(@pieces.size - first, block_size)
     doubt = @walk(lookout, times, first, count, edit ahead)
@@ -58,12 +62,17 @@ pub fn Searcher.search(
       // covers.
       is_in_piece = hits.bit_width() <= piece.to - piece.from
       if is_sure and is_one_run and is_in_piece and @best[k] - @second_best[k] > 2.0 * doubt {
-        add(edit found, lookout, times, worst_doubt, Run {
+        run = Run {
           first: piece.from + hits.trailing_zeros(),
           last: piece.from + hits.bit_width() - 1,
           peak: piece.from + @peaks[k].to_int_clamped(0, max_piece),
           margin: @best[k],
-        })
+        }
+
+        is_one_hump = @least_slopes[k] > 2.0 * doubt
+          and joins_smoothly(found, run, @openings[k] - closing, 2.0 * worst_doubt)
+        add(edit found, lookout, times, worst_doubt, Run { ..run, is_one_hump })
+        closing = @closings[k]
       } else {
         for run in @search_exactly(lookout, times, piece).runs {
           add(edit found, lookout, times, worst_doubt, Run {
@@ -113,6 +122,13 @@ spec fn take_in(pieces: [Window], from: Int, to: Int) -> Bool {
   every step in from..to { grid.have(pieces, step, step) }
 }
 
+// Says whether there's surely no dip where a run touches the one before, if it does. `rise` is how
+// much the score grows from one to the other.
+inline fn joins_smoothly(found: Track, run: Run, rise: F64, doubt: F64) -> Bool {
+  latest = found.runs.last() else return true
+  latest.last + 1 != run.first or (rise > doubt and latest.peak == latest.last) or (rise < -doubt and run.peak == run.first)
+}
+
 inline fn add(edit found: Track, lookout: Lookout, times: Timeline, doubt: F64, run: Run) {
   found.add_by(run, (later, earlier) => {
     if (later.margin - earlier.margin).abs() > 2.0 * doubt { return later.margin > earlier.margin }
@@ -139,6 +155,8 @@ simd fn Searcher.walk(
     @best[k] = -F64.infinity()
     @second_best[k] = -F64.infinity()
     @closest[k] = F64.infinity()
+    @closings[k] = -F64.infinity()
+    @least_slopes[k] = F64.infinity()
     @sizes[k]
   })
 
@@ -156,6 +174,13 @@ simd fn Searcher.walk(
         @best[k] = if score > best { score } else { best }
         @second_best[k] = if beaten > @second_best[k] { beaten } else { @second_best[k] }
         @closest[k] = if size < @closest[k] { size } else { @closest[k] }
+
+        previous = @closings[k]
+        slope = if previous == best { (score - previous).abs() } else { previous - score }
+        is_least = (previous >= 0.0) & (slope < @least_slopes[k])
+        @least_slopes[k] = if is_least { slope } else { @least_slopes[k] }
+        @openings[k] = if step == 0 { score } else { @openings[k] }
+        @closings[k] = if position < @sizes[k] { score } else { previous }
       })
     }
   })

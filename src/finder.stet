@@ -155,7 +155,7 @@ fn Finder.search(
       invariant found.size == first + k
         and listing.are_timed_from(times, which, runs[..found.size], found)
 
-      if @timer.timing(k, times, run) is some(timed) {
+      if not run.may_have_rival() and @timer.timing(k, times, run) is some(timed) {
         found.push(Entry(which, timed, @viewer.figures(k)))
       } else {
         found.push(listing.timed_plainly(lookout.seen, lookout.watched, which, run, times))

@@ -2,6 +2,7 @@
 import sorted/numbers
 import ./calendar { Minute }
 import ./events { Event }
+import ./fast_heights
 import ./grid { Window }
 import ./sights { Figures }
 import ./sky { Sky }
@@ -45,7 +46,8 @@ pub fn timed_plainly(seen: Sky, watched: Watch, which: Size, run: Run, times: Ti
   claim result.watch == which and times.takes_in(run, result.begins, result.ends)
 
   margin = watch.margin_at(seen, watched, times.minute(run.peak))
-  Entry.of(which, events.sharpen(seen, watched, Run { ..run, margin }, times))
+  event = events.sharpen(seen, watched, Run { ..run, margin }, times)
+  Entry.of(which, fast_heights.settle(seen, event, run, times))
 }
 
 // Sorts entries that peak from `first` to `last`, and keeps those that tie in order.

@@ -51,7 +51,16 @@ pub proof fn a_stride_has_a_step(timeline: Timeline, begins: Minute, ends: Minut
 
 // An unbroken stretch of steps at which something is happening. `peak` is the first of them that
 // has the greatest margin.
-pub data Run { first: Size, last: Size, peak: Size, margin: F64 } where first <= peak <= last
+pub data Run {
+  first: Size,
+  last: Size,
+  peak: Size,
+  margin: F64,
+  is_one_hump: Bool = false,  // the fast search saw the steps surely rise to `peak`, and then fall
+} where first <= peak <= last
+
+// Says whether a step other than `peak` could be a crest, as the heights module calls them.
+pub fn Run.may_have_rival(self) -> Bool { not @is_one_hump and @last - @first >= 2 }
 
 // The minutes from `begins` to `ends` are in the timeline, and have all of a run's steps and no
 // others.

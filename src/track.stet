@@ -22,7 +22,8 @@ pub inline fn Track.add(edit self, run: Run) {
 }
 
 // Adds a run that's later than all the others, and joins it to the last one if they touch. It then
-// keeps the later peak only if `is_higher` says so.
+// keeps the later peak only if `is_higher` says so. Its `is_one_hump` has to allow for the step
+// from that run to itself.
 pub fn Track.add_by(edit self, run: Run, is_higher: fn(Run, Run) -> Bool) {
   require if @runs.last() is some(latest) { latest.last < run.first }
 
@@ -33,7 +34,8 @@ pub fn Track.add_by(edit self, run: Run, is_higher: fn(Run, Run) -> Bool) {
 
   if edit @runs.last() is some(latest) and latest.last + 1 == run.first {
     best = if is_higher(run, latest) { run } else { latest }
-    latest = Run { ..best, first: latest.first, last: run.last }
+    is_one_hump = latest.is_one_hump and run.is_one_hump
+    latest = Run { ..best, first: latest.first, last: run.last, is_one_hump }
   } else {
     @runs.push(run)
   }
