@@ -564,3 +564,35 @@ test "two moons whose passes are nearly as close are dated at the closer" with s
     expect after_preface(year_from(text, "--from 28 --step 240 --only conjunctions")) == expected
   })
 }
+
+test "a conjunction whose gap never changes is dated at its first minute" with scenarios {
+  at_threshold = """
+    Year 1
+        1 Light 1  00:00  Conjunction of Sela and Twin, 1.00° apart, 180° from Aurel (before this almanac to after this almanac)
+
+    1 event.
+
+    """
+  inside = """
+    Year 1
+        1 Light 1  00:00  Conjunction of Sela and Twin, 0.90° apart, 180° from Aurel (before this almanac to after this almanac)
+
+    1 event.
+
+    """
+  with_tool(() => {
+    three = whole + twin("Twin", 1.0) + twin("Stray", -1.001)
+    expect after_preface(year_from(three, "--only conjunctions")) == at_threshold
+    expect after_preface(year_from(whole + twin("Twin", 0.9), "--only conjunctions")) == inside
+  })
+}
+
+test "from a place, it's dated at its first seen minute" with scenarios {
+  // The year is cut to two days, since every minute is looked at. test/steady.sh has a whole one.
+  text = whole.replace("182", "1") + twin("Twin", 0.9) + "place X\nlatitude 40\n"
+  with_tool(() => {
+    expect year_from(text, "--only conjunctions --at X").contains(
+      "\n  1 Light 1  00:00  Conjunction of Sela and Twin, 0.90° apart, 180° from Aurel, "
+    )
+  })
+}
