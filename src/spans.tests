@@ -166,3 +166,53 @@ test "an event of any kind is dated at its greatest minute, however many peaks i
     }
   }
 }
+
+// Returns the first minute in which both of the twins are up.
+fn first_rising(seen: Sky, times: Timeline) -> Int? {
+  for minute in times.first..=times.last {
+    horizon = seen.places[0].horizon(F64(minute))
+    if [1, 2].all(moon => horizon.is_up(seen.position(moon, minute))) { return minute }
+  }
+
+  none
+}
+
+test "a gap that never changes is dated at its first minute, or its first seen one" (_seed: u64) {
+  threshold = sim.one_of([0.001, 1.0, 5.0, 90.0])
+  (text, whole) = examples.any_twins(threshold, threshold * sim.one_of([0.9, 1.0, 0.3, 0.001, 0.0]))
+  trace(text)
+  size = 20 + Sim.below(200)
+  expect conjunctions(agreed_events(text, whole, size)).map(event => event.peak) == [whole.first]
+
+  camp = text + "place Camp\nlatitude {Sim.below(120) - 60}\nlongitude {Sim.below(360) - 180}"
+  times = Timeline { ..whole, first: max(whole.first, whole.last - 1000) }
+  expect conjunctions(agreed_events(camp, times, size)).first()?.peak
+    == first_rising(description.parse(camp), times)
+}
+
+test "a gap that changes by a little more than the allowance keeps its height" {
+  // Mene gains this many degrees on Luna in 600 minutes, while both are up.
+  (gain, peak) = each((0.8e-8, 0), (1.2e-8, 600))
+  days = 360.0 / (13.0 + gain * 1440.0 / 600.0)
+  text = circles.replace("home Earth", "home Earth\nconjunction 70")
+    + examples.moon("Mene", "Earth", 2e5, days, "phase -60")
+    + each("", "place Camp\nlatitude 0\nlongitude -40")
+  found = agreed_events(text, Timeline { first: 0, last: 600, stride: each(1, 60, 1000) }, 4)
+  expect conjunctions(found).map(event => event.peak) == [peak]
+}
+
+test "a conjunction that only the allowance lets in is dated at its first minute" {
+  // Luna passes over Mars, which keeps still, in minute 600. It's then the threshold away, or
+  // twice the allowance closer.
+  (threshold, is_steady) = each((10.0, true), (10.000_000_02, false))
+  days = each(3000.0, 30_000.0)
+  text = circles
+      .replace("home Earth", "home Earth\nconjunction {threshold}")
+      .replace("period 360", "period 1e12")
+      .replace("27.692307692307693", "{days}")
+    + "inclination 10\nnode -90\nphase {90.0 - 360.0 * 600.0 / (days * 1440.0)}\n"
+    + planet("Mars", 2.0, 1e12)
+  found = conjunctions(agreed_events(text, Timeline { first: 0, last: 1200, stride: each(1, 60) }))
+  expect found.size == 1 and found[0].begins < 600 < found[0].ends
+  expect found[0].peak == if is_steady { found[0].begins } else { 600 }
+}
