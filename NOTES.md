@@ -23,7 +23,8 @@
 9. A date and time printed with `--local` names the very same moment as the one printed without it.
    Nothing else about the entries changes, and nor does their order.
 10. An event is dated at its greatest minute, however many peaks it has, if it grows for two steps up
-    to that minute and shrinks for two steps after, or as far as the event goes.
+    to that minute and shrinks for two steps after, or as far as the event goes. But a conjunction whose
+    gap changes by no more than the allowance is dated at its first minute, or its first seen one.
 
 ## Other rules
 - Without `--at`, an eclipse of the sun is listed if it can be seen from anywhere on the home world,

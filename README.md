@@ -88,13 +88,21 @@ for two steps up to that minute and shrinks for two steps after, or as far as th
 that's narrower than that can lose to a lesser one, and a shorter `--step` finds it. If bodies move so
 slowly that rounding hides the change from one minute to the next, the height can be minutes off.
 
+A conjunction is **steady** if its gap changes by no more than the allowance below. It's dated at its
+first minute in the almanac, or with `--at`, its first seen minute. The gap is compared at each step,
+and at the beginning, the end and the peak beside the best step. With `--at`, it's compared in every
+minute of the event, seen or not.
+
 ## The allowance for rounding
 A gap that equals the `conjunction` threshold is within it. Since the arithmetic rounds, so is one
 that's up to **0.00000001°** (1e-8) wider. So two moons that stay exactly the threshold apart have one
 conjunction. Now and then, the allowance also adds a minute to an ordinary one. It has these limits:
 - Rounding grows with the time from the epoch. The allowance is enough while neither body has made over
   30,000 orbits, which is 2,300 years for a moon of 28 days. Well beyond that, a gap that stays at the
-  threshold can be listed many times. An `epoch` near the years that you want avoids that.
+  threshold can be listed many times, and one that never changes can be dated at any minute. An `epoch`
+  near the years that you want avoids that.
+- Gaps are compared by their cosines, which are coarse near 0°. So a narrow gap can change by a little
+  more and still be steady: by twice the allowance at 0.001°, and by up to 0.000005° at 0°.
 - A gap that stays at the allowance's own edge, as with `phase 1.00000001`, can be listed many times too.
 - It's only for conjunctions. Two moons that stay exactly as lit as `full` asks have no allowance.
 
@@ -119,8 +127,8 @@ the place, is above the horizon. A minute is seen if the event is happening and:
 | Conjunction | Both bodies are up, and the sun's center is at least 6° below the horizon. Two of the home world's moons need no darkness. |
 
 An entry runs from its first seen minute to its last, even across several nights. Its height is its
-greatest seen minute, or the earliest of those that tie, and its date, order, kind and figures are
-that minute's. It says where to look then for the first body that it names, to the nearest degree
+greatest seen minute, or the earliest of those that tie, as all of a steady conjunction's do. Its date,
+order, kind and figures are that minute's. It says where to look then for the first body that it names, to the nearest degree
 and the nearest of eight compass points. It says "before this almanac" or "after this almanac" only
 if it's seen in both the almanac's outermost minute and the one beyond.
 
@@ -196,8 +204,8 @@ together forever, or if a planet is in the very same place as the home world.
 ## What's proved, checked and tested
 The proofs stop at three places, and what lies beyond them is only tested:
 - **The sky.** Whether an event is happening, a body is up, the sky is dark, or the sun is overlapped or
-  covered is what the program's own arithmetic says. It isn't proved to match the real geometry, or that
-  the allowance for rounding is enough.
+  covered is what the program's own arithmetic says. It isn't proved to match the real geometry. Nor is it
+  proved that the allowance for rounding is enough, or is rightly turned from degrees into a cosine.
 - **Your description.** The proofs take the orbits, the calendar and a place's clock as they were read.
 - **The printed page.** The proofs are about the list of events and their dates. They don't cover
   printing each entry once and in order, or its wording, kind, figures and direction, except as below.
@@ -221,12 +229,15 @@ The proofs stop at three places, and what lies beyond them is only tested:
   isn't happening in the minute before or after, unless it says that the almanac cuts it off.
 - An event's height is as great as its greatest minute, however many peaks it has, if it grows with
   every minute for two steps up to that one and shrinks with every minute for two after, or as far as
-  the event goes.
+  the event goes. The one exception is a conjunction that's dated at its first minute, whose gap then is
+  within the allowance of the narrowest at any step. If it has just one peak, it's within the allowance
+  of that too.
+- A conjunction whose gap changes by no more than the allowance is dated at its first minute.
 - The events are in the order of their heights. The order of those that tie is only tested.
 - With `--at`, a minute counts as seen exactly when the table in "The sky from a place" says so.
 - With `--at`, each of those events that has a seen minute gets one entry, and no other does. It runs
-  from the first seen minute to the last, and its height is always the earliest of the greatest. It says
-  that the almanac cuts it off just if the event is cut off, and is seen on both sides of the cut. The
+  from the first seen minute to the last, and its height is the earliest of the greatest, or the first
+  if it's a steady conjunction. It says that the almanac cuts it off just if the event is cut off, and is seen on both sides of the cut. The
   entries are in the order of their own heights.
 
 **Proved without `--plain`:**
@@ -259,7 +270,8 @@ So without `--plain`, it isn't proved that every event is found, that its minute
 - Those events are the ones that a separately written textbook model gives, each once.
 - Both searches date an event that has several peaks at the minute that looking at every minute gives.
 - Two moons that stay exactly the threshold apart have one conjunction, at any threshold and for 30,000
-  orbits. Two that stay 2e-8° wider have none.
+  orbits. Two that stay 2e-8° wider have none. Any fixed gap is dated at its first minute, or its first
+  seen one, and a gap that changes by a fifth more than the allowance keeps its height.
 - With `--at`, the two searches write the same bytes too. The entries, their minutes and where to look
   are the textbook model's, at any tilt and place, and the hidden area is what adding up strips gives.
 - With `--local`, the two searches write the same bytes, and the almanac is what converting each entry

@@ -4,6 +4,7 @@ import ./calendar { Minute }
 import ./heights
 import ./plain_search
 import ./sky { Sky }
+import ./steady
 import ./timeline { Run, Timeline }
 import ./watch { Watch, happens, margin_of }
 
@@ -56,8 +57,7 @@ fn sharpen_all(seen: Sky, watched: Watch, runs: [Run], times: Timeline) -> List<
   }
 
   prove every run in runs { is_whole_run(seen, watched, times, run) }
-  events =
-    parallel.map(runs, run => heights.settle(seen, sharpen(seen, watched, run, times), run, times))
+  events = parallel.map(runs, run => event_of(seen, watched, run, times))
   prove every i, event in events {
     event.watched == watched and times.takes_in(runs[i], event.begins, event.ends)
   }
@@ -84,6 +84,15 @@ fn sharpen_all(seen: Sky, watched: Watch, runs: [Run], times: Timeline) -> List<
   events
 }
 
+fn event_of(seen: Sky, watched: Watch, run: Run, times: Timeline) -> Event {
+  require run.last < times.steps()
+
+  claim result.watched == watched and times.takes_in(run, result.begins, result.ends)
+  claim if is_whole_run(seen, watched, times, run) { result.is_right(seen, times) }
+
+  heights.settle(seen, sharpen(seen, watched, run, times), run, times)
+}
+
 proof fn at_most_one_covers(events: [Event], watched: Watch, minute: Int) {
   require every j in 0..events.size {
     every i in 0..j { events[i].ends < events[j].begins }
@@ -98,7 +107,9 @@ pub fn sharpen(seen: Sky, watched: Watch, run: Run, times: Timeline) -> Event {
   require run.last < times.steps()
 
   claim result.watched == watched and times.takes_in(run, result.begins, result.ends)
-  claim if is_whole_run(seen, watched, times, run) { result.is_real(seen, times) }
+  claim if is_whole_run(seen, watched, times, run) {
+    result.is_real(seen, times) and result.tops_its_steps_at(seen, times, result.peak)
+  }
 
   is_at_start = run.first == 0
   is_at_end = run.last + 1 == times.steps()
@@ -112,6 +123,12 @@ pub fn sharpen(seen: Sky, watched: Watch, run: Run, times: Timeline) -> Event {
     times.last
   } else {
     edge(seen, watched, times.minute(run.last), times.minute(run.last + 1))
+  }
+
+  prove every top in begins..ends + 1 {
+    if is_whole_run(seen, watched, times, run) and is_top(seen, watched, begins, top, ends) {
+      times.at(run.peak - 1) < top < times.at(run.peak + 1)
+    }
   }
 
   Event {
@@ -206,7 +223,7 @@ pub spec fn Event.is_right(self, seen: Sky, times: Timeline) -> Bool {
     and @ends <= times.last
     and (any step in 0..times.steps() { @begins <= times.at(step) <= @ends })
     and @is_real(seen, times)
-    and @peaks_at_its_top(seen, times.stride)
+    and @is_rightly_dated(seen, times)
 }
 
 // It's happening at the three minutes that it gives. It isn't in the minute before it begins or the
@@ -219,6 +236,32 @@ pub spec fn Event.is_real(self, seen: Sky, times: Timeline) -> Bool {
     and @ends_later == happens(seen, @watched, @ends + 1)
     and (not @began_earlier or @begins == times.first)
     and (not @ends_later or @ends == times.last)
+}
+
+// A steady conjunction peaks as it begins. Any other event peaks at its top, unless its first
+// minute is within the allowance of the best that its steps lead to.
+pub spec fn Event.is_rightly_dated(self, seen: Sky, times: Timeline) -> Bool {
+  opaque
+  is_tied = @watched is :conjunction(_, _)
+    and @peak == @begins
+    and any height in @begins..@ends + 1 {
+      @tops_its_steps_at(seen, times, height) and steady.is_as_close(seen, self, height, @begins)
+    }
+
+  (not steady.keeps_its_gap(seen, self) or @peak == @begins)
+    and (is_tied or @peaks_at_its_top(seen, times.stride))
+}
+
+// No step of the event is greater than this minute. If the margin has a single hump, it's the top.
+pub spec fn Event.tops_its_steps_at(self, seen: Sky, times: Timeline, minute: Int) -> Bool {
+  (every step in 0..times.steps() {
+    if @begins <= times.at(step) <= @ends {
+      margin_of(seen, @watched, times.at(step)) <= margin_of(seen, @watched, minute)
+    }
+  })
+    and every top in @begins..@ends + 1 {
+      if is_top(seen, @watched, @begins, top, @ends) { minute == top }
+    }
 }
 
 // However many humps the margin has, the peak is as high as the top of each that's wide enough.
@@ -243,6 +286,7 @@ pub spec fn is_hump(
 }
 
 spec fn is_whole_run(seen: Sky, watched: Watch, times: Timeline, run: Run) -> Bool {
+  opaque
   plain_search.is_run_of(seen, watched, times, run)
     and (run.first == 0 or not happens(seen, watched, times.at(run.first - 1)))
     and (run.last + 1 == times.steps() or not happens(seen, watched, times.at(run.last + 1)))

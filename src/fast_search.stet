@@ -126,7 +126,9 @@ spec fn take_in(pieces: [Window], from: Int, to: Int) -> Bool {
 // much the score grows from one to the other.
 inline fn joins_smoothly(found: Track, run: Run, rise: F64, doubt: F64) -> Bool {
   latest = found.runs.last() else return true
-  latest.last + 1 != run.first or (rise > doubt and latest.peak == latest.last) or (rise < -doubt and run.peak == run.first)
+  latest.last + 1 != run.first
+    or (rise > doubt and latest.peak == latest.last)
+    or (rise < -doubt and run.peak == run.first)
 }
 
 inline fn add(edit found: Track, lookout: Lookout, times: Timeline, doubt: F64, run: Run) {

@@ -8,6 +8,7 @@ import ./rows { Count, Row, block_size }
 import ./scene { Scene }
 import ./sighting { View, unseen }
 import ./sky { Sky }
+import ./steady { Spread }
 import ./watch { Gauge, Watch }
 
 // Returns the entries themselves, or with a place, the parts of them that it sees.
@@ -60,6 +61,14 @@ fn Scorer.seen_part(edit self, seen: Sky, place: Place, event: Event) -> Event? 
 
   gauge = Gauge(seen)
   var begins: Minute? = none, peak = event.begins, ends = event.begins, best = unseen
+
+  // This is none once the event can't be steady. One that is already peaks as it begins.
+  var spread: Spread? = if event.peak == event.begins {
+    steady.spread_of_times(seen, event)
+  } else {
+    none
+  }
+
   for first in event.begins..event.ends + 1 by block_size {
     count = min(event.ends + 1 - first, block_size)
     @score(seen, gauge, place, event.watched, first, count)
@@ -67,9 +76,19 @@ fn Scorer.seen_part(edit self, seen: Sky, place: Place, event: Event) -> Event? 
       if score > unseen { (begins, ends) = (begins else (first + k), first + k) }
       if score > best { (peak, best) = (first + k, score) }
     }
+
+    if edit spread is some(so_far) and not so_far.admits_all(@margins[..count]) { spread = none }
   }
 
-  sighting.cut_to(seen, place, event, try begins, peak, ends)
+  first_seen = try begins
+  sighting.cut_to(
+    seen,
+    place,
+    event,
+    first_seen,
+    if spread is none { peak } else { first_seen },
+    ends,
+  )
 }
 
 simd fn Scorer.score(

@@ -150,12 +150,14 @@ fn Finder.search(
     block = runs[found.size..].first_items(rows.block_size)
     @timer.sharpen(lookout, times, block, edit @ahead)
     @viewer.look_at(lookout, @timer.found, block.size, @ahead)
+    steady = @timer.steady_lanes(lookout, block.size)
     spec first = found.size
     for k, run in block {
       invariant found.size == first + k
         and listing.are_timed_from(times, which, runs[..found.size], found)
 
-      if not run.may_have_rival() and @timer.timing(k, times, run) is some(timed) {
+      is_settled = not run.may_have_rival() and (steady >> k) & 1 == 0
+      if is_settled and @timer.timing(k, times, run) is some(timed) {
         found.push(Entry(which, timed, @viewer.figures(k)))
       } else {
         found.push(listing.timed_plainly(lookout.seen, lookout.watched, which, run, times))

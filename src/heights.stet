@@ -5,6 +5,7 @@
 // The best step is one, but a sharp peak beside any other can be higher than the peak beside that.
 import ./events { Event }
 import ./sky { Sky }
+import ./steady
 import ./timeline { Run, Timeline }
 import ./watch { Watch, happens, margin_of }
 
@@ -12,6 +13,21 @@ import ./watch { Watch, happens, margin_of }
 pub fn settle(seen: Sky, event: Event, run: Run, times: Timeline) -> Event {
   require run.last < times.steps()
   proved require times.takes_in(run, event.begins, event.ends)
+
+  claim is_same_but_for_peak(event, result)
+  claim if event.is_real(seen, times) and event.tops_its_steps_at(seen, times, event.peak) {
+    result.is_real(seen, times) and result.is_rightly_dated(seen, times)
+  }
+
+  if steady.is_steady(seen, event, times.minute(run.first), times.stride) {
+    return Event { ..event, peak: event.begins }
+  }
+
+  try_crests(seen, event, run, times)
+}
+
+fn try_crests(seen: Sky, event: Event, run: Run, times: Timeline) -> Event {
+  proved require run.last < times.steps() and times.takes_in(run, event.begins, event.ends)
 
   claim is_no_lower(seen, event, result)
   claim if event.is_real(seen, times) { result.peaks_at_its_top(seen, times.stride) }
@@ -97,10 +113,14 @@ proof fn a_hump_has_a_crest(seen: Sky, event: Event, run: Run, times: Timeline, 
 
 // What the claims above mean.
 
-// It's the same event, and its peak has only moved to a greater minute.
-pub spec fn is_no_lower(seen: Sky, event: Event, moved: Event) -> Bool {
+pub spec fn is_same_but_for_peak(event: Event, moved: Event) -> Bool {
   (moved.watched, moved.begins, moved.ends) == (event.watched, event.begins, event.ends)
     and (moved.began_earlier, moved.ends_later) == (event.began_earlier, event.ends_later)
+}
+
+// Its peak has only moved to a greater minute.
+pub spec fn is_no_lower(seen: Sky, event: Event, moved: Event) -> Bool {
+  is_same_but_for_peak(event, moved)
     and (moved.peak == event.peak
       or margin_of(seen, event.watched, moved.peak) > margin_of(seen, event.watched, event.peak))
 }

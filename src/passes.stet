@@ -153,6 +153,9 @@ simd fn Passer.check_peaks(
   foot: F64,
   count: Count,
 ) {
+  // A top has to beat the minutes beside it by more than the allowance, or the event could be
+  // steady. A score changes up to twice as fast as the margin.
+  leeway = if lookout.watched is :conjunction(_, _) { 2.0 * lookout.gauge.leeway(0.0) } else { 0.0 }
   ahead.with_scores(lookout, score_at => {
     rows.each(count, k => {
       minute = @dates[k] + @guesses[k].floor()
@@ -162,8 +165,8 @@ simd fn Passer.check_peaks(
       gain = late.minus(early)
       is_late = gain.top > 0.0
       best = Score.either(is_late, late, early)
-      is_top = gain.is_sure(2.0 * doubt)
-        & best.minus(Score.either(is_late, after, before)).is_above(2.0 * doubt)
+      is_top = gain.is_sure(2.0 * doubt + leeway)
+        & best.minus(Score.either(is_late, after, before)).is_above(2.0 * doubt + leeway)
       is_within = (@starts[k] <= minute - 1.0) & (minute + 2.0 <= @stops[k])
       @is_sure[k] = if is_top & is_within & best.is_sure(doubt) & best.is_above(foot + doubt) {
         1

@@ -7,6 +7,7 @@ import ./events { Event }
 import ./globe { Horizon, Place }
 import ./sky { Sky }
 import ./space { Vector }
+import ./steady
 import ./timeline { Timeline }
 import ./watch { Watch, happens }
 
@@ -129,7 +130,9 @@ fn seen_part(seen: Sky, place: Place, event: Event) -> Event? {
     if score > best { (peak, best) = (minute, score) }
   }
 
-  cut_to(seen, place, event, try begins, peak, ends)
+  first = try begins
+  is_steady = steady.is_steady(seen, event, event.begins, 1)
+  cut_to(seen, place, event, first, if is_steady { first } else { peak }, ends)
 }
 
 // Returns the part of an event that has these three minutes. It's cut off by the almanac only if
@@ -217,7 +220,8 @@ spec fn is_ever_seen(seen: Sky, place: Place, event: Event) -> Bool {
   any minute in event.begins..event.ends + 1 { is_seen(seen, place, event.watched, minute) }
 }
 
-// The part runs from the event's first seen minute to its last, and peaks at the greatest.
+// The part runs from the event's first seen minute to its last. It peaks at the greatest, or at the
+// first if the event is a steady conjunction.
 spec fn is_seen_part(seen: Sky, place: Place, event: Event, part: Event) -> Bool {
   opaque
   part.watched == event.watched
@@ -225,10 +229,12 @@ spec fn is_seen_part(seen: Sky, place: Place, event: Event, part: Event) -> Bool
     and part.ends <= event.ends
     and is_seen_at_its_times(seen, place, part)
     and is_rightly_cut_off(seen, place, event, part)
+    and (not steady.keeps_its_gap(seen, event) or part.peak == part.begins)
     and every minute in event.begins..event.ends + 1 {
       if is_seen(seen, place, event.watched, minute) {
         part.begins <= minute <= part.ends
-          and is_outdone(seen, place, event.watched, minute, part.peak)
+          and (steady.keeps_its_gap(seen, event)
+            or is_outdone(seen, place, event.watched, minute, part.peak))
       }
     }
 }

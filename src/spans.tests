@@ -194,9 +194,9 @@ test "a gap that changes by a little more than the allowance keeps its height" {
   // Mene gains this many degrees on Luna in 600 minutes, while both are up.
   (gain, peak) = each((0.8e-8, 0), (1.2e-8, 600))
   days = 360.0 / (13.0 + gain * 1440.0 / 600.0)
-  text = circles.replace("home Earth", "home Earth\nconjunction 70")
-    + examples.moon("Mene", "Earth", 2e5, days, "phase -60")
-    + each("", "place Camp\nlatitude 0\nlongitude -40")
+  text = circles.replace("home Earth", "home Earth\nconjunction 30")
+    + examples.moon("Mene", "Earth", 2e5, days, "phase -20")
+    + each("", "place Camp\nlatitude 0\nlongitude -83")
   found = agreed_events(text, Timeline { first: 0, last: 600, stride: each(1, 60, 1000) }, 4)
   expect conjunctions(found).map(event => event.peak) == [peak]
 }

@@ -4,6 +4,7 @@ import ./calendar { Minute }
 import ./forecast { Forecast, Lookout, Score }
 import ./scene { Scene }
 import ./rows { Count, Row }
+import ./steady { Spread }
 import ./timeline { Run, Timeline }
 
 // The minutes of a block of events. Each peak is within `strayed` of the date that the forecast was
@@ -90,6 +91,22 @@ pub inline fn Timer.timing(self, k: rows.Lane, times: Timeline, run: Run) -> Tim
   } else {
     none
   }
+}
+
+// Returns a bit for each lane whose peak may have to move to its beginning, since their gaps are
+// within the allowance of each other.
+pub fn Timer.steady_lanes(edit self, lookout: Lookout, count: Count) -> u64 {
+  if lookout.watched is not :conjunction(_, _) { return 0 }
+  var marks = [u64(0); rows.block_size], lanes: u64 = 0
+  for k in 0..count { marks[k] = u64(@found.peaks[k] != @found.begins[k]) }
+  at_begins = @search.umpire.margins(lookout, marks[..count], @found.begins, 0.0)
+  at_peaks = @search.umpire.margins(lookout, marks[..count], @found.peaks, 0.0)
+  for k in 0..count {
+    var spread = Spread(lookout.gauge, at_begins[k])
+    if spread.admits(at_peaks[k]) { lanes |= marks[k] << k }
+  }
+
+  lanes
 }
 
 // Returns the farthest that a climb goes. Rounding each reach up adds under a minute to their sum.

@@ -158,6 +158,15 @@ pub inline fn Gauge.conjunction_margin(self, first: Vector, second: Vector) -> F
   if are_outside { margin } else { -F64.infinity() }
 }
 
+// The most that rounding can put between two cosines of the same gap.
+const cosine_rounding = 3e-15
+
+// Returns what the allowance is worth in a conjunction's margin, near the one given.
+pub fn Gauge.leeway(self, margin: F64) -> F64 {
+  cosine = @conjunction_cosine + margin
+  allowance.to_radians() * (1.0 - cosine * cosine).abs().sqrt() + cosine_rounding
+}
+
 // Returns how much of a moon's disk is lit, from 0 to 1.
 pub inline fn lit_fraction(sun: Vector, moon: Vector) -> F64 {
   0.5 + 0.5 * moon.minus(sun).direction().dot(moon.direction())
