@@ -63,3 +63,21 @@ test "a peak that's midway between two minutes is left to the full search" {
   text = circles + "phase {0.5 / 120.0}"
   expect found_and_unknown(text, Timeline { first: 1440, last: 20 * 1440, stride: 60 }) == (0, 1)
 }
+
+test "a pass so shallow that it's steady is left to the full search" {
+  // Luna is exactly the threshold from Mars, which keeps still, in minute 600.
+  days = each(1800.0, 2000.0, 2200.0, 2400.0)
+  seen = description.parse(
+    circles.replace("period 360", "period 1e12").replace("27.692307692307693", "{days}")
+      + "inclination 1\nnode -90\nphase {90.0 - 360.0 * 600.0 / (days * 1440.0)}\n"
+      + examples.planet("Mars", 20.0, 1e12)
+  )
+  times = Timeline { first: 590, last: 610, stride: 1 }
+  expect events.find(seen, [:conjunction(1, 2)], times).map(event => (event.peak, event.ends))
+    == [(599, 601)]
+
+  lookout = Lookout(seen, Gauge(seen), :conjunction(1, 2), times.first, times.last)
+  var passer = Passer(), ahead = Forecast()
+  expect passer.look(lookout, times, [Window { from: 5, to: 15 }], edit ahead)
+  expect passer.unknown_lanes(1) == 1
+}

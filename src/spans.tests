@@ -204,13 +204,14 @@ test "a gap that changes by a little more than the allowance keeps its height" {
 test "a conjunction that only the allowance lets in is dated at its first minute" {
   // Luna passes over Mars, which keeps still, in minute 600. It's then the threshold away, or
   // twice the allowance closer.
-  (threshold, is_steady) = each((10.0, true), (10.000_000_02, false))
-  days = each(3000.0, 30_000.0)
+  (degrees, days) = each((10.0, 3000.0), (10.0, 30_000.0), (1.0, 3000.0))
+  is_steady = each(true, false)
+  threshold = if is_steady { degrees } else { degrees + 2e-8 }
   text = circles
       .replace("home Earth", "home Earth\nconjunction {threshold}")
       .replace("period 360", "period 1e12")
       .replace("27.692307692307693", "{days}")
-    + "inclination 10\nnode -90\nphase {90.0 - 360.0 * 600.0 / (days * 1440.0)}\n"
+    + "inclination {degrees}\nnode -90\nphase {90.0 - 360.0 * 600.0 / (days * 1440.0)}\n"
     + planet("Mars", 2.0, 1e12)
   found = conjunctions(agreed_events(text, Timeline { first: 0, last: 1200, stride: each(1, 60) }))
   expect found.size == 1 and found[0].begins < 600 < found[0].ends
