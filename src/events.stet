@@ -57,11 +57,7 @@ fn sharpen_all(seen: Sky, watched: Watch, runs: [Run], times: Timeline) -> List<
   }
 
   prove every run in runs { is_whole_run(seen, watched, times, run) }
-  events = parallel.map(runs, run => event_of(seen, watched, run, times))
-  prove every i, event in events {
-    event.watched == watched and times.takes_in(runs[i], event.begins, event.ends)
-  }
-
+  events = events_of(seen, watched, runs, times)
   prove every i, event in events {
     every step in 0..times.steps() {
       event.covers(watched, times.at(step)) == (runs[i].first <= step <= runs[i].last)
@@ -84,13 +80,19 @@ fn sharpen_all(seen: Sky, watched: Watch, runs: [Run], times: Timeline) -> List<
   events
 }
 
-fn event_of(seen: Sky, watched: Watch, run: Run, times: Timeline) -> Event {
-  require run.last < times.steps()
+fn events_of(seen: Sky, watched: Watch, runs: [Run], times: Timeline) -> List<Event> {
+  proved require every run in runs { is_whole_run(seen, watched, times, run) }
 
-  claim result.watched == watched and times.takes_in(run, result.begins, result.ends)
-  claim if is_whole_run(seen, watched, times, run) { result.is_right(seen, times) }
+  claim result.size == runs.size
+  claim every i, event in result {
+    event.watched == watched and times.takes_in(runs[i], event.begins, event.ends)
+  }
 
-  heights.settle(seen, sharpen(seen, watched, run, times), run, times)
+  claim every event in result { event.is_right(seen, times) }
+
+  parallel.filled_by(runs.size, i => {
+    heights.settle(seen, sharpen(seen, watched, runs[i], times), runs[i], times)
+  })
 }
 
 proof fn at_most_one_covers(events: [Event], watched: Watch, minute: Int) {
