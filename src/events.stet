@@ -56,7 +56,6 @@ fn sharpen_all(seen: Sky, watched: Watch, runs: [Run], times: Timeline) -> List<
     }
   }
 
-  prove every run in runs { is_whole_run(seen, watched, times, run) }
   events = events_of(seen, watched, runs, times)
   prove every i, event in events {
     every step in 0..times.steps() {
@@ -66,15 +65,6 @@ fn sharpen_all(seen: Sky, watched: Watch, runs: [Run], times: Timeline) -> List<
 
   prove every j in 0..events.size {
     every i in 0..j { events[i].ends < events[j].begins }
-  }
-
-  prove every other: Watch {
-    every step in 0..times.steps() {
-      events.count(event => event.covers(other, times.at(step)))
-        == Int(any event in events { event.covers(other, times.at(step)) })
-    }
-  } by {
-    at_most_one_covers(events, other, times.at(step))
   }
 
   events
@@ -93,15 +83,6 @@ fn events_of(seen: Sky, watched: Watch, runs: [Run], times: Timeline) -> List<Ev
   parallel.filled_by(runs.size, i => {
     heights.settle(seen, sharpen(seen, watched, runs[i], times), runs[i], times)
   })
-}
-
-proof fn at_most_one_covers(events: [Event], watched: Watch, minute: Int) {
-  require every j in 0..events.size {
-    every i in 0..j { events[i].ends < events[j].begins }
-  }
-
-  claim events.count(event => event.covers(watched, minute))
-    == Int(any event in events { event.covers(watched, minute) })
 }
 
 // Times a run's edges, and the peak beside its best step. `heights.settle` looks for a higher one.

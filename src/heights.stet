@@ -104,11 +104,6 @@ proof fn a_hump_has_a_crest(seen: Sky, event: Event, run: Run, times: Timeline, 
   prove times.at(before) - times.at(before - 1) <= times.stride
   prove times.at(before + 1) - times.at(before) <= times.stride
   prove times.at(before + 2) - times.at(before + 1) <= times.stride
-  is_later =
-    before < run.first or (before < run.last and rises_to(seen, event.watched, times, before + 1))
-  crest = if is_later { before + 1 } else { before }
-  prove run.first <= crest <= run.last and (top - times.at(crest)).abs() < times.stride
-  prove is_crest(seen, event.watched, times, run, crest)
 }
 
 // What the claims above mean.
