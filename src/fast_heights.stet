@@ -2,7 +2,6 @@
 // time, with the plain arithmetic on vectors.
 import ./calendar { Minute }
 import ./events { Event }
-import ./heights
 import ./rows { Count, Lane, Row, block_size }
 import ./scene { Scene }
 import ./sky { Sky }
@@ -19,26 +18,39 @@ pub fn settle(seen: Sky, event: Event, run: Run, times: Timeline) -> Event {
 
   // If each minute is a step, the best step is already the height.
   if times.stride == 1 { return event }
-  var best = event, ruler = Ruler {}, is_rising = true, previous = -F64.infinity()
+  var best = Spot { minute: event.peak, margin: watch.margin_at(seen, event.watched, event.peak) }
+  var ruler = Ruler {}, crests = List<Spot>(), is_rising = true, previous = -F64.infinity()
   for first in run.first..run.last + 1 by block_size {
     count = min(run.last + 1 - first, block_size)
     ruler.measure(seen, event.watched, count, k => times.minute(first + k))
     for k, margin in ruler.margins[..count] {
       if is_rising and not margin > previous {
-        best = try_rival(seen, best, run, times, first + k - 1)
+        crests.push(Spot { minute: times.minute(first + k - 1), margin: previous })
       }
 
       (is_rising, previous) = (margin > previous, margin)
     }
+
+    is_last = first + count > run.last
+    if is_last and is_rising {
+      crests.push(Spot { minute: times.minute(run.last), margin: previous })
+    }
+
+    // The best step has been climbed from already.
+    crests.retain(crest => crest.minute != times.minute(run.peak))
+    if crests.is_empty() { continue }
+    ruler.climb(seen, event, times.stride, edit crests)
+    for top in crests {
+      if top.margin > best.margin { best = top }
+    }
+
+    crests.clear()
   }
 
-  if is_rising { try_rival(seen, best, run, times, run.last) } else { best }
+  Event { ..event, peak: best.minute }
 }
 
-// The best step has been climbed from already.
-fn try_rival(seen: Sky, event: Event, run: Run, times: Timeline, crest: Size) -> Event {
-  if crest == run.peak { event } else { heights.try_crest(seen, event, times, crest) }
-}
+data Spot { minute: Minute, margin: F64 }
 
 // This gives the answers of `steady.is_steady`.
 fn is_steady(seen: Sky, event: Event, from: Minute, stride: Stride) -> Bool {
@@ -61,4 +73,23 @@ fn Ruler.measure(edit self, seen: Sky, watched: Watch, count: Count, minute_at: 
   rows.fill(edit @minutes, count, k => F64(minute_at(k)))
   @stage.look_at(seen, watched, @minutes, count)
   @stage.measure(seen, Gauge(seen), watched, count, edit @margins)
+}
+
+// Moves each spot to where `events.climb` would, side by side. Rounding can make a crest of every
+// other step, if a margin barely changes.
+fn Ruler.climb(edit self, seen: Sky, event: Event, stride: Stride, edit spots: [Spot]) {
+  var reach = stride
+  while reach > 1 {
+    reach = reach.ceil_div(2)
+    starts = spots.map(spot => spot.minute)
+    for offset in [-reach, reach] {
+      @measure(seen, event.watched, spots.size, k => starts[k] + offset)
+      for k, margin in @margins[..spots.size] {
+        minute = starts[k] + offset
+        if event.begins <= minute <= event.ends and margin > spots[k].margin {
+          spots[k] = Spot { minute, margin }
+        }
+      }
+    }
+  }
 }

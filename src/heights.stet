@@ -72,7 +72,7 @@ fn try_crests(seen: Sky, event: Event, run: Run, times: Timeline) -> Event {
 }
 
 // Climbs from one of the event's steps, and moves its peak there if that's higher.
-pub fn try_crest(seen: Sky, event: Event, times: Timeline, step: Size) -> Event {
+fn try_crest(seen: Sky, event: Event, times: Timeline, step: Size) -> Event {
   claim is_no_lower(seen, event, result)
   claim if happens(seen, event.watched, event.peak) { tops_humps_near(seen, result, times, step) }
 
@@ -114,7 +114,7 @@ pub spec fn is_same_but_for_peak(event: Event, moved: Event) -> Bool {
 }
 
 // Its peak has only moved to a greater minute.
-pub spec fn is_no_lower(seen: Sky, event: Event, moved: Event) -> Bool {
+spec fn is_no_lower(seen: Sky, event: Event, moved: Event) -> Bool {
   is_same_but_for_peak(event, moved)
     and (moved.peak == event.peak
       or margin_of(seen, event.watched, moved.peak) > margin_of(seen, event.watched, event.peak))
@@ -130,7 +130,7 @@ spec fn is_crest(seen: Sky, watched: Watch, times: Timeline, run: Run, step: Int
 }
 
 // The peak is as high as any hump whose top is less than a stride from the step.
-pub spec fn tops_humps_near(seen: Sky, event: Event, times: Timeline, step: Int) -> Bool {
+spec fn tops_humps_near(seen: Sky, event: Event, times: Timeline, step: Int) -> Bool {
   every top in event.begins..event.ends + 1 {
     if events.is_hump(seen, event.watched, event.begins, top, event.ends, times.stride)
         and (top - times.at(step)).abs() < times.stride {

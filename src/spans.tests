@@ -217,3 +217,10 @@ test "a conjunction that only the allowance lets in is dated at its first minute
   expect found.size == 1 and found[0].begins < 600 < found[0].ends
   expect found[0].peak == if is_steady { found[0].begins } else { 600 }
 }
+
+test "the searches agree on a height among crests that only a late date's rounding makes" {
+  text = circles + examples.moon("Mene", "Earth", 2e5, 360.0 / 13.0, "phase 0.9")
+  first = each(100_000_000_000, 500_000_000_000)
+  found = agreed_events(text, Timeline { first, last: first + 300 * 60, stride: each(7, 60) }, 100)
+  expect conjunctions(found).size == 1
+}
