@@ -86,7 +86,7 @@ other name past the rule, as in `era of Hours 30`.
 An entry is dated at its event's greatest minute, however many peaks it has, as long as the event grows
 for two steps up to that minute and shrinks for two steps after, or as far as the event goes. A peak
 that's narrower than that can lose to a lesser one, and a shorter `--step` finds it. If bodies move so
-slowly that rounding hides the change from one minute to the next, the height can be minutes off.
+slowly that rounding hides the change from one minute to the next, then rounding decides the height.
 
 A conjunction is **steady** if its gap changes by no more than the allowance below. It's dated at its
 first minute in the almanac, or with `--at`, its first seen minute. The gap is compared at each step,
@@ -128,9 +128,9 @@ the place, is above the horizon. A minute is seen if the event is happening and:
 
 An entry runs from its first seen minute to its last, even across several nights. Its height is its
 greatest seen minute, or the earliest of those that tie, as all of a steady conjunction's do. Its date,
-order, kind and figures are that minute's. It says where to look then for the first body that it names, to the nearest degree
-and the nearest of eight compass points. It says "before this almanac" or "after this almanac" only
-if it's seen in both the almanac's outermost minute and the one beyond.
+order, kind and figures are that minute's. It says where to look then for the first body that it names,
+to the nearest degree and the nearest of eight compass points. It says "before this almanac" or "after
+this almanac" only if it's seen in both the almanac's outermost minute and the one beyond.
 
 An eclipse of the sun is greatest when the two centers are closest, viewed from the place. It's Total
 if the sun is then covered, Annular if the moon is wholly inside it, and otherwise Partial. What's
@@ -199,13 +199,14 @@ From Greyford, on four cores, a century takes 0.02 s, or 1.3 s with `--plain`, a
 `--local` adds nothing to that.
 
 The shortcuts help little or not at all if the step is longer than the orbits, if two bodies stay
-together forever, or if a planet is in the very same place as the home world.
+together forever, or if a planet is in the very same place as the home world. A wide `conjunction` is
+slower too, since more events have several peaks: at 90°, a century of the sample takes 0.1 s.
 
 ## What's proved, checked and tested
 The proofs stop at three places, and what lies beyond them is only tested:
 - **The sky.** Whether an event is happening, a body is up, the sky is dark, or the sun is overlapped or
-  covered is what the program's own arithmetic says. It isn't proved to match the real geometry. Nor is it
-  proved that the allowance for rounding is enough, or is rightly turned from degrees into a cosine.
+  covered is what the program's own arithmetic says. It isn't proved to match the real geometry. Nor is
+  it proved that the allowance for rounding is enough, or is rightly turned from degrees into a cosine.
 - **Your description.** The proofs take the orbits, the calendar and a place's clock as they were read.
 - **The printed page.** The proofs are about the list of events and their dates. They don't cover
   printing each entry once and in order, or its wording, kind, figures and direction, except as below.
@@ -237,8 +238,8 @@ The proofs stop at three places, and what lies beyond them is only tested:
 - With `--at`, a minute counts as seen exactly when the table in "The sky from a place" says so.
 - With `--at`, each of those events that has a seen minute gets one entry, and no other does. It runs
   from the first seen minute to the last, and its height is the earliest of the greatest, or the first
-  if it's a steady conjunction. It says that the almanac cuts it off just if the event is cut off, and is seen on both sides of the cut. The
-  entries are in the order of their own heights.
+  if it's a steady conjunction. It says that the almanac cuts it off just if the event is cut off,
+  and is seen on both sides of the cut. The entries are in the order of their own heights.
 
 **Proved without `--plain`:**
 - Two entries for the same thing, such as one moon's eclipses, never overlap or touch. That's the proved
@@ -268,7 +269,8 @@ So without `--plain`, it isn't proved that every event is found, that its minute
   also at dates so late that rounding is most of the error. A few small allowances are hidden by
   larger ones beside them, so no test would miss them.
 - Those events are the ones that a separately written textbook model gives, each once.
-- Both searches date an event that has several peaks at the minute that looking at every minute gives.
+- Both searches date an event that has several peaks at the minute that looking at every minute gives,
+  within the limit of two steps.
 - Two moons that stay exactly the threshold apart have one conjunction, at any threshold and for 30,000
   orbits. Two that stay 2e-8° wider have none. Any fixed gap is dated at its first minute, or its first
   seen one, and a gap that changes by a fifth more than the allowance keeps its height.
