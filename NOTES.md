@@ -1,43 +1,30 @@
 # Notes
 
-## Open questions about the spec
-- Should a double full moon have an allowance for rounding too? Two moons that stay exactly as lit as
-  `full` asks, which takes periods of exactly a year, are listed many times, despite rule 4. The
-  allowance was only asked for gaps, with every other answer as before, so for now they have none.
-
 ## Rules that must always hold
 1. Every time and figure in the almanac is the one that solutions of Kepler's equation give, within
-   the tolerance that the almanac states. A rougher estimate may only decide what its error can't
-   change.
+   the tolerance that the almanac states. A rougher estimate may rule out a date, or decide anything
+   else that its error can't change.
 2. An orbit that's too elongated to solve reliably is refused, and I'm told why.
 3. The fast search finds exactly the events that the plain one does, and `--plain` writes the same
-   almanac, with or without `--at` and `--local`.
+   almanac, whatever the other options.
 4. Each event is listed once, however long it lasts, and however often it rises and sets. A gap that
-   equals the threshold is within it, as far as README.md's allowance for rounding goes.
+   equals the threshold is within it. README.md's "The allowance for rounding" has the limits of this
+   rule, one of which is that a double full moon gets no allowance.
 5. An event that's listed really happens in my sky, and none that lasts a whole time step is missed.
    The almanac warns me that shorter ones may be.
-6. Every date exists in my calendar, and is the right one.
+6. Every date exists in my calendar, and is the right one. With `--local`, it names the very same
+   moment as it does without, and the entries are otherwise the same, in the same order.
 7. A mistake in my description is pointed out, and never silently ignored.
 8. With `--at`, an entry is really seen from that place at all three of its times, and no event of the
    whole almanac that's seen there is left out.
-9. A date and time printed with `--local` names the very same moment as the one printed without it.
-   Nothing else about the entries changes, and nor does their order.
-10. An event is dated at its greatest minute, however many peaks it has, if it grows for two steps up
-    to that minute and shrinks for two steps after, or as far as the event goes. But a conjunction whose
-    gap changes by no more than the allowance is dated at its first minute, or its first seen one.
+9. An event is dated at its greatest minute, however many peaks it has, if it grows for two steps up
+   to that minute and shrinks for two steps after, or as far as the event goes. But a conjunction whose
+   gap changes by no more than the allowance is dated at its first minute, or its first seen one.
 
 ## Other rules
+### What's listed
 - Without `--at`, an eclipse of the sun is listed if it can be seen from anywhere on the home world,
   and everything else is measured from the world's center.
-- The home world has to be a planet.
-- An orbit is too elongated to solve reliably if its eccentricity is above 0.99.
-- The stated tolerance is for the solutions that the almanac rests on. Rougher ones rule out the
-  dates at which nothing can happen, so the sky isn't solved at every step unless you pass `--plain`.
-- An eclipsed moon counts as full, so a double full moon can say "100.0% lit" beside a total eclipse
-  of both moons.
-- `full 100` is accepted, and means exactly full, which a moon almost never is.
-- No almanac is refused as too large. Memory grows slowly with its length, and some 1e14 steps with
-  a quick moon run out of it at once (exit code 102).
 - An eclipse lasts while any of the shadow's penumbra touches the eclipsed world, and is named for
   how deep it is at its height. Only the home world's moons make or suffer eclipses, so transits of
   planets and one moon's shadow on another aren't listed.
@@ -45,28 +32,32 @@
   sun's glare or pass each other more than once in that time. The sun is in no conjunction, and nor
   is another planet's moon with its own planet or that planet's other moons.
 - A double full moon is at its height when the less lit of the two is fullest. Three moons that are
-  full together are listed as three pairs.
+  full together are listed as three pairs. An eclipsed moon counts as full, so an entry can say
+  "100.0% lit" beside a total eclipse of both moons.
 - An event that's cut off by the first or last minute is listed and says so. Its height and kind are
   those of the part that's in the almanac.
-- Orbits never precess, periods needn't obey gravity, and light takes no time.
+- Entries whose heights are in the same minute come in a fixed order, by their bodies and kinds, with
+  or without `--at`.
+
+### The description
+- Periods needn't obey gravity, and light takes no time.
 - A planet that would hit the sun is refused, and so is a moon that would hit its planet or could
-  reach the sun. Other bodies pass through each other, and one whose center is inside the home world
-  is in no conjunction for that time.
-- Lines end with LF or CR LF. Any other line break in the middle of one is refused, even in a comment.
-- To keep the arithmetic exact or finite, years run from 1 to 1,000,000, a year has up to 100,000
-  days and a leap day, and a day has up to 1,000 hours. A length is from 0.001 to 1e15 km, and a
-  period is from 0.001 to 1e12 days. East of longitude 0, `--local` can date the last hours of the
-  year 1,000,000 in 1,000,001.
-- Calendars have no year 0. An entry that `--local` puts before year 1 is kept, with "day before year 1"
-  for its date.
-- Entries whose heights are in the same minute come in a fixed order, by their bodies and kinds. It's
-  the same order with `--at`, whichever was at its height first for the world as a whole.
-- `--at` takes a place's name exactly, with its capitals, and with one space between its words.
+  reach the sun. Other bodies pass through each other.
+- `full 100` means exactly full, which a moon almost never is.
 - A `midsummer` has to exist in the epoch year even if there's no tilt, or no place.
-- Only a Total eclipse of the sun is 100% hidden, and one that barely touches it is 0% hidden.
+- Lines end with LF or CR LF. Any other line break in the middle of one is refused, even in a comment.
+
+### Places
+- `--at` takes a place's name exactly, with its capitals, and with one space between its words.
 - A body that's just above the horizon is "0° up". One that's straight overhead still gets a compass
   point, which then means nothing.
 - A place's clock is rounded from its longitude as it's written, to 15 digits, so 4.1 in a day of 30
   hours is 20.5 minutes and rounds to 21.
-- `--from` and `--years` count longitude 0's years even with `--local`, and so do "before this almanac"
-  and "after this almanac". `epoch` and `midsummer` stay on longitude 0's clock too.
+
+### Sizes
+- To keep the arithmetic exact or finite, years run from 1 to 1,000,000, a year has up to 100,000
+  days and a leap day, and a day has up to 1,000 hours. A length is from 0.001 to 1e15 km, and a
+  period is from 0.001 to 1e12 days. East of longitude 0, `--local` can date the last hours of the
+  year 1,000,000 in 1,000,001.
+- No almanac is refused as too large. Memory grows slowly with its length, and some 1e14 steps with
+  a quick moon run out of it at once (exit code 102).

@@ -104,7 +104,8 @@ conjunction. Now and then, the allowance also adds a minute to an ordinary one. 
 - Gaps are compared by their cosines, which are coarse near 0°. So a narrow gap can change by a little
   more and still be steady: by twice the allowance at 0.001°, and by up to 0.000005° at 0°.
 - A gap that stays at the allowance's own edge, as with `phase 1.00000001`, can be listed many times too.
-- It's only for conjunctions. Two moons that stay exactly as lit as `full` asks have no allowance.
+- A double full moon gets no allowance. So two moons that stay exactly as lit as `full` asks, which
+  takes periods of exactly a year, can be listed many times.
 
 ## The sky from a place
 A description can have any number of sections such as `place Greyford`. A place can't share its name
@@ -158,7 +159,8 @@ one entry from there, without `--local` and with it:
 
 The place uses the same calendar, and its days begin at its own midnight. Each entry goes under its
 local year, which can be the one before or after those in the title, since the almanac still covers
-longitude 0's years. A calendar has no year 0, so west of longitude 0, the first hours of an almanac
+longitude 0's years. "Before this almanac", "after this almanac", `epoch` and `midsummer` go by
+longitude 0's clock too. A calendar has no year 0, so west of longitude 0, the first hours of an almanac
 of year 1 are written like this:
 
     Before year 1
