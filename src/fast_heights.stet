@@ -1,7 +1,8 @@
-// Settles an event's height as the heights module does, but measures a block of its steps at a
+// Chooses an event's height as the heights module does, but measures a block of its steps at a
 // time, with the plain arithmetic on vectors.
 import ./calendar { Minute }
-import ./events { Event }
+import ./extents { Extent }
+import ./heights
 import ./rows { Count, Lane, Row, block_size }
 import ./scene { Scene }
 import ./sky { Sky }
@@ -9,20 +10,19 @@ import ./steady
 import ./timeline { Run, Stride, Timeline }
 import ./watch { Gauge, Watch }
 
-pub fn settle(seen: Sky, event: Event, run: Run, times: Timeline) -> Event {
-  claim (result.begins, result.ends) == (event.begins, event.ends)
+pub fn choose(seen: Sky, extent: Extent, run: Run, times: Timeline) -> Minute {
+  proved require times.takes_in(run, extent.begins, extent.ends)
 
-  if is_steady(seen, event, times.minute(run.first), times.stride) {
-    return Event { ..event, peak: event.begins }
-  }
+  peak = heights.peak_by_best_step(seen, extent, run, times)
+  if is_steady(seen, extent, peak, times.minute(run.first), times.stride) { return extent.begins }
 
   // If each minute is a step, the best step is already the height.
-  if times.stride == 1 { return event }
-  var best = Spot { minute: event.peak, margin: watch.margin_at(seen, event.watched, event.peak) }
+  if times.stride == 1 { return peak }
+  var best = Spot { minute: peak, margin: watch.margin_at(seen, extent.watched, peak) }
   var ruler = Ruler {}, crests = List<Spot>(), is_rising = true, previous = -F64.infinity()
   for first in run.first..run.last + 1 by block_size {
     count = min(run.last + 1 - first, block_size)
-    ruler.measure(seen, event.watched, count, k => times.minute(first + k))
+    ruler.measure(seen, extent.watched, count, k => times.minute(first + k))
     for k, margin in ruler.margins[..count] {
       if is_rising and not margin > previous {
         crests.push(Spot { minute: times.minute(first + k - 1), margin: previous })
@@ -39,7 +39,7 @@ pub fn settle(seen: Sky, event: Event, run: Run, times: Timeline) -> Event {
     // The best step has been climbed from already.
     crests.retain(crest => crest.minute != times.minute(run.peak))
     if crests.is_empty() { continue }
-    ruler.climb(seen, event, times.stride, edit crests)
+    ruler.climb(seen, extent, times.stride, edit crests)
     for top in crests {
       if top.margin > best.margin { best = top }
     }
@@ -47,19 +47,19 @@ pub fn settle(seen: Sky, event: Event, run: Run, times: Timeline) -> Event {
     crests.clear()
   }
 
-  Event { ..event, peak: best.minute }
+  best.minute
 }
 
 data Spot { minute: Minute, margin: F64 }
 
 // This gives the answers of `steady.is_steady`.
-fn is_steady(seen: Sky, event: Event, from: Minute, stride: Stride) -> Bool {
-  var spread = steady.spread_of_times(seen, event) else return false
+fn is_steady(seen: Sky, extent: Extent, peak: Minute, from: Minute, stride: Stride) -> Bool {
+  var spread = steady.spread_of_times(seen, extent, peak) else return false
   var ruler = Ruler {}
-  looks = (event.ends - from) / stride + 1
+  looks = (extent.ends - from) / stride + 1
   for first in 0..looks by block_size {
     count = min(looks - first, block_size)
-    ruler.measure(seen, event.watched, count, k => from + (first + k) * stride)
+    ruler.measure(seen, extent.watched, count, k => from + (first + k) * stride)
     if not spread.admits_all(ruler.margins[..count]) { return false }
   }
 
@@ -75,18 +75,18 @@ fn Ruler.measure(edit self, seen: Sky, watched: Watch, count: Count, minute_at: 
   @stage.measure(seen, Gauge(seen), watched, count, edit @margins)
 }
 
-// Moves each spot to where `events.climb` would, side by side. Rounding can make a crest of every
+// Moves each spot to where `heights.climb` would, side by side. Rounding can make a crest of every
 // other step, if a margin barely changes.
-fn Ruler.climb(edit self, seen: Sky, event: Event, stride: Stride, edit spots: [Spot]) {
+fn Ruler.climb(edit self, seen: Sky, extent: Extent, stride: Stride, edit spots: [Spot]) {
   var reach = stride
   while reach > 1 {
     reach = reach.ceil_div(2)
     starts = spots.map(spot => spot.minute)
     for offset in [-reach, reach] {
-      @measure(seen, event.watched, spots.size, k => starts[k] + offset)
+      @measure(seen, extent.watched, spots.size, k => starts[k] + offset)
       for k, margin in @margins[..spots.size] {
         minute = starts[k] + offset
-        if event.begins <= minute <= event.ends and margin > spots[k].margin {
+        if extent.begins <= minute <= extent.ends and margin > spots[k].margin {
           spots[k] = Spot { minute, margin }
         }
       }

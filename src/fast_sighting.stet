@@ -64,7 +64,7 @@ fn Scorer.seen_part(edit self, seen: Sky, place: Place, event: Event) -> Event? 
 
   // This is none once the event can't be steady. One that is already peaks as it begins.
   var spread: Spread? = if event.peak == event.begins {
-    steady.spread_of_times(seen, event)
+    steady.spread_of_times(seen, event.extent(), event.peak)
   } else {
     none
   }

@@ -148,7 +148,7 @@ fn Finder.search(
   var found = List<Entry>()
   while found.size < runs.size {
     block = runs[found.size..].first_items(rows.block_size)
-    @timer.sharpen(lookout, times, block, edit @ahead)
+    @timer.time_runs(lookout, times, block, edit @ahead)
     @viewer.look_at(lookout, @timer.found, block.size, @ahead)
     steady = @timer.steady_lanes(lookout, block.size)
     spec first = found.size

@@ -2,6 +2,7 @@
 import sorted/numbers
 import ./calendar { Minute }
 import ./events { Event }
+import ./extents { Extent }
 import ./fast_heights
 import ./grid { Window }
 import ./sights { Figures }
@@ -41,13 +42,12 @@ pub fn Entry.of(which: Size, event: Event) -> Entry {
   Entry { watch: which, begins, peak, ends, began_earlier, ends_later }
 }
 
-// Times a run with the plain arithmetic, whatever its `margin` holds. `which` is the watch's index.
+// Times a run with the plain arithmetic. `which` is the watch's index.
 pub fn timed_plainly(seen: Sky, watched: Watch, which: Size, run: Run, times: Timeline) -> Entry {
   claim result.watch == which and times.takes_in(run, result.begins, result.ends)
 
-  margin = watch.margin_at(seen, watched, times.minute(run.peak))
-  event = events.sharpen(seen, watched, Run { ..run, margin }, times)
-  Entry.of(which, fast_heights.settle(seen, event, run, times))
+  extent = Extent.of(seen, watched, run, times)
+  Entry.of(which, Event(extent, fast_heights.choose(seen, extent, run, times)))
 }
 
 // Sorts entries that peak from `first` to `last`, and keeps those that tie in order.

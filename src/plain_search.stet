@@ -55,3 +55,11 @@ pub spec fn is_run_of(seen: Sky, watched: Watch, times: Timeline, run: Run) -> B
       0.0 <= margin_of(seen, watched, times.at(step)) <= run.margin
     }
 }
+
+// It's a run, and the watch isn't happening at the step on either side of it.
+pub spec fn is_whole_run(seen: Sky, watched: Watch, times: Timeline, run: Run) -> Bool {
+  opaque
+  is_run_of(seen, watched, times, run)
+    and (run.first == 0 or not happens(seen, watched, times.at(run.first - 1)))
+    and (run.last + 1 == times.steps() or not happens(seen, watched, times.at(run.last + 1)))
+}

@@ -131,7 +131,7 @@ fn seen_part(seen: Sky, place: Place, event: Event) -> Event? {
   }
 
   first = try begins
-  is_steady = steady.is_steady(seen, event, event.begins, 1)
+  is_steady = steady.is_steady(seen, event.extent(), event.peak, event.begins, 1)
   cut_to(seen, place, event, first, if is_steady { first } else { peak }, ends)
 }
 
@@ -229,11 +229,11 @@ spec fn is_seen_part(seen: Sky, place: Place, event: Event, part: Event) -> Bool
     and part.ends <= event.ends
     and is_seen_at_its_times(seen, place, part)
     and is_rightly_cut_off(seen, place, event, part)
-    and (not steady.keeps_its_gap(seen, event) or part.peak == part.begins)
+    and (not steady.keeps_its_gap(seen, event.extent()) or part.peak == part.begins)
     and every minute in event.begins..event.ends + 1 {
       if is_seen(seen, place, event.watched, minute) {
         part.begins <= minute <= part.ends
-          and (steady.keeps_its_gap(seen, event)
+          and (steady.keeps_its_gap(seen, event.extent())
             or is_outdone(seen, place, event.watched, minute, part.peak))
       }
     }

@@ -1,5 +1,6 @@
-// Times a block of runs to the minute, side by side. Each lane tries the minutes that
-// `events.sharpen` would, and makes the same decisions about them.
+// Times a block of runs to the minute, side by side. Each lane tries the minutes that `Extent.of`
+// and `heights.peak_by_best_step` would, and makes the same decisions about them. Whether that peak
+// is the event's height is up to the finder.
 import ./calendar { Minute }
 import ./forecast { Forecast, Lookout, Score }
 import ./scene { Scene }
@@ -36,7 +37,7 @@ pub type Timer { pub readonly found: Timings = Timings {}, search: Search = Sear
 pub fn Timer.new() -> Timer { Timer {} }
 
 // None of the runs may have the timeline's first or last step.
-pub simd fn Timer.sharpen(
+pub simd fn Timer.time_runs(
   edit self,
   lookout: Lookout,
   times: Timeline,
@@ -80,7 +81,7 @@ pub simd fn Timer.sharpen(
   @found.strayed = climbed(times.stride)
 }
 
-// Returns the minutes that `sharpen` found for the run in a lane. If they don't fit that run, it
+// Returns the minutes that `time_runs` found for the run in a lane. If they don't fit that run, it
 // returns none, and the run has to be timed the plain way.
 pub inline fn Timer.timing(self, k: rows.Lane, times: Timeline, run: Run) -> Timing? {
   claim if result is some(timed) { times.takes_in(run, timed.begins, timed.ends) }

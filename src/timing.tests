@@ -1,5 +1,6 @@
 import ./description
-import ./events
+import ./extents { Extent }
+import ./heights
 import ./examples
 import ./plain_search
 import ./watch { Gauge }
@@ -13,11 +14,12 @@ fn expect_plain_minutes(text: Str, times: Timeline) {
     lookout = Lookout(seen, Gauge(seen), watches[which], times.first, times.last)
     runs = all.filter(run => run.first > 0 and run.last + 1 < times.steps())
     for block in runs.chunks(rows.block_size) {
-      timer.sharpen(lookout, times, block, edit ahead)
+      timer.time_runs(lookout, times, block, edit ahead)
       for k, run in block {
-        plain = events.sharpen(seen, watches[which], run, times)
+        plain = Extent.of(seen, watches[which], run, times)
+        peak = heights.peak_by_best_step(seen, plain, run, times)
         expect timer.timing(k, times, run)
-          == Timing { begins: plain.begins, peak: plain.peak, ends: plain.ends }
+          == Timing { begins: plain.begins, peak, ends: plain.ends }
       }
     }
   }
