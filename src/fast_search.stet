@@ -31,8 +31,7 @@ pub type Searcher {
 
 pub fn Searcher.new() -> Searcher { Searcher {} }
 
-// Returns the runs among the steps of the windows, none of which has the timeline's last step. Each
-// run's `margin` is a forecast's score.
+// Returns the runs among the steps of the windows, none of which has the timeline's last step.
 pub fn Searcher.search(
   edit self,
   lookout: Lookout,
@@ -43,13 +42,13 @@ pub fn Searcher.search(
   claim keep_to(windows, result.runs)
 
   cut(windows, (2.0 * lookout.reach / F64(times.stride)).to_int_clamped(1, max_piece), edit @pieces)
-  var found = Track(), worst_doubt = 0.0, closing = 0.0
+  var found = Gathered {}, closing = 0.0
   for first in 0..@pieces.size by block_size {
     count = min(@pieces.size - first, block_size)
     doubt = @walk(lookout, times, first, count, edit ahead)
-    worst_doubt = max(worst_doubt, doubt)
+    found.doubt = max(found.doubt, doubt)
     for k in 0..count {
-      invariant keep_to(windows, found.runs)
+      invariant keep_to(windows, found.track.runs)
 
       (piece, hits) = (@pieces[first + k], @hits[k])
       is_sure = @closest[k] > doubt
@@ -66,25 +65,21 @@ pub fn Searcher.search(
           first: piece.from + hits.trailing_zeros(),
           last: piece.from + hits.bit_width() - 1,
           peak: piece.from + @peaks[k].to_int_clamped(0, max_piece),
-          margin: @best[k],
         }
 
-        is_one_hump = @least_slopes[k] > 2.0 * doubt
-          and joins_smoothly(found, run, @openings[k] - closing, 2.0 * worst_doubt)
-        add(edit found, lookout, times, worst_doubt, Run { ..run, is_one_hump })
+        is_one_hump =
+          @least_slopes[k] > 2.0 * doubt and found.joins_smoothly(run, @openings[k] - closing)
+        found.add(lookout, times, Run { ..run, is_one_hump }, @best[k])
         closing = @closings[k]
       } else {
         for run in @search_exactly(lookout, times, piece).runs {
-          add(edit found, lookout, times, worst_doubt, Run {
-            ..run,
-            margin: lookout.true_score(run.margin),
-          })
+          found.add(lookout, times, run, lookout.true_score(@scores[run.peak - piece.from]))
         }
       }
     }
   }
 
-  found
+  found.track
 }
 
 // Each run is inside one window, as long as the windows don't touch.
@@ -122,20 +117,31 @@ spec fn take_in(pieces: [Window], from: Int, to: Int) -> Bool {
   every step in from..to { grid.have(pieces, step, step) }
 }
 
-// Says whether there's surely no dip where a run touches the one before, if it does. `rise` is how
-// much the score grows from one to the other.
-inline fn joins_smoothly(found: Track, run: Run, rise: F64, doubt: F64) -> Bool {
-  latest = found.runs.last() else return true
-  latest.last + 1 != run.first
-    or (rise > doubt and latest.peak == latest.last)
-    or (rise < -doubt and run.peak == run.first)
+// The runs that a search has found so far.
+type Gathered {
+  track: Track = Track(),
+  best_score: F64 = 0.0,  // at the latest run's peak
+  doubt: F64 = 0.0,       // the greatest in any score so far
 }
 
-inline fn add(edit found: Track, lookout: Lookout, times: Timeline, doubt: F64, run: Run) {
-  found.add_by(run, (later, earlier) => {
-    if (later.margin - earlier.margin).abs() > 2.0 * doubt { return later.margin > earlier.margin }
-    lookout.margin(F64(times.minute(later.peak))) > lookout.margin(F64(times.minute(earlier.peak)))
+// Says whether there's surely no dip where a run touches the latest one, if it does. `rise` is how
+// much the score grows from one to the other.
+inline fn Gathered.joins_smoothly(self, run: Run, rise: F64) -> Bool {
+  latest = @track.runs.last() else return true
+  latest.last + 1 != run.first
+    or (rise > 2.0 * @doubt and latest.peak == latest.last)
+    or (rise < -2.0 * @doubt and run.peak == run.first)
+}
+
+// Adds a run that has this score at its peak. If it joins the latest one, and their scores are too
+// close to call, the plain margins decide between their peaks.
+inline fn Gathered.add(edit self, lookout: Lookout, times: Timeline, run: Run, score: F64) {
+  is_best = @track.add(run, earlier => {
+    if (score - @best_score).abs() > 2.0 * @doubt { return score > @best_score }
+    lookout.margin(F64(times.minute(run.peak))) > lookout.margin(F64(times.minute(earlier)))
   })
+
+  if is_best { @best_score = score }
 }
 
 // Scores every step of `count` pieces from the `first`, and returns the doubt in those scores.
@@ -190,7 +196,7 @@ simd fn Searcher.walk(
   ahead.doubt(lookout, (0.5 * longest).floor() * stride)
 }
 
-// Finds a piece's runs with the plain arithmetic.
+// Finds a piece's runs with the plain arithmetic, and leaves its steps' margins in `scores`.
 fn Searcher.search_exactly(edit self, lookout: Lookout, times: Timeline, piece: Window) -> Track {
   claim every run in result.runs { piece.from <= run.first and run.last < piece.to }
 
@@ -200,9 +206,8 @@ fn Searcher.search_exactly(edit self, lookout: Lookout, times: Timeline, piece: 
   @stage.measure(lookout.seen, lookout.gauge, lookout.watched, count, edit @scores)
   var found = Track()
   for k, margin in @scores[..count] {
-    step = piece.from + k
     if margin >= 0.0 {
-      found.add(Run { first: step, last: step, peak: step, margin })
+      _ = found.add(Run.at(piece.from + k), earlier => margin > @scores[earlier - piece.from])
     }
   }
 

@@ -13,27 +13,37 @@ pub fn search(seen: Sky, watches: [Watch], times: Timeline) -> List<List<Run>> {
   }
 
   var found = List.filled(watches.size, List<Run>())
+  var best = List.filled(watches.size, 0.0)  // the margin at the peak of each watch's latest run
   for step in 0..times.steps() {
     invariant every index, runs in found { are_runs_of(seen, watches[index], times, runs, step) }
+    invariant every index, runs in found {
+      peaks_with(seen, watches[index], times, runs, best[index])
+    }
 
     for index, margin in watch.margins_at(seen, watches, times.minute(step)) {
       invariant every other, runs in found {
         are_runs_of(seen, watches[other], times, runs, step + Int(other < index))
       }
 
-      if margin >= 0.0 { note(edit found[index], step, margin) }
+      invariant every other, runs in found {
+        peaks_with(seen, watches[other], times, runs, best[other])
+      }
+
+      if margin >= 0.0 { note(edit found[index], edit best[index], step, margin) }
+      prove are_runs_of(seen, watches[index], times, found[index], step + 1)
     }
   }
 
   found
 }
 
-fn note(edit runs: List<Run>, step: Size, margin: F64) {
+fn note(edit runs: List<Run>, edit best: F64, step: Size, margin: F64) {
   if edit runs.last() is some(run) and run.last == step - 1 {
     run.last = step
-    if margin > run.margin { (run.peak, run.margin) = (step, margin) }
+    if margin > best { (run.peak, best) = (step, margin) }
   } else {
-    runs.push(Run { first: step, last: step, peak: step, margin })
+    runs.push(Run { first: step, last: step, peak: step })
+    best = margin
   }
 }
 
@@ -50,10 +60,15 @@ pub spec fn are_runs_of(seen: Sky, watched: Watch, times: Timeline, runs: [Run],
 
 // The watch is happening at each of the run's steps, and most of all at its peak.
 pub spec fn is_run_of(seen: Sky, watched: Watch, times: Timeline, run: Run) -> Bool {
-  identical(run.margin, margin_of(seen, watched, times.at(run.peak)))
-    and every step in run.first..run.last + 1 {
-      0.0 <= margin_of(seen, watched, times.at(step)) <= run.margin
-    }
+  every step in run.first..run.last + 1 {
+    0.0 <= margin_of(seen, watched, times.at(step)) <= margin_of(seen, watched, times.at(run.peak))
+  }
+}
+
+// If there's a run, this is the margin at the last one's peak.
+spec fn peaks_with(seen: Sky, watched: Watch, times: Timeline, runs: [Run], margin: F64) -> Bool {
+  run = runs.last() else return true
+  identical(margin, margin_of(seen, watched, times.at(run.peak)))
 }
 
 // It's a run, and the watch isn't happening at the step on either side of it.

@@ -219,8 +219,12 @@ fn Spans.find_crossings(self) -> List<Crossings> {
   })
 
   var tracks = List.filled(@watches.size, Track())
+  var best = List.filled(@watches.size, 0.0)  // the margin at the peak of each track's latest run
   for of_span in parts {
-    for (which, run) in of_span { tracks[which].add(run) }
+    for part in of_span {
+      which = part.watch
+      if tracks[which].add(part.run, _ => part.margin > best[which]) { best[which] = part.margin }
+    }
   }
 
   parallel.filled_by(
@@ -239,19 +243,17 @@ fn Spans.under_way_at(self, step: Size) -> List<Size> {
   found
 }
 
-// Returns a span's runs that are at a seam or reach one, each with the index of its watch.
-// `at_start` and `at_end` are the watches that are happening at its own seam and the next.
-fn Spans.parts_of_crossings(
-  self,
-  index: Size,
-  at_start: [Size],
-  at_end: [Size],
-) -> List<(Size, Run)> {
-  step = @seam(index)
-  var parts = at_start.map(which => {
-    (which, Run { first: step, last: step, peak: step, margin: @margin(@watches[which], step) })
-  })
+// Some steps of a crossing, with the index of its watch and the margin at the best of those steps.
+data Part { watch: Size, run: Run, margin: F64 }
 
+fn Spans.part(self, which: Size, run: Run) -> Part {
+  Part { watch: which, run, margin: @margin(@watches[which], run.peak) }
+}
+
+// Returns a span's runs that are at a seam or reach one. `at_start` and `at_end` are the watches
+// that are happening at its own seam and the next.
+fn Spans.parts_of_crossings(self, index: Size, at_start: [Size], at_end: [Size]) -> List<Part> {
+  var parts = at_start.map(which => @part(which, Run.at(@seam(index))))
   either = Set.of(at_start).union(Set.of(at_end)).keys()
   if either.is_empty() { return parts }
   watches = either.map(which => @watches[which])
@@ -259,9 +261,7 @@ fn Spans.parts_of_crossings(
   for position, windows in @windows(index, Sieve(@seen, watches, @times)) {
     watched = watches[position]
     for run in searcher.search(@lookout(index, watched), @times, windows, edit ahead).runs {
-      if @reaches_seam(index, watched, run) {
-        parts.push((either[position], Run { ..run, margin: @margin(watched, run.peak) }))
-      }
+      if @reaches_seam(index, watched, run) { parts.push(@part(either[position], run)) }
     }
   }
 

@@ -55,9 +55,11 @@ pub data Run {
   first: Size,
   last: Size,
   peak: Size,
-  margin: F64,
   is_one_hump: Bool = false,  // the fast search saw the steps surely rise to `peak`, and then fall
 } where first <= peak <= last
+
+// Returns a run of one step.
+pub inline fn Run.at(step: Size) -> Run { Run { first: step, last: step, peak: step } }
 
 // Says whether a step other than `peak` could be a crest, as the heights module calls them.
 pub fn Run.may_have_rival(self) -> Bool { not @is_one_hump and @last - @first >= 2 }

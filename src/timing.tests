@@ -41,7 +41,7 @@ fn fits(begins: F64, peak: F64, ends: F64) -> Bool {
   var timer = Timer()
   (timer.found.begins[0], timer.found.peaks[0], timer.found.ends[0]) = (begins, peak, ends)
   times = Timeline { first: 0, last: 1000, stride: 60 }
-  timer.timing(0, times, Run { first: 2, last: 3, peak: 2, margin: 0.0 }) is not none
+  timer.timing(0, times, Run { first: 2, last: 3, peak: 2 }) is not none
 }
 
 test fits {

@@ -17,14 +17,10 @@ pub spec fn Track.covers(self, step: Int) -> Bool {
   any run in @runs { run.first <= step <= run.last }
 }
 
-pub inline fn Track.add(edit self, run: Run) {
-  @add_by(run, (later, earlier) => later.margin > earlier.margin)
-}
-
-// Adds a run that's later than all the others, and joins it to the last one if they touch. It then
-// keeps the later peak only if `is_higher` says so. Its `is_one_hump` has to allow for the step
-// from that run to itself.
-pub fn Track.add_by(edit self, run: Run, is_higher: fn(Run, Run) -> Bool) {
+// Adds a run that's later than all the others, and joins it to the last one if they touch. Its peak
+// is then kept only if `is_higher_than` the step of the earlier peak. Returns whether it was kept.
+// Its `is_one_hump` has to allow for the step from that run to itself.
+pub fn Track.add(edit self, run: Run, is_higher_than: fn(Size) -> Bool) -> Bool {
   require if @runs.last() is some(latest) { latest.last < run.first }
 
   // No step is lost, and none is made up.
@@ -33,23 +29,29 @@ pub fn Track.add_by(edit self, run: Run, is_higher: fn(Run, Run) -> Bool) {
   }
 
   if edit @runs.last() is some(latest) and latest.last + 1 == run.first {
-    best = if is_higher(run, latest) { run } else { latest }
-    is_one_hump = latest.is_one_hump and run.is_one_hump
-    latest = Run { ..best, first: latest.first, last: run.last, is_one_hump }
-  } else {
-    @runs.push(run)
+    is_higher = is_higher_than(latest.peak)
+    latest = Run {
+      first: latest.first,
+      last: run.last,
+      peak: if is_higher { run.peak } else { latest.peak },
+      is_one_hump: latest.is_one_hump and run.is_one_hump,
+    }
+
+    return is_higher
   }
+
+  @runs.push(run)
+  true
 }
 
 test "runs that touch are joined, and keep the first of their highest peaks" {
-  var track = Track()
-  for (step, margin) in [(3, 0.1), (4, 0.5), (5, 0.5), (6, 0.2), (8, 0.0)] {
-    track.add(Run { first: step, last: step, peak: step, margin })
+  margins = Map.of_pairs([(3, 0.1), (4, 0.5), (5, 0.5), (6, 0.2), (8, 0.0)])
+  var track = Track(), kept = List<Bool>()
+  for step, margin in margins {
+    kept.push(track.add(Run.at(step), earlier => margin > margins[earlier]))
   }
 
-  track.add(Run { first: 9, last: 20, peak: 12, margin: 0.3 })
-  expect track.runs == [
-    Run { first: 3, last: 6, peak: 4, margin: 0.5 },
-    Run { first: 8, last: 20, peak: 12, margin: 0.3 },
-  ]
+  expect kept == [true, true, false, false, true]
+  expect track.add(Run { first: 9, last: 20, peak: 12 }, earlier => 0.3 > margins[earlier])
+  expect track.runs == [Run { first: 3, last: 6, peak: 4 }, Run { first: 8, last: 20, peak: 12 }]
 }
