@@ -1,5 +1,6 @@
 // Chooses an event's height as the heights module does, but measures a block of its steps at a
-// time, with the plain arithmetic on vectors.
+// time, with the plain arithmetic on vectors. This is for the events that the quicker ways can't
+// time, such as those that may be steady or have several crests.
 import ./calendar { Minute }
 import ./extents { Extent }
 import ./heights
@@ -52,7 +53,8 @@ pub fn choose(seen: Sky, extent: Extent, run: Run, times: Timeline) -> Minute {
 
 data Spot { minute: Minute, margin: F64 }
 
-// This gives the answers of `steady.is_steady`.
+// This gives the answers of `steady.is_steady`. The top of that module says how the rest of the
+// fast search relies on it.
 fn is_steady(seen: Sky, extent: Extent, peak: Minute, from: Minute, stride: Stride) -> Bool {
   var spread = steady.spread_of_times(seen, extent, peak) else return false
   var ruler = Ruler {}

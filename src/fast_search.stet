@@ -67,9 +67,9 @@ pub fn Searcher.search(
           peak: piece.from + @peaks[k].to_int_clamped(0, max_piece),
         }
 
-        is_one_hump =
+        has_one_crest =
           @least_slopes[k] > 2.0 * doubt and found.joins_smoothly(run, @openings[k] - closing)
-        found.add(lookout, times, Run { ..run, is_one_hump }, @best[k])
+        found.add(lookout, times, Run { ..run, has_one_crest }, @best[k])
         closing = @closings[k]
       } else {
         for run in @search_exactly(lookout, times, piece).runs {
@@ -183,8 +183,12 @@ simd fn Searcher.walk(
         @second_best[k] = if beaten > @second_best[k] { beaten } else { @second_best[k] }
         @closest[k] = if size < @closest[k] { size } else { @closest[k] }
 
+        // While the previous step is the best so far, the scores haven't begun to fall, so this one
+        // may be higher or lower, as long as it's clearly one of them. After that it has to be
+        // lower, and a rise gives a negative slope, which shows a second crest.
         previous = @closings[k]
-        slope = if previous == best { (score - previous).abs() } else { previous - score }
+        has_not_fallen = previous == best
+        slope = if has_not_fallen { (score - previous).abs() } else { previous - score }
         is_least = (previous >= 0.0) & (slope < @least_slopes[k])
         @least_slopes[k] = if is_least { slope } else { @least_slopes[k] }
         @openings[k] = if step == 0 { score } else { @openings[k] }

@@ -15,7 +15,7 @@ fn expect_plain_runs(text: Str, times: Timeline) {
     expect found.runs.map(run => (run.first, run.peak, run.last))
       == plain.map(run => (run.first, run.peak, run.last))
 
-    for run in found.runs.filter(run => run.is_one_hump) {
+    for run in found.runs.filter(run => run.has_one_crest) {
       for step in run.first..run.last {
         here = lookout.margin(F64(times.minute(step)))
         next = lookout.margin(F64(times.minute(step + 1)))

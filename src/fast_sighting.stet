@@ -62,7 +62,8 @@ fn Scorer.seen_part(edit self, seen: Sky, place: Place, event: Event) -> Event? 
   gauge = Gauge(seen)
   var begins: Minute? = none, peak = event.begins, ends = event.begins, best = unseen
 
-  // This is none once the event can't be steady. One that is already peaks as it begins.
+  // This is none once the event can't be steady. A steady one is already dated at its first minute,
+  // as the steady module explains.
   var spread: Spread? = if event.peak == event.begins {
     steady.spread_of_times(seen, event.extent(), event.peak)
   } else {

@@ -150,14 +150,16 @@ fn Finder.search(
     block = runs[found.size..].first_items(rows.block_size)
     @timer.time_runs(lookout, times, block, edit @ahead)
     @viewer.look_at(lookout, @timer.found, block.size, @ahead)
-    steady = @timer.steady_lanes(lookout, block.size)
+    maybe_steady = @timer.maybe_steady_lanes(lookout, block.size)
     spec first = found.size
     for k, run in block {
       invariant found.size == first + k
         and listing.are_timed_from(times, which, runs[..found.size], found)
 
-      is_settled = not run.may_have_rival() and (steady >> k) & 1 == 0
-      if is_settled and @timer.timing(k, times, run) is some(timed) {
+      // The timer found the peak beside the best step. That's the height, unless another crest
+      // could lead higher or the event could be steady.
+      is_height = not run.may_have_another_crest() and (maybe_steady >> k) & 1 == 0
+      if is_height and @timer.timing(k, times, run) is some(timed) {
         found.push(Entry(which, timed, @viewer.figures(k)))
       } else {
         found.push(listing.timed_plainly(lookout.seen, lookout.watched, which, run, times))

@@ -154,7 +154,8 @@ simd fn Passer.check_peaks(
   count: Count,
 ) {
   // A top has to beat the minutes beside it by more than the allowance, or the event could be
-  // steady. A score changes up to twice as fast as the margin.
+  // steady, which isn't decided here (see the steady module). A score changes up to twice as fast
+  // as the margin.
   leeway = if lookout.watched is :conjunction(_, _) { 2.0 * lookout.gauge.leeway(0.0) } else { 0.0 }
   ahead.with_scores(lookout, score_at => {
     rows.each(count, k => {

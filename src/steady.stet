@@ -1,5 +1,16 @@
 // A conjunction is steady if its gap changes by no more than the allowance for rounding. All of its
 // minutes then tie, so its height is the first.
+//
+// The plain search asks `is_steady` twice. It judges each event by its steps, and with a place it
+// judges again by every minute. The fast search has to reach the same verdicts, in four places:
+// 1. `fast_heights.is_steady` gives the first verdict. The two quicker ways to time an event never
+//    call it steady, and only have to pass on any that might be.
+// 2. `Passer.check_peaks`, the quickest, leaves a pass to the full search unless its peak beats the
+//    minutes beside it by more than the allowance.
+// 3. `Timer.maybe_steady_lanes`, in the full search, leaves an event to `fast_heights` if its first
+//    minute is within the allowance of its peak.
+// 4. `Scorer.seen_part` gives the second verdict. What's steady in every minute was steady at its
+//    steps too, so it only has to judge the events that are already dated at their first minute.
 import ./calendar { Minute }
 import ./extents { Extent }
 import ./sky { Sky }

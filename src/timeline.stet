@@ -55,14 +55,15 @@ pub data Run {
   first: Size,
   last: Size,
   peak: Size,
-  is_one_hump: Bool = false,  // the fast search saw the steps surely rise to `peak`, and then fall
+  // the fast search saw the steps surely rise to `peak`, and then fall
+  has_one_crest: Bool = false,
 } where first <= peak <= last
 
 // Returns a run of one step.
 pub inline fn Run.at(step: Size) -> Run { Run { first: step, last: step, peak: step } }
 
 // Says whether a step other than `peak` could be a crest, as the heights module calls them.
-pub fn Run.may_have_rival(self) -> Bool { not @is_one_hump and @last - @first >= 2 }
+pub fn Run.may_have_another_crest(self) -> Bool { not @has_one_crest and @last - @first >= 2 }
 
 // The minutes from `begins` to `ends` are in the timeline, and have all of a run's steps and no
 // others.

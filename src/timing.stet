@@ -95,8 +95,8 @@ pub inline fn Timer.timing(self, k: rows.Lane, times: Timeline, run: Run) -> Tim
 }
 
 // Returns a bit for each lane whose peak may have to move to its beginning, since their gaps are
-// within the allowance of each other.
-pub fn Timer.steady_lanes(edit self, lookout: Lookout, count: Count) -> u64 {
+// within the allowance of each other. `fast_heights` decides those, as the steady module explains.
+pub fn Timer.maybe_steady_lanes(edit self, lookout: Lookout, count: Count) -> u64 {
   if lookout.watched is not :conjunction(_, _) { return 0 }
   var marks = [u64(0); rows.block_size], lanes: u64 = 0
   for k in 0..count { marks[k] = u64(@found.peaks[k] != @found.begins[k]) }

@@ -19,7 +19,7 @@ pub spec fn Track.covers(self, step: Int) -> Bool {
 
 // Adds a run that's later than all the others, and joins it to the last one if they touch. Its peak
 // is then kept only if `is_higher_than` the step of the earlier peak. Returns whether it was kept.
-// Its `is_one_hump` has to allow for the step from that run to itself.
+// Its `has_one_crest` has to allow for the step from that run to itself.
 pub fn Track.add(edit self, run: Run, is_higher_than: fn(Size) -> Bool) -> Bool {
   require if @runs.last() is some(latest) { latest.last < run.first }
 
@@ -34,7 +34,7 @@ pub fn Track.add(edit self, run: Run, is_higher_than: fn(Size) -> Bool) -> Bool 
       first: latest.first,
       last: run.last,
       peak: if is_higher { run.peak } else { latest.peak },
-      is_one_hump: latest.is_one_hump and run.is_one_hump,
+      has_one_crest: latest.has_one_crest and run.has_one_crest,
     }
 
     return is_higher
