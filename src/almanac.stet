@@ -6,14 +6,14 @@ import ./globe { Place }
 import ./kepler
 import ./shadow { Depth }
 import ./sighting
-import ./sky { Sky }
+import ./sky { Sky, sun_index }
 import ./timeline { Timeline }
 import ./watch { Gauge, Topic }
 
 // Passes the almanac to `add`, a piece at a time. The events are in the order of their peaks, and
 // are timed by a clock that's `offset` ahead of longitude 0's.
 pub fn write<E>(
-  seen: Sky,
+  sky: Sky,
   times: Timeline,
   only: Topic?,
   at: Place?,
@@ -21,12 +21,12 @@ pub fn write<E>(
   found: [Event],
   add: fn([u8]) fails E,
 ) {
-  add(preface(seen, times, only, at, offset))
-  writer = Writer(seen, at, offset)
+  add(preface(sky, times, only, at, offset))
+  writer = Writer(sky, at, offset)
   var year: Int? = none
   for event in found {
     peak = writer.reading(event.peak)
-    if year != peak.year() { add(heading(seen, peak.year())) }
+    if year != peak.year() { add(heading(sky, peak.year())) }
     year = peak.year()
     add(writer.entry(event, peak))
   }
@@ -37,18 +37,14 @@ pub fn write<E>(
 // The calendar has no year 0, so the eve of year 1 gets words in place of a year and a date.
 const eve = "day before year 1"
 
-pub fn heading(seen: Sky, year: Int) -> Text {
-  if year == 0 {
-    "\nBefore year {year_name(seen, 1)}\n"
-  } else {
-    "\nYear {year_name(seen, year)}\n"
-  }
+pub fn heading(sky: Sky, year: Int) -> Text {
+  if year == 0 { "\nBefore year {year_name(sky, 1)}\n" } else { "\nYear {year_name(sky, year)}\n" }
 }
 
 pub fn closing(events: Int) -> Text { "\n{events.with_noun("event", "events")}.\n" }
 
-pub fn preface(seen: Sky, times: Timeline, only: Topic?, at: Place?, offset: Offset) -> Text {
-  (first, last) = (seen.calendar.date(times.first).year, seen.calendar.date(times.last).year)
+pub fn preface(sky: Sky, times: Timeline, only: Topic?, at: Place?, offset: Offset) -> Text {
+  (first, last) = (sky.calendar.date(times.first).year, sky.calendar.date(times.last).year)
   years = if first == last { "year" } else { "years {first} to" }
   step = times.stride.with_noun("minute", "minutes")
   scope = if only is some(topic) { " ({topic.title} only)" } else { "" }
@@ -56,25 +52,25 @@ pub fn preface(seen: Sky, times: Timeline, only: Topic?, at: Place?, offset: Off
     (
       ", seen from {place.name}",
       "Each is just the part that's seen from {place.name}. Times are {clock_name(offset)}.",
-      "\nGaps are measured from {seen.home_name}'s center, and can look wider or narrower from {place.name}.",
+      "\nGaps are measured from {sky.home_name}'s center, and can look wider or narrower from {place.name}.",
     )
   } else {
     (
       "",
-      "An eclipse of {seen.bodies[sky.sun].name} is listed if it's seen from anywhere on {seen.home_name}.",
+      "An eclipse of {sky.bodies[sun_index].name} is listed if it's seen from anywhere on {sky.home_name}.",
       "",
     )
   }
 
   """
-    The Almanac of {seen.home_name}{viewpoint}, for the {years} {year_name(seen, last)}{scope}
+    The Almanac of {sky.home_name}{viewpoint}, for the {years} {year_name(sky, last)}{scope}
 
     Warning: the time step is {step}. Events shorter than that may be missed,
     and two of a kind with a shorter gap between them may be listed as one.
 
     Each entry is dated at its height, and then says when it begins and ends.
     {coverage}
-    A full moon is at least {seen.full_percent}% lit, and a conjunction is within {seen.conjunction_degrees}°.{gaps}
+    A full moon is at least {sky.full_percent}% lit, and a conjunction is within {sky.conjunction_degrees}°.{gaps}
     Kepler's equation is solved to within {kepler.tolerance} radians.
 
     """
@@ -86,8 +82,8 @@ fn clock_name(offset: Offset) -> Text {
   "local, {offset.abs() / 60}:{(offset.abs() % 60).zero_pad(2)} {side} longitude 0"
 }
 
-fn year_name(seen: Sky, year: Int) -> Text {
-  if seen.era is some(era) { "{year} {era}" } else { "{year}" }
+fn year_name(sky: Sky, year: Int) -> Text {
+  if sky.era is some(era) { "{year} {era}" } else { "{year}" }
 }
 
 pub table solar_kind(depth: Depth) -> Str {
@@ -103,7 +99,7 @@ pub table lunar_kind(depth: Depth) -> Str {
 }
 
 pub type Writer {
-  seen: read Sky,
+  sky: read Sky,
   at: Place?,
   pub readonly offset: Offset,
   gauge: Gauge,
@@ -113,23 +109,23 @@ pub type Writer {
   pub readonly month_padding: List<Text>,
 }
 
-pub fn Writer.new(seen: Sky, take at: Place?, offset: Offset = 0) -> Writer {
-  months = seen.calendar.months
+pub fn Writer.new(sky: Sky, take at: Place?, offset: Offset = 0) -> Writer {
+  months = sky.calendar.months
   widest =
     months.map(month => unicode.display_width(month.name)).max() else panic("a year has a month")
   most_days = months.map(month => month.days).max() else panic("a year has a month")
   Writer {
-    seen,
+    sky,
     at,
     offset,
-    gauge: Gauge(seen),
+    gauge: Gauge(sky),
     day_width: "{most_days + 1}".size,
-    hour_width: max("{seen.calendar.hours_in_day - 1}".size, 2),
+    hour_width: max("{sky.calendar.hours_in_day - 1}".size, 2),
     month_padding: months.map(month => " ".repeat(widest - unicode.display_width(month.name))),
   }
 }
 
-pub fn Writer.reading(self, minute: Minute) -> Reading { @seen.calendar.reading(minute, @offset) }
+pub fn Writer.reading(self, minute: Minute) -> Reading { @sky.calendar.reading(minute, @offset) }
 
 pub fn Writer.entry(self, event: Event, peak: Reading) -> Text {
   "  {@date_column(peak)}  {@clock(peak)}  {@sight(event)}{@where_to_look(event)} ({@span(event)})\n"
@@ -138,19 +134,19 @@ pub fn Writer.entry(self, event: Event, peak: Reading) -> Text {
 fn Writer.date_column(self, peak: Reading) -> Text {
   :on(date) = peak else return eve
   day = "{date.day}".pad_start(@day_width)
-  "{day} {@seen.calendar.months[date.month].name} {date.year}{@month_padding[date.month]}"
+  "{day} {@sky.calendar.months[date.month].name} {date.year}{@month_padding[date.month]}"
 }
 
 // Says what's seen at the event's height.
 fn Writer.sight(self, event: Event) -> Text {
-  bodies = @seen.bodies
-  sun = @seen.position(sky.sun, event.peak)
-  sun_name = bodies[sky.sun].name
+  bodies = @sky.bodies
+  sun = @sky.position(sun_index, event.peak)
+  sun_name = bodies[sun_index].name
   match event.watched {
     :solar_eclipse(moon) => {
-      position = @seen.position(moon, event.peak)
+      position = @sky.position(moon, event.peak)
       (depth, hidden) = if @at is some(place) {
-        both = sighting.disks_from(place.horizon(F64(event.peak)), @seen, moon, sun, position)
+        both = sighting.disks_from(place.horizon(F64(event.peak)), @sky, moon, sun, position)
         (both.depth(), ", {both.percent_hidden()}% hidden")
       } else {
         (@gauge.shadow_on_home(sun, bodies[moon].at(position)).depth(), "")
@@ -159,19 +155,19 @@ fn Writer.sight(self, event: Event) -> Text {
       "{solar_kind(depth)} eclipse of {sun_name} by {bodies[moon].name}{hidden}"
     }
     :lunar_eclipse(moon) => {
-      depth = @gauge.shadow_on_moon(sun, bodies[moon].at(@seen.position(moon, event.peak))).depth()
+      depth = @gauge.shadow_on_moon(sun, bodies[moon].at(@sky.position(moon, event.peak))).depth()
       "{lunar_kind(depth)} eclipse of {bodies[moon].name}"
     }
     :double_full_moon(first, second) => {
       lit = [first, second].map(moon => {
-        percent = 100.0 * watch.lit_fraction(sun, @seen.position(moon, event.peak))
+        percent = 100.0 * watch.lit_fraction(sun, @sky.position(moon, event.peak))
         "{bodies[moon].name} {percent.to_fixed(1)}%"
       })
 
       "Double full moon, {lit[0]} and {lit[1]} lit"
     }
     :conjunction(first, second) => {
-      (a, b) = (@seen.position(first, event.peak), @seen.position(second, event.peak))
+      (a, b) = (@sky.position(first, event.peak), @sky.position(second, event.peak))
       gap = "{a.degrees_from(b).to_fixed(2)}° apart"
       glare = "{a.degrees_from(sun).to_fixed(0)}° from {sun_name}"
       "Conjunction of {bodies[first].name} and {bodies[second].name}, {gap}, {glare}"
@@ -183,7 +179,7 @@ fn Writer.sight(self, event: Event) -> Text {
 fn Writer.where_to_look(self, event: Event) -> Text {
   place = @at else return ""
   named = if event.watched is :lunar_eclipse(moon) { moon } else { event.watched.bodies().0 }
-  (horizon, body) = (place.horizon(F64(event.peak)), @seen.position(named, event.peak))
+  (horizon, body) = (place.horizon(F64(event.peak)), @sky.position(named, event.peak))
   ", {horizon.degrees_up(body).to_fixed(0)}° up in the {horizon.compass_point(body)}"
 }
 
@@ -198,7 +194,7 @@ fn Writer.span(self, event: Event) -> Text {
 fn Writer.moment(self, when: Reading, other: Reading) -> Text {
   time = @clock(when)
   :on(date) = when else return if other is :eve(_) { time } else { "{eve} {time}" }
-  month = @seen.calendar.months[date.month].name
+  month = @sky.calendar.months[date.month].name
   if date.year != other.year() {
     "{date.day} {month} {date.year} {time}"
   } else if other is :on(that) and (date.month, date.day) != (that.month, that.day) {

@@ -6,9 +6,9 @@ import ./watch { Watch }
 const day = 24 * 60
 
 fn entry_for(text: Str, watched: Watch, begins: Int, peak: Int, ends: Int) -> Text {
-  seen = description.parse(text)
+  sky = description.parse(text)
   event = Event { watched, begins, peak, ends, began_earlier: false, ends_later: false }
-  Writer(seen, none).entry(event, seen.calendar.reading(peak, 0)).trim()
+  Writer(sky, none).entry(event, sky.calendar.reading(peak, 0)).trim()
 }
 
 fn sight_at(text: Str, watched: Watch, minute: Int) -> Text {
@@ -53,8 +53,8 @@ test "a span has dates if it crosses midnight, and years if it crosses the new y
 }
 
 test "a span names the day before year 1 only if it goes on into that year" {
-  seen = description.parse(circles)
-  writer = Writer(seen, none, -120)
+  sky = description.parse(circles)
+  writer = Writer(sky, none, -120)
   entries = [(20, 119), (20, 120), (120, 121)].map(((peak, ends)) => {
     event = Event {
       watched: :lunar_eclipse(1),
@@ -87,17 +87,17 @@ test "a long day has a wider clock" {
 
 // Returns the almanac of a few steps, or none if the description is refused.
 fn short_almanac(text: Str, year: Int) -> Text? {
-  seen = description.parse(text) catch _ { return none }
-  last = seen.calendar.start_of(year + 1) - 1
+  sky = description.parse(text) catch _ { return none }
+  last = sky.calendar.start_of(year + 1) - 1
   times = Timeline { first: max(last - 2000, 0), last, stride: 100 }
   var out = List<u8>()
   write(
-    seen,
+    sky,
     times,
     none,
     none,
     0,
-    spans.find(seen, watch.all_in(seen), times, none, 8),
+    spans.find(sky, watch.all_in(sky), times, none, 8),
     piece => out.extend(piece),
   )
   out.into_text() else panic("an almanac is text")
@@ -142,14 +142,13 @@ test "the ends of every range make a sound almanac" {
 }
 
 test "whatever it lists, an almanac says where gaps are measured from just if it's from a place" {
-  seen = description.parse(circles + "place High Camp\nlatitude 0\n")
+  sky = description.parse(circles + "place High Camp\nlatitude 0\n")
   times = Timeline { first: 0, last: day, stride: 60 }
   only = each(none, Topic.eclipses, :full_moons, :conjunctions)
-  usual = preface(seen, times, only, none, 0)
+  usual = preface(sky, times, only, none, 0)
   expect not usual.contains("Gaps")
 
-  lines =
-    preface(seen, times, only, seen.places[0], each(0, -120, 120)).lines().map(line => "{line}")
+  lines = preface(sky, times, only, sky.places[0], each(0, -120, 120)).lines().map(line => "{line}")
   at = lines.find_where(line => line.starts_with("A full moon is")) else panic("it's always said")
   expect lines[at + 1]
     == "Gaps are measured from Earth's center, and can look wider or narrower from High Camp."

@@ -24,7 +24,7 @@ pub type Crossings {
   claim listing.are_apart(@entries) and listing.are_in_sequence(@entries)
 
 pub fn Crossings.new(
-  seen: Sky,
+  sky: Sky,
   watches: [Watch],
   which: Size,
   found: Track,
@@ -36,8 +36,8 @@ pub fn Crossings.new(
     listing.are_timed_from(times, which, found.runs, result.entries)
   }
 
-  whole = found.runs.map(run => listing.timed_plainly(seen, watches[which], which, run, times))
-  entries = fast_sighting.seen_parts(seen, watches, at, whole)
+  whole = found.runs.map(run => listing.timed_plainly(sky, watches[which], which, run, times))
+  entries = fast_sighting.seen_parts(sky, watches, at, whole)
   Crossings { watch: which, times, runs: found.runs, entries }
 }
 

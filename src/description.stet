@@ -4,7 +4,7 @@ import ./globe { Globe, Place }
 import ./kepler { Eccentricity }
 import ./orbit { Elements, Orbit }
 import ./sections { Field, Mistake, Section }
-import ./sky { Body, Role, Sky }
+import ./sky { Body, Role, Sky, sun_index }
 
 const km_in_au = 149_597_870.7
 
@@ -43,7 +43,7 @@ pub fn parse(text: Str) -> Sky {
     }
 
     if planet.section.name != home.section.name {
-      bodies.push(planet.body(:planet, sky.sun, start))
+      bodies.push(planet.body(:planet, sun_index, start))
     }
   }
 

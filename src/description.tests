@@ -20,21 +20,21 @@ test "the sample has ten bodies, counting the home world" {
 
 test "bodies are placed from the home world, whatever order they're described in" {
   text = moon("Pip", "Mars", 9000.0, 1.0) + planet("Mars", 2.0, 900.0, "phase 90") + circles
-  seen = parse(text)
-  expect seen.bodies.map(body => body.role) == [:sun, :planet, :distant_moon, :home_moon]
+  sky = parse(text)
+  expect sky.bodies.map(body => body.role) == [:sun, :planet, :distant_moon, :home_moon]
   au = 149_597_870.7
   for index, (x, y) in [(-au, 0.0), (-au, 2.0 * au), (9000.0 - au, 2.0 * au), (384_400.0, 0.0)] {
-    expect seen.position(index, 0).minus(Vector { x, y, z: 0.0 }).length() < 0.001
+    expect sky.position(index, 0).minus(Vector { x, y, z: 0.0 }).length() < 0.001
   }
 }
 
 test "phases are for the epoch, and periods are in local days" {
-  seen = parse(
+  sky = parse(
     circles.replace("home Earth", "home Earth\nepoch 8").replace("calendar", "calendar\nhours 10")
   )
   start = 7 * 360 * 600
-  expect (seen.position(1, start).x - 384_400.0).abs() < 0.001
-  expect (seen.position(sky.sun, start + 90 * 600).y + 149_597_870.7).abs() < 0.001
+  expect (sky.position(1, start).x - 384_400.0).abs() < 0.001
+  expect (sky.position(sun_index, start + 90 * 600).y + 149_597_870.7).abs() < 0.001
 }
 
 test "an orbit that's too elongated is refused with the reason" {

@@ -31,43 +31,43 @@ pub fn Event.extent(self) -> Extent {
 
 // Returns the events in the order of their peaks. Those that tie are in the order of `watches`.
 // This is the plain way to find them, one date at a time.
-pub fn find(seen: Sky, watches: [Watch], times: Timeline) -> List<Event> {
+pub fn find(sky: Sky, watches: [Watch], times: Timeline) -> List<Event> {
   claim every i in 1..result.size { result[i - 1].peak <= result[i].peak }
 
   // Nothing is made up.
-  claim every event in result { watches.has(event.watched) and event.is_right(seen, times) }
+  claim every event in result { watches.has(event.watched) and event.is_right(sky, times) }
 
   // Whatever is happening at a step is in exactly one event, if it's watched once.
   claim every watched: Watch {
     every step in 0..times.steps() {
       result.count(event => event.covers(watched, times.at(step)))
-        == if happens(seen, watched, times.at(step)) { watches.count_of(watched) } else { 0 }
+        == if happens(sky, watched, times.at(step)) { watches.count_of(watched) } else { 0 }
     }
   }
 
   var events = List<Event>()
-  for index, runs in plain_search.search(seen, watches, times) {
-    invariant every event in events { watches.has(event.watched) and event.is_right(seen, times) }
+  for index, runs in plain_search.search(sky, watches, times) {
+    invariant every event in events { watches.has(event.watched) and event.is_right(sky, times) }
 
-    events.append(events_of_watch(seen, watches[index], runs, times))
+    events.append(events_of_watch(sky, watches[index], runs, times))
   }
 
   events.sort_by_int(event => event.peak)
   events
 }
 
-fn events_of_watch(seen: Sky, watched: Watch, runs: [Run], times: Timeline) -> List<Event> {
-  proved require plain_search.are_runs_of(seen, watched, times, runs, times.steps())
+fn events_of_watch(sky: Sky, watched: Watch, runs: [Run], times: Timeline) -> List<Event> {
+  proved require plain_search.are_runs_of(sky, watched, times, runs, times.steps())
 
-  claim every event in result { event.watched == watched and event.is_right(seen, times) }
+  claim every event in result { event.watched == watched and event.is_right(sky, times) }
   claim every other: Watch {
     every step in 0..times.steps() {
       result.count(event => event.covers(other, times.at(step)))
-        == Int(other == watched and happens(seen, watched, times.at(step)))
+        == Int(other == watched and happens(sky, watched, times.at(step)))
     }
   }
 
-  events = events_of_runs(seen, watched, runs, times)
+  events = events_of_runs(sky, watched, runs, times)
   prove every i, event in events {
     every step in 0..times.steps() {
       event.covers(watched, times.at(step)) == (runs[i].first <= step <= runs[i].last)
@@ -81,19 +81,19 @@ fn events_of_watch(seen: Sky, watched: Watch, runs: [Run], times: Timeline) -> L
   events
 }
 
-fn events_of_runs(seen: Sky, watched: Watch, runs: [Run], times: Timeline) -> List<Event> {
-  proved require every run in runs { plain_search.is_whole_run(seen, watched, times, run) }
+fn events_of_runs(sky: Sky, watched: Watch, runs: [Run], times: Timeline) -> List<Event> {
+  proved require every run in runs { plain_search.is_whole_run(sky, watched, times, run) }
 
   claim result.size == runs.size
   claim every i, event in result {
     event.watched == watched and times.takes_in(runs[i], event.begins, event.ends)
   }
 
-  claim every event in result { event.is_right(seen, times) }
+  claim every event in result { event.is_right(sky, times) }
 
   parallel.filled_by(runs.size, i => {
-    extent = Extent.of(seen, watched, runs[i], times)
-    Event(extent, heights.choose(seen, extent, runs[i], times))
+    extent = Extent.of(sky, watched, runs[i], times)
+    Event(extent, heights.choose(sky, extent, runs[i], times))
   })
 }
 
@@ -104,12 +104,12 @@ pub spec fn Event.covers(self, watched: Watch, minute: Int) -> Bool {
 }
 
 // It's in the timeline, has a step, and is rightly timed.
-pub spec fn Event.is_right(self, seen: Sky, times: Timeline) -> Bool {
+pub spec fn Event.is_right(self, sky: Sky, times: Timeline) -> Bool {
   opaque
   times.first <= @begins
     and @ends <= times.last
     and (any step in 0..times.steps() { @begins <= times.at(step) <= @ends })
-    and @extent().is_real(seen, times)
-    and happens(seen, @watched, @peak)
-    and heights.is_rightly_dated(seen, @extent(), times, @peak)
+    and @extent().is_real(sky, times)
+    and happens(sky, @watched, @peak)
+    and heights.is_rightly_dated(sky, @extent(), times, @peak)
 }

@@ -3,9 +3,9 @@ import ./examples { circles, planet }
 import ./spans
 
 fn events_in(text: Str, times: Timeline) -> List<Event> {
-  seen = description.parse(text)
-  found = find(seen, watch.all_in(seen), times)
-  expect spans.find(seen, watch.all_in(seen), times, none, 1000) == found
+  sky = description.parse(text)
+  found = find(sky, watch.all_in(sky), times)
+  expect spans.find(sky, watch.all_in(sky), times, none, 1000) == found
   found
 }
 

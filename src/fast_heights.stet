@@ -11,19 +11,19 @@ import ./steady
 import ./timeline { Run, Stride, Timeline }
 import ./watch { Gauge, Watch }
 
-pub fn choose(seen: Sky, extent: Extent, run: Run, times: Timeline) -> Minute {
+pub fn choose(sky: Sky, extent: Extent, run: Run, times: Timeline) -> Minute {
   proved require times.takes_in(run, extent.begins, extent.ends)
 
-  peak = heights.peak_by_best_step(seen, extent, run, times)
-  if is_steady(seen, extent, peak, times.minute(run.first), times.stride) { return extent.begins }
+  peak = heights.peak_by_best_step(sky, extent, run, times)
+  if is_steady(sky, extent, peak, times.minute(run.first), times.stride) { return extent.begins }
 
   // If each minute is a step, the best step is already the height.
   if times.stride == 1 { return peak }
-  var best = Spot { minute: peak, margin: watch.margin_at(seen, extent.watched, peak) }
+  var best = Spot { minute: peak, margin: watch.margin_at(sky, extent.watched, peak) }
   var ruler = Ruler {}, crests = List<Spot>(), is_rising = true, previous = -F64.infinity()
   for first in run.first..run.last + 1 by block_size {
     count = min(run.last + 1 - first, block_size)
-    ruler.measure(seen, extent.watched, count, k => times.minute(first + k))
+    ruler.measure(sky, extent.watched, count, k => times.minute(first + k))
     for k, margin in ruler.margins[..count] {
       if is_rising and not margin > previous {
         crests.push(Spot { minute: times.minute(first + k - 1), margin: previous })
@@ -40,7 +40,7 @@ pub fn choose(seen: Sky, extent: Extent, run: Run, times: Timeline) -> Minute {
     // The best step has been climbed from already.
     crests.retain(crest => crest.minute != times.minute(run.peak))
     if crests.is_empty() { continue }
-    ruler.climb(seen, extent, times.stride, edit crests)
+    ruler.climb(sky, extent, times.stride, edit crests)
     for top in crests {
       if top.margin > best.margin { best = top }
     }
@@ -55,13 +55,13 @@ data Spot { minute: Minute, margin: F64 }
 
 // This gives the answers of `steady.is_steady`. The top of that module says how the rest of the
 // fast search relies on it.
-fn is_steady(seen: Sky, extent: Extent, peak: Minute, from: Minute, stride: Stride) -> Bool {
-  var spread = steady.spread_of_times(seen, extent, peak) else return false
+fn is_steady(sky: Sky, extent: Extent, peak: Minute, from: Minute, stride: Stride) -> Bool {
+  var spread = steady.spread_of_times(sky, extent, peak) else return false
   var ruler = Ruler {}
   looks = (extent.ends - from) / stride + 1
   for first in 0..looks by block_size {
     count = min(looks - first, block_size)
-    ruler.measure(seen, extent.watched, count, k => from + (first + k) * stride)
+    ruler.measure(sky, extent.watched, count, k => from + (first + k) * stride)
     if not spread.admits_all(ruler.margins[..count]) { return false }
   }
 
@@ -71,21 +71,21 @@ fn is_steady(seen: Sky, extent: Extent, peak: Minute, from: Minute, stride: Stri
 // The margins at a block of minutes, and room to work them out.
 type Ruler { stage: Scene = Scene(), minutes: Row = rows.zeros, margins: Row = rows.zeros }
 
-fn Ruler.measure(edit self, seen: Sky, watched: Watch, count: Count, minute_at: fn(Lane) -> Int) {
+fn Ruler.measure(edit self, sky: Sky, watched: Watch, count: Count, minute_at: fn(Lane) -> Int) {
   rows.fill(edit @minutes, count, k => F64(minute_at(k)))
-  @stage.look_at(seen, watched, @minutes, count)
-  @stage.measure(seen, Gauge(seen), watched, count, edit @margins)
+  @stage.look_at(sky, watched, @minutes, count)
+  @stage.measure(sky, Gauge(sky), watched, count, edit @margins)
 }
 
 // Moves each spot to where `heights.climb` would, side by side. Rounding can make a crest of every
 // other step, if a margin barely changes.
-fn Ruler.climb(edit self, seen: Sky, extent: Extent, stride: Stride, edit spots: [Spot]) {
+fn Ruler.climb(edit self, sky: Sky, extent: Extent, stride: Stride, edit spots: [Spot]) {
   var reach = stride
   while reach > 1 {
     reach = reach.ceil_div(2)
     starts = spots.map(spot => spot.minute)
     for offset in [-reach, reach] {
-      @measure(seen, extent.watched, spots.size, k => starts[k] + offset)
+      @measure(sky, extent.watched, spots.size, k => starts[k] + offset)
       for k, margin in @margins[..spots.size] {
         minute = starts[k] + offset
         if extent.begins <= minute <= extent.ends and margin > spots[k].margin {

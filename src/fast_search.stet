@@ -206,8 +206,8 @@ fn Searcher.search_exactly(edit self, lookout: Lookout, times: Timeline, piece: 
 
   count = piece.to - piece.from
   rows.fill(edit @minutes, count, k => F64(times.minute(piece.from + k)))
-  @stage.look_at(lookout.seen, lookout.watched, @minutes, count)
-  @stage.measure(lookout.seen, lookout.gauge, lookout.watched, count, edit @scores)
+  @stage.look_at(lookout.sky, lookout.watched, @minutes, count)
+  @stage.measure(lookout.sky, lookout.gauge, lookout.watched, count, edit @scores)
   var found = Track()
   for k, margin in @scores[..count] {
     if margin >= 0.0 {

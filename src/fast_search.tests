@@ -5,12 +5,12 @@ import ./watch { Gauge }
 
 // Searches every step but the last, with no sieve.
 fn expect_plain_runs(text: Str, times: Timeline) {
-  seen = description.parse(text)
-  watches = watch.all_in(seen)
+  sky = description.parse(text)
+  watches = watch.all_in(sky)
   longer = Timeline { ..times, last: times.last + times.stride }
   var searcher = Searcher(), ahead = Forecast()
-  for index, plain in plain_search.search(seen, watches, times) {
-    lookout = Lookout(seen, Gauge(seen), watches[index], times.first, times.last)
+  for index, plain in plain_search.search(sky, watches, times) {
+    lookout = Lookout(sky, Gauge(sky), watches[index], times.first, times.last)
     found = searcher.search(lookout, longer, [Window { from: 0, to: times.steps() }], edit ahead)
     expect found.runs.map(run => (run.first, run.peak, run.last))
       == plain.map(run => (run.first, run.peak, run.last))

@@ -13,7 +13,7 @@ import ./watch { Gauge, Watch }
 
 // Returns the entries themselves, or with a place, the parts of them that it sees.
 pub fn seen_parts(
-  seen: Sky,
+  sky: Sky,
   watches: [Watch],
   at: Place?,
   take entries: List<Entry>,
@@ -21,7 +21,7 @@ pub fn seen_parts(
   claim if at is none { result == old entries }
   claim if at is some(place) {
     every part in result {
-      part.watch < watches.size and sighting.is_seen_at_its_times(seen, place, part.event(watches))
+      part.watch < watches.size and sighting.is_seen_at_its_times(sky, place, part.event(watches))
     }
   }
 
@@ -35,7 +35,7 @@ pub fn seen_parts(
   place = at else return entries
   var parts = List<Entry>(), scorer = Scorer {}
   for entry in entries {
-    if scorer.seen_part(seen, place, entry.event(watches)) is some(part) {
+    if scorer.seen_part(sky, place, entry.event(watches)) is some(part) {
       parts.push(Entry.of(entry.watch, part))
     }
   }
@@ -51,28 +51,28 @@ type Scorer {
   scores: Row = rows.zeros,
 }
 
-fn Scorer.seen_part(edit self, seen: Sky, place: Place, event: Event) -> Event? {
+fn Scorer.seen_part(edit self, sky: Sky, place: Place, event: Event) -> Event? {
   claim if result is some(part) {
     part.watched == event.watched
       and event.begins <= part.begins
       and part.ends <= event.ends
-      and sighting.is_seen_at_its_times(seen, place, part)
+      and sighting.is_seen_at_its_times(sky, place, part)
   }
 
-  gauge = Gauge(seen)
+  gauge = Gauge(sky)
   var begins: Minute? = none, peak = event.begins, ends = event.begins, best = unseen
 
   // This is none once the event can't be steady. A steady one is already dated at its first minute,
   // as the steady module explains.
   var spread: Spread? = if event.peak == event.begins {
-    steady.spread_of_times(seen, event.extent(), event.peak)
+    steady.spread_of_times(sky, event.extent(), event.peak)
   } else {
     none
   }
 
   for first in event.begins..event.ends + 1 by block_size {
     count = min(event.ends + 1 - first, block_size)
-    @score(seen, gauge, place, event.watched, first, count)
+    @score(sky, gauge, place, event.watched, first, count)
     for k, score in @scores[..count] {
       if score > unseen { (begins, ends) = (begins else (first + k), first + k) }
       if score > best { (peak, best) = (first + k, score) }
@@ -83,7 +83,7 @@ fn Scorer.seen_part(edit self, seen: Sky, place: Place, event: Event) -> Event? 
 
   first_seen = try begins
   sighting.cut_to(
-    seen,
+    sky,
     place,
     event,
     first_seen,
@@ -94,7 +94,7 @@ fn Scorer.seen_part(edit self, seen: Sky, place: Place, event: Event) -> Event? 
 
 simd fn Scorer.score(
   edit self,
-  seen: Sky,
+  sky: Sky,
   gauge: Gauge,
   place: Place,
   watched: Watch,
@@ -102,9 +102,9 @@ simd fn Scorer.score(
   count: Count,
 ) {
   rows.fill(edit @minutes, count, k => F64(first + k))
-  @stage.look_at(seen, watched, @minutes, count)
-  @stage.measure(seen, gauge, watched, count, edit @margins)
-  sighting.with_scores(seen, watched, score_for => rows.each(count, k => {
+  @stage.look_at(sky, watched, @minutes, count)
+  @stage.measure(sky, gauge, watched, count, edit @margins)
+  sighting.with_scores(sky, watched, score_for => rows.each(count, k => {
     @scores[k] = score_for(View {
       margin: @margins[k],
       sun: @stage.sun.at(k),

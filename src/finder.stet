@@ -162,7 +162,7 @@ fn Finder.search(
       if is_height and @timer.timing(k, times, run) is some(timed) {
         found.push(Entry(which, timed, @viewer.figures(k)))
       } else {
-        found.push(listing.timed_plainly(lookout.seen, lookout.watched, which, run, times))
+        found.push(listing.timed_plainly(lookout.sky, lookout.watched, which, run, times))
       }
     }
   }

@@ -10,13 +10,13 @@
 import ./rows { Count, Lane, Row }
 import ./scene { Scene, Solver }
 import ./series { Accuracy, Series }
-import ./sky { Sky }
+import ./sky { Sky, sun_index }
 import ./space { Vector }
 import ./watch { Gauge, Watch }
 
 // A watch, with all that's known about its scores over some stretch of time.
 pub type Lookout {
-  pub readonly seen: read Sky,
+  pub readonly sky: read Sky,
   pub readonly gauge: Gauge,
   pub readonly watched: Watch,
   pub readonly reach: F64,   // the minutes from its date for which a forecast is seldom in doubt
@@ -26,12 +26,12 @@ pub type Lookout {
   pub readonly second: Accuracy,
 }
 
-pub fn Lookout.new(seen: Sky, gauge: Gauge, watched: Watch, from: Int, to: Int) -> Lookout {
+pub fn Lookout.new(sky: Sky, gauge: Gauge, watched: Watch, from: Int, to: Int) -> Lookout {
   (a, b) = watched.bodies()
-  first = Accuracy(seen, a, F64(from), F64(to))
-  second = Accuracy(seen, b, F64(from), F64(to))
+  first = Accuracy(sky, a, F64(from), F64(to))
+  second = Accuracy(sky, b, F64(from), F64(to))
   Lookout {
-    seen,
+    sky,
     gauge,
     watched,
     reach: min(first.reach(5e-4), second.reach(5e-4)),
@@ -40,7 +40,7 @@ pub fn Lookout.new(seen: Sky, gauge: Gauge, watched: Watch, from: Int, to: Int) 
     } else {
       2.0 * gauge.full_fraction - 1.0
     },
-    sun: Accuracy(seen, sky.sun, F64(from), F64(to)),
+    sun: Accuracy(sky, sun_index, F64(from), F64(to)),
     first,
     second,
   }
@@ -48,7 +48,7 @@ pub fn Lookout.new(seen: Sky, gauge: Gauge, watched: Watch, from: Int, to: Int) 
 
 // The plain search's margin, for a call that's too close.
 pub fn Lookout.margin(self, minute: F64) -> F64 {
-  watch.margin_at(@seen, @watched, minute.to_int() else panic("a minute is a whole number"))
+  watch.margin_at(@sky, @watched, minute.to_int() else panic("a minute is a whole number"))
 }
 
 // Returns the score that a plain margin stands for.
@@ -75,12 +75,12 @@ pub type Forecast {
 pub fn Forecast.new() -> Forecast { Forecast {} }
 
 pub fn Forecast.center_on(edit self, lookout: Lookout, dates: Row, count: Count) {
-  seen = lookout.seen
+  sky = lookout.sky
   (first, second) = lookout.watched.bodies()
   @dates = dates
-  @sun.expand_around_home(seen.bodies[sky.sun].orbit, dates, count, edit @solver)
-  if first != sky.sun { @first.expand(seen, first, @sun, dates, count, edit @solver) }
-  @second.expand(seen, second, @sun, dates, count, edit @solver)
+  @sun.expand_around_home(sky.bodies[sun_index].orbit, dates, count, edit @solver)
+  if first != sun_index { @first.expand(sky, first, @sun, dates, count, edit @solver) }
+  @second.expand(sky, second, @sun, dates, count, edit @solver)
   if lookout.watched is :conjunction(_, _) {
     @least_distances = (@first.least_distance(count), @second.least_distance(count))
   }
@@ -120,8 +120,8 @@ pub inline fn Score.is_sure(self, doubt: F64) -> Bool { @top.abs() > doubt * @bo
 // Passes `search` a function that scores a lane at a minute. Each kind of watch gets its own copy
 // of the search, with the scoring inside its loops.
 pub inline fn Forecast.with_scores(self, lookout: Lookout, search: fn(fn(Lane, F64) -> Score)) {
-  bodies = lookout.seen.bodies
-  (sun_radius, home_radius) = (bodies[sky.sun].radius, lookout.seen.home_radius)
+  bodies = lookout.sky.bodies
+  (sun_radius, home_radius) = (bodies[sun_index].radius, lookout.sky.home_radius)
   least = lookout.cosine * lookout.cosine.abs()
   match lookout.watched {
     :solar_eclipse(moon) => {
@@ -190,8 +190,8 @@ pub fn Forecast.doubt_at(self, lookout: Lookout, minutes: F64, offset: F64) -> F
 
 // These limits hold whichever of the home world and the moon casts the shadow.
 fn doubt_in_reach(lookout: Lookout, moon: Size, minutes: F64) -> F64 {
-  (sun, body) = (lookout.seen.bodies[sky.sun], lookout.seen.bodies[moon])
-  home_radius = lookout.seen.home_radius
+  (sun, body) = (lookout.sky.bodies[sun_index], lookout.sky.bodies[moon])
+  home_radius = lookout.sky.home_radius
   moon_error = lookout.second.within(minutes)
   light_error = lookout.sun.within(minutes) + moon_error
   distance = sun.orbit.nearest() - body.orbit.farthest() - light_error
@@ -210,8 +210,8 @@ fn doubt_in_reach(lookout: Lookout, moon: Size, minutes: F64) -> F64 {
 // search's, together, up to that many minutes from their dates. An eclipse isn't a matter of
 // directions.
 pub fn Forecast.direction_error(self, lookout: Lookout, minutes: F64, offset: F64) -> F64 {
-  bodies = lookout.seen.bodies
-  (sun, sun_error) = (bodies[sky.sun].orbit.nearest(), lookout.sun.within(offset))
+  bodies = lookout.sky.bodies
+  (sun, sun_error) = (bodies[sun_index].orbit.nearest(), lookout.sun.within(offset))
   (first_error, second_error) = (lookout.first.within(offset), lookout.second.within(offset))
   match lookout.watched {
     :solar_eclipse(_) | :lunar_eclipse(_) => F64.infinity()
@@ -226,7 +226,7 @@ pub fn Forecast.direction_error(self, lookout: Lookout, minutes: F64, offset: F6
       b = @least_distances.1 - lookout.second.top_speed * minutes - 2.0 * second_error
 
       // A score doesn't know that a body inside the home world has no direction.
-      if min(a, b) <= lookout.seen.home_radius { return F64.infinity() }
+      if min(a, b) <= lookout.sky.home_radius { return F64.infinity() }
       swing(first_error, a) + max(swing(sun_error, sun), swing(second_error, b))
     }
   }

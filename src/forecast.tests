@@ -4,12 +4,12 @@ import ./examples
 import ./events
 
 test "around an event, a score is within its doubt of the true one" (_seed: u64) {
-  seen = description.parse(examples.any_sky())
+  sky = description.parse(examples.any_sky())
   times = examples.any_timeline(200)
   var ahead = Forecast()
-  for event in events.find(seen, watch.all_in(seen), times).first_items(20) {
+  for event in events.find(sky, watch.all_in(sky), times).first_items(20) {
     offset = sim.one_of([-1, 1]) * Sim.below(1 << Sim.below(12))
-    lookout = Lookout(seen, Gauge(seen), event.watched, times.first - 4096, times.last + 4096)
+    lookout = Lookout(sky, Gauge(sky), event.watched, times.first - 4096, times.last + 4096)
     minute = F64(sim.one_of([event.begins - 1, event.begins, event.peak, event.ends]))
     ahead.center_on(lookout, [minute - F64(offset); rows.block_size], 1)
     var score = 0.0
@@ -25,8 +25,8 @@ test "around an event, a score is within its doubt of the true one" (_seed: u64)
 }
 
 test "a body that may be at the home world leaves every score in doubt" {
-  seen = description.parse(examples.circles + examples.planet("Twin", 1.0, 360.0))
-  lookout = Lookout(seen, Gauge(seen), :conjunction(1, 2), 0, 1000)
+  sky = description.parse(examples.circles + examples.planet("Twin", 1.0, 360.0))
+  lookout = Lookout(sky, Gauge(sky), :conjunction(1, 2), 0, 1000)
   var ahead = Forecast()
   ahead.center_on(lookout, rows.zeros, 1)
   expect ahead.doubt(lookout, 0.0) == F64.infinity()

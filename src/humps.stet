@@ -10,17 +10,17 @@ import ./forecast { Forecast, Lookout }
 import ./orbit { Orbit }
 import ./rows
 import ./series { Accuracy }
-import ./sky
+import ./sky { sun_index }
 import ./watch
 
 // Returns the watch's moon, and what it passes, or none if it isn't that kind of watch.
 pub fn moon_and_target(lookout: Lookout) -> (Size, Size)? {
-  bodies = lookout.seen.bodies
+  bodies = lookout.sky.bodies
   match lookout.watched {
-    :solar_eclipse(moon) | :lunar_eclipse(moon) => (moon, sky.sun)
+    :solar_eclipse(moon) | :lunar_eclipse(moon) => (moon, sun_index)
     :double_full_moon(_, _) => none
     :conjunction(first, second) => {
-      (moon, target) = watch.passer_first(lookout.seen, first, second)
+      (moon, target) = watch.passer_first(lookout.sky, first, second)
       if bodies[moon].role == :home_moon { (moon, target) } else { none }
     }
   }
@@ -32,10 +32,10 @@ pub fn moon_and_target(lookout: Lookout) -> (Size, Size)? {
 // to 0.
 pub fn foot(lookout: Lookout, ahead: Forecast, count: rows.Count, minutes: F64) -> F64? {
   (moon, target) = try moon_and_target(lookout)
-  seen = lookout.seen
-  path = seen.bodies[moon].orbit
+  sky = lookout.sky
+  path = sky.bodies[moon].orbit
   if lookout.watched is :conjunction(first, _) {
-    angle = watch.widest_gap(seen) + 1e-6
+    angle = watch.widest_gap(sky) + 1e-6
     motion = try if target == first {
       Motion.near_dates(
         lookout.first,
@@ -62,10 +62,10 @@ pub fn foot(lookout: Lookout, ahead: Forecast, count: rows.Count, minutes: F64) 
   // with the moon's distance and the sun's. So there's a single hump if cos φ - cos Θ curves
   // downward at every level. `angle` is more than any Θ down to the foot, and cos Θ curves by under
   // 6 (angle × ω)².
-  (sun, radius) = (seen.bodies[sky.sun], seen.bodies[moon].radius)
+  (sun, radius) = (sky.bodies[sun_index], sky.bodies[moon].radius)
   distance = sun.orbit.nearest() - path.farthest()
-  spread = (sun.radius + max(seen.home_radius, radius)) / distance
-  radii = seen.home_radius + radius
+  spread = (sun.radius + max(sky.home_radius, radius)) / distance
+  radii = sky.home_radius + radius
   angle = 1.03 * (spread * (1.0 + path.farthest() / path.nearest()) + 2.2 * radii / path.nearest())
   rate = (lookout.sun.top_speed + lookout.second.top_speed) / distance
   motion = Motion(rate, (lookout.sun.top_pull + lookout.second.top_pull) / distance)

@@ -4,11 +4,11 @@ import ./examples
 import ./watch { Gauge }
 
 test "where there's said to be one hump, the plain margins rise and then fall" (_seed: u64) {
-  seen = description.parse(examples.any_sky())
+  sky = description.parse(examples.any_sky())
   first = examples.any_timeline(1).first + 1000
   var ahead = Forecast()
-  for watched in watch.all_in(seen) {
-    lookout = Lookout(seen, Gauge(seen), watched, first - 1000, first + 40_000)
+  for watched in watch.all_in(sky) {
+    lookout = Lookout(sky, Gauge(sky), watched, first - 1000, first + 40_000)
     if moon_and_target(lookout) is none { continue }
 
     // Look around the best of some dates, since that's the likeliest to be in an event.
@@ -28,8 +28,8 @@ test "where there's said to be one hump, the plain margins rise and then fall" (
 }
 
 fn has_one_hump(text: Str, watched: watch.Watch, minute: Int) -> Bool {
-  seen = description.parse(text)
-  lookout = Lookout(seen, Gauge(seen), watched, minute - 300, minute + 300)
+  sky = description.parse(text)
+  lookout = Lookout(sky, Gauge(sky), watched, minute - 300, minute + 300)
   var ahead = Forecast()
   ahead.center_on(lookout, [F64(minute); rows.block_size], 1)
   foot(lookout, ahead, 1, 300.0) is not none

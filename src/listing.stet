@@ -43,11 +43,11 @@ pub fn Entry.of(which: Size, event: Event) -> Entry {
 }
 
 // Times a run with the plain arithmetic. `which` is the watch's index.
-pub fn timed_plainly(seen: Sky, watched: Watch, which: Size, run: Run, times: Timeline) -> Entry {
+pub fn timed_plainly(sky: Sky, watched: Watch, which: Size, run: Run, times: Timeline) -> Entry {
   claim result.watch == which and times.takes_in(run, result.begins, result.ends)
 
-  extent = Extent.of(seen, watched, run, times)
-  Entry.of(which, Event(extent, fast_heights.choose(seen, extent, run, times)))
+  extent = Extent.of(sky, watched, run, times)
+  Entry.of(which, Event(extent, fast_heights.choose(sky, extent, run, times)))
 }
 
 // Sorts entries that peak from `first` to `last`, and keeps those that tie in order.

@@ -108,18 +108,18 @@ test "a place's own clock moves every date and time by its offset, and nothing e
     .replace("month Short 9\nmonth Very Long 31", "hours {hours}\n{months}")
     .replace("midsummer", "midsummer 1 Long #")
   trace(text)
-  seen = description.parse(text)
-  (place, year) = (seen.places[0], sim.one_of([1, 1, 2, 3]))
+  sky = description.parse(text)
+  (place, year) = (sky.places[0], sim.one_of([1, 1, 2, 3]))
   times = Timeline {
-    first: seen.calendar.start_of(year),
-    last: seen.calendar.start_of(year + 1 + Sim.below(2)) - 1,
+    first: sky.calendar.start_of(year),
+    last: sky.calendar.start_of(year + 1 + Sim.below(2)) - 1,
     stride: 20,
   }
 
-  found = sighting.find(seen, watch.all_in(seen), times, place)
+  found = sighting.find(sky, watch.all_in(sky), times, place)
   var usual = List<u8>(), local = List<u8>()
-  almanac.write(seen, times, none, place, 0, found, piece => usual.extend(piece))
-  almanac.write(seen, times, none, place, place.offset, found, piece => local.extend(piece))
+  almanac.write(sky, times, none, place, 0, found, piece => usual.extend(piece))
+  almanac.write(sky, times, none, place, place.offset, found, piece => local.extend(piece))
   expect lines_of(local.utf8_lossy())
     == converted(usual.utf8_lossy(), times, place.offset, hours * 60)
 }

@@ -38,25 +38,25 @@ Options is cli.Cli {
 }
 
 // Returns none if the years asked for run past the calendar's last.
-fn timeline_for(seen: Sky, options: Options) -> Timeline? {
-  first_year = options.from else seen.epoch
+fn timeline_for(sky: Sky, options: Options) -> Timeline? {
+  first_year = options.from else sky.epoch
   last_year = try Year.of(first_year + options.years - 1)
   Timeline {
-    first: seen.calendar.start_of(first_year),
-    last: seen.calendar.start_of(last_year + 1) - 1,
+    first: sky.calendar.start_of(first_year),
+    last: sky.calendar.start_of(last_year + 1) - 1,
     stride: options.step,
   }
 }
 
 data UnknownPlace { message: Text }
 
-fn place_for(seen: Sky, options: Options) -> Place? {
+fn place_for(sky: Sky, options: Options) -> Place? {
   name = try options.at
-  if seen.places.first_where(place => place.name == name) is some(place) { return place }
-  known = if seen.places.is_empty() {
+  if sky.places.first_where(place => place.name == name) is some(place) { return place }
+  known = if sky.places.is_empty() {
     "no places"
   } else {
-    seen.places.map(place => place.name).join(", ")
+    sky.places.map(place => place.name).join(", ")
   }
 
   fail UnknownPlace { message: "no place is named `{name}`. The description has {known}" }
@@ -73,28 +73,28 @@ fn main() -> u8 {
   source = io.reader_or_stdin(options.file.path()).read_all() catch e { return refuse(2, "{e}") }
   name = options.file.text()
   text = source.utf8() else return refuse(1, "{name}: this isn't UTF-8 text")
-  seen = description.parse(text) catch mistake {
+  sky = description.parse(text) catch mistake {
     place = if mistake.line is some(line) { "{name}:{line}" } else { "{name}" }
     return refuse(1, "{place}: {mistake.message}")
   }
 
-  times = timeline_for(seen, options) else return refuse(
+  times = timeline_for(sky, options) else return refuse(
     2,
     "the almanac can't go past the year {calendar.max_year}, so ask for fewer --years",
   )
-  at = place_for(seen, options) catch unknown { return refuse(2, unknown.message) }
+  at = place_for(sky, options) catch unknown { return refuse(2, unknown.message) }
   offset = if options.local and at is some(place) { place.offset } else { 0 }
-  watches = watch.chosen(seen, options.only)
+  watches = watch.chosen(sky, options.only)
   {
     if options.plain {
-      found = sighting.find(seen, watches, times, at)
-      io.with_stdout(add => almanac.write(seen, times, options.only, at, offset, found, add))
+      found = sighting.find(sky, watches, times, at)
+      io.with_stdout(add => almanac.write(sky, times, options.only, at, offset, found, add))
     } else {
-      size = spans.best_size(seen, watches, times)
+      size = spans.best_size(sky, watches, times)
 
       // starting threads would take longer than the work
       if size >= times.steps() { cores.at_most(1) }
-      pages.print_almanac(seen, watches, times, options.only, at, offset, size, print)
+      pages.print_almanac(sky, watches, times, options.only, at, offset, size, print)
     }
   } catch e {
     return refuse(3, "the output is incomplete: {e}")

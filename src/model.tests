@@ -92,9 +92,9 @@ const expected_watches: List<Watch> = [
 const rounding = 1e-9
 
 test "the events are those of the textbook model, each once" (shapes: Shapes, first: u16) {
-  seen = description.parse(shapes.description())
+  sky = description.parse(shapes.description())
   times = Timeline { first, last: Int(first) + 200 * 60, stride: 60 }
-  found = spans.find(seen, watch.all_in(seen), times, none, 150)
+  found = spans.find(sky, watch.all_in(sky), times, none, 150)
 
   // At each step, whatever is happening is in exactly one event, and nothing else is in any.
   for minute in times.first..=times.last by 60 {
@@ -207,15 +207,15 @@ test "a place sees what the textbook model does, and is told where to look" (
   }
 
   seasons = "tilt {site.tilt}\nmidsummer {site.midsummer} Only\ncalendar"
-  seen = description.parse(
+  sky = description.parse(
     shapes.description().replace("calendar", seasons)
       + "place Camp\nlatitude {site.latitude}\nlongitude {site.longitude}"
   )
   times = Timeline { first, last: Int(first) + 1500, stride: sim.one_of([60, 500]) }
-  parts = spans.find(seen, watch.all_in(seen), times, seen.places[0], 10)
+  parts = spans.find(sky, watch.all_in(sky), times, sky.places[0], 10)
   views = List.filled_by(1503, index => from_site(shapes, site, times.first - 1 + index))
   var listed = 0
-  for event in spans.find(seen, watch.all_in(seen), times, none, 10) {
+  for event in spans.find(sky, watch.all_in(sky), times, none, 10) {
     // These go from the minute before the event to the one after it.
     (watched, before) = (event.watched, event.begins - 1)
     around = views[event.begins - times.first..event.ends - times.first + 3]
@@ -237,7 +237,7 @@ test "a place sees what the textbook model does, and is told where to look" (
     expect in_sight.all(
       index => shortfall(around[index], watched) > shortfall(height, watched) - rounding
     )
-    entry = Writer(seen, seen.places[0]).entry(part, seen.calendar.reading(part.peak, 0))
+    entry = Writer(sky, sky.places[0]).entry(part, sky.calendar.reading(part.peak, 0))
     expect_directions(entry, height)
   }
 

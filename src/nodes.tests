@@ -8,7 +8,7 @@ test "two moons only meet in the windows, which are a small part of the time" (_
   shapes = [0.0, 0.1, 0.6, 0.95]
   turned = "node {Sim.below(360)}\nperiapsis {Sim.below(360)}\nphase {Sim.below(360)}"
   tilt = sim.one_of([20, 90, 160])
-  seen = description.parse(
+  sky = description.parse(
     circles.replace("home Earth", "home Earth\nconjunction 5").replace("27.69", "1.69")
       + "eccentricity {sim.one_of(shapes)}\nperiapsis {Sim.below(360)}\n"
       + moon(
@@ -21,21 +21,21 @@ test "two moons only meet in the windows, which are a small part of the time" (_
   )
   first = sim.one_of([0, 1_000_000_000_000]) + Sim.below(10_000)
   times = Timeline { first, last: first + 3000 * 23, stride: 23 }
-  crossing = Nodes.of(seen.bodies[1].orbit, seen.bodies[2].orbit, 5.001.to_radians(), times.stride)
+  crossing = Nodes.of(sky.bodies[1].orbit, sky.bodies[2].orbit, 5.001.to_radians(), times.stride)
     else panic("the circles are far apart")
   windows = crossing.windows(times, 0, times.steps())
-  for run in plain_search.search(seen, [:conjunction(1, 2)], times)[0] {
+  for run in plain_search.search(sky, [:conjunction(1, 2)], times)[0] {
     expect windows.any(window => window.from <= run.first and run.last < window.to)
   }
 
-  if seen.bodies.all(body => body.orbit.eccentricity <= 0.1) {
+  if sky.bodies.all(body => body.orbit.eccentricity <= 0.1) {
     expect windows.sum(window => window.to - window.from) < 3000 / 10
   }
 }
 
 test "moons in one plane have no nodes" {
-  seen = description.parse(circles + moon("Mene", "Earth", 2e5, 9.0))
-  expect Nodes.of(seen.bodies[1].orbit, seen.bodies[2].orbit, 0.01, 60) is none
+  sky = description.parse(circles + moon("Mene", "Earth", 2e5, 9.0))
+  expect Nodes.of(sky.bodies[1].orbit, sky.bodies[2].orbit, 0.01, 60) is none
 }
 
 test "a moon's passes take in the steps that only rounding puts on the arc" {

@@ -17,7 +17,7 @@ const page_size = 64 * 1024
 // Each core takes a span of time and finds its events. They're written as soon as those before them
 // have been, so only a few spans' events are ever in memory.
 pub fn print_almanac<E: Copy>(
-  seen: Sky,
+  sky: Sky,
   watches: [Watch],
   times: Timeline,
   only: Topic?,
@@ -26,12 +26,12 @@ pub fn print_almanac<E: Copy>(
   size: SpanSize,
   print: concurrent fn([u8]) fails E,
 ) {
-  cut = Spans(seen, watches, times, at, size)
-  press = Press(seen, watches, at, offset)
+  cut = Spans(sky, watches, times, at, size)
+  press = Press(sky, watches, at, offset)
   last_page = cores.fold(
     List.filled_by(cut.count(), index => index),
     :in_order,
-    Page(almanac.preface(seen, times, only, at, offset)),
+    Page(almanac.preface(sky, times, only, at, offset)),
     index => cut.entries(index),
     (edit page, take entries) => press.write(edit page, entries, print),
   )
@@ -49,18 +49,12 @@ type Page {
 
 fn Page.new(preface: Str) -> Page { Page { text: preface.bytes, filled: preface.size } }
 
-type Press { seen: read Sky, watches: [Watch], writer: Writer, words: Phrases, dates: Daybook }
-  claim @dates.local == @seen.calendar
+type Press { sky: read Sky, watches: [Watch], writer: Writer, words: Phrases, dates: Daybook }
+  claim @dates.local == @sky.calendar
 
-fn Press.new(seen: Sky, watches: [Watch], take at: Place?, offset: Offset) -> Press {
-  writer = Writer(seen, at, offset)
-  Press {
-    seen,
-    watches,
-    words: Phrases(seen, watches, writer),
-    writer,
-    dates: Daybook(seen.calendar),
-  }
+fn Press.new(sky: Sky, watches: [Watch], take at: Place?, offset: Offset) -> Press {
+  writer = Writer(sky, at, offset)
+  Press { sky, watches, words: Phrases(sky, watches, writer), writer, dates: Daybook(sky.calendar) }
 }
 
 // Adds entries that are in the order of their peaks, and passes each page to `print` once it's
@@ -97,7 +91,7 @@ fn Page.finish<E>(take self, print: fn([u8]) fails E) {
 simd fn Press.fill(self, edit page: Page, entries: [Entry]) -> Size {
   year = @dates.year_at(entries[0].peak)
   digits = Digits.of("{year.number}")
-  page.begin_year(@seen, year.number)
+  page.begin_year(@sky, year.number)
   for index, entry in entries {
     if page.filled >= page_size or entry.peak >= year.end { return index }
     if entry.figures is some(figures) and year.start <= entry.begins and entry.ends < year.end {
@@ -113,13 +107,13 @@ simd fn Press.fill(self, edit page: Page, entries: [Entry]) -> Size {
 
 fn Press.put_plainly(self, edit page: Page, entry: Entry) {
   peak = @writer.reading(entry.peak)
-  page.begin_year(@seen, peak.year())
+  page.begin_year(@sky, peak.year())
   page.put(@writer.entry(entry.event(@watches), peak))
 }
 
 // Adds a year's heading, unless it has one already.
-fn Page.begin_year(edit self, seen: Sky, year: Int) {
-  if @year != year { @put(almanac.heading(seen, year)) }
+fn Page.begin_year(edit self, sky: Sky, year: Int) {
+  if @year != year { @put(almanac.heading(sky, year)) }
   @year = year
 }
 

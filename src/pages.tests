@@ -19,24 +19,24 @@ FakePaper is Paper {
 // Returns the almanac that the command prints, once it's the same as the plain one. If the sky
 // has a place, it's seen from there, and may be timed by its clock.
 fn agreed_almanac(text: Str, times: Timeline, size: SpanSize, is_local: Bool = false) -> Text {
-  seen = description.parse(text)
-  watches = watch.all_in(seen)
-  at: Place? = seen.places.first()
-  offset = if is_local { seen.places[0].offset } else { 0 }
+  sky = description.parse(text)
+  watches = watch.all_in(sky)
+  at: Place? = sky.places.first()
+  offset = if is_local { sky.places[0].offset } else { 0 }
   var paged = List<u8>()
   with Paper = FakePaper {} {
-    print_almanac(seen, watches, times, none, at, offset, size, piece => Paper.print(piece))
+    print_almanac(sky, watches, times, none, at, offset, size, piece => Paper.print(piece))
     paged = Paper.printed()
   }
 
   var plain = List<u8>()
   almanac.write(
-    seen,
+    sky,
     times,
     none,
     at,
     offset,
-    sighting.find(seen, watches, times, at),
+    sighting.find(sky, watches, times, at),
     piece => plain.extend(piece),
   )
   expect paged.utf8() == plain.utf8()

@@ -8,13 +8,13 @@ import ./watch { Gauge }
 // Returns how many of the windows had events that the short cut found, and how many it left
 // unknown, once all that it was sure of is what the plain search finds.
 fn found_and_unknown(text: Str, times: Timeline) -> (Int, Int) {
-  seen = description.parse(text)
-  watches = watch.all_in(seen)
-  plain = events.find(seen, watches, times)
+  sky = description.parse(text)
+  watches = watch.all_in(sky)
+  plain = events.find(sky, watches, times)
   end = times.steps() - 1
   var passer = Passer(), ahead = Forecast(), found = 0, unknown = 0
-  for which, windows in Sieve(seen, watches, times).windows(0, end) {
-    lookout = Lookout(seen, Gauge(seen), watches[which], times.first, times.last)
+  for which, windows in Sieve(sky, watches, times).windows(0, end) {
+    lookout = Lookout(sky, Gauge(sky), watches[which], times.first, times.last)
     inner =
       windows.filter(window => window.from > 0 and window.to < end).first_items(rows.block_size)
     if inner.is_empty() or not passer.look(lookout, times, inner, edit ahead) { continue }
@@ -67,16 +67,16 @@ test "a peak that's midway between two minutes is left to the full search" {
 test "a pass so shallow that it's steady is left to the full search" {
   // Luna is exactly the threshold from Mars, which keeps still, in minute 600.
   days = each(1800.0, 2000.0, 2200.0, 2400.0)
-  seen = description.parse(
+  sky = description.parse(
     circles.replace("period 360", "period 1e12").replace("27.692307692307693", "{days}")
       + "inclination 1\nnode -90\nphase {90.0 - 360.0 * 600.0 / (days * 1440.0)}\n"
       + examples.planet("Mars", 20.0, 1e12)
   )
   times = Timeline { first: 590, last: 610, stride: 1 }
-  expect events.find(seen, [:conjunction(1, 2)], times).map(event => (event.peak, event.ends))
+  expect events.find(sky, [:conjunction(1, 2)], times).map(event => (event.peak, event.ends))
     == [(599, 601)]
 
-  lookout = Lookout(seen, Gauge(seen), :conjunction(1, 2), times.first, times.last)
+  lookout = Lookout(sky, Gauge(sky), :conjunction(1, 2), times.first, times.last)
   var passer = Passer(), ahead = Forecast()
   expect passer.look(lookout, times, [Window { from: 5, to: 15 }], edit ahead)
   expect passer.unknown_lanes(1) == 1

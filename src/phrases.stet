@@ -7,7 +7,7 @@ import ./calendar { Calendar, Date }
 import ./daybook { Year }
 import ./shadow { Depth }
 import ./sights { Figures }
-import ./sky { Sky }
+import ./sky { Sky, sun_index }
 import ./spans
 import ./watch { Watch }
 import ./listing { Entry }
@@ -44,10 +44,10 @@ pub type Phrases {
   pub readonly room: Size = 0,  // the most that `put_entry` writes
 }
 
-pub fn Phrases.new(seen: Sky, watches: [Watch], writer: Writer) -> Phrases {
+pub fn Phrases.new(sky: Sky, watches: [Watch], writer: Writer) -> Phrases {
   var words = Phrases { day_width: writer.day_width, clock_size: writer.hour_width + 3 }
-  words.add_sights(seen, watches)
-  words.add_dates(seen.calendar, writer)
+  words.add_sights(sky, watches)
+  words.add_dates(sky.calendar, writer)
   words
 }
 
@@ -73,10 +73,10 @@ fn Phrases.add_table(edit self, low: Size, high: Size, text_of: fn(Int) -> Text)
   start
 }
 
-fn Phrases.add_sights(edit self, seen: Sky, watches: [Watch]) {
-  sun = seen.bodies[sky.sun].name
-  least_lit = (10.0 * seen.full_percent).to_int_clamped(1, 1000) - 1
-  widest_gap = (100.0 * seen.conjunction_degrees).to_int_clamped(0, 9000) + 1
+fn Phrases.add_sights(edit self, sky: Sky, watches: [Watch]) {
+  sun = sky.bodies[sun_index].name
+  least_lit = (10.0 * sky.full_percent).to_int_clamped(1, 1000) - 1
+  widest_gap = (100.0 * sky.conjunction_degrees).to_int_clamped(0, 9000) + 1
   solar = @add_table(0, 3, depth => almanac.solar_kind(Depth.all[depth]))
   lunar = @add_table(0, 3, depth => almanac.lunar_kind(Depth.all[depth]))
   unsaid = @add_table(0, 0, _ => " (")
@@ -86,7 +86,7 @@ fn Phrases.add_sights(edit self, seen: Sky, watches: [Watch]) {
   glares = @add_table(0, 180, glare => "{glare}° from {sun} (")
   for watched in watches {
     (a, b) = watched.bodies()
-    (first, second) = (seen.bodies[a].name[..], seen.bodies[b].name[..])
+    (first, second) = (sky.bodies[a].name[..], sky.bodies[b].name[..])
     (lead, firsts, middle, seconds): (Text, Size, Text, Size) = match watched {
       :solar_eclipse(_) => ("", solar, " eclipse of {sun} by {second}", unsaid)
       :lunar_eclipse(_) => ("", lunar, " eclipse of {second}", unsaid)

@@ -16,9 +16,9 @@ test "a moon in the plane of the orbit makes an eclipse at each new and full moo
 }
 
 test "moons that are full every 30 and every 20 days are full together every 60" {
-  seen = description.parse(circles + moon("Mene", "Earth", 3e5, 360.0 / 19.0))
+  sky = description.parse(circles + moon("Mene", "Earth", 3e5, 360.0 / 19.0))
 
   // The quicker one gains 0.75 degrees an hour, and is full within 11.46.
-  expect hours_of(search(seen, [:double_full_moon(1, 2)], two_months)[0])
+  expect hours_of(search(sky, [:double_full_moon(1, 2)], two_months)[0])
     == [(0, 0, 15), (1425, 1440, 1440)]
 }

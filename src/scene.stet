@@ -3,7 +3,7 @@
 import ./kepler { Solutions }
 import ./orbit { Orbit }
 import ./rows { Count, Row, Vectors }
-import ./sky { Sky }
+import ./sky { Sky, sun_index }
 import ./watch { Gauge, Watch }
 
 pub data Scene {
@@ -15,21 +15,19 @@ pub data Scene {
 
 pub fn Scene.new() -> Scene { Scene {} }
 
-pub fn Scene.look_at(edit self, seen: Sky, watched: Watch, minutes: Row, count: Count) {
+pub fn Scene.look_at(edit self, sky: Sky, watched: Watch, minutes: Row, count: Count) {
   (first, second) = watched.bodies()
   @sun = Vectors {}
-  @solver.add_offsets(seen.bodies[sky.sun].orbit, minutes, count, edit @sun)
-  if first != sky.sun {
-    @solver.place(seen, first, @sun, minutes, count, edit @first)
-  }
+  @solver.add_offsets(sky.bodies[sun_index].orbit, minutes, count, edit @sun)
+  if first != sun_index { @solver.place(sky, first, @sun, minutes, count, edit @first) }
 
-  @solver.place(seen, second, @sun, minutes, count, edit @second)
+  @solver.place(sky, second, @sun, minutes, count, edit @second)
 }
 
 // Fills in the margins at the dates that were last looked at.
 pub simd fn Scene.measure(
   self,
-  seen: Sky,
+  sky: Sky,
   gauge: Gauge,
   watched: Watch,
   count: Count,
@@ -37,13 +35,13 @@ pub simd fn Scene.measure(
 ) {
   match watched {
     :solar_eclipse(moon) => {
-      body = seen.bodies[moon]
+      body = sky.bodies[moon]
       rows.each(count, k => {
         margins[k] = gauge.shadow_on_home(@sun.at(k), body.at(@second.at(k))).reach()
       })
     }
     :lunar_eclipse(moon) => {
-      body = seen.bodies[moon]
+      body = sky.bodies[moon]
       rows.each(count, k => {
         margins[k] = gauge.shadow_on_moon(@sun.at(k), body.at(@second.at(k))).reach()
       })
@@ -82,18 +80,18 @@ pub simd fn Solver.solve_quickly(edit self, path: Orbit, minutes: Row, count: Co
 
 fn Solver.place(
   edit self,
-  seen: Sky,
+  sky: Sky,
   index: Size,
   sun: Vectors,
   minutes: Row,
   count: Count,
   edit positions: Vectors,
 ) {
-  body = seen.bodies[index]
+  body = sky.bodies[index]
   match body.center {
     none => positions = Vectors {}
-    some(center) if center == sky.sun => positions = sun
-    some(center) => @place(seen, center, sun, minutes, count, edit positions)
+    some(center) if center == sun_index => positions = sun
+    some(center) => @place(sky, center, sun, minutes, count, edit positions)
   }
 
   @add_offsets(body.orbit, minutes, count, edit positions)

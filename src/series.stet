@@ -3,7 +3,7 @@
 import ./orbit { Orbit }
 import ./rows { Count, Lane, Row }
 import ./scene { Solver }
-import ./sky { Sky }
+import ./sky { Sky, sun_index }
 import ./space { Vector }
 
 // Row `n` is multiplied by the nth power of the minutes.
@@ -58,20 +58,20 @@ pub simd fn Series.top_turn_rate(self, count: Count) -> F64 {
 // Makes this the series of a body. If that goes around the sun, `sun` has to be the sun's series.
 pub fn Series.expand(
   edit self,
-  seen: Sky,
+  sky: Sky,
   index: Size,
   sun: Series,
   minutes: Row,
   count: Count,
   edit solver: Solver,
 ) {
-  body = seen.bodies[index]
+  body = sky.bodies[index]
   center = body.center else return @expand_around_home(body.orbit, minutes, count, edit solver)
-  if center == sky.sun {
+  if center == sun_index {
     @expand_around(sun, body.orbit, minutes, count, edit solver)
   } else {
     var planet = Series {}
-    planet.expand_around(sun, seen.bodies[center].orbit, minutes, count, edit solver)
+    planet.expand_around(sun, sky.bodies[center].orbit, minutes, count, edit solver)
     @expand_around(planet, body.orbit, minutes, count, edit solver)
   }
 }
@@ -135,14 +135,10 @@ pub type Accuracy {
 }
 
 // This holds for the minutes from `first` to `last`.
-pub fn Accuracy.new(seen: Sky, index: Size, first: F64, last: F64) -> Accuracy {
-  body = seen.bodies[index]
+pub fn Accuracy.new(sky: Sky, index: Size, first: F64, last: F64) -> Accuracy {
+  body = sky.bodies[index]
   path = body.orbit
-  inner = if body.center is some(center) {
-    Accuracy(seen, center, first, last)
-  } else {
-    Accuracy {}
-  }
+  inner = if body.center is some(center) { Accuracy(sky, center, first, last) } else { Accuracy {} }
 
   pull = path.distance * (path.mean_motion() / (1.0 - path.eccentricity)).powi(2)
   mistimed = 2.0 * path.timing_error(first, last) * path.top_km_per_radian()

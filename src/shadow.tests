@@ -87,9 +87,9 @@ test "a shadow's depth is what's seen from its target, whatever the sizes" (_see
     if cast.reach() < 0.0 { continue }
 
     // The people stand 2 degrees apart, so they can miss a cone that grazes 0.015% of the radius.
-    seen = depth_seen_from(target, sun, caster)
-    if seen == depth_seen_from(Ball { ..target, radius: 1.0002 * radius }, sun, caster) {
-      expect cast.depth() == seen
+    sky = depth_seen_from(target, sun, caster)
+    if sky == depth_seen_from(Ball { ..target, radius: 1.0002 * radius }, sun, caster) {
+      expect cast.depth() == sky
     }
   }
 }

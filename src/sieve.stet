@@ -7,7 +7,7 @@ import ./grid { Gap, Grid, Strip, Window, max_gap }
 import ./nodes { Nodes }
 import ./parts { Dial, Parts }
 import ./sketch { Course, Easel, Sketch }
-import ./sky { Sky }
+import ./sky { Sky, sun_index }
 import ./timeline { Timeline }
 import ./watch { Watch }
 
@@ -48,24 +48,24 @@ fn Mesh.new(gap: Gap, tests: [Test]) -> Mesh {
 }
 
 pub type Sieve {
-  seen: read Sky,
+  sky: read Sky,
   times: Timeline,
   watches: Size,
   meshes: List<Mesh>,
   meetings: List<(Test, Nodes)>,  // the watches that need no mesh for a first look
 }
 
-pub fn Sieve.new(seen: Sky, watches: [Watch], times: Timeline) -> Sieve {
-  gaps = List.filled_by(seen.bodies.size, body => gap_for(seen, body, times.stride))
+pub fn Sieve.new(sky: Sky, watches: [Watch], times: Timeline) -> Sieve {
+  gaps = List.filled_by(sky.bodies.size, body => gap_for(sky, body, times.stride))
   var tests = List.filled_by(watches.size, index => {
-    limits = cones.of(seen, watches[index]).map(cone => limit_for(seen, cone, gaps, times.stride))
+    limits = cones.of(sky, watches[index]).map(cone => limit_for(sky, cone, gaps, times.stride))
     gap = limits.map(limit => limit.gap).min() else panic("a watch has a cone")
     Test { watch: index, limits, gap }
   })
 
   var meetings = List<(Test, Nodes)>()
   tests.retain(test => {
-    crossing = nodes_for(seen, test.limits[0].cone, times.stride) else return true
+    crossing = nodes_for(sky, test.limits[0].cone, times.stride) else return true
     meetings.push((test, crossing))
     false
   })
@@ -79,18 +79,18 @@ pub fn Sieve.new(seen: Sky, watches: [Watch], times: Timeline) -> Sieve {
     first = end
   }
 
-  Sieve { seen, times, watches: watches.size, meshes, meetings }
+  Sieve { sky, times, watches: watches.size, meshes, meetings }
 }
 
-fn nodes_for(seen: Sky, cone: Cone, stride: Int) -> Nodes? {
-  (quick, slow) = (seen.bodies[cone.body], seen.bodies[cone.target])
+fn nodes_for(sky: Sky, cone: Cone, stride: Int) -> Nodes? {
+  (quick, slow) = (sky.bodies[cone.body], sky.bodies[cone.target])
   if quick.role != :home_moon or slow.role != :home_moon { return none }
   Nodes.of(slow.orbit, quick.orbit, cone.angle, stride)
 }
 
 // A dial is used where it allows a longer gap than a sketch of the moon would.
-fn limit_for(seen: Sky, cone: Cone, gaps: [Gap], stride: Int) -> Limit {
-  body = seen.bodies[cone.body]
+fn limit_for(sky: Sky, cone: Cone, gaps: [Gap], stride: Int) -> Limit {
+  body = sky.bodies[cone.body]
   steps_in_turn = 1.0 / (body.orbit.turns_per_minute * F64(stride))
   longer = min((most_turns * steps_in_turn).to_int_clamped(1, max_gap), gaps[cone.target])
   if body.role == :home_moon
@@ -103,8 +103,8 @@ fn limit_for(seen: Sky, cone: Cone, gaps: [Gap], stride: Int) -> Limit {
 }
 
 // Any gap gives the right windows. A longer one takes fewer sketches, and gives wider windows.
-fn gap_for(seen: Sky, body: Size, stride: Int) -> Gap {
-  orbits = seen.orbits_to(body)
+fn gap_for(sky: Sky, body: Size, stride: Int) -> Gap {
+  orbits = sky.orbits_to(body)
   distance = orbits.sum(path => path.distance * path.distance).sqrt()
   var short: Gap = 1, long = max_gap + 1
   while long - short > 1 + short / 32 {
@@ -129,12 +129,12 @@ pub fn Sieve.windows(self, from: Size, to: Size) -> List<List<Window>> {
   var found = List.filled(@watches, List<Window>())
   if from >= to { return found }
   var studio = Studio {
-    sketches: List.filled(@seen.bodies.size, Sketch {}),
-    turns: List.filled(@seen.bodies.size, grid.blank),
+    sketches: List.filled(@sky.bodies.size, Sketch {}),
+    turns: List.filled(@sky.bodies.size, grid.blank),
   }
 
   for mesh in @meshes {
-    studio.sift(@seen, @times, mesh, [Window { from, to }], edit found)
+    studio.sift(@sky, @times, mesh, [Window { from, to }], edit found)
     if mesh.gap == 1 { continue }
     for test in mesh.tests { @look_again(test, edit studio, edit found) }
   }
@@ -151,7 +151,7 @@ fn Sieve.look_again(self, test: Test, edit studio: Studio, edit found: [List<Win
   which = test.watch
   if found[which].sum(window => window.to - window.from) > wide_window * found[which].size {
     wide = found[which].take()
-    studio.sift(@seen, @times, Mesh(max(test.gap / second_look, 1), [test]), wide, edit found)
+    studio.sift(@sky, @times, Mesh(max(test.gap / second_look, 1), [test]), wide, edit found)
   }
 }
 
@@ -171,7 +171,7 @@ type Studio {
 // Adds the parts of `windows` that can't be ruled out to the list of each of the mesh's watches.
 fn Studio.sift(
   edit self,
-  seen: Sky,
+  sky: Sky,
   times: Timeline,
   mesh: Mesh,
   windows: [Window],
@@ -179,8 +179,8 @@ fn Studio.sift(
 ) {
   var done = grid.Progress {}
   while @dates.lay_out(times, mesh.gap, windows, edit done) {
-    @draw(seen, mesh.drawn)
-    for moon in mesh.dialed { @dates.turns(seen.bodies[moon].orbit, edit @turns[moon]) }
+    @draw(sky, mesh.drawn)
+    for moon in mesh.dialed { @dates.turns(sky.bodies[moon].orbit, edit @turns[moon]) }
     for test in mesh.tests {
       @left.open(@dates)
       for limit in test.limits {
@@ -197,23 +197,23 @@ fn Studio.sift(
   }
 }
 
-fn Studio.draw(edit self, seen: Sky, bodies: [Size]) {
-  if bodies.any(index => seen.bodies[index].role != :home_moon) {
-    @easel.trace(seen.bodies[sky.sun].orbit, @dates, @home, edit @sun)
+fn Studio.draw(edit self, sky: Sky, bodies: [Size]) {
+  if bodies.any(index => sky.bodies[index].role != :home_moon) {
+    @easel.trace(sky.bodies[sun_index].orbit, @dates, @home, edit @sun)
   }
 
   for index in bodies {
-    if index == sky.sun {
+    if index == sun_index {
       @easel.draw(@sun, @dates, edit @sketches[index])
       continue
     }
 
-    body = seen.bodies[index]
+    body = sky.bodies[index]
     match body.center {
       none => @easel.trace(body.orbit, @dates, @home, edit @body)
-      some(center) if center == sky.sun => @easel.trace(body.orbit, @dates, @sun, edit @body)
+      some(center) if center == sun_index => @easel.trace(body.orbit, @dates, @sun, edit @body)
       some(center) => {
-        @easel.trace(seen.bodies[center].orbit, @dates, @sun, edit @planet)
+        @easel.trace(sky.bodies[center].orbit, @dates, @sun, edit @planet)
         @easel.trace(body.orbit, @dates, @planet, edit @body)
       }
     }

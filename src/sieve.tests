@@ -5,11 +5,11 @@ import ./watch
 
 // Returns how many steps the windows have, once they take in all of the plain search's runs.
 fn steps_left(text: Str, times: Timeline) -> Int {
-  seen = description.parse(text)
-  watches = watch.all_in(seen)
+  sky = description.parse(text)
+  watches = watch.all_in(sky)
   end = times.steps() - 1
-  found = Sieve(seen, watches, times).windows(0, end)
-  for index, runs in plain_search.search(seen, watches, times) {
+  found = Sieve(sky, watches, times).windows(0, end)
+  for index, runs in plain_search.search(sky, watches, times) {
     for run in runs.filter(run => run.first < end) {
       expect found[index].any(window => {
         window.from <= run.first and min(run.last + 1, end) <= window.to

@@ -9,8 +9,8 @@ fn with_camp(text: Str, longitude: F64 = 0.0, latitude: F64 = 0.0) -> Sky {
   description.parse("{text}\nplace Camp\nlatitude {latitude}\nlongitude {longitude}")
 }
 
-fn parts(seen: Sky, watched: Watch, first: Minute, last: Minute, stride: Int = 60) -> List<Event> {
-  find(seen, [watched], Timeline { first, last, stride }, seen.places[0])
+fn parts(sky: Sky, watched: Watch, first: Minute, last: Minute, stride: Int = 60) -> List<Event> {
+  find(sky, [watched], Timeline { first, last, stride }, sky.places[0])
 }
 
 fn minutes(found: [Event]) -> List<(Int, Int, Int)> {
@@ -61,9 +61,9 @@ test "only two of the home world's moons can be seen together by day" {
     + moon("Pip", "Mars", 9e3, 1.0)
   (mars, luna, mene, pip) = (1, 2, 3, 4)
   watched: Watch = each(:conjunction(luna, mene), :conjunction(mars, luna), :conjunction(luna, pip))
-  seen = with_camp(text, 180.0)
-  expect watch.margin_at(seen, watched, 0) >= 0.0
-  expect parts(seen, watched, 0, 60).size == Int(watched == :conjunction(luna, mene))
+  sky = with_camp(text, 180.0)
+  expect watch.margin_at(sky, watched, 0) >= 0.0
+  expect parts(sky, watched, 0, 60).size == Int(watched == :conjunction(luna, mene))
 }
 
 test "a double full moon needs both moons up" {
@@ -82,24 +82,24 @@ test "an event is cut off only if it's seen on both sides of the almanac's end" 
 
 test "the gap in two events that a long step joins isn't seen" {
   // Luna is full at every other midnight, which is midday at the camp, and is up in between.
-  seen = with_camp(circles.replace("27.692307692307693", "{360.0 / 181.0}"), 180.0)
+  sky = with_camp(circles.replace("27.692307692307693", "{360.0 / 181.0}"), 180.0)
   times = Timeline { first: 0, last: 2 * day, stride: 2 * day }
-  expect find(seen, [:lunar_eclipse(1)], times, none).map(event => event.ends - event.begins)
+  expect find(sky, [:lunar_eclipse(1)], times, none).map(event => event.ends - event.begins)
     == [2 * day]
-  expect seen.places[0].horizon(F64(day)).is_up(seen.position(1, day))
-  expect find(seen, [:lunar_eclipse(1)], times, seen.places[0]) == []
+  expect sky.places[0].horizon(F64(day)).is_up(sky.position(1, day))
+  expect find(sky, [:lunar_eclipse(1)], times, sky.places[0]) == []
 }
 
 test "parts that peak in one minute are in the order of their watches" {
   // Mars is ahead of Jove, so Luna passes Jove first. Both passes end after dusk.
-  seen = with_camp(
+  sky = with_camp(
     circles + planet("Mars", 2.0, 360.0, "phase 0.1") + planet("Jove", 3.0, 360.0),
     -100.0,
   )
   watches: List<Watch> = [:conjunction(1, 3), :conjunction(2, 3)]
   times = Timeline { first: 0, last: 300, stride: 60 }
-  expect find(seen, watches, times, none).map(event => event.watched) == watches.reversed()
-  found = find(seen, watches, times, seen.places[0])
+  expect find(sky, watches, times, none).map(event => event.watched) == watches.reversed()
+  found = find(sky, watches, times, sky.places[0])
   expect found.map(part => part.watched) == watches and found[0].peak == found[1].peak
 }
 

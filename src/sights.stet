@@ -4,7 +4,7 @@ import ./forecast { Forecast, Lookout }
 import ./rows { Count, Row }
 import ./scene { Scene }
 import ./shadow { Depths }
-import ./sky { Sky }
+import ./sky { Sky, sun_index }
 import ./space { Vector }
 import ./timing { Timings }
 import ./watch
@@ -34,12 +34,12 @@ const close_angle = 1e-7
 const close_depth = 1e-3
 
 pub fn Viewer.look_at(edit self, lookout: Lookout, found: Timings, count: Count, ahead: Forecast) {
-  seen = lookout.seen
+  sky = lookout.sky
   (error, limit) = match lookout.watched {
     :solar_eclipse(moon) | :lunar_eclipse(moon) => {
       (
-        depth_error(seen, moon, ahead.doubt(lookout, found.strayed)),
-        close_depth * seen.bodies[moon].radius,
+        depth_error(sky, moon, ahead.doubt(lookout, found.strayed)),
+        close_depth * sky.bodies[moon].radius,
       )
     }
     :double_full_moon(_, _) | :conjunction(_, _) => {
@@ -51,7 +51,7 @@ pub fn Viewer.look_at(edit self, lookout: Lookout, found: Timings, count: Count,
     ahead.place(lookout.watched, found.peaks, count, edit @stage)
     @measure(lookout, error, count)
   } else {
-    @stage.look_at(seen, lookout.watched, found.peaks, count)
+    @stage.look_at(sky, lookout.watched, found.peaks, count)
     @measure(lookout, 0.0, count)
   }
 }
@@ -59,9 +59,9 @@ pub fn Viewer.look_at(edit self, lookout: Lookout, found: Timings, count: Count,
 // Returns how far an eclipse's depths can be from the plain ones, given the doubt in its reach.
 // That doubt is a limit on the errors in the target's place and the cone's width there, and the
 // cone's half angle is under 30°. The target's bulge is a square root, so its error is larger.
-fn depth_error(seen: Sky, moon: Size, doubt: F64) -> F64 {
-  (sun, body) = (seen.bodies[sky.sun], seen.bodies[moon])
-  radius = max(seen.home_radius, body.radius)
+fn depth_error(sky: Sky, moon: Size, doubt: F64) -> F64 {
+  (sun, body) = (sky.bodies[sun_index], sky.bodies[moon])
+  radius = max(sky.home_radius, body.radius)
   sine = (sun.radius + radius) / (sun.orbit.nearest() - body.orbit.farthest())
   6.0 * doubt + 2.0 * sine * (2.0 * radius * doubt).sqrt()
 }
@@ -72,7 +72,7 @@ simd fn Viewer.measure(edit self, lookout: Lookout, error: F64, count: Count) {
   turned = error + 2.0 * angle_error
   match lookout.watched {
     :solar_eclipse(moon) => {
-      body = lookout.seen.bodies[moon]
+      body = lookout.sky.bodies[moon]
       rows.each(count, k => {
         cast = gauge.shadow_on_home(@stage.sun.at(k), body.at(@stage.second.at(k)))
         @firsts[k] = position_of(cast.depths(), error)
@@ -80,7 +80,7 @@ simd fn Viewer.measure(edit self, lookout: Lookout, error: F64, count: Count) {
       })
     }
     :lunar_eclipse(moon) => {
-      body = lookout.seen.bodies[moon]
+      body = lookout.sky.bodies[moon]
       rows.each(count, k => {
         cast = gauge.shadow_on_moon(@stage.sun.at(k), body.at(@stage.second.at(k)))
         @firsts[k] = position_of(cast.depths(), error)

@@ -15,18 +15,18 @@ test "the rough sine and cosine are as close as they're said to be" {
 }
 
 // Returns the greatest slack, once the body has kept within it at every step.
-fn greatest_slack(seen: Sky, body: Size, first: Int, stride: Int) -> F32 {
+fn greatest_slack(sky: Sky, body: Size, first: Int, stride: Int) -> F32 {
   times = Timeline { first, last: calendar.max_minute, stride }
   var dates = Grid(), done = grid.Progress {}
   expect dates.lay_out(times, 8, [grid.Window { from: 0, to: 320 }], edit done)
   var easel = Easel(), course = Course {}, drawn = Sketch {}
-  for path in seen.orbits_to(body) { easel.trace(path, dates, copy course, edit course) }
+  for path in sky.orbits_to(body) { easel.trace(path, dates, copy course, edit course) }
   easel.draw(course, dates, edit drawn)
   for moment in 0..320 {
     (k, part) = (moment / 8, F32(moment % 8) / 8.0)
     from = drawn.directions.at(k)
     sketched = from.moved(drawn.directions.at(k + 1).minus(from), part)
-    error = Point.of(seen.position(body, times.minute(moment)).direction()).minus(sketched)
+    error = Point.of(sky.position(body, times.minute(moment)).direction()).minus(sketched)
     expect error.dot(error).sqrt() <= drawn.slack[k]
   }
 
@@ -34,10 +34,10 @@ fn greatest_slack(seen: Sky, body: Size, first: Int, stride: Int) -> F32 {
 }
 
 test "a body stays within its slack" (_seed: u64) {
-  seen = description.parse(examples.any_sky())
+  sky = description.parse(examples.any_sky())
   _ = greatest_slack(
-    seen,
-    Sim.below(seen.bodies.size),
+    sky,
+    Sim.below(sky.bodies.size),
     examples.any_timeline(1).first,
     1 << Sim.below(13),
   )
@@ -45,8 +45,8 @@ test "a body stays within its slack" (_seed: u64) {
 
 test "a body stays within its slack when the date's rounding is most of the error" {
   for days in ["1.39", "3.69"] {
-    seen = description.parse(examples.circles.replace("27.69", days))
-    expect greatest_slack(seen, 1, 5_000_000_000_000_000, 1) < 0.1
+    sky = description.parse(examples.circles.replace("27.69", days))
+    expect greatest_slack(sky, 1, 5_000_000_000_000_000, 1) < 0.1
   }
 }
 

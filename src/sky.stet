@@ -9,8 +9,8 @@ import ./orbit { Orbit }
 import ./shadow { Ball }
 import ./space { Vector }
 
-// The sun's index among the bodies.
-pub const sun = 0
+// The sun comes first among the bodies.
+pub const sun_index = 0
 
 pub type Role = sun | planet | home_moon | distant_moon
 

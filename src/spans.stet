@@ -28,10 +28,10 @@ pub type SpanSize = Size where it >= 1
 // Returns how many steps a span should have. Each watch needs enough events in a span to fill its
 // vectors, a span's entries should take little memory, and there should be spans for all the cores
 // if there's enough work to share.
-pub fn best_size(seen: Sky, watches: [Watch], times: Timeline) -> SpanSize {
+pub fn best_size(sky: Sky, watches: [Watch], times: Timeline) -> SpanSize {
   passes_per_step = watches.sum(watched => {
     (a, b) = watched.bodies()
-    fastest = max(seen.bodies[a].orbit.turns_per_minute, seen.bodies[b].orbit.turns_per_minute)
+    fastest = max(sky.bodies[a].orbit.turns_per_minute, sky.bodies[b].orbit.turns_per_minute)
     min(fastest * F64(times.stride), 1.0)
   })
 
@@ -44,7 +44,7 @@ pub fn best_size(seen: Sky, watches: [Watch], times: Timeline) -> SpanSize {
 // Returns the events of all the spans, for tests. The command prints the same `entries` a span at a
 // time, in `pages.print_almanac`, whose tests compare its bytes with the plain almanac's.
 pub fn find(
-  seen: Sky,
+  sky: Sky,
   watches: [Watch],
   times: Timeline,
   at: Place?,
@@ -52,11 +52,11 @@ pub fn find(
 ) -> List<Event> {
   tested claim same as sighting.find
 
-  Spans(seen, watches, times, at, size).all_entries().map(entry => entry.event(watches))
+  Spans(sky, watches, times, at, size).all_entries().map(entry => entry.event(watches))
 }
 
 pub type Spans {
-  seen: read Sky,
+  sky: read Sky,
   watches: [Watch],
   times: Timeline,
   at: Place?,
@@ -68,7 +68,7 @@ pub type Spans {
   claim every which, crossed in @crossings { crossed.watch == which and crossed.times == @times }
 
 pub fn Spans.new(
-  seen: Sky,
+  sky: Sky,
   watches: [Watch],
   times: Timeline,
   take at: Place?,
@@ -77,13 +77,13 @@ pub fn Spans.new(
   claim result.times == times and result.crossings.size == watches.size
 
   var cut = Spans {
-    seen,
+    sky,
     watches,
     times,
     at,
     size,
-    gauge: Gauge(seen),
-    sifter: Sieve(seen, watches, times),
+    gauge: Gauge(sky),
+    sifter: Sieve(sky, watches, times),
   }
 
   cut.crossings = cut.find_crossings()
@@ -155,7 +155,7 @@ pub fn Spans.entries(self, index: Size) -> List<Entry> {
 
     // These keep to the room, so they can't meet a crossing or reach a seam.
     prove every entry in inner { entry.is_inside(@times, room) }
-    found.extend(fast_sighting.seen_parts(@seen, @watches, @at, inner))
+    found.extend(fast_sighting.seen_parts(@sky, @watches, @at, inner))
   }
 
   listing.by_peak(found, start, end - 1)
@@ -197,7 +197,7 @@ fn Spans.windows(self, index: Size, sifter: Sieve) -> List<List<Window>> {
 }
 
 fn Spans.lookout(self, index: Size, watched: Watch) -> Lookout {
-  Lookout(@seen, @gauge, watched, @times.minute(@seam(index)), @times.minute(@seam(index + 1)))
+  Lookout(@sky, @gauge, watched, @times.minute(@seam(index)), @times.minute(@seam(index + 1)))
 }
 
 fn Spans.reaches_seam(self, index: Size, watched: Watch, run: Run) -> Bool {
@@ -206,7 +206,7 @@ fn Spans.reaches_seam(self, index: Size, watched: Watch, run: Run) -> Bool {
 }
 
 fn Spans.margin(self, watched: Watch, step: Size) -> F64 {
-  watch.margin_at(@seen, watched, @times.minute(step))
+  watch.margin_at(@sky, watched, @times.minute(step))
 }
 
 fn Spans.find_crossings(self) -> List<Crossings> {
@@ -229,14 +229,14 @@ fn Spans.find_crossings(self) -> List<Crossings> {
 
   parallel.filled_by(
     tracks.size,
-    which => Crossings(@seen, @watches, which, tracks[which], @times, @at),
+    which => Crossings(@sky, @watches, which, tracks[which], @times, @at),
   )
 }
 
 // Returns the indexes of the watches that are happening at a step.
 fn Spans.under_way_at(self, step: Size) -> List<Size> {
   var found = List<Size>()
-  for which, margin in watch.margins_at(@seen, @watches, @times.minute(step)) {
+  for which, margin in watch.margins_at(@sky, @watches, @times.minute(step)) {
     if margin >= 0.0 { found.push(which) }
   }
 
@@ -258,7 +258,7 @@ fn Spans.parts_of_crossings(self, index: Size, at_start: [Size], at_end: [Size])
   if either.is_empty() { return parts }
   watches = either.map(which => @watches[which])
   var searcher = Searcher(), ahead = Forecast()
-  for position, windows in @windows(index, Sieve(@seen, watches, @times)) {
+  for position, windows in @windows(index, Sieve(@sky, watches, @times)) {
     watched = watches[position]
     for run in searcher.search(@lookout(index, watched), @times, windows, edit ahead).runs {
       if @reaches_seam(index, watched, run) { parts.push(@part(either[position], run)) }

@@ -6,11 +6,11 @@ import ./examples { Shapes, circles, planet }
 // Returns the events, once both searches have agreed on every one of them. If the sky has a place
 // named Camp, they're as it sees them.
 fn agreed_events(text: Str, times: Timeline, size: SpanSize = 3000) -> List<Event> {
-  seen = description.parse(text)
-  watches = watch.all_in(seen)
-  at: Place? = seen.places.first_where(place => place.name == "Camp")
-  found = find(seen, watches, times, at, size)
-  expect found == sighting.find(seen, watches, times, at)
+  sky = description.parse(text)
+  watches = watch.all_in(sky)
+  at: Place? = sky.places.first_where(place => place.name == "Camp")
+  found = find(sky, watches, times, at, size)
+  expect found == sighting.find(sky, watches, times, at)
   found
 }
 
@@ -96,11 +96,11 @@ test "a planet that passes through the home world is only listed while it's outs
   trace(text)
   stride = sim.one_of([60, 1, 7])
   times = Timeline { first: days * 720 - 150 * stride, last: days * 720 + 150 * stride, stride }
-  seen = description.parse(text)
+  sky = description.parse(text)
   for event in agreed_events(text, times, 50 + Sim.below(300)) {
     (a, b) = event.watched.bodies()
     for minute in [event.begins, event.peak, event.ends] {
-      expect [a, b].all(body => seen.position(body, minute).length() >= 6378.0)
+      expect [a, b].all(body => sky.position(body, minute).length() >= 6378.0)
     }
   }
 }
@@ -147,7 +147,7 @@ test "an event of any kind is dated at its greatest minute, however many peaks i
 ) {
   text = wobbling_sky()
   trace(text)
-  seen = description.parse(text)
+  sky = description.parse(text)
   (first, stride) = (Sim.below(1000), sim.one_of([20, 60, 150]))
   for event in agreed_events(
     text,
@@ -156,7 +156,7 @@ test "an event of any kind is dated at its greatest minute, however many peaks i
   ) {
     margins = List.filled_by(
       event.ends + 1 - event.begins,
-      k => watch.margin_at(seen, event.watched, event.begins + k),
+      k => watch.margin_at(sky, event.watched, event.begins + k),
     )
     top = margins.find_max_by(margin => margin) else panic("an event has a minute")
     (up, down) =
@@ -168,10 +168,10 @@ test "an event of any kind is dated at its greatest minute, however many peaks i
 }
 
 // Returns the first minute in which both of the twins are up.
-fn first_rising(seen: Sky, times: Timeline) -> Int? {
+fn first_rising(sky: Sky, times: Timeline) -> Int? {
   for minute in times.first..=times.last {
-    horizon = seen.places[0].horizon(F64(minute))
-    if [1, 2].all(moon => horizon.is_up(seen.position(moon, minute))) { return minute }
+    horizon = sky.places[0].horizon(F64(minute))
+    if [1, 2].all(moon => horizon.is_up(sky.position(moon, minute))) { return minute }
   }
 
   none

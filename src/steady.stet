@@ -42,24 +42,24 @@ pub fn Spread.admits_all(edit self, margins: [F64]) -> Bool {
 }
 
 // Judges an event by its beginning, its end and `peak`, and by each `stride`th minute from `from`.
-pub fn is_steady(seen: Sky, extent: Extent, peak: Minute, from: Minute, stride: Stride) -> Bool {
+pub fn is_steady(sky: Sky, extent: Extent, peak: Minute, from: Minute, stride: Stride) -> Bool {
   require extent.begins <= from, extent.begins <= peak <= extent.ends
 
-  claim if keeps_its_gap(seen, extent) { result }
-  claim if result and from == extent.begins and stride == 1 { keeps_its_gap(seen, extent) }
+  claim if keeps_its_gap(sky, extent) { result }
+  claim if result and from == extent.begins and stride == 1 { keeps_its_gap(sky, extent) }
   claim if result {
-    extent.watched is :conjunction(_, _) and is_as_close(seen, extent, peak, extent.begins)
+    extent.watched is :conjunction(_, _) and is_as_close(sky, extent, peak, extent.begins)
   }
 
-  var spread = spread_of_times(seen, extent, peak) else return false
+  var spread = spread_of_times(sky, extent, peak) else return false
   var minute: Int = from
   while minute <= extent.ends {
-    invariant extent.begins <= minute and spread.is_of(seen, extent)
+    invariant extent.begins <= minute and spread.is_of(sky, extent)
     invariant if from == extent.begins and stride == 1 {
-      every earlier in extent.begins..minute { spread.has(seen, extent, earlier) }
+      every earlier in extent.begins..minute { spread.has(sky, extent, earlier) }
     }
 
-    if not spread.admits(watch.margin_at(seen, extent.watched, minute)) { return false }
+    if not spread.admits(watch.margin_at(sky, extent.watched, minute)) { return false }
     minute += stride
   }
 
@@ -68,55 +68,55 @@ pub fn is_steady(seen: Sky, extent: Extent, peak: Minute, from: Minute, stride: 
 
 // Returns the spread at an event's beginning, its end and `peak`, or none if that shows that it
 // isn't steady.
-pub fn spread_of_times(seen: Sky, extent: Extent, peak: Minute) -> Spread? {
+pub fn spread_of_times(sky: Sky, extent: Extent, peak: Minute) -> Spread? {
   require extent.begins <= peak <= extent.ends
 
-  claim if keeps_its_gap(seen, extent) { result is not none }
+  claim if keeps_its_gap(sky, extent) { result is not none }
   claim if result is some(spread) {
     extent.watched is :conjunction(_, _)
-      and spread.is_of(seen, extent)
-      and is_as_close(seen, extent, peak, extent.begins)
+      and spread.is_of(sky, extent)
+      and is_as_close(sky, extent, peak, extent.begins)
   }
 
   if extent.watched is not :conjunction(_, _) { return none }
-  var spread = Spread(Gauge(seen), watch.margin_at(seen, extent.watched, extent.begins))
-  if not spread.admits(watch.margin_at(seen, extent.watched, peak)) { return none }
-  if not spread.admits(watch.margin_at(seen, extent.watched, extent.ends)) { return none }
+  var spread = Spread(Gauge(sky), watch.margin_at(sky, extent.watched, extent.begins))
+  if not spread.admits(watch.margin_at(sky, extent.watched, peak)) { return none }
+  if not spread.admits(watch.margin_at(sky, extent.watched, extent.ends)) { return none }
   spread
 }
 
 // What the claims above mean.
 
 // It's a conjunction, and no two of its minutes have gaps that differ by more than the allowance.
-pub spec fn keeps_its_gap(seen: Sky, extent: Extent) -> Bool {
+pub spec fn keeps_its_gap(sky: Sky, extent: Extent) -> Bool {
   extent.watched is :conjunction(_, _) and every one in extent.begins..extent.ends + 1 {
-    every other in extent.begins..extent.ends + 1 { is_as_close(seen, extent, one, other) }
+    every other in extent.begins..extent.ends + 1 { is_as_close(sky, extent, one, other) }
   }
 }
 
 // The gap in the `other` minute is no wider than in that `one`, but for the allowance.
-pub spec fn is_as_close(seen: Sky, extent: Extent, one: Int, other: Int) -> Bool {
-  margin_of(seen, extent.watched, one) - leeway_of(seen, extent)
-    <= margin_of(seen, extent.watched, other)
+pub spec fn is_as_close(sky: Sky, extent: Extent, one: Int, other: Int) -> Bool {
+  margin_of(sky, extent.watched, one) - leeway_of(sky, extent)
+    <= margin_of(sky, extent.watched, other)
 }
 
-spec fn leeway_of(seen: Sky, extent: Extent) -> F64 {
-  Gauge(seen).leeway(margin_of(seen, extent.watched, extent.begins))
+spec fn leeway_of(sky: Sky, extent: Extent) -> F64 {
+  Gauge(sky).leeway(margin_of(sky, extent.watched, extent.begins))
 }
 
 // Both of its limits come from the event's own minutes, and they haven't crossed.
-spec fn Spread.is_of(self, seen: Sky, extent: Extent) -> Bool {
-  identical(@leeway, leeway_of(seen, extent))
+spec fn Spread.is_of(self, sky: Sky, extent: Extent) -> Bool {
+  identical(@leeway, leeway_of(sky, extent))
     and @floor <= @least
     and (any minute in extent.begins..extent.ends + 1 {
-      identical(@least, margin_of(seen, extent.watched, minute))
+      identical(@least, margin_of(sky, extent.watched, minute))
     })
     and any minute in extent.begins..extent.ends + 1 {
-      identical(@floor, margin_of(seen, extent.watched, minute) - @leeway)
+      identical(@floor, margin_of(sky, extent.watched, minute) - @leeway)
     }
 }
 
-spec fn Spread.has(self, seen: Sky, extent: Extent, minute: Int) -> Bool {
-  margin = margin_of(seen, extent.watched, minute)
+spec fn Spread.has(self, sky: Sky, extent: Extent, minute: Int) -> Bool {
+  margin = margin_of(sky, extent.watched, minute)
   @least <= margin and margin - @leeway <= @floor
 }

@@ -254,8 +254,8 @@ fn Umpire.margins(edit self, lookout: Lookout, marks: [u64], minutes: Row, offse
 
   if count == 0 { return margins }
   rows.fill(edit @minutes, count, k => minutes[lanes[k]] + offset)
-  @stage.look_at(lookout.seen, lookout.watched, @minutes, count)
-  @stage.measure(lookout.seen, lookout.gauge, lookout.watched, count, edit @found)
+  @stage.look_at(lookout.sky, lookout.watched, @minutes, count)
+  @stage.measure(lookout.sky, lookout.gauge, lookout.watched, count, edit @found)
   for k in 0..count { margins[lanes[k]] = @found[k] }
   margins
 }

@@ -7,17 +7,17 @@ import ./watch { Gauge }
 
 // A lane that strayed would be timed again the plain way, so only this would notice.
 fn expect_plain_minutes(text: Str, times: Timeline) {
-  seen = description.parse(text)
-  watches = watch.all_in(seen)
+  sky = description.parse(text)
+  watches = watch.all_in(sky)
   var timer = Timer(), ahead = Forecast()
-  for which, all in plain_search.search(seen, watches, times) {
-    lookout = Lookout(seen, Gauge(seen), watches[which], times.first, times.last)
+  for which, all in plain_search.search(sky, watches, times) {
+    lookout = Lookout(sky, Gauge(sky), watches[which], times.first, times.last)
     runs = all.filter(run => run.first > 0 and run.last + 1 < times.steps())
     for block in runs.chunks(rows.block_size) {
       timer.time_runs(lookout, times, block, edit ahead)
       for k, run in block {
-        plain = Extent.of(seen, watches[which], run, times)
-        peak = heights.peak_by_best_step(seen, plain, run, times)
+        plain = Extent.of(sky, watches[which], run, times)
+        peak = heights.peak_by_best_step(sky, plain, run, times)
         expect timer.timing(k, times, run)
           == Timing { begins: plain.begins, peak, ends: plain.ends }
       }

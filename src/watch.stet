@@ -4,7 +4,7 @@
 // The `inline` functions here are the arithmetic that the fast and plain searches have in common.
 import ./calendar { Minute }
 import ./shadow { Ball, Shadow }
-import ./sky { Body, Sky }
+import ./sky { Body, Sky, sun_index }
 import ./space { Vector }
 
 // Each number is the index of a body in the sky.
@@ -31,31 +31,31 @@ pub fn Watch.topic(self) -> Topic {
 // Returns the two bodies that have to line up. For an eclipse, they're the sun and the moon.
 pub fn Watch.bodies(self) -> (Size, Size) {
   match self {
-    :solar_eclipse(moon) | :lunar_eclipse(moon) => (sky.sun, moon)
+    :solar_eclipse(moon) | :lunar_eclipse(moon) => (sun_index, moon)
     :double_full_moon(first, second) | :conjunction(first, second) => (first, second)
   }
 }
 
 // Returns a conjunction's bodies with the one that sweeps past the other first. That's a moon of
 // the home world if either is, and otherwise the quicker.
-pub fn passer_first(seen: Sky, first: Size, second: Size) -> (Size, Size) {
-  (a, b) = (seen.bodies[first], seen.bodies[second])
+pub fn passer_first(sky: Sky, first: Size, second: Size) -> (Size, Size) {
+  (a, b) = (sky.bodies[first], sky.bodies[second])
   is_first = (a.role == :home_moon, a.orbit.turns_per_minute)
     > (b.role == :home_moon, b.orbit.turns_per_minute)
   if is_first { (first, second) } else { (second, first) }
 }
 
 // Lists all that can happen in a sky, with each pair of bodies once.
-pub fn all_in(seen: Sky) -> List<Watch> {
+pub fn all_in(sky: Sky) -> List<Watch> {
   claim every watched: Watch {
-    result.count_of(watched) == Int(can_happen(seen.bodies, watched))
+    result.count_of(watched) == Int(can_happen(sky.bodies, watched))
   }
 
   var watches = List<Watch>()
-  for second, body in seen.bodies {
+  for second, body in sky.bodies {
     invariant every watched: Watch {
       watches.count_of(watched)
-        == Int(can_happen(seen.bodies, watched) and watched.bodies().1 < second)
+        == Int(can_happen(sky.bodies, watched) and watched.bodies().1 < second)
     }
 
     if body.role == :home_moon {
@@ -63,11 +63,11 @@ pub fn all_in(seen: Sky) -> List<Watch> {
       watches.push(:lunar_eclipse(second))
     }
 
-    for first, other in seen.bodies[..second] {
+    for first, other in sky.bodies[..second] {
       invariant every watched: Watch {
         (a, b) = watched.bodies()
         is_done = b < second or (b == second and (a < first or watched.topic() == :eclipses))
-        watches.count_of(watched) == Int(can_happen(seen.bodies, watched) and is_done)
+        watches.count_of(watched) == Int(can_happen(sky.bodies, watched) and is_done)
       }
 
       if other.role == :home_moon and body.role == :home_moon {
@@ -85,13 +85,13 @@ pub fn all_in(seen: Sky) -> List<Watch> {
 }
 
 // Lists what the almanac is about, which is all that can happen unless it's `only` about one topic.
-pub fn chosen(seen: Sky, only: Topic?) -> List<Watch> {
+pub fn chosen(sky: Sky, only: Topic?) -> List<Watch> {
   claim every watched: Watch {
     is_wanted = only is none or only == watched.topic()
-    result.count_of(watched) == Int(is_wanted and can_happen(seen.bodies, watched))
+    result.count_of(watched) == Int(is_wanted and can_happen(sky.bodies, watched))
   }
 
-  all_in(seen).filter(watched => only is none or only == watched.topic())
+  all_in(sky).filter(watched => only is none or only == watched.topic())
 }
 
 // What NOTES.md says is listed. A pair is only named with its earlier body first.
@@ -118,7 +118,7 @@ pub spec fn can_happen(bodies: [Body], watched: Watch) -> Bool {
 const allowance = 1e-8
 
 // Returns the widest gap that's a conjunction, in radians.
-pub fn widest_gap(seen: Sky) -> F64 { (seen.conjunction_degrees + allowance).to_radians() }
+pub fn widest_gap(sky: Sky) -> F64 { (sky.conjunction_degrees + allowance).to_radians() }
 
 // A sky's sizes and thresholds, in the form that the margins need.
 pub type Gauge {
@@ -128,12 +128,12 @@ pub type Gauge {
   pub readonly full_fraction: F64,
 }
 
-pub fn Gauge.new(seen: Sky) -> Gauge {
+pub fn Gauge.new(sky: Sky) -> Gauge {
   Gauge {
-    sun_radius: seen.bodies[sky.sun].radius,
-    home_radius: seen.home_radius,
-    conjunction_cosine: widest_gap(seen).cos(),
-    full_fraction: seen.full_percent / 100.0,
+    sun_radius: sky.bodies[sun_index].radius,
+    home_radius: sky.home_radius,
+    conjunction_cosine: widest_gap(sky).cos(),
+    full_fraction: sky.full_percent / 100.0,
   }
 }
 
@@ -173,15 +173,15 @@ pub inline fn lit_fraction(sun: Vector, moon: Vector) -> F64 {
 }
 
 // Returns a watch's margin, given where the sun and its two `bodies` are.
-fn Gauge.margin(self, seen: Sky, watch: Watch, sun: Vector, first: Vector, second: Vector) -> F64 {
+fn Gauge.margin(self, sky: Sky, watch: Watch, sun: Vector, first: Vector, second: Vector) -> F64 {
   // What's inside the home world isn't in its sky.
   claim if watch is :conjunction(_, _) and result >= 0.0 {
     first.length() >= @home_radius and second.length() >= @home_radius
   }
 
   match watch {
-    :solar_eclipse(moon) => @shadow_on_home(sun, seen.bodies[moon].at(second)).reach()
-    :lunar_eclipse(moon) => @shadow_on_moon(sun, seen.bodies[moon].at(second)).reach()
+    :solar_eclipse(moon) => @shadow_on_home(sun, sky.bodies[moon].at(second)).reach()
+    :lunar_eclipse(moon) => @shadow_on_moon(sun, sky.bodies[moon].at(second)).reach()
     :double_full_moon(_, _) => {
       @double_full_margin(lit_fraction(sun, first), lit_fraction(sun, second))
     }
@@ -189,42 +189,42 @@ fn Gauge.margin(self, seen: Sky, watch: Watch, sun: Vector, first: Vector, secon
   }
 }
 
-pub fn margin_at(seen: Sky, watch: Watch, minute: Int) -> F64 {
-  claim identical(result, margin_of(seen, watch, minute))
+pub fn margin_at(sky: Sky, watch: Watch, minute: Int) -> F64 {
+  claim identical(result, margin_of(sky, watch, minute))
 
   (first, second) = watch.bodies()
-  sun = seen.position(sky.sun, minute)
-  at_first = if first == sky.sun { sun } else { seen.position(first, minute) }
-  Gauge(seen).margin(seen, watch, sun, at_first, seen.position(second, minute))
+  sun = sky.position(sun_index, minute)
+  at_first = if first == sun_index { sun } else { sky.position(first, minute) }
+  Gauge(sky).margin(sky, watch, sun, at_first, sky.position(second, minute))
 }
 
 // Returns the margins of many watches at once, which places each body only once.
-pub fn margins_at(seen: Sky, watches: [Watch], minute: Minute) -> List<F64> {
+pub fn margins_at(sky: Sky, watches: [Watch], minute: Minute) -> List<F64> {
   claim result.size == watches.size
-  claim every index, margin in result { identical(margin, margin_of(seen, watches[index], minute)) }
+  claim every index, margin in result { identical(margin, margin_of(sky, watches[index], minute)) }
 
-  gauge = Gauge(seen)
-  positions = List.filled_by(seen.bodies.size, body => seen.position(body, minute))
+  gauge = Gauge(sky)
+  positions = List.filled_by(sky.bodies.size, body => sky.position(body, minute))
   watches.map(watch => {
     (first, second) = watch.bodies()
-    gauge.margin(seen, watch, positions[sky.sun], positions[first], positions[second])
+    gauge.margin(sky, watch, positions[sun_index], positions[first], positions[second])
   })
 }
 
 // The margin as claims speak of it. What it means in the sky is only tested, against a model.
-pub spec fn margin_of(seen: Sky, watched: Watch, minute: Int) -> F64 {
+pub spec fn margin_of(sky: Sky, watched: Watch, minute: Int) -> F64 {
   opaque
   if not Int.min_value() <= minute <= Int.max_value() { return -1.0 }
   (first, second) = watched.bodies()
-  Gauge(seen).margin(
-    seen,
+  Gauge(sky).margin(
+    sky,
     watched,
-    seen.position(sky.sun, minute),
-    seen.position(first, minute),
-    seen.position(second, minute),
+    sky.position(sun_index, minute),
+    sky.position(first, minute),
+    sky.position(second, minute),
   )
 }
 
-pub spec fn happens(seen: Sky, watched: Watch, minute: Int) -> Bool {
-  margin_of(seen, watched, minute) >= 0.0
+pub spec fn happens(sky: Sky, watched: Watch, minute: Int) -> Bool {
+  margin_of(sky, watched, minute) >= 0.0
 }

@@ -2,8 +2,8 @@ import ./description
 import ./examples { circles, moon, planet }
 
 fn is_happening(text: Str, watch: Watch, minute: Int) -> Bool {
-  seen = description.parse(text)
-  margin_at(seen, watch, minute) >= 0.0
+  sky = description.parse(text)
+  margin_at(sky, watch, minute) >= 0.0
 }
 
 const day = 24 * 60
