@@ -72,7 +72,7 @@ other name past the rule, as in `era of Hours 30`.
 | | `era` | What to write after a year | none |
 | `sun`, `planet`, `moon` | `radius` | In km, or followed by `au` | |
 | `planet`, `moon` | `distance` | Half the orbit's long axis, in km or `au` | |
-| | `period` | The local days that one orbit takes, against the stars. A moon's month, from full to full, differs a little. | |
+| | `period` | How many of your calendar's days one orbit takes, against the stars. A moon's month, from full to full, differs a little. | |
 | | `eccentricity` | From 0, a circle, to 0.99. More is refused as too elongated. | 0 |
 | | `inclination` | The orbit's tilt, from 0 to 180 degrees. Over 90, it runs backward. With no tilt, a moon makes eclipses every month. | 0 |
 | | `node` | The longitude at which the orbit crosses the plane going north, in degrees | 0 |

@@ -1,5 +1,5 @@
-// The home world's calendar. Time is counted in local minutes, 60 to the local hour, from the first
-// midnight of year 1.
+// The home world's calendar. Time is counted in its minutes, 60 to each of its hours, from the
+// first midnight of year 1 at longitude 0.
 
 // Together, these limits keep every minute under 2^53, so that an F64 holds it exactly.
 pub const max_year = 1_000_000

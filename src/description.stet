@@ -1,5 +1,5 @@
 // Turns an author's description into a Sky, or says what's wrong with it. README.md has the format.
-import ./calendar { Calendar, Leap, Month }
+import ./calendar { Calendar, Leap, Month, Year, max_days_in_year, max_hours_in_day, max_year }
 import ./globe { Globe, Place }
 import ./kepler { Eccentricity }
 import ./orbit { Elements, Orbit }
@@ -23,13 +23,13 @@ pub fn parse(text: Str) -> Sky {
   almanac = sections.only(all, :almanac)
   dates = sections.only(all, :calendar)
   sun = sections.only(all, :sun)
-  local = read_calendar(dates)
+  calendar = read_calendar(dates)
   sun_radius = read_length(sun.required("radius"))
-  epoch = if almanac.get("epoch") is some(field) { field.count(calendar.max_year) } else { 1 }
-  start = local.start_of(epoch)
+  epoch = if almanac.get("epoch") is some(field) { field.count(max_year) } else { 1 }
+  start = calendar.start_of(epoch)
 
   planets =
-    all.filter(section => section.kind == :planet).map(section => read_orbiter(section, local))
+    all.filter(section => section.kind == :planet).map(section => read_orbiter(section, calendar))
   home = find_planet(planets, almanac.required("home"))
   sun_orbit = Orbit(home.elements, start).seen_from_body()
   var bodies: List<Body> = [
@@ -48,7 +48,7 @@ pub fn parse(text: Str) -> Sky {
   }
 
   for section in all.filter(section => section.kind == :moon) {
-    moon = read_orbiter(section, local)
+    moon = read_orbiter(section, calendar)
     planet = find_planet(planets, section.required("orbits"))
     check_moon_is_clear(moon, planet, sun.name, sun_radius)
     center = bodies.find_where(body => body.name == planet.section.name)
@@ -56,8 +56,8 @@ pub fn parse(text: Str) -> Sky {
   }
 
   tilt = almanac.number_or("tilt", 0.0, 0.0, 90.0)
-  midsummer = read_midsummer(almanac, tilt, local, epoch)
-  world = Globe(home.radius, local.minutes_in_day(), sun_orbit, tilt, midsummer)
+  midsummer = read_midsummer(almanac, tilt, calendar, epoch)
+  world = Globe(home.radius, calendar.minutes_in_day(), sun_orbit, tilt, midsummer)
   places = all.filter(section => section.kind == :place).map(section => read_place(section, world))
 
   // allow(slow-guard): it's one pass over the bodies
@@ -66,7 +66,7 @@ pub fn parse(text: Str) -> Sky {
     home_radius: home.radius,
     bodies,
     places,
-    calendar: local,
+    calendar,
     era: dates.get("era")?.value,
     epoch,
     conjunction_degrees: almanac.number_or("conjunction", 1.0, 0.001, 90.0),
@@ -112,12 +112,12 @@ fn check_moon_is_clear(moon: Orbiter, planet: Orbiter, sun_name: Str, sun_radius
   }
 }
 
-fn read_orbiter(section: Section, local: Calendar) -> Orbiter {
+fn read_orbiter(section: Section, calendar: Calendar) -> Orbiter {
   radius = read_length(section.required("radius"))
   days = section.required("period").number(min_period_days, max_period_days)
   elements = Elements {
     distance: read_length(section.required("distance")),
-    period: days * F64(local.minutes_in_day()),
+    period: days * F64(calendar.minutes_in_day()),
     eccentricity: read_eccentricity(section),
     inclination: section.number_or("inclination", 0.0, 0.0, 180.0),
     node: section.number_or("node", 0.0, -360.0, 360.0),
@@ -171,35 +171,31 @@ fn read_place(section: Section, world: Globe) -> Place {
 }
 
 // Returns the minute in which the north pole leans toward the sun. With no tilt, any will do.
-fn read_midsummer(almanac: Section, tilt: F64, local: Calendar, epoch: calendar.Year) -> Int {
+fn read_midsummer(almanac: Section, tilt: F64, calendar: Calendar, epoch: Year) -> Int {
   field = almanac.get("midsummer") else {
-    if tilt == 0.0 { return local.start_of(epoch) }
+    if tilt == 0.0 { return calendar.start_of(epoch) }
     fail almanac.required("tilt").mistake("a `tilt` above 0 needs a line for `midsummer`")
   }
 
   (digits, rest) = field.value.cut(' ')
   (some(day), some(name)) = (digits.to_int(), rest)
     else fail field.mistake("`midsummer` needs a day and a month, as in `midsummer 23 Highsun`")
-  month = local.months.find_where(each => each.name == name)
+  month = calendar.months.find_where(each => each.name == name)
     else fail field.mistake("`midsummer` has to name a month, and {name} isn't one")
-  local.midnight(epoch, month, day) else fail field.mistake(
+  calendar.midnight(epoch, month, day) else fail field.mistake(
     "`midsummer` has to be in the epoch year, and {epoch} has no {field.value}"
   )
 }
 
 fn read_calendar(section: Section) -> Calendar {
-  hours = if section.get("hours") is some(field) {
-    field.count(calendar.max_hours_in_day)
-  } else {
-    24
-  }
+  hours = if section.get("hours") is some(field) { field.count(max_hours_in_day) } else { 24 }
 
   _ = section.required("month")
   var months = List<Month>(), names = Set<Text>()
   for field in section.fields.filter(field => field.key == "month") {
     (name, some(digits)) = field.value.cut_last(' ')
       else fail field.mistake("`month` needs a name and its days, as in `month Thaw 30`")
-    days = Field { ..field, value: digits }.count(calendar.max_days_in_year)
+    days = Field { ..field, value: digits }.count(max_days_in_year)
     if names.has(name) { fail field.mistake("two months are named {name}") }
     names.add(name)
     months.push(Month { name, days })
@@ -207,7 +203,7 @@ fn read_calendar(section: Section) -> Calendar {
 
   leap: Leap? = if section.get("leap") is some(field) { read_leap(field, months) } else { none }
   Calendar.of(hours, months, leap)
-    else fail section.mistake("a year can have at most {calendar.max_days_in_year} days")
+    else fail section.mistake("a year can have at most {max_days_in_year} days")
 }
 
 fn read_leap(field: Field, months: [Month]) -> Leap {
@@ -216,5 +212,5 @@ fn read_leap(field: Field, months: [Month]) -> Leap {
     else fail field.mistake("`leap` needs a month and a number of years, as in `leap Thaw every 4`")
   month =
     months.find_where(each => each.name == name) else fail field.mistake("no month is named {name}")
-  Leap { month, period: Field { ..field, value: digits }.count(calendar.max_year) }
+  Leap { month, period: Field { ..field, value: digits }.count(max_year) }
 }

@@ -28,7 +28,7 @@ test "bodies are placed from the home world, whatever order they're described in
   }
 }
 
-test "phases are for the epoch, and periods are in local days" {
+test "phases are for the epoch, and periods are in the calendar's days" {
   sky = parse(
     circles.replace("home Earth", "home Earth\nepoch 8").replace("calendar", "calendar\nhours 10")
   )

@@ -151,15 +151,15 @@ fn from_site(shapes: Shapes, site: Site, minute: Int) -> [Point; 6] {
   mean_sun = periapsis + pi + home.phase.to_radians() + tau * F64(minute) / home.period
   sidereal_time = mean_sun + tau * F64(minute - 720) / 1440.0 + site.longitude.to_radians()
   at = places(shapes, minute)
-  var local = [here; 6]
+  var viewed = [here; 6]
   for index, body in at {
     ecliptic = turned(in_ecliptic(home, between(at[5], body)), 0, periapsis)
     equatorial = turned(turned(ecliptic, 1, site.tilt.to_radians()), 0, -sidereal_time - pi / 2.0)
-    local[index] =
+    viewed[index] =
       add(turned(equatorial, 1, (site.latitude - 90.0).to_radians()), [0.0, 0.0, -6000.0])
   }
 
-  local
+  viewed
 }
 
 const here = [0.0; 3]
@@ -168,7 +168,7 @@ fn altitude(body: Point) -> F64 { 90.0 - angle(here, body, [0.0, 0.0, 1.0]).to_d
 
 // Returns the least angle by which something meets the conditions for being seen from a site.
 fn seen_slack(at: [Point; 6], watched: Watch) -> F64 {
-  local = match watched {
+  in_sight = match watched {
     :solar_eclipse(moon) => {
       radii =
         (696_000.0 / distance(here, at[0])).asin() + (1500.0 / distance(here, at[moon])).asin()
@@ -179,7 +179,7 @@ fn seen_slack(at: [Point; 6], watched: Watch) -> F64 {
     :conjunction(a, b) => min(min(altitude(at[a]), altitude(at[b])), -6.0 - altitude(at[0]))
   }
 
-  min(local, slack(at, watched))
+  min(in_sight, slack(at, watched))
 }
 
 // This is least at an event's height. It's an angle, or a part of the distance to a moon.

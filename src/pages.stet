@@ -50,7 +50,7 @@ type Page {
 fn Page.new(preface: Str) -> Page { Page { text: preface.bytes, filled: preface.size } }
 
 type Press { sky: read Sky, watches: [Watch], writer: Writer, words: Phrases, dates: Daybook }
-  claim @dates.local == @sky.calendar
+  claim @dates.calendar == @sky.calendar
 
 fn Press.new(sky: Sky, watches: [Watch], take at: Place?, offset: Offset) -> Press {
   writer = Writer(sky, at, offset)

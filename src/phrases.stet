@@ -4,7 +4,7 @@
 // Each copy has a fixed size, and what it writes past the end of its piece is covered by the next.
 import ./almanac { Writer }
 import ./calendar { Calendar, Date }
-import ./daybook { Year }
+import ./daybook { YearTable }
 import ./shadow { Depth }
 import ./sights { Figures }
 import ./sky { Sky, sun_index }
@@ -99,17 +99,17 @@ fn Phrases.add_sights(edit self, sky: Sky, watches: [Watch]) {
   }
 }
 
-fn Phrases.add_dates(edit self, local: Calendar, writer: Writer) {
-  for index, month in local.months {
+fn Phrases.add_dates(edit self, calendar: Calendar, writer: Writer) {
+  for index, month in calendar.months {
     named = Month { name: @add(" {month.name} "), padding: @add("{writer.month_padding[index]}  ") }
     @months.push(named)
   }
 
-  most_days = local.months.map(month => month.days).max() else panic("a year has a month")
+  most_days = calendar.months.map(month => month.days).max() else panic("a year has a month")
   for day in 0..=most_days + 1 { @days.push(Digits.of("{day}")) }
 
   minutes = List.filled_by(60, minute => Digits.of("{minute.zero_pad(2)}  ").bytes)
-  for hour in 0..local.hours_in_day {
+  for hour in 0..calendar.hours_in_day {
     start = Digits.of("{hour.zero_pad(writer.hour_width)}:")
     for minute in minutes {
       @clocks.push(start.bytes | (minute << (8 * Int(start.size))))
@@ -126,7 +126,7 @@ pub inline fn Phrases.put_entry(
   self,
   edit text: [u8],
   start: Int,
-  year: Year,
+  year: YearTable,
   year_digits: Digits,
   entry: Entry,
   figures: Figures,
