@@ -1,32 +1,23 @@
 // The almanac's wording.
 import unicode
 import ./calendar { Minute, Offset, Reading }
+import ./edition { Edition, Viewpoint }
 import ./events { Event }
 import ./globe { Place }
 import ./kepler
 import ./shadow { Depth }
 import ./sighting
 import ./sky { Sky, sun_index }
-import ./timeline { Timeline }
-import ./watch { Gauge, Topic }
+import ./watch { Gauge }
 
-// Passes the almanac to `add`, a piece at a time. The events are in the order of their peaks, and
-// are timed by a clock that's `offset` ahead of longitude 0's.
-pub fn write<E>(
-  sky: Sky,
-  times: Timeline,
-  only: Topic?,
-  at: Place?,
-  offset: Offset,
-  found: [Event],
-  add: fn([u8]) fails E,
-) {
-  add(preface(sky, times, only, at, offset))
-  writer = Writer(sky, at, offset)
+// Passes the almanac to `add`, a piece at a time. The events are in the order of their peaks.
+pub fn write<E>(edition: Edition, found: [Event], add: fn([u8]) fails E) {
+  add(preface(edition))
+  writer = Writer(edition.sky, edition.viewpoint)
   var year: Int? = none
   for event in found {
     peak = writer.reading(event.peak)
-    if year != peak.year() { add(heading(sky, peak.year())) }
+    if year != peak.year() { add(heading(edition.sky, peak.year())) }
     year = peak.year()
     add(writer.entry(event, peak))
   }
@@ -43,37 +34,46 @@ pub fn heading(sky: Sky, year: Int) -> Text {
 
 pub fn closing(events: Int) -> Text { "\n{events.with_noun("event", "events")}.\n" }
 
-pub fn preface(sky: Sky, times: Timeline, only: Topic?, at: Place?, offset: Offset) -> Text {
-  (first, last) = (sky.calendar.date(times.first).year, sky.calendar.date(times.last).year)
-  years = if first == last { "year" } else { "years {first} to" }
-  step = times.stride.with_noun("minute", "minutes")
-  scope = if only is some(topic) { " ({topic.title} only)" } else { "" }
-  (viewpoint, coverage, gaps) = if at is some(place) {
-    (
-      ", seen from {place.name}",
-      "Each is just the part that's seen from {place.name}. Times are {clock_name(offset)}.",
-      "\nGaps are measured from {sky.home_name}'s center, and can look wider or narrower from {place.name}.",
-    )
-  } else {
-    (
-      "",
-      "An eclipse of {sky.bodies[sun_index].name} is listed if it's seen from anywhere on {sky.home_name}.",
-      "",
+pub fn preface(edition: Edition) -> Text {
+  (sky, at) = (edition.sky, edition.viewpoint.place())
+  step = edition.times.stride.with_noun("minute", "minutes")
+  var lines: List<Text> = [
+    title(edition),
+    "",
+    "Warning: the time step is {step}. Events shorter than that may be missed,",
+    "and two of a kind with a shorter gap between them may be listed as one.",
+    "",
+    "Each entry is dated at its height, and then says when it begins and ends.",
+    coverage(edition),
+    "A full moon is at least {sky.full_percent}% lit, and a conjunction is within {sky.conjunction_degrees}°.",
+  ]
+  if at is some(place) {
+    lines.push(
+      "Gaps are measured from {sky.home_name}'s center, and can look wider or narrower from {place.name}."
     )
   }
 
-  """
-    The Almanac of {sky.home_name}{viewpoint}, for the {years} {year_name(sky, last)}{scope}
+  lines.push("Kepler's equation is solved to within {kepler.tolerance} radians.")
+  lines.join("\n") + "\n"
+}
 
-    Warning: the time step is {step}. Events shorter than that may be missed,
-    and two of a kind with a shorter gap between them may be listed as one.
+fn title(edition: Edition) -> Text {
+  (sky, times) = (edition.sky, edition.times)
+  (first, last) = (sky.calendar.date(times.first).year, sky.calendar.date(times.last).year)
+  years = if first == last { "year" } else { "years {first} to" }
+  from = if edition.viewpoint.place() is some(place) { ", seen from {place.name}" } else { "" }
+  scope = if edition.only is some(topic) { " ({topic.title} only)" } else { "" }
+  "The Almanac of {sky.home_name}{from}, for the {years} {year_name(sky, last)}{scope}"
+}
 
-    Each entry is dated at its height, and then says when it begins and ends.
-    {coverage}
-    A full moon is at least {sky.full_percent}% lit, and a conjunction is within {sky.conjunction_degrees}°.{gaps}
-    Kepler's equation is solved to within {kepler.tolerance} radians.
-
-    """
+fn coverage(edition: Edition) -> Text {
+  sky = edition.sky
+  if edition.viewpoint.place() is some(place) {
+    clock = clock_name(edition.viewpoint.offset())
+    "Each is just the part that's seen from {place.name}. Times are {clock}."
+  } else {
+    "An eclipse of {sky.bodies[sun_index].name} is listed if it's seen from anywhere on {sky.home_name}."
+  }
 }
 
 fn clock_name(offset: Offset) -> Text {
@@ -109,15 +109,15 @@ pub type Writer {
   pub readonly month_padding: List<Text>,
 }
 
-pub fn Writer.new(sky: Sky, take at: Place?, offset: Offset = 0) -> Writer {
+pub fn Writer.new(sky: Sky, viewpoint: Viewpoint) -> Writer {
   months = sky.calendar.months
   widest =
     months.map(month => unicode.display_width(month.name)).max() else panic("a year has a month")
   most_days = months.map(month => month.days).max() else panic("a year has a month")
   Writer {
     sky,
-    at,
-    offset,
+    at: viewpoint.place(),
+    offset: viewpoint.offset(),
     gauge: Gauge(sky),
     day_width: "{most_days + 1}".size,
     hour_width: max("{sky.calendar.hours_in_day - 1}".size, 2),

@@ -1,14 +1,15 @@
 import ./description
 import ./examples { circles, moon, planet }
 import ./spans
-import ./watch { Watch }
+import ./timeline { Timeline }
+import ./watch { Topic, Watch }
 
 const day = 24 * 60
 
 fn entry_for(text: Str, watched: Watch, begins: Int, peak: Int, ends: Int) -> Text {
   sky = description.parse(text)
   event = Event { watched, begins, peak, ends, began_earlier: false, ends_later: false }
-  Writer(sky, none).entry(event, sky.calendar.reading(peak, 0)).trim()
+  Writer(sky, :whole_world).entry(event, sky.calendar.reading(peak, 0)).trim()
 }
 
 fn sight_at(text: Str, watched: Watch, minute: Int) -> Text {
@@ -53,8 +54,8 @@ test "a span has dates if it crosses midnight, and years if it crosses the new y
 }
 
 test "a span names the day before year 1 only if it goes on into that year" {
-  sky = description.parse(circles)
-  writer = Writer(sky, none, -120)
+  sky = description.parse(circles + "place Camp\nlatitude 0\nlongitude -30")
+  writer = Writer(sky, :local(sky.places[0]))
   entries = [(20, 119), (20, 120), (120, 121)].map(((peak, ends)) => {
     event = Event {
       watched: :lunar_eclipse(1),
@@ -69,9 +70,9 @@ test "a span names the day before year 1 only if it goes on into that year" {
   })
 
   expect entries == [
-    "day before year 1  22:20  Total eclipse of Luna (22:10 to 23:59)",
-    "day before year 1  22:20  Total eclipse of Luna (day before year 1 22:10 to 1 Spring 1 00:00)",
-    "1 Spring 1  00:00  Penumbral eclipse of Luna (day before year 1 22:10 to 1 Spring 1 00:01)",
+    "day before year 1  22:20  Total eclipse of Luna, 64° up in the E (22:10 to 23:59)",
+    "day before year 1  22:20  Total eclipse of Luna, 64° up in the E (day before year 1 22:10 to 1 Spring 1 00:00)",
+    "1 Spring 1  00:00  Penumbral eclipse of Luna, 89° up in the E (day before year 1 22:10 to 1 Spring 1 00:01)",
   ]
 }
 
@@ -91,15 +92,8 @@ fn short_almanac(text: Str, year: Int) -> Text? {
   last = sky.calendar.start_of(year + 1) - 1
   times = Timeline { first: max(last - 2000, 0), last, stride: 100 }
   var out = List<u8>()
-  write(
-    sky,
-    times,
-    none,
-    none,
-    0,
-    spans.find(sky, watch.all_in(sky), times, none, 8),
-    piece => out.extend(piece),
-  )
+  edition = Edition(sky, times)
+  write(edition, spans.find(sky, edition.watches, times, none, 8), piece => out.extend(piece))
   out.into_text() else panic("an almanac is text")
 }
 
@@ -142,13 +136,14 @@ test "the ends of every range make a sound almanac" {
 }
 
 test "whatever it lists, an almanac says where gaps are measured from just if it's from a place" {
-  sky = description.parse(circles + "place High Camp\nlatitude 0\n")
+  sky = description.parse(circles + "place High Camp\nlatitude 0\nlongitude {each(0, -30, 30)}")
   times = Timeline { first: 0, last: day, stride: 60 }
   only = each(none, Topic.eclipses, :full_moons, :conjunctions)
-  usual = preface(sky, times, only, none, 0)
+  usual = preface(Edition(sky, times, :whole_world, only))
   expect not usual.contains("Gaps")
 
-  lines = preface(sky, times, only, sky.places[0], each(0, -120, 120)).lines().map(line => "{line}")
+  viewpoint: Viewpoint = each(:at(sky.places[0]), :local(sky.places[0]))
+  lines = preface(Edition(sky, times, viewpoint, only)).lines().map(line => "{line}")
   at = lines.find_where(line => line.starts_with("A full moon is")) else panic("it's always said")
   expect lines[at + 1]
     == "Gaps are measured from Earth's center, and can look wider or narrower from High Camp."

@@ -3,6 +3,7 @@
 import sim
 import ./almanac
 import ./description
+import ./edition { Edition }
 import ./examples
 import ./sighting
 import ./timeline { Timeline }
@@ -118,8 +119,8 @@ test "a place's own clock moves every date and time by its offset, and nothing e
 
   found = sighting.find(sky, watch.all_in(sky), times, place)
   var usual = List<u8>(), local = List<u8>()
-  almanac.write(sky, times, none, place, 0, found, piece => usual.extend(piece))
-  almanac.write(sky, times, none, place, place.offset, found, piece => local.extend(piece))
+  almanac.write(Edition(sky, times, :at(place)), found, piece => usual.extend(piece))
+  almanac.write(Edition(sky, times, :local(place)), found, piece => local.extend(piece))
   expect lines_of(local.utf8_lossy())
     == converted(usual.utf8_lossy(), times, place.offset, hours * 60)
 }

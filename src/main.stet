@@ -8,7 +8,7 @@ import system
 import ./almanac
 import ./calendar { Year }
 import ./description
-import ./globe { Place }
+import ./edition { Edition, Viewpoint }
 import ./pages
 import ./sighting
 import ./sky { Sky }
@@ -50,9 +50,12 @@ fn timeline_for(sky: Sky, options: Options) -> Timeline? {
 
 data UnknownPlace { message: Text }
 
-fn place_for(sky: Sky, options: Options) -> Place? {
-  name = try options.at
-  if sky.places.first_where(place => place.name == name) is some(place) { return place }
+fn viewpoint_for(sky: Sky, options: Options) -> Viewpoint {
+  name = options.at else return :whole_world
+  if sky.places.first_where(place => place.name == name) is some(place) {
+    return if options.local { :local(place) } else { :at(place) }
+  }
+
   known = if sky.places.is_empty() {
     "no places"
   } else {
@@ -68,6 +71,19 @@ fn refuse(exit_code: u8, message: Str) -> u8 {
 
 fn print(text: [u8]) { io.with_stdout(add => add(text)) }
 
+fn print_plainly(edition: Edition) {
+  found = sighting.find(edition.sky, edition.watches, edition.times, edition.viewpoint.place())
+  io.with_stdout(add => almanac.write(edition, found, add))
+}
+
+fn print_quickly(edition: Edition) {
+  size = spans.best_size(edition.sky, edition.watches, edition.times)
+
+  // With so few steps, starting threads would take longer than the work.
+  if size >= edition.times.steps() { cores.at_most(1) }
+  pages.print_almanac(edition, size, print)
+}
+
 fn main() -> u8 {
   options = cli.read<Options>("almanac") catch e { return cli.report(e) }
   source = io.reader_or_stdin(options.file.path()).read_all() catch e { return refuse(2, "{e}") }
@@ -82,20 +98,10 @@ fn main() -> u8 {
     2,
     "the almanac can't go past the year {calendar.max_year}, so ask for fewer --years",
   )
-  at = place_for(sky, options) catch unknown { return refuse(2, unknown.message) }
-  offset = if options.local and at is some(place) { place.offset } else { 0 }
-  watches = watch.chosen(sky, options.only)
+  viewpoint = viewpoint_for(sky, options) catch unknown { return refuse(2, unknown.message) }
+  edition = Edition(sky, times, viewpoint, options.only)
   {
-    if options.plain {
-      found = sighting.find(sky, watches, times, at)
-      io.with_stdout(add => almanac.write(sky, times, options.only, at, offset, found, add))
-    } else {
-      size = spans.best_size(sky, watches, times)
-
-      // starting threads would take longer than the work
-      if size >= times.steps() { cores.at_most(1) }
-      pages.print_almanac(sky, watches, times, options.only, at, offset, size, print)
-    }
+    if options.plain { print_plainly(edition) } else { print_quickly(edition) }
   } catch e {
     return refuse(3, "the output is incomplete: {e}")
   }

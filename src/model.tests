@@ -237,7 +237,7 @@ test "a place sees what the textbook model does, and is told where to look" (
     expect in_sight.all(
       index => shortfall(around[index], watched) > shortfall(height, watched) - rounding
     )
-    entry = Writer(sky, sky.places[0]).entry(part, sky.calendar.reading(part.peak, 0))
+    entry = Writer(sky, :at(sky.places[0])).entry(part, sky.calendar.reading(part.peak, 0))
     expect_directions(entry, height)
   }
 

@@ -2,14 +2,12 @@
 // enough to stay in the processor's cache.
 import cores
 import ./almanac { Writer }
-import ./calendar { Offset }
 import ./daybook { Daybook }
-import ./globe { Place }
+import ./edition { Edition }
 import ./phrases { Digits, Phrases }
 import ./sky { Sky }
 import ./spans { SpanSize, Spans }
-import ./timeline { Timeline }
-import ./watch { Topic, Watch }
+import ./watch { Watch }
 import ./listing { Entry }
 
 const page_size = 64 * 1024
@@ -17,21 +15,16 @@ const page_size = 64 * 1024
 // Each core takes a span of time and finds its events. They're written as soon as those before them
 // have been, so only a few spans' events are ever in memory.
 pub fn print_almanac<E: Copy>(
-  sky: Sky,
-  watches: [Watch],
-  times: Timeline,
-  only: Topic?,
-  at: Place?,
-  offset: Offset,
+  edition: Edition,
   size: SpanSize,
   print: concurrent fn([u8]) fails E,
 ) {
-  cut = Spans(sky, watches, times, at, size)
-  press = Press(sky, watches, at, offset)
+  cut = Spans(edition.sky, edition.watches, edition.times, edition.viewpoint.place(), size)
+  press = Press(edition)
   last_page = cores.fold(
     List.filled_by(cut.count(), index => index),
     :in_order,
-    Page(almanac.preface(sky, times, only, at, offset)),
+    Page(almanac.preface(edition)),
     index => cut.entries(index),
     (edit page, take entries) => press.write(edit page, entries, print),
   )
@@ -52,8 +45,9 @@ fn Page.new(preface: Str) -> Page { Page { text: preface.bytes, filled: preface.
 type Press { sky: read Sky, watches: [Watch], writer: Writer, words: Phrases, dates: Daybook }
   claim @dates.calendar == @sky.calendar
 
-fn Press.new(sky: Sky, watches: [Watch], take at: Place?, offset: Offset) -> Press {
-  writer = Writer(sky, at, offset)
+fn Press.new(edition: Edition) -> Press {
+  (sky, watches) = (edition.sky, edition.watches[..])
+  writer = Writer(sky, edition.viewpoint)
   Press { sky, watches, words: Phrases(sky, watches, writer), writer, dates: Daybook(sky.calendar) }
 }
 

@@ -1,8 +1,9 @@
 import sim
 import ./description
+import ./edition { Viewpoint }
 import ./examples { circles }
-import ./watch
 import ./sighting
+import ./timeline { Timeline }
 
 port Paper {
   print(piece: [u8])
@@ -20,25 +21,21 @@ FakePaper is Paper {
 // has a place, it's seen from there, and may be timed by its clock.
 fn agreed_almanac(text: Str, times: Timeline, size: SpanSize, is_local: Bool = false) -> Text {
   sky = description.parse(text)
-  watches = watch.all_in(sky)
-  at: Place? = sky.places.first()
-  offset = if is_local { sky.places[0].offset } else { 0 }
+  viewpoint: Viewpoint = match sky.places.first() {
+    none => :whole_world
+    some(place) => if is_local { :local(place) } else { :at(place) }
+  }
+
+  edition = Edition(sky, times, viewpoint)
   var paged = List<u8>()
   with Paper = FakePaper {} {
-    print_almanac(sky, watches, times, none, at, offset, size, piece => Paper.print(piece))
+    print_almanac(edition, size, piece => Paper.print(piece))
     paged = Paper.printed()
   }
 
   var plain = List<u8>()
-  almanac.write(
-    sky,
-    times,
-    none,
-    at,
-    offset,
-    sighting.find(sky, watches, times, at),
-    piece => plain.extend(piece),
-  )
+  found = sighting.find(sky, edition.watches, times, viewpoint.place())
+  almanac.write(edition, found, piece => plain.extend(piece))
   expect paged.utf8() == plain.utf8()
   paged.into_text() else panic("an almanac is text")
 }
