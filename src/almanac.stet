@@ -14,11 +14,12 @@ import ./watch { Gauge }
 pub fn write<E>(edition: Edition, found: [Event], add: fn([u8]) fails E) {
   add(preface(edition))
   writer = Writer(edition.sky, edition.viewpoint)
-  var year: Int? = none
+  var latest: Heading? = none
   for event in found {
     peak = writer.reading(event.peak)
-    if year != peak.year() { add(heading(edition.sky, peak.year())) }
-    year = peak.year()
+    heading = Heading.of(peak)
+    if latest != heading { add(heading.line(edition.sky)) }
+    latest = heading
     add(writer.entry(event, peak))
   }
 
@@ -28,8 +29,21 @@ pub fn write<E>(edition: Edition, found: [Event], add: fn([u8]) fails E) {
 // The calendar has no year 0, so the eve of year 1 gets words in place of a year and a date.
 const eve = "day before year 1"
 
-pub fn heading(sky: Sky, year: Int) -> Text {
-  if year == 0 { "\nBefore year {year_name(sky, 1)}\n" } else { "\nYear {year_name(sky, year)}\n" }
+// What an entry is listed under.
+pub type Heading = year(Int) | before_year_one
+
+pub fn Heading.of(peak: Reading) -> Heading {
+  match peak {
+    :on(date) => :year(date.year)
+    :eve(_) => :before_year_one
+  }
+}
+
+pub fn Heading.line(self, sky: Sky) -> Text {
+  match self {
+    :year(year) => "\nYear {year_name(sky, year)}\n"
+    :before_year_one => "\nBefore year {year_name(sky, 1)}\n"
+  }
 }
 
 pub fn closing(events: Int) -> Text { "\n{events.with_noun("event", "events")}.\n" }
@@ -195,12 +209,10 @@ fn Writer.moment(self, when: Reading, other: Reading) -> Text {
   time = @clock(when)
   :on(date) = when else return if other is :eve(_) { time } else { "{eve} {time}" }
   month = @sky.calendar.months[date.month].name
-  if date.year != other.year() {
-    "{date.day} {month} {date.year} {time}"
-  } else if other is :on(that) and (date.month, date.day) != (that.month, that.day) {
-    "{date.day} {month} {time}"
-  } else {
-    time
+  match other {
+    :on(that) if (that.year, that.month, that.day) == (date.year, date.month, date.day) => time
+    :on(that) if that.year == date.year => "{date.day} {month} {time}"
+    :on(_) | :eve(_) => "{date.day} {month} {date.year} {time}"
   }
 }
 

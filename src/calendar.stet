@@ -40,11 +40,6 @@ pub data Date { year: Int, month: Size, day: Int, minute_of_day: Int }
 // date, and so only a minute of the day.
 pub type Reading = on(Date) | eve(Int)
 
-// The eve counts as 0.
-pub fn Reading.year(self) -> Int {
-  if self is :on(date) { date.year } else { 0 }
-}
-
 pub fn Reading.minute_of_day(self) -> Int {
   match self {
     :on(date) => date.minute_of_day

@@ -1,7 +1,7 @@
 // The almanac's entries, written a page at a time. There's only ever one page, which is small
 // enough to stay in the processor's cache.
 import cores
-import ./almanac { Writer }
+import ./almanac { Heading, Writer }
 import ./daybook { Daybook }
 import ./edition { Edition }
 import ./phrases { Digits, Phrases }
@@ -36,7 +36,7 @@ pub fn print_almanac<E: Copy>(
 type Page {
   text: List<u8> = [],  // the first `filled` bytes haven't been printed yet
   filled: Size = 0,
-  year: Int? = none,  // the last that was given a heading
+  heading: Heading? = none,  // the latest one
   events: Size = 0,
 }
 
@@ -85,7 +85,7 @@ fn Page.finish<E>(take self, print: fn([u8]) fails E) {
 simd fn Press.fill(self, edit page: Page, entries: [Entry]) -> Size {
   year = @dates.year_at(entries[0].peak)
   digits = Digits.of("{year.number}")
-  page.begin_year(@sky, year.number)
+  page.put_heading(@sky, :year(year.number))
   for index, entry in entries {
     if page.filled >= page_size or entry.peak >= year.end { return index }
     if entry.figures is some(figures) and year.start <= entry.begins and entry.ends < year.end {
@@ -101,14 +101,14 @@ simd fn Press.fill(self, edit page: Page, entries: [Entry]) -> Size {
 
 fn Press.put_plainly(self, edit page: Page, entry: Entry) {
   peak = @writer.reading(entry.peak)
-  page.begin_year(@sky, peak.year())
+  page.put_heading(@sky, Heading.of(peak))
   page.put(@writer.entry(entry.event(@watches), peak))
 }
 
-// Adds a year's heading, unless it has one already.
-fn Page.begin_year(edit self, sky: Sky, year: Int) {
-  if @year != year { @put(almanac.heading(sky, year)) }
-  @year = year
+// Adds a heading, unless it's the latest one already.
+fn Page.put_heading(edit self, sky: Sky, heading: Heading) {
+  if @heading != heading { @put(heading.line(sky)) }
+  @heading = heading
 }
 
 fn Page.put(edit self, piece: [u8]) {
