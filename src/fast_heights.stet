@@ -4,12 +4,12 @@
 import ./calendar { Minute }
 import ./extents { Extent }
 import ./heights
-import ./rows { Count, Lane, Row, block_size }
-import ./scene { Scene }
+import ./rows { block_size }
+import ./ruler { Ruler }
 import ./sky { Sky }
 import ./steady
 import ./timeline { Run, Stride, Timeline }
-import ./watch { Gauge, Watch }
+import ./watch { Gauge }
 
 pub fn choose(sky: Sky, extent: Extent, run: Run, times: Timeline) -> Minute {
   proved require times.takes_in(run, extent.begins, extent.ends)
@@ -19,11 +19,12 @@ pub fn choose(sky: Sky, extent: Extent, run: Run, times: Timeline) -> Minute {
 
   // If each minute is a step, the best step is already the height.
   if times.stride == 1 { return peak }
+  gauge = Gauge(sky)
   var best = Spot { minute: peak, margin: watch.margin_at(sky, extent.watched, peak) }
-  var ruler = Ruler {}, crests = List<Spot>(), is_rising = true, previous = -F64.infinity()
+  var ruler = Ruler(), crests = List<Spot>(), is_rising = true, previous = -F64.infinity()
   for first in run.first..run.last + 1 by block_size {
     count = min(run.last + 1 - first, block_size)
-    ruler.measure(sky, extent.watched, count, k => times.minute(first + k))
+    ruler.measure(sky, gauge, extent.watched, count, k => F64(times.minute(first + k)))
     for k, margin in ruler.margins[..count] {
       if is_rising and not margin > previous {
         crests.push(Spot { minute: times.minute(first + k - 1), margin: previous })
@@ -40,7 +41,7 @@ pub fn choose(sky: Sky, extent: Extent, run: Run, times: Timeline) -> Minute {
     // The best step has been climbed from already.
     crests.retain(crest => crest.minute != times.minute(run.peak))
     if crests.is_empty() { continue }
-    ruler.climb(sky, extent, times.stride, edit crests)
+    climb(edit ruler, sky, gauge, extent, times.stride, edit crests)
     for top in crests {
       if top.margin > best.margin { best = top }
     }
@@ -57,36 +58,35 @@ data Spot { minute: Minute, margin: F64 }
 // fast search relies on it.
 fn is_steady(sky: Sky, extent: Extent, peak: Minute, from: Minute, stride: Stride) -> Bool {
   var spread = steady.spread_of_times(sky, extent, peak) else return false
-  var ruler = Ruler {}
+  var ruler = Ruler()
+  gauge = Gauge(sky)
   looks = (extent.ends - from) / stride + 1
   for first in 0..looks by block_size {
     count = min(looks - first, block_size)
-    ruler.measure(sky, extent.watched, count, k => from + (first + k) * stride)
+    ruler.measure(sky, gauge, extent.watched, count, k => F64(from + (first + k) * stride))
     if not spread.admits_all(ruler.margins[..count]) { return false }
   }
 
   true
 }
 
-// The margins at a block of minutes, and room to work them out.
-type Ruler { stage: Scene = Scene(), minutes: Row = rows.zeros, margins: Row = rows.zeros }
-
-fn Ruler.measure(edit self, sky: Sky, watched: Watch, count: Count, minute_at: fn(Lane) -> Int) {
-  rows.fill(edit @minutes, count, k => F64(minute_at(k)))
-  @stage.look_at(sky, watched, @minutes, count)
-  @stage.measure(sky, Gauge(sky), watched, count, edit @margins)
-}
-
 // Moves each spot to where `heights.climb` would, side by side. Rounding can make a crest of every
 // other step, if a margin barely changes.
-fn Ruler.climb(edit self, sky: Sky, extent: Extent, stride: Stride, edit spots: [Spot]) {
+fn climb(
+  edit ruler: Ruler,
+  sky: Sky,
+  gauge: Gauge,
+  extent: Extent,
+  stride: Stride,
+  edit spots: [Spot],
+) {
   var reach = stride
   while reach > 1 {
     reach = reach.ceil_div(2)
     starts = spots.map(spot => spot.minute)
     for offset in [-reach, reach] {
-      @measure(sky, extent.watched, spots.size, k => starts[k] + offset)
-      for k, margin in @margins[..spots.size] {
+      ruler.measure(sky, gauge, extent.watched, spots.size, k => F64(starts[k] + offset))
+      for k, margin in ruler.margins[..spots.size] {
         minute = starts[k] + offset
         if extent.begins <= minute <= extent.ends and margin > spots[k].margin {
           spots[k] = Spot { minute, margin }

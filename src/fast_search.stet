@@ -3,7 +3,7 @@
 import ./forecast { Forecast, Lookout }
 import ./grid { Window }
 import ./rows { Count, Row, block_size }
-import ./scene { Scene }
+import ./ruler { Ruler }
 import ./timeline { Run, Timeline }
 import ./track { Track }
 
@@ -16,7 +16,6 @@ pub type Searcher {
   sizes: Row = rows.zeros,
   dates: Row = rows.zeros,
   minutes: Row = rows.zeros,
-  scores: Row = rows.zeros,
   hits: [u64; block_size] = [0; block_size],  // a bit for each step whose score is 0 or more
   peaks: Row = rows.zeros,  // the step with the best score, from the piece's first
   best: Row = rows.zeros,
@@ -26,7 +25,7 @@ pub type Searcher {
   closings: Row = rows.zeros,
   // the least change from a hit to the next step, which is negative if that rises after a fall
   least_slopes: Row = rows.zeros,
-  stage: Scene = Scene(),
+  ruler: Ruler = Ruler(),
 }
 
 pub fn Searcher.new() -> Searcher { Searcher {} }
@@ -73,7 +72,7 @@ pub fn Searcher.search(
         closing = @closings[k]
       } else {
         for run in @search_exactly(lookout, times, piece).runs {
-          found.add(lookout, times, run, lookout.true_score(@scores[run.peak - piece.from]))
+          found.add(lookout, times, run, lookout.true_score(@ruler.margins[run.peak - piece.from]))
         }
       }
     }
@@ -200,18 +199,25 @@ simd fn Searcher.walk(
   ahead.doubt(lookout, (0.5 * longest).floor() * stride)
 }
 
-// Finds a piece's runs with the plain arithmetic, and leaves its steps' margins in `scores`.
+// Finds a piece's runs with the plain arithmetic, and leaves its steps' margins in the ruler.
 fn Searcher.search_exactly(edit self, lookout: Lookout, times: Timeline, piece: Window) -> Track {
   claim every run in result.runs { piece.from <= run.first and run.last < piece.to }
 
   count = piece.to - piece.from
-  rows.fill(edit @minutes, count, k => F64(times.minute(piece.from + k)))
-  @stage.look_at(lookout.sky, lookout.watched, @minutes, count)
-  @stage.measure(lookout.sky, lookout.gauge, lookout.watched, count, edit @scores)
+  @ruler.measure(
+    lookout.sky,
+    lookout.gauge,
+    lookout.watched,
+    count,
+    k => F64(times.minute(piece.from + k)),
+  )
   var found = Track()
-  for k, margin in @scores[..count] {
+  for k, margin in @ruler.margins[..count] {
     if margin >= 0.0 {
-      _ = found.add(Run.at(piece.from + k), earlier => margin > @scores[earlier - piece.from])
+      _ = found.add(
+        Run.at(piece.from + k),
+        earlier => margin > @ruler.margins[earlier - piece.from],
+      )
     }
   }
 

@@ -5,7 +5,7 @@ import ./events { Event }
 import ./globe { Place }
 import ./listing { Entry }
 import ./rows { Count, Row, block_size }
-import ./scene { Scene }
+import ./ruler { Ruler }
 import ./sighting { View, unseen }
 import ./sky { Sky }
 import ./steady { Spread }
@@ -44,12 +44,7 @@ pub fn seen_parts(
 }
 
 // A block of minutes' scores, and room to work them out.
-type Scorer {
-  stage: Scene = Scene(),
-  minutes: Row = rows.zeros,
-  margins: Row = rows.zeros,
-  scores: Row = rows.zeros,
-}
+type Scorer { ruler: Ruler = Ruler(), scores: Row = rows.zeros }
 
 fn Scorer.seen_part(edit self, sky: Sky, place: Place, event: Event) -> Event? {
   claim if result is some(part) {
@@ -78,7 +73,9 @@ fn Scorer.seen_part(edit self, sky: Sky, place: Place, event: Event) -> Event? {
       if score > best { (peak, best) = (first + k, score) }
     }
 
-    if edit spread is some(so_far) and not so_far.admits_all(@margins[..count]) { spread = none }
+    if edit spread is some(so_far) and not so_far.admits_all(@ruler.margins[..count]) {
+      spread = none
+    }
   }
 
   first_seen = try begins
@@ -101,16 +98,14 @@ simd fn Scorer.score(
   first: Minute,
   count: Count,
 ) {
-  rows.fill(edit @minutes, count, k => F64(first + k))
-  @stage.look_at(sky, watched, @minutes, count)
-  @stage.measure(sky, gauge, watched, count, edit @margins)
+  @ruler.measure(sky, gauge, watched, count, k => F64(first + k))
   sighting.with_scores(sky, watched, score_for => rows.each(count, k => {
     @scores[k] = score_for(View {
-      margin: @margins[k],
-      sun: @stage.sun.at(k),
-      first: @stage.first.at(k),
-      second: @stage.second.at(k),
-      horizon: place.horizon(@minutes[k]),
+      margin: @ruler.margins[k],
+      sun: @ruler.stage.sun.at(k),
+      first: @ruler.stage.first.at(k),
+      second: @ruler.stage.second.at(k),
+      horizon: place.horizon(@ruler.minutes[k]),
     })
   }))
 }

@@ -4,7 +4,7 @@ import ./kepler { Solutions }
 import ./orbit { Orbit }
 import ./rows { Count, Row, Vectors }
 import ./sky { Sky, sun_index }
-import ./watch { Gauge, Watch }
+import ./watch { Watch }
 
 pub data Scene {
   sun: Vectors = Vectors {},
@@ -22,40 +22,6 @@ pub fn Scene.look_at(edit self, sky: Sky, watched: Watch, minutes: Row, count: C
   if first != sun_index { @solver.place(sky, first, @sun, minutes, count, edit @first) }
 
   @solver.place(sky, second, @sun, minutes, count, edit @second)
-}
-
-// Fills in the margins at the dates that were last looked at.
-pub simd fn Scene.measure(
-  self,
-  sky: Sky,
-  gauge: Gauge,
-  watched: Watch,
-  count: Count,
-  edit margins: Row,
-) {
-  match watched {
-    :solar_eclipse(moon) => {
-      body = sky.bodies[moon]
-      rows.each(count, k => {
-        margins[k] = gauge.shadow_on_home(@sun.at(k), body.at(@second.at(k))).reach()
-      })
-    }
-    :lunar_eclipse(moon) => {
-      body = sky.bodies[moon]
-      rows.each(count, k => {
-        margins[k] = gauge.shadow_on_moon(@sun.at(k), body.at(@second.at(k))).reach()
-      })
-    }
-    :double_full_moon(_, _) => rows.each(count, k => {
-      margins[k] = gauge.double_full_margin(
-        watch.lit_fraction(@sun.at(k), @first.at(k)),
-        watch.lit_fraction(@sun.at(k), @second.at(k)),
-      )
-    })
-    :conjunction(_, _) => rows.each(count, k => {
-      margins[k] = gauge.conjunction_margin(@first.at(k), @second.at(k))
-    })
-  }
 }
 
 // Room to solve Kepler's equation in.

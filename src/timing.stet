@@ -3,8 +3,8 @@
 // is the event's height is up to the finder.
 import ./calendar { Minute }
 import ./forecast { Forecast, Lookout, Score }
-import ./scene { Scene }
 import ./rows { Count, Row }
+import ./ruler { Ruler }
 import ./steady { Spread }
 import ./timeline { Run, Timeline }
 
@@ -100,8 +100,8 @@ pub fn Timer.maybe_steady_lanes(edit self, lookout: Lookout, count: Count) -> u6
   if lookout.watched is not :conjunction(_, _) { return 0 }
   var marks = [u64(0); rows.block_size], lanes: u64 = 0
   for k in 0..count { marks[k] = u64(@found.peaks[k] != @found.begins[k]) }
-  at_begins = @search.umpire.margins(lookout, marks[..count], @found.begins, 0.0)
-  at_peaks = @search.umpire.margins(lookout, marks[..count], @found.peaks, 0.0)
+  at_begins = marked_margins(edit @search.ruler, lookout, marks[..count], @found.begins, 0.0)
+  at_peaks = marked_margins(edit @search.ruler, lookout, marks[..count], @found.peaks, 0.0)
   for k in 0..count {
     var spread = Spread(lookout.gauge, at_begins[k])
     if spread.admits(at_peaks[k]) { lanes |= marks[k] << k }
@@ -119,7 +119,7 @@ type Search {
   best_tops: Row = rows.zeros,
   best_bottoms: Row = rows.zeros,
   is_close: [u64; rows.block_size] = [0; rows.block_size],
-  umpire: Umpire = Umpire {},
+  ruler: Ruler = Ruler(),
 }
 
 // Bisects between each minute of `inside` and the step that's `outward` of it, and leaves the
@@ -158,7 +158,7 @@ simd fn Search.edges(
 }
 
 fn Search.settle_edges(edit self, lookout: Lookout, count: Count, edit inside: Row) {
-  margins = @umpire.margins(lookout, @is_close[..count], @minutes, 0.0)
+  margins = marked_margins(edit @ruler, lookout, @is_close[..count], @minutes, 0.0)
   for k in 0..count {
     if @is_close[k] == 0 { continue }
     if margins[k] >= 0.0 { inside[k] = @minutes[k] } else { @outside[k] = @minutes[k] }
@@ -225,13 +225,13 @@ fn Search.settle_peaks(
   count: Count,
   edit peaks: Row,
 ) {
-  var best = @umpire.margins(lookout, @is_close[..count], @minutes, 0.0)
+  var best = marked_margins(edit @ruler, lookout, @is_close[..count], @minutes, 0.0)
   for k in 0..count {
     if @is_close[k] != 0 { peaks[k] = @minutes[k] }
   }
 
   for offset in [-reach, reach] {
-    there = @umpire.margins(lookout, @is_close[..count], @minutes, offset)
+    there = marked_margins(edit @ruler, lookout, @is_close[..count], @minutes, offset)
     for k in 0..count {
       minute = @minutes[k] + offset
       if @is_close[k] != 0 and begins[k] <= minute <= ends[k] and there[k] > best[k] {
@@ -241,11 +241,15 @@ fn Search.settle_peaks(
   }
 }
 
-// Makes the calls that are too close for a forecast, with the plain arithmetic.
-type Umpire { stage: Scene = Scene(), minutes: Row = rows.zeros, found: Row = rows.zeros }
-
-// Returns the margins at `offset` from the minutes, in the lanes that are marked.
-fn Umpire.margins(edit self, lookout: Lookout, marks: [u64], minutes: Row, offset: F64) -> Row {
+// Returns the plain margins at `offset` from the minutes, in the lanes that are marked. It's for
+// the calls that are too close for a forecast, which are few, so those lanes are packed together.
+fn marked_margins(
+  edit ruler: Ruler,
+  lookout: Lookout,
+  marks: [u64],
+  minutes: Row,
+  offset: F64,
+) -> Row {
   var lanes = [0; rows.block_size], count = 0, margins = rows.zeros
   for k, mark in marks {
     lanes[count] = k
@@ -253,9 +257,7 @@ fn Umpire.margins(edit self, lookout: Lookout, marks: [u64], minutes: Row, offse
   }
 
   if count == 0 { return margins }
-  rows.fill(edit @minutes, count, k => minutes[lanes[k]] + offset)
-  @stage.look_at(lookout.sky, lookout.watched, @minutes, count)
-  @stage.measure(lookout.sky, lookout.gauge, lookout.watched, count, edit @found)
-  for k in 0..count { margins[lanes[k]] = @found[k] }
+  ruler.measure(lookout.sky, lookout.gauge, lookout.watched, count, k => minutes[lanes[k]] + offset)
+  for k in 0..count { margins[lanes[k]] = ruler.margins[k] }
   margins
 }
