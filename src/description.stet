@@ -3,7 +3,7 @@ import ./calendar { Calendar, Leap, Month, Year, max_days_in_year, max_hours_in_
 import ./globe { Globe, Place }
 import ./kepler { Eccentricity }
 import ./orbit { Elements, Orbit }
-import ./sections { Field, Mistake, Section }
+import ./sections { Field, Section }
 import ./sky { Body, Role, Sky, sun_index }
 
 const km_in_au = 149_597_870.7

@@ -10,7 +10,7 @@ import ./listing { Entry }
 import ./passes { Passer }
 import ./rows
 import ./sights { Viewer }
-import ./timeline { Run, Timeline }
+import ./timeline { Timeline }
 import ./timing { Timer }
 
 // Room for each stage of the search.

@@ -1,6 +1,7 @@
 // Kepler's equation, M = E - e sin E, solved for E by Newton steps. M is the mean anomaly, which
 // grows evenly with time, and E is the eccentric anomaly, which places a body on its ellipse.
 import math { pi }
+import ./extremes { lesser }
 import ./rows { Count, Lane, Row }
 import ./trig
 
@@ -31,10 +32,6 @@ inline fn first_guess(e: F64, mean: F64) -> F64 {
   near = size * (1.0 / (1.0 - e))
   far = e.mul_add(pi, size) * (1.0 / (1.0 + e))
   lesser(lesser(near, far), size + e).copysign(mean)
-}
-
-inline fn lesser(a: F64, b: F64) -> F64 {
-  if a < b { a } else { b }
 }
 
 inline fn residual(e: F64, mean: F64, anomaly: F64, sine: F64) -> F64 {

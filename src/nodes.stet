@@ -2,6 +2,7 @@
 // same, their moons can only meet near the two nodes where they cross. Each moon passes a node once
 // in every orbit, so finding when both are there takes no sketch of either.
 import math { tau }
+import ./extremes { greater, lesser }
 import ./grid { Window }
 import ./orbit { Orbit }
 import ./space { Vector }
@@ -66,14 +67,15 @@ pub simd fn Nodes.windows(self, times: Timeline, from: Size, to: Size) -> List<W
     last = F64(to - from - 1)
     var pass = 0.0
     while slow.arrival(pass) <= last {
-      (start, end) = (later(slow.arrival(pass), 0.0), earlier(slow.arrival(pass) + slow.stay, last))
+      (start, end) =
+        (greater(slow.arrival(pass), 0.0), lesser(slow.arrival(pass) + slow.stay, last))
       pass += 1.0
 
       // This is the quick moon's first pass that ends after the slow one's starts.
       var other = ((start - quick.stay - quick.first_arrival) * quick.rate).ceil()
       while quick.arrival(other) <= end {
-        low = later(start, quick.arrival(other)).ceil()
-        high = earlier(end, quick.arrival(other) + quick.stay).floor()
+        low = greater(start, quick.arrival(other)).ceil()
+        high = lesser(end, quick.arrival(other) + quick.stay).floor()
         if low <= high {
           found.push((from + low.to_int_clamped(0, to), from + high.to_int_clamped(0, to) + 1))
         }
@@ -87,14 +89,6 @@ pub simd fn Nodes.windows(self, times: Timeline, from: Size, to: Size) -> List<W
   var windows = List<Window>()
   for (start, end) in found { grid.add_window(edit windows, start, end) }
   windows
-}
-
-inline fn earlier(a: F64, b: F64) -> F64 {
-  if a < b { a } else { b }
-}
-
-inline fn later(a: F64, b: F64) -> F64 {
-  if a > b { a } else { b }
 }
 
 // When a moon is on an arc, in steps from some minute.

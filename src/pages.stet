@@ -4,11 +4,11 @@ import cores
 import ./almanac { Heading, Writer }
 import ./daybook { Daybook }
 import ./edition { Edition }
+import ./listing { Entry }
 import ./phrases { Digits, Phrases }
 import ./sky { Sky }
 import ./spans { SpanSize, Spans }
 import ./watch { Watch }
-import ./listing { Entry }
 
 const page_size = 64 * 1024
 

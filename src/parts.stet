@@ -3,9 +3,10 @@
 import masks
 import math { tau }
 import ./cones { Cone }
+import ./extremes { greater, lesser }
 import ./grid { Grid, Intervals, Strip, Window }
 import ./orbit { Orbit }
-import ./sketch { Point, Sketch, fraction, greater, lesser }
+import ./sketch { Point, Sketch, fraction }
 
 // The part of each interval that hasn't been ruled out, where 0 is its start and 1 is its end.
 pub type Parts {

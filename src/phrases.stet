@@ -5,12 +5,11 @@
 import ./almanac { Writer }
 import ./calendar { Calendar, Date }
 import ./daybook { YearTable }
+import ./listing { Entry }
 import ./shadow { Depth }
 import ./sights { Figures }
 import ./sky { Sky, sun_index }
-import ./spans
 import ./watch { Watch }
-import ./listing { Entry }
 
 // The most bytes that are copied for a phrase that's no longer than that.
 const overrun = 48

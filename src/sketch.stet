@@ -3,17 +3,10 @@
 // A sketch only rules dates out, and nothing in the almanac comes from it. So it's in F32, which
 // fits twice as many dates in a vector, and all of its errors are counted in its `slack`.
 import math { pi, tau }
+import ./extremes { greater, lesser }
 import ./grid { Grid, Intervals, Lane, Strip, blank, each, width }
 import ./orbit { Orbit }
 import ./space { Vector }
-
-pub inline fn lesser(a: F32, b: F32) -> F32 {
-  if a < b { a } else { b }
-}
-
-pub inline fn greater(a: F32, b: F32) -> F32 {
-  if a > b { a } else { b }
-}
 
 // Returns a number of turns, less its whole turns, from -0.5 to 0.5.
 pub inline fn fraction(turns: F32) -> F32 { turns - turns.round_half_even() }
