@@ -1,4 +1,4 @@
-// Descriptions that several modules' tests use.
+// Descriptions for the tests. The fixed ones come first, and then the generated ones.
 import sim
 import ./orbit { Elements }
 import ./timeline { Timeline }
@@ -37,6 +37,61 @@ pub fn planet(name: Str, au: F64, days: F64, more: Str = "") -> Text {
 pub fn moon(name: Str, orbits: Str, km: F64, days: F64, more: Str = "") -> Text {
   "moon {name}\norbits {orbits}\nradius 500\ndistance {km} km\nperiod {days}\n{more}\n"
 }
+
+// The circles, with a year that's only 40 days long.
+pub const short_years = circles.replace("180", "20")
+
+// The sample without its three outer planets, and with a second place.
+pub fn inner_ilmere() -> Text {
+  (inner, some(rest)) = sample().cut_text("planet Old King") else panic("the sample has Old King")
+  (_, some(moons)) = rest.cut_text("moon Sela") else panic("the sample has Sela")
+  "{inner}moon Sela{moons}place Cold Harbor\nlatitude 67\nlongitude -83\n"
+}
+
+// A world that orbits backward, with long days and midsummer on a leap day. Reef's section is last.
+pub const oth = "almanac\nhome Oth\nepoch 8\nconjunction 3\nfull 97\ntilt 40\nmidsummer 41 Dry\n"
+  + "calendar\nhours 30\nmonth Wet 50\nmonth Dry 40\nleap Dry every 4\n"
+  + "sun Ra\nradius 600000\n"
+  + "planet Oth\nradius 6000\ndistance 0.8 au\nperiod 90.25\neccentricity 0.2\n"
+  + "inclination 170\nnode 30\nperiapsis 60\nphase 100\n"
+  + "planet Ash\nradius 3000\ndistance 2 au\nperiod 357\ninclination 171\nnode 30\nphase 200\n"
+  + "moon Big\norbits Oth\nradius 1500\ndistance 350000\nperiod 21\ninclination 168\nnode 50\n"
+  + "phase 230\n"
+  + "moon Wee\norbits Oth\nradius 400\ndistance 200000\nperiod 9.1\ninclination 175\nnode 80\n"
+  + "phase 10\n"
+  + "place Reef\nlatitude -35.5\n"
+
+// A moon that's eclipsed at the first midnight, and a place whose clock is two hours behind.
+pub const camp = "almanac\nhome Home\n"
+  + "calendar\nmonth Only 20\n"
+  + "sun Sun\nradius 696000\n"
+  + "planet Home\nradius 6400\ndistance 1 au\nperiod 360\n"
+  + "moon Moon\norbits Home\nradius 1600\ndistance 390000\nperiod 27\n"
+  + "place Camp\nlatitude 0\nlongitude -30\n"
+
+// README.md's whole description. Sela's section is last.
+pub const one_moon = "almanac\nhome Ilmere\n"
+  + "calendar\nmonth Light 182\nmonth Dark 182\n"
+  + "sun Aurel\nradius 696000\n"
+  + "planet Ilmere\nradius 6500\ndistance 1 au\nperiod 364\n"
+  + "moon Sela\norbits Ilmere\nradius 1790\ndistance 388000\nperiod 27.8\ninclination 5\n"
+
+// A moon that's the same as Sela, but for its phase.
+pub fn twin(name: Str, phase: F64) -> Text {
+  "moon {name}{one_moon.cut_text("moon Sela").1 else panic("there's a moon")}phase {phase}\n"
+}
+
+// Two moons on crossing orbits, which can pass each other twice in one conjunction.
+pub const crossing_moons = "almanac\nhome Home\nconjunction 8\n"
+  + "calendar\nmonth Mo A 33\nmonth Mo B 6\nmonth Mo C 29\nmonth Mo D 35\nmonth Mo E 21\n"
+  + "month Mo F 7\nmonth Mo G 27\nmonth Mo H 18\nleap Mo H every 2\n"
+  + "sun Sol\nradius 597956\n"
+  + "planet Home\nradius 4434\ndistance 1 au\nperiod 164.247\n"
+  + "inclination 178.74\nnode 316.5\nperiapsis 259.8\nphase -329.7\n"
+  + "moon M0\norbits Home\nradius 420\ndistance 234283\nperiod 12.867\neccentricity 0.2531\n"
+  + "inclination 3.42\nnode 125.8\nperiapsis 263.6\nphase -179.7\n"
+  + "moon M2\norbits Home\nradius 2258\ndistance 273264\nperiod 16.208\neccentricity 0.3964\n"
+  + "inclination 3.30\nnode 100.2\nperiapsis 84.1\nphase -337.1\n"
 
 // Orbits for generated skies. They're quick and only a little tilted, so that a lot happens.
 pub data Shape {
@@ -179,4 +234,22 @@ pub fn any_twins(threshold: F64, degrees: F64) -> (Text, Timeline) {
   end = (days * 1440.0 * sim.one_of([30.0, 1300.0, 30_000.0])).to_int_clamped()
   stride = sim.one_of([1, 7, 60])
   (text, Timeline { first: max(end - 200 * stride, 0), last: end, stride })
+}
+
+// The moons keep near each other and near the shadow, but speed up and slow down. So events of
+// every kind have several peaks, some of which are nearly as high as each other.
+pub fn any_wobbling_sky() -> Text {
+  days = F64(1000 + Sim.below(1000)) / 1000.0
+  side = sim.one_of([0, 180])
+  var text = circles.cut_text("moon").0
+    .replace("home Earth", "home Earth\nconjunction {sim.one_of([5, 30])}\nfull 90")
+    .replace("period 360", "period {days}")
+  for name in ["A", "B"] {
+    periapsis = Sim.below(360)
+    shape = "eccentricity {F64(Sim.below(100)) / 1000.0}\ninclination {Sim.below(3)}\n"
+      + "periapsis {periapsis}\nphase {side - periapsis + Sim.below(5)}"
+    text.add(moon(name, "Earth", 2e4, days * (1.0 + F64(Sim.below(9)) / 1000.0), shape))
+  }
+
+  text
 }

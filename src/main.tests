@@ -1,14 +1,20 @@
 // These tests run the real main on a simulated machine.
 import server/scenarios { CommandResult, run_command }
-import ./examples { circles, planet }
+import ./examples { camp, circles, inner_ilmere, one_moon, oth, planet, short_years, twin }
 
-// The circles, with a year that's only 40 days long.
-const short_years = circles.replace("180", "20")
-
-fn with_tool(scene: fn()) {
+pub fn with_tool(scene: fn()) {
   files = [("short.sky", short_years[..]), ("ilmere.sky", examples.sample())]
   scenarios.run(main, autostart: false, files: files.map(x => (x.0, x.1.bytes)), scene)
 }
+
+// Returns the almanac of one year, once `--plain` has written the same.
+pub fn year_from(text: Str, options: Str) -> Text {
+  done = run_command("- --years 1 {options}", input: text)
+  expect done.exit_code == 0 and done == run_command("- --years 1 {options} --plain", input: text)
+  done.stdout
+}
+
+pub fn after_preface(written: Str) -> Text? { written.cut_text("radians.\n\n").1 }
 
 test "a whole almanac" with scenarios {
   expected = """
@@ -106,23 +112,6 @@ test "other failures and their exit codes" with scenarios {
   })
 }
 
-// The sample without its three outer planets, and with a second place.
-fn inner_ilmere() -> Text {
-  (inner, some(rest)) =
-    examples.sample().cut_text("planet Old King") else panic("the sample has Old King")
-  (_, some(moons)) = rest.cut_text("moon Sela") else panic("the sample has Sela")
-  "{inner}moon Sela{moons}place Cold Harbor\nlatitude 67\nlongitude -83\n"
-}
-
-// Returns the almanac of one year, once `--plain` has written the same.
-fn year_from(text: Str, options: Str) -> Text {
-  done = run_command("- --years 1 {options}", input: text)
-  expect done.exit_code == 0 and done == run_command("- --years 1 {options} --plain", input: text)
-  done.stdout
-}
-
-fn after_preface(written: Str) -> Text? { written.cut_text("radians.\n\n").1 }
-
 test "a whole almanac from a place" with scenarios {
   expected = """
     The Almanac of Ilmere, seen from Greyford, for the year 401 AF
@@ -177,18 +166,6 @@ test "a place has its own kinds of eclipse of the sun" with scenarios {
   })
 }
 
-const oth = "almanac\nhome Oth\nepoch 8\nconjunction 3\nfull 97\ntilt 40\nmidsummer 41 Dry\n"
-  + "calendar\nhours 30\nmonth Wet 50\nmonth Dry 40\nleap Dry every 4\n"
-  + "sun Ra\nradius 600000\n"
-  + "planet Oth\nradius 6000\ndistance 0.8 au\nperiod 90.25\neccentricity 0.2\n"
-  + "inclination 170\nnode 30\nperiapsis 60\nphase 100\n"
-  + "planet Ash\nradius 3000\ndistance 2 au\nperiod 357\ninclination 171\nnode 30\nphase 200\n"
-  + "moon Big\norbits Oth\nradius 1500\ndistance 350000\nperiod 21\ninclination 168\nnode 50\n"
-  + "phase 230\n"
-  + "moon Wee\norbits Oth\nradius 400\ndistance 200000\nperiod 9.1\ninclination 175\nnode 80\n"
-  + "phase 10\n"
-  + "place Reef\nlatitude -35.5\n"
-
 test "a southern place, on a backward world with long days and midsummer on a leap day"
     with scenarios {
   expected = """
@@ -205,13 +182,6 @@ test "a southern place, on a backward world with long days and midsummer on a le
     expect after_preface(year_from(oth, "--step 90 --at Reef")) == expected
   })
 }
-
-const camp = "almanac\nhome Home\n"
-  + "calendar\nmonth Only 20\n"
-  + "sun Sun\nradius 696000\n"
-  + "planet Home\nradius 6400\ndistance 1 au\nperiod 360\n"
-  + "moon Moon\norbits Home\nradius 1600\ndistance 390000\nperiod 27\n"
-  + "place Camp\nlatitude 0\nlongitude -30\n"
 
 test "a place needs no tilt, and changes nothing without --at" with scenarios {
   from_camp = """
@@ -456,23 +426,16 @@ test "an entry on the day before year 1 is kept, with no date that the calendar 
   })
 }
 
-// README.md's whole description. Sela's section is last.
-const whole = "almanac\nhome Ilmere\n"
-  + "calendar\nmonth Light 182\nmonth Dark 182\n"
-  + "sun Aurel\nradius 696000\n"
-  + "planet Ilmere\nradius 6500\ndistance 1 au\nperiod 364\n"
-  + "moon Sela\norbits Ilmere\nradius 1790\ndistance 388000\nperiod 27.8\ninclination 5\n"
-
 test "two lines that are run together are refused" with scenarios {
   with_tool(() => {
     for (line, first, second, text) in [
-      (4, "month Light 182", "month Dark 182", whole.replace("182\nmonth", "182 month")),
-      (4, "era AF", "hours 30", whole.replace("calendar", "calendar\nera AF hours 30")),
+      (4, "month Light 182", "month Dark 182", one_moon.replace("182\nmonth", "182 month")),
+      (4, "era AF", "hours 30", one_moon.replace("calendar", "calendar\nera AF hours 30")),
       (
         12,
         "moon Sela",
         "inclination 5",
-        whole.replace("inclination 5\n", "").replace("Sela", "Sela inclination 5"),
+        one_moon.replace("inclination 5\n", "").replace("Sela", "Sela inclination 5"),
       ),
     ] {
       expect run_command("- --years 1", input: text) == CommandResult {
@@ -484,7 +447,7 @@ test "two lines that are run together are refused" with scenarios {
 }
 
 test "a name may have a keyword in it" with scenarios {
-  text = whole
+  text = one_moon
     .replace("month Light", "era of the long hours\nmonth Second month")
     .replace("Dark", "Harvest moon")
     .replace("Sela", "Old radius")
@@ -505,15 +468,10 @@ test "a name may have a keyword in it" with scenarios {
   })
 }
 
-// A moon that's the same as Sela, but for its phase.
-fn twin(name: Str, phase: F64) -> Text {
-  "moon {name}{whole.cut_text("moon Sela").1 else panic("there's a moon")}phase {phase}\n"
-}
-
 test "two moons that stay exactly the threshold apart have one conjunction" with scenarios {
   with_tool(() => {
     for degrees in [1.0, 0.5, 2.0, 5.0, 10.0, 60.0, 90.0] {
-      text = whole.replace("home Ilmere", "home Ilmere\nconjunction {degrees}")
+      text = one_moon.replace("home Ilmere", "home Ilmere\nconjunction {degrees}")
         + twin("Twin", degrees)
         + twin("Stray", -degrees - 0.001)
       written = year_from(text, "--only conjunctions --step 600")
@@ -533,16 +491,6 @@ test "a conjunction that comes close twice is dated at the closer pass" with sce
 }
 
 test "two moons whose passes are nearly as close are dated at the closer" with scenarios {
-  text = "almanac\nhome Home\nconjunction 8\n"
-    + "calendar\nmonth Mo A 33\nmonth Mo B 6\nmonth Mo C 29\nmonth Mo D 35\nmonth Mo E 21\n"
-    + "month Mo F 7\nmonth Mo G 27\nmonth Mo H 18\nleap Mo H every 2\n"
-    + "sun Sol\nradius 597956\n"
-    + "planet Home\nradius 4434\ndistance 1 au\nperiod 164.247\n"
-    + "inclination 178.74\nnode 316.5\nperiapsis 259.8\nphase -329.7\n"
-    + "moon M0\norbits Home\nradius 420\ndistance 234283\nperiod 12.867\neccentricity 0.2531\n"
-    + "inclination 3.42\nnode 125.8\nperiapsis 263.6\nphase -179.7\n"
-    + "moon M2\norbits Home\nradius 2258\ndistance 273264\nperiod 16.208\neccentricity 0.3964\n"
-    + "inclination 3.30\nnode 100.2\nperiapsis 84.1\nphase -337.1\n"
   expected = """
     Year 28
       30 Mo A 28  05:44  Conjunction of M0 and M2, 1.40° apart, 50° from Sol (29 Mo A 19:04 to 31 Mo A 20:22)
@@ -561,7 +509,9 @@ test "two moons whose passes are nearly as close are dated at the closer" with s
 
     """
   with_tool(() => {
-    expect after_preface(year_from(text, "--from 28 --step 240 --only conjunctions")) == expected
+    expect after_preface(
+      year_from(examples.crossing_moons, "--from 28 --step 240 --only conjunctions")
+    ) == expected
   })
 }
 
@@ -581,15 +531,15 @@ test "a conjunction whose gap never changes is dated at its first minute" with s
 
     """
   with_tool(() => {
-    three = whole + twin("Twin", 1.0) + twin("Stray", -1.001)
+    three = one_moon + twin("Twin", 1.0) + twin("Stray", -1.001)
     expect after_preface(year_from(three, "--only conjunctions")) == at_threshold
-    expect after_preface(year_from(whole + twin("Twin", 0.9), "--only conjunctions")) == inside
+    expect after_preface(year_from(one_moon + twin("Twin", 0.9), "--only conjunctions")) == inside
   })
 }
 
 test "from a place, it's dated at its first seen minute" with scenarios {
   // The year is cut to two days, since every minute is looked at. test/steady.sh has a whole one.
-  text = whole.replace("182", "1") + twin("Twin", 0.9) + "place X\nlatitude 40\n"
+  text = one_moon.replace("182", "1") + twin("Twin", 0.9) + "place X\nlatitude 40\n"
   with_tool(() => {
     expect year_from(text, "--only conjunctions --at X").contains(
       "\n  1 Light 1  00:00  Conjunction of Sela and Twin, 0.90° apart, 180° from Aurel, "

@@ -124,28 +124,10 @@ test "a gap that stays at the threshold is one conjunction, and one just past it
   }
 }
 
-// The moons keep near each other and near the shadow, but speed up and slow down. So events of
-// every kind have several peaks, some of which are nearly as high as each other.
-fn wobbling_sky() -> Text {
-  days = F64(1000 + Sim.below(1000)) / 1000.0
-  side = sim.one_of([0, 180])
-  var text = circles.cut_text("moon").0
-    .replace("home Earth", "home Earth\nconjunction {sim.one_of([5, 30])}\nfull 90")
-    .replace("period 360", "period {days}")
-  for name in ["A", "B"] {
-    periapsis = Sim.below(360)
-    shape = "eccentricity {F64(Sim.below(100)) / 1000.0}\ninclination {Sim.below(3)}\n"
-      + "periapsis {periapsis}\nphase {side - periapsis + Sim.below(5)}"
-    text.add(examples.moon(name, "Earth", 2e4, days * (1.0 + F64(Sim.below(9)) / 1000.0), shape))
-  }
-
-  text
-}
-
 test "an event of any kind is dated at its greatest minute, however many peaks it has" (
   _seed: u64,
 ) {
-  text = wobbling_sky()
+  text = examples.any_wobbling_sky()
   trace(text)
   sky = description.parse(text)
   (first, stride) = (Sim.below(1000), sim.one_of([20, 60, 150]))
