@@ -1,13 +1,5 @@
-import ./description
 import ./examples { circles, planet }
-import ./spans
-
-fn events_in(text: Str, times: Timeline) -> List<Event> {
-  sky = description.parse(text)
-  found = find(sky, watch.all_in(sky), times)
-  expect spans.find(sky, watch.all_in(sky), times, none, 1000) == found
-  found
-}
+import ./searches { agreed_events }
 
 const day = 24 * 60
 
@@ -16,7 +8,7 @@ test "an eclipse is timed to the minute, whatever the stride and wherever the st
 
   // The penumbra's edge touches the Earth when the moon is 1.474 degrees from new, and the moon
   // gains a degree in 120 minutes.
-  expect events_in(circles, times) == [
+  expect agreed_events(circles, times, 1000) == [
     Event {
       watched: :solar_eclipse(1),
       begins: 15 * day - 176,
@@ -29,24 +21,30 @@ test "an eclipse is timed to the minute, whatever the stride and wherever the st
 }
 
 test "an event that's cut off by the timeline says so" {
-  early = events_in(circles, Timeline { first: 14 * day, last: 15 * day - 170, stride: 60 })
+  early = agreed_events(circles, Timeline { first: 14 * day, last: 15 * day - 170, stride: 60 })
   expect early.map(event => (event.began_earlier, event.ends_later)) == [(false, true)]
   expect (early[0].begins, early[0].peak) == (15 * day - 176, 15 * day - 170)
 
-  late = events_in(circles, Timeline { first: 15 * day + 170, last: 16 * day, stride: 60 })
+  late = agreed_events(circles, Timeline { first: 15 * day + 170, last: 16 * day, stride: 60 })
   expect late.map(event => (event.began_earlier, event.ends_later)) == [(true, false)]
 
-  exact = events_in(circles, Timeline { first: 15 * day - 176, last: 15 * day + 176, stride: 60 })
+  exact =
+    agreed_events(circles, Timeline { first: 15 * day - 176, last: 15 * day + 176, stride: 60 })
   expect exact.map(event => (event.began_earlier, event.ends_later)) == [(false, false)]
 }
 
 test "an event that's shorter than the stride can be missed" {
-  expect events_in(circles, Timeline { first: day + 720, last: 20 * day, stride: day }).is_empty()
+  expect agreed_events(circles, Timeline { first: day + 720, last: 20 * day, stride: day })
+    .is_empty()
 }
 
 test "events that peak together are each listed" {
-  found =
-    events_in(circles + planet("Mars", 2.0, 360.0), Timeline { first: 0, last: day, stride: 60 })
+  found = agreed_events(circles + planet("Mars", 2.0, 360.0), Timeline {
+    first: 0,
+    last: day,
+    stride: 60,
+  })
+
   expect found.map(event => (event.peak, event.watched))
     == [(0, :lunar_eclipse(2)), (0, :conjunction(1, 2))]
 }

@@ -2,6 +2,7 @@ import sim
 import ./description
 import ./edition { Viewpoint }
 import ./examples { circles }
+import ./searches { place_named }
 import ./sighting
 import ./timeline { Timeline }
 
@@ -17,13 +18,20 @@ FakePaper is Paper {
   fn printed(self) -> List<u8> { @text }
 }
 
-// Returns the almanac that the command prints, once it's the same as the plain one. If the sky
-// has a place, it's seen from there, and may be timed by its clock.
-fn agreed_almanac(text: Str, times: Timeline, size: SpanSize, is_local: Bool = false) -> Text {
+// Returns the almanac that the command prints, once it's the same as the plain one. With the name
+// of a place to be `at`, it's seen from there, and may be timed by its clock.
+fn agreed_almanac(
+  text: Str,
+  times: Timeline,
+  size: SpanSize,
+  at: Str? = none,
+  is_local: Bool = false,
+) -> Text {
   sky = description.parse(text)
-  viewpoint: Viewpoint = match sky.places.first() {
+  viewpoint: Viewpoint = match at {
     none => :whole_world
-    some(place) => if is_local { :local(place) } else { :at(place) }
+    some(name) if is_local => :local(place_named(sky, name))
+    some(name) => :at(place_named(sky, name))
   }
 
   edition = Edition(sky, times, viewpoint)
@@ -59,7 +67,7 @@ test "the pages from a place in a wild sky say what the plain writer does" (_see
   trace(text)
   first = sim.one_of([0, 1_000_000_000]) + Sim.below(1_000_000)
   times = Timeline { first, last: first + 2000, stride: sim.one_of([7, 60, 1440]) }
-  expect not agreed_almanac(text, times, 1 + Sim.below(40)).contains("NaN")
+  expect not agreed_almanac(text, times, 1 + Sim.below(40), at: "Camp").contains("NaN")
 }
 
 test "the pages on a place's own clock say what the plain writer does" (_seed: u64) {
@@ -69,7 +77,7 @@ test "the pages on a place's own clock say what the plain writer does" (_seed: u
   // These begin with year 1, or run into year 2.
   first = sim.one_of([0, 40 * 1440 - 1000])
   times = Timeline { first, last: first + 2000, stride: sim.one_of([7, 60, 1440]) }
-  _ = agreed_almanac(text, times, 1 + Sim.below(40), is_local: true)
+  _ = agreed_almanac(text, times, 1 + Sim.below(40), at: "Camp", is_local: true)
 }
 
 test "long names, long days and leap days are written as the plain writer does" {
@@ -98,7 +106,7 @@ test "an almanac on a place's own clock that takes several pages is whole" {
   text = circles.replace("Luna", "Luna".repeat(2000)).replace("27.69", "7.69")
     + "place Camp\nlatitude 0\nlongitude {each(-180, 180)}\n"
   times = Timeline { first: 0, last: 400 * 1440, stride: 240 }
-  expect agreed_almanac(text, times, 500, is_local: true).size > page_size
+  expect agreed_almanac(text, times, 500, at: "Camp", is_local: true).size > page_size
 }
 
 test "spans are printed in order, whichever core finishes first" {

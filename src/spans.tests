@@ -2,17 +2,7 @@ import sim
 import ./calendar
 import ./description
 import ./examples { Shapes, circles, planet }
-
-// Returns the events, once both searches have agreed on every one of them. If the sky has a place
-// named Camp, they're as it sees them.
-fn agreed_events(text: Str, times: Timeline, size: SpanSize = 3000) -> List<Event> {
-  sky = description.parse(text)
-  watches = watch.all_in(sky)
-  at: Place? = sky.places.first_where(place => place.name == "Camp")
-  found = find(sky, watches, times, at, size)
-  expect found == sighting.find(sky, watches, times, at)
-  found
-}
+import ./searches { agreed_events, conjunctions }
 
 test "the searches agree on a year of the sample" {
   expect agreed_events(examples.sample(), Timeline { first: 0, last: 364 * 1440, stride: 60 }).size
@@ -52,7 +42,8 @@ test "an event is listed once, wherever the seams cut it" {
 test "a place's part of an event is listed once, though it peaks in another span" {
   // The eclipse is at its height in minute 43,200, and Luna sets two hours before that.
   times = Timeline { first: 42_600, last: 43_801, stride: 60 }
-  found = agreed_events(circles + "place Camp\nlatitude 0\nlongitude 118", times, each(1..23))
+  found =
+    agreed_events(circles + "place Camp\nlatitude 0\nlongitude 118", times, each(1..23), at: "Camp")
   expect found.map(event => (event.begins, event.peak, event.ends)) == [(43_023, 43_080, 43_080)]
 }
 
@@ -60,7 +51,7 @@ test "the searches agree on what a place sees, wherever the blocks of minutes en
   text =
     circles + planet("Mars", 2.0, 360.0) + planet("Jove", 3.0, 360.0) + "place Camp\nlatitude 0"
   last = each(0, 7, 8, 63, 64, 128, 3 * 1440)
-  found = agreed_events(text, Timeline { first: 0, last, stride: 60 }, 10)
+  found = agreed_events(text, Timeline { first: 0, last, stride: 60 }, 10, at: "Camp")
   endless = found.filter(event => event.watched == :conjunction(1, 2))
   expect endless.map(event => (event.begins, event.ends, event.began_earlier, event.ends_later))
     == [(0, last, true, true)]
@@ -103,10 +94,6 @@ test "a planet that passes through the home world is only listed while it's outs
       expect [a, b].all(body => sky.position(body, minute).length() >= 6378.0)
     }
   }
-}
-
-fn conjunctions(found: [Event]) -> List<Event> {
-  found.filter(event => event.watched.topic() == :conjunctions)
 }
 
 test "a gap that stays at the threshold is one conjunction, and one just past it is none" (
@@ -168,7 +155,7 @@ test "a gap that never changes is dated at its first minute, or its first seen o
 
   camp = text + "place Camp\nlatitude {Sim.below(120) - 60}\nlongitude {Sim.below(360) - 180}"
   times = Timeline { ..whole, first: max(whole.first, whole.last - 1000) }
-  expect conjunctions(agreed_events(camp, times, size)).first()?.peak
+  expect conjunctions(agreed_events(camp, times, size, at: "Camp")).first()?.peak
     == first_rising(description.parse(camp), times)
 }
 
@@ -178,8 +165,9 @@ test "a gap that changes by a little more than the allowance keeps its height" {
   days = 360.0 / (13.0 + gain * 1440.0 / 600.0)
   text = circles.replace("home Earth", "home Earth\nconjunction 30")
     + examples.moon("Mene", "Earth", 2e5, days, "phase -20")
-    + each("", "place Camp\nlatitude 0\nlongitude -83")
-  found = agreed_events(text, Timeline { first: 0, last: 600, stride: each(1, 60, 1000) }, 4)
+    + "place Camp\nlatitude 0\nlongitude -83"
+  times = Timeline { first: 0, last: 600, stride: each(1, 60, 1000) }
+  found = agreed_events(text, times, 4, at: each(none, "Camp"))
   expect conjunctions(found).map(event => event.peak) == [peak]
 }
 
