@@ -1,6 +1,7 @@
-// These tests run the real main on a simulated machine.
+// These tests run the real main on a simulated machine. The tests of --at, --local, heights and
+// steady gaps have their own files, and use the helpers here.
 import server/scenarios { CommandResult, run_command }
-import ./examples { circles, one_moon, planet, short_years, twin }
+import ./examples { circles, one_moon, planet, short_years }
 
 pub fn with_tool(scene: fn()) {
   files = [("short.sky", short_years[..]), ("ilmere.sky", examples.sample())]
@@ -157,84 +158,5 @@ test "a name may have a keyword in it" with scenarios {
     """
   with_tool(() => {
     expect after_preface(year_from(text, "--only eclipses")) == expected
-  })
-}
-
-test "two moons that stay exactly the threshold apart have one conjunction" with scenarios {
-  with_tool(() => {
-    for degrees in [1.0, 0.5, 2.0, 5.0, 10.0, 60.0, 90.0] {
-      text = one_moon.replace("home Ilmere", "home Ilmere\nconjunction {degrees}")
-        + twin("Twin", degrees)
-        + twin("Stray", -degrees - 0.001)
-      written = year_from(text, "--only conjunctions --step 600")
-      expect written.ends_with("(before this almanac to after this almanac)\n\n1 event.\n")
-      expect written.contains("Conjunction of Sela and Twin, {degrees.to_fixed(2)}° apart")
-    }
-  })
-}
-
-test "a conjunction that comes close twice is dated at the closer pass" with scenarios {
-  text = examples.sample().replace("conjunction 1 ", "conjunction 5 ")
-  with_tool(() => {
-    expect year_from(text, "--from 587 --step 1440 --only conjunctions").contains(
-      "  20 Embers 587      14:25  Conjunction of Cinder and Veil, 0.02° apart, 18° from Aurel (16 Embers 20:47 to 23 Frostgate 21:38)\n"
-    )
-  })
-}
-
-test "two moons whose passes are nearly as close are dated at the closer" with scenarios {
-  expected = """
-    Year 28
-      30 Mo A 28  05:44  Conjunction of M0 and M2, 1.40° apart, 50° from Sol (29 Mo A 19:04 to 31 Mo A 20:22)
-       2 Mo C 28  11:26  Conjunction of M0 and M2, 0.14° apart, 101° from Sol (06:12 to 16:33)
-      10 Mo C 28  17:38  Conjunction of M0 and M2, 0.90° apart, 140° from Sol (10 Mo C 11:02 to 11 Mo C 01:57)
-      14 Mo C 28  02:56  Conjunction of M0 and M2, 1.26° apart, 127° from Sol (13 Mo C 17:18 to 14 Mo C 10:42)
-      26 Mo D 28  00:52  Conjunction of M0 and M2, 1.08° apart, 67° from Sol (25 Mo D 18:06 to 26 Mo D 08:51)
-      28 Mo D 28  19:58  Conjunction of M0 and M2, 1.03° apart, 163° from Sol (28 Mo D 12:50 to 29 Mo D 02:00)
-       2 Mo E 28  16:04  Conjunction of M0 and M2, 0.31° apart, 33° from Sol (10:43 to 21:14)
-      12 Mo E 28  00:30  Conjunction of M0 and M2, 1.23° apart, 58° from Sol (11 Mo E 15:05 to 14 Mo E 11:14)
-      27 Mo G 28  02:00  Conjunction of M0 and M2, 0.82° apart, 166° from Sol (26 Mo G 20:09 to 27 Mo G 08:17)
-       3 Mo H 28  23:33  Conjunction of M0 and M2, 0.66° apart, 37° from Sol (3 Mo H 17:59 to 4 Mo H 04:49)
-      11 Mo H 28  20:39  Conjunction of M0 and M2, 0.48° apart, 167° from Sol (11 Mo H 15:06 to 12 Mo H 01:56)
-
-    11 events.
-
-    """
-  with_tool(() => {
-    expect after_preface(
-      year_from(examples.crossing_moons, "--from 28 --step 240 --only conjunctions")
-    ) == expected
-  })
-}
-
-test "a conjunction whose gap never changes is dated at its first minute" with scenarios {
-  at_threshold = """
-    Year 1
-        1 Light 1  00:00  Conjunction of Sela and Twin, 1.00° apart, 180° from Aurel (before this almanac to after this almanac)
-
-    1 event.
-
-    """
-  inside = """
-    Year 1
-        1 Light 1  00:00  Conjunction of Sela and Twin, 0.90° apart, 180° from Aurel (before this almanac to after this almanac)
-
-    1 event.
-
-    """
-  with_tool(() => {
-    three = one_moon + twin("Twin", 1.0) + twin("Stray", -1.001)
-    expect after_preface(year_from(three, "--only conjunctions")) == at_threshold
-    expect after_preface(year_from(one_moon + twin("Twin", 0.9), "--only conjunctions")) == inside
-  })
-}
-
-test "from a place, it's dated at its first seen minute" with scenarios {
-  // The year is cut to two days, since every minute is looked at. test/steady.sh has a whole one.
-  text = one_moon.replace("182", "1") + twin("Twin", 0.9) + "place X\nlatitude 40\n"
-  with_tool(() => {
-    expect year_from(text, "--only conjunctions --at X").contains(
-      "\n  1 Light 1  00:00  Conjunction of Sela and Twin, 0.90° apart, 180° from Aurel, "
-    )
   })
 }
