@@ -1,7 +1,7 @@
 #!/bin/sh
 set -e
 # Runs the built program on more than an author is likely to ask for.
-sample=$(dirname "$0")/../skies/ilmere.sky
+. "$(dirname "$0")/helpers.sh"
 
 # A century that's cut from a longer almanac is the same as one that's asked for alone, apart from
 # the events at its ends.
@@ -26,8 +26,7 @@ awk 'BEGIN {
     printf "eccentricity %f\ninclination %d\nphase %d\n", n / 250, n % 7, n * 137 % 360
   }
 }' >> crowded.sky
-"$PROGRAM" crowded.sky --years 1 > fast
-"$PROGRAM" crowded.sky --years 1 --plain | cmp - fast
+agree crowded.sky --years 1
 
 # The longest year, with a month for each day.
 sed '/^  month /d; /^  leap /d; /^calendar/d; /^  era /d; /^  hours /d' "$sample" |

@@ -1,12 +1,13 @@
 #!/bin/sh
 set -e
 # Runs the built program on a place's own clock.
-sample=$(dirname "$0")/../skies/ilmere.sky
+. "$(dirname "$0")/helpers.sh"
 
-agree() {
+# Leaves Greyford's almanac in the files `usual` and `local`.
+on_both_clocks() {
   "$PROGRAM" "$@" --at Greyford > usual
-  "$PROGRAM" "$@" --at Greyford --local > local
-  "$PROGRAM" "$@" --at Greyford --local --plain | cmp - local
+  agree "$@" --at Greyford --local
+  mv fast local
 
   # Without their dates and times, the entries are the same.
   for name in usual local; do
@@ -21,7 +22,7 @@ at_night() { grep 'eclipse of Aurel by' "$1" | grep -cE '  (2[123]|0[012]):[0-9]
 # Far to the west, 35 of the century's eclipses of the sun seem to be at night, and none is. Of its
 # 1,627 entries, 795 move to the day before.
 sed 's/latitude 48/latitude -35/; s/longitude 10/longitude -150/' "$sample" > west.sky
-agree west.sky
+on_both_clocks west.sky
 test "$(grep -c 'eclipse of Aurel by' local)" = 81
 test "$(at_night usual)" = 35
 test "$(at_night local)" = 0
@@ -39,10 +40,10 @@ longest() {
   printf 'place Greyford\nlatitude 0\nlongitude %s\n' "$3"
 }
 longest 1 0 -72 > first.sky
-agree first.sky --years 1 --step 6000060000
+on_both_clocks first.sky --years 1 --step 6000060000
 grep -q '^Before year 1$' local
 grep -q '^  day before year 1  800:00  Total eclipse of Moon' local
 longest 1000000 180 72 > last.sky
-agree last.sky --years 1 --step 6000060000
+on_both_clocks last.sky --years 1 --step 6000060000
 grep -q '^Year 1000001$' local
 grep -q '^ *1 Only 1000001  199:59  Total eclipse of Moon' local

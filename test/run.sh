@@ -1,11 +1,9 @@
 #!/bin/sh
 set -e
 # Runs the built program on the sample's whole century.
-sample=$(dirname "$0")/../skies/ilmere.sky
+. "$(dirname "$0")/helpers.sh"
 
-"$PROGRAM" "$sample" > fast
-"$PROGRAM" "$sample" --plain > plain
-cmp fast plain
+agree "$sample"
 
 test "$(grep -c '^Year ' fast)" = 100
 grep -q 'Events shorter than that may be missed' fast
@@ -18,16 +16,10 @@ test -z "$(grep '^  ' fast | sort | uniq -d)"
 
 # The most elongated orbit that's allowed makes neighboring dates take different numbers of steps.
 sed 's/eccentricity 0.85/eccentricity 0.99/; s/period 15141.6/period 31.7/' "$sample" > comet.sky
-"$PROGRAM" comet.sky --years 10 > fast
-"$PROGRAM" comet.sky --years 10 --plain > plain
-cmp fast plain
+agree comet.sky --years 10
 
 # Each of these sends the fast search down another path: short and long steps, dates so far from the
 # epoch that they're noisy, wide thresholds, moons in one plane, and quick, elongated moons.
-agree() {
-  "$PROGRAM" "$@" > fast
-  "$PROGRAM" "$@" --plain | cmp - fast
-}
 agree "$sample" --years 1 --step 1
 agree "$sample" --years 200 --step 1440
 agree "$sample" --years 3000 --step 100000

@@ -1,6 +1,7 @@
 #!/bin/sh
 set -e
 # Runs the built program on two moons that keep the same gap for good.
+. "$(dirname "$0")/helpers.sh"
 
 # README.md's whole description, with a place, a threshold of $1, and a twin of Sela at phase $2.
 twins() {
@@ -15,10 +16,6 @@ twins() {
 
 entries() { "$PROGRAM" twins.sky --only conjunctions "$@" | grep '^  ' || true; }
 
-agree() {
-  test "$(entries "$@" --plain)" = "$(entries "$@")"
-}
-
 start='    1 Light 1  00:00  Conjunction of Sela and Twin,'
 endless='(before this almanac to after this almanac)'
 
@@ -29,7 +26,7 @@ for gap in 0.5 1 2 5 10 60 90; do
   test "$(entries)" = "$expected"
   test "$(entries --years 2300)" = "$expected"
 done
-agree
+agree twins.sky --only conjunctions
 
 twins 1 1.001 > twins.sky
 test -z "$(entries)"
@@ -40,4 +37,4 @@ test "$(entries --at X)" = \
   "$start 0.90° apart, 180° from Aurel, 49° up in the S (before this almanac to 182 Dark 100 14:17)"
 test "$(entries --at X --from 2 --years 1)" = \
   "    1 Light 2  00:00  Conjunction of Sela and Twin, 0.90° apart, 146° from Aurel, 41° up in the SE $endless"
-agree --at X --from 2 --years 1
+agree twins.sky --only conjunctions --at X --from 2 --years 1
