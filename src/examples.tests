@@ -61,13 +61,20 @@ pub const oth = "almanac\nhome Oth\nepoch 8\nconjunction 3\nfull 97\ntilt 40\nmi
   + "phase 10\n"
   + "place Reef\nlatitude -35.5\n"
 
+// A home world with a year of that many days, and no moon. Its own section is last.
+pub fn bare_world(days: Int) -> Text {
+  "almanac\nhome Home\ncalendar\nmonth Only {days}\n"
+    + "sun Sun\nradius 696000\n"
+    + "planet Home\nradius 6400\ndistance 1 au\nperiod 360\n"
+}
+
+pub fn home_moon(name: Str, km: Int, days: F64, more: Str = "") -> Text {
+  "moon {name}\norbits Home\nradius 1600\ndistance {km}\nperiod {days}\n{more}\n"
+}
+
 // A moon that's eclipsed at the first midnight, and a place whose clock is two hours behind.
-pub const camp = "almanac\nhome Home\n"
-  + "calendar\nmonth Only 20\n"
-  + "sun Sun\nradius 696000\n"
-  + "planet Home\nradius 6400\ndistance 1 au\nperiod 360\n"
-  + "moon Moon\norbits Home\nradius 1600\ndistance 390000\nperiod 27\n"
-  + "place Camp\nlatitude 0\nlongitude -30\n"
+pub const camp =
+  bare_world(20) + home_moon("Moon", 390_000, 27.0) + "place Camp\nlatitude 0\nlongitude -30\n"
 
 // README.md's whole description. Sela's section is last.
 pub const one_moon = "almanac\nhome Ilmere\n"

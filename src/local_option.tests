@@ -1,6 +1,6 @@
 // The command with --local. Generated almanacs are converted by hand in local_time.tests.
 import server/scenarios { run_command }
-import ./examples { camp, inner_ilmere, oth }
+import ./examples { bare_world, camp, home_moon, inner_ilmere, oth }
 import ./main { after_preface, with_tool, year_from }
 
 test "a whole almanac on a place's own clock" with scenarios {
@@ -177,6 +177,44 @@ test "an entry on the day before year 1 is kept, with no date that the calendar 
     """
   with_tool(() => {
     expect after_preface(year_from(camp, "--at Camp --local")) == expected
+  })
+}
+
+test "the heading before year 1 names the era" with scenarios {
+  text = bare_world(20).replace("calendar", "calendar\nera AF")
+    + home_moon("Moon", 390_000, 27.0, "phase -0.3")
+    + "place Camp\nlatitude 10\nlongitude -45\n"
+  expected = """
+    Before year 1 AF
+      day before year 1  21:35  Total eclipse of Moon, 52° up in the E (before this almanac to 1 Only 1 00:23)
+
+    Year 1 AF
+      15 Only 1  11:43  Partial eclipse of Sun by Moon, 52% hidden, 79° up in the SE (10:05 to 13:25)
+
+    2 events.
+
+    """
+  with_tool(() => {
+    expect after_preface(year_from(text, "--at Camp --local")) == expected
+  })
+}
+
+test "a clock that's ahead can run past the last year" with scenarios {
+  text = bare_world(20).replace("calendar", "epoch 1000000\ncalendar\nera AF")
+    + home_moon("Moon", 390_000, 27.0, "phase 113.7")
+    + "place Camp\nlatitude 10\nlongitude 45\n"
+  expected = """
+    Year 1000000 AF
+       6 Only 1000000  12:02  Partial eclipse of Sun by Moon, 52% hidden, 80° up in the S (10:21 to 13:42)
+
+    Year 1000001 AF
+       1 Only 1000001  02:17  Total eclipse of Moon, 54° up in the W (20 Only 1000000 23:29 to after this almanac)
+
+    2 events.
+
+    """
+  with_tool(() => {
+    expect after_preface(year_from(text, "--at Camp --local")) == expected
   })
 }
 

@@ -1,7 +1,7 @@
 // These tests run the real main on a simulated machine. The tests of --at, --local, heights and
 // steady gaps have their own files, and use the helpers here.
 import server/scenarios { CommandResult, run_command }
-import ./examples { circles, one_moon, planet, short_years }
+import ./examples { bare_world, circles, home_moon, one_moon, planet, short_years }
 
 pub fn with_tool(scene: fn()) {
   files = [("short.sky", short_years[..]), ("ilmere.sky", examples.sample())]
@@ -85,6 +85,77 @@ test "--only keeps just the entries of one kind" with scenarios {
 
     expect run_command("short.sky --years 1 --only full-moons").stdout
       .contains("(double full moons only)\n")
+  })
+}
+
+test "three moons that are full together are listed as three pairs" with scenarios {
+  text = bare_world(12)
+    + home_moon("Ash", 390_000, 27.0, "inclination 6\nnode 80\nphase -130")
+    + home_moon("Elm", 300_000, 18.3, "inclination 3\nnode 200\nphase 80")
+    + home_moon("Yew", 500_000, 39.1, "inclination 4\nnode 310\nphase 20")
+  expected = """
+    Year 1
+       5 Only 1  01:04  Double full moon, Elm 99.8% and Yew 99.8% lit (4 Only 16:07 to 5 Only 21:36)
+       5 Only 1  01:28  Double full moon, Ash 99.7% and Elm 99.9% lit (4 Only 16:07 to 5 Only 20:49)
+       5 Only 1  01:28  Double full moon, Ash 99.7% and Yew 99.8% lit (4 Only 06:07 to 5 Only 20:49)
+
+    3 events.
+
+    """
+  with_tool(() => {
+    expect after_preface(year_from(text, "--only full-moons")) == expected
+  })
+}
+
+test "another planet's moon is in conjunction with ours, and not with its own planet"
+    with scenarios {
+  text = bare_world(10)
+    + "planet Far\nradius 60000\ndistance 3 au\nperiod 1870\nphase 20\n"
+    + "moon Pip\norbits Far\nradius 1600\ndistance 1900000\nperiod 16.7\nphase 70\n"
+    + home_moon("Moon", 390_000, 27.0, "inclination 0.8\nnode 300\nphase 40")
+  expected = """
+    Year 1
+       4 Only 1  15:57  Conjunction of Far and Moon, 0.80° apart, 155° from Sun (14:54 to 17:01)
+       4 Only 1  16:30  Conjunction of Pip and Moon, 0.80° apart, 155° from Sun (15:27 to 17:33)
+
+    2 events.
+
+    """
+  with_tool(() => {
+    expect after_preface(year_from(text, "--only conjunctions")) == expected
+  })
+}
+
+test "a day of 300 hours has a wider clock, even across the new year" with scenarios {
+  text = bare_world(3).replace("calendar", "calendar\nhours 300")
+    + home_moon("Moon", 390_000, 1.9, "phase 155")
+  expected = """
+    Year 1
+      1 Only 1  039:48  Annular eclipse of Sun by Moon (037:31 to 042:05)
+      2 Only 1  026:18  Total eclipse of Moon (024:01 to 028:36)
+      3 Only 1  012:49  Annular eclipse of Sun by Moon (010:32 to 015:06)
+      3 Only 1  299:20  Total eclipse of Moon (3 Only 1 297:02 to 1 Only 2 001:37)
+
+    Year 2
+      1 Only 2  285:51  Annular eclipse of Sun by Moon (283:34 to 288:07)
+      2 Only 2  272:21  Total eclipse of Moon (270:04 to 274:39)
+      3 Only 2  258:52  Annular eclipse of Sun by Moon (256:35 to 261:09)
+
+    7 events.
+
+    """
+  with_tool(() => {
+    for options in ["", "--plain"] {
+      expect after_preface(run_command("- --years 2 {options}", input: text).stdout) == expected
+    }
+  })
+}
+
+test "a moon's inclination isn't measured from the home world's orbit" with scenarios {
+  text = bare_world(60) + "inclination 7\nphase 60\n" + home_moon("Moon", 390_000, 27.0)
+  with_tool(() => {
+    expect year_from(text, "--step 10").ends_with("radians.\n\n0 events.\n")
+    expect year_from(text.replace("inclination 7", ""), "--step 10").contains("eclipse of")
   })
 }
 
