@@ -2,6 +2,7 @@
 import ./calendar { Calendar, Leap, Month, Year, max_days_in_year, max_hours_in_day, max_year }
 import ./globe { Globe, Place }
 import ./kepler { Eccentricity }
+import ./keywords { Kind, Parts }
 import ./orbit { Elements, Orbit }
 import ./sections { Field, Section }
 import ./sky { Body, Role, Sky, sun_index }
@@ -24,13 +25,13 @@ pub fn parse(text: Str) -> Sky {
   dates = sections.only(all, :calendar)
   sun = sections.only(all, :sun)
   calendar = read_calendar(dates)
-  sun_radius = read_length(sun.required("radius"))
-  epoch = if almanac.get("epoch") is some(field) { field.count(max_year) } else { 1 }
+  sun_radius = read_length(sun.required(:radius))
+  epoch = if almanac.get(:epoch) is some(field) { field.count(max_year) } else { 1 }
   start = calendar.start_of(epoch)
 
   planets =
     all.filter(section => section.kind == :planet).map(section => read_orbiter(section, calendar))
-  home = find_planet(planets, almanac.required("home"))
+  home = find_planet(planets, almanac.required(:home))
   sun_orbit = Orbit(home.elements, start).seen_from_body()
   var bodies: List<Body> = [
     Body { name: sun.name, role: :sun, radius: sun_radius, orbit: sun_orbit, center: none },
@@ -49,13 +50,13 @@ pub fn parse(text: Str) -> Sky {
 
   for section in all.filter(section => section.kind == :moon) {
     moon = read_orbiter(section, calendar)
-    planet = find_planet(planets, section.required("orbits"))
+    planet = find_planet(planets, section.required(:orbits))
     check_moon_is_clear(moon, planet, sun.name, sun_radius)
     center = bodies.find_where(body => body.name == planet.section.name)
     bodies.push(moon.body(if center is none { :home_moon } else { :distant_moon }, center, start))
   }
 
-  tilt = almanac.number_or("tilt", 0.0, 0.0, 90.0)
+  tilt = almanac.number_or(:tilt, 0.0, 0.0, 90.0)
   midsummer = read_midsummer(almanac, tilt, calendar, epoch)
   world = Globe(home.radius, calendar.minutes_in_day(), sun_orbit, tilt, midsummer)
   places = all.filter(section => section.kind == :place).map(section => read_place(section, world))
@@ -67,10 +68,10 @@ pub fn parse(text: Str) -> Sky {
     bodies,
     places,
     calendar,
-    era: dates.get("era")?.value,
+    era: dates.get(:era)?.value,
     epoch,
-    conjunction_degrees: almanac.number_or("conjunction", 1.0, 0.001, 90.0),
-    full_percent: almanac.number_or("full", 99.0, 50.0, 100.0),
+    conjunction_degrees: almanac.number_or(:conjunction, 1.0, 0.001, 90.0),
+    full_percent: almanac.number_or(:full, 99.0, 50.0, 100.0),
   }
 }
 
@@ -79,7 +80,7 @@ fn Orbiter.body(self, role: Role, center: Size?, epoch_minute: Int) -> Body {
 }
 
 fn check_names(all: [Section]) {
-  var kinds = Map<Text, sections.Kind>()
+  var kinds = Map<Text, Kind>()
   for section in all.filter(section => section.kind.is_named) {
     if kinds.get(section.name) is some(earlier) {
       fail section.mistake("{namesakes(earlier, section.kind)} are named {section.name}")
@@ -89,7 +90,7 @@ fn check_names(all: [Section]) {
   }
 }
 
-table namesakes(first: sections.Kind, second: sections.Kind) -> Str {
+table namesakes(first: Kind, second: Kind) -> Str {
   :place | :place => "two places"
   :place | _      => "a place and a body"
   _      | :place => "a body and a place"
@@ -98,7 +99,7 @@ table namesakes(first: sections.Kind, second: sections.Kind) -> Str {
 
 fn find_planet(planets: [Orbiter], field: Field) -> read Orbiter {
   planets.first_where(planet => planet.section.name == field.value)
-    else fail field.mistake("`{field.key}` has to name a planet, and {field.value} isn't one")
+    else fail field.mistake("`{field.key.name}` has to name a planet, and {field.value} isn't one")
 }
 
 fn check_moon_is_clear(moon: Orbiter, planet: Orbiter, sun_name: Str, sun_radius: F64) {
@@ -113,42 +114,34 @@ fn check_moon_is_clear(moon: Orbiter, planet: Orbiter, sun_name: Str, sun_radius
 }
 
 fn read_orbiter(section: Section, calendar: Calendar) -> Orbiter {
-  radius = read_length(section.required("radius"))
-  days = section.required("period").number(min_period_days, max_period_days)
+  radius = read_length(section.required(:radius))
+  days = section.required(:period).number(min_period_days, max_period_days)
   elements = Elements {
-    distance: read_length(section.required("distance")),
+    distance: read_length(section.required(:distance)),
     period: days * F64(calendar.minutes_in_day()),
     eccentricity: read_eccentricity(section),
-    inclination: section.number_or("inclination", 0.0, 0.0, 180.0),
-    node: section.number_or("node", 0.0, -360.0, 360.0),
-    periapsis: section.number_or("periapsis", 0.0, -360.0, 360.0),
-    phase: section.number_or("phase", 0.0, -360.0, 360.0),
+    inclination: section.number_or(:inclination, 0.0, 0.0, 180.0),
+    node: section.number_or(:node, 0.0, -360.0, 360.0),
+    periapsis: section.number_or(:periapsis, 0.0, -360.0, 360.0),
+    phase: section.number_or(:phase, 0.0, -360.0, 360.0),
   }
 
   Orbiter { section, radius, elements }
 }
 
 fn read_length(field: Field) -> F64 {
-  (digits, unit) = field.value.cut(' ')
-  km_in_unit: F64? = match unit else "km" {
-    "km" => 1.0
-    "au" => km_in_au
-    else => none
-  }
-
-  if digits.to_float() is some(number)
-      and km_in_unit is some(scale)
-      and min_km <= number * scale <= max_km {
-    return number * scale
+  if field.parts() is some(parts) and parts.digits.to_float() is some(number) {
+    km = if parts.is_in_au { number * km_in_au } else { number }
+    if min_km <= km <= max_km { return km }
   }
 
   fail field.mistake(
-    "`{field.key}` needs a length such as `6400` or `1.5 au`, from {min_km} to {max_km} km, not `{field.value}`"
+    "`{field.key.name}` needs a length such as `6400` or `1.5 au`, from {min_km} to {max_km} km, not `{field.value}`"
   )
 }
 
 fn read_eccentricity(section: Section) -> Eccentricity {
-  field = section.get("eccentricity") else return 0.0
+  field = section.get(:eccentricity) else return 0.0
   limit = kepler.max_eccentricity
   if field.value.to_float() is some(e) and e > limit {
     reason = if e >= 1.0 {
@@ -166,19 +159,19 @@ fn read_eccentricity(section: Section) -> Eccentricity {
 }
 
 fn read_place(section: Section, world: Globe) -> Place {
-  latitude = section.required("latitude").number(-89.9, 89.9)
-  Place(section.name, world, latitude, section.number_or("longitude", 0.0, -180.0, 180.0))
+  latitude = section.required(:latitude).number(-89.9, 89.9)
+  Place(section.name, world, latitude, section.number_or(:longitude, 0.0, -180.0, 180.0))
 }
 
 // Returns the minute in which the north pole leans toward the sun. With no tilt, any will do.
 fn read_midsummer(almanac: Section, tilt: F64, calendar: Calendar, epoch: Year) -> Int {
-  field = almanac.get("midsummer") else {
+  field = almanac.get(:midsummer) else {
     if tilt == 0.0 { return calendar.start_of(epoch) }
-    fail almanac.required("tilt").mistake("a `tilt` above 0 needs a line for `midsummer`")
+    fail almanac.required(:tilt).mistake("a `tilt` above 0 needs a line for `midsummer`")
   }
 
-  (digits, rest) = field.value.cut(' ')
-  (some(day), some(name)) = (digits.to_int(), rest)
+  parts = field.parts()
+  (some(day), some(name)) = (parts?.digits.to_int(), parts?.name)
     else fail field.mistake("`midsummer` needs a day and a month, as in `midsummer 23 Highsun`")
   month = calendar.months.find_where(each => each.name == name)
     else fail field.mistake("`midsummer` has to name a month, and {name} isn't one")
@@ -188,12 +181,12 @@ fn read_midsummer(almanac: Section, tilt: F64, calendar: Calendar, epoch: Year) 
 }
 
 fn read_calendar(section: Section) -> Calendar {
-  hours = if section.get("hours") is some(field) { field.count(max_hours_in_day) } else { 24 }
+  hours = if section.get(:hours) is some(field) { field.count(max_hours_in_day) } else { 24 }
 
-  _ = section.required("month")
+  _ = section.required(:month)
   var months = List<Month>(), names = Set<Text>()
-  for field in section.fields.filter(field => field.key == "month") {
-    (name, some(digits)) = field.value.cut_last(' ')
+  for field in section.fields.filter(field => field.key == :month) {
+    Parts { name, digits, .. } = field.parts()
       else fail field.mistake("`month` needs a name and its days, as in `month Thaw 30`")
     days = Field { ..field, value: digits }.count(max_days_in_year)
     if names.has(name) { fail field.mistake("two months are named {name}") }
@@ -201,14 +194,13 @@ fn read_calendar(section: Section) -> Calendar {
     months.push(Month { name, days })
   }
 
-  leap: Leap? = if section.get("leap") is some(field) { read_leap(field, months) } else { none }
+  leap: Leap? = if section.get(:leap) is some(field) { read_leap(field, months) } else { none }
   Calendar.of(hours, months, leap)
     else fail section.mistake("a year can have at most {max_days_in_year} days")
 }
 
 fn read_leap(field: Field, months: [Month]) -> Leap {
-  (rest, last_word) = field.value.cut_last(' ')
-  (some(name), some(digits)) = (rest.strip_suffix(" every"), last_word)
+  Parts { name, digits, .. } = field.parts()
     else fail field.mistake("`leap` needs a month and a number of years, as in `leap Thaw every 4`")
   month =
     months.find_where(each => each.name == name) else fail field.mistake("no month is named {name}")

@@ -119,7 +119,7 @@ test "a line that ends with only a carriage return doesn't swallow the next" {
 
 test "no line that a section can have is silently ignored" {
   whole = circles + "place Camp\n  latitude 0\n"
-  for kind in sections.Kind.all {
+  for kind in Kind.all {
     heading = match kind {
       :sun => "sun Sol"
       :planet => "planet Earth"
@@ -131,7 +131,7 @@ test "no line that a section can have is silently ignored" {
     (before, some(rest)) = whole.cut_text("{heading}\n") else panic("there's one of each kind")
 
     // An era may be any text. Any other line takes the place of the section's own.
-    for key in kind.keys.words().filter(key => key != "era") {
+    for key in kind.keywords().map(key => key.name).filter(key => key != "era") {
       start = "{before}{heading}\n{key} nonsense\n"
       (kept, dropped) = rest.cut_text("  {key} ")
       text = start + kept + if dropped is some(line) { "# {line}" } else { "" }
@@ -158,9 +158,11 @@ test "no two lines can be run together without a complaint" {
   index = each(0..all.size)
   (lines, others) = (all[index], all.filter(section => section != all[index]))
   expect complaint(all.map(section => section.join("\n")).join("\n")) == "accepted"
-  expect sections.Kind.all.any(kind => {
+  expect Kind.all.any(kind => {
     lines[0].starts_with(kind.name)
-      and kind.keys.words().all(key => lines.any(line => line.starts_with("{key} ")))
+      and kind.keywords()
+        .map(key => key.name)
+        .all(key => lines.any(line => line.starts_with("{key} ")))
   })
 
   for first in lines {

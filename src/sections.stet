@@ -1,24 +1,13 @@
 // The layout of a description: headings such as `moon Sela`, each followed by lines such as
-// `radius 1700`. What the values mean is up to the description module.
+// `radius 1700`. The keywords module says which lines there are and what form each has, and the
+// description module says what they mean.
 import unicode
+import ./keywords { Keyword, Kind, Parts, is_number }
 
 // What's wrong with a description, in words for its author. There's no line if something's missing.
 pub data Mistake { line: Int?, message: Text }
 
-const orbit_keys = "radius distance period eccentricity inclination node periapsis phase"
-
-pub table Kind | is_named: Bool | keys: Str {
-  sun          | true           | "radius"
-  planet       | true           | orbit_keys
-  moon         | true           | "orbits {orbit_keys}"
-  place        | true           | "latitude longitude"
-  calendar     | false          | "hours month leap era"
-  almanac      | false          | "home epoch conjunction full tilt midsummer"
-}
-
-fn Kind.has(self, key: Str) -> Bool { @keys.words().has(key) }
-
-pub data Field { line: Int, key: Text, value: Text }
+pub data Field { line: Int, key: Keyword, value: Text }
 pub data Section { line: Int, kind: Kind, name: Text, fields: List<Field> = [] }
 
 pub fn parse(text: Str) -> List<Section> {
@@ -34,18 +23,19 @@ pub fn parse(text: Str) -> List<Section> {
       fail Mistake { line, message: "this line has a control character" }
     }
 
-    key = words.first() else continue
+    first_word = words.first() else continue
     value = words[1..].join(" ")
-    if Kind.from_name(key) is some(kind) {
+    if Kind.from_name(first_word) is some(kind) {
       check_is_one_line(line, kind, words)
       sections.push(heading(line, kind, value))
     } else if edit sections.last() is some(section) {
-      if section.kind.has(key) { check_is_one_line(line, section.kind, words) }
+      key = section.keyword(line, first_word)
+      check_is_one_line(line, section.kind, words)
       section.add(Field { line, key, value })
     } else {
       fail Mistake {
         line,
-        message: "expected sun, planet, moon, place, calendar or almanac, not `{key}`",
+        message: "expected sun, planet, moon, place, calendar or almanac, not `{first_word}`",
       }
     }
   }
@@ -64,7 +54,7 @@ fn is_line_break(c: Char) -> Bool {
 fn check_is_one_line(line: Int, kind: Kind, words: [Str]) {
   if not is_number(words[words.size - 1]) { return }
   for cut in 1..words.size {
-    if kind.has(words[cut]) and is_whole_line(words[0], words[1..cut]) {
+    if kind.keyword(words[cut]) is not none and is_whole_line(words[0], words[1..cut].join(" ")) {
       (first, rest) = (words[..cut].join(" "), words[cut..].join(" "))
       fail Mistake {
         line,
@@ -74,21 +64,11 @@ fn check_is_one_line(line: Int, kind: Kind, words: [Str]) {
   }
 }
 
-// Says whether a heading or a keyword has all the words that it needs, even if they're out of range
-// or name nothing.
-fn is_whole_line(key: Str, value: [Str]) -> Bool {
-  if Kind.from_name(key) is some(kind) { return kind.is_named == (not value.is_empty()) }
-  match key {
-    "home" | "orbits" | "era" => not value.is_empty()
-    "month" => value is [_, .., days] and is_number(days)
-    "leap" => value is [_, .., "every", years] and is_number(years)
-    "midsummer" => value is [day, _, ..] and is_number(day)
-    "radius" | "distance" => value is [length] | [length, "km" | "au"] and is_number(length)
-    else => value is [number] and is_number(number)
-  }
+// Says whether a heading or a keyword has all the words that it needs.
+fn is_whole_line(first_word: Str, value: Str) -> Bool {
+  if Kind.from_name(first_word) is some(kind) { return kind.is_named == (not value.is_empty()) }
+  Keyword.from_name(first_word) is some(key) and key.form.is_whole(value)
 }
-
-fn is_number(word: Str) -> Bool { word.to_float() is not none }
 
 fn heading(line: Int, kind: Kind, name: Str) -> Section {
   if kind.is_named and name.is_empty() {
@@ -102,15 +82,16 @@ fn heading(line: Int, kind: Kind, name: Str) -> Section {
   Section { line, kind, name }
 }
 
-fn Section.add(edit self, take field: Field) {
-  if not @kind.has(field.key) {
-    choices = @kind.keys.replace(" ", ", ")
-    fail field.mistake("{@title()} can't have `{field.key}`. It can have: {choices}")
-  }
+fn Section.keyword(self, line: Int, word: Str) -> Keyword {
+  if @kind.keyword(word) is some(key) { return key }
+  choices = @kind.keywords().map(key => key.name).join(", ")
+  fail Mistake { line, message: "{@title()} can't have `{word}`. It can have: {choices}" }
+}
 
-  if field.value.is_empty() { fail field.mistake("`{field.key}` needs a value") }
-  if field.key != "month" and @get(field.key) is some(first) {
-    fail field.mistake("`{field.key}` was already given on line {first.line}")
+fn Section.add(edit self, take field: Field) {
+  if field.value.is_empty() { fail field.mistake("`{field.key.name}` needs a value") }
+  if field.key != :month and @get(field.key) is some(first) {
+    fail field.mistake("`{field.key.name}` was already given on line {first.line}")
   }
 
   @fields.push(field)
@@ -120,10 +101,12 @@ fn Section.title(self) -> Text {
   if @kind.is_named { @name } else { "the {@kind.name}" }
 }
 
-pub fn Section.get(self, key: Str) -> read Field? { @fields.first_where(field => field.key == key) }
+pub fn Section.get(self, key: Keyword) -> read Field? {
+  @fields.first_where(field => field.key == key)
+}
 
-pub fn Section.required(self, key: Str) -> read Field {
-  @get(key) else fail @mistake("{@title()} needs a line for `{key}`")
+pub fn Section.required(self, key: Keyword) -> read Field {
+  @get(key) else fail @mistake("{@title()} needs a line for `{key.name}`")
 }
 
 pub fn Section.mistake(self, message: Str) -> Mistake { Mistake { line: @line, message } }
@@ -136,12 +119,15 @@ pub fn only(sections: [Section], kind: Kind) -> Section {
   found.first() else fail Mistake { line: none, message: "there's no `{kind.name}` section" }
 }
 
+// Returns none if the value doesn't have its keyword's form.
+pub fn Field.parts(self) -> Parts? { @key.form.split(@value) }
+
 pub fn Field.number(self, low: F64, high: F64) -> F64 {
   claim if succeeds { low <= result <= high and @value.to_float() == result }
   claim succeeds == (@value.to_float() is some(given) and low <= given <= high)
 
   if @value.to_float() is some(number) and low <= number <= high { return number }
-  fail @mistake("`{@key}` needs a number from {low} to {high}, not `{@value}`")
+  fail @mistake("`{@key.name}` needs a number from {low} to {high}, not `{@value}`")
 }
 
 pub fn Field.count(self, high: Int) -> Int {
@@ -149,11 +135,11 @@ pub fn Field.count(self, high: Int) -> Int {
   claim succeeds == (@value.to_int() is some(given) and 1 <= given <= high)
 
   if @value.to_int() is some(count) and 1 <= count <= high { return count }
-  fail @mistake("`{@key}` needs a whole number from 1 to {high}, not `{@value}`")
+  fail @mistake("`{@key.name}` needs a whole number from 1 to {high}, not `{@value}`")
 }
 
 // Returns the field's number, or `otherwise` if the section leaves it out.
-pub fn Section.number_or(self, key: Str, otherwise: F64, low: F64, high: F64) -> F64 {
+pub fn Section.number_or(self, key: Keyword, otherwise: F64, low: F64, high: F64) -> F64 {
   field = @get(key) else return otherwise
   field.number(low, high)
 }

@@ -9,7 +9,7 @@ test "comments, blank lines, spacing and a byte-order mark don't matter" {
       line: 3,
       kind: :sun,
       name: "The Old Éye",
-      fields: [Field { line: 4, key: "radius", value: "5" }],
+      fields: [Field { line: 4, key: :radius, value: "5" }],
     },
   ]
 }
@@ -20,6 +20,8 @@ test "a line that doesn't belong is pointed out" {
   expect complaint("\nmoon") == (2, "this moon needs a name")
   expect complaint("calendar Old") == (1, "`calendar` goes on a line by itself")
   expect complaint("sun A\nperiod 5") == (2, "A can't have `period`. It can have: radius")
+  expect complaint("calendar\nyear 5")
+    == (2, "the calendar can't have `year`. It can have: hours, month, leap, era")
   expect complaint("sun A\nradius") == (2, "`radius` needs a value")
   expect complaint("sun A\nradius 5\nradius 6") == (3, "`radius` was already given on line 2")
   expect complaint("sun A\u{1b}[2J") == (1, "this line has a control character")
@@ -49,7 +51,7 @@ test "a section that's needed once can't be missing or repeated" {
   expect only(parse("sun A\nsun B"), :sun) fails Mistake { line: some(2), .. }
 }
 
-fn field_of(value: Str) -> Field { Field { line: 1, key: "x", value } }
+fn field_of(value: Str) -> Field { Field { line: 1, key: :period, value } }
 
 test "a number has to be in its range" {
   expect field_of("2.5e1").number(0.0, 25.0) == 25.0 and field_of("9").count(9) == 9
