@@ -25,9 +25,9 @@
 ### What's listed
 - Without `--at`, an eclipse of the sun is listed if it can be seen from anywhere on the home world,
   and everything else is measured from the world's center.
-- An eclipse lasts while any of the shadow's penumbra touches the eclipsed world, and is named for
-  how deep it is at its height. Only the home world's moons make or suffer eclipses, so transits of
-  planets and one moon's shadow on another aren't listed.
+- An eclipse lasts while any of the shadow's penumbra touches the eclipsed world. Only the home
+  world's moons make or suffer eclipses, so transits of planets and one moon's shadow on another
+  aren't listed.
 - Two bodies are in conjunction while their centers are within the threshold, even if they're in the
   sun's glare or pass each other more than once in that time. The sun is in no conjunction, and nor
   is another planet's moon with its own planet or that planet's other moons.

@@ -1,38 +1,56 @@
 # Almanac for Invented Skies
 
-Describe a sun, its planets and moons, and your calendar, and this command writes a dated almanac
-of the eclipses, conjunctions and double full moons that are seen from the home world.
+This command is for a fantasy author who needs to know when both moons will be full, or whether an
+eclipse could fall on the day of a battle. You describe a sun, its planets and moons, and your calendar.
+It then writes a dated almanac of the eclipses, conjunctions and double full moons that are seen from
+your home world.
 
-    stet build -o tmp/almanac
-    tmp/almanac skies/ilmere.sky                                    # a century, checked hourly
-    tmp/almanac skies/ilmere.sky --from 401 --years 1 --only eclipses --step 1
-    tmp/almanac skies/ilmere.sky --at Greyford                      # what one place sees
-    tmp/almanac skies/ilmere.sky --at Greyford --local              # the same, by its own clock
+## Writing an almanac
+Build the command, and run it on the sample sky. In these examples, `...` stands for lines left out.
 
-The first prints entries like these:
-
+    $ stet build -o tmp/almanac
+    $ tmp/almanac skies/ilmere.sky
+    The Almanac of Ilmere, for the years 401 to 500 AF
+    ...
+    Year 401 AF
+       6 Deepwinter 401  17:28  Partial eclipse of Aurel by Sela (16:17 to 18:39)
       21 Deepwinter 401  05:04  Total eclipse of Sela (02:14 to 07:53)
+    ...
        5 Thaw 401        02:30  Double full moon, Sela 99.9% and Korrin 99.6% lit (4 Thaw 20:49 to 5 Thaw 08:18)
       18 Thaw 401        14:36  Conjunction of Marrow and Sela, 0.51° apart, 33° from Aurel (12:48 to 16:24)
-      34 Long Gold 401   19:38  Total eclipse of Aurel by Sela (17:17 to 22:00)
+    ...
 
-| Option | |
+Each entry is dated at its event's **height**, which is its greatest minute, and then says when the event
+begins and ends. An eclipse is named for what it is at its height, so an Annular one can be total for
+part of its time.
+
+The sky is checked once an hour, and **an event that's shorter than that may be missed.** This checks
+every minute of one year for eclipses:
+
+    $ tmp/almanac skies/ilmere.sky --from 401 --years 1 --only eclipses --step 1
+    ...
+      34 Long Gold 401   19:38  Total eclipse of Aurel by Sela (17:17 to 22:00)
+    ...
+
+| Option | What it does |
 |-|-|
-| `--from YEAR`, `--years N` | The years to cover. By default, 100 from the description's epoch. |
-| `--step MINUTES` | How often to check the sky, 60 by default. **Events shorter than this may be missed.** Those that are found are timed to the minute. |
-| `--only KIND` | `eclipses`, `full-moons` or `conjunctions` |
-| `--at PLACE` | List just what's seen from one of the description's places, as explained below. |
-| `--local` | With `--at`, give every date and time on that place's own clock. It's a bad option without `--at`. |
-| `--plain` | Search one date at a time. It's slower, and writes the same almanac. |
+| `--from YEAR`, `--years N` | These choose the years. The default is 100 years from the description's epoch. |
+| `--step MINUTES` | This is how often the sky is checked, and is 60 by default. Events that are found are timed to the minute. |
+| `--only KIND` | This lists just `eclipses`, `full-moons` or `conjunctions`. |
+| `--at PLACE` | This lists just what's seen from one of the description's places. |
+| `--local` | This gives every date and time on that place's own clock, and needs `--at`. |
+| `--plain` | This searches one date at a time. It's slower, and writes the same almanac. |
 
 The file may be `-`, for standard input. The exit code is 1 if the description is refused, 2 for a
 bad option, an unknown place or a file that can't be read, and 3 if the almanac couldn't be written.
 A closed pipe, as with `| head`, ends it quietly with 141.
 
 ## Describing a sky
-This is a whole description, and skies/ilmere.sky is a larger one. Sections may come in any order,
-indentation doesn't matter, and `#` starts a comment. Names may have spaces.
+A description is a text file of sections. This is a whole one, and skies/ilmere.sky is a larger one.
+Sections may come in any order, indentation doesn't matter, and `#` starts a comment. Names may have
+spaces. If there's a mistake, the command says what it is and writes no almanac.
 
+    $ cat skies/one-moon.sky
     almanac
       home Ilmere
     calendar
@@ -51,13 +69,6 @@ indentation doesn't matter, and `#` starts a comment. Names may have spaces.
       period 27.8
       inclination 5
 
-Two lines that are run together are refused. That's any line that can be cut, between words, into a
-whole line and a remainder that begins with one of that section's own keywords and ends in a number,
-such as `era AF hours 30` or `moon Sela inclination 5`. A line is whole if it has the names and numbers
-that it needs, even if they're out of range. Keywords are lowercase, and are those in the table's second
-column. So `month Second month 182` and `era of the long hours` are accepted, and a capital gets any
-other name past the rule, as in `era of Hours 30`.
-
 | Section | Line | Meaning | Default |
 |-|-|-|-|
 | `almanac` | `home` | The planet that the sky is seen from | |
@@ -72,50 +83,66 @@ other name past the rule, as in `era of Hours 30`.
 | | `era` | What to write after a year | none |
 | `sun`, `planet`, `moon` | `radius` | In km, or followed by `au` | |
 | `planet`, `moon` | `distance` | Half the orbit's long axis, in km or `au` | |
-| | `period` | How many of your calendar's days one orbit takes, against the stars. A moon's month, from full to full, differs a little. | |
+| | `period` | The days of your calendar that one orbit takes, against the stars. A moon's month, from full to full, differs a little. | |
 | | `eccentricity` | From 0, a circle, to 0.99. More is refused as too elongated. | 0 |
-| | `inclination` | The orbit's tilt, from 0 to 180 degrees. Over 90, it runs backward. With no tilt, a moon makes eclipses every month. | 0 |
-| | `node` | The longitude at which the orbit crosses the plane going north, in degrees | 0 |
+| | `inclination` | The orbit's tilt from the fixed plane, from 0 to 180 degrees. Over 90, it runs backward. | 0 |
+| | `node` | The longitude at which the orbit crosses that plane going north, in degrees | 0 |
 | | `periapsis` | The degrees from there to the closest approach | 0 |
 | | `phase` | How far the body is past its closest approach at the epoch, where 360 is a whole period | 0 |
 | `moon` | `orbits` | Its planet | |
 | `place` | `latitude` | From -89.9 to 89.9 degrees, north positive | |
 | | `longitude` | From -180 to 180 degrees, east positive | 0 |
 
-## An event's height
-An entry is dated at its event's greatest minute, however many peaks it has, as long as the event grows
-for two steps up to that minute and shrinks for two steps after, or as far as the event goes. A peak
-that's narrower than that can lose to a lesser one, and a shorter `--step` finds it. If bodies move so
-slowly that rounding hides the change from one minute to the next, then rounding decides the height.
-
-A conjunction is **steady** if its gap changes by no more than the allowance below. It's dated at its
-first minute in the almanac, or with `--at`, its first seen minute. The gap is compared at each step,
-and at the beginning, the end and the peak beside the best step. With `--at`, it's compared in every
-minute of the event, seen or not.
-
-## The allowance for rounding
-A gap that equals the `conjunction` threshold is within it. Since the arithmetic rounds, so is one
-that's up to **0.00000001°** (1e-8) wider. So two moons that stay exactly the threshold apart have one
-conjunction. Now and then, the allowance also adds a minute to an ordinary one. It has these limits:
-- Rounding grows with the time from the epoch. The allowance is enough while neither body has made over
-  30,000 orbits, which is 2,300 years for a moon of 28 days. Well beyond that, a gap that stays at the
-  threshold can be listed many times, and one that never changes can be dated at any minute. An `epoch`
-  near the years that you want avoids that.
-- Gaps are compared by their cosines, which are coarse near 0°. So a narrow gap can change by a little
-  more and still be steady: by twice the allowance at 0.001°, and by up to 0.000005° at 0°.
-- A gap that stays at the allowance's own edge, as with `phase 1.00000001`, can be listed many times too.
-- A double full moon gets no allowance. So two moons that stay exactly as lit as `full` asks, which
-  takes periods of exactly a year, can be listed many times.
+Every `inclination` is measured from one fixed plane, and not from the home world's orbit. If neither a
+moon nor the home world has any, the moon makes eclipses every month. Once the home world is inclined,
+that moon may make far fewer.
 
 ## The sky from a place
-A description can have any number of sections such as `place Greyford`. A place can't share its name
-with another place or a body. `--at Greyford` gives entries like the first two here, and a place at
-latitude 67, longitude -83 gets the third:
+A description can have any number of places, and the sample has one named Greyford. With `--at`, the
+almanac keeps just the part of each event that's seen from there, and says where to look:
 
+    $ tmp/almanac skies/ilmere.sky --years 1 --at Greyford
+    ...
       21 Deepwinter 401  05:04  Total eclipse of Sela, 16° up in the W (02:14 to 06:46)
+    ...
       19 Seedfall 401    04:02  Total eclipse of Korrin, 0° up in the SW (03:05 to 04:02)
-      20 Embers 401      17:44  Partial eclipse of Aurel by Korrin, 13% hidden, 9° up in the S (17:28 to 18:01)
+    ...
 
+To add a place, give it a section, with a name that no other place or body has. This makes a copy of the
+sample with a place in the far north. From there, part of the sun is hidden late in the year:
+
+    $ printf 'place Cold Harbor\nlatitude 67\nlongitude -83\n' | cat skies/ilmere.sky - > tmp/north.sky
+    $ tmp/almanac tmp/north.sky --years 1 --at 'Cold Harbor'
+    ...
+      21 Deepwinter 401  05:04  Total eclipse of Sela, 38° up in the S (02:14 to 07:53)
+    ...
+      20 Embers 401      17:44  Partial eclipse of Aurel by Korrin, 13% hidden, 9° up in the S (17:28 to 18:01)
+    ...
+
+**All of those times are on the clock of longitude 0,** wherever the place is. With `--local`, the entries
+are the same ones in the same order, but their dates and times are on the place's own clock:
+
+    $ tmp/almanac tmp/north.sky --years 1 --at 'Cold Harbor' --local
+    ...
+    Each is just the part that's seen from Cold Harbor. Times are local, 5:32 behind longitude 0.
+    ...
+      20 Deepwinter 401  23:32  Total eclipse of Sela, 38° up in the S (20 Deepwinter 20:42 to 21 Deepwinter 02:21)
+    ...
+
+## How far you can trust it
+Some of the program is proved for every input, and the rest is only tested. In short:
+- It's **proved** that the dates which are worked out exist in your calendar, and name the right minute.
+- It's **proved** that `--plain` finds whatever is happening at a step, in exactly one event, and makes up
+  nothing. That takes the program's own geometry as right.
+- It's **checked on every call** that the solutions of Kepler's equation behind the almanac are within
+  1e-12 radians.
+- It's **only tested** that the ordinary, fast search writes the same almanac as `--plain`, that the
+  geometry matches a textbook's, and that your description is read and the entries are worded correctly.
+
+The last section has the full list. The sections before it have details and limits that few will need.
+
+## Details and limits
+### What counts as seen
 `--at` works with every other option. It takes the events that the almanac finds without it, and
 lists those that have a seen minute. Every minute of an event counts, whatever the step, though an
 event that's shorter than the step may still not be found. A body is up if its center, viewed from
@@ -144,18 +171,11 @@ The world is a ball with a fixed axis, and no refraction. North is the side from
 counterclockwise. The north pole leans by `tilt` straight toward the sun at the midnight that begins
 `midsummer` in the epoch year, and the world turns evenly eastward, the way it orbits. The calendar's
 clock is mean solar time at longitude 0: the mean sun runs along the equator, as far from the equinox
-as the sun's mean longitude, and crosses longitude 0 at midday. **All printed times are on that clock,**
-wherever the place is, unless you pass `--local`.
+as the sun's mean longitude, and crosses longitude 0 at midday.
 
-## A place's own clock
-With `--local`, the entries are the same ones in the same order, and only their dates and times move.
-The place's clock is ahead of longitude 0's by longitude / 360 of a day, to the nearest minute, with a
-half going away from zero. So 180 is half a day ahead, and -180 is half a day behind. In a day of 24
-hours, -83 is 5:32 behind, and the preface then says "Times are local, 5:32 behind longitude 0." Here's
-one entry from there, without `--local` and with it:
-
-      21 Deepwinter 401  05:04  Total eclipse of Sela, 38° up in the S (02:14 to 07:53)
-      20 Deepwinter 401  23:32  Total eclipse of Sela, 38° up in the S (20 Deepwinter 20:42 to 21 Deepwinter 02:21)
+### A place's own clock
+A place's clock is ahead of longitude 0's by longitude / 360 of a day, to the nearest minute, with a
+half going away from zero. So 180 is half a day ahead, and -180 is half a day behind.
 
 The place uses the same calendar, and its days begin at its own midnight. Each entry goes under its
 local year, which can be the one before or after those in the title, since the almanac still covers
@@ -163,32 +183,50 @@ longitude 0's years. "Before this almanac", "after this almanac", `epoch` and `m
 longitude 0's clock too. A calendar has no year 0, so west of longitude 0, the first hours of an almanac
 of year 1 are written like this:
 
+    $ printf 'place Camp\nlatitude 0\nlongitude -30\n' | cat skies/one-moon.sky - > tmp/camp.sky
+    $ tmp/almanac tmp/camp.sky --years 1 --at Camp --local
+    ...
     Before year 1
-      day before year 1  22:00  Total eclipse of Moon, 60° up in the E (before this almanac to 1 Only 1 00:48)
+      day before year 1  22:00  Total eclipse of Sela, 60° up in the E (before this almanac to 1 Light 1 00:59)
+    ...
 
-## How it works
-The almanac is what you'd get by checking every step, as `--plain` does, but most of that work can
-be ruled out or done more cheaply:
-1. The timeline is cut into spans, which the cores share. Each span's events are written as soon as
-   those before them have been (src/spans.stet, src/pages.stet). The few that cross from one span to
-   the next are found first, and each span searches only between them (src/crossings.stet).
-2. A rough sketch of the sky, every week or so, rules out the steps at which two bodies can't be in
-   line (src/sieve.stet).
-3. Near the steps that are left, one solution of Kepler's equation gives a Taylor series for the
-   hours around it (src/forecast.stet). A moon's pass is timed from a checked guess (src/passes.stet),
-   and anything else by the plain search's own bisection (src/fast_search.stet, src/timing.stet).
-   If an event's steps may rise more than once, they're all measured, to find each peak
-   (src/fast_heights.stet).
+### An event's height
+An entry is dated at its event's greatest minute, however many peaks it has, as long as the event grows
+for two steps up to that minute and shrinks for two steps after, or as far as the event goes. A peak
+that's narrower than that can lose to a lesser one, and a shorter `--step` finds it. If bodies move so
+slowly that rounding hides the change from one minute to the next, then rounding decides the height.
 
-Each of those shortcuts comes with a limit on its error, and any call that's closer than that is
-made with the plain arithmetic. Kepler's equation is solved by Newton steps, to within 1e-12 radians,
-for 64 dates at once. Sine and cosine are polynomials, so those loops and the geometry after them
-become vector instructions. The sketch solves it more loosely, and counts that in its error.
+A conjunction is **steady** if its gap changes by no more than the allowance below. It's dated at its
+first minute in the almanac, or with `--at`, its first seen minute. The gap is compared at each step,
+and at the beginning, the end and the peak beside the best step. With `--at`, it's compared in every
+minute of the event, seen or not.
 
-With `--at`, every minute of each event is then worked out in full, 64 at once (src/fast_sighting.stet),
-or one at a time with `--plain` (src/sighting.stet). So its time grows with how long the events last:
-two bodies that stay together for a whole century add about a second.
+### The allowance for rounding
+A gap that equals the `conjunction` threshold is within it. Since the arithmetic rounds, so is one
+that's up to **0.00000001°** (1e-8) wider. So two moons that stay exactly the threshold apart have one
+conjunction. Now and then, the allowance also adds a minute to an ordinary one. It has these limits:
+- Rounding grows with the time from the epoch. The allowance is enough while neither body has made over
+  30,000 orbits, which is 2,300 years for a moon of 28 days. Well beyond that, a gap that stays at the
+  threshold can be listed many times, and one that never changes can be dated at any minute. An `epoch`
+  near the years that you want avoids that.
+- Gaps are compared by their cosines, which are coarse near 0°. So a narrow gap can change by a little
+  more and still be steady: by twice the allowance at 0.001°, and by up to 0.000005° at 0°.
+- A gap that stays at the allowance's own edge, as with `phase 1.00000001`, can be listed many times too.
+- A double full moon gets no allowance. So two moons that stay exactly as lit as `full` asks, which
+  takes periods of exactly a year, can be listed many times.
 
+### Lines that are refused
+Two lines that are run together are refused. That's any line that can be cut, between words, into a
+whole line and a remainder that begins with one of that section's own keywords and ends in a number,
+such as `era AF hours 30` or `moon Sela inclination 5`. A line is whole if it has the names and numbers
+that it needs, even if they're out of range. Keywords are lowercase, and are those in the second column
+of the table in "Describing a sky". So `month Second month 182` and `era of the long hours` are accepted,
+and a capital gets any other name past the rule, as in `era of Hours 30`.
+
+A no-break space, which pasted text often has, doesn't part words. So a line that's indented with one is
+refused, with a message that its section can't have that keyword. Use ordinary spaces or tabs.
+
+### Speed
 | The sample, checked hourly | Time | Memory |
 |-|-|-|
 | A century | 0.004 s, or 1.1 s with `--plain` | 4 MB |
@@ -203,6 +241,36 @@ From Greyford, on four cores, a century takes 0.02 s, or 1.3 s with `--plain`, a
 The shortcuts help little or not at all if the step is longer than the orbits, if two bodies stay
 together forever, or if a planet is in the very same place as the home world. A wide `conjunction` is
 slower too, since more events have several peaks: at 90°, a century of the sample takes 0.1 s.
+
+With `--at`, the time grows with how long the events last. Two bodies that stay together for a whole
+century add about a second, and **a crowded sky is slow.** With 200 more planets, as in test/large.sh, a
+century of the sample takes about 40 s from Greyford on four cores, and under 1 s without `--at`.
+
+## How it works
+The almanac is what you'd get by checking every step, as `--plain` does, but most of that work can
+be ruled out or done more cheaply:
+1. The timeline is cut into spans, which the cores share. Each span's events are written as soon as
+   those before them have been (src/spans.stet, src/pages.stet). The few that cross from one span to
+   the next are found first, and each span searches only between them (src/crossings.stet).
+2. A rough sketch of the sky, every week or so, rules out the steps at which two bodies can't be in
+   line (src/sieve.stet).
+3. Near the steps that are left, one solution of Kepler's equation gives a Taylor series for the
+   hours around it (src/forecast.stet). A moon's pass is timed from a checked guess (src/passes.stet),
+   and anything else by the plain search's own bisection (src/fast_search.stet, src/timing.stet).
+   If an event's steps may rise more than once, they're all measured, to find each peak
+   (src/fast_heights.stet). src/heights.stet says how a height is chosen from those.
+
+Each of those shortcuts comes with a limit on its error, and any call that's closer than that is
+made with the plain arithmetic. Kepler's equation is solved by Newton steps, to within 1e-12 radians,
+for 64 dates at once. Sine and cosine are polynomials, so those loops and the geometry after them
+become vector instructions. The sketch solves it more loosely, and counts that in its error.
+
+With `--at`, every minute of each event is then worked out in full, 64 at once (src/fast_sighting.stet),
+or one at a time with `--plain` (src/sighting.stet).
+
+To read the code, start at src/main.stet, and follow `--plain` through src/events.stet. A module's tests
+are beside it, and the scripts in test/ run the built command. `stet prove --thorough` checks the proofs,
+and `stet test --thorough --scripts` runs all of the tests.
 
 ## What's proved, checked and tested
 The proofs stop at three places, and what lies beyond them is only tested:
@@ -237,7 +305,7 @@ The proofs stop at three places, and what lies beyond them is only tested:
   of that too.
 - A conjunction whose gap changes by no more than the allowance is dated at its first minute.
 - The events are in the order of their heights. The order of those that tie is only tested.
-- With `--at`, a minute counts as seen exactly when the table in "The sky from a place" says so.
+- With `--at`, a minute counts as seen exactly when the table in "What counts as seen" says so.
 - With `--at`, each of those events that has a seen minute gets one entry, and no other does. It runs
   from the first seen minute to the last, and its height is the earliest of the greatest, or the first
   if it's a steady conjunction. It says that the almanac cuts it off just if the event is cut off,

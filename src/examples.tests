@@ -76,7 +76,7 @@ pub fn home_moon(name: Str, km: Int, days: F64, more: Str = "") -> Text {
 pub const camp =
   bare_world(20) + home_moon("Moon", 390_000, 27.0) + "place Camp\nlatitude 0\nlongitude -30\n"
 
-// README.md's whole description. Sela's section is last.
+// The description in skies/one-moon.sky. Sela's section is last.
 pub const one_moon = "almanac\nhome Ilmere\n"
   + "calendar\nmonth Light 182\nmonth Dark 182\n"
   + "sun Aurel\nradius 696000\n"

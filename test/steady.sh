@@ -3,7 +3,7 @@ set -e
 # Runs the built program on two moons that keep the same gap for good.
 . "$(dirname "$0")/helpers.sh"
 
-# README.md's whole description, with a place, a threshold of $1, and a twin of Sela at phase $2.
+# The sky of skies/one-moon.sky, with a place, a threshold of $1, and a twin of Sela at phase $2.
 twins() {
   printf 'almanac\nhome Ilmere\nconjunction %s\n' "$1"
   printf 'calendar\nmonth Light 182\nmonth Dark 182\nsun Aurel\nradius 696000\n'
