@@ -25,6 +25,10 @@ pub fn Event.new(extent: Extent, peak: Minute) -> Event {
 }
 
 pub fn Event.extent(self) -> Extent {
+  // The claims on an event speak of its extent, so that has to be the event's own.
+  claim (result.watched, result.begins, result.ends) == (@watched, @begins, @ends)
+  claim (result.began_earlier, result.ends_later) == (@began_earlier, @ends_later)
+
   Event { watched, begins, ends, began_earlier, ends_later, .. } = self
   Extent { watched, begins, ends, began_earlier, ends_later }
 }
